@@ -1,0 +1,15 @@
+# Notes
+
+## Open questions about the spec
+- **What if two pins overlap?** No labels may overlap in the finished map, and pins may not move. Both pins stay, the clash is reported, and the layout is returned as a draft and not as a finished map.
+- **What if a pin breaks another rule,** by covering a clear area, leaving the frame or lying near a neighbor? It stays and gets a warning. The map still counts as finished, since she put it there.
+- **May a peak's name cross a trail?** Yes, as a last resort, or a summit where several trails meet could never be named. It may not lie along a trail, since that's how a trail's name looks.
+- **Does a major trail outrank a minor peak?** Yes. Her importance decides, and a peak only wins a tie.
+
+## Rules that must always hold
+1. No two labels overlap in a finished map.
+2. A name never loses its place to a less important one, unless she pinned that one.
+3. A name sits beside its own summit or trail, and never where it reads as a neighbor's.
+4. A pinned label stays exactly where she put it, and she's told of every two pins that overlap.
+5. The library puts no name on an area to keep clear, or over the edge of the map.
+6. Every name is either on the map or listed as left out, with the reason.

@@ -1,0 +1,3 @@
+# hikelabels
+
+Finds readable positions for peak and trail names on a crowded hiking map. See SPEC.md.

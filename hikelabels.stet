@@ -1,0 +1,1 @@
+// Places the names of peaks and trails on a hiking map.
