@@ -1,0 +1,62 @@
+// Points, and the turned rectangles that labels fill. x grows to the right, and y grows downward.
+
+pub data Point { x: F64, y: F64 }
+pub Point is vector
+
+pub fn Point.dot(self, other: Point) -> F64 { @x * other.x + @y * other.y }
+pub fn Point.length(self) -> F64 { @dot(self).sqrt() }
+
+// Returns this direction after a quarter turn, which takes rightward to downward.
+pub fn Point.turned(self) -> Point { Point { x: -@y, y: @x } }
+
+// An upright rectangle, including its edges.
+pub data Bounds { left: F64, top: F64, right: F64, bottom: F64 }
+
+pub fn Bounds.around(center: Point, reach_x: F64, reach_y: F64) -> Bounds {
+  Bounds {
+    left: center.x - reach_x,
+    top: center.y - reach_y,
+    right: center.x + reach_x,
+    bottom: center.y + reach_y,
+  }
+}
+
+pub fn Bounds.meets(self, other: Bounds) -> Bool {
+  @left <= other.right and other.left <= @right and @top <= other.bottom and other.top <= @bottom
+}
+
+// A rectangle at any angle. `along` is the direction of its width, and is one unit long.
+pub type Rect {
+  pub readonly center: Point,
+  pub readonly along: Point,
+  pub readonly half_width: F64,
+  pub readonly half_height: F64,
+  pub readonly bounds: Bounds,
+}
+
+pub fn Rect.new(center: Point, angle: F64, width: F64, height: F64) -> Rect {
+  along = Point { x: angle.cos(), y: angle.sin() }
+  (half_width, half_height) = (width / 2.0, height / 2.0)
+  reach_x = half_width * along.x.abs() + half_height * along.y.abs()
+  reach_y = half_width * along.y.abs() + half_height * along.x.abs()
+  Rect { center, along, half_width, half_height, bounds: Bounds.around(center, reach_x, reach_y) }
+}
+
+// Whether the two share any area. Rectangles that only touch don't.
+pub fn Rect.overlaps(self, other: Rect) -> Bool {
+  @bounds.meets(other.bounds) and not @has_side_facing(other) and not other.has_side_facing(self)
+}
+
+// Whether all of `other` lies beyond one of this rectangle's sides. Of two rectangles that don't
+// overlap, at least one has such a side.
+fn Rect.has_side_facing(self, other: Rect) -> Bool {
+  offset = other.center - @center
+  across = @along.turned()
+  offset.dot(@along).abs() >= @half_width + other.reach_toward(@along)
+    or offset.dot(across).abs() >= @half_height + other.reach_toward(across)
+}
+
+// Returns how far the rectangle extends from its center in a direction that's one unit long.
+fn Rect.reach_toward(self, direction: Point) -> F64 {
+  @half_width * @along.dot(direction).abs() + @half_height * @along.turned().dot(direction).abs()
+}

@@ -1,0 +1,66 @@
+import math { pi }
+import random
+
+fn point(x: F64, y: F64) -> Point { Point { x, y } }
+fn level(x: F64, y: F64) -> Rect { Rect.new(point(x, y), 0.0, 40.0, 10.0) }
+
+test "level rectangles overlap until they only touch" {
+  expect level(0.0, 0.0).overlaps(level(0.0, 0.0))
+  expect level(0.0, 0.0).overlaps(level(39.9, 9.9))
+  expect not level(0.0, 0.0).overlaps(level(40.0, 0.0))
+  expect not level(0.0, 0.0).overlaps(level(0.0, -10.0))
+}
+
+test "rectangles that cross overlap, though neither holds a corner of the other" {
+  expect level(0.0, 0.0).overlaps(Rect.new(point(0.0, 0.0), pi / 2.0, 40.0, 10.0))
+}
+
+test "slanted rectangles can lie side by side inside each other's bounds" {
+  first = Rect.new(point(0.0, 0.0), pi / 4.0, 100.0, 10.0)
+  second = Rect.new(point(8.0, -8.0), pi / 4.0, 100.0, 10.0)
+  expect first.bounds.meets(second.bounds) and not first.overlaps(second)
+}
+
+// A rectangle as plain trigonometry gives it, to compare with Rect.
+data Plain { center: Point, angle: F64, width: F64, height: F64 }
+
+fn any_point(edit rng: random.Rng) -> Point { point(rng.float() * 60.0, rng.float() * 60.0) }
+
+fn any_plain(edit rng: random.Rng) -> Plain {
+  center = any_point(edit rng)
+  (width, height) = (1.0 + rng.float() * 60.0, 1.0 + rng.float() * 20.0)
+  Plain { center, angle: rng.float() * 14.0 - 7.0, width, height }
+}
+
+fn Plain.rect(self) -> Rect { Rect.new(@center, @angle, @width, @height) }
+
+fn Plain.sides(self) -> List<(Point, Point)> {
+  corners = [(-0.5, -0.5), (0.5, -0.5), (0.5, 0.5), (-0.5, 0.5)].map(((right, down)) => {
+    (x, y) = (right * @width, down * @height)
+    @center + point(x * @angle.cos() - y * @angle.sin(), x * @angle.sin() + y * @angle.cos())
+  })
+
+  List.filled_by(4, i => (corners[i], corners[(i + 1) % 4]))
+}
+
+fn is_clockwise(a: Point, b: Point, c: Point) -> Bool {
+  (b.x - a.x) * (c.y - a.y) > (b.y - a.y) * (c.x - a.x)
+}
+
+fn Plain.holds(self, p: Point) -> Bool { @sides().all(((a, b)) => is_clockwise(a, b, p)) }
+
+fn Plain.has_side_crossing(self, c: Point, d: Point) -> Bool {
+  @sides().any(((a, b)) => {
+    is_clockwise(a, b, c) != is_clockwise(a, b, d)
+      and is_clockwise(c, d, a) != is_clockwise(c, d, b)
+  })
+}
+
+test "rectangles overlap just when their sides cross or one is inside the other" (seed: u32) {
+  var rng = random.new(seed)
+  for _ in 0..30 {
+    (a, b) = (any_plain(edit rng), any_plain(edit rng))
+    sides_cross = b.sides().any(((from, to)) => a.has_side_crossing(from, to))
+    expect a.rect().overlaps(b.rect()) == (sides_cross or a.holds(b.center) or b.holds(a.center))
+  }
+}
