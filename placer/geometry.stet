@@ -25,6 +25,23 @@ pub fn Bounds.meets(self, other: Bounds) -> Bool {
   @left <= other.right and other.left <= @right and @top <= other.bottom and other.top <= @bottom
 }
 
+// Bounds that meet nothing, and add nothing to a union.
+pub const nowhere = Bounds {
+  left: F64.infinity(),
+  top: F64.infinity(),
+  right: -F64.infinity(),
+  bottom: -F64.infinity(),
+}
+
+pub fn Bounds.union(self, other: Bounds) -> Bounds {
+  Bounds {
+    left: min(@left, other.left),
+    top: min(@top, other.top),
+    right: max(@right, other.right),
+    bottom: max(@bottom, other.bottom),
+  }
+}
+
 // A rectangle at any angle. `along` is the direction of its width, and is one unit long.
 pub type Rect {
   pub readonly center: Point,
