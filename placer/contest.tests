@@ -1,0 +1,26 @@
+import ./geometry { Point }
+
+// An entrant whose bids are 10 wide, and centered at these places on one line.
+fn entrant(importance: Int, places: [Int]) -> Entrant {
+  bids = places.map(x => Bid {
+    footprint: Rect.new(Point { x: F64(x), y: 0.0 }, 0.0, 10.0, 1.0),
+    cost: 0.0,
+  })
+
+  Entrant { rank: Rank { importance }, bids }
+}
+
+test "the higher rank gets the room, wherever it's listed" {
+  expect Contest.new([entrant(1, [0]), entrant(2, [5])]).settle() == [none, 0]
+  expect Contest.new([entrant(2, [0]), entrant(1, [5])]).settle() == [0, none]
+}
+
+test "a lower rank takes its next bid if that's free" {
+  expect Contest.new([entrant(1, [0, 9, 15, 30]), entrant(2, [5])]).settle() == [2, 0]
+}
+
+test "only names that rank at least as high are blamed for a loss" {
+  contest = Contest.new([entrant(5, [0]), entrant(3, [8]), entrant(1, [16])])
+  choices = contest.settle()
+  expect choices == [0, none, 0] and contest.winners_over(choices, 1) == [0]
+}

@@ -1,0 +1,44 @@
+// What the renderer hands to the library. All lengths are in one unit of its choice, such as
+// pixels. x grows to the right, and y grows downward.
+
+import ./geometry { Point, Rect }
+
+// Beyond this an F64 is too coarse to place a label with, and this also keeps out NaN and infinity.
+const max_number = 1e12
+
+pub type Length = F64 where 0.0 < it <= max_number
+pub type Margin = F64 where 0.0 <= it <= max_number
+
+fn is_in_range(point: Point) -> Bool { point.x.abs() <= max_number and point.y.abs() <= max_number }
+
+// Where a label goes. Draw the text centered on `center`, and turned about it by `angle`, in
+// radians clockwise.
+pub data Pose { center: Point, angle: F64 }
+
+// A name, as the renderer measured it. Names with a higher `importance` are kept first.
+pub data Name { width: Length, height: Length, importance: Int }
+
+// Returns the rectangle that the name fills, with a margin on each side.
+pub fn Name.rect_at(self, pose: Pose, margin: F64 = 0.0) -> Rect {
+  Rect.new(pose.center, pose.angle, @width + 2.0 * margin, @height + 2.0 * margin)
+}
+
+// A summit, whose symbol fits in a circle of this radius.
+pub data Peak { at: Point, radius: Margin }
+  where is_in_range(at), "a peak's position is out of range"
+
+pub type Shape = peak(Peak)
+
+// Something that's drawn on the map.
+pub data Feature { shape: Shape, name: Name? }
+
+// One map, to be labeled.
+pub data Sheet {
+  features: List<Feature>,
+
+  // How far a name stands from the edge of its own symbol or line.
+  gap: Length = 2.0,
+
+  // The least room between a name that the library places and any other.
+  spacing: Margin = 2.0,
+}

@@ -1,0 +1,31 @@
+// Proposes the places where a name could go.
+
+import math { tau }
+import ./geometry { Point }
+import ./sheet { Name, Peak, Pose }
+
+// A place for a name. Its cost is 0 if it's ideal, and about 1 if it's poor.
+pub data Spot { pose: Pose, cost: F64 }
+
+// The cost of each direction from a summit, clockwise from the right. As in printed maps, the upper
+// right is best, the right is better than the left, and above is better than below.
+const direction_costs = [
+  0.10, 0.20, 0.15, 0.35, 0.40, 0.55, 0.45, 0.50, 0.35, 0.40, 0.25, 0.30, 0.20, 0.15, 0.00, 0.10,
+]
+
+// Returns level spots all around a summit, each of them `gap` from its symbol.
+pub fn around_peak(peak: Peak, name: Name, gap: F64) -> List<Spot> {
+  List.filled_by(direction_costs.size, step => {
+    turn = tau * F64(step) / F64(direction_costs.size)
+    direction = Point { x: turn.cos(), y: turn.sin() }
+    touch = peak.at + direction * (peak.radius + gap)
+    center = touch + Point { x: side(direction.x) * name.width, y: side(direction.y) * name.height }
+    Spot { pose: Pose { center, angle: 0.0 }, cost: direction_costs[step] }
+  })
+}
+
+// A label touches the circle around a summit with a corner, or with the middle of a side if it's
+// straight above, below or beside it.
+fn side(toward: F64) -> F64 {
+  if toward > 0.1 { 0.5 } else if toward < -0.1 { -0.5 } else { 0.0 }
+}
