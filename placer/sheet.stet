@@ -3,13 +3,13 @@
 
 import ./geometry { Point, Rect }
 
-// Beyond this an F64 is too coarse to place a label with, and this also keeps out NaN and infinity.
-const max_number = 1e12
+// Numbers stop at 1e12, where an F64 gets too coarse to place a label with. That also keeps out NaN
+// and infinity.
 
-pub type Length = F64 where 0.0 < it <= max_number
-pub type Margin = F64 where 0.0 <= it <= max_number
+pub type Length = F64 where 0.0 < it <= 1e12
+pub type Margin = F64 where 0.0 <= it <= 1e12
 
-fn is_in_range(point: Point) -> Bool { point.x.abs() <= max_number and point.y.abs() <= max_number }
+fn is_in_range(point: Point) -> Bool { point.x.abs() <= 1e12 and point.y.abs() <= 1e12 }
 
 // Where a label goes. Draw the text centered on `center`, and turned about it by `angle`, in
 // radians clockwise.

@@ -1,0 +1,7 @@
+[package]
+name = "mapmaker"
+version = "0.1.0"
+edition = "2021"
+
+[dependencies]
+stet_hikelabels = { path = "../../dist/rust" }
