@@ -1,21 +1,62 @@
-import ./placer/samples { name, peak, sheet_of }
+import ./placer/sheet { Name }
+import ./placer/samples { name, peak, pinned, point, sheet_of }
+
+fn finished(sheet: Sheet) -> Layout {
+  :finished(layout) = place_labels(sheet) else panic("expected a finished map")
+  layout
+}
+
+fn fates_of(sheet: Sheet) -> List<Fate> { finished(sheet).fates }
 
 fn pose_of(fate: Fate) -> Pose {
   :placed(pose) = fate else panic("expected a placed name, and got {fate}")
   pose
 }
 
-test "an empty map has nothing to place" { expect place_labels(sheet_of([])).is_empty() }
+test "an empty map has nothing to place" { expect fates_of(sheet_of([])).is_empty() }
 
 test "a lone peak's name is level, and at its upper right" {
-  fates = place_labels(sheet_of([peak(200.0, 200.0), peak(400.0, 400.0, none)]))
+  fates = fates_of(sheet_of([peak(200.0, 200.0), peak(400.0, 400.0, none)]))
   pose = pose_of(fates[0])
   expect pose.angle == 0.0 and pose.center.x > 230.0 and pose.center.y < 195.0
   expect fates[1] == :unnamed
 }
 
 test "of two names that want the same room, the lesser one moves" {
-  fates = place_labels(sheet_of([peak(200.0, 200.0, name(1)), peak(240.0, 210.0, name(9))]))
+  fates = fates_of(sheet_of([peak(200.0, 200.0, name(1)), peak(240.0, 210.0, name(9))]))
   expect pose_of(fates[1]).center.x > 270.0 and pose_of(fates[1]).center.y < 205.0
   expect pose_of(fates[0]).center.x <= 200.0
+}
+
+test "a pin stays put, and the most important name makes way for it" {
+  fates = fates_of(sheet_of([
+    peak(200.0, 200.0, name(Int.max_value())),
+    peak(280.0, 195.0, pinned(240.1, 195.7, 0.1)),
+  ]))
+
+  expect fates[1] == :pinned(Pose { center: point(240.1, 195.7), angle: 0.1 })
+  expect pose_of(fates[0]).center.x < 200.0
+}
+
+test "a name that a pin leaves no room for is left out, and the pin is blamed" {
+  banner = Name { ..pinned(200.0, 200.0), width: 200.0, height: 60.0 }
+  fates = fates_of(sheet_of([peak(200.0, 200.0, name(9)), peak(200.0, 240.0, banner)]))
+  expect fates[0] == :left_out(:crowded_out([1]))
+}
+
+test "pins that overlap both stay, and make the map a draft" {
+  sheet = sheet_of([
+    peak(60.0, 100.0, pinned(100.0, 100.0)),
+    peak(190.0, 100.0, pinned(150.0, 100.0)),
+    peak(300.0, 300.0),
+  ])
+
+  :draft(layout, clashes) = place_labels(sheet) else panic("expected a draft")
+  expect clashes == [Clash { first: 0, second: 1 }]
+  expect layout.fates is [:pinned(_), :pinned(_), :placed(_)]
+}
+
+test "pins that only touch don't clash" {
+  stacked = [peak(60.0, 100.0, pinned(100.0, 100.0)), peak(140.0, 110.0, pinned(100.0, 110.0))]
+  expect place_labels(sheet_of(stacked)) is :finished(_)
 }

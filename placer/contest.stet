@@ -4,13 +4,14 @@ import ./geometry { Rect }
 import ./index { Index, Part }
 
 // Who keeps a place when there's room for only one. The first field that differs decides.
-pub data Rank { importance: Int }
+pub data Rank { is_pinned: Bool = false, importance: Int = 0 }
 pub Rank is Ordered
 
 // A spot that a name may take. Its footprint includes the room that it needs around it.
 pub data Bid { footprint: Rect, cost: F64 }
 
-// A feature's rank and its bids, with the cheapest first. A feature with no name has no bids.
+// A feature's rank and its bids, with the cheapest first. A feature with no name has no bids,
+// and a pinned name has just one.
 pub data Entrant { rank: Rank, bids: List<Bid> }
 
 // Which of its bids an entrant got, if any.
@@ -38,13 +39,16 @@ fn Contest.blockers(self, choices: [Choice], bid: Part) -> List<Size> {
   found
 }
 
-// Gives each entrant its first bid that's still free, from the highest rank down.
+// Gives each pin its place, and each other entrant its first bid that's still free, from the
+// highest rank down.
 pub fn Contest.settle(self) -> List<Choice> {
   var choices = List<Choice>.filled(@entrants.size, none)
-  turns = List
-    .filled_by(@entrants.size, feature => feature)
-    .sorted_by(feature => (@entrants[feature].rank, -feature))
-  for feature in reverse turns { choices[feature] = @first_free_bid(choices, feature) }
+  var turns = List.filled_by(@entrants.size, feature => feature)
+  turns.sort_by(feature => (@entrants[feature].rank, -feature))
+  for feature in reverse turns {
+    is_pinned = @entrants[feature].rank.is_pinned
+    choices[feature] = if is_pinned { 0 } else { @first_free_bid(choices, feature) }
+  }
 
   choices
 }

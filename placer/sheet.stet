@@ -15,8 +15,19 @@ fn is_in_range(point: Point) -> Bool { point.x.abs() <= 1e12 and point.y.abs() <
 // radians clockwise.
 pub data Pose { center: Point, angle: F64 }
 
-// A name, as the renderer measured it. Names with a higher `importance` are kept first.
-pub data Name { width: Length, height: Length, importance: Int }
+// A name, as the renderer measured it.
+pub data Name {
+  width: Length,
+  height: Length,
+
+  // Names with a higher number are kept first.
+  importance: Int,
+
+  // Where the mapmaker put it by hand, if she did.
+  pin: Pose? = none,
+}
+  where if pin is some(pose) { is_in_range(pose.center) and pose.angle.abs() <= 1e12 },
+    "a pin is out of range"
 
 // Returns the rectangle that the name fills, with a margin on each side.
 pub fn Name.rect_at(self, pose: Pose, margin: F64 = 0.0) -> Rect {

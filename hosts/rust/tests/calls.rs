@@ -4,8 +4,14 @@ use stet_hikelabels::*;
 fn summit(x: f64, width: f64) -> Feature {
     Feature {
         shape: Shape::Peak(Peak { at: Point { x, y: 100.0 }, radius: 4.0 }),
-        name: Some(Name { width, height: 10.0, importance: 1 }),
+        name: Some(Name { width, height: 10.0, importance: 1, pin: None }),
     }
+}
+
+fn pinned(x: f64, angle: f64) -> Feature {
+    let mut feature = summit(100.0, 60.0);
+    feature.name.as_mut().unwrap().pin = Some(Pose { center: Point { x, y: 0.1 + 0.2 }, angle });
+    feature
 }
 
 fn sheet_of(features: Vec<Feature>) -> Sheet {
@@ -20,16 +26,28 @@ fn refusal(sheet: &Sheet) -> String {
 
 #[test]
 fn a_peak_gets_its_name() {
-    let fates = place_labels(&sheet_of(vec![summit(100.0, 60.0)])).unwrap();
-    assert!(matches!(&fates[..], [Fate::Placed(pose)] if pose.center.x > 130.0));
+    let outcome = place_labels(&sheet_of(vec![summit(100.0, 60.0)])).unwrap();
+    let Outcome::Finished(layout) = outcome else { panic!("{outcome:?}") };
+    assert!(matches!(&layout.fates[..], [Fate::Placed(pose)] if pose.center.x > 130.0));
 }
 
 #[test]
 fn a_bad_number_is_refused_and_the_message_says_where() {
     for bad in [f64::NAN, f64::INFINITY, -1e13] {
-        for feature in [summit(bad, 60.0), summit(100.0, bad)] {
+        for feature in [summit(bad, 60.0), summit(100.0, bad), pinned(bad, 0.0), pinned(0.0, bad)] {
             let message = refusal(&sheet_of(vec![summit(0.0, 60.0), feature]));
             assert!(message.contains("features[1]"), "{message}");
         }
+    }
+}
+
+#[test]
+fn clashing_pins_come_back_unmoved_in_a_draft() {
+    let sheet = sheet_of(vec![pinned(1.0 / 3.0, 7.0), pinned(2.0 / 3.0, -0.3)]);
+    let outcome = place_labels(&sheet).unwrap();
+    let Outcome::Draft { layout, clashes } = outcome else { panic!("{outcome:?}") };
+    assert_eq!(clashes, [Clash { first: 0, second: 1 }]);
+    for (feature, fate) in sheet.features.iter().zip(layout.fates) {
+        assert_eq!(fate, Fate::Pinned(feature.name.as_ref().unwrap().pin.unwrap()));
     }
 }
