@@ -1,12 +1,15 @@
 // Places the names of peaks and trails on a hiking map.
 
-import ./placer/contest { Bid, Contest, Entrant, Rank }
+import ./placer/contest { Bid, Choice, Contest, Entrant, Rank }
 import ./placer/pins { Clash }
+import ./placer/scene { Obstacle, Scene }
 import ./placer/sheet { Feature, Pose, Sheet }
-import ./placer/spots { Spot }
+import ./placer/spots { Lack, Offer, Spot }
 
 // Why a name was left out.
 pub type Reason =
+  // It would have no place even if it were the only name.
+  | no_spot(Lack)
   // Each of its spots is taken by one of these features' names, which are pinned or at least as
   // important.
   | crowded_out(List<Size>)
@@ -14,9 +17,13 @@ pub type Reason =
 // What became of a feature's name.
 pub type Fate = unnamed | pinned(Pose) | placed(Pose) | left_out(Reason)
 
+// A pinned label that's where the library wouldn't have put it.
+pub data Warning { feature: Size, obstacle: Obstacle }
+
 pub data Layout {
   // The fate of each of the sheet's features, in the same order.
   fates: List<Fate>,
+  warnings: List<Warning>,
 }
 
 pub type Outcome =
@@ -33,30 +40,54 @@ export fn place_labels(sheet: Sheet) -> Outcome {
 }
 
 fn lay_out(sheet: Sheet) -> Layout {
-  offers = sheet.features.map(feature => spots_for(sheet, feature))
+  scene = Scene.new(sheet)
+  offers = List.filled_by(sheet.features.size, at => offer_for(scene, at))
   entrants = List.filled_by(offers.size, at => entrant(sheet, sheet.features[at], offers[at]))
   contest = Contest.new(entrants)
   choices = contest.settle()
-  fates: List<Fate> = List.filled_by(offers.size, at => {
-    name = sheet.features[at].name else return :unnamed
-    if name.pin is some(pose) { return :pinned(pose) }
-    number = choices[at] else return :left_out(:crowded_out(contest.winners_over(choices, at)))
-    :placed(offers[at][number].pose)
-  })
-
-  Layout { fates }
+  fates =
+    List.filled_by(offers.size, at => fate(sheet.features[at], offers[at], contest, choices, at))
+  Layout { fates, warnings: warnings(scene) }
 }
 
-fn spots_for(sheet: Sheet, feature: Feature) -> List<Spot> {
-  name = feature.name else return []
-  if name.pin is some(pose) { return [Spot { pose, cost: 0.0 }] }
-  :peak(peak) = feature.shape
-  spots.around_peak(peak, name, sheet.gap).sorted_by(spot => spot.cost)
+fn offer_for(scene: Scene, at: Size) -> Offer {
+  name = scene.sheet.features[at].name else return :spots([])
+  if name.pin is some(pose) {
+    :spots([Spot { pose, cost: 0.0 }])
+  } else {
+    spots.offer(scene, at, name)
+  }
 }
 
-fn entrant(sheet: Sheet, feature: Feature, offer: [Spot]) -> Entrant {
+fn fate(feature: Feature, offer: Offer, contest: Contest, choices: [Choice], at: Size) -> Fate {
+  name = feature.name else return :unnamed
+  if name.pin is some(pose) { return :pinned(pose) }
+  match offer {
+    :lacking(lack) => :left_out(:no_spot(lack))
+    :spots(list) => {
+      number = choices[at] else return :left_out(:crowded_out(contest.winners_over(choices, at)))
+      :placed(list[number].pose)
+    }
+  }
+}
+
+fn warnings(scene: Scene) -> List<Warning> {
+  var found = List<Warning>()
+  for at, feature in scene.sheet.features {
+    name = feature.name else continue
+    pose = name.pin else continue
+    for obstacle in scene.obstacles(name.rect_at(pose)) {
+      found.push(Warning { feature: at, obstacle })
+    }
+  }
+
+  found
+}
+
+fn entrant(sheet: Sheet, feature: Feature, offer: Offer) -> Entrant {
   name = feature.name else return Entrant { rank: Rank {}, bids: [] }
-  bids = offer.map(spot => Bid {
+  :spots(list) = offer else return Entrant { rank: Rank {}, bids: [] }
+  bids = list.map(spot => Bid {
     footprint: name.rect_at(spot.pose, sheet.spacing / 2.0),
     cost: spot.cost,
   })

@@ -1,5 +1,5 @@
 import ./placer/sheet { Name }
-import ./placer/samples { name, peak, pinned, point, sheet_of }
+import ./placer/samples { area, name, peak, pinned, point, sheet_of }
 
 fn finished(sheet: Sheet) -> Layout {
   :finished(layout) = place_labels(sheet) else panic("expected a finished map")
@@ -59,4 +59,30 @@ test "pins that overlap both stay, and make the map a draft" {
 test "pins that only touch don't clash" {
   stacked = [peak(60.0, 100.0, pinned(100.0, 100.0)), peak(140.0, 110.0, pinned(100.0, 110.0))]
   expect place_labels(sheet_of(stacked)) is :finished(_)
+}
+
+test "a name in the corner of the frame turns inward" {
+  pose = pose_of(fates_of(sheet_of([peak(595.0, 2.0)]))[0])
+  expect pose.center.x <= 570.0 and pose.center.y >= 5.0
+}
+
+test "a summit just outside the frame isn't named, though its name would fit inside" {
+  expect fates_of(sheet_of([peak(-1.0, 300.0)])) == [:left_out(:no_spot(:off_the_map))]
+}
+
+test "a name avoids an area to keep clear" {
+  sheet = sheet_of([peak(200.0, 200.0)], [area(200.0, 0.0, 400.0, 400.0)])
+  expect pose_of(fates_of(sheet)[0]).center.x < 170.0
+}
+
+test "a name with no clear spot says what's in the way" {
+  sheet = sheet_of([peak(10.0, 200.0)], [area(0.0, 0.0, 9.0, 9.0), area(20.0, 0.0, 400.0, 400.0)])
+  expect fates_of(sheet) == [:left_out(:no_spot(:blocked([:clear_area(1), :edge])))]
+}
+
+test "a pin stays on a clear area and over the edge, with a warning for each" {
+  layout =
+    finished(sheet_of([peak(50.0, 200.0, pinned(10.0, 200.0))], [area(0.0, 0.0, 9.0, 400.0)]))
+  expect layout.fates is [:pinned(_)]
+  expect layout.warnings.map(warning => warning.obstacle) == [:edge, :clear_area(0)]
 }

@@ -25,6 +25,26 @@ pub fn Bounds.meets(self, other: Bounds) -> Bool {
   @left <= other.right and other.left <= @right and @top <= other.bottom and other.top <= @bottom
 }
 
+pub fn Bounds.covers(self, other: Bounds) -> Bool {
+  @left <= other.left and other.right <= @right and @top <= other.top and other.bottom <= @bottom
+}
+
+// Returns where a segment enters and leaves the bounds, as fractions of the way from `start` to
+// `end`, or none if it misses them.
+pub fn Bounds.clip(self, start: Point, end: Point) -> (F64, F64)? {
+  (x_in, x_out) = try clip_axis(start.x, end.x, @left, @right)
+  (y_in, y_out) = try clip_axis(start.y, end.y, @top, @bottom)
+  (enters, leaves) = (max(x_in, y_in), min(x_out, y_out))
+  if enters <= leaves { (enters, leaves) } else { none }
+}
+
+fn clip_axis(start: F64, end: F64, low: F64, high: F64) -> (F64, F64)? {
+  if max(start, end) < low or min(start, end) > high { return none }
+  if start == end { return (0.0, 1.0) }
+  (at_low, at_high) = ((low - start) / (end - start), (high - start) / (end - start))
+  (max(min(at_low, at_high), 0.0), min(max(at_low, at_high), 1.0))
+}
+
 // Bounds that meet nothing, and add nothing to a union.
 pub const nowhere = Bounds {
   left: F64.infinity(),
@@ -40,6 +60,12 @@ pub fn Bounds.union(self, other: Bounds) -> Bounds {
     right: max(@right, other.right),
     bottom: max(@bottom, other.bottom),
   }
+}
+
+pub fn bounds_of(points: [Point]) -> Bounds {
+  var all = nowhere
+  for point in points { all = all.union(Bounds.around(point, 0.0, 0.0)) }
+  all
 }
 
 // A rectangle at any angle. `along` is the direction of its width, and is one unit long.
@@ -76,4 +102,31 @@ fn Rect.has_side_facing(self, other: Rect) -> Bool {
 // Returns how far the rectangle extends from its center in a direction that's one unit long.
 fn Rect.reach_toward(self, direction: Point) -> F64 {
   @half_width * @along.dot(direction).abs() + @half_height * @along.turned().dot(direction).abs()
+}
+
+// Returns a point as the rectangle sees it: x is along its width, from its center.
+fn Rect.local(self, point: Point) -> Point {
+  offset = point - @center
+  Point { x: offset.dot(@along), y: offset.dot(@along.turned()) }
+}
+
+fn Rect.local_bounds(self) -> Bounds {
+  Bounds.around(Point { x: 0.0, y: 0.0 }, @half_width, @half_height)
+}
+
+// Whether the rectangle shares a point with a polygon, whose last corner joins its first.
+pub fn Rect.touches_polygon(self, corners: [Point]) -> Bool {
+  var previous = @local(corners.last() else return false), holds_center = false
+  for corner in corners {
+    next = @local(corner)
+    if @local_bounds().clip(previous, next) is not none { return true }
+    if crosses_positive_x(previous, next) { holds_center = not holds_center }
+    previous = next
+  }
+
+  holds_center
+}
+
+fn crosses_positive_x(a: Point, b: Point) -> Bool {
+  (a.y > 0.0) != (b.y > 0.0) and a.x + (b.x - a.x) * (a.y / (a.y - b.y)) > 0.0
 }

@@ -64,3 +64,24 @@ test "rectangles overlap just when their sides cross or one is inside the other"
     expect a.rect().overlaps(b.rect()) == (sides_cross or a.holds(b.center) or b.holds(a.center))
   }
 }
+
+test "a rectangle touches a triangle just when sides cross or one is inside the other" (seed: u32) {
+  var rng = random.new(seed)
+  for _ in 0..30 {
+    plain = any_plain(edit rng)
+    corners = List.filled_by(3, _ => any_point(edit rng) * 3.0 - 60.0)
+    sides = List.filled_by(3, i => (corners[i], corners[(i + 1) % 3]))
+    sides_cross = sides.any(((a, b)) => plain.has_side_crossing(a, b))
+    is_inside = sides.count(((a, b)) => is_clockwise(a, b, plain.center)) is 0 | 3
+    expected = sides_cross or is_inside or plain.holds(corners[0])
+    expect plain.rect().touches_polygon(corners) == expected
+  }
+}
+
+test "a rectangle can lie in a polygon's bay without touching it" {
+  shore = [(-50, -50), (50, -50), (50, 50), (30, 50), (30, -20), (-30, -20), (-30, 50), (-50, 50)]
+  lake = shore.map(((x, y)) => point(F64(x), F64(y)))
+  expect not level(0.0, 0.0).touches_polygon(lake)
+  expect level(0.0, -35.0).touches_polygon(lake)
+  expect not level(0.0, 0.0).touches_polygon([])
+}

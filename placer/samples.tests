@@ -1,7 +1,7 @@
 // Short ways to write a map, for the other tests.
 
-import ./geometry { Point }
-import ./sheet { Feature, Name, Peak, Pose, Sheet }
+import ./geometry { Bounds, Point }
+import ./sheet { Area, Feature, Name, Peak, Pose, Sheet }
 
 pub fn point(x: F64, y: F64) -> Point { Point { x, y } }
 
@@ -16,4 +16,11 @@ pub fn peak(x: F64, y: F64, label: Name? = name()) -> Feature {
   Feature { shape: :peak(Peak { at: point(x, y), radius: 4.0 }), name: label }
 }
 
-pub fn sheet_of(features: List<Feature>) -> Sheet { Sheet { features } }
+pub fn area(left: F64, top: F64, right: F64, bottom: F64) -> Area {
+  Area { outline: [point(left, top), point(right, top), point(right, bottom), point(left, bottom)] }
+}
+
+// A sheet that's 600 by 600.
+pub fn sheet_of(features: List<Feature>, keep_clear: List<Area> = []) -> Sheet {
+  Sheet { frame: Bounds { left: 0.0, top: 0.0, right: 600.0, bottom: 600.0 }, features, keep_clear }
+}

@@ -1,7 +1,7 @@
 // What the renderer hands to the library. All lengths are in one unit of its choice, such as
 // pixels. x grows to the right, and y grows downward.
 
-import ./geometry { Point, Rect }
+import ./geometry { Bounds, Point, Rect }
 
 // Numbers stop at 1e12, where an F64 gets too coarse to place a label with. That also keeps out NaN
 // and infinity.
@@ -43,13 +43,24 @@ pub type Shape = peak(Peak)
 // Something that's drawn on the map.
 pub data Feature { shape: Shape, name: Name? }
 
+// A polygon that no name may touch, such as a legend or a lake. Its last corner joins its first.
+pub data Area { outline: List<Point> }
+  where outline.all(is_in_range), "an area's corner is out of range"
+
+fn is_frame(bounds: Bounds) -> Bool {
+  -1e12 <= bounds.left < bounds.right <= 1e12 and -1e12 <= bounds.top < bounds.bottom <= 1e12
+}
+
 // One map, to be labeled.
 pub data Sheet {
+  // The part of the map that's shown. Features may run beyond it.
+  frame: Bounds,
   features: List<Feature>,
+  keep_clear: List<Area>,
 
   // How far a name stands from the edge of its own symbol or line.
   gap: Length = 2.0,
 
   // The least room between a name that the library places and any other.
   spacing: Margin = 2.0,
-}
+} where is_frame(frame), "the frame is empty or out of range"

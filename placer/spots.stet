@@ -1,11 +1,43 @@
 // Proposes the places where a name could go.
 
 import math { tau }
-import ./geometry { Point }
+import ./geometry { Bounds, Point }
+import ./scene { Obstacle, Scene }
 import ./sheet { Name, Peak, Pose }
 
 // A place for a name. Its cost is 0 if it's ideal, and about 1 if it's poor.
 pub data Spot { pose: Pose, cost: F64 }
+
+// Why a name has no spot at all.
+pub type Lack =
+  // Its feature lies outside the frame.
+  | off_the_map
+  // Every place that was tried has one of these in the way.
+  | blocked(List<Obstacle>)
+
+// A name's spots, with the cheapest first, or else why it has none.
+pub type Offer = spots(List<Spot>) | lacking(Lack)
+
+// Returns the spots where this feature's name may go, whatever the other names do.
+pub fn offer(scene: Scene, feature: Size, name: Name) -> Offer {
+  :peak(peak) = scene.sheet.features[feature].shape
+  if not scene.sheet.frame.covers(Bounds.around(peak.at, 0.0, 0.0)) {
+    return :lacking(:off_the_map)
+  }
+
+  var spots = List<Spot>(), in_the_way = List<Obstacle>()
+  for spot in around_peak(peak, name, scene.sheet.gap) {
+    obstacles = scene.obstacles(name.rect_at(spot.pose))
+    if obstacles.is_empty() { spots.push(spot) }
+    for obstacle in obstacles { in_the_way.push_unique(obstacle) }
+  }
+
+  if spots.is_empty() {
+    :lacking(:blocked(in_the_way))
+  } else {
+    :spots(spots.sorted_by(spot => spot.cost))
+  }
+}
 
 // The cost of each direction from a summit, clockwise from the right. As in printed maps, the upper
 // right is best, the right is better than the left, and above is better than below.
@@ -14,7 +46,7 @@ const direction_costs = [
 ]
 
 // Returns level spots all around a summit, each of them `gap` from its symbol.
-pub fn around_peak(peak: Peak, name: Name, gap: F64) -> List<Spot> {
+fn around_peak(peak: Peak, name: Name, gap: F64) -> List<Spot> {
   List.filled_by(direction_costs.size, step => {
     turn = tau * F64(step) / F64(direction_costs.size)
     direction = Point { x: turn.cos(), y: turn.sin() }

@@ -15,7 +15,11 @@ fn pinned(x: f64, angle: f64) -> Feature {
 }
 
 fn sheet_of(features: Vec<Feature>) -> Sheet {
-    Sheet::with_defaults(features)
+    Sheet::with_defaults(
+        Bounds { left: 0.0, top: 0.0, right: 600.0, bottom: 600.0 },
+        features,
+        vec![],
+    )
 }
 
 fn refusal(sheet: &Sheet) -> String {
@@ -50,4 +54,15 @@ fn clashing_pins_come_back_unmoved_in_a_draft() {
     for (feature, fate) in sheet.features.iter().zip(layout.fates) {
         assert_eq!(fate, Fate::Pinned(feature.name.as_ref().unwrap().pin.unwrap()));
     }
+}
+
+#[test]
+fn an_empty_frame_and_a_bad_area_are_refused() {
+    let mut sheet = sheet_of(vec![]);
+    sheet.frame.right = sheet.frame.left;
+    assert!(refusal(&sheet).contains("the frame is empty"));
+
+    let mut sheet = sheet_of(vec![]);
+    sheet.keep_clear.push(Area { outline: vec![Point { x: f64::NAN, y: 0.0 }] });
+    assert!(refusal(&sheet).contains("keep_clear[0]"));
 }
