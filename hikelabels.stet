@@ -76,7 +76,8 @@ fn warnings(scene: Scene) -> List<Warning> {
   for at, feature in scene.sheet.features {
     name = feature.name else continue
     pose = name.pin else continue
-    for obstacle in scene.obstacles(name.rect_at(pose)) {
+    rect = name.rect_at(pose)
+    for obstacle in scene.obstacles(at, rect, scene.distance(at, rect)) {
       found.push(Warning { feature: at, obstacle })
     }
   }

@@ -1,5 +1,5 @@
 import ./placer/sheet { Name }
-import ./placer/samples { area, name, peak, pinned, point, sheet_of }
+import ./placer/samples { area, name, peak, pinned, point, sheet_of, trail }
 
 fn finished(sheet: Sheet) -> Layout {
   :finished(layout) = place_labels(sheet) else panic("expected a finished map")
@@ -85,4 +85,46 @@ test "a pin stays on a clear area and over the edge, with a warning for each" {
     finished(sheet_of([peak(50.0, 200.0, pinned(10.0, 200.0))], [area(0.0, 0.0, 9.0, 400.0)]))
   expect layout.fates is [:pinned(_)]
   expect layout.warnings.map(warning => warning.obstacle) == [:edge, :clear_area(0)]
+}
+
+test "a name keeps away from the next summit, even one that has no name" {
+  fates = fates_of(sheet_of([peak(200.0, 200.0), peak(275.0, 195.0, none)]))
+  expect pose_of(fates[0]).center.x <= 200.0
+}
+
+test "twin summits have their names on their outer sides" {
+  fates = fates_of(sheet_of([peak(200.0, 200.0), peak(212.0, 200.0)]))
+  expect pose_of(fates[0]).center.x < 170.0 and pose_of(fates[1]).center.x > 242.0
+}
+
+test "two summits at one point can't be told apart, so neither is named" {
+  expect fates_of(sheet_of([peak(200.0, 200.0, name(9)), peak(200.0, 200.0)])) == [
+    :left_out(:no_spot(:blocked([:neighbor(1)]))),
+    :left_out(:no_spot(:blocked([:neighbor(0)]))),
+  ]
+}
+
+test "a pin that's as near another summit as its own gets a warning" {
+  features = [peak(200.0, 200.0, pinned(260.0, 200.0)), peak(320.0, 200.0, none)]
+  expect finished(sheet_of(features)).warnings == [Warning { feature: 0, obstacle: :neighbor(1) }]
+
+  nearer = [peak(224.0, 200.0, pinned(260.0, 200.0)), features[1]]
+  expect finished(sheet_of(nearer)).warnings.is_empty()
+}
+
+test "a peak's name takes the side that no trail crosses" {
+  fates = fates_of(sheet_of([peak(200.0, 200.0), trail([(230, 0), (230, 600)], none)]))
+  expect pose_of(fates[0]).center.x < 170.0
+}
+
+test "a summit is still named when trails run over it from all sides" {
+  ends = [(0, 300), (0, 0), (300, 0), (600, 0), (600, 300), (600, 600), (300, 600), (0, 600)]
+  trails = ends.map(end => trail([(300, 300), end], none))
+  expect fates_of(sheet_of(trails + [peak(300.0, 300.0)])).last() is some(:placed(_))
+}
+
+test "a peak's name never lies along a trail" {
+  trails = [191, 200, 209].map(y => trail([(0, y), (600, y)], none))
+  fates = fates_of(sheet_of(trails + [peak(200.0, 200.0)]))
+  expect fates[3] is :left_out(:no_spot(:blocked(obstacles))) and obstacles.size == 3
 }

@@ -25,6 +25,15 @@ pub fn Bounds.meets(self, other: Bounds) -> Bool {
   @left <= other.right and other.left <= @right and @top <= other.bottom and other.top <= @bottom
 }
 
+pub fn Bounds.grown(self, margin: F64) -> Bounds {
+  Bounds {
+    left: @left - margin,
+    top: @top - margin,
+    right: @right + margin,
+    bottom: @bottom + margin,
+  }
+}
+
 pub fn Bounds.covers(self, other: Bounds) -> Bool {
   @left <= other.left and other.right <= @right and @top <= other.top and other.bottom <= @bottom
 }
@@ -66,6 +75,21 @@ pub fn bounds_of(points: [Point]) -> Bounds {
   var all = nowhere
   for point in points { all = all.union(Bounds.around(point, 0.0, 0.0)) }
   all
+}
+
+// The ink within `radius` of a segment. It's a disc if the segment has no length.
+pub data Stroke { start: Point, end: Point, radius: F64 }
+
+pub fn Stroke.bounds(self) -> Bounds {
+  Bounds.around(@start, @radius, @radius).union(Bounds.around(@end, @radius, @radius))
+}
+
+fn distance_to_segment(point: Point, start: Point, end: Point) -> F64 {
+  step = end - start
+  length_squared = step.dot(step)
+  if length_squared == 0.0 { return (point - start).length() }
+  nearest = start + step * ((point - start).dot(step) / length_squared).clamp(0.0, 1.0)
+  (point - nearest).length()
 }
 
 // A rectangle at any angle. `along` is the direction of its width, and is one unit long.
@@ -112,6 +136,55 @@ fn Rect.local(self, point: Point) -> Point {
 
 fn Rect.local_bounds(self) -> Bounds {
   Bounds.around(Point { x: 0.0, y: 0.0 }, @half_width, @half_height)
+}
+
+// Returns the distance to the edge of a stroke, which is 0 if they touch.
+pub fn Rect.distance_to(self, stroke: Stroke) -> F64 {
+  (start, end) = (@local(stroke.start), @local(stroke.end))
+  if @local_bounds().clip(start, end) is not none { return 0.0 }
+
+  // The nearest two points include an end of the segment or a corner of the rectangle.
+  var nearest = min(@distance_to_local(start), @distance_to_local(end))
+  for x in [-@half_width, @half_width] {
+    for y in [-@half_height, @half_height] {
+      nearest = min(nearest, distance_to_segment(Point { x, y }, start, end))
+    }
+  }
+
+  max(nearest - stroke.radius, 0.0)
+}
+
+fn Rect.distance_to_local(self, point: Point) -> F64 {
+  Point {
+    x: max(point.x.abs() - @half_width, 0.0),
+    y: max(point.y.abs() - @half_height, 0.0),
+  }.length()
+}
+
+// Whether the rectangle comes within `distance` of a stroke.
+pub fn Rect.is_near(self, stroke: Stroke, distance: F64) -> Bool {
+  stroke.bounds().meets(@bounds.grown(distance)) and @distance_to(stroke) <= distance
+}
+
+// Returns the share of the rectangle's width, from 0 to 1, along which one of these strokes runs
+// through it, or within `margin` above or below it.
+pub fn Rect.share_flanked(self, strokes: [Stroke], margin: F64) -> F64 {
+  spans = strokes.filter_map(stroke => @span_flanked(stroke, margin)).sorted_by(span => span.0)
+  var covered = 0.0, reached = -@half_width
+  for (left, right) in spans {
+    covered += max(right - max(left, reached), 0.0)
+    reached = max(reached, right)
+  }
+
+  covered / (2.0 * @half_width)
+}
+
+fn Rect.span_flanked(self, stroke: Stroke, margin: F64) -> (F64, F64)? {
+  (start, end) = (@local(stroke.start), @local(stroke.end))
+  band = Bounds.around(Point { x: 0.0, y: 0.0 }, @half_width, @half_height + margin + stroke.radius)
+  (enters, leaves) = try band.clip(start, end)
+  (a, b) = (start.x + (end.x - start.x) * enters, start.x + (end.x - start.x) * leaves)
+  (min(a, b), max(a, b))
 }
 
 // Whether the rectangle shares a point with a polygon, whose last corner joins its first.

@@ -85,3 +85,48 @@ test "a rectangle can lie in a polygon's bay without touching it" {
   expect level(0.0, -35.0).touches_polygon(lake)
   expect not level(0.0, 0.0).touches_polygon([])
 }
+
+// Returns 101 points, spread evenly from one end of a segment to the other.
+fn points_along(start: Point, end: Point) -> List<Point> {
+  List.filled_by(101, i => start + (end - start) * (F64(i) / 100.0))
+}
+
+test "the distance to a stroke is that of the nearest two points" (seed: u32) {
+  var rng = random.new(seed)
+  plain = any_plain(edit rng)
+  stroke = Stroke {
+    start: any_point(edit rng),
+    end: any_point(edit rng),
+    radius: rng.float() * 5.0,
+  }
+
+  var nearest = if plain.holds(stroke.start) { 0.0 } else { F64.infinity() }
+  outline = plain.sides().flat_map(((a, b)) => points_along(a, b))
+  for point in points_along(stroke.start, stroke.end) {
+    for other in outline { nearest = min(nearest, (point - other).length()) }
+  }
+
+  // The points are under 0.85 apart, so the nearest two are at most that much too far.
+  sampled = max(nearest - stroke.radius, 0.0)
+  expect sampled - 0.85 <= plain.rect().distance_to(stroke) <= sampled + 1e-9
+}
+
+test "a disc is measured from its edge, to a side or a corner" {
+  disc = Stroke { start: point(0.0, 0.0), end: point(0.0, 0.0), radius: 2.0 }
+  expect level(0.0, 15.0).distance_to(disc) == 8.0 and level(23.0, 9.0).distance_to(disc) == 3.0
+  expect level(23.0, 9.0).is_near(disc, 3.0) and not level(23.0, 9.0).is_near(disc, 2.9)
+}
+
+fn line(x0: F64, y0: F64, x1: F64, y1: F64) -> Stroke {
+  Stroke { start: point(x0, y0), end: point(x1, y1), radius: 0.0 }
+}
+
+test "a line flanks as much of a rectangle as it runs beside" {
+  rect = level(0.0, 0.0)
+  expect rect.share_flanked([line(-99.0, 6.0, 99.0, 6.0)], 2.0) > 0.999
+  expect rect.share_flanked([line(-99.0, 8.0, 99.0, 8.0)], 2.0) == 0.0
+  expect rect.share_flanked([line(0.0, -99.0, 0.0, 99.0)], 2.0) == 0.0
+
+  // What two lines both flank only counts once.
+  expect rect.share_flanked([line(5.0, 6.0, -5.0, 6.0), line(0.0, -6.0, 15.0, -6.0)], 2.0) == 0.5
+}

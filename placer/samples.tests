@@ -1,7 +1,7 @@
 // Short ways to write a map, for the other tests.
 
 import ./geometry { Bounds, Point }
-import ./sheet { Area, Feature, Name, Peak, Pose, Sheet }
+import ./sheet { Area, Feature, Name, Peak, Pose, Sheet, Trail }
 
 pub fn point(x: F64, y: F64) -> Point { Point { x, y } }
 
@@ -14,6 +14,11 @@ pub fn pinned(x: F64, y: F64, angle: F64 = 0.0) -> Name {
 
 pub fn peak(x: F64, y: F64, label: Name? = name()) -> Feature {
   Feature { shape: :peak(Peak { at: point(x, y), radius: 4.0 }), name: label }
+}
+
+pub fn trail(corners: [(Int, Int)], label: Name? = name()) -> Feature {
+  points = corners.map(((x, y)) => point(F64(x), F64(y)))
+  Feature { shape: :trail(Trail { points, width: 2.0 }), name: label }
 }
 
 pub fn area(left: F64, top: F64, right: F64, bottom: F64) -> Area {

@@ -1,7 +1,7 @@
 // What the renderer hands to the library. All lengths are in one unit of its choice, such as
 // pixels. x grows to the right, and y grows downward.
 
-import ./geometry { Bounds, Point, Rect }
+import ./geometry { Bounds, Point, Rect, Stroke }
 
 // Numbers stop at 1e12, where an F64 gets too coarse to place a label with. That also keeps out NaN
 // and infinity.
@@ -38,7 +38,21 @@ pub fn Name.rect_at(self, pose: Pose, margin: F64 = 0.0) -> Rect {
 pub data Peak { at: Point, radius: Margin }
   where is_in_range(at), "a peak's position is out of range"
 
-pub type Shape = peak(Peak)
+// A trail's line, through these points, as wide as it's drawn.
+pub data Trail { points: List<Point>, width: Margin }
+  where points.all(is_in_range), "a trail's point is out of range"
+
+pub type Shape = peak(Peak) | trail(Trail)
+
+// Returns the shape's ink.
+pub fn Shape.strokes(self) -> List<Stroke> {
+  match self {
+    :peak(peak) => [Stroke { start: peak.at, end: peak.at, radius: peak.radius }]
+    :trail(trail) => List.filled_by(max(trail.points.size - 1, 0), at => {
+      Stroke { start: trail.points[at], end: trail.points[at + 1], radius: trail.width / 2.0 }
+    })
+  }
+}
 
 // Something that's drawn on the map.
 pub data Feature { shape: Shape, name: Name? }

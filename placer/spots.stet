@@ -20,15 +20,19 @@ pub type Offer = spots(List<Spot>) | lacking(Lack)
 
 // Returns the spots where this feature's name may go, whatever the other names do.
 pub fn offer(scene: Scene, feature: Size, name: Name) -> Offer {
-  :peak(peak) = scene.sheet.features[feature].shape
+  :peak(peak) = scene.sheet.features[feature].shape else return :spots([])
   if not scene.sheet.frame.covers(Bounds.around(peak.at, 0.0, 0.0)) {
     return :lacking(:off_the_map)
   }
 
   var spots = List<Spot>(), in_the_way = List<Obstacle>()
   for spot in around_peak(peak, name, scene.sheet.gap) {
-    obstacles = scene.obstacles(name.rect_at(spot.pose))
-    if obstacles.is_empty() { spots.push(spot) }
+    rect = name.rect_at(spot.pose)
+    obstacles = scene.obstacles(feature, rect, scene.sheet.gap)
+    if obstacles.is_empty() {
+      spots.push(Spot { ..spot, cost: spot.cost + scene.clutter(feature, rect) })
+    }
+
     for obstacle in obstacles { in_the_way.push_unique(obstacle) }
   }
 
