@@ -1,0 +1,94 @@
+// Finds the stretches of a trail that are gentle enough to set a straight name beside.
+
+import ./geometry { Bounds, Point }
+
+// A straight band that holds a stretch of trail. It runs from left to right, so that a name along
+// it is upright.
+pub data Stretch {
+  // The middle of the line between the stretch's ends, and that line's direction.
+  middle: Point,
+  along: Point,
+
+  // How far the trail strays to each side of that line.
+  above: F64,
+  below: F64,
+}
+
+pub fn Stretch.sway(self) -> F64 { @above + @below }
+
+// Returns the runs of a line that lie in the frame. There's a new one each time it comes back in.
+pub fn runs_in(frame: Bounds, points: [Point]) -> List<List<Point>> {
+  var runs = List<List<Point>>(), is_inside = false
+  for at in 1..points.size {
+    (start, end) = (points[at - 1], points[at])
+    (enters, leaves) = frame.clip(start, end) else {
+      is_inside = false
+      continue
+    }
+
+    if not is_inside { runs.push([start + (end - start) * enters]) }
+    runs[runs.size - 1].push(start + (end - start) * leaves)
+    is_inside = leaves == 1.0
+  }
+
+  runs
+}
+
+pub fn length_of(run: [Point]) -> F64 {
+  var length = 0.0
+  for at in 1..run.size { length += (run[at] - run[at - 1]).length() }
+  length
+}
+
+// Returns the stretches whose ends are `span` apart and that sway by at most `max_sway`, in order.
+// One is tried at each `step` along the run.
+pub fn gentle(run: [Point], span: F64, max_sway: F64, step: F64) -> List<Stretch> {
+  require step > 0.0
+
+  var found = List<Stretch>(), offset = 0.0
+  for at in 1..run.size {
+    segment = run[at] - run[at - 1]
+    length = segment.length()
+    while offset < length {
+      start = run[at - 1] + segment * (offset / length)
+      if stretch_from(start, run[at..], span) is some(stretch) and stretch.sway() <= max_sway {
+        found.push(stretch)
+      }
+
+      offset += step
+    }
+
+    offset -= length
+  }
+
+  found
+}
+
+// Follows the trail until it's `span` from the start, as the crow flies, so that the jitter in a
+// recorded track doesn't count as length. Returns none if it ends first, or doubles back past the
+// start.
+fn stretch_from(start: Point, ahead: [Point], span: F64) -> Stretch? {
+  beyond = try ahead.find_where(point => (point - start).length() >= span)
+  last_within = if beyond == 0 { start } else { ahead[beyond - 1] }
+  chord = leaves_circle(last_within - start, ahead[beyond] - start, span)
+  forward = chord / chord.length()
+
+  // A name on a trail that runs straight up the sheet reads upward.
+  along = if forward.x < 0.0 or (forward.x == 0.0 and forward.y > 0.0) { -forward } else { forward }
+  var above = 0.0, below = 0.0
+  for point in ahead[..beyond] {
+    if (point - start).dot(forward) < 0.0 { return none }
+    down = (point - start).dot(along.turned())
+    (above, below) = (max(above, -down), max(below, down))
+  }
+
+  Stretch { middle: start + chord / 2.0, along, above, below }
+}
+
+// Returns where the segment from `inside` to `outside` crosses a circle around the origin.
+fn leaves_circle(inside: Point, outside: Point, radius: F64) -> Point {
+  direction = (outside - inside) / (outside - inside).length()
+  (ahead, aside) = (inside.dot(direction), inside.dot(direction.turned()))
+  half_chord = max(radius * radius - aside * aside, 0.0).sqrt()  // It can round to just under 0.
+  inside + direction * (half_chord - ahead)
+}
