@@ -93,5 +93,9 @@ fn entrant(sheet: Sheet, feature: Feature, offer: Offer) -> Entrant {
     cost: spot.cost,
   })
 
-  Entrant { rank: Rank { is_pinned: name.pin is not none, importance: name.importance }, bids }
+  is_pinned = name.pin is not none
+  Entrant {
+    rank: Rank { is_pinned, importance: name.importance, is_peak: feature.shape is :peak(_) },
+    bids,
+  }
 }

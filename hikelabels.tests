@@ -1,3 +1,4 @@
+import math { pi }
 import ./placer/sheet { Name }
 import ./placer/samples { area, name, peak, pinned, point, sheet_of, trail }
 
@@ -127,4 +128,76 @@ test "a peak's name never lies along a trail" {
   trails = [191, 200, 209].map(y => trail([(0, y), (600, y)], none))
   fates = fates_of(sheet_of(trails + [peak(200.0, 200.0)]))
   expect fates[3] is :left_out(:no_spot(:blocked(obstacles))) and obstacles.size == 3
+}
+
+fn fate_of(feature: Feature) -> Fate { fates_of(sheet_of([feature]))[0] }
+
+test "a trail's name lies just above its middle" {
+  pose = pose_of(fate_of(trail([(100, 300), (500, 300)])))
+  expect pose.angle == 0.0 and pose.center.y == 292.0 and (pose.center.x - 300.0).abs() <= 5.0
+}
+
+test "a trail's name follows its slope, and is never upside down" {
+  expect (pose_of(fate_of(trail([(400, 400), (100, 100)]))).angle - pi / 4.0).abs() < 1e-9
+  expect (pose_of(fate_of(trail([(400, 100), (100, 400)]))).angle + pi / 4.0).abs() < 1e-9
+}
+
+fn switchbacks() -> List<(Int, Int)> { List.filled_by(30, i => (10 + 10 * i, 300 + 30 * (i % 2))) }
+
+test "a trail's name goes on the straight, and not on the switchbacks" {
+  pose = pose_of(fate_of(trail(switchbacks() + [(400, 330)])))
+  expect pose.center.x > 330.0 and pose.angle.abs() < 0.01
+}
+
+test "a trail that can't carry its name says why" {
+  expect fate_of(trail(switchbacks())) == :left_out(:no_spot(:too_winding))
+  expect fate_of(trail([(100, 100), (159, 100)])) == :left_out(:no_spot(:too_short))
+  expect fate_of(trail([(-500, 100), (30, 100)])) == :left_out(:no_spot(:too_short))
+  expect fate_of(trail([(100, 100), (100, 100)])) == :left_out(:no_spot(:too_short))
+  expect fate_of(trail([])) == :left_out(:no_spot(:too_short))
+  expect fate_of(trail([(-500, 100), (-30, 100)])) == :left_out(:no_spot(:off_the_map))
+}
+
+test "a long-distance trail is named where it crosses the sheet" {
+  expect fate_of(trail([(-900_000_000, 300), (7_000_000_000, 300)])) is :placed(_)
+}
+
+test "a trail's name doesn't sit on the next leg of its own hairpin" {
+  y = pose_of(fate_of(trail([(100, 300), (500, 300), (500, 290), (100, 290)]))).center.y
+  expect y == 282.0 or y == 308.0
+}
+
+test "two trails that run together have their names on their outer sides" {
+  fates = fates_of(sheet_of([trail([(100, 300), (500, 300)]), trail([(100, 320), (500, 320)])]))
+  expect pose_of(fates[0]).center.y < 300.0 and pose_of(fates[1]).center.y > 320.0
+}
+
+test "trails that share a route are named after they part" {
+  fates = fates_of(sheet_of([
+    trail([(0, 300), (400, 300), (550, 200)]),
+    trail([(0, 300), (400, 300), (550, 400)]),
+  ]))
+
+  expect pose_of(fates[0]).center.y < 280.0 and pose_of(fates[1]).center.y > 320.0
+}
+
+// Areas leave one slot, which has room for the name of the peak or of the path.
+fn one_slot(peak_importance: Int, path_importance: Int) -> List<Fate> {
+  features = [
+    trail([(215, 217), (285, 217)], name(path_importance)),
+    peak(200.0, 200.0, name(peak_importance)),
+  ]
+
+  walls = [
+    area(0.0, 0.0, 600.0, 194.5),
+    area(0.0, 0.0, 195.0, 600.0),
+    area(0.0, 219.0, 600.0, 600.0),
+  ]
+  fates_of(sheet_of(features, walls))
+}
+
+test "when one has to go, it's the less important, and the path if they're equal" {
+  expect one_slot(9, 1) is [:left_out(:crowded_out([1])), :placed(_)]
+  expect one_slot(5, 5) is [:left_out(:crowded_out([1])), :placed(_)]
+  expect one_slot(1, 9) is [:placed(_), :left_out(:crowded_out([0]))]
 }

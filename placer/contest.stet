@@ -4,7 +4,7 @@ import ./geometry { Rect }
 import ./index { Index, Part }
 
 // Who keeps a place when there's room for only one. The first field that differs decides.
-pub data Rank { is_pinned: Bool = false, importance: Int = 0 }
+pub data Rank { is_pinned: Bool = false, importance: Int = 0, is_peak: Bool = false }
 pub Rank is Ordered
 
 // A spot that a name may take. Its footprint includes the room that it needs around it.

@@ -12,6 +12,8 @@ pub type Obstacle =
   | clear_area(Size)
   // It could be read as the name of the feature at this position in `features`.
   | neighbor(Size)
+  // It would run into its own symbol or line, as at a switchback.
+  | own_feature
 
 pub type Scene {
   pub readonly sheet: read Sheet,
@@ -50,6 +52,10 @@ pub fn Scene.obstacles(self, feature: Size, rect: Rect, gap: F64) -> List<Obstac
 
   for part in @strokes_near(rect, doubtful_distance(@sheet.features[feature].shape, rect, gap)) {
     if @are_rivals(feature, part.feature) { found.push_unique(:neighbor(part.feature)) }
+  }
+
+  if @strokes_near(rect, gap / 2.0).any(part => part.feature == feature) {
+    found.push(:own_feature)
   }
 
   if @is_peak(feature) {

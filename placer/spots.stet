@@ -3,7 +3,8 @@
 import math { tau }
 import ./geometry { Bounds, Point }
 import ./scene { Obstacle, Scene }
-import ./sheet { Name, Peak, Pose }
+import ./sheet { Name, Peak, Pose, Sheet, Trail }
+import ./stretches { Stretch }
 
 // A place for a name. Its cost is 0 if it's ideal, and about 1 if it's poor.
 pub data Spot { pose: Pose, cost: F64 }
@@ -12,6 +13,10 @@ pub data Spot { pose: Pose, cost: F64 }
 pub type Lack =
   // Its feature lies outside the frame.
   | off_the_map
+  // No run of its trail inside the frame is as long as the name.
+  | too_short
+  // Its trail has no stretch that's straight enough.
+  | too_winding
   // Every place that was tried has one of these in the way.
   | blocked(List<Obstacle>)
 
@@ -20,27 +25,31 @@ pub type Offer = spots(List<Spot>) | lacking(Lack)
 
 // Returns the spots where this feature's name may go, whatever the other names do.
 pub fn offer(scene: Scene, feature: Size, name: Name) -> Offer {
-  :peak(peak) = scene.sheet.features[feature].shape else return :spots([])
-  if not scene.sheet.frame.covers(Bounds.around(peak.at, 0.0, 0.0)) {
-    return :lacking(:off_the_map)
+  sheet = scene.sheet
+  groups = match sheet.features[feature].shape {
+    :peak(peak) => around_peak(sheet, peak, name)
+    :trail(trail) => along_trail(sheet, trail, name)
+  } catch lack {
+    return :lacking(lack)
   }
 
-  var spots = List<Spot>(), in_the_way = List<Obstacle>()
-  for spot in around_peak(peak, name, scene.sheet.gap) {
-    rect = name.rect_at(spot.pose)
-    obstacles = scene.obstacles(feature, rect, scene.sheet.gap)
-    if obstacles.is_empty() {
-      spots.push(Spot { ..spot, cost: spot.cost + scene.clutter(feature, rect) })
+  // Each group gives its first spot that's clear.
+  var spots = List<Spot>(), in_the_way = Set<Obstacle>()
+  for group in groups {
+    for spot in group {
+      rect = name.rect_at(spot.pose)
+      obstacles = scene.obstacles(feature, rect, sheet.gap)
+      if obstacles.is_empty() {
+        spots.push(Spot { ..spot, cost: spot.cost + scene.clutter(feature, rect) })
+        break
+      }
+
+      in_the_way.extend(obstacles)
     }
-
-    for obstacle in obstacles { in_the_way.push_unique(obstacle) }
   }
 
-  if spots.is_empty() {
-    :lacking(:blocked(in_the_way))
-  } else {
-    :spots(spots.sorted_by(spot => spot.cost))
-  }
+  if spots.is_empty() { return :lacking(:blocked(in_the_way.keys())) }
+  :spots(spots.sorted_by(spot => spot.cost))
 }
 
 // The cost of each direction from a summit, clockwise from the right. As in printed maps, the upper
@@ -49,14 +58,16 @@ const direction_costs = [
   0.10, 0.20, 0.15, 0.35, 0.40, 0.55, 0.45, 0.50, 0.35, 0.40, 0.25, 0.30, 0.20, 0.15, 0.00, 0.10,
 ]
 
-// Returns level spots all around a summit, each of them `gap` from its symbol.
-fn around_peak(peak: Peak, name: Name, gap: F64) -> List<Spot> {
+// Returns level spots all around a summit, each in a group of its own.
+fn around_peak(sheet: Sheet, peak: Peak, name: Name) -> List<List<Spot>> {
+  if not sheet.frame.covers(Bounds.around(peak.at, 0.0, 0.0)) { fail Lack.off_the_map }
+
   List.filled_by(direction_costs.size, step => {
     turn = tau * F64(step) / F64(direction_costs.size)
     direction = Point { x: turn.cos(), y: turn.sin() }
-    touch = peak.at + direction * (peak.radius + gap)
+    touch = peak.at + direction * (peak.radius + sheet.gap)
     center = touch + Point { x: side(direction.x) * name.width, y: side(direction.y) * name.height }
-    Spot { pose: Pose { center, angle: 0.0 }, cost: direction_costs[step] }
+    [Spot { pose: Pose { center, angle: 0.0 }, cost: direction_costs[step] }]
   })
 }
 
@@ -64,4 +75,67 @@ fn around_peak(peak: Peak, name: Name, gap: F64) -> List<Spot> {
 // straight above, below or beside it.
 fn side(toward: F64) -> F64 {
   if toward > 0.1 { 0.5 } else if toward < -0.1 { -0.5 } else { 0.0 }
+}
+
+// A very long trail is tried in longer steps, so that it takes about this many.
+const max_steps = 2000.0
+
+// A trail's stretches are divided into this many sections, so that its spots are spread along it.
+const max_sections = 24
+
+// Returns a group of spots for each side of each section of a trail, with the cheapest first.
+fn along_trail(sheet: Sheet, trail: Trail, name: Name) -> List<List<Spot>> {
+  found = gentle_stretches(sheet.frame, trail, name)
+  distance = trail.width / 2.0 + sheet.gap + name.height / 2.0
+  var groups = List<List<Spot>>()
+  for is_above in [true, false] {
+    spots = List.filled_by(found.size, at => {
+      progress = (F64(at) + 0.5) / F64(found.size)
+      pose = pose_beside(found[at], distance, is_above)
+      Spot {
+        pose,
+        cost: trail_cost(found[at].sway() / name.height, pose.angle, progress, is_above),
+      }
+    })
+
+    for section in spots.chunks(found.size.ceil_div(max_sections)) {
+      groups.push(section.sorted_by(spot => spot.cost))
+    }
+  }
+
+  groups
+}
+
+// A stretch is gentle if it's as long as the name, and sways by no more than the name's height.
+fn gentle_stretches(frame: Bounds, trail: Trail, name: Name) -> List<Stretch> {
+  if trail.points.size < 2 { fail Lack.too_short }
+  runs = stretches.runs_in(frame, trail.points)
+  if runs.is_empty() { fail Lack.off_the_map }
+
+  lengths = runs.map(run => stretches.length_of(run))
+  if lengths.all(length => length < name.width) { fail Lack.too_short }
+
+  step = max(name.height / 2.0, math.sum(lengths) / max_steps)
+  found = runs.flat_map(run => stretches.gentle(run, name.width, name.height, step))
+  if found.is_empty() { fail Lack.too_winding }
+  found
+}
+
+// Returns the pose whose center is `distance` beyond the farthest that the trail strays that way.
+fn pose_beside(stretch: Stretch, distance: F64, is_above: Bool) -> Pose {
+  down = if is_above { -(stretch.above + distance) } else { stretch.below + distance }
+  Pose {
+    center: stretch.middle + stretch.along.turned() * down,
+    angle: stretch.along.y.atan2(stretch.along.x),
+  }
+}
+
+// A trail's name reads best above a straight, level stretch, halfway along. `sway` is in heights of
+// the name, and `progress` runs from 0 to 1 along the trail.
+fn trail_cost(sway: F64, angle: F64, progress: F64, is_above: Bool) -> F64 {
+  steepness = angle.abs() / (tau / 4.0)
+  0.6 * sway
+    + 0.3 * steepness * steepness
+    + 0.4 * (progress - 0.5).abs()
+    + if is_above { 0.0 } else { 0.1 }
 }
