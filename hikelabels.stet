@@ -1,5 +1,6 @@
 // Places the names of peaks and trails on a hiking map.
 
+import ./placer/anneal
 import ./placer/contest { Bid, Choice, Contest, Entrant, Rank }
 import ./placer/pins { Clash }
 import ./placer/scene { Obstacle, Scene }
@@ -44,7 +45,7 @@ fn lay_out(sheet: Sheet) -> Layout {
   offers = List.filled_by(sheet.features.size, at => offer_for(scene, at))
   entrants = List.filled_by(offers.size, at => entrant(sheet, sheet.features[at], offers[at]))
   contest = Contest.new(entrants)
-  choices = contest.settle()
+  choices = contest.settle(anneal.arrange(contest, sheet.sweeps, sheet.seed))
   fates =
     List.filled_by(offers.size, at => fate(sheet.features[at], offers[at], contest, choices, at))
   Layout { fates, warnings: warnings(scene) }

@@ -26,34 +26,42 @@ pub fn Contest.new(take entrants: List<Entrant>) -> Contest {
 
 fn Contest.footprint(self, bid: Part) -> Rect { @entrants[bid.feature].bids[bid.number].footprint }
 
-// Returns the entrants whose choices overlap a bid.
-fn Contest.blockers(self, choices: [Choice], bid: Part) -> List<Size> {
+// Returns every bid that overlaps this one, whoever made it.
+pub fn Contest.overlapping(self, bid: Part) -> List<Part> {
   footprint = @footprint(bid)
-  var found = List<Size>()
-  for other in @index.parts_in(footprint.bounds) {
-    if choices[other.feature] == other.number and footprint.overlaps(@footprint(other)) {
-      found.push(other.feature)
-    }
-  }
-
-  found
+  @index.parts_in(footprint.bounds).filter(other => footprint.overlaps(@footprint(other)))
 }
 
-// Gives each pin its place, and each other entrant its first bid that's still free, from the
-// highest rank down.
-pub fn Contest.settle(self) -> List<Choice> {
-  var choices = List<Choice>.filled(@entrants.size, none)
+// Returns the entrants whose choices overlap a bid.
+fn Contest.blockers(self, choices: [Choice], bid: Part) -> List<Size> {
+  @overlapping(bid)
+    .filter(other => choices[other.feature] == other.number)
+    .map(other => other.feature)
+}
+
+// Hands out the room, from the highest rank down. A pin always gets its place. Any other entrant
+// gets the bid that it wishes for if that's still free, or else its first that is.
+pub fn Contest.settle(self, wishes: [Choice]) -> List<Choice> {
+  require wishes.size == @entrants.size
+
+  // Among equals, those with a wish go first, so that the others can't spoil it.
   var turns = List.filled_by(@entrants.size, feature => feature)
-  turns.sort_by(feature => (@entrants[feature].rank, -feature))
+  turns.sort_by(feature => (@entrants[feature].rank, wishes[feature] is not none, -feature))
+
+  var choices = List<Choice>.filled(@entrants.size, none)
   for feature in reverse turns {
     is_pinned = @entrants[feature].rank.is_pinned
-    choices[feature] = if is_pinned { 0 } else { @first_free_bid(choices, feature) }
+    choices[feature] = if is_pinned { 0 } else { @free_bid(choices, feature, wishes[feature]) }
   }
 
   choices
 }
 
-fn Contest.first_free_bid(self, choices: [Choice], feature: Size) -> Choice {
+fn Contest.free_bid(self, choices: [Choice], feature: Size, wish: Choice) -> Choice {
+  if wish is some(number) and @blockers(choices, Part { feature, number }).is_empty() {
+    return number
+  }
+
   for number in 0..@entrants[feature].bids.size {
     if @blockers(choices, Part { feature, number }).is_empty() { return number }
   }

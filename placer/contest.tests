@@ -11,16 +11,22 @@ fn entrant(importance: Int, places: [Int]) -> Entrant {
 }
 
 test "the higher rank gets the room, wherever it's listed" {
-  expect Contest.new([entrant(1, [0]), entrant(2, [5])]).settle() == [none, 0]
-  expect Contest.new([entrant(2, [0]), entrant(1, [5])]).settle() == [0, none]
+  expect Contest.new([entrant(1, [0]), entrant(2, [5])]).settle([none, none]) == [none, 0]
+  expect Contest.new([entrant(2, [0]), entrant(1, [5])]).settle([none, none]) == [0, none]
 }
 
 test "a lower rank takes its next bid if that's free" {
-  expect Contest.new([entrant(1, [0, 9, 15, 30]), entrant(2, [5])]).settle() == [2, 0]
+  expect Contest.new([entrant(1, [0, 9, 15, 30]), entrant(2, [5])]).settle([none, none]) == [2, 0]
 }
 
 test "only names that rank at least as high are blamed for a loss" {
   contest = Contest.new([entrant(5, [0]), entrant(3, [8]), entrant(1, [16])])
-  choices = contest.settle()
+  choices = contest.settle([none, none, none])
   expect choices == [0, none, 0] and contest.winners_over(choices, 1) == [0]
+}
+
+test "a wish is granted only if no higher rank needs the room" {
+  contest = Contest.new([entrant(1, [30, 0]), entrant(2, [5, 60])])
+  expect contest.settle([1, 1]) == [1, 1]
+  expect contest.settle([1, none]) == [0, 0]
 }

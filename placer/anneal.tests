@@ -1,0 +1,81 @@
+import ./contest { Bid, Rank }
+import ./geometry { Point, Rect }
+
+// A bid that's 10 wide, on one line with all the others.
+fn bid(x: Int, cost: F64 = 0.0) -> Bid {
+  Bid { footprint: Rect.new(Point { x: F64(x), y: 0.0 }, 0.0, 10.0, 1.0), cost }
+}
+
+fn entrant(importance: Int, places: [Int]) -> Entrant {
+  Entrant { rank: Rank { importance }, bids: places.map(x => bid(x)) }
+}
+
+fn annealed(entrants: List<Entrant>) -> List<Choice> { arrange(Contest.new(entrants), 100, 1) }
+
+test "a major name steps aside to make room for a minor one" {
+  expect annealed([entrant(9, [0, 50]), entrant(1, [5])]) == [1, 0]
+}
+
+test "a minor name goes if that lets two major ones fit" {
+  expect annealed([entrant(9, [0, 50]), entrant(8, [5]), entrant(1, [55])]) == [1, 0, none]
+}
+
+test "a major name isn't traded for two minor ones" {
+  expect annealed([entrant(2, [8]), entrant(1, [0]), entrant(1, [16])]) == [0, none, none]
+}
+
+test "among equals, two names are better than one" {
+  expect annealed([entrant(1, [8]), entrant(1, [0]), entrant(1, [16])]) == [none, 0, 0]
+}
+
+test "a name gives up a little so that another gains a lot" {
+  first = Entrant { rank: Rank { importance: 2 }, bids: [bid(0, 0.0), bid(50, 0.1)] }
+  second = Entrant { rank: Rank { importance: 1 }, bids: [bid(5, 0.0), bid(90, 0.9)] }
+  expect annealed([first, second]) == [1, 0]
+}
+
+test "a pin is never pushed, even by a more important name" {
+  pin = Entrant { rank: Rank { is_pinned: true }, bids: [bid(0)] }
+  expect annealed([pin, entrant(9, [5])]) == [0, none]
+}
+
+// Weighs the names that are shown so that one outweighs all of a lower importance.
+fn worth(importance: Int) -> Int { Int(10).pow(importance) }
+
+// Tries every arrangement.
+fn best_worth(names: [(Int, List<Int>)], taken: List<Int>) -> Int {
+  (importance, places) = names.first() else return 0
+  var best = best_worth(names[1..], taken)
+  for x in places {
+    if taken.all(other => (other - x).abs() >= 10) {
+      best = max(best, worth(importance) + best_worth(names[1..], taken + [x]))
+    }
+  }
+
+  best
+}
+
+test "on small crowded maps, it keeps all the top names that fit, and nearly always the best set" {
+  var misses = 0
+  for seed in 0..2000 {
+    var rng = random.new(seed)
+    names =
+      List.filled_by(8, _ => (rng.below(4), List.filled_by(1 + rng.below(3), _ => rng.below(70))))
+    choices = annealed(names.map(((importance, places)) => entrant(importance, places)))
+
+    var total = 0, taken = List<Int>()
+    for at, (importance, places) in names {
+      x = places[choices[at] else continue]
+      expect taken.all(other => (other - x).abs() >= 10)
+      taken.push(x)
+      total += worth(importance)
+    }
+
+    best = best_worth(names, [])
+    expect total / worth(3) == best / worth(3)
+    if total != best { misses += 1 }
+  }
+
+  // Annealing isn't exhaustive, and a few maps need a longer chain of moves than it tries.
+  expect misses <= 10
+}
