@@ -201,3 +201,9 @@ test "when one has to go, it's the less important, and the path if they're equal
   expect one_slot(5, 5) is [:left_out(:crowded_out([1])), :placed(_)]
   expect one_slot(1, 9) is [:placed(_), :left_out(:crowded_out([0]))]
 }
+
+test "a peak's name slides along to fit between two other summits" {
+  features = [peak(200.0, 200.0), peak(170.0, 189.0, none), peak(260.0, 189.0, none)]
+  fates = fates_of(sheet_of(features, [area(0.0, 194.5, 600.0, 600.0)]))
+  expect (pose_of(fates[0]).center - point(215.0, 189.0)).length() < 1e-9
+}

@@ -58,18 +58,31 @@ const direction_costs = [
   0.10, 0.20, 0.15, 0.35, 0.40, 0.55, 0.45, 0.50, 0.35, 0.40, 0.25, 0.30, 0.20, 0.15, 0.00, 0.10,
 ]
 
+// A name that's straight above or below its summit may also slide by these shares of its width, to
+// fit between the neighbors.
+const slides = [-0.375, -0.25, -0.125, 0.125, 0.25, 0.375]
+
 // Returns level spots all around a summit, each in a group of its own.
 fn around_peak(sheet: Sheet, peak: Peak, name: Name) -> List<List<Spot>> {
   if not sheet.frame.covers(Bounds.around(peak.at, 0.0, 0.0)) { fail Lack.off_the_map }
 
-  List.filled_by(direction_costs.size, step => {
+  var groups = List<List<Spot>>()
+  for step, cost in direction_costs {
     turn = tau * F64(step) / F64(direction_costs.size)
     direction = Point { x: turn.cos(), y: turn.sin() }
     touch = peak.at + direction * (peak.radius + sheet.gap)
     center = touch + Point { x: side(direction.x) * name.width, y: side(direction.y) * name.height }
-    [Spot { pose: Pose { center, angle: 0.0 }, cost: direction_costs[step] }]
-  })
+    groups.push([level_spot(center, cost)])
+    if side(direction.x) != 0.0 { continue }
+    for slide in slides {
+      groups.push([level_spot(center + Point { x: slide * name.width, y: 0.0 }, cost + 0.1)])
+    }
+  }
+
+  groups
 }
+
+fn level_spot(center: Point, cost: F64) -> Spot { Spot { pose: Pose { center, angle: 0.0 }, cost } }
 
 // A label touches the circle around a summit with a corner, or with the middle of a side if it's
 // straight above, below or beside it.
