@@ -3,7 +3,7 @@
 ## Open questions about the spec
 - **What if two pins overlap?** No labels may overlap in the finished map, and pins may not move. Both pins stay, the clash is reported, and the layout is returned as a draft and not as a finished map.
 - **What if a pin breaks another rule,** by covering a clear area, leaving the frame or lying near a neighbor? It stays and gets a warning. The map still counts as finished, since she put it there.
-- **May a peak's name cross a trail?** Yes, as a last resort, or a summit where several trails meet could never be named. It may not lie along a trail, since that's how a trail's name looks.
+- **May a peak's name cross a trail?** Yes, at a high cost in the scoring, or a summit where several trails meet could never be named. It may not lie along a trail, since that's how a trail's name looks.
 - **What if a major peak has no place that couldn't be misread,** because lesser summits ring it? It's left out, and the reason names those summits, so that she can pin it or drop a symbol. Leaving out their names wouldn't help.
 - **Does a major trail outrank a minor peak?** Yes. Her importance decides, and a peak only wins a tie.
 

@@ -2,3 +2,5 @@
 pub mod font;
 pub mod range;
 pub mod report;
+pub mod svg;
+pub mod terrain;

@@ -7,6 +7,8 @@ pub const FRAME: Bounds = Bounds { left: 0.0, top: 0.0, right: 1200.0, bottom: 8
 pub const LEGEND: Bounds = Bounds { left: 16.0, top: 684.0, right: 286.0, bottom: 784.0 };
 pub const LAKE: Point = Point { x: 850.0, y: 610.0 };
 
+const PIN: Point = Point { x: 560.0, y: 301.5 };
+
 /// A summit or a trail, with all that's needed to draw it.
 pub struct Landmark {
     pub text: String,
@@ -33,7 +35,7 @@ const MAJOR_PEAKS: [(&str, f64, f64, i64); 5] = [
 const MAJOR_TRAILS: [(&str, &[(f64, f64)]); 5] = [
     ("Skyline Traverse", &[(-20.0, 170.0), (250.0, 250.0), (590.0, 320.0), (950.0, 210.0)]),
     ("Drovers' Road", &[(-20.0, 520.0), (330.0, 440.0), (690.0, 490.0), (1220.0, 340.0)]),
-    ("Pilgrims' Way", &[(720.0, 820.0), (690.0, 490.0), (590.0, 320.0)]),
+    ("Pilgrims' Way", &[(700.0, 820.0), (720.0, 730.0), (690.0, 490.0), (590.0, 320.0)]),
     ("North Pass Trail", &[(150.0, -20.0), (480.0, 110.0), (790.0, 70.0), (1220.0, 90.0)]),
     ("Lakeshore Trail", &[(720.0, 730.0), (980.0, 710.0), (1080.0, 470.0)]),
 ];
@@ -44,14 +46,16 @@ const WORDS: [&str; 32] = [
     "Rowan", "Shepherd", "Vesper", "Wren", "Yarrow", "Copper", "Aspen", "Badger", "Echo", "Flint",
     "Hermit", "Lichen", "Moss", "Plover",
 ];
-const PEAK_KINDS: [&str; 7] = ["Crag", "Pike", "Knoll", "Tor", "Spire", "Fell", "Dome"];
+const PEAK_KINDS: [&str; 9] =
+    ["Crag", "Pike", "Knoll", "Tor", "Spire", "Fell", "Dome", "Nab", "Hill"];
 const PATH_KINDS: [&str; 3] = ["Path", "Track", "Spur"];
 
 impl Range {
     /// The major peaks and trails are always the same. The seed chooses the lesser ones.
     pub fn invent(seed: u64) -> Range {
         let mut dice = Dice(seed);
-        let shore = (0..48).map(|i| shore_point(f64::from(i) / 48.0 * TAU)).collect();
+        let bearings = (0..96).map(|i| f64::from(i) / 96.0 * TAU);
+        let shore = bearings.map(|bearing| step(LAKE, bearing, lake_radius(bearing))).collect();
         let mut range = Range { landmarks: vec![], shore };
         for (text, x, y, meters) in MAJOR_PEAKS {
             range.add_peak(text.into(), Point { x, y }, meters);
@@ -64,8 +68,8 @@ impl Range {
         range.add_minor_peaks(&mut dice);
         range.add_paths(&mut dice);
 
-        // The mapmaker wants the highest summit's name squarely above it.
-        range.landmarks[0].pin = Some(Pose { center: Point { x: 586.0, y: 297.0 }, angle: 0.0 });
+        // The highest summit is the busiest, so the mapmaker places its name by hand.
+        range.landmarks[0].pin = Some(Pose { center: PIN, angle: 0.0 });
         range
     }
 
@@ -114,8 +118,9 @@ impl Range {
             let reach = dice.between(35.0, 190.0);
             let at = step(Point { x, y }, dice.between(0.0, TAU), reach);
             let is_open = self.summits().all(|(other, _)| distance(at, other) > 24.0);
-            if is_open && distance(at, LAKE) > 130.0 && at.x < FRAME.right - 10.0 {
-                let text = format!("{} {}", WORDS[i % 32], PEAK_KINDS[i % 7]);
+            let is_under_pin = (at.x - PIN.x).abs() < 70.0 && (at.y - PIN.y).abs() < 28.0;
+            if is_open && !is_under_pin && distance(at, LAKE) > 130.0 && at.x < FRAME.right - 10.0 {
+                let text = format!("{} {}", WORDS[i % 32], PEAK_KINDS[i % 9]);
                 let height = meters as f64 - 150.0 - reach * dice.between(3.0, 4.2);
                 self.add_peak(text, at, height.min(2790.0) as i64);
             }
@@ -157,9 +162,9 @@ fn wander(from: Point, to: Point, switchbacks: f64, dice: &mut Dice) -> Vec<Poin
     (0..=count as u32).map(point).collect()
 }
 
-fn shore_point(angle: f64) -> Point {
-    let radius = 62.0 + 26.0 * (2.0 * angle + 0.6).cos() + 7.0 * (5.0 * angle).sin();
-    step(LAKE, angle, radius)
+/// Returns how far the shore is from the middle of the lake, on this bearing.
+pub fn lake_radius(bearing: f64) -> f64 {
+    62.0 + 20.0 * (2.0 * bearing + 0.6).cos() + 5.0 * (5.0 * bearing).sin()
 }
 
 fn step(from: Point, heading: f64, length: f64) -> Point {

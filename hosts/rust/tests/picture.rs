@@ -1,5 +1,6 @@
 //! The invented range, from its landmarks to what the mapmaker sees.
-use mapmaker::{range::Range, report};
+use mapmaker::{range::Range, report, svg};
+use std::process::Command;
 use stet_hikelabels::*;
 
 fn finished(range: &Range) -> Layout {
@@ -46,4 +47,24 @@ fn clashing_pins_are_reported_by_name() {
     let lines = report::lines(&range, &layout, &clashes);
     assert_eq!(lines[0], "The pins of Mount Orrin and The Anvil overlap.");
     assert!(lines.contains(&"The pin of The Anvil is too near Mount Orrin.".to_string()));
+}
+
+#[test]
+fn the_program_draws_each_name_that_has_a_place_and_no_other() {
+    let output = Command::new(env!("CARGO_BIN_EXE_mapmaker")).arg("7").output().unwrap();
+    assert!(output.status.success());
+
+    let range = Range::invent(7);
+    let layout = finished(&range);
+    let picture = String::from_utf8(output.stdout).unwrap();
+    assert!(picture == svg::draw(&range, &layout), "the same seed drew another map");
+    for (landmark, fate) in range.landmarks.iter().zip(&layout.fates) {
+        let times_drawn = picture.matches(&format!(">{}</text>", landmark.text)).count();
+        assert_eq!(
+            times_drawn,
+            usize::from(!matches!(fate, Fate::LeftOut(_))),
+            "{}",
+            landmark.text
+        );
+    }
 }
