@@ -90,7 +90,7 @@ fn entrant(sheet: Sheet, feature: Feature, offer: Offer) -> Entrant {
   name = feature.name else return Entrant { rank: Rank {}, bids: [] }
   :spots(list) = offer else return Entrant { rank: Rank {}, bids: [] }
   bids = list.map(spot => Bid {
-    footprint: name.rect_at(spot.pose, sheet.spacing / 2.0),
+    footprint: name.footprint_at(spot.pose, sheet.spacing),
     cost: spot.cost,
   })
 

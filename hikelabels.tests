@@ -207,3 +207,8 @@ test "a peak's name slides along to fit between two other summits" {
   fates = fates_of(sheet_of(features, [area(0.0, 194.5, 600.0, 600.0)]))
   expect (pose_of(fates[0]).center - point(215.0, 189.0)).length() < 1e-9
 }
+
+test "two names in a line don't run together" {
+  features = [peak(200.0, 200.0), peak(330.0, 191.0, pinned(299.0, 191.0))]
+  expect pose_of(fates_of(sheet_of(features))[0]).center.y > 205.0
+}

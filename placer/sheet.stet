@@ -29,9 +29,13 @@ pub data Name {
   where if pin is some(pose) { is_in_range(pose.center) and pose.angle.abs() <= 1e12 },
     "a pin is out of range"
 
-// Returns the rectangle that the name fills, with a margin on each side.
-pub fn Name.rect_at(self, pose: Pose, margin: F64 = 0.0) -> Rect {
-  Rect.new(pose.center, pose.angle, @width + 2.0 * margin, @height + 2.0 * margin)
+// Returns the rectangle that the name fills.
+pub fn Name.rect_at(self, pose: Pose) -> Rect { Rect.new(pose.center, pose.angle, @width, @height) }
+
+// Returns that rectangle with the name's half of the room between it and another. It takes more at
+// its ends, since two names in a line would read as one if only a word's space parted them.
+pub fn Name.footprint_at(self, pose: Pose, spacing: Margin) -> Rect {
+  Rect.new(pose.center, pose.angle, @width + spacing + 0.7 * @height, @height + spacing)
 }
 
 // A summit, whose symbol fits in a circle of this radius.
