@@ -212,3 +212,13 @@ test "two names in a line don't run together" {
   features = [peak(200.0, 200.0), peak(330.0, 191.0, pinned(299.0, 191.0))]
   expect pose_of(fates_of(sheet_of(features))[0]).center.y > 205.0
 }
+
+test "a trail's name keeps farther from a neighbor where its own trail bends away" {
+  neighbor = trail([(0, 276), (600, 276)], none)
+  below = [area(0.0, 311.0, 600.0, 600.0)]
+  straight = trail([(100, 300), (160, 300)])
+  bent = trail([(100, 300), (130, 309), (160, 300)])
+  expect fates_of(sheet_of([straight, neighbor], below))[0] is :placed(_)
+  expect fates_of(sheet_of([bent, neighbor], below))[0] is :left_out(:no_spot(:blocked(obstacles)))
+    and obstacles.has(:neighbor(1))
+}

@@ -2,7 +2,7 @@
 
 import ./geometry { Rect, Stroke }
 import ./index { Index, Part }
-import ./sheet { Shape, Sheet }
+import ./sheet { Sheet }
 
 // What's wrong with a place, whatever the other names do.
 pub type Obstacle =
@@ -31,11 +31,7 @@ pub fn Scene.new(sheet: Sheet) -> Scene {
 
 // A name that stands `gap` from its own feature could be mistaken for that of any other this close.
 // Twice the gap isn't enough when the gap is small, since the eye measures by the size of the text.
-// A trail's name needs more room than a peak's, since its trail may bend away from it.
-pub fn doubtful_distance(shape: Shape, rect: Rect, gap: F64) -> F64 {
-  height = 2.0 * rect.half_height
-  2.0 * gap + if shape is :peak(_) { height / 2.0 } else { height }
-}
+pub fn doubtful_distance(rect: Rect, gap: F64) -> F64 { 2.0 * gap + rect.half_height }
 
 // A peak's name looks like a trail's once a trail runs along more than this share of it.
 const max_share_flanked = 0.5
@@ -50,10 +46,7 @@ pub fn Scene.obstacles(self, feature: Size, rect: Rect, gap: F64) -> List<Obstac
     }
   }
 
-  for part in @strokes_near(rect, doubtful_distance(@sheet.features[feature].shape, rect, gap)) {
-    if @are_rivals(feature, part.feature) { found.push_unique(:neighbor(part.feature)) }
-  }
-
+  found.append(@rivals_near(feature, rect, doubtful_distance(rect, gap)))
   if @strokes_near(rect, gap / 2.0).any(part => part.feature == feature) {
     found.push(:own_feature)
   }
@@ -71,11 +64,9 @@ pub fn Scene.obstacles(self, feature: Size, rect: Rect, gap: F64) -> List<Obstac
 // Returns the cost of what lies around a spot that has no obstacle. A name is clearer with no other
 // summit or trail anywhere near it, and is hard to read with a trail through it.
 pub fn Scene.clutter(self, feature: Size, rect: Rect) -> F64 {
-  distance = doubtful_distance(@sheet.features[feature].shape, rect, @sheet.gap)
+  distance = doubtful_distance(rect, @sheet.gap)
   var cost = 0.0
-  if @strokes_near(rect, 2.0 * distance).any(part => @are_rivals(feature, part.feature)) {
-    cost += 0.4
-  }
+  if not @rivals_near(feature, rect, 2.0 * distance).is_empty() { cost += 0.4 }
 
   if @is_peak(feature) {
     trails = @trails_near(rect, distance)
@@ -84,6 +75,16 @@ pub fn Scene.clutter(self, feature: Size, rect: Rect) -> F64 {
   }
 
   cost
+}
+
+// Returns the features within `distance` of a name that it has to keep away from.
+pub fn Scene.rivals_near(self, feature: Size, rect: Rect, distance: F64) -> List<Obstacle> {
+  var found = List<Obstacle>()
+  for part in @strokes_near(rect, distance) {
+    if @are_rivals(feature, part.feature) { found.push_unique(:neighbor(part.feature)) }
+  }
+
+  found
 }
 
 // Whether a feature's name has to keep its distance from another feature. A peak's name may cross a

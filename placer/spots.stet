@@ -1,13 +1,14 @@
 // Proposes the places where a name could go.
 
 import math { tau }
-import ./geometry { Bounds, Point }
+import ./geometry { Bounds, Point, Rect }
 import ./scene { Obstacle, Scene }
 import ./sheet { Name, Peak, Pose, Sheet, Trail }
 import ./stretches { Stretch }
 
-// A place for a name. Its cost is 0 if it's ideal, and about 1 if it's poor.
-pub data Spot { pose: Pose, cost: F64 }
+// A place for a name. Its cost is 0 if it's ideal, and about 1 if it's poor. A trail bends
+// away from its name by `sway`.
+pub data Spot { pose: Pose, cost: F64, sway: F64 = 0.0 }
 
 // Why a name has no spot at all.
 pub type Lack =
@@ -38,7 +39,7 @@ pub fn offer(scene: Scene, feature: Size, name: Name) -> Offer {
   for group in groups {
     for spot in group {
       rect = name.rect_at(spot.pose)
-      obstacles = scene.obstacles(feature, rect, sheet.gap)
+      obstacles = obstacles_at(scene, feature, rect, spot.sway)
       if obstacles.is_empty() {
         spots.push(Spot { ..spot, cost: spot.cost + scene.clutter(feature, rect) })
         break
@@ -50,6 +51,14 @@ pub fn offer(scene: Scene, feature: Size, name: Name) -> Offer {
 
   if spots.is_empty() { return :lacking(:blocked(in_the_way.keys())) }
   :spots(spots.sorted_by(spot => spot.cost))
+}
+
+fn obstacles_at(scene: Scene, feature: Size, rect: Rect, sway: F64) -> List<Obstacle> {
+  obstacles = scene.obstacles(feature, rect, scene.sheet.gap)
+  if not obstacles.is_empty() or sway == 0.0 { return obstacles }
+
+  // A name has to be nearest its own trail even where that has bent away.
+  scene.rivals_near(feature, rect, 2.0 * scene.sheet.gap + sway)
 }
 
 // The cost of each direction from a summit, clockwise from the right. As in printed maps, the upper
@@ -105,10 +114,8 @@ fn along_trail(sheet: Sheet, trail: Trail, name: Name) -> List<List<Spot>> {
     spots = List.filled_by(found.size, at => {
       progress = (F64(at) + 0.5) / F64(found.size)
       pose = pose_beside(found[at], distance, is_above)
-      Spot {
-        pose,
-        cost: trail_cost(found[at].sway() / name.height, pose.angle, progress, is_above),
-      }
+      sway = found[at].sway()
+      Spot { pose, cost: trail_cost(sway / name.height, pose.angle, progress, is_above), sway }
     })
 
     for section in spots.chunks(found.size.ceil_div(max_sections)) {
