@@ -1,0 +1,111 @@
+//! Audits the layouts of invented ranges, and of random maps that are far more crowded.
+mod audit;
+
+use audit::audit;
+use mapmaker::range::{Dice, Range};
+use stet_hikelabels::*;
+
+/// A square map with `count` features, each of which has about `room` square units.
+fn jumble(seed: u64, count: usize, room: f64) -> Sheet {
+    let dice = &mut Dice(seed);
+    let side = (count as f64 * room).sqrt();
+    let frame = Bounds { left: 0.0, top: 0.0, right: side, bottom: side };
+    let features = (0..count).map(|at| any_feature(dice, side, at)).collect();
+    let mut area = || {
+        let middle = anywhere(dice, side);
+        Area { outline: (0..5).map(|_| near(dice, middle, 40.0)).collect() }
+    };
+    let mut sheet =
+        Sheet::with_defaults(frame, features, (0..count / 40).map(|_| area()).collect());
+    (sheet.gap, sheet.spacing) = (dice.between(0.5, 4.0), dice.between(0.01, 12.0));
+    sheet.seed = seed as i64;
+    sheet
+}
+
+fn any_feature(dice: &mut Dice, side: f64, at: usize) -> Feature {
+    let start = anywhere(dice, side);
+    let shape = if at % 5 == 0 {
+        Shape::Trail(Trail { points: walk(dice, start, 40), width: dice.between(0.0, 3.0) })
+    } else {
+        Shape::Peak(Peak { at: start, radius: dice.between(0.0, 5.0) })
+    };
+    let pin = Pose { center: near(dice, start, 30.0), angle: dice.between(-4.0, 4.0) };
+    let name = Name {
+        width: dice.between(15.0, 90.0),
+        height: dice.between(6.0, 16.0),
+        importance: dice.between(0.0, 4.0) as i64,
+        pin: (at % 11 == 3).then_some(pin),
+    };
+    Feature { shape, name: (at % 13 != 7).then_some(name) }
+}
+
+fn walk(dice: &mut Dice, start: Point, steps: usize) -> Vec<Point> {
+    let (mut heading, bendiness) = (dice.between(0.0, 7.0), dice.between(0.0, 0.9));
+    let next = |from: &Point| {
+        heading += dice.between(-bendiness, bendiness);
+        Some(Point { x: from.x + 4.0 * heading.cos(), y: from.y + 4.0 * heading.sin() })
+    };
+    std::iter::successors(Some(start), next).take(steps).collect()
+}
+
+fn anywhere(dice: &mut Dice, side: f64) -> Point {
+    near(dice, Point { x: side / 2.0, y: side / 2.0 }, side / 2.0 + 10.0)
+}
+
+fn near(dice: &mut Dice, to: Point, reach: f64) -> Point {
+    Point { x: to.x + dice.between(-reach, reach), y: to.y + dice.between(-reach, reach) }
+}
+
+fn fates(outcome: Outcome) -> Vec<Fate> {
+    let (Outcome::Finished(layout) | Outcome::Draft { layout, .. }) = outcome;
+    layout.fates
+}
+
+#[test]
+fn invented_ranges_keep_the_rules() {
+    for seed in 0..20 {
+        let sheet = Range::invent(seed).sheet();
+        audit(&sheet, &place_labels(&sheet).unwrap());
+    }
+}
+
+#[test]
+fn crowded_maps_keep_the_rules_however_long_they_anneal() {
+    let (mut placed, mut crowded_out, mut drafts) = (0, 0, 0);
+    for seed in 0..120 {
+        let mut sheet = jumble(seed, 120, 1500.0 + 30.0 * seed as f64);
+        sheet.sweeps = [0, 10, 300][seed as usize % 3];
+        let outcome = place_labels(&sheet).unwrap();
+        audit(&sheet, &outcome);
+
+        drafts += usize::from(matches!(outcome, Outcome::Draft { .. }));
+        for fate in fates(outcome) {
+            placed += usize::from(matches!(fate, Fate::Placed(_)));
+            crowded_out += usize::from(matches!(fate, Fate::LeftOut(Reason::CrowdedOut(_))));
+        }
+    }
+
+    // An audit of empty maps would pass too.
+    assert!(placed > 6000 && crowded_out > 500 && (20..100).contains(&drafts));
+}
+
+#[test]
+fn as_many_top_peaks_are_shown_as_if_there_were_no_others() {
+    let is_top = |feature: &Feature| feature.name.as_ref().is_some_and(|name| name.importance == 3);
+    let top_peaks_shown = |sheet: &Sheet| {
+        let fates = fates(place_labels(sheet).unwrap());
+        let shown =
+            sheet.features.iter().zip(fates).filter(|(_, it)| matches!(it, Fate::Placed(_)));
+        shown
+            .filter(|(feature, _)| is_top(feature) && matches!(feature.shape, Shape::Peak(_)))
+            .count()
+    };
+    for seed in 0..40 {
+        let mut sheet = jumble(seed, 150, 1800.0);
+        let with_others = top_peaks_shown(&sheet);
+        for feature in sheet.features.iter_mut().filter(|feature| !is_top(feature)) {
+            feature.name = feature.name.take().filter(|name| name.pin.is_some());
+        }
+        assert_eq!(with_others, top_peaks_shown(&sheet), "seed {seed}");
+    }
+}
