@@ -7,11 +7,13 @@ pub data Part { feature: Size, number: Size }
 
 data Entry { part: Part, bounds: Bounds }
 
-const block_size = 64
+const leaf_size = 16
 
-// The entries are sorted so that each block of them lies close together. A search skips the blocks
-// whose bounds it doesn't meet.
-pub type Index { entries: List<Entry>, blocks: List<Bounds> }
+// Each tree's bounds cover all its entries, so a search skips those whose bounds it doesn't meet.
+type Tree { bounds: Bounds, contents: Contents }
+type Contents = leaf(List<Entry>) | fork(Tree, Tree)
+
+pub type Index { root: Tree }
 
 // Takes the bounds of each part of each feature.
 pub fn Index.new(features: [List<Bounds>]) -> Index {
@@ -23,17 +25,34 @@ pub fn Index.new(features: [List<Bounds>]) -> Index {
   }
 
   sort_into_tiles(edit entries)
-  Index { entries, blocks: entries.chunks(block_size).map(bounds_of_all) }
+  Index { root: Tree.new(entries) }
 }
 
-// Sorts the entries into columns and each column from the top down, which makes the blocks about
+// Returns each part whose bounds meet the area.
+pub fn Index.parts_in(self, area: Bounds) -> List<Part> {
+  var found = List<Part>()
+  @root.search(area, edit found)
+  found
+}
+
+// Sorts the entries into columns and each column from the top down, which makes the leaves about
 // square.
 fn sort_into_tiles(edit entries: [Entry]) {
-  column_size = ((entries.size / block_size).isqrt() + 1) * block_size
+  column_size = ((entries.size / leaf_size).isqrt() + 1) * leaf_size
   entries.sort_by(entry => entry.bounds.left)
   for start in 0..entries.size by column_size {
     entries[start..min(start + column_size, entries.size)].sort_by(entry => entry.bounds.top)
   }
+}
+
+fn Tree.new(entries: [Entry]) -> Tree {
+  if entries.size <= leaf_size {
+    return Tree { bounds: bounds_of_all(entries), contents: :leaf(entries) }
+  }
+
+  first = Tree.new(entries[..entries.size / 2])
+  second = Tree.new(entries[entries.size / 2..])
+  Tree { bounds: first.bounds.union(second.bounds), contents: :fork(first, second) }
 }
 
 fn bounds_of_all(entries: [Entry]) -> Bounds {
@@ -42,15 +61,17 @@ fn bounds_of_all(entries: [Entry]) -> Bounds {
   all
 }
 
-// Returns each part whose bounds meet the area.
-pub fn Index.parts_in(self, area: Bounds) -> List<Part> {
-  var found = List<Part>()
-  for at, block in @blocks {
-    if not block.meets(area) { continue }
-    for entry in @entries[at * block_size..min((at + 1) * block_size, @entries.size)] {
-      if entry.bounds.meets(area) { found.push(entry.part) }
+fn Tree.search(self, area: Bounds, edit found: List<Part>) {
+  if not @bounds.meets(area) { return }
+  match @contents {
+    :leaf(entries) => {
+      for entry in entries {
+        if entry.bounds.meets(area) { found.push(entry.part) }
+      }
+    }
+    :fork(first, second) => {
+      first.search(area, edit found)
+      second.search(area, edit found)
     }
   }
-
-  found
 }
