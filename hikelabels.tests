@@ -1,5 +1,7 @@
 import math { pi }
-import ./placer/sheet { Name }
+import random
+import ./placer/geometry { Bounds, Point }
+import ./placer/sheet { Area, Length, Name, Peak, Shape, Trail }
 import ./placer/samples { area, name, peak, pinned, point, sheet_of, trail }
 
 fn finished(sheet: Sheet) -> Layout {
@@ -221,4 +223,59 @@ test "a trail's name keeps farther from a neighbor where its own trail bends awa
   expect fates_of(sheet_of([straight, neighbor], below))[0] is :placed(_)
   expect fates_of(sheet_of([bent, neighbor], below))[0] is :left_out(:no_spot(:blocked(obstacles)))
     and obstacles.has(:neighbor(1))
+}
+
+// Numbers from the ends of what a sheet allows, and a few ordinary ones.
+const odd_lengths = [5e-324, 1e-160, 1e-9, 1.0, 10.0, 60.0, 300.0, 1e12]
+
+fn odd_length(edit rng: random.Rng) -> Length { odd_lengths[rng.below(odd_lengths.size)] }
+
+fn odd_point(edit rng: random.Rng) -> Point {
+  (x, y) = (odd_length(edit rng), odd_length(edit rng))
+  point(x * F64(rng.between(-1, 1)), y * F64(rng.between(-1, 1)))
+}
+
+fn odd_points(edit rng: random.Rng) -> List<Point> {
+  List.filled_by(rng.below(5), _ => odd_point(edit rng))
+}
+
+fn odd_feature(edit rng: random.Rng) -> Feature {
+  size = if rng.chance(0.3) { 0.0 } else { odd_length(edit rng) }
+  shape: Shape = if rng.chance(0.5) {
+    :peak(Peak { at: odd_point(edit rng), radius: size })
+  } else {
+    :trail(Trail { points: odd_points(edit rng), width: size })
+  }
+
+  pin = if rng.chance(0.2) {
+    Pose { center: odd_point(edit rng), angle: odd_length(edit rng) }
+  } else {
+    none
+  }
+
+  (width, height) = (odd_length(edit rng), odd_length(edit rng))
+  importance = [Int.min_value(), 0, Int.max_value()][rng.below(3)]
+  Feature { shape, name: Name { width, height, importance, pin } }
+}
+
+test "a sheet of extreme numbers gets an answer, with each placed name inside the frame" (
+  seed: u32,
+) {
+  var rng = random.new(seed)
+  reach = odd_length(edit rng)
+  sheet = Sheet {
+    frame: Bounds.around(point(0.0, 0.0), reach, reach),
+    features: List.filled_by(3, _ => odd_feature(edit rng)),
+    keep_clear: [Area { outline: odd_points(edit rng) }],
+    gap: odd_length(edit rng),
+    spacing: odd_length(edit rng),
+    sweeps: 2,
+  }
+
+  :finished(layout) | :draft(layout, _) = place_labels(sheet)
+  for fate in layout.fates {
+    if fate is :placed(pose) {
+      expect pose.center.x.abs() <= reach and pose.center.y.abs() <= reach
+    }
+  }
 }

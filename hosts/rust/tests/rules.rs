@@ -109,3 +109,25 @@ fn as_many_top_peaks_are_shown_as_if_there_were_no_others() {
         assert_eq!(with_others, top_peaks_shown(&sheet), "seed {seed}");
     }
 }
+
+#[test]
+fn a_map_of_ten_thousand_features_is_labeled() {
+    let fates = fates(place_labels(&jumble(1, 10_000, 2500.0)).unwrap());
+    assert!(fates.iter().filter(|fate| matches!(fate, Fate::Placed(_))).count() > 5000);
+}
+
+#[test]
+fn a_recorded_track_of_half_a_million_points_is_named() {
+    let dice = &mut Dice(1);
+    let fix = |at: u32| {
+        let x = f64::from(at) / 250.0;
+        near(dice, Point { x, y: 1000.0 + 200.0 * (x / 150.0).sin() }, 0.5)
+    };
+    let shape = Shape::Trail(Trail { points: (0..500_000).map(fix).collect(), width: 2.0 });
+    let name = Some(Name::with_defaults(90.0, 12.0, 1));
+    let frame = Bounds { left: 0.0, top: 0.0, right: 2000.0, bottom: 2000.0 };
+    let sheet = Sheet::with_defaults(frame, vec![Feature { shape, name }], vec![]);
+    let outcome = place_labels(&sheet).unwrap();
+    audit(&sheet, &outcome);
+    assert!(matches!(fates(outcome)[..], [Fate::Placed(_)]));
+}
