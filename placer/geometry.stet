@@ -63,12 +63,25 @@ pub const nowhere = Bounds {
 }
 
 pub fn Bounds.union(self, other: Bounds) -> Bounds {
-  Bounds {
-    left: min(@left, other.left),
-    top: min(@top, other.top),
-    right: max(@right, other.right),
-    bottom: max(@bottom, other.bottom),
+  claim every area: Bounds {
+    if @meets(area) or other.meets(area) { result.meets(area) }
   }
+
+  Bounds {
+    left: lower(@left, other.left),
+    top: lower(@top, other.top),
+    right: higher(@right, other.right),
+    bottom: higher(@bottom, other.bottom),
+  }
+}
+
+// Unlike `min` and `max`, these skip a NaN, so that one bad item can't hide others from a search.
+fn lower(a: F64, b: F64) -> F64 {
+  if b < a or a.is_nan() { b } else { a }
+}
+
+fn higher(a: F64, b: F64) -> F64 {
+  if b > a or a.is_nan() { b } else { a }
 }
 
 pub fn bounds_of(points: [Point]) -> Bounds {
