@@ -6,8 +6,7 @@
 // many lesser names it lets in, unless it lets in one of at least the same rank.
 
 import random
-import ./contest { Choice, Contest, Entrant, Rank }
-import ./index { Part }
+import ./contest { Bid, Choice, Contest, Entrant, Rank }
 
 // At first a name often takes a spot that's much worse, and by the end it hardly ever does.
 const first_temperature = 0.6
@@ -59,15 +58,15 @@ fn Search.new(contest: Contest, seed: Int) -> Search {
 }
 
 fn conflicts_by_bid(contest: Contest, feature: Size) -> List<List<Conflict>> {
-  count = contest.entrants[feature].bids.size
-  if count > 64 { panic("a Conflict has a bit for only 64 bids") }
-  List.filled_by(count, number => conflicts_of(contest, Part { feature, number }))
+  bids = contest.entrants[feature].bids
+  if bids.size > 64 { panic("a Conflict has a bit for only 64 bids") }
+  bids.map(bid => conflicts_of(contest, feature, bid))
 }
 
-fn conflicts_of(contest: Contest, bid: Part) -> List<Conflict> {
+fn conflicts_of(contest: Contest, feature: Size, bid: Bid) -> List<Conflict> {
   var conflicts = List<Conflict>()
-  for other in contest.overlapping(bid).sorted_by(part => part.feature) {
-    if other.feature == bid.feature { continue }
+  for other in contest.overlapping(bid.footprint).sorted_by(part => part.feature) {
+    if other.feature == feature { continue }
     if conflicts.last()?.feature != other.feature {
       conflicts.push(Conflict { feature: other.feature, bids: 0 })
     }

@@ -1,4 +1,4 @@
-import ./contest { Bid, Rank }
+import ./contest { Rank }
 import ./geometry { Point, Rect }
 
 // A bid that's 10 wide, on one line with all the others.

@@ -1,6 +1,6 @@
 // Names compete for room on the map. This module decides who gets it.
 
-import ./geometry { Rect }
+import ./geometry { Bounds, Rect }
 import ./index { Index, Part }
 
 // Who keeps a place when there's room for only one. The first field that differs decides.
@@ -17,26 +17,97 @@ pub data Entrant { rank: Rank, bids: List<Bid> }
 // Which of its bids an entrant got, if any.
 pub type Choice = Size?
 
+// Whether the bid that an entrant got overlaps a footprint.
+pub spec fn blocks(entrant: Entrant, choice: Choice, footprint: Rect) -> Bool {
+  choice is some(number)
+    and number < entrant.bids.size
+    and footprint.overlaps(entrant.bids[number].footprint)
+}
+
 pub type Contest { pub readonly entrants: List<Entrant>, index: Index }
+  claim every feature, entrant in @entrants {
+    every number, bid in entrant.bids {
+      every area: Bounds {
+        if bid.footprint.bounds.meets(area) { @index.finds(area, Part { feature, number }) }
+      }
+    }
+  }
 
 pub fn Contest.new(take entrants: List<Entrant>) -> Contest {
+  claim identical(result.entrants, old entrants)
+
   index = Index.new(entrants.map(entrant => entrant.bids.map(bid => bid.footprint.bounds)))
   Contest { entrants, index }
 }
 
 fn Contest.footprint(self, bid: Part) -> Rect { @entrants[bid.feature].bids[bid.number].footprint }
 
-// Returns every bid that overlaps this one, whoever made it.
-pub fn Contest.overlapping(self, bid: Part) -> List<Part> {
-  footprint = @footprint(bid)
+// Returns every bid that overlaps a footprint, whoever made it.
+pub fn Contest.overlapping(self, footprint: Rect) -> List<Part> {
+  claim every feature, entrant in @entrants {
+    every number, bid in entrant.bids {
+      if footprint.overlaps(bid.footprint) { result.has(Part { feature, number }) }
+    }
+  }
+
+  claim every part in result {
+    part.feature < @entrants.size and blocks(@entrants[part.feature], part.number, footprint)
+  }
+
   @index.parts_in(footprint.bounds).filter(other => footprint.overlaps(@footprint(other)))
 }
 
-// Returns the entrants whose choices overlap a bid.
-fn Contest.blockers(self, choices: [Choice], bid: Part) -> List<Size> {
-  @overlapping(bid)
+// Returns the entrants whose choices overlap a footprint.
+fn Contest.blockers(self, choices: [Choice], footprint: Rect) -> List<Size> {
+  require choices.size == @entrants.size
+
+  claim every other, entrant in @entrants {
+    if blocks(entrant, choices[other], footprint) { result.has(other) }
+  }
+
+  claim every other in result {
+    other < @entrants.size and blocks(@entrants[other], choices[other], footprint)
+  }
+
+  @overlapping(footprint)
     .filter(other => choices[other.feature] == other.number)
     .map(other => other.feature)
+}
+
+// Whether an entrant got one of its bids, and nobody else's choice overlaps that.
+pub spec fn has_room(entrants: [Entrant], choices: [Choice], feature: Size) -> Bool {
+  require choices.size == entrants.size, feature < entrants.size
+
+  choices[feature] is some(number)
+    and number < entrants[feature].bids.size
+    and every other, entrant in entrants {
+      other == feature
+        or not blocks(entrant, choices[other], entrants[feature].bids[number].footprint)
+    }
+}
+
+// Whether each of an entrant's bids is blocked by one that ranks at least as high.
+pub spec fn is_outranked(entrants: [Entrant], choices: [Choice], feature: Size) -> Bool {
+  require choices.size == entrants.size, feature < entrants.size
+
+  every bid in entrants[feature].bids {
+    any other, entrant in entrants {
+      entrant.rank >= entrants[feature].rank and blocks(entrant, choices[other], bid.footprint)
+    }
+  }
+}
+
+// Whether an entrant got what it's due.
+pub spec fn is_settled(entrants: [Entrant], choices: [Choice], feature: Size) -> Bool {
+  require choices.size == entrants.size, feature < entrants.size
+
+  if entrants[feature].rank.is_pinned {
+    choices[feature] == 0
+  } else if choices[feature] is none {
+    is_outranked(entrants, choices, feature)
+  } else {
+    has_room(entrants, choices, feature)
+  }
 }
 
 // Hands out the room, from the highest rank down. A pin always gets its place. Any other entrant
@@ -44,37 +115,94 @@ fn Contest.blockers(self, choices: [Choice], bid: Part) -> List<Size> {
 pub fn Contest.settle(self, wishes: [Choice]) -> List<Choice> {
   require wishes.size == @entrants.size
 
-  // Among equals, those with a wish go first, so that the others can't spoil it.
-  var turns = List.filled_by(@entrants.size, feature => feature)
-  turns.sort_by(feature => (@entrants[feature].rank, wishes[feature] is not none, -feature))
+  claim result.size == @entrants.size
+  claim every feature in 0..@entrants.size { is_settled(@entrants, result, feature) }
 
+  turns = @turns(wishes)
   var choices = List<Choice>.filled(@entrants.size, none)
-  for feature in reverse turns {
-    is_pinned = @entrants[feature].rank.is_pinned
-    choices[feature] = if is_pinned { 0 } else { @free_bid(choices, feature, wishes[feature]) }
+  for at, feature in turns {
+    invariant choices.size == @entrants.size
+    invariant every later in at..turns.size { choices[turns[later]] is none }
+    invariant every earlier in 0..at { is_settled(@entrants, choices, turns[earlier]) }
+
+    prove every other, choice in choices {
+      choice is none or @entrants[other].rank >= @entrants[feature].rank
+    }
+
+    @take_turn(edit choices, feature, wishes[feature])
   }
 
   choices
 }
 
-fn Contest.free_bid(self, choices: [Choice], feature: Size, wish: Choice) -> Choice {
-  if wish is some(number) and @blockers(choices, Part { feature, number }).is_empty() {
+// Returns the entrants from the highest rank down. Among equals, those with a wish go first, so
+// that the others can't spoil it.
+fn Contest.turns(self, wishes: [Choice]) -> List<Size> {
+  require wishes.size == @entrants.size
+
+  claim every feature in result { feature < @entrants.size }
+  claim every feature in 0..@entrants.size { result.has(feature) }
+  claim every later in 0..result.size {
+    every earlier in 0..later {
+      result[earlier] != result[later]
+        and @entrants[result[earlier]].rank >= @entrants[result[later]].rank
+    }
+  }
+
+  var turns: List<Size> = List.filled_by(@entrants.size, feature => feature)
+  turns.sort_by(feature => (@entrants[feature].rank, wishes[feature] is not none, -feature))
+  turns.reversed()
+}
+
+fn Contest.take_turn(self, edit choices: [Choice], feature: Size, wish: Choice) {
+  require choices.size == @entrants.size, feature < @entrants.size
+
+  proved require choices[feature] is none
+  proved require every other, choice in choices {
+    choice is none or @entrants[other].rank >= @entrants[feature].rank
+  }
+
+  claim every other, choice in choices { other == feature or choice == (old choices)[other] }
+  claim is_settled(@entrants, choices, feature)
+  claim every other in 0..@entrants.size {
+    if @entrants[other].rank >= @entrants[feature].rank
+        and is_settled(@entrants, old choices, other) {
+      is_settled(@entrants, choices, other)
+    }
+  }
+
+  entrant = @entrants[feature]
+  choices[feature] = if entrant.rank.is_pinned { 0 } else { @free_bid(choices, entrant.bids, wish) }
+}
+
+fn Contest.free_bid(self, choices: [Choice], bids: [Bid], wish: Choice) -> Choice {
+  require choices.size == @entrants.size
+
+  claim if result is some(number) {
+    number < bids.size and not @is_taken(choices, bids[number].footprint)
+  } else {
+    every bid in bids { @is_taken(choices, bid.footprint) }
+  }
+
+  if wish is some(number) and @blockers(choices, bids[number].footprint).is_empty() {
     return number
   }
 
-  for number in 0..@entrants[feature].bids.size {
-    if @blockers(choices, Part { feature, number }).is_empty() { return number }
-  }
+  bids.find_where(bid => @blockers(choices, bid.footprint).is_empty())
+}
 
-  none
+spec fn Contest.is_taken(self, choices: [Choice], footprint: Rect) -> Bool {
+  require choices.size == @entrants.size
+
+  any other, entrant in @entrants { blocks(entrant, choices[other], footprint) }
 }
 
 // Returns the entrants that kept this one off the map. Lesser ones may lie on its bids too, but
 // they only took room that it couldn't use.
 pub fn Contest.winners_over(self, choices: [Choice], feature: Size) -> List<Size> {
   var winners = List<Size>()
-  for number in 0..@entrants[feature].bids.size {
-    for other in @blockers(choices, Part { feature, number }) {
+  for bid in @entrants[feature].bids {
+    for other in @blockers(choices, bid.footprint) {
       if @entrants[other].rank >= @entrants[feature].rank { winners.push_unique(other) }
     }
   }
