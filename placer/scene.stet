@@ -1,8 +1,8 @@
 // What's drawn on the map besides its names, and where that forbids a name to go.
 
-import ./geometry { Rect, Stroke }
+import ./geometry { Bounds, Rect, Stroke }
 import ./index { Index, Part }
-import ./sheet { Sheet }
+import ./sheet { Feature, Sheet }
 
 // What's wrong with a place, whatever the other names do.
 pub type Obstacle =
@@ -21,8 +21,26 @@ pub type Scene {
   stroke_index: Index,
   area_index: Index,
 }
+  claim @strokes.size == @sheet.features.size
+  claim every feature, ink in @strokes { identical(ink, @sheet.features[feature].shape.strokes()) }
+  claim every feature, ink in @strokes {
+    every number, stroke in ink {
+      every area: Bounds {
+        if stroke.bounds().meets(area) { @stroke_index.finds(area, Part { feature, number }) }
+      }
+    }
+  }
+  claim every feature, clear in @sheet.keep_clear {
+    every area: Bounds {
+      if geometry.bounds_of(clear.outline).meets(area) {
+        @area_index.finds(area, Part { feature, number: 0 })
+      }
+    }
+  }
 
 pub fn Scene.new(sheet: Sheet) -> Scene {
+  claim identical(result.sheet, sheet)
+
   strokes = sheet.features.map(feature => feature.shape.strokes())
   stroke_index = Index.new(strokes.map(ink => ink.map(stroke => stroke.bounds())))
   area_index = Index.new(sheet.keep_clear.map(area => [geometry.bounds_of(area.outline)]))
@@ -36,29 +54,70 @@ pub fn doubtful_distance(rect: Rect, gap: F64) -> F64 { 2.0 * gap + rect.half_he
 // A peak's name looks like a trail's once a trail runs along more than this share of it.
 const max_share_flanked = 0.5
 
-// Returns all that's wrong with drawing a feature's name in a rectangle that stands `gap` from it.
-pub fn Scene.obstacles(self, feature: Size, rect: Rect, gap: F64) -> List<Obstacle> {
-  var found = List<Obstacle>()
-  if not @sheet.frame.covers(rect.bounds) { found.push(:edge) }
-  for part in @area_index.parts_in(rect.bounds) {
-    if rect.touches_polygon(@sheet.keep_clear[part.feature].outline) {
-      found.push(:clear_area(part.feature))
+// Whether a rectangle is inside the frame, and off each area to keep clear.
+pub spec fn is_in_the_clear(sheet: Sheet, rect: Rect) -> Bool {
+  sheet.frame.covers(rect.bounds) and is_off_areas(sheet, rect)
+}
+
+spec fn is_off_areas(sheet: Sheet, rect: Rect) -> Bool {
+  every area in sheet.keep_clear {
+    not (geometry.bounds_of(area.outline).meets(rect.bounds) and rect.touches_polygon(area.outline))
+  }
+}
+
+// Whether a feature's name is more than `distance` from every other summit, and if it's a trail's
+// name, from every other trail too.
+pub spec fn is_apart(features: [Feature], named: Size, rect: Rect, distance: F64) -> Bool {
+  require named < features.size
+
+  every at, other in features {
+    if at != named and (other.shape is :peak(_) or features[named].shape is :trail(_)) {
+      every stroke in other.shape.strokes() { not rect.is_near(stroke, distance) }
     }
   }
+}
 
+// Returns all that's wrong with drawing a feature's name in a rectangle that stands `gap` from it.
+pub fn Scene.obstacles(self, feature: Size, rect: Rect, gap: F64) -> List<Obstacle> {
+  require feature < @sheet.features.size
+
+  claim if result.is_empty() { is_in_the_clear(@sheet, rect) }
+  claim if result.is_empty() {
+    is_apart(@sheet.features, feature, rect, doubtful_distance(rect, gap))
+  }
+
+  var found = List<Obstacle>()
+  if not @sheet.frame.covers(rect.bounds) { found.push(:edge) }
+  found.append(@areas_under(rect))
   found.append(@rivals_near(feature, rect, doubtful_distance(rect, gap)))
+  if @is_peak(feature) { found.append(@trails_along(rect, gap)) }
   if @strokes_near(rect, gap / 2.0).any(part => part.feature == feature) {
     found.push(:own_feature)
   }
 
-  if @is_peak(feature) {
-    trails = @trails_near(rect, gap)
-    if @share_flanked(rect, trails, gap) > max_share_flanked {
-      for part in trails { found.push_unique(:neighbor(part.feature)) }
-    }
-  }
-
   found
+}
+
+fn Scene.areas_under(self, rect: Rect) -> List<Obstacle> {
+  claim if result.is_empty() { is_off_areas(@sheet, rect) }
+
+  @area_index.parts_in(rect.bounds)
+    .filter(part => rect.touches_polygon(@sheet.keep_clear[part.feature].outline))
+    .map(part => Obstacle.clear_area(part.feature))
+}
+
+// Returns the trails that would make a peak's name look like theirs.
+fn Scene.trails_along(self, rect: Rect, gap: F64) -> List<Obstacle> {
+  trails = @trails_near(rect, gap)
+  if @share_flanked(rect, trails, gap) > max_share_flanked { as_neighbors(trails) } else { [] }
+}
+
+fn as_neighbors(parts: [Part]) -> List<Obstacle> {
+  claim result.is_empty() == parts.is_empty()
+
+  var neighbors = List<Obstacle>()
+  for part in parts { neighbors.push_unique(:neighbor(part.feature)) }
+  neighbors
 }
 
 // Returns the cost of what lies around a spot that has no obstacle. A name is clearer with no other
@@ -79,12 +138,11 @@ pub fn Scene.clutter(self, feature: Size, rect: Rect) -> F64 {
 
 // Returns the features within `distance` of a name that it has to keep away from.
 pub fn Scene.rivals_near(self, feature: Size, rect: Rect, distance: F64) -> List<Obstacle> {
-  var found = List<Obstacle>()
-  for part in @strokes_near(rect, distance) {
-    if @are_rivals(feature, part.feature) { found.push_unique(:neighbor(part.feature)) }
-  }
+  require feature < @sheet.features.size
 
-  found
+  claim if result.is_empty() { is_apart(@sheet.features, feature, rect, distance) }
+
+  as_neighbors(@strokes_near(rect, distance).filter(part => @are_rivals(feature, part.feature)))
 }
 
 // Whether a feature's name has to keep its distance from another feature. A peak's name may cross a
@@ -99,6 +157,12 @@ pub fn Scene.distance(self, feature: Size, rect: Rect) -> F64 {
 }
 
 fn Scene.strokes_near(self, rect: Rect, distance: F64) -> List<Part> {
+  claim every feature, ink in @strokes {
+    every number, stroke in ink {
+      if rect.is_near(stroke, distance) { result.has(Part { feature, number }) }
+    }
+  }
+
   @stroke_index.parts_in(rect.bounds.grown(distance))
     .filter(part => rect.is_near(@stroke(part), distance))
 }

@@ -2,7 +2,7 @@
 
 import math { tau }
 import ./geometry { Bounds, Point, Rect }
-import ./scene { Obstacle, Scene }
+import ./scene { Obstacle, Scene, doubtful_distance, is_apart, is_in_the_clear }
 import ./sheet { Name, Peak, Pose, Sheet, Trail }
 import ./stretches { Stretch }
 
@@ -24,8 +24,23 @@ pub type Lack =
 // A name's spots, with the cheapest first, or else why it has none.
 pub type Offer = spots(List<Spot>) | lacking(Lack)
 
+// Whether a feature's name may be drawn in this rectangle.
+pub spec fn is_allowed(sheet: Sheet, feature: Size, rect: Rect) -> Bool {
+  require feature < sheet.features.size
+
+  is_in_the_clear(sheet, rect)
+    and is_apart(sheet.features, feature, rect, doubtful_distance(rect, sheet.gap))
+}
+
 // Returns the spots where this feature's name may go, whatever the other names do.
 pub fn offer(scene: Scene, feature: Size, name: Name) -> Offer {
+  require feature < scene.sheet.features.size
+
+  claim if result is :spots(spots) {
+    not spots.is_empty()
+      and every spot in spots { is_allowed(scene.sheet, feature, name.rect_at(spot.pose)) }
+  }
+
   sheet = scene.sheet
   groups = match sheet.features[feature].shape {
     :peak(peak) => around_peak(sheet, peak, name)
@@ -54,6 +69,10 @@ pub fn offer(scene: Scene, feature: Size, name: Name) -> Offer {
 }
 
 fn obstacles_at(scene: Scene, feature: Size, rect: Rect, sway: F64) -> List<Obstacle> {
+  require feature < scene.sheet.features.size
+
+  claim if result.is_empty() { is_allowed(scene.sheet, feature, rect) }
+
   obstacles = scene.obstacles(feature, rect, scene.sheet.gap)
   if not obstacles.is_empty() or sway == 0.0 { return obstacles }
 
