@@ -1,63 +1,108 @@
 // Places the names of peaks and trails on a hiking map.
 
 import ./placer/anneal
-import ./placer/contest { Bid, Choice, Contest, Entrant, Rank }
-import ./placer/pins { Clash }
-import ./placer/scene { Obstacle, Scene }
-import ./placer/sheet { Feature, Pose, Sheet }
-import ./placer/spots { Lack, Offer, Spot }
+import ./placer/contest { Bid, Choice, Contest, Entrant, Rank, blocks, is_settled }
+import ./placer/geometry { Rect }
+import ./placer/layout { Fate, Layout, Outcome, Warning }
+import ./placer/pins
+import ./placer/rules
+import ./placer/scene { Scene }
+import ./placer/sheet { Feature, Sheet }
+import ./placer/spots { Offer, Spot }
 
-// Why a name was left out.
-pub type Reason =
-  // It would have no place even if it were the only name.
-  | no_spot(Lack)
-  // Each of its spots is taken by one of these features' names, which are pinned or at least as
-  // important.
-  | crowded_out(List<Size>)
-
-// What became of a feature's name.
-pub type Fate = unnamed | pinned(Pose) | placed(Pose) | left_out(Reason)
-
-// A pinned label that's where the library wouldn't have put it.
-pub data Warning { feature: Size, obstacle: Obstacle }
-
-pub data Layout {
-  // The fate of each of the sheet's features, in the same order.
-  fates: List<Fate>,
-  warnings: List<Warning>,
-}
-
-pub type Outcome =
-  // No two labels overlap.
-  | finished(Layout)
-  // These pins overlap, and the map isn't finished until she moves them. No other labels do.
-  | draft(layout: Layout, clashes: List<Clash>)
-
-// Chooses where each name goes, and which to leave out.
+// Chooses where each name goes, and which to leave out. The same sheet always gives the same
+// outcome.
 export fn place_labels(sheet: Sheet) -> Outcome {
-  layout = lay_out(sheet)
+  claim keeps_the_rules(sheet, offers_in(Scene.new(sheet)), fates_in(result))
+  claim match result {
+    :finished(_) => pins.are_complete(sheet.features, [])
+    :draft(_, clashes) => clashes.size > 0
+      and pins.are_real(sheet.features, clashes)
+      and pins.are_complete(sheet.features, clashes)
+  }
+
+  scene = Scene.new(sheet)
+  layout = Layout { fates: decide(sheet, offers_in(scene)), warnings: warnings_in(scene) }
   clashes = pins.clashes(sheet.features)
   if clashes.is_empty() { :finished(layout) } else { :draft(layout, clashes) }
 }
 
-fn lay_out(sheet: Sheet) -> Layout {
-  scene = Scene.new(sheet)
-  offers = List.filled_by(sheet.features.size, at => offer_for(scene, at))
-  entrants = List.filled_by(offers.size, at => entrant(sheet, sheet.features[at], offers[at]))
-  contest = Contest.new(entrants)
+spec fn fates_in(outcome: Outcome) -> [Fate] {
+  match outcome {
+    :finished(layout) | :draft(layout, _) => layout.fates
+  }
+}
+
+spec fn keeps_the_rules(sheet: Sheet, offers: [Offer], fates: [Fate]) -> Bool {
+  rules.accounts_for_all(sheet, fates)
+    and rules.keeps_labels_apart(sheet, fates)
+    and rules.uses_allowed_places(sheet, fates)
+    and rules.leaves_out_fairly(sheet, offers, fates)
+    and rules.blames_fairly(sheet, fates)
+}
+
+// Returns each feature's offer. A pin's one spot is where it's pinned.
+fn offers_in(scene: Scene) -> List<Offer> {
+  claim are_sound(scene.sheet, result)
+
+  List.filled_by(scene.sheet.features.size, at => {
+    name = scene.sheet.features[at].name else return :spots([])
+    pose = name.pin else return spots.offer(scene, at, name)
+    :spots([Spot { pose, cost: 0.0 }])
+  })
+}
+
+spec fn are_sound(sheet: Sheet, offers: [Offer]) -> Bool {
+  offers.size == sheet.features.size and every at, feature in sheet.features {
+    if feature.name is some(name) {
+      match (name.pin, offers[at]) {
+        (some(pin), offer) => offer is :spots([spot]) and identical(spot.pose, pin)
+        (none, :spots(list)) => every spot in list {
+          spots.is_allowed(sheet, at, name.rect_at(spot.pose))
+        }
+        (none, :lacking(_)) => true
+      }
+    }
+  }
+}
+
+fn decide(sheet: Sheet, offers: [Offer]) -> List<Fate> {
+  proved require are_sound(sheet, offers)
+
+  claim rules.accounts_for_all(sheet, result)
+  claim rules.keeps_labels_apart(sheet, result)
+  claim rules.uses_allowed_places(sheet, result)
+  claim rules.leaves_out_fairly(sheet, offers, result)
+  claim rules.blames_fairly(sheet, result)
+
+  contest =
+    Contest.new(List.filled_by(offers.size, at => entrant(sheet, sheet.features[at], offers[at])))
   choices = contest.settle(anneal.arrange(contest, sheet.sweeps, sheet.seed))
   fates =
     List.filled_by(offers.size, at => fate(sheet.features[at], offers[at], contest, choices, at))
-  Layout { fates, warnings: warnings(scene) }
+
+  // The contest's terms and the map's say the same.
+  prove every at, feature in sheet.features {
+    every footprint: Rect {
+      blocks(contest.entrants[at], choices[at], footprint)
+        == rules.is_in_the_way(sheet, feature, fates[at], footprint)
+    }
+  }
+
+  fates
 }
 
-fn offer_for(scene: Scene, at: Size) -> Offer {
-  name = scene.sheet.features[at].name else return :spots([])
-  if name.pin is some(pose) {
-    :spots([Spot { pose, cost: 0.0 }])
-  } else {
-    spots.offer(scene, at, name)
-  }
+fn entrant(sheet: Sheet, feature: Feature, offer: Offer) -> Entrant {
+  name = feature.name else return Entrant { rank: Rank {}, bids: [] }
+  :spots(list) = offer else return Entrant { rank: Rank {}, bids: [] }
+  bids = list.map(spot => Bid {
+    footprint: name.footprint_at(spot.pose, sheet.spacing),
+    cost: spot.cost,
+  })
+
+  is_pinned = name.pin is not none
+  is_peak = feature.shape is :peak(_)
+  Entrant { rank: Rank { is_pinned, importance: name.importance, is_peak }, bids }
 }
 
 fn fate(feature: Feature, offer: Offer, contest: Contest, choices: [Choice], at: Size) -> Fate {
@@ -72,7 +117,7 @@ fn fate(feature: Feature, offer: Offer, contest: Contest, choices: [Choice], at:
   }
 }
 
-fn warnings(scene: Scene) -> List<Warning> {
+fn warnings_in(scene: Scene) -> List<Warning> {
   var found = List<Warning>()
   for at, feature in scene.sheet.features {
     name = feature.name else continue
@@ -84,19 +129,4 @@ fn warnings(scene: Scene) -> List<Warning> {
   }
 
   found
-}
-
-fn entrant(sheet: Sheet, feature: Feature, offer: Offer) -> Entrant {
-  name = feature.name else return Entrant { rank: Rank {}, bids: [] }
-  :spots(list) = offer else return Entrant { rank: Rank {}, bids: [] }
-  bids = list.map(spot => Bid {
-    footprint: name.footprint_at(spot.pose, sheet.spacing),
-    cost: spot.cost,
-  })
-
-  is_pinned = name.pin is not none
-  Entrant {
-    rank: Rank { is_pinned, importance: name.importance, is_peak: feature.shape is :peak(_) },
-    bids,
-  }
 }

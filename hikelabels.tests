@@ -1,7 +1,8 @@
 import math { pi }
 import random
 import ./placer/geometry { Bounds, Point }
-import ./placer/sheet { Area, Length, Name, Peak, Shape, Trail }
+import ./placer/sheet { Area, Length, Name, Peak, Pose, Shape, Trail }
+import ./placer/pins { Clash }
 import ./placer/samples { area, name, peak, pinned, point, sheet_of, trail }
 
 fn finished(sheet: Sheet) -> Layout {

@@ -200,6 +200,15 @@ spec fn Contest.is_taken(self, choices: [Choice], footprint: Rect) -> Bool {
 // Returns the entrants that kept this one off the map. Lesser ones may lie on its bids too, but
 // they only took room that it couldn't use.
 pub fn Contest.winners_over(self, choices: [Choice], feature: Size) -> List<Size> {
+  require choices.size == @entrants.size, feature < @entrants.size
+
+  claim every other in result {
+    other < @entrants.size
+      and @entrants[other].rank >= @entrants[feature].rank
+      and choices[other] is some(number)
+      and number < @entrants[other].bids.size
+  }
+
   var winners = List<Size>()
   for bid in @entrants[feature].bids {
     for other in @blockers(choices, bid.footprint) {

@@ -1,0 +1,102 @@
+// The rules of NOTES.md, in terms of a sheet and the fates of its names. `place_labels` claims
+// them.
+
+import ./geometry { Rect }
+import ./layout { Fate }
+import ./sheet { Feature, Sheet }
+import ./spots { Offer }
+
+// Each feature has a fate. A pin stays as it was given, and any other name is placed or left out.
+pub spec fn accounts_for_all(sheet: Sheet, fates: [Fate]) -> Bool {
+  fates.size == sheet.features.size
+    and every at, feature in sheet.features { accounts_for(feature, fates[at]) }
+}
+
+pub spec fn accounts_for(feature: Feature, fate: Fate) -> Bool {
+  match fate {
+    :unnamed => feature.name is none
+    :pinned(pose) => feature.name is some(name) and name.pin is some(pin) and identical(pose, pin)
+    :placed(_) | :left_out(_) => feature.name is some(name) and name.pin is none
+  }
+}
+
+// Whether a feature's label is on the map, with a footprint that overlaps this one.
+pub spec fn is_in_the_way(sheet: Sheet, feature: Feature, fate: Fate, footprint: Rect) -> Bool {
+  feature.name is some(name)
+    and fate is :pinned(pose) | :placed(pose)
+    and footprint.overlaps(name.footprint_at(pose, sheet.spacing))
+}
+
+// A name that the library placed overlaps no other label, pinned or placed.
+pub spec fn keeps_labels_apart(sheet: Sheet, fates: [Fate]) -> Bool {
+  fates.size == sheet.features.size and every at, feature in sheet.features {
+    if feature.name is some(name) and fates[at] is :placed(pose) {
+      every other_at, other in sheet.features {
+        other_at == at
+          or not is_in_the_way(
+            sheet,
+            other,
+            fates[other_at],
+            name.footprint_at(pose, sheet.spacing),
+          )
+      }
+    }
+  }
+}
+
+// A name that the library placed is in the frame, off the clear areas and away from its rivals.
+pub spec fn uses_allowed_places(sheet: Sheet, fates: [Fate]) -> Bool {
+  fates.size == sheet.features.size and every at, feature in sheet.features {
+    if feature.name is some(name) and fates[at] is :placed(pose) {
+      spots.is_allowed(sheet, at, name.rect_at(pose))
+    }
+  }
+}
+
+// Whether one feature's name may take the room that another's needs.
+pub spec fn may_displace(winner: Feature, loser: Feature) -> Bool {
+  winner.name is some(kept)
+    and loser.name is some(lost)
+    and (kept.pin is not none
+      or kept.importance > lost.importance
+      or (kept.importance == lost.importance
+        and (winner.shape is :peak(_) or loser.shape is :trail(_))))
+}
+
+// A name is left out only if it was offered no spot, or each of its spots is taken by a name that
+// may displace it. The reason says which.
+pub spec fn leaves_out_fairly(sheet: Sheet, offers: [Offer], fates: [Fate]) -> Bool {
+  fates.size == sheet.features.size
+    and offers.size == fates.size
+    and every at, feature in sheet.features {
+      if feature.name is some(name) and fates[at] is :left_out(reason) {
+        match offers[at] {
+          :lacking(lack) => reason == :no_spot(lack)
+          :spots(list) => reason is :crowded_out(_) and every spot in list {
+            any other_at, other in sheet.features {
+              may_displace(other, feature)
+                and is_in_the_way(
+                  sheet,
+                  other,
+                  fates[other_at],
+                  name.footprint_at(spot.pose, sheet.spacing),
+                )
+            }
+          }
+        }
+      }
+    }
+}
+
+// She's never told that a name lost its place to a lesser one, or to one that isn't on the map.
+pub spec fn blames_fairly(sheet: Sheet, fates: [Fate]) -> Bool {
+  fates.size == sheet.features.size and every at, feature in sheet.features {
+    if fates[at] is :left_out(:crowded_out(winners)) {
+      every winner in winners {
+        winner < fates.size
+          and fates[winner] is :pinned(_) | :placed(_)
+          and may_displace(sheet.features[winner], feature)
+      }
+    }
+  }
+}
