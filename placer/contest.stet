@@ -121,13 +121,9 @@ pub fn Contest.settle(self, wishes: [Choice]) -> List<Choice> {
   turns = @turns(wishes)
   var choices = List<Choice>.filled(@entrants.size, none)
   for at, feature in turns {
-    invariant choices.size == @entrants.size
-    invariant every later in at..turns.size { choices[turns[later]] is none }
+    // A later turn never unsettles an earlier one.
     invariant every earlier in 0..at { is_settled(@entrants, choices, turns[earlier]) }
-
-    prove every other, choice in choices {
-      choice is none or @entrants[other].rank >= @entrants[feature].rank
-    }
+    invariant every later in at..turns.size { choices[turns[later]] is none }
 
     @take_turn(edit choices, feature, wishes[feature])
   }

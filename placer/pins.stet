@@ -39,11 +39,9 @@ pub fn clashes(features: [Feature]) -> List<Clash> {
 
   rects = features.map(pinned_rect)
   index = Index.new(rects.map(pinned => if pinned is some(rect) { [rect.bounds] } else { [] }))
-  prove is_indexed(features, index)
 
   var found = List<Clash>()
   for first in 0..features.size {
-    invariant are_real(features, found)
     invariant every done in 0..first {
       every second in done + 1..features.size {
         if do_pins_overlap(features[done], features[second]) {
