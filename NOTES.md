@@ -14,3 +14,13 @@
 4. A pinned label stays exactly where she put it, and she's told of every two pins that overlap.
 5. The library puts no name on an area to keep clear, or over the edge of the map.
 6. Every name is either on the map or listed as left out, with the reason.
+
+## Other rules
+- A name is straight and on one line. A peak's is level, and is best at the upper right. A trail's is best above a level stretch near its middle, and appears once.
+- A stretch is gentle if its ends are the name's width apart, and it sways by no more than the name's height. Only the part of a trail inside the frame counts.
+- A summit outside the frame isn't named. Nor are two summits at one point, or a trail that shares all its route with another, since the names could be misread.
+- A peak's name lies along a trail if trails run through it, or within the gap of it, for over half its width.
+- A name may move to a worse spot so that a lesser name can be shown.
+- Besides the spacing, a name keeps 0.35 of its height free at each end, so that two in a line don't read as one.
+- Pins clash only if their text overlaps. They may touch, or be closer than the spacing.
+- A pin's warnings go by how far it is from its own feature, so one that's far away is warned of more neighbors.
