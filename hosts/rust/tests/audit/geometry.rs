@@ -1,0 +1,81 @@
+//! The audit's geometry, which shares no code with the library's.
+use mapmaker::range::distance;
+use stet_hikelabels::*;
+
+pub type Segment = (Point, Point);
+
+/// A label as it's drawn.
+pub struct Label<'a> {
+    pub feature: usize,
+    pub name: &'a Name,
+    pub pose: Pose,
+    pub corners: [Point; 4],
+}
+
+pub fn label(feature: usize, name: &Name, pose: Pose) -> Label<'_> {
+    let (sin, cos) = pose.angle.sin_cos();
+    let corners = [(-0.5, -0.5), (0.5, -0.5), (0.5, 0.5), (-0.5, 0.5)].map(|(right, down)| {
+        let (x, y) = (right * name.width, down * name.height);
+        Point { x: pose.center.x + x * cos - y * sin, y: pose.center.y + x * sin + y * cos }
+    });
+    Label { feature, name, pose, corners }
+}
+
+pub fn ink_distance(polygon: &[Point], shape: &Shape) -> f64 {
+    match shape {
+        Shape::Peak(peak) => segment_distance(polygon, (peak.at, peak.at)) - peak.radius,
+        Shape::Trail(Trail { points, width }) => {
+            let distances = points.windows(2).map(|it| segment_distance(polygon, (it[0], it[1])));
+            least(distances) - width / 2.0
+        }
+    }
+}
+
+pub fn polygon_distance(a: &[Point], b: &[Point]) -> f64 {
+    if holds(b, a[0]) {
+        0.0
+    } else {
+        least(sides(b).map(|side| segment_distance(a, side)))
+    }
+}
+
+pub fn segment_distance(polygon: &[Point], (from, to): Segment) -> f64 {
+    if holds(polygon, from) || sides(polygon).any(|side| cross(side, (from, to))) {
+        return 0.0;
+    }
+    let ends = sides(polygon).flat_map(|side| [from, to].map(|end| point_distance(end, side)));
+    least(ends.chain(polygon.iter().map(|&corner| point_distance(corner, (from, to)))))
+}
+
+fn point_distance(point: Point, (a, b): Segment) -> f64 {
+    let is_past =
+        |a: Point, b: Point| (point.x - a.x) * (b.x - a.x) + (point.y - a.y) * (b.y - a.y) <= 0.0;
+    if is_past(a, b) || is_past(b, a) {
+        distance(point, a).min(distance(point, b))
+    } else {
+        turn(a, b, point).abs() / distance(a, b)
+    }
+}
+
+fn holds(polygon: &[Point], point: Point) -> bool {
+    let crosses_ray = |&(a, b): &Segment| {
+        (a.y > point.y) != (b.y > point.y) && (turn(a, b, point) > 0.0) == (b.y > a.y)
+    };
+    sides(polygon).filter(crosses_ray).count() % 2 == 1
+}
+
+pub fn cross((a, b): Segment, (c, d): Segment) -> bool {
+    turn(a, b, c) * turn(a, b, d) < 0.0 && turn(c, d, a) * turn(c, d, b) < 0.0
+}
+
+fn turn(a: Point, b: Point, c: Point) -> f64 {
+    (b.x - a.x) * (c.y - a.y) - (b.y - a.y) * (c.x - a.x)
+}
+
+fn sides(polygon: &[Point]) -> impl Iterator<Item = Segment> + '_ {
+    (0..polygon.len()).map(|at| (polygon[at], polygon[(at + 1) % polygon.len()]))
+}
+
+fn least(distances: impl Iterator<Item = f64>) -> f64 {
+    distances.fold(f64::INFINITY, f64::min)
+}
