@@ -56,9 +56,13 @@ fn near(dice: &mut Dice, to: Point, reach: f64) -> Point {
     Point { x: to.x + dice.between(-reach, reach), y: to.y + dice.between(-reach, reach) }
 }
 
-fn fates(outcome: Outcome) -> Vec<Fate> {
+fn layout(outcome: Outcome) -> Layout {
     let (Outcome::Finished(layout) | Outcome::Draft { layout, .. }) = outcome;
-    layout.fates
+    layout
+}
+
+fn fates(outcome: Outcome) -> Vec<Fate> {
+    layout(outcome).fates
 }
 
 #[test]
@@ -87,6 +91,41 @@ fn crowded_maps_keep_the_rules_however_long_they_anneal() {
 
     // An audit of empty maps would pass too.
     assert!(placed > 6000 && crowded_out > 500 && (20..100).contains(&drafts));
+}
+
+/// Pins each name that the library places, up to `reach` from that place.
+fn pin_near_their_places(sheet: &mut Sheet, dice: &mut Dice, reach: f64) {
+    for (fate, feature) in fates(place_labels(sheet).unwrap()).iter().zip(&mut sheet.features) {
+        if let (Fate::Placed(pose), Some(name)) = (fate, &mut feature.name) {
+            name.pin = Some(Pose { center: near(dice, pose.center, reach), angle: pose.angle });
+        }
+    }
+}
+
+#[test]
+fn pins_that_were_nudged_get_just_the_warnings_that_are_due() {
+    let (mut counts, mut unwarned) = ([0; 4], 0);
+    for seed in 0..60 {
+        let mut sheet = jumble(seed, 120, 2500.0);
+        sheet.sweeps = 0;
+        pin_near_their_places(&mut sheet, &mut Dice(seed), [1.0, 4.0, 15.0][seed as usize % 3]);
+        let outcome = place_labels(&sheet).unwrap();
+        audit(&sheet, &outcome);
+
+        let Layout { fates, warnings } = layout(outcome);
+        for warning in &warnings {
+            counts[match warning.obstacle {
+                Obstacle::Edge => 0,
+                Obstacle::ClearArea(_) => 1,
+                Obstacle::Neighbor(_) => 2,
+                Obstacle::OwnFeature => 3,
+            }] += 1;
+        }
+        let pins = (0..fates.len()).filter(|&at| matches!(fates[at], Fate::Pinned(_)));
+        unwarned += pins.filter(|&at| warnings.iter().all(|it| it.feature != at)).count();
+    }
+
+    assert!(counts.iter().all(|&count| count > 50) && unwarned > 1000, "{counts:?} {unwarned}");
 }
 
 #[test]

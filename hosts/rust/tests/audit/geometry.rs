@@ -21,12 +21,47 @@ pub fn label(feature: usize, name: &Name, pose: Pose) -> Label<'_> {
     Label { feature, name, pose, corners }
 }
 
+impl Label<'_> {
+    /// Returns a point with x along the label's text, from its center.
+    pub fn sees(&self, point: Point) -> Point {
+        let (sin, cos) = self.pose.angle.sin_cos();
+        let (x, y) = (point.x - self.pose.center.x, point.y - self.pose.center.y);
+        Point { x: x * cos + y * sin, y: y * cos - x * sin }
+    }
+
+    pub fn is_within(&self, reach: f64, shape: &Shape) -> bool {
+        match shape {
+            Shape::Peak(peak) => self.is_near((peak.at, peak.at), reach + peak.radius),
+            Shape::Trail(Trail { points, width }) => {
+                segments(points).any(|segment| self.is_near(segment, reach + width / 2.0))
+            }
+        }
+    }
+
+    pub fn is_near(&self, (a, b): Segment, reach: f64) -> bool {
+        // Most segments are far to one side, and this saves measuring them.
+        let (center, far) = (self.pose.center, self.name.width + self.name.height + reach);
+        let is_aside =
+            |a: f64, b: f64, middle: f64| a.min(b) - middle > far || middle - a.max(b) > far;
+        !is_aside(a.x, b.x, center.x)
+            && !is_aside(a.y, b.y, center.y)
+            && segment_distance(&self.corners, (a, b)) <= reach
+    }
+}
+
+pub fn is_inside(frame: Bounds, Point { x, y }: Point) -> bool {
+    (frame.left..=frame.right).contains(&x) && (frame.top..=frame.bottom).contains(&y)
+}
+
+pub fn segments(points: &[Point]) -> impl Iterator<Item = Segment> + '_ {
+    points.windows(2).map(|pair| (pair[0], pair[1]))
+}
+
 pub fn ink_distance(polygon: &[Point], shape: &Shape) -> f64 {
     match shape {
         Shape::Peak(peak) => segment_distance(polygon, (peak.at, peak.at)) - peak.radius,
         Shape::Trail(Trail { points, width }) => {
-            let distances = points.windows(2).map(|it| segment_distance(polygon, (it[0], it[1])));
-            least(distances) - width / 2.0
+            least(segments(points).map(|segment| segment_distance(polygon, segment))) - width / 2.0
         }
     }
 }
@@ -39,7 +74,7 @@ pub fn polygon_distance(a: &[Point], b: &[Point]) -> f64 {
     }
 }
 
-pub fn segment_distance(polygon: &[Point], (from, to): Segment) -> f64 {
+fn segment_distance(polygon: &[Point], (from, to): Segment) -> f64 {
     if holds(polygon, from) || sides(polygon).any(|side| cross(side, (from, to))) {
         return 0.0;
     }

@@ -1,7 +1,9 @@
 //! Checks a layout against the rules in NOTES.md, by brute force and with geometry of its own.
 mod geometry;
+mod obstacles;
 
 use geometry::*;
+use obstacles::*;
 use stet_hikelabels::*;
 
 /// The two geometries round differently.
@@ -33,6 +35,7 @@ pub fn audit(sheet: &Sheet, outcome: &Outcome) {
     }
 
     assert_eq!(overlapping_pins(sheet, &labels), clashes);
+    check_warnings(sheet, &labels, &layout.warnings);
     for label in labels.iter().filter(|label| label.name.pin.is_none()) {
         check_clear(sheet, label);
         check_unmistakable(sheet, label);
@@ -76,6 +79,21 @@ fn overlapping_pins(sheet: &Sheet, labels: &[Label]) -> Vec<Clash> {
     clashes
 }
 
+/// She's warned once of each thing that's wrong with a pin, and of nothing else.
+fn check_warnings(sheet: &Sheet, labels: &[Label], warnings: &[Warning]) {
+    let mut due = vec![];
+    for pin in labels.iter().filter(|label| label.name.pin.is_some()) {
+        let own_distance = ink_distance(&pin.corners, &sheet.features[pin.feature].shape);
+        for obstacle in obstacles(sheet, pin, own_distance.max(0.0)) {
+            due.push(Warning { feature: pin.feature, obstacle });
+        }
+    }
+
+    let mut given = warnings.to_vec();
+    given.sort();
+    assert_eq!(given, due);
+}
+
 fn check_clear(sheet: &Sheet, label: &Label) {
     let Bounds { left, top, right, bottom } = sheet.frame;
     for Point { x, y } in label.corners {
@@ -92,11 +110,13 @@ fn check_unmistakable(sheet: &Sheet, label: &Label) {
     let own_distance = ink_distance(&label.corners, own);
     assert!((sheet.gap / 2.0..sheet.gap + SLACK).contains(&own_distance), "{}", label.feature);
 
+    if let Shape::Peak(_) = own {
+        let share = share_along_trails(sheet, label, sheet.gap);
+        assert!(share <= 0.5 + SLACK, "{} lies along a trail", label.feature);
+    }
+
     for (other, Feature { shape, .. }) in sheet.features.iter().enumerate() {
-        if let (Shape::Peak(_), Shape::Trail(trail)) = (own, shape) {
-            let share = share_along(label, trail, sheet.gap);
-            assert!(share < 0.55, "{} lies along {other}", label.feature);
-        } else if other != label.feature {
+        if other != label.feature && !matches!((own, shape), (Shape::Peak(_), Shape::Trail(_))) {
             let needed = 2.0 * sheet.gap + label.name.height / 2.0 - SLACK;
             assert!(
                 ink_distance(&label.corners, shape) > needed,
@@ -105,18 +125,4 @@ fn check_unmistakable(sheet: &Sheet, label: &Label) {
             );
         }
     }
-}
-
-/// Samples the share of a level label's width that has the trail through it, or within `gap`.
-fn share_along(label: &Label, trail: &Trail, gap: f64) -> f64 {
-    let [top_left, _, bottom_right, _] = label.corners;
-    let near: Vec<Segment> = (trail.points.windows(2).map(|pair| (pair[0], pair[1])))
-        .filter(|&segment| segment_distance(&label.corners, segment) <= gap + trail.width / 2.0)
-        .collect();
-    let is_flanked = |step: &u32| {
-        let x = top_left.x + label.name.width * (f64::from(*step) + 0.5) / 200.0;
-        let column = (Point { x, y: top_left.y - gap }, Point { x, y: bottom_right.y + gap });
-        near.iter().any(|&segment| cross(column, segment))
-    };
-    (0..200).filter(is_flanked).count() as f64 / 200.0
 }

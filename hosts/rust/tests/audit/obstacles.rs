@@ -1,0 +1,75 @@
+//! Works out what's wrong with a label's place, whatever the other names do.
+use super::geometry::*;
+use std::collections::BTreeSet;
+use stet_hikelabels::*;
+
+/// Returns all that's in the way of a label that's meant to stand `gap` from its feature.
+pub fn obstacles(sheet: &Sheet, label: &Label, gap: f64) -> BTreeSet<Obstacle> {
+    let mut found = rivals_within(sheet, label, 2.0 * gap + label.name.height / 2.0);
+    if !label.corners.iter().all(|&corner| is_inside(sheet.frame, corner)) {
+        found.insert(Obstacle::Edge);
+    }
+    for (at, area) in sheet.keep_clear.iter().enumerate() {
+        if polygon_distance(&label.corners, &area.outline) == 0.0 {
+            found.insert(Obstacle::ClearArea(at));
+        }
+    }
+    if label.is_within(gap / 2.0, &sheet.features[label.feature].shape) {
+        found.insert(Obstacle::OwnFeature);
+    }
+    if is_peak(sheet, label.feature) && share_along_trails(sheet, label, gap) > 0.5 {
+        let trails = features_within(sheet, label, gap).filter(|&other| !is_peak(sheet, other));
+        found.extend(trails.map(Obstacle::Neighbor));
+    }
+    found
+}
+
+/// Returns the other summits within `reach` of a label, and for a trail's, the other trails too.
+pub fn rivals_within(sheet: &Sheet, label: &Label, reach: f64) -> BTreeSet<Obstacle> {
+    features_within(sheet, label, reach)
+        .filter(|&other| is_peak(sheet, other) || !is_peak(sheet, label.feature))
+        .map(Obstacle::Neighbor)
+        .collect()
+}
+
+fn features_within<'a>(
+    sheet: &'a Sheet,
+    label: &'a Label,
+    reach: f64,
+) -> impl Iterator<Item = usize> + 'a {
+    (0..sheet.features.len())
+        .filter(move |&at| at != label.feature && label.is_within(reach, &sheet.features[at].shape))
+}
+
+pub fn is_peak(sheet: &Sheet, feature: usize) -> bool {
+    matches!(sheet.features[feature].shape, Shape::Peak(_))
+}
+
+/// Returns the share of a label's width that has some trail through it, or within `gap`.
+pub fn share_along_trails(sheet: &Sheet, label: &Label, gap: f64) -> f64 {
+    // Each nearby segment as the label sees it, and how far from the midline it still counts.
+    let mut lines = vec![];
+    for Feature { shape, .. } in &sheet.features {
+        let Shape::Trail(Trail { points, width }) = shape else { continue };
+        for segment in segments(points).filter(|&it| label.is_near(it, gap + width / 2.0)) {
+            let reach = (label.name.height + width) / 2.0 + gap;
+            lines.push(((label.sees(segment.0), label.sees(segment.1)), reach));
+        }
+    }
+
+    // Between two of these cuts, either every column of the label is flanked or none is.
+    let half = label.name.width / 2.0;
+    let mut cuts = vec![-half, half];
+    for &((a, b), reach) in &lines {
+        let x_at = |y: f64| a.x + (b.x - a.x) * (y - a.y) / (b.y - a.y);
+        cuts.extend([a.x, b.x, x_at(-reach), x_at(reach)].into_iter().filter(|x| x.abs() < half));
+    }
+    cuts.sort_by(f64::total_cmp);
+
+    let is_flanked = |x: f64| {
+        let column = |reach: f64| (Point { x, y: -reach }, Point { x, y: reach });
+        lines.iter().any(|&(segment, reach)| cross(column(reach), segment))
+    };
+    let flanked = cuts.windows(2).filter(|cut| is_flanked((cut[0] + cut[1]) / 2.0));
+    flanked.map(|cut| cut[1] - cut[0]).sum::<f64>() / label.name.width
+}
