@@ -23,4 +23,4 @@
 - A name may move to a worse spot so that a lesser name can be shown.
 - Besides the spacing, a name keeps 0.35 of its height free at each end, so that two in a line don't read as one.
 - Pins clash only if their text overlaps. They may touch, or be closer than the spacing.
-- A pin's warnings go by how far it is from its own feature, so one that's far away is warned of more neighbors.
+- A pin is warned of whatever would rule out its place for a name that the library places. If it stands more than the gap from its own feature, that distance counts as its gap, so one that's far away is warned of more neighbors.

@@ -123,9 +123,8 @@ fn warnings_in(scene: Scene) -> List<Warning> {
     name = feature.name else continue
     pose = name.pin else continue
     rect = name.rect_at(pose)
-    for obstacle in scene.obstacles(at, rect, scene.distance(at, rect)) {
-      found.push(Warning { feature: at, obstacle })
-    }
+    gap = max(scene.distance(at, rect), scene.sheet.gap)
+    for obstacle in scene.obstacles(at, rect, gap) { found.push(Warning { feature: at, obstacle }) }
   }
 
   found

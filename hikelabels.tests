@@ -116,6 +116,14 @@ test "a pin that's as near another summit as its own gets a warning" {
   expect finished(sheet_of(nearer)).warnings.is_empty()
 }
 
+test "a pin that's tight against its summit is still held to the sheet's gap" {
+  tight = peak(224.5, 200.0, pinned(260.0, 200.0))
+  for neighbor in [peak(302.5, 200.0, none), trail([(230, 208), (290, 208)], none)] {
+    expect finished(sheet_of([tight, neighbor])).warnings
+      == [Warning { feature: 0, obstacle: :neighbor(1) }]
+  }
+}
+
 test "a peak's name takes the side that no trail crosses" {
   fates = fates_of(sheet_of([peak(200.0, 200.0), trail([(230, 0), (230, 600)], none)]))
   expect pose_of(fates[0]).center.x < 170.0

@@ -84,7 +84,7 @@ fn check_warnings(sheet: &Sheet, labels: &[Label], warnings: &[Warning]) {
     let mut due = vec![];
     for pin in labels.iter().filter(|label| label.name.pin.is_some()) {
         let own_distance = ink_distance(&pin.corners, &sheet.features[pin.feature].shape);
-        for obstacle in obstacles(sheet, pin, own_distance.max(0.0)) {
+        for obstacle in obstacles(sheet, pin, own_distance.max(sheet.gap)) {
             due.push(Warning { feature: pin.feature, obstacle });
         }
     }
