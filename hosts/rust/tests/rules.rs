@@ -48,6 +48,32 @@ fn walk(dice: &mut Dice, start: Point, steps: usize) -> Vec<Point> {
     std::iter::successors(Some(start), next).take(steps).collect()
 }
 
+/// A jumble with trails of all kinds: long, short, with no line at all, or with sharp turns.
+fn tangle(seed: u64) -> Sheet {
+    let mut sheet = jumble(seed, 40, 4000.0);
+    let dice = &mut Dice(!seed);
+    for at in (0..40).step_by(3) {
+        let start = anywhere(dice, 400.0);
+        let points = match (seed as usize + at) % 5 {
+            0 => walk(dice, start, 200),
+            1 => walk(dice, start, at),
+            2 => (0..at % 4).map(|_| near(dice, start, 300.0)).collect(),
+            _ => switchbacks(dice, start),
+        };
+        sheet.features[at].shape = Shape::Trail(Trail { points, width: dice.between(0.0, 6.0) });
+    }
+    sheet
+}
+
+fn switchbacks(dice: &mut Dice, start: Point) -> Vec<Point> {
+    let (width, climb) = (dice.between(5.0, 60.0), dice.between(3.0, 15.0));
+    let corner = |at: u32| {
+        let (x, y) = (start.x + width * f64::from(at % 2), start.y + climb * f64::from(at));
+        near(dice, Point { x, y }, 4.0)
+    };
+    (0..8).map(corner).collect()
+}
+
 fn anywhere(dice: &mut Dice, side: f64) -> Point {
     near(dice, Point { x: side / 2.0, y: side / 2.0 }, side / 2.0 + 10.0)
 }
@@ -91,6 +117,30 @@ fn crowded_maps_keep_the_rules_however_long_they_anneal() {
 
     // An audit of empty maps would pass too.
     assert!(placed > 6000 && crowded_out > 500 && (20..100).contains(&drafts));
+}
+
+#[test]
+fn the_reason_that_a_name_has_no_spot_is_true() {
+    let mut counts = [0; 5];
+    for seed in 0..400 {
+        let mut sheet = tangle(seed);
+        sheet.sweeps = 10;
+        let outcome = place_labels(&sheet).unwrap();
+        audit(&sheet, &outcome);
+
+        for (feature, fate) in sheet.features.iter().zip(fates(outcome)) {
+            let Fate::LeftOut(Reason::NoSpot(lack)) = fate else { continue };
+            counts[match (lack, &feature.shape) {
+                (Lack::OffTheMap, _) => 0,
+                (Lack::TooShort, _) => 1,
+                (Lack::TooWinding, _) => 2,
+                (Lack::Blocked(_), Shape::Trail(_)) => 3,
+                (Lack::Blocked(_), Shape::Peak(_)) => 4,
+            }] += 1;
+        }
+    }
+
+    assert!(counts.iter().all(|&count| count > 200), "{counts:?}");
 }
 
 /// Pins each name that the library places, up to `reach` from that place.

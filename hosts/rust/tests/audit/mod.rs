@@ -1,9 +1,12 @@
 //! Checks a layout against the rules in NOTES.md, by brute force and with geometry of its own.
 mod geometry;
 mod obstacles;
+mod places;
 
 use geometry::*;
 use obstacles::*;
+use places::*;
+use std::collections::BTreeSet;
 use stet_hikelabels::*;
 
 /// The two geometries round differently.
@@ -27,9 +30,10 @@ pub fn audit(sheet: &Sheet, outcome: &Outcome) {
             (Some(name), Fate::Placed(pose)) if name.pin.is_none() => {
                 labels.push(label(feature, name, *pose))
             }
-            (Some(name), Fate::LeftOut(reason)) if name.pin.is_none() => {
-                check_reason(sheet, layout, name, reason)
-            }
+            (Some(name), Fate::LeftOut(reason)) if name.pin.is_none() => match reason {
+                Reason::NoSpot(lack) => check_lack(sheet, feature, name, lack),
+                Reason::CrowdedOut(winners) => check_winners(sheet, layout, name, winners),
+            },
             wrong => panic!("feature {feature} has the wrong fate: {wrong:?}"),
         }
     }
@@ -42,11 +46,41 @@ pub fn audit(sheet: &Sheet, outcome: &Outcome) {
     }
 }
 
-fn check_reason(sheet: &Sheet, layout: &Layout, name: &Name, reason: &Reason) {
-    if let Reason::NoSpot(Lack::Blocked(obstacles)) = reason {
-        assert!(!obstacles.is_empty());
+/// A name has no spot only for the reason that's given. If it's blocked, then so is each of its
+/// places, and the list has just what's in their way.
+fn check_lack(sheet: &Sheet, feature: usize, name: &Name, lack: &Lack) {
+    let due = match places(sheet, &sheet.features[feature].shape, name) {
+        Err(lack) => lack,
+        Ok(groups) => {
+            let mut in_the_way = BTreeSet::new();
+            for place in groups.concat() {
+                let found = obstacles_at(sheet, feature, name, place);
+                assert!(!found.is_empty(), "{feature} had room at {:?}", place.pose);
+                in_the_way.extend(found);
+            }
+            Lack::Blocked(in_the_way.into_iter().collect())
+        }
+    };
+
+    let mut given = lack.clone();
+    if let Lack::Blocked(obstacles) = &mut given {
+        obstacles.sort();
     }
-    let Reason::CrowdedOut(winners) = reason else { return };
+    assert_eq!(given, due, "{feature}");
+}
+
+/// A place that's otherwise clear needs more room if its trail bends away.
+fn obstacles_at(sheet: &Sheet, feature: usize, name: &Name, place: Place) -> BTreeSet<Obstacle> {
+    let label = label(feature, name, place.pose);
+    let found = obstacles(sheet, &label, sheet.gap);
+    if found.is_empty() {
+        rivals_within(sheet, &label, 2.0 * sheet.gap + place.sway)
+    } else {
+        found
+    }
+}
+
+fn check_winners(sheet: &Sheet, layout: &Layout, name: &Name, winners: &[usize]) {
     assert!(!winners.is_empty());
     for &winner in winners {
         let importance = sheet.features[winner].name.as_ref().unwrap().importance;

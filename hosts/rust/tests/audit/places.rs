@@ -1,0 +1,157 @@
+//! Works out the places that a name has to be tried in, from what NOTES.md says of them.
+use super::geometry::*;
+use mapmaker::range::distance;
+use std::f64::consts::TAU;
+use stet_hikelabels::*;
+
+/// A trail bends away from a name in this place by `sway`.
+#[derive(Clone, Copy)]
+pub struct Place {
+    pub pose: Pose,
+    pub sway: f64,
+}
+
+/// Returns a name's places, in groups that each owe it one spot, or else why it has no place.
+pub fn places(sheet: &Sheet, shape: &Shape, name: &Name) -> Result<Vec<Vec<Place>>, Lack> {
+    match shape {
+        Shape::Peak(peak) if !is_inside(sheet.frame, peak.at) => Err(Lack::OffTheMap),
+        Shape::Peak(peak) => Ok(around(peak, name, sheet.gap)),
+        Shape::Trail(trail) => along(sheet, trail, name),
+    }
+}
+
+fn around(peak: &Peak, name: &Name, gap: f64) -> Vec<Vec<Place>> {
+    let mut groups = vec![];
+    for direction in 0..16 {
+        let (sin, cos) = (TAU * f64::from(direction) / 16.0).sin_cos();
+        let down = if direction % 8 == 0 { 0.0 } else { sin.signum() / 2.0 };
+        let eighths = if direction % 8 == 4 {
+            -3..=3
+        } else if cos > 0.0 {
+            4..=4
+        } else {
+            -4..=-4
+        };
+        for eighth in eighths {
+            let x = peak.at.x + cos * (peak.radius + gap) + name.width * f64::from(eighth) / 8.0;
+            let y = peak.at.y + sin * (peak.radius + gap) + name.height * down;
+            let pose = Pose { center: Point { x, y }, angle: 0.0 };
+            groups.push(vec![Place { pose, sway: 0.0 }]);
+        }
+    }
+    groups
+}
+
+fn along(sheet: &Sheet, trail: &Trail, name: &Name) -> Result<Vec<Vec<Place>>, Lack> {
+    let runs = runs_in(sheet.frame, &trail.points);
+    if runs.is_empty() && trail.points.len() >= 2 {
+        return Err(Lack::OffTheMap);
+    }
+    if runs.iter().all(|run| length(run) < name.width) {
+        return Err(Lack::TooShort);
+    }
+
+    let step = (name.height / 2.0).max(runs.iter().map(|run| length(run)).sum::<f64>() / 2000.0);
+    let starts = runs.iter().flat_map(|run| steps_along(run, step));
+    let stretches: Vec<_> =
+        starts.filter_map(|(start, ahead)| gentle(start, ahead, name)).collect();
+    if stretches.is_empty() {
+        return Err(Lack::TooWinding);
+    }
+
+    let room = trail.width / 2.0 + sheet.gap + name.height / 2.0;
+    let sections = stretches.chunks(stretches.len().div_ceil(24));
+    let sides = sections.flat_map(|section| {
+        [true, false].map(|is_above| section.iter().map(|it| it.place(is_above, room)).collect())
+    });
+    Ok(sides.collect())
+}
+
+/// The trail strays from `top` to `bottom` of a name that's laid from one end of it to the other.
+struct Stretch {
+    chord: Pose,
+    top: f64,
+    bottom: f64,
+}
+
+impl Stretch {
+    fn place(&self, is_above: bool, room: f64) -> Place {
+        let Pose { center, angle } = self.chord;
+        let down = if is_above { self.top - room } else { self.bottom + room };
+        let center = Point { x: center.x - down * angle.sin(), y: center.y + down * angle.cos() };
+        Place { pose: Pose { center, angle }, sway: self.bottom - self.top }
+    }
+}
+
+/// Returns the stretch that begins at `start`, if it's gentle.
+fn gentle(start: Point, ahead: &[Point], name: &Name) -> Option<Stretch> {
+    let is_within = |point: Point| distance(start, point) < name.width;
+    let (within, beyond) = ahead.split_at(ahead.iter().position(|&point| !is_within(point))?);
+    let end = boundary(*within.last().unwrap_or(&start), beyond[0], is_within);
+    if within.iter().any(|&point| is_past(point, start, end)) {
+        return None;
+    }
+
+    let angle = ((end.y - start.y) / (end.x - start.x)).atan();
+    let chord = label(0, name, Pose { center: between(start, end, 0.5), angle });
+    let downs = within.iter().map(|&point| chord.sees(point).y);
+    let (top, bottom) = (downs.clone().fold(0.0, f64::min), downs.fold(0.0, f64::max));
+    (bottom - top <= name.height).then_some(Stretch { chord: chord.pose, top, bottom })
+}
+
+fn is_past(point: Point, end: Point, other_end: Point) -> bool {
+    (point.x - end.x) * (other_end.x - end.x) + (point.y - end.y) * (other_end.y - end.y) < 0.0
+}
+
+/// Returns a point at each `step` along a run, with the corners that are ahead of it.
+fn steps_along(run: &[Point], step: f64) -> Vec<(Point, &[Point])> {
+    let (mut starts, mut walked) = (vec![], 0.0);
+    for (at, (a, b)) in segments(run).enumerate() {
+        while starts.len() as f64 * step < walked + distance(a, b) {
+            let share = (starts.len() as f64 * step - walked) / distance(a, b);
+            starts.push((between(a, b, share), &run[at + 1..]));
+        }
+        walked += distance(a, b);
+    }
+    starts
+}
+
+/// Cuts a line wherever it crosses the line of one of the frame's sides, and keeps what's inside.
+fn runs_in(frame: Bounds, points: &[Point]) -> Vec<Vec<Point>> {
+    let (mut runs, mut was_inside) = (Vec::<Vec<Point>>::new(), false);
+    for (a, b) in segments(points) {
+        let across = [frame.left, frame.right].map(|x| (x - a.x) / (b.x - a.x));
+        let down = [frame.top, frame.bottom].map(|y| (y - a.y) / (b.y - a.y));
+        let mut cuts = [&[0.0, 1.0][..], &across, &down].concat();
+        cuts.retain(|cut| (0.0..=1.0).contains(cut));
+        cuts.sort_by(f64::total_cmp);
+        for cut in cuts.windows(2) {
+            let is_in = is_inside(frame, between(a, b, (cut[0] + cut[1]) / 2.0));
+            if is_in && !was_inside {
+                runs.push(vec![between(a, b, cut[0])]);
+            }
+            if is_in {
+                runs.last_mut().unwrap().push(between(a, b, cut[1]));
+            }
+            was_inside = is_in;
+        }
+    }
+    runs
+}
+
+/// Finds by halving where a segment leaves a convex region.
+fn boundary(mut inside: Point, mut outside: Point, holds: impl Fn(Point) -> bool) -> Point {
+    for _ in 0..60 {
+        let middle = between(inside, outside, 0.5);
+        *(if holds(middle) { &mut inside } else { &mut outside }) = middle;
+    }
+    outside
+}
+
+fn between(a: Point, b: Point, share: f64) -> Point {
+    Point { x: a.x + (b.x - a.x) * share, y: a.y + (b.y - a.y) * share }
+}
+
+fn length(run: &[Point]) -> f64 {
+    segments(run).map(|(a, b)| distance(a, b)).sum()
+}
