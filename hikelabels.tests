@@ -169,6 +169,16 @@ test "a trail that can't carry its name says why" {
   expect fate_of(trail([(-500, 100), (-30, 100)])) == :left_out(:no_spot(:off_the_map))
 }
 
+test "a leg that's as long as the name is found, though the steps pass over its start" {
+  hairpins = trail([(112, 278), (100, 300), (161, 300), (150, 278)])
+  center = pose_of(fate_of(hairpins)).center
+  expect 130.0 <= center.x <= 131.0 and center.y == 308.0
+
+  // This one is so long that a step is longer than the leg.
+  laps = List.filled_by(9000, i => (100 + 30 * (i % 2), 400 + 20 * (i % 3)))
+  expect fate_of(trail(laps + [(150, 400), (210, 400), (190, 430)])) is :placed(_)
+}
+
 test "a long-distance trail is named where it crosses the sheet" {
   expect fate_of(trail([(-900_000_000, 300), (7_000_000_000, 300)])) is :placed(_)
 }

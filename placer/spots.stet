@@ -154,10 +154,18 @@ fn gentle_stretches(frame: Bounds, trail: Trail, name: Name) -> List<Stretch> {
   lengths = runs.map(run => stretches.length_of(run))
   if lengths.all(length => length < name.width) { fail Lack.too_short }
 
-  step = max(name.height / 2.0, math.sum(lengths) / max_steps)
+  shortest_step = math.sum(lengths) / max_steps
+  step = max(name.height / 2.0, shortest_step)
   found = runs.flat_map(run => stretches.gentle(run, name.width, name.height, step))
-  if found.is_empty() { fail Lack.too_winding }
-  found
+  if not found.is_empty() { return found }
+
+  // The steps can pass over a stretch that only just fits, so look closer before giving up.
+  close_step = max(name.height / 32.0, shortest_step)
+  overlooked = runs.flat_map(
+    run => stretches.gentle(run, name.width, name.height, close_step, from_corners: true)
+  )
+  if overlooked.is_empty() { fail Lack.too_winding }
+  overlooked
 }
 
 // Returns the pose whose center is `distance` beyond the farthest that the trail strays that way.

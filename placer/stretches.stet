@@ -41,14 +41,22 @@ pub fn length_of(run: [Point]) -> F64 {
 }
 
 // Returns the stretches whose ends are `span` apart and that sway by at most `max_sway`, in order.
-// One is tried at each `step` along the run.
-pub fn gentle(run: [Point], span: F64, max_sway: F64, step: F64) -> List<Stretch> {
+// One is tried at each `step` along the run. With `from_corners`, the steps start afresh on each
+// leg that's as long as a step or the span.
+pub fn gentle(
+  run: [Point],
+  span: F64,
+  max_sway: F64,
+  step: F64,
+  from_corners: Bool = false,
+) -> List<Stretch> {
   require step > 0.0
 
   var found = List<Stretch>(), offset = 0.0
   for at in 1..run.size {
     segment = run[at] - run[at - 1]
     length = segment.length()
+    if from_corners and length >= min(step, span) { offset = 0.0 }
     while offset < length {
       start = run[at - 1] + segment * (offset / length)
       if stretch_from(start, run[at..], span) is some(stretch) and stretch.sway() <= max_sway {

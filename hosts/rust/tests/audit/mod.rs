@@ -49,7 +49,12 @@ pub fn audit(sheet: &Sheet, outcome: &Outcome) {
 /// A name has no spot only for the reason that's given. If it's blocked, then so is each of its
 /// places, and the list has just what's in their way.
 fn check_lack(sheet: &Sheet, feature: usize, name: &Name, lack: &Lack) {
-    let due = match places(sheet, &sheet.features[feature].shape, name) {
+    let shape = &sheet.features[feature].shape;
+    if let (Lack::TooWinding, Shape::Trail(trail)) = (lack, shape) {
+        assert!(!is_gentle_from_a_corner(sheet.frame, trail, name), "{feature} isn't too winding");
+    }
+
+    let due = match places(sheet, shape, name) {
         Err(lack) => lack,
         Ok(groups) => {
             let mut in_the_way = BTreeSet::new();

@@ -51,10 +51,16 @@ fn along(sheet: &Sheet, trail: &Trail, name: &Name) -> Result<Vec<Vec<Place>>, L
         return Err(Lack::TooShort);
     }
 
-    let step = (name.height / 2.0).max(runs.iter().map(|run| length(run)).sum::<f64>() / 2000.0);
-    let starts = runs.iter().flat_map(|run| steps_along(run, step));
-    let stretches: Vec<_> =
-        starts.filter_map(|(start, ahead)| gentle(start, ahead, name)).collect();
+    let shortest_step = runs.iter().map(|run| length(run)).sum::<f64>() / 2000.0;
+    let look = |step: f64, long_leg: f64| -> Vec<Stretch> {
+        let starts = runs.iter().flat_map(|run| steps_along(run, step, long_leg));
+        starts.filter_map(|(start, ahead)| gentle(start, ahead, name)).collect()
+    };
+    let mut stretches = look(shortest_step.max(name.height / 2.0), f64::INFINITY);
+    if stretches.is_empty() {
+        let step = shortest_step.max(name.height / 32.0);
+        stretches = look(step, step.min(name.width));
+    }
     if stretches.is_empty() {
         return Err(Lack::TooWinding);
     }
@@ -65,6 +71,12 @@ fn along(sheet: &Sheet, trail: &Trail, name: &Name) -> Result<Vec<Vec<Place>>, L
         [true, false].map(|is_above| section.iter().map(|it| it.place(is_above, room)).collect())
     });
     Ok(sides.collect())
+}
+
+/// Whether a gentle stretch begins at one of a trail's corners, wherever the steps may fall.
+pub fn is_gentle_from_a_corner(frame: Bounds, trail: &Trail, name: &Name) -> bool {
+    let begins_one = |run: &[Point]| gentle(run[0], &run[1..], name).is_some();
+    runs_in(frame, &trail.points).iter().any(|run| (0..run.len()).any(|at| begins_one(&run[at..])))
 }
 
 /// The trail strays from `top` to `bottom` of a name that's laid from one end of it to the other.
@@ -103,13 +115,17 @@ fn is_past(point: Point, end: Point, other_end: Point) -> bool {
     (point.x - end.x) * (other_end.x - end.x) + (point.y - end.y) * (other_end.y - end.y) < 0.0
 }
 
-/// Returns a point at each `step` along a run, with the corners that are ahead of it.
-fn steps_along(run: &[Point], step: f64) -> Vec<(Point, &[Point])> {
-    let (mut starts, mut walked) = (vec![], 0.0);
+/// Returns a point at each `step` along a run, with the corners that are ahead of it. The steps
+/// start afresh on each `long_leg`.
+fn steps_along(run: &[Point], step: f64, long_leg: f64) -> Vec<(Point, &[Point])> {
+    let (mut starts, mut walked, mut next) = (vec![], 0.0, 0.0);
     for (at, (a, b)) in segments(run).enumerate() {
-        while starts.len() as f64 * step < walked + distance(a, b) {
-            let share = (starts.len() as f64 * step - walked) / distance(a, b);
-            starts.push((between(a, b, share), &run[at + 1..]));
+        if distance(a, b) >= long_leg {
+            next = walked;
+        }
+        while next < walked + distance(a, b) {
+            starts.push((between(a, b, (next - walked) / distance(a, b)), &run[at + 1..]));
+            next += step;
         }
         walked += distance(a, b);
     }
