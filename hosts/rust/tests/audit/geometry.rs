@@ -13,12 +13,15 @@ pub struct Label<'a> {
 }
 
 pub fn label(feature: usize, name: &Name, pose: Pose) -> Label<'_> {
+    Label { feature, name, pose, corners: corners(pose, name.width, name.height) }
+}
+
+fn corners(pose: Pose, width: f64, height: f64) -> [Point; 4] {
     let (sin, cos) = pose.angle.sin_cos();
-    let corners = [(-0.5, -0.5), (0.5, -0.5), (0.5, 0.5), (-0.5, 0.5)].map(|(right, down)| {
-        let (x, y) = (right * name.width, down * name.height);
+    [(-0.5, -0.5), (0.5, -0.5), (0.5, 0.5), (-0.5, 0.5)].map(|(right, down)| {
+        let (x, y) = (right * width, down * height);
         Point { x: pose.center.x + x * cos - y * sin, y: pose.center.y + x * sin + y * cos }
-    });
-    Label { feature, name, pose, corners }
+    })
 }
 
 impl Label<'_> {
@@ -27,6 +30,15 @@ impl Label<'_> {
         let (sin, cos) = self.pose.angle.sin_cos();
         let (x, y) = (point.x - self.pose.center.x, point.y - self.pose.center.y);
         Point { x: x * cos + y * sin, y: y * cos - x * sin }
+    }
+
+    /// Whether two labels lack the spacing between them, or the extra room at their ends.
+    pub fn crowds(&self, other: &Label, spacing: f64) -> bool {
+        let [a, b] = [self, other].map(|Label { name, pose, .. }| {
+            corners(*pose, name.width + spacing + 2.0 * 0.35 * name.height, name.height + spacing)
+        });
+        let diagonals = distance(a[0], a[2]) + distance(b[0], b[2]);
+        distance(a[0], b[0]) <= diagonals && polygon_distance(&a, &b) == 0.0
     }
 
     pub fn is_within(&self, reach: f64, shape: &Shape) -> bool {

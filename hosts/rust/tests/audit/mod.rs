@@ -2,11 +2,13 @@
 mod geometry;
 mod obstacles;
 mod places;
+mod reasons;
 
 use geometry::*;
+use mapmaker::range::distance;
 use obstacles::*;
 use places::*;
-use std::collections::BTreeSet;
+use reasons::*;
 use stet_hikelabels::*;
 
 /// The two geometries round differently.
@@ -20,7 +22,7 @@ pub fn audit(sheet: &Sheet, outcome: &Outcome) {
     };
     assert_eq!(layout.fates.len(), sheet.features.len());
 
-    let mut labels = vec![];
+    let (mut labels, mut left_out) = (vec![], vec![]);
     for (feature, fate) in layout.fates.iter().enumerate() {
         match (&sheet.features[feature].name, fate) {
             (None, Fate::Unnamed) => {}
@@ -30,10 +32,9 @@ pub fn audit(sheet: &Sheet, outcome: &Outcome) {
             (Some(name), Fate::Placed(pose)) if name.pin.is_none() => {
                 labels.push(label(feature, name, *pose))
             }
-            (Some(name), Fate::LeftOut(reason)) if name.pin.is_none() => match reason {
-                Reason::NoSpot(lack) => check_lack(sheet, feature, name, lack),
-                Reason::CrowdedOut(winners) => check_winners(sheet, layout, name, winners),
-            },
+            (Some(name), Fate::LeftOut(reason)) if name.pin.is_none() => {
+                left_out.push((feature, name, reason))
+            }
             wrong => panic!("feature {feature} has the wrong fate: {wrong:?}"),
         }
     }
@@ -43,56 +44,12 @@ pub fn audit(sheet: &Sheet, outcome: &Outcome) {
     for label in labels.iter().filter(|label| label.name.pin.is_none()) {
         check_clear(sheet, label);
         check_unmistakable(sheet, label);
+        check_place(sheet, &labels, label);
     }
-}
-
-/// A name has no spot only for the reason that's given. If it's blocked, then so is each of its
-/// places, and the list has just what's in their way.
-fn check_lack(sheet: &Sheet, feature: usize, name: &Name, lack: &Lack) {
-    let shape = &sheet.features[feature].shape;
-    if let (Lack::TooWinding, Shape::Trail(trail)) = (lack, shape) {
-        assert!(!is_gentle_from_a_corner(sheet.frame, trail, name), "{feature} isn't too winding");
-    }
-
-    let due = match places(sheet, shape, name) {
-        Err(lack) => lack,
-        Ok(groups) => {
-            let mut in_the_way = BTreeSet::new();
-            for place in groups.concat() {
-                let found = obstacles_at(sheet, feature, name, place);
-                assert!(!found.is_empty(), "{feature} had room at {:?}", place.pose);
-                in_the_way.extend(found);
-            }
-            Lack::Blocked(in_the_way.into_iter().collect())
-        }
-    };
-
-    let mut given = lack.clone();
-    if let Lack::Blocked(obstacles) = &mut given {
-        obstacles.sort();
-    }
-    assert_eq!(given, due, "{feature}");
-}
-
-/// A place that's otherwise clear needs more room if its trail bends away.
-fn obstacles_at(sheet: &Sheet, feature: usize, name: &Name, place: Place) -> BTreeSet<Obstacle> {
-    let label = label(feature, name, place.pose);
-    let found = obstacles(sheet, &label, sheet.gap);
-    if found.is_empty() {
-        rivals_within(sheet, &label, 2.0 * sheet.gap + place.sway)
-    } else {
-        found
-    }
-}
-
-fn check_winners(sheet: &Sheet, layout: &Layout, name: &Name, winners: &[usize]) {
-    assert!(!winners.is_empty());
-    for &winner in winners {
-        let importance = sheet.features[winner].name.as_ref().unwrap().importance;
-        match layout.fates[winner] {
-            Fate::Pinned(_) => {}
-            Fate::Placed(_) => assert!(importance >= name.importance, "{winner} is lesser"),
-            _ => panic!("{winner} is blamed, but isn't on the map"),
+    for (feature, name, reason) in left_out {
+        match reason {
+            Reason::NoSpot(lack) => check_lack(sheet, feature, name, lack),
+            Reason::CrowdedOut(winners) => check_winners(sheet, &labels, feature, name, winners),
         }
     }
 }
@@ -142,6 +99,20 @@ fn check_clear(sheet: &Sheet, label: &Label) {
         assert!(polygon_distance(&label.corners, &area.outline) > 0.0, "{}", label.feature);
     }
     assert!(label.pose.angle.abs() <= std::f64::consts::FRAC_PI_2, "{}", label.feature);
+}
+
+/// A placed name is in one of its own places, with the room that it needs there.
+fn check_place(sheet: &Sheet, labels: &[Label], placed: &Label) {
+    let Label { feature, name, pose, .. } = *placed;
+    let is_here = |place: &Place| {
+        distance(place.pose.center, pose.center) + (place.pose.angle - pose.angle).abs() < SLACK
+    };
+    let places = places(sheet, &sheet.features[feature].shape, name).unwrap().concat();
+    let place = places.into_iter().find(is_here).unwrap_or_else(|| panic!("{feature} is astray"));
+    assert!(obstacles_at(sheet, feature, name, place).is_empty(), "{feature}");
+    for other in labels.iter().filter(|other| other.feature != feature) {
+        assert!(!placed.crowds(other, sheet.spacing), "{feature} crowds {}", other.feature);
+    }
 }
 
 fn check_unmistakable(sheet: &Sheet, label: &Label) {

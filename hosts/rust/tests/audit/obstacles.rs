@@ -1,5 +1,5 @@
 //! Works out what's wrong with a label's place, whatever the other names do.
-use super::geometry::*;
+use super::{geometry::*, places::Place};
 use std::collections::BTreeSet;
 use stet_hikelabels::*;
 
@@ -24,8 +24,24 @@ pub fn obstacles(sheet: &Sheet, label: &Label, gap: f64) -> BTreeSet<Obstacle> {
     found
 }
 
+/// A place that's otherwise clear needs more room if its trail bends away.
+pub fn obstacles_at(
+    sheet: &Sheet,
+    feature: usize,
+    name: &Name,
+    place: Place,
+) -> BTreeSet<Obstacle> {
+    let label = label(feature, name, place.pose);
+    let found = obstacles(sheet, &label, sheet.gap);
+    if found.is_empty() {
+        rivals_within(sheet, &label, 2.0 * sheet.gap + place.sway)
+    } else {
+        found
+    }
+}
+
 /// Returns the other summits within `reach` of a label, and for a trail's, the other trails too.
-pub fn rivals_within(sheet: &Sheet, label: &Label, reach: f64) -> BTreeSet<Obstacle> {
+fn rivals_within(sheet: &Sheet, label: &Label, reach: f64) -> BTreeSet<Obstacle> {
     features_within(sheet, label, reach)
         .filter(|&other| is_peak(sheet, other) || !is_peak(sheet, label.feature))
         .map(Obstacle::Neighbor)

@@ -1,0 +1,74 @@
+//! Checks that the reason for leaving a name out is true.
+use super::{geometry::*, obstacles::*, places::*};
+use std::collections::BTreeSet;
+use stet_hikelabels::*;
+
+/// A name has no spot only for the reason that's given. If it's blocked, then so is each of its
+/// places, and the list has just what's in their way.
+pub fn check_lack(sheet: &Sheet, feature: usize, name: &Name, lack: &Lack) {
+    let shape = &sheet.features[feature].shape;
+    if let (Lack::TooWinding, Shape::Trail(trail)) = (lack, shape) {
+        assert!(!is_gentle_from_a_corner(sheet.frame, trail, name), "{feature} isn't too winding");
+    }
+
+    let due = match places(sheet, shape, name) {
+        Err(lack) => lack,
+        Ok(groups) => {
+            let mut in_the_way = BTreeSet::new();
+            for place in groups.concat() {
+                let found = obstacles_at(sheet, feature, name, place);
+                assert!(!found.is_empty(), "{feature} had room at {:?}", place.pose);
+                in_the_way.extend(found);
+            }
+            Lack::Blocked(in_the_way.into_iter().collect())
+        }
+    };
+
+    let mut given = lack.clone();
+    if let Lack::Blocked(obstacles) = &mut given {
+        obstacles.sort();
+    }
+    assert_eq!(given, due, "{feature}");
+}
+
+/// A name is crowded out only if it has a clear place, and each group of its places that has one
+/// lost one to a name that may displace it. For a peak, that's every clear place.
+pub fn check_winners(
+    sheet: &Sheet,
+    labels: &[Label],
+    feature: usize,
+    name: &Name,
+    winners: &[usize],
+) {
+    let rank = |feature: usize, name: &Name| {
+        (name.pin.is_some(), name.importance, is_peak(sheet, feature))
+    };
+    let stronger = labels.iter().filter(|it| rank(it.feature, it.name) >= rank(feature, name));
+    let takers_of = |place: Place| -> Vec<usize> {
+        let wanted = label(feature, name, place.pose);
+        stronger
+            .clone()
+            .filter(|it| it.crowds(&wanted, sheet.spacing))
+            .map(|it| it.feature)
+            .collect()
+    };
+    let is_lost =
+        |takers: &Vec<usize>| !takers.is_empty() && takers.iter().all(|it| winners.contains(it));
+
+    let mut to_blame = BTreeSet::new();
+    for mut group in places(sheet, &sheet.features[feature].shape, name).unwrap() {
+        group.retain(|&place| obstacles_at(sheet, feature, name, place).is_empty());
+        let takers: Vec<_> = group.iter().map(|&place| takers_of(place)).collect();
+        assert!(
+            group.is_empty() || takers.iter().any(is_lost),
+            "{feature} had room at {:?}",
+            group[0].pose
+        );
+        to_blame.extend(takers.concat());
+    }
+
+    assert!(!winners.is_empty() && winners.is_sorted_by(|a, b| a < b), "{feature}");
+    for winner in winners {
+        assert!(to_blame.contains(winner), "{winner} didn't displace {feature}");
+    }
+}
