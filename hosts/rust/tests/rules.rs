@@ -178,24 +178,30 @@ fn pins_that_were_nudged_get_just_the_warnings_that_are_due() {
     assert!(counts.iter().all(|&count| count > 50) && unwarned > 1000, "{counts:?} {unwarned}");
 }
 
+/// Lists the importance of each placed name, and whether it's a peak's.
+fn ranks_shown(sheet: &Sheet) -> Vec<(i64, bool)> {
+    let mut ranks = vec![];
+    for (feature, fate) in sheet.features.iter().zip(fates(place_labels(sheet).unwrap())) {
+        if let (Some(name), Fate::Placed(_)) = (&feature.name, fate) {
+            ranks.push((name.importance, matches!(feature.shape, Shape::Peak(_))));
+        }
+    }
+    ranks.sort();
+    ranks
+}
+
 #[test]
-fn as_many_top_peaks_are_shown_as_if_there_were_no_others() {
-    let is_top = |feature: &Feature| feature.name.as_ref().is_some_and(|name| name.importance == 3);
-    let top_peaks_shown = |sheet: &Sheet| {
-        let fates = fates(place_labels(sheet).unwrap());
-        let shown =
-            sheet.features.iter().zip(fates).filter(|(_, it)| matches!(it, Fate::Placed(_)));
-        shown
-            .filter(|(feature, _)| is_top(feature) && matches!(feature.shape, Shape::Peak(_)))
-            .count()
-    };
+fn as_many_names_of_each_rank_are_shown_as_if_there_were_no_lesser_ones() {
     for seed in 0..40 {
         let mut sheet = jumble(seed, 150, 1800.0);
-        let with_others = top_peaks_shown(&sheet);
-        for feature in sheet.features.iter_mut().filter(|feature| !is_top(feature)) {
-            feature.name = feature.name.take().filter(|name| name.pin.is_some());
+        let mut with_lesser = ranks_shown(&sheet);
+        for least in 1..=3 {
+            for Feature { name, .. } in &mut sheet.features {
+                name.take_if(|name| name.importance < least && name.pin.is_none());
+            }
+            with_lesser.retain(|&(importance, _)| importance >= least);
+            assert_eq!(with_lesser, ranks_shown(&sheet), "seed {seed}");
         }
-        assert_eq!(with_others, top_peaks_shown(&sheet), "seed {seed}");
     }
 }
 
