@@ -13,7 +13,8 @@ import ./placer/spots { Offer, Spot }
 // Chooses where each name goes, and which to leave out. The same sheet always gives the same
 // outcome.
 export fn place_labels(sheet: Sheet) -> Outcome {
-  claim keeps_the_rules(sheet, offers_in(Scene.new(sheet)), fates_in(result))
+  claim keeps_the_rules(sheet, offers_in(Scene.new(sheet)), layout_in(result).fates)
+  claim rules.warns_truly(Scene.new(sheet), layout_in(result).warnings)
   claim match result {
     :finished(_) => pins.are_complete(sheet.features, [])
     :draft(_, clashes) => clashes.size > 0
@@ -27,9 +28,9 @@ export fn place_labels(sheet: Sheet) -> Outcome {
   if clashes.is_empty() { :finished(layout) } else { :draft(layout, clashes) }
 }
 
-spec fn fates_in(outcome: Outcome) -> [Fate] {
+spec fn layout_in(outcome: Outcome) -> Layout {
   match outcome {
-    :finished(layout) | :draft(layout, _) => layout.fates
+    :finished(layout) | :draft(layout, _) => layout
   }
 }
 
@@ -118,14 +119,30 @@ fn fate(feature: Feature, offer: Offer, contest: Contest, choices: [Choice], at:
 }
 
 fn warnings_in(scene: Scene) -> List<Warning> {
+  claim rules.warns_truly(scene, result)
+
   var found = List<Warning>()
-  for at, feature in scene.sheet.features {
-    name = feature.name else continue
-    pose = name.pin else continue
-    rect = name.rect_at(pose)
-    gap = max(scene.distance(at, rect), scene.sheet.gap)
-    for obstacle in scene.obstacles(at, rect, gap) { found.push(Warning { feature: at, obstacle }) }
+  for at in 0..scene.sheet.features.size {
+    invariant every warning: Warning {
+      found.has(warning) == (warning.feature < at and rules.is_due(scene, warning))
+    }
+
+    found.append(warnings_of(scene, at))
   }
 
   found
+}
+
+fn warnings_of(scene: Scene, at: Size) -> List<Warning> {
+  require at < scene.sheet.features.size
+
+  claim every warning: Warning {
+    result.has(warning) == (warning.feature == at and rules.is_due(scene, warning))
+  }
+
+  name = scene.sheet.features[at].name else return []
+  pose = name.pin else return []
+  rect = name.rect_at(pose)
+  gap = max(scene.distance(at, rect), scene.sheet.gap)
+  scene.obstacles(at, rect, gap).map(obstacle => Warning { feature: at, obstacle })
 }

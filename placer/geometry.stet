@@ -202,6 +202,7 @@ fn Rect.span_flanked(self, stroke: Stroke, margin: F64) -> (F64, F64)? {
 
 // Whether the rectangle shares a point with a polygon, whose last corner joins its first.
 pub fn Rect.touches_polygon(self, corners: [Point]) -> Bool {
+  if not bounds_of(corners).meets(@bounds) { return false }
   var previous = @local(corners.last() else return false), holds_center = false
   for corner in corners {
     next = @local(corner)

@@ -2,7 +2,8 @@
 // them.
 
 import ./geometry { Rect }
-import ./layout { Fate }
+import ./layout { Fate, Warning }
+import ./scene { Obstacle, Scene }
 import ./sheet { Feature, Sheet }
 import ./spots { Offer }
 
@@ -99,4 +100,20 @@ pub spec fn blames_fairly(sheet: Sheet, fates: [Fate]) -> Bool {
       }
     }
   }
+}
+
+// She's warned of all that's wrong with each pin, and of nothing else.
+pub spec fn warns_truly(scene: Scene, warnings: [Warning]) -> Bool {
+  every warning: Warning { warnings.has(warning) == is_due(scene, warning) }
+}
+
+// A pin is judged as a placed name would be. If it's farther than the gap from its own feature, it
+// has to be that much farther from the others.
+pub spec fn is_due(scene: Scene, warning: Warning) -> Bool {
+  at = warning.feature
+  if at >= scene.sheet.features.size { return false }
+  name = scene.sheet.features[at].name else return false
+  pose = name.pin else return false
+  rect = name.rect_at(pose)
+  scene.is_obstacle(at, rect, max(scene.distance(at, rect), scene.sheet.gap), warning.obstacle)
 }

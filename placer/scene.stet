@@ -56,13 +56,8 @@ const max_share_flanked = 0.5
 
 // Whether a rectangle is inside the frame, and off each area to keep clear.
 pub spec fn is_in_the_clear(sheet: Sheet, rect: Rect) -> Bool {
-  sheet.frame.covers(rect.bounds) and is_off_areas(sheet, rect)
-}
-
-spec fn is_off_areas(sheet: Sheet, rect: Rect) -> Bool {
-  every area in sheet.keep_clear {
-    not (geometry.bounds_of(area.outline).meets(rect.bounds) and rect.touches_polygon(area.outline))
-  }
+  sheet.frame.covers(rect.bounds)
+    and every area in sheet.keep_clear { not rect.touches_polygon(area.outline) }
 }
 
 // Whether a feature's name is more than `distance` from every other summit, and if it's a trail's
@@ -77,9 +72,62 @@ pub spec fn is_apart(features: [Feature], named: Size, rect: Rect, distance: F64
   }
 }
 
+// Whether a rectangle comes within `distance` of a feature's symbol or line.
+pub spec fn comes_within(rect: Rect, feature: Feature, distance: F64) -> Bool {
+  any stroke in feature.shape.strokes() { rect.is_near(stroke, distance) }
+}
+
+// Whether trails run through a rectangle, or within `gap` of it, for over half its width.
+pub spec fn Scene.lies_along_trails(self, rect: Rect, gap: F64) -> Bool {
+  rect.share_flanked(@trail_ink_near(rect, gap), gap) > 0.5
+}
+
+// Whether an obstacle is really there, for a name in a rectangle that stands `gap` from its
+// feature.
+pub spec fn Scene.is_obstacle(self, named: Size, rect: Rect, gap: F64, obstacle: Obstacle) -> Bool {
+  require named < @sheet.features.size
+
+  match obstacle {
+    :edge => not @sheet.frame.covers(rect.bounds)
+    :clear_area(at) =>
+      at < @sheet.keep_clear.size and rect.touches_polygon(@sheet.keep_clear[at].outline)
+    :neighbor(at) => is_rival_within(@sheet.features, named, at, rect, 2.0 * gap + rect.half_height)
+      or (@sheet.features[named].shape is :peak(_)
+        and is_trail_within(@sheet.features, at, rect, gap)
+        and @lies_along_trails(rect, gap))
+    :own_feature => comes_within(rect, @sheet.features[named], gap / 2.0)
+  }
+}
+
+// Whether another feature is this near a name, and is a summit or else a trail like the name's own.
+pub spec fn is_rival_within(
+  features: [Feature],
+  named: Size,
+  other: Size,
+  rect: Rect,
+  distance: F64,
+) -> Bool {
+  require named < features.size
+
+  other < features.size
+    and other != named
+    and (features[other].shape is :peak(_) or features[named].shape is :trail(_))
+    and comes_within(rect, features[other], distance)
+}
+
+spec fn is_trail_within(features: [Feature], at: Size, rect: Rect, distance: F64) -> Bool {
+  at < features.size
+    and features[at].shape is :trail(_)
+    and comes_within(rect, features[at], distance)
+}
+
 // Returns all that's wrong with drawing a feature's name in a rectangle that stands `gap` from it.
 pub fn Scene.obstacles(self, feature: Size, rect: Rect, gap: F64) -> List<Obstacle> {
   require feature < @sheet.features.size
+
+  claim every obstacle: Obstacle {
+    result.has(obstacle) == @is_obstacle(feature, rect, gap, obstacle)
+  }
 
   claim if result.is_empty() { is_in_the_clear(@sheet, rect) }
   claim if result.is_empty() {
@@ -91,15 +139,20 @@ pub fn Scene.obstacles(self, feature: Size, rect: Rect, gap: F64) -> List<Obstac
   found.append(@areas_under(rect))
   found.append(@rivals_near(feature, rect, doubtful_distance(rect, gap)))
   if @is_peak(feature) { found.append(@trails_along(rect, gap)) }
-  if @strokes_near(rect, gap / 2.0).any(part => part.feature == feature) {
-    found.push(:own_feature)
-  }
-
+  if @is_within(feature, rect, gap / 2.0) { found.push(:own_feature) }
   found
 }
 
 fn Scene.areas_under(self, rect: Rect) -> List<Obstacle> {
-  claim if result.is_empty() { is_off_areas(@sheet, rect) }
+  claim every at, area in @sheet.keep_clear {
+    if rect.touches_polygon(area.outline) { result.has(:clear_area(at)) }
+  }
+
+  claim every obstacle in result {
+    obstacle is :clear_area(at)
+      and at < @sheet.keep_clear.size
+      and rect.touches_polygon(@sheet.keep_clear[at].outline)
+  }
 
   @area_index.parts_in(rect.bounds)
     .filter(part => rect.touches_polygon(@sheet.keep_clear[part.feature].outline))
@@ -108,12 +161,22 @@ fn Scene.areas_under(self, rect: Rect) -> List<Obstacle> {
 
 // Returns the trails that would make a peak's name look like theirs.
 fn Scene.trails_along(self, rect: Rect, gap: F64) -> List<Obstacle> {
-  trails = @trails_near(rect, gap)
-  if @share_flanked(rect, trails, gap) > max_share_flanked { as_neighbors(trails) } else { [] }
+  claim every obstacle: Obstacle {
+    result.has(obstacle)
+      == (obstacle is :neighbor(at)
+        and is_trail_within(@sheet.features, at, rect, gap)
+        and @lies_along_trails(rect, gap))
+  }
+
+  share = rect.share_flanked(@trail_ink_near(rect, gap), gap)
+  if share > max_share_flanked { as_neighbors(@trails_near(rect, gap)) } else { [] }
 }
 
 fn as_neighbors(parts: [Part]) -> List<Obstacle> {
-  claim result.is_empty() == parts.is_empty()
+  claim every part in parts { result.has(:neighbor(part.feature)) }
+  claim every obstacle in result {
+    any part in parts { obstacle == :neighbor(part.feature) }
+  }
 
   var neighbors = List<Obstacle>()
   for part in parts { neighbors.push_unique(:neighbor(part.feature)) }
@@ -128,9 +191,9 @@ pub fn Scene.clutter(self, feature: Size, rect: Rect) -> F64 {
   if not @rivals_near(feature, rect, 2.0 * distance).is_empty() { cost += 0.4 }
 
   if @is_peak(feature) {
-    trails = @trails_near(rect, distance)
-    cost += 0.6 * @share_flanked(rect, trails, distance)
-    if trails.any(part => rect.is_near(@stroke(part), 0.0)) { cost += 1.5 }
+    trails = @trail_ink_near(rect, distance)
+    cost += 0.6 * rect.share_flanked(trails, distance)
+    if trails.any(stroke => rect.is_near(stroke, 0.0)) { cost += 1.5 }
   }
 
   cost
@@ -139,6 +202,12 @@ pub fn Scene.clutter(self, feature: Size, rect: Rect) -> F64 {
 // Returns the features within `distance` of a name that it has to keep away from.
 pub fn Scene.rivals_near(self, feature: Size, rect: Rect, distance: F64) -> List<Obstacle> {
   require feature < @sheet.features.size
+
+  claim every obstacle: Obstacle {
+    result.has(obstacle)
+      == (obstacle is :neighbor(at)
+        and is_rival_within(@sheet.features, feature, at, rect, distance))
+  }
 
   claim if result.is_empty() { is_apart(@sheet.features, feature, rect, distance) }
 
@@ -153,7 +222,21 @@ fn Scene.are_rivals(self, named: Size, other: Size) -> Bool {
 
 // Returns how far a rectangle is from a feature's ink.
 pub fn Scene.distance(self, feature: Size, rect: Rect) -> F64 {
+  require feature < @sheet.features.size
+
+  spec ink = @sheet.features[feature].shape.strokes()
+  claim ink.is_empty() or any stroke in ink { identical(result, rect.distance_to(stroke)) }
+  claim every stroke in ink { not (rect.distance_to(stroke) < result) }
+
   @strokes[feature].map(stroke => rect.distance_to(stroke)).min() else F64.infinity()
+}
+
+fn Scene.is_within(self, feature: Size, rect: Rect, distance: F64) -> Bool {
+  require feature < @sheet.features.size
+
+  claim result == comes_within(rect, @sheet.features[feature], distance)
+
+  @strokes_near(rect, distance).any(part => part.feature == feature)
 }
 
 fn Scene.strokes_near(self, rect: Rect, distance: F64) -> List<Part> {
@@ -161,6 +244,12 @@ fn Scene.strokes_near(self, rect: Rect, distance: F64) -> List<Part> {
     every number, stroke in ink {
       if rect.is_near(stroke, distance) { result.has(Part { feature, number }) }
     }
+  }
+
+  claim every part in result {
+    part.feature < @strokes.size
+      and part.number < @strokes[part.feature].size
+      and rect.is_near(@strokes[part.feature][part.number], distance)
   }
 
   @stroke_index.parts_in(rect.bounds.grown(distance))
@@ -171,8 +260,24 @@ fn Scene.trails_near(self, rect: Rect, distance: F64) -> List<Part> {
   @strokes_near(rect, distance).filter(part => not @is_peak(part.feature))
 }
 
-fn Scene.share_flanked(self, rect: Rect, parts: [Part], margin: F64) -> F64 {
-  rect.share_flanked(parts.map(part => @stroke(part)), margin)
+// Returns the strokes of trails that are within `distance` of a rectangle, and no others.
+fn Scene.trail_ink_near(self, rect: Rect, distance: F64) -> List<Stroke> {
+  claim every feature in @sheet.features {
+    every stroke in feature.shape.strokes() {
+      if feature.shape is :trail(_) and rect.is_near(stroke, distance) {
+        any found in result { identical(found, stroke) }
+      }
+    }
+  }
+
+  claim every found in result {
+    rect.is_near(found, distance) and any feature in @sheet.features {
+      feature.shape is :trail(_)
+        and any stroke in feature.shape.strokes() { identical(found, stroke) }
+    }
+  }
+
+  @trails_near(rect, distance).map(part => @stroke(part))
 }
 
 fn Scene.is_peak(self, feature: Size) -> Bool { @sheet.features[feature].shape is :peak(_) }
