@@ -13,7 +13,7 @@ import ./placer/spots { Offer, Spot }
 // Chooses where each name goes, and which to leave out. The same sheet always gives the same
 // outcome.
 export fn place_labels(sheet: Sheet) -> Outcome {
-  claim keeps_the_rules(sheet, offers_in(Scene.new(sheet)), layout_in(result).fates)
+  claim keeps_the_rules(Scene.new(sheet), offers_in(Scene.new(sheet)), layout_in(result).fates)
   claim rules.warns_truly(Scene.new(sheet), layout_in(result).warnings)
   claim match result {
     :finished(_) => pins.are_complete(sheet.features, [])
@@ -23,7 +23,7 @@ export fn place_labels(sheet: Sheet) -> Outcome {
   }
 
   scene = Scene.new(sheet)
-  layout = Layout { fates: decide(sheet, offers_in(scene)), warnings: warnings_in(scene) }
+  layout = Layout { fates: decide(scene, offers_in(scene)), warnings: warnings_in(scene) }
   clashes = pins.clashes(sheet.features)
   if clashes.is_empty() { :finished(layout) } else { :draft(layout, clashes) }
 }
@@ -34,17 +34,18 @@ spec fn layout_in(outcome: Outcome) -> Layout {
   }
 }
 
-spec fn keeps_the_rules(sheet: Sheet, offers: [Offer], fates: [Fate]) -> Bool {
+spec fn keeps_the_rules(scene: Scene, offers: [Offer], fates: [Fate]) -> Bool {
+  sheet = scene.sheet
   rules.accounts_for_all(sheet, fates)
     and rules.keeps_labels_apart(sheet, fates)
-    and rules.uses_allowed_places(sheet, fates)
+    and rules.uses_allowed_places(scene, fates)
     and rules.leaves_out_fairly(sheet, offers, fates)
     and rules.blames_fairly(sheet, fates)
 }
 
 // Returns each feature's offer. A pin's one spot is where it's pinned.
 fn offers_in(scene: Scene) -> List<Offer> {
-  claim are_sound(scene.sheet, result)
+  claim are_sound(scene, result)
 
   List.filled_by(scene.sheet.features.size, at => {
     name = scene.sheet.features[at].name else return :spots([])
@@ -53,13 +54,13 @@ fn offers_in(scene: Scene) -> List<Offer> {
   })
 }
 
-spec fn are_sound(sheet: Sheet, offers: [Offer]) -> Bool {
-  offers.size == sheet.features.size and every at, feature in sheet.features {
+spec fn are_sound(scene: Scene, offers: [Offer]) -> Bool {
+  offers.size == scene.sheet.features.size and every at, feature in scene.sheet.features {
     if feature.name is some(name) {
       match (name.pin, offers[at]) {
         (some(pin), offer) => offer is :spots([spot]) and identical(spot.pose, pin)
         (none, :spots(list)) => every spot in list {
-          spots.is_allowed(sheet, at, name.rect_at(spot.pose))
+          spots.is_allowed(scene, at, name.rect_at(spot.pose))
         }
         (none, :lacking(_)) => true
       }
@@ -67,15 +68,16 @@ spec fn are_sound(sheet: Sheet, offers: [Offer]) -> Bool {
   }
 }
 
-fn decide(sheet: Sheet, offers: [Offer]) -> List<Fate> {
-  proved require are_sound(sheet, offers)
+fn decide(scene: Scene, offers: [Offer]) -> List<Fate> {
+  proved require are_sound(scene, offers)
 
-  claim rules.accounts_for_all(sheet, result)
-  claim rules.keeps_labels_apart(sheet, result)
-  claim rules.uses_allowed_places(sheet, result)
-  claim rules.leaves_out_fairly(sheet, offers, result)
-  claim rules.blames_fairly(sheet, result)
+  claim rules.accounts_for_all(scene.sheet, result)
+  claim rules.keeps_labels_apart(scene.sheet, result)
+  claim rules.uses_allowed_places(scene, result)
+  claim rules.leaves_out_fairly(scene.sheet, offers, result)
+  claim rules.blames_fairly(scene.sheet, result)
 
+  sheet = scene.sheet
   contest =
     Contest.new(List.filled_by(offers.size, at => entrant(sheet, sheet.features[at], offers[at])))
   choices = contest.settle(anneal.arrange(contest, sheet.sweeps, sheet.seed))

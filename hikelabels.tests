@@ -244,6 +244,19 @@ test "a trail's name keeps farther from a neighbor where its own trail bends awa
     and obstacles.has(:neighbor(1))
 }
 
+test "a name is left out if rounding would part it from its summit" {
+  summit = Peak { at: point(9e11, 9e11), radius: 0.0 }
+  speck = Name { width: 1e-5, height: 1e-5, importance: 1 }
+  sheet = Sheet {
+    frame: Bounds.around(summit.at, 1.0, 1.0),
+    features: [Feature { shape: :peak(summit), name: speck }],
+    keep_clear: [],
+    gap: 7e-5,  // The nearest place that an F64 can hold is over 1.2e-4 away.
+  }
+
+  expect fates_of(sheet) == [:left_out(:no_spot(:blocked([:own_feature])))]
+}
+
 // Numbers from the ends of what a sheet allows, and a few ordinary ones.
 const odd_lengths = [5e-324, 1e-160, 1e-9, 1.0, 10.0, 60.0, 300.0, 1e12]
 

@@ -182,6 +182,8 @@ pub fn Rect.is_near(self, stroke: Stroke, distance: F64) -> Bool {
 // Returns the share of the rectangle's width, from 0 to 1, along which one of these strokes runs
 // through it, or within `margin` above or below it.
 pub fn Rect.share_flanked(self, strokes: [Stroke], margin: F64) -> F64 {
+  claim if strokes.is_empty() { not (result > 0.0) }
+
   spans = strokes.filter_map(stroke => @span_flanked(stroke, margin)).sorted_by(span => span.0)
   var covered = 0.0, reached = -@half_width
   for (left, right) in spans {

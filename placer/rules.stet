@@ -45,11 +45,12 @@ pub spec fn keeps_labels_apart(sheet: Sheet, fates: [Fate]) -> Bool {
   }
 }
 
-// A name that the library placed is in the frame, off the clear areas and away from its rivals.
-pub spec fn uses_allowed_places(sheet: Sheet, fates: [Fate]) -> Bool {
-  fates.size == sheet.features.size and every at, feature in sheet.features {
+// A name that the library placed is in the frame, off the clear areas, beside its own feature and
+// away from its rivals. A peak's name doesn't lie along a trail.
+pub spec fn uses_allowed_places(scene: Scene, fates: [Fate]) -> Bool {
+  fates.size == scene.sheet.features.size and every at, feature in scene.sheet.features {
     if feature.name is some(name) and fates[at] is :placed(pose) {
-      spots.is_allowed(sheet, at, name.rect_at(pose))
+      spots.is_allowed(scene, at, name.rect_at(pose))
     }
   }
 }

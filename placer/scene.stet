@@ -12,7 +12,8 @@ pub type Obstacle =
   | clear_area(Size)
   // It could be read as the name of the feature at this position in `features`.
   | neighbor(Size)
-  // It would run into its own symbol or line, as at a switchback.
+  // It would run into its own symbol or line, as at a switchback, or is so tiny that rounding would
+  // part the two.
   | own_feature
 
 pub type Scene {
@@ -49,7 +50,7 @@ pub fn Scene.new(sheet: Sheet) -> Scene {
 
 // A name that stands `gap` from its own feature could be mistaken for that of any other this close.
 // Twice the gap isn't enough when the gap is small, since the eye measures by the size of the text.
-pub fn doubtful_distance(rect: Rect, gap: F64) -> F64 { 2.0 * gap + rect.half_height }
+fn doubtful_distance(rect: Rect, gap: F64) -> F64 { 2.0 * gap + rect.half_height }
 
 // A peak's name looks like a trail's once a trail runs along more than this share of it.
 const max_share_flanked = 0.5
@@ -131,7 +132,9 @@ pub fn Scene.obstacles(self, feature: Size, rect: Rect, gap: F64) -> List<Obstac
 
   claim if result.is_empty() { is_in_the_clear(@sheet, rect) }
   claim if result.is_empty() {
-    is_apart(@sheet.features, feature, rect, doubtful_distance(rect, gap))
+    is_apart(@sheet.features, feature, rect, 2.0 * gap + rect.half_height)
+      and not comes_within(rect, @sheet.features[feature], gap / 2.0)
+      and not (@sheet.features[feature].shape is :peak(_) and @lies_along_trails(rect, gap))
   }
 
   var found = List<Obstacle>()
@@ -167,6 +170,8 @@ fn Scene.trails_along(self, rect: Rect, gap: F64) -> List<Obstacle> {
         and is_trail_within(@sheet.features, at, rect, gap)
         and @lies_along_trails(rect, gap))
   }
+
+  claim if result.is_empty() { not @lies_along_trails(rect, gap) }
 
   share = rect.share_flanked(@trail_ink_near(rect, gap), gap)
   if share > max_share_flanked { as_neighbors(@trails_near(rect, gap)) } else { [] }
@@ -231,7 +236,8 @@ pub fn Scene.distance(self, feature: Size, rect: Rect) -> F64 {
   @strokes[feature].map(stroke => rect.distance_to(stroke)).min() else F64.infinity()
 }
 
-fn Scene.is_within(self, feature: Size, rect: Rect, distance: F64) -> Bool {
+// Whether a rectangle comes within `distance` of this feature's ink.
+pub fn Scene.is_within(self, feature: Size, rect: Rect, distance: F64) -> Bool {
   require feature < @sheet.features.size
 
   claim result == comes_within(rect, @sheet.features[feature], distance)

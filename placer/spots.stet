@@ -2,8 +2,8 @@
 
 import math { tau }
 import ./geometry { Bounds, Point, Rect }
-import ./scene { Obstacle, Scene, doubtful_distance, is_apart, is_in_the_clear }
-import ./sheet { Name, Peak, Pose, Sheet, Trail }
+import ./scene { Obstacle, Scene, comes_within, is_apart, is_in_the_clear }
+import ./sheet { Feature, Name, Peak, Pose, Sheet, Trail }
 import ./stretches { Stretch }
 
 // A place for a name. Its cost is 0 if it's ideal, and about 1 if it's poor. A trail bends
@@ -25,11 +25,20 @@ pub type Lack =
 pub type Offer = spots(List<Spot>) | lacking(Lack)
 
 // Whether a feature's name may be drawn in this rectangle.
-pub spec fn is_allowed(sheet: Sheet, feature: Size, rect: Rect) -> Bool {
-  require feature < sheet.features.size
+pub spec fn is_allowed(scene: Scene, feature: Size, rect: Rect) -> Bool {
+  require feature < scene.sheet.features.size
 
+  sheet = scene.sheet
   is_in_the_clear(sheet, rect)
-    and is_apart(sheet.features, feature, rect, doubtful_distance(rect, sheet.gap))
+    and is_beside(rect, sheet.features[feature], sheet.gap)
+    and is_apart(sheet.features, feature, rect, 2.0 * sheet.gap + rect.half_height)
+    and not (sheet.features[feature].shape is :peak(_) and scene.lies_along_trails(rect, sheet.gap))
+}
+
+// Whether a name stands more than half the gap from its feature, and at most the gap, with a
+// hundredth of its height to spare for rounding.
+spec fn is_beside(rect: Rect, own: Feature, gap: F64) -> Bool {
+  comes_within(rect, own, gap + rect.half_height / 50.0) and not comes_within(rect, own, gap / 2.0)
 }
 
 // Returns the spots where this feature's name may go, whatever the other names do.
@@ -38,7 +47,7 @@ pub fn offer(scene: Scene, feature: Size, name: Name) -> Offer {
 
   claim if result is :spots(spots) {
     not spots.is_empty()
-      and every spot in spots { is_allowed(scene.sheet, feature, name.rect_at(spot.pose)) }
+      and every spot in spots { is_allowed(scene, feature, name.rect_at(spot.pose)) }
   }
 
   sheet = scene.sheet
@@ -71,10 +80,17 @@ pub fn offer(scene: Scene, feature: Size, name: Name) -> Offer {
 fn obstacles_at(scene: Scene, feature: Size, rect: Rect, sway: F64) -> List<Obstacle> {
   require feature < scene.sheet.features.size
 
-  claim if result.is_empty() { is_allowed(scene.sheet, feature, rect) }
+  claim if result.is_empty() { is_allowed(scene, feature, rect) }
 
   obstacles = scene.obstacles(feature, rect, scene.sheet.gap)
-  if not obstacles.is_empty() or sway == 0.0 { return obstacles }
+  if not obstacles.is_empty() { return obstacles }
+
+  // Rounding can part a name from its feature, if the name is tiny and its coordinates are huge.
+  if not scene.is_within(feature, rect, scene.sheet.gap + rect.half_height / 50.0) {
+    return [:own_feature]
+  }
+
+  if sway == 0.0 { return [] }
 
   // A name has to be nearest its own trail even where that has bent away.
   scene.rivals_near(feature, rect, 2.0 * scene.sheet.gap + sway)
