@@ -39,6 +39,7 @@ spec fn keeps_the_rules(scene: Scene, offers: [Offer], fates: [Fate]) -> Bool {
   rules.accounts_for_all(sheet, fates)
     and rules.keeps_labels_apart(sheet, fates)
     and rules.uses_allowed_places(scene, fates)
+    and rules.misleads_nobody(sheet, fates)
     and rules.leaves_out_fairly(sheet, offers, fates)
     and rules.blames_fairly(sheet, fates)
 }
@@ -74,6 +75,10 @@ fn decide(scene: Scene, offers: [Offer]) -> List<Fate> {
   claim rules.accounts_for_all(scene.sheet, result)
   claim rules.keeps_labels_apart(scene.sheet, result)
   claim rules.uses_allowed_places(scene, result)
+  claim rules.misleads_nobody(scene.sheet, result) by {
+    rules.allowed_places_mislead_nobody(scene, result)
+  }
+
   claim rules.leaves_out_fairly(scene.sheet, offers, result)
   claim rules.blames_fairly(scene.sheet, result)
 

@@ -179,6 +179,26 @@ pub fn Rect.is_near(self, stroke: Stroke, distance: F64) -> Bool {
   stroke.bounds().meets(@bounds.grown(distance)) and @distance_to(stroke) <= distance
 }
 
+// What's within one distance is within any longer one, however the bounds round.
+pub proof fn is_near_at_longer(rect: Rect, stroke: Stroke, distance: F64, longer: F64) {
+  require distance <= longer, longer.is_finite()
+
+  claim if rect.is_near(stroke, distance) { rect.is_near(stroke, longer) }
+
+  spec ink = stroke.bounds()
+  reaches_farther(rect.bounds.left, ink.right, distance, longer)
+  reaches_farther(rect.bounds.right, ink.left, distance, longer)
+  reaches_farther(rect.bounds.top, ink.bottom, distance, longer)
+  reaches_farther(rect.bounds.bottom, ink.top, distance, longer)
+}
+
+proof fn reaches_farther(side: F64, target: F64, distance: F64, longer: F64) {
+  require distance <= longer, longer.is_finite()
+
+  claim if side - distance <= target { side - longer <= target }
+  claim if target <= side + distance { target <= side + longer }
+}
+
 // Returns the share of the rectangle's width, from 0 to 1, along which one of these strokes runs
 // through it, or within `margin` above or below it.
 pub fn Rect.share_flanked(self, strokes: [Stroke], margin: F64) -> F64 {

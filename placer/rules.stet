@@ -1,9 +1,9 @@
 // The rules of NOTES.md, in terms of a sheet and the fates of its names. `place_labels` claims
 // them.
 
-import ./geometry { Rect }
+import ./geometry { Rect, Stroke }
 import ./layout { Fate, Warning }
-import ./scene { Obstacle, Scene }
+import ./scene { Scene, is_apart }
 import ./sheet { Feature, Sheet }
 import ./spots { Offer }
 
@@ -51,6 +51,59 @@ pub spec fn uses_allowed_places(scene: Scene, fates: [Fate]) -> Bool {
   fates.size == scene.sheet.features.size and every at, feature in scene.sheet.features {
     if feature.name is some(name) and fates[at] is :placed(pose) {
       spots.is_allowed(scene, at, name.rect_at(pose))
+    }
+  }
+}
+
+// A hiker who goes by what's nearest to a placed name finds its own feature before any other
+// summit, and for a trail's name, before any other trail.
+pub spec fn misleads_nobody(sheet: Sheet, fates: [Fate]) -> Bool {
+  fates.size == sheet.features.size and every at, feature in sheet.features {
+    if feature.name is some(name) and fates[at] is :placed(pose) {
+      is_nearest_its_own(sheet.features, at, name.rect_at(pose))
+    }
+  }
+}
+
+spec fn is_nearest_its_own(features: [Feature], named: Size, rect: Rect) -> Bool {
+  require named < features.size
+
+  any own in features[named].shape.strokes() {
+    is_apart(features, named, rect, rect.distance_to(own))
+  }
+}
+
+pub proof fn allowed_places_mislead_nobody(scene: Scene, fates: [Fate]) {
+  require uses_allowed_places(scene, fates)
+
+  claim misleads_nobody(scene.sheet, fates)
+
+  prove every at, feature in scene.sheet.features {
+    if feature.name is some(name) and fates[at] is :placed(pose) {
+      is_nearest_its_own(scene.sheet.features, at, name.rect_at(pose))
+    }
+  } by {
+    if feature.name is some(name) and fates[at] is :placed(pose) {
+      allowed_is_nearest_its_own(scene, at, name.rect_at(pose))
+    }
+  }
+}
+
+proof fn allowed_is_nearest_its_own(scene: Scene, named: Size, rect: Rect) {
+  require named < scene.sheet.features.size, spots.is_allowed(scene, named, rect)
+  require 0.0 <= rect.half_height <= 1e12
+
+  claim is_nearest_its_own(scene.sheet.features, named, rect)
+
+  spec near = scene.sheet.gap + rect.half_height / 50.0
+  spec far = 2.0 * scene.sheet.gap + rect.half_height
+  prove near <= far and far.is_finite()
+  if scene.sheet.features[named].shape.strokes().first_where(own => rect.is_near(own, near))
+      is some(own) {
+    prove every stroke: Stroke {
+      if rect.is_near(stroke, rect.distance_to(own)) { rect.is_near(stroke, far) }
+    } by {
+      geometry.is_near_at_longer(rect, stroke, rect.distance_to(own), far)
     }
   }
 }
