@@ -4,11 +4,12 @@ import ./placer/anneal
 import ./placer/contest { Bid, Choice, Contest, Entrant, Rank, blocks, is_settled }
 import ./placer/geometry { Rect }
 import ./placer/layout { Fate, Layout, Outcome, Warning }
+import ./placer/offers { Offer, is_allowed, offer_for }
 import ./placer/pins
 import ./placer/rules
 import ./placer/scene { Scene }
 import ./placer/sheet { Feature, Sheet }
-import ./placer/spots { Offer, Spot }
+import ./placer/spots { Spot }
 
 // Chooses where each name goes, and which to leave out. The same sheet always gives the same
 // outcome.
@@ -50,7 +51,7 @@ fn offers_in(scene: Scene) -> List<Offer> {
 
   List.filled_by(scene.sheet.features.size, at => {
     name = scene.sheet.features[at].name else return :spots([])
-    pose = name.pin else return spots.offer(scene, at, name)
+    pose = name.pin else return offer_for(scene, at, name)
     :spots([Spot { pose, cost: 0.0 }])
   })
 }
@@ -61,7 +62,7 @@ spec fn are_sound(scene: Scene, offers: [Offer]) -> Bool {
       match (name.pin, offers[at]) {
         (some(pin), offer) => offer is :spots([spot]) and identical(spot.pose, pin)
         (none, :spots(list)) => every spot in list {
-          spots.is_allowed(scene, at, name.rect_at(spot.pose))
+          is_allowed(scene, at, name.rect_at(spot.pose))
         }
         (none, :lacking(_)) => true
       }

@@ -3,9 +3,9 @@
 
 import ./geometry { Rect, Stroke }
 import ./layout { Fate, Warning }
+import ./offers { Offer, is_allowed }
 import ./scene { Scene, is_apart }
 import ./sheet { Feature, Sheet }
-import ./spots { Offer }
 
 // Each feature has a fate. A pin stays as it was given, and any other name is placed or left out.
 pub spec fn accounts_for_all(sheet: Sheet, fates: [Fate]) -> Bool {
@@ -50,7 +50,7 @@ pub spec fn keeps_labels_apart(sheet: Sheet, fates: [Fate]) -> Bool {
 pub spec fn uses_allowed_places(scene: Scene, fates: [Fate]) -> Bool {
   fates.size == scene.sheet.features.size and every at, feature in scene.sheet.features {
     if feature.name is some(name) and fates[at] is :placed(pose) {
-      spots.is_allowed(scene, at, name.rect_at(pose))
+      is_allowed(scene, at, name.rect_at(pose))
     }
   }
 }
@@ -90,7 +90,7 @@ pub proof fn allowed_places_mislead_nobody(scene: Scene, fates: [Fate]) {
 }
 
 proof fn allowed_is_nearest_its_own(scene: Scene, named: Size, rect: Rect) {
-  require named < scene.sheet.features.size, spots.is_allowed(scene, named, rect)
+  require named < scene.sheet.features.size, is_allowed(scene, named, rect)
   require 0.0 <= rect.half_height <= 1e12
 
   claim is_nearest_its_own(scene.sheet.features, named, rect)

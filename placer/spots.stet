@@ -1,9 +1,9 @@
 // Proposes the places where a name could go.
 
 import math { tau }
-import ./geometry { Bounds, Point, Rect }
-import ./scene { Obstacle, Scene, comes_within, is_apart, is_in_the_clear, is_rival_within }
-import ./sheet { Feature, Name, Peak, Pose, Shape, Sheet, Trail }
+import ./geometry { Bounds, Point }
+import ./scene { Obstacle }
+import ./sheet { Name, Peak, Pose, Shape, Sheet, Trail }
 import ./stretches { Stretch }
 
 // A place for a name. Its cost is 0 if it's ideal, and about 1 if it's poor. A trail bends
@@ -21,147 +21,6 @@ pub type Lack =
   // Every place that was tried has one of these in the way.
   | blocked(List<Obstacle>)
 
-// A name's spots, with the cheapest first, or else why it has none.
-pub type Offer = spots(List<Spot>) | lacking(Lack)
-
-// Whether a feature's name may be drawn in this rectangle.
-pub spec fn is_allowed(scene: Scene, feature: Size, rect: Rect) -> Bool {
-  require feature < scene.sheet.features.size
-
-  sheet = scene.sheet
-  is_in_the_clear(sheet, rect)
-    and is_beside(rect, sheet.features[feature], sheet.gap)
-    and is_apart(sheet.features, feature, rect, 2.0 * sheet.gap + rect.half_height)
-    and not (sheet.features[feature].shape is :peak(_) and scene.lies_along_trails(rect, sheet.gap))
-}
-
-// Whether a name stands more than half the gap from its feature, and at most the gap, with a
-// hundredth of its height to spare for rounding.
-spec fn is_beside(rect: Rect, own: Feature, gap: F64) -> Bool {
-  comes_within(rect, own, gap + rect.half_height / 50.0) and not comes_within(rect, own, gap / 2.0)
-}
-
-// Whether an obstacle keeps a feature's name off a spot.
-pub spec fn rules_out(
-  scene: Scene,
-  feature: Size,
-  name: Name,
-  spot: Spot,
-  obstacle: Obstacle,
-) -> Bool {
-  require feature < scene.sheet.features.size
-
-  sheet = scene.sheet
-  rect = name.rect_at(spot.pose)
-  scene.is_obstacle(feature, rect, sheet.gap, obstacle) or match obstacle {
-    :own_feature => not is_beside(rect, sheet.features[feature], sheet.gap)
-    :neighbor(other) => spot.sway != 0.0
-      and is_rival_within(sheet.features, feature, other, rect, 2.0 * sheet.gap + spot.sway)
-    :edge | :clear_area(_) => false
-  }
-}
-
-pub spec fn is_clear(scene: Scene, feature: Size, name: Name, spot: Spot) -> Bool {
-  require feature < scene.sheet.features.size
-
-  every obstacle: Obstacle { not rules_out(scene, feature, name, spot, obstacle) }
-}
-
-spec fn is_ruled_out_by(
-  scene: Scene,
-  feature: Size,
-  name: Name,
-  spot: Spot,
-  obstacles: [Obstacle],
-) -> Bool {
-  require feature < scene.sheet.features.size
-
-  any obstacle in obstacles { rules_out(scene, feature, name, spot, obstacle) }
-}
-
-// Whether each place has one of these obstacles in its way, and each of them is in some place's
-// way.
-pub spec fn are_blocked(
-  scene: Scene,
-  feature: Size,
-  name: Name,
-  groups: [List<Spot>],
-  obstacles: [Obstacle],
-) -> Bool {
-  require feature < scene.sheet.features.size
-
-  (every group in groups {
-    every spot in group { is_ruled_out_by(scene, feature, name, spot, obstacles) }
-  })
-    and every obstacle in obstacles {
-      any group in groups {
-        any spot in group { rules_out(scene, feature, name, spot, obstacle) }
-      }
-    }
-}
-
-// Whether an offer withholds nothing, and gives the true reason if it has no spot.
-pub spec fn is_full(scene: Scene, feature: Size, name: Name, offer: Offer) -> Bool {
-  require feature < scene.sheet.features.size
-
-  match places(scene.sheet, scene.sheet.features[feature].shape, name) {
-    :nowhere(lack) => offer is :lacking(given) and given == lack
-    :groups(groups) => is_best_of(scene, feature, name, groups, offer)
-  }
-}
-
-spec fn is_best_of(
-  scene: Scene,
-  feature: Size,
-  name: Name,
-  groups: [List<Spot>],
-  offer: Offer,
-) -> Bool {
-  require feature < scene.sheet.features.size
-
-  match offer {
-    :lacking(lack) =>
-      lack is :blocked(obstacles) and are_blocked(scene, feature, name, groups, obstacles)
-    :spots(spots) => not spots.is_empty()
-      and (every group in groups { is_served(scene, feature, name, group, spots) })
-      and every spot in spots {
-        any group in groups { is_clear_in(scene, feature, name, group, spot.pose) }
-      }
-  }
-}
-
-// Whether a group has no clear place, or has one among these spots.
-spec fn is_served(scene: Scene, feature: Size, name: Name, group: [Spot], spots: [Spot]) -> Bool {
-  require feature < scene.sheet.features.size
-
-  (every place in group { not is_clear(scene, feature, name, place) })
-    or any spot in spots { is_clear_in(scene, feature, name, group, spot.pose) }
-}
-
-spec fn is_clear_in(scene: Scene, feature: Size, name: Name, group: [Spot], pose: Pose) -> Bool {
-  require feature < scene.sheet.features.size
-
-  any place in group {
-    identical(place.pose, pose) and is_clear(scene, feature, name, place)
-  }
-}
-
-// Returns the spots where this feature's name may go, whatever the other names do.
-pub fn offer(scene: Scene, feature: Size, name: Name) -> Offer {
-  require feature < scene.sheet.features.size
-
-  claim is_full(scene, feature, name, result)
-  claim if result is :spots(spots) {
-    not spots.is_empty()
-      and every spot in spots { is_allowed(scene, feature, name.rect_at(spot.pose)) }
-  }
-
-  match places(scene.sheet, scene.sheet.features[feature].shape, name) {
-    :nowhere(lack) => :lacking(lack)
-    :groups(groups) => best_of(scene, feature, name, groups)
-  }
-}
-
 // The places to try a name in. Each group offers its first that's clear.
 pub type Places = groups(List<List<Spot>>) | nowhere(Lack)
 
@@ -174,113 +33,6 @@ pub fn places(sheet: Sheet, shape: Shape, name: Name) -> Places {
   }
 
   :groups(groups)
-}
-
-fn best_of(scene: Scene, feature: Size, name: Name, groups: [List<Spot>]) -> Offer {
-  require feature < scene.sheet.features.size
-
-  claim is_best_of(scene, feature, name, groups, result)
-  claim if result is :spots(spots) {
-    every spot in spots { is_allowed(scene, feature, name.rect_at(spot.pose)) }
-  }
-
-  var spots = List<Spot>(), in_the_way = Set<Obstacle>()
-  for at, group in groups {
-    invariant every spot in spots { is_allowed(scene, feature, name.rect_at(spot.pose)) }
-    invariant every spot in spots {
-      any earlier in groups { is_clear_in(scene, feature, name, earlier, spot.pose) }
-    }
-
-    invariant every done in 0..at { is_served(scene, feature, name, groups[done], spots) }
-    invariant if spots.is_empty() {
-      every done in 0..at {
-        every place in groups[done] {
-          is_ruled_out_by(scene, feature, name, place, in_the_way.keys())
-        }
-      }
-    }
-
-    invariant every obstacle: Obstacle {
-      if in_the_way.has(obstacle) {
-        any earlier in groups {
-          any place in earlier { rules_out(scene, feature, name, place, obstacle) }
-        }
-      }
-    }
-
-    spot = first_clear(scene, feature, name, group, edit in_the_way) else continue
-    spots.push(Spot { ..spot, cost: spot.cost + scene.clutter(feature, name.rect_at(spot.pose)) })
-  }
-
-  if spots.is_empty() { return :lacking(:blocked(in_the_way.keys())) }
-  :spots(spots.sorted_by(spot => spot.cost))
-}
-
-// Also notes what's in the way of the places that it passes over.
-fn first_clear(
-  scene: Scene,
-  feature: Size,
-  name: Name,
-  group: [Spot],
-  edit in_the_way: Set<Obstacle>,
-) -> Spot? {
-  require feature < scene.sheet.features.size
-
-  claim if result is some(spot) {
-    is_clear_in(scene, feature, name, group, spot.pose)
-      and is_allowed(scene, feature, name.rect_at(spot.pose))
-  } else {
-    every place in group {
-      is_ruled_out_by(scene, feature, name, place, in_the_way.keys())
-    }
-  }
-
-  claim every obstacle: Obstacle {
-    if (old in_the_way).has(obstacle) { in_the_way.has(obstacle) }
-  }
-
-  claim every obstacle: Obstacle {
-    if in_the_way.has(obstacle) {
-      (old in_the_way).has(obstacle)
-        or any place in group { rules_out(scene, feature, name, place, obstacle) }
-    }
-  }
-
-  for at, spot in group {
-    invariant every done in 0..at {
-      is_ruled_out_by(scene, feature, name, group[done], in_the_way.keys())
-    }
-
-    obstacles = obstacles_at(scene, feature, name, spot)
-    if obstacles.is_empty() { return spot }
-    in_the_way.extend(obstacles)
-  }
-
-  none
-}
-
-fn obstacles_at(scene: Scene, feature: Size, name: Name, spot: Spot) -> List<Obstacle> {
-  require feature < scene.sheet.features.size
-
-  claim if result.is_empty() {
-    is_clear(scene, feature, name, spot) and is_allowed(scene, feature, name.rect_at(spot.pose))
-  }
-
-  claim every obstacle in result { rules_out(scene, feature, name, spot, obstacle) }
-
-  rect = name.rect_at(spot.pose)
-  obstacles = scene.obstacles(feature, rect, scene.sheet.gap)
-  if not obstacles.is_empty() { return obstacles }
-
-  // Rounding can part a name from its feature, if the name is tiny and its coordinates are huge.
-  if not scene.is_within(feature, rect, scene.sheet.gap + rect.half_height / 50.0) {
-    return [:own_feature]
-  }
-
-  if spot.sway == 0.0 { return [] }
-
-  // A name has to be nearest its own trail even where that has bent away.
-  scene.rivals_near(feature, rect, 2.0 * scene.sheet.gap + spot.sway)
 }
 
 // The cost of each direction from a summit, clockwise from the right. As in printed maps, the upper
