@@ -24,7 +24,10 @@ export fn place_labels(sheet: Sheet) -> Outcome {
   }
 
   scene = Scene.new(sheet)
-  layout = Layout { fates: decide(scene, offers_in(scene)), warnings: warnings_in(scene) }
+  offers = offers_in(scene)
+  layout = Layout { fates: decide(scene, offers), warnings: warnings_in(scene) }
+  proof rules.full_offers_give_true_reasons(scene, offers, layout.fates)
+
   clashes = pins.clashes(sheet.features)
   if clashes.is_empty() { :finished(layout) } else { :draft(layout, clashes) }
 }
@@ -43,11 +46,13 @@ spec fn keeps_the_rules(scene: Scene, offers: [Offer], fates: [Fate]) -> Bool {
     and rules.misleads_nobody(sheet, fates)
     and rules.leaves_out_fairly(sheet, offers, fates)
     and rules.blames_fairly(sheet, fates)
+    and rules.gives_true_reasons(scene, fates)
 }
 
 // Returns each feature's offer. A pin's one spot is where it's pinned.
 fn offers_in(scene: Scene) -> List<Offer> {
   claim are_sound(scene, result)
+  claim rules.are_full(scene, result)
 
   List.filled_by(scene.sheet.features.size, at => {
     name = scene.sheet.features[at].name else return :spots([])
@@ -82,6 +87,7 @@ fn decide(scene: Scene, offers: [Offer]) -> List<Fate> {
 
   claim rules.leaves_out_fairly(scene.sheet, offers, result)
   claim rules.blames_fairly(scene.sheet, result)
+  claim rules.names_the_winners(scene.sheet, offers, result)
 
   sheet = scene.sheet
   contest =

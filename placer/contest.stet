@@ -193,6 +193,15 @@ spec fn Contest.is_taken(self, choices: [Choice], footprint: Rect) -> Bool {
   any other, entrant in @entrants { blocks(entrant, choices[other], footprint) }
 }
 
+// Whether one entrant's choice overlaps any of another's bids.
+pub spec fn Contest.is_on_a_bid(self, choices: [Choice], other: Size, bidder: Size) -> Bool {
+  require choices.size == @entrants.size, bidder < @entrants.size
+
+  other < @entrants.size and any bid in @entrants[bidder].bids {
+    blocks(@entrants[other], choices[other], bid.footprint)
+  }
+}
+
 // Returns the entrants that kept this one off the map. Lesser ones may lie on its bids too, but
 // they only took room that it couldn't use.
 pub fn Contest.winners_over(self, choices: [Choice], feature: Size) -> List<Size> {
@@ -205,9 +214,32 @@ pub fn Contest.winners_over(self, choices: [Choice], feature: Size) -> List<Size
       and number < @entrants[other].bids.size
   }
 
+  claim every other in result { @is_on_a_bid(choices, other, feature) }
+  claim every other, entrant in @entrants {
+    if entrant.rank >= @entrants[feature].rank and @is_on_a_bid(choices, other, feature) {
+      result.has(other)
+    }
+  }
+
   var winners = List<Size>()
-  for bid in @entrants[feature].bids {
-    for other in @blockers(choices, bid.footprint) {
+  for at, bid in @entrants[feature].bids {
+    invariant every done in 0..at {
+      every other, entrant in @entrants {
+        if entrant.rank >= @entrants[feature].rank
+            and blocks(entrant, choices[other], @entrants[feature].bids[done].footprint) {
+          winners.has(other)
+        }
+      }
+    }
+
+    spec before = winners
+    blockers = @blockers(choices, bid.footprint)
+    for next, other in blockers {
+      invariant every winner in before { winners.has(winner) }
+      invariant every seen in blockers[..next] {
+        if @entrants[seen].rank >= @entrants[feature].rank { winners.has(seen) }
+      }
+
       if @entrants[other].rank >= @entrants[feature].rank { winners.push_unique(other) }
     }
   }

@@ -2,10 +2,11 @@
 // them.
 
 import ./geometry { Rect, Stroke }
-import ./layout { Fate, Warning }
-import ./offers { Offer, is_allowed }
+import ./layout { Fate, Reason, Warning }
+import ./offers { Offer, are_blocked, is_allowed, is_clear, is_full }
 import ./scene { Scene, is_apart }
-import ./sheet { Feature, Sheet }
+import ./sheet { Feature, Name, Pose, Sheet }
+import ./spots { Spot, places }
 
 // Each feature has a fate. A pin stays as it was given, and any other name is placed or left out.
 pub spec fn accounts_for_all(sheet: Sheet, fates: [Fate]) -> Bool {
@@ -154,6 +155,128 @@ pub spec fn blames_fairly(sheet: Sheet, fates: [Fate]) -> Bool {
       }
     }
   }
+}
+
+// The names that are blamed are on a name's spots, and between them they're on all of those.
+pub spec fn names_the_winners(sheet: Sheet, offers: [Offer], fates: [Fate]) -> Bool {
+  fates.size == sheet.features.size
+    and offers.size == fates.size
+    and every at, feature in sheet.features {
+      if feature.name is some(name)
+          and fates[at] is :left_out(:crowded_out(winners))
+          and offers[at] is :spots(list) {
+        took_all(sheet, fates, winners, name, list)
+      }
+    }
+}
+
+pub spec fn took_all(
+  sheet: Sheet,
+  fates: [Fate],
+  winners: [Size],
+  name: Name,
+  list: [Spot],
+) -> Bool {
+  require fates.size == sheet.features.size
+
+  (every spot in list {
+    any winner in winners { is_on(sheet, fates, winner, name, spot.pose) }
+  })
+    and every winner in winners {
+      any spot in list { is_on(sheet, fates, winner, name, spot.pose) }
+    }
+}
+
+pub spec fn are_full(scene: Scene, offers: [Offer]) -> Bool {
+  offers.size == scene.sheet.features.size and every at, feature in scene.sheet.features {
+    if feature.name is some(name) and name.pin is none { is_full(scene, at, name, offers[at]) }
+  }
+}
+
+pub proof fn full_offers_give_true_reasons(scene: Scene, offers: [Offer], fates: [Fate]) {
+  require are_full(scene, offers), accounts_for_all(scene.sheet, fates)
+  require leaves_out_fairly(scene.sheet, offers, fates),
+    names_the_winners(scene.sheet, offers, fates)
+
+  claim gives_true_reasons(scene, fates)
+}
+
+// The reason for leaving a name out is true of its places, whatever spots it was offered.
+pub spec fn gives_true_reasons(scene: Scene, fates: [Fate]) -> Bool {
+  fates.size == scene.sheet.features.size and every at, feature in scene.sheet.features {
+    if feature.name is some(name) and fates[at] is :left_out(reason) {
+      is_true_reason(scene, fates, at, name, reason)
+    }
+  }
+}
+
+pub spec fn is_true_reason(
+  scene: Scene,
+  fates: [Fate],
+  at: Size,
+  name: Name,
+  reason: Reason,
+) -> Bool {
+  require fates.size == scene.sheet.features.size, at < fates.size
+
+  match (places(scene.sheet, scene.sheet.features[at].shape, name), reason) {
+    (:nowhere(lack), :no_spot(given)) => given == lack
+    (:groups(groups), :no_spot(:blocked(obstacles))) =>
+      are_blocked(scene, at, name, groups, obstacles)
+    (:groups(groups), :crowded_out(winners)) =>
+      is_crowded_out(scene, fates, at, name, groups, winners)
+    else => false
+  }
+}
+
+// Each group that has a clear place lost one to these winners, and each of them took one.
+pub spec fn is_crowded_out(
+  scene: Scene,
+  fates: [Fate],
+  at: Size,
+  name: Name,
+  groups: [List<Spot>],
+  winners: [Size],
+) -> Bool {
+  require fates.size == scene.sheet.features.size, at < fates.size
+
+  not winners.is_empty()
+    and (every group in groups {
+      (every place in group { not is_clear(scene, at, name, place) })
+        or any winner in winners { took_from(scene, fates, winner, at, name, group) }
+    })
+    and every winner in winners {
+      any group in groups { took_from(scene, fates, winner, at, name, group) }
+    }
+}
+
+// Whether the winner's label is on one of a group's clear places.
+spec fn took_from(
+  scene: Scene,
+  fates: [Fate],
+  winner: Size,
+  at: Size,
+  name: Name,
+  group: [Spot],
+) -> Bool {
+  require fates.size == scene.sheet.features.size, at < fates.size
+
+  any place in group {
+    is_clear(scene, at, name, place) and is_on(scene.sheet, fates, winner, name, place.pose)
+  }
+}
+
+// Whether a feature's label is in the way of a name in this pose.
+pub spec fn is_on(sheet: Sheet, fates: [Fate], feature: Size, name: Name, pose: Pose) -> Bool {
+  require fates.size == sheet.features.size
+
+  feature < fates.size
+    and is_in_the_way(
+      sheet,
+      sheet.features[feature],
+      fates[feature],
+      name.footprint_at(pose, sheet.spacing),
+    )
 }
 
 // She's warned of all that's wrong with each pin, and of nothing else.
