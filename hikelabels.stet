@@ -27,6 +27,7 @@ export fn place_labels(sheet: Sheet) -> Outcome {
   offers = offers_in(scene)
   layout = Layout { fates: decide(scene, offers), warnings: warnings_in(scene) }
   proof rules.full_offers_give_true_reasons(scene, offers, layout.fates)
+  proof rules.true_reasons_spare_peaks(scene, layout.fates)
 
   clashes = pins.clashes(sheet.features)
   if clashes.is_empty() { :finished(layout) } else { :draft(layout, clashes) }
@@ -47,6 +48,7 @@ spec fn keeps_the_rules(scene: Scene, offers: [Offer], fates: [Fate]) -> Bool {
     and rules.leaves_out_fairly(sheet, offers, fates)
     and rules.blames_fairly(sheet, fates)
     and rules.gives_true_reasons(scene, fates)
+    and rules.spares_peaks(scene, fates)
 }
 
 // Returns each feature's offer. A pin's one spot is where it's pinned.

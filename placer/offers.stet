@@ -51,6 +51,14 @@ pub spec fn is_clear(scene: Scene, feature: Size, name: Name, spot: Spot) -> Boo
   every obstacle: Obstacle { not rules_out(scene, feature, name, spot, obstacle) }
 }
 
+// Unless a trail bends away from it, a name needs no more than an allowed place.
+pub proof fn allowed_is_clear(scene: Scene, feature: Size, name: Name, spot: Spot) {
+  require feature < scene.sheet.features.size
+  require spot.sway == 0.0, is_allowed(scene, feature, name.rect_at(spot.pose))
+
+  claim is_clear(scene, feature, name, spot)
+}
+
 spec fn is_ruled_out_by(
   scene: Scene,
   feature: Size,

@@ -5,8 +5,8 @@ import ./geometry { Rect, Stroke }
 import ./layout { Fate, Reason, Warning }
 import ./offers { Offer, are_blocked, is_allowed, is_clear, is_full }
 import ./scene { Scene, is_apart }
-import ./sheet { Feature, Name, Pose, Sheet }
-import ./spots { Spot, places }
+import ./sheet { Feature, Name, Peak, Pose, Sheet }
+import ./spots { Spot, is_on_the_map, is_owed, places }
 
 // Each feature has a fate. A pin stays as it was given, and any other name is placed or left out.
 pub spec fn accounts_for_all(sheet: Sheet, fates: [Fate]) -> Bool {
@@ -277,6 +277,101 @@ pub spec fn is_on(sheet: Sheet, fates: [Fate], feature: Size, name: Name, pose: 
       fates[feature],
       name.footprint_at(pose, sheet.spacing),
     )
+}
+
+// A summit on the map goes without its name only if each place around it is one where no name may
+// go, or is taken by a name that may displace it. This doesn't depend on what the library tried.
+pub spec fn spares_peaks(scene: Scene, fates: [Fate]) -> Bool {
+  sheet = scene.sheet
+  fates.size == sheet.features.size and every at, feature in sheet.features {
+    if feature.shape is :peak(peak)
+        and feature.name is some(name)
+        and fates[at] is :left_out(_)
+        and is_on_the_map(sheet.frame, peak) {
+      has_no_room(scene, fates, at, peak, name)
+    }
+  }
+}
+
+spec fn has_no_room(scene: Scene, fates: [Fate], at: Size, peak: Peak, name: Name) -> Bool {
+  require fates.size == scene.sheet.features.size, at < fates.size
+
+  sheet = scene.sheet
+  every pose: Pose {
+    if is_owed(peak, name, sheet.gap, pose) and is_allowed(scene, at, name.rect_at(pose)) {
+      any winner, other in sheet.features {
+        may_displace(other, sheet.features[at]) and is_on(sheet, fates, winner, name, pose)
+      }
+    }
+  }
+}
+
+pub proof fn true_reasons_spare_peaks(scene: Scene, fates: [Fate]) {
+  require gives_true_reasons(scene, fates), blames_fairly(scene.sheet, fates)
+
+  claim spares_peaks(scene, fates)
+
+  prove every at, feature in scene.sheet.features {
+    if feature.shape is :peak(peak)
+        and feature.name is some(name)
+        and fates[at] is :left_out(_)
+        and is_on_the_map(scene.sheet.frame, peak) {
+      has_no_room(scene, fates, at, peak, name)
+    }
+  } by {
+    if feature.shape is :peak(peak)
+        and feature.name is some(name)
+        and fates[at] is :left_out(reason) {
+      true_reason_leaves_no_room(scene, fates, at, peak, name, reason)
+    }
+  }
+}
+
+proof fn true_reason_leaves_no_room(
+  scene: Scene,
+  fates: [Fate],
+  at: Size,
+  peak: Peak,
+  name: Name,
+  reason: Reason,
+) {
+  require fates.size == scene.sheet.features.size, at < fates.size
+  require scene.sheet.features[at].shape is :peak(summit) and identical(summit, peak)
+  require is_on_the_map(scene.sheet.frame, peak), is_true_reason(scene, fates, at, name, reason)
+  require if reason is :crowded_out(winners) {
+    every winner in winners {
+      winner < fates.size and may_displace(scene.sheet.features[winner], scene.sheet.features[at])
+    }
+  }
+
+  claim has_no_room(scene, fates, at, peak, name)
+
+  prove every spot: Spot {
+    if spot.sway == 0.0 and is_allowed(scene, at, name.rect_at(spot.pose)) {
+      is_clear(scene, at, name, spot)
+    }
+  } by {
+    offers.allowed_is_clear(scene, at, name, spot)
+  }
+
+  spec found = places(scene.sheet, scene.sheet.features[at].shape, name)
+  prove spots.are_around(scene.sheet, peak, name, found)
+  if found is :groups(groups) {
+    prove every group in groups {
+      if group is [spot] and spot.sway == 0.0 and is_allowed(scene, at, name.rect_at(spot.pose)) {
+        any winner, other in scene.sheet.features {
+          may_displace(other, scene.sheet.features[at])
+            and is_on(scene.sheet, fates, winner, name, spot.pose)
+        }
+      }
+    } by {
+      if group is [spot] and spot.sway == 0.0 and is_allowed(scene, at, name.rect_at(spot.pose)) {
+        prove is_clear(scene, at, name, group[0])
+        prove reason is :crowded_out(winners)
+          and any winner in winners { took_from(scene, fates, winner, at, name, group) }
+      }
+    }
+  }
 }
 
 // She's warned of all that's wrong with each pin, and of nothing else.

@@ -25,6 +25,8 @@ pub type Lack =
 pub type Places = groups(List<List<Spot>>) | nowhere(Lack)
 
 pub fn places(sheet: Sheet, shape: Shape, name: Name) -> Places {
+  claim if shape is :peak(peak) { are_around(sheet, peak, name, result) }
+
   groups = match shape {
     :peak(peak) => around_peak(sheet, peak, name)
     :trail(trail) => along_trail(sheet, trail, name)
@@ -33,6 +35,49 @@ pub fn places(sheet: Sheet, shape: Shape, name: Name) -> Places {
   }
 
   :groups(groups)
+}
+
+// Whether a summit is in the frame or on its edge.
+pub spec fn is_on_the_map(frame: Bounds, peak: Peak) -> Bool {
+  frame.left <= peak.at.x <= frame.right and frame.top <= peak.at.y <= frame.bottom
+}
+
+// Whether this is one of the places that a peak's name is owed: level, and the gap from its symbol
+// in one of 16 directions, or slid along from straight above or below it.
+pub spec fn is_owed(peak: Peak, name: Name, gap: F64, pose: Pose) -> Bool {
+  any step in 0..16 {
+    is_owed_toward(peak, name, gap, tau * F64(step) / 16.0, pose)
+  }
+}
+
+spec fn is_owed_toward(peak: Peak, name: Name, gap: F64, turn: F64, pose: Pose) -> Bool {
+  (right, down) = (halves_toward(turn.cos()), halves_toward(turn.sin()))
+  x = peak.at.x + turn.cos() * (peak.radius + gap) + right * name.width
+  y = peak.at.y + turn.sin() * (peak.radius + gap) + down * name.height
+  identical(pose, Pose { center: Point { x, y }, angle: 0.0 })
+    or (right == 0.0 and any slide in [-0.375, -0.25, -0.125, 0.125, 0.25, 0.375] {
+      identical(pose, Pose { center: Point { x: x + slide * name.width, y: y + 0.0 }, angle: 0.0 })
+    })
+}
+
+spec fn halves_toward(part: F64) -> F64 {
+  if part > 0.1 { 0.5 } else if part < -0.1 { -0.5 } else { 0.0 }
+}
+
+// Whether a summit on the map has each place that it's owed, in a group of its own.
+pub spec fn are_around(sheet: Sheet, peak: Peak, name: Name, found: Places) -> Bool {
+  match found {
+    :nowhere(lack) => lack is :off_the_map and not is_on_the_map(sheet.frame, peak)
+    :groups(groups) => is_on_the_map(sheet.frame, peak) and every pose: Pose {
+      if is_owed(peak, name, sheet.gap, pose) { has_alone(groups, pose) }
+    }
+  }
+}
+
+pub spec fn has_alone(groups: [List<Spot>], pose: Pose) -> Bool {
+  any group in groups {
+    group is [spot] and identical(spot.pose, pose) and spot.sway == 0.0
+  }
 }
 
 // The cost of each direction from a summit, clockwise from the right. As in printed maps, the upper
@@ -47,19 +92,44 @@ const slides = [-0.375, -0.25, -0.125, 0.125, 0.25, 0.375]
 
 // Returns level spots all around a summit, each in a group of its own.
 fn around_peak(sheet: Sheet, peak: Peak, name: Name) -> List<List<Spot>> {
+  claim if is_on_the_map(sheet.frame, peak) { succeeds } else { fails :off_the_map }
+  claim if succeeds {
+    every pose: Pose {
+      if is_owed(peak, name, sheet.gap, pose) { has_alone(result, pose) }
+    }
+  }
+
   if not sheet.frame.covers(Bounds.around(peak.at, 0.0, 0.0)) { fail Lack.off_the_map }
 
   var groups = List<List<Spot>>()
   for step, cost in direction_costs {
-    turn = tau * F64(step) / F64(direction_costs.size)
-    direction = Point { x: turn.cos(), y: turn.sin() }
-    touch = peak.at + direction * (peak.radius + sheet.gap)
-    center = touch + Point { x: side(direction.x) * name.width, y: side(direction.y) * name.height }
-    groups.push([level_spot(center, cost)])
-    if side(direction.x) != 0.0 { continue }
-    for slide in slides {
-      groups.push([level_spot(center + Point { x: slide * name.width, y: 0.0 }, cost + 0.1)])
+    invariant every done in 0..step {
+      every pose: Pose {
+        if is_owed_toward(peak, name, sheet.gap, tau * F64(done) / 16.0, pose) {
+          has_alone(groups, pose)
+        }
+      }
     }
+
+    turn = tau * F64(step) / F64(direction_costs.size)
+    groups.append(toward(peak, name, sheet.gap, turn, cost))
+  }
+
+  groups
+}
+
+fn toward(peak: Peak, name: Name, gap: F64, turn: F64, cost: F64) -> List<List<Spot>> {
+  claim every pose: Pose {
+    if is_owed_toward(peak, name, gap, turn, pose) { has_alone(result, pose) }
+  }
+
+  direction = Point { x: turn.cos(), y: turn.sin() }
+  touch = peak.at + direction * (peak.radius + gap)
+  center = touch + Point { x: side(direction.x) * name.width, y: side(direction.y) * name.height }
+  var groups: List<List<Spot>> = [[level_spot(center, cost)]]
+  if side(direction.x) != 0.0 { return groups }
+  for slide in slides {
+    groups.push([level_spot(center + Point { x: slide * name.width, y: 0.0 }, cost + 0.1)])
   }
 
   groups
