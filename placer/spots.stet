@@ -26,6 +26,7 @@ pub type Places = groups(List<List<Spot>>) | nowhere(Lack)
 
 pub fn places(sheet: Sheet, shape: Shape, name: Name) -> Places {
   claim if shape is :peak(peak) { are_around(sheet, peak, name, result) }
+  claim if shape is :trail(trail) { are_along(sheet, trail, name, result) }
 
   groups = match shape {
     :peak(peak) => around_peak(sheet, peak, name)
@@ -143,6 +144,48 @@ fn side(toward: F64) -> F64 {
   if toward > 0.1 { 0.5 } else if toward < -0.1 { -0.5 } else { 0.0 }
 }
 
+// Whether a trail has a place on each side of each gentle stretch that was found, or else the
+// reason that fits it.
+pub spec fn are_along(sheet: Sheet, trail: Trail, name: Name, found: Places) -> Bool {
+  match found {
+    :nowhere(lack) => is_lack_of(sheet.frame, trail, name, lack)
+    :groups(groups) => gentle_stretches(sheet.frame, trail, name) returns gentle
+      and not gentle.is_empty()
+      and flank(groups, gentle, trail.width / 2.0 + sheet.gap + name.height / 2.0)
+  }
+}
+
+spec fn is_lack_of(frame: Bounds, trail: Trail, name: Name, lack: Lack) -> Bool {
+  if trail.points.size < 2 { return lack is :too_short }
+  if stretches.misses(frame, trail.points) { return lack is :off_the_map }
+  is_short = every run in stretches.runs_in(frame, trail.points) {
+    stretches.length_of(run) < name.width
+  }
+
+  if is_short { lack is :too_short } else { lack is :too_winding }
+}
+
+spec fn flank(groups: [List<Spot>], gentle: [Stretch], distance: F64) -> Bool {
+  flank_one_side(groups, gentle, distance, true) and flank_one_side(groups, gentle, distance, false)
+}
+
+// A group offers only one spot, so no group may have more than a 24th of the stretches.
+spec fn flank_one_side(
+  groups: [List<Spot>],
+  gentle: [Stretch],
+  distance: F64,
+  is_above: Bool,
+) -> Bool {
+  every stretch in gentle {
+    any group in groups {
+      group.size <= gentle.size.ceil_div(24) and any spot in group {
+        identical(spot.pose, pose_beside(stretch, distance, is_above))
+          and identical(spot.sway, stretch.sway())
+      }
+    }
+  }
+}
+
 // A very long trail is tried in longer steps, so that it takes about this many.
 const max_steps = 2000.0
 
@@ -151,27 +194,63 @@ const max_sections = 24
 
 // Returns a group of spots for each side of each section of a trail, with the cheapest first.
 fn along_trail(sheet: Sheet, trail: Trail, name: Name) -> List<List<Spot>> {
+  claim if fails lack { is_lack_of(sheet.frame, trail, name, lack) }
+  claim if succeeds { are_along(sheet, trail, name, :groups(result)) }
+
   found = gentle_stretches(sheet.frame, trail, name)
   distance = trail.width / 2.0 + sheet.gap + name.height / 2.0
-  var groups = List<List<Spot>>()
-  for is_above in [true, false] {
-    spots = List.filled_by(found.size, at => {
-      progress = (F64(at) + 0.5) / F64(found.size)
-      pose = pose_beside(found[at], distance, is_above)
-      sway = found[at].sway()
-      Spot { pose, cost: trail_cost(sway / name.height, pose.angle, progress, is_above), sway }
-    })
+  sections_beside(found, name, distance, true) + sections_beside(found, name, distance, false)
+}
 
-    for section in spots.chunks(found.size.ceil_div(max_sections)) {
-      groups.push(section.sorted_by(spot => spot.cost))
+fn sections_beside(
+  found: [Stretch],
+  name: Name,
+  distance: F64,
+  is_above: Bool,
+) -> List<List<Spot>> {
+  claim flank_one_side(result, found, distance, is_above)
+
+  spots = List.filled_by(found.size, at => {
+    progress = (F64(at) + 0.5) / F64(found.size)
+    pose = pose_beside(found[at], distance, is_above)
+    sway = found[at].sway()
+    Spot { pose, cost: trail_cost(sway / name.height, pose.angle, progress, is_above), sway }
+  })
+
+  sorted_sections(spots, found.size.ceil_div(max_sections))
+}
+
+fn sorted_sections(spots: [Spot], size: Size) -> List<List<Spot>> {
+  require size > 0
+
+  claim every spot in spots {
+    any section in result {
+      section.size <= size and any kept in section { identical(kept, spot) }
     }
   }
 
-  groups
+  var sections = List<List<Spot>>(), start = 0
+  while start < spots.size {
+    invariant 0 <= start <= spots.size
+    invariant every done in 0..start {
+      any section in sections {
+        section.size <= size and any kept in section { identical(kept, spots[done]) }
+      }
+    }
+
+    end = min(start + size, spots.size)
+    sections.push(spots[start..end].sorted_by(spot => spot.cost))
+    start = end
+  }
+
+  sections
 }
 
 // A stretch is gentle if it's as long as the name, and sways by no more than the name's height.
 fn gentle_stretches(frame: Bounds, trail: Trail, name: Name) -> List<Stretch> {
+  claim if fails lack { is_lack_of(frame, trail, name, lack) }
+  claim if succeeds { not result.is_empty() }
+
   if trail.points.size < 2 { fail Lack.too_short }
   runs = stretches.runs_in(frame, trail.points)
   if runs.is_empty() { fail Lack.off_the_map }

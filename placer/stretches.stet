@@ -16,8 +16,15 @@ pub data Stretch {
 
 pub fn Stretch.sway(self) -> F64 { @above + @below }
 
+// Whether no segment of a line touches the frame.
+pub spec fn misses(frame: Bounds, points: [Point]) -> Bool {
+  every at in 1..points.size { frame.clip(points[at - 1], points[at]) is none }
+}
+
 // Returns the runs of a line that lie in the frame. There's a new one each time it comes back in.
 pub fn runs_in(frame: Bounds, points: [Point]) -> List<List<Point>> {
+  claim result.is_empty() == misses(frame, points)
+
   var runs = List<List<Point>>(), is_inside = false
   for at in 1..points.size {
     (start, end) = (points[at - 1], points[at])
