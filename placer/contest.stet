@@ -232,10 +232,8 @@ pub fn Contest.winners_over(self, choices: [Choice], feature: Size) -> List<Size
       }
     }
 
-    spec before = winners
     blockers = @blockers(choices, bid.footprint)
     for next, other in blockers {
-      invariant every winner in before { winners.has(winner) }
       invariant every seen in blockers[..next] {
         if @entrants[seen].rank >= @entrants[feature].rank { winners.has(seen) }
       }

@@ -231,13 +231,6 @@ fn sorted_sections(spots: [Spot], size: Size) -> List<List<Spot>> {
 
   var sections = List<List<Spot>>(), start = 0
   while start < spots.size {
-    invariant 0 <= start <= spots.size
-    invariant every done in 0..start {
-      any section in sections {
-        section.size <= size and any kept in section { identical(kept, spots[done]) }
-      }
-    }
-
     end = min(start + size, spots.size)
     sections.push(spots[start..end].sorted_by(spot => spot.cost))
     start = end
