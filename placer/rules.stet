@@ -1,6 +1,8 @@
 // The rules of NOTES.md, in terms of a sheet and the fates of its names. `place_labels` claims
 // them.
 
+part proofs/rules
+
 import ./geometry { Rect, Stroke }
 import ./layout { Fate, Reason, Warning }
 import ./offers { Offer, are_blocked, is_allowed, is_clear, is_full }
@@ -74,41 +76,6 @@ spec fn is_nearest_its_own(features: [Feature], named: Size, rect: Rect) -> Bool
   }
 }
 
-pub proof fn allowed_places_mislead_nobody(scene: Scene, fates: [Fate]) {
-  require uses_allowed_places(scene, fates)
-
-  claim misleads_nobody(scene.sheet, fates)
-
-  prove every at, feature in scene.sheet.features {
-    if feature.name is some(name) and fates[at] is :placed(pose) {
-      is_nearest_its_own(scene.sheet.features, at, name.rect_at(pose))
-    }
-  } by {
-    if feature.name is some(name) and fates[at] is :placed(pose) {
-      allowed_is_nearest_its_own(scene, at, name.rect_at(pose))
-    }
-  }
-}
-
-proof fn allowed_is_nearest_its_own(scene: Scene, named: Size, rect: Rect) {
-  require named < scene.sheet.features.size, is_allowed(scene, named, rect)
-  require 0.0 <= rect.half_height <= 1e12
-
-  claim is_nearest_its_own(scene.sheet.features, named, rect)
-
-  spec near = scene.sheet.gap + rect.half_height / 50.0
-  spec far = 2.0 * scene.sheet.gap + rect.half_height
-  prove near <= far and far.is_finite()
-  if scene.sheet.features[named].shape.strokes().first_where(own => rect.is_near(own, near))
-      is some(own) {
-    prove every stroke: Stroke {
-      if rect.is_near(stroke, rect.distance_to(own)) { rect.is_near(stroke, far) }
-    } by {
-      geometry.is_near_at_longer(rect, stroke, rect.distance_to(own), far)
-    }
-  }
-}
-
 // Whether one feature's name may take the room that another's needs.
 pub spec fn may_displace(winner: Feature, loser: Feature) -> Bool {
   winner.name is some(kept)
@@ -170,13 +137,7 @@ pub spec fn names_the_winners(sheet: Sheet, offers: [Offer], fates: [Fate]) -> B
     }
 }
 
-pub spec fn took_all(
-  sheet: Sheet,
-  fates: [Fate],
-  winners: [Size],
-  name: Name,
-  list: [Spot],
-) -> Bool {
+spec fn took_all(sheet: Sheet, fates: [Fate], winners: [Size], name: Name, list: [Spot]) -> Bool {
   require fates.size == sheet.features.size
 
   (every spot in list {
@@ -187,18 +148,11 @@ pub spec fn took_all(
     }
 }
 
+// Each name that isn't pinned was offered all that it's due.
 pub spec fn are_full(scene: Scene, offers: [Offer]) -> Bool {
   offers.size == scene.sheet.features.size and every at, feature in scene.sheet.features {
     if feature.name is some(name) and name.pin is none { is_full(scene, at, name, offers[at]) }
   }
-}
-
-pub proof fn full_offers_give_true_reasons(scene: Scene, offers: [Offer], fates: [Fate]) {
-  require are_full(scene, offers), accounts_for_all(scene.sheet, fates)
-  require leaves_out_fairly(scene.sheet, offers, fates),
-    names_the_winners(scene.sheet, offers, fates)
-
-  claim gives_true_reasons(scene, fates)
 }
 
 // The reason for leaving a name out is true of its places, whatever spots it was offered.
@@ -210,13 +164,7 @@ pub spec fn gives_true_reasons(scene: Scene, fates: [Fate]) -> Bool {
   }
 }
 
-pub spec fn is_true_reason(
-  scene: Scene,
-  fates: [Fate],
-  at: Size,
-  name: Name,
-  reason: Reason,
-) -> Bool {
+spec fn is_true_reason(scene: Scene, fates: [Fate], at: Size, name: Name, reason: Reason) -> Bool {
   require fates.size == scene.sheet.features.size, at < fates.size
 
   match (places(scene.sheet, scene.sheet.features[at].shape, name), reason) {
@@ -230,7 +178,7 @@ pub spec fn is_true_reason(
 }
 
 // Each group that has a clear place lost one to these winners, and each of them took one.
-pub spec fn is_crowded_out(
+spec fn is_crowded_out(
   scene: Scene,
   fates: [Fate],
   at: Size,
@@ -267,7 +215,7 @@ spec fn took_from(
 }
 
 // Whether a feature's label is in the way of a name in this pose.
-pub spec fn is_on(sheet: Sheet, fates: [Fate], feature: Size, name: Name, pose: Pose) -> Bool {
+spec fn is_on(sheet: Sheet, fates: [Fate], feature: Size, name: Name, pose: Pose) -> Bool {
   require fates.size == sheet.features.size
 
   feature < fates.size
@@ -301,74 +249,6 @@ spec fn has_no_room(scene: Scene, fates: [Fate], at: Size, peak: Peak, name: Nam
     if is_owed(peak, name, sheet.gap, pose) and is_allowed(scene, at, name.rect_at(pose)) {
       any winner, other in sheet.features {
         may_displace(other, sheet.features[at]) and is_on(sheet, fates, winner, name, pose)
-      }
-    }
-  }
-}
-
-pub proof fn true_reasons_spare_peaks(scene: Scene, fates: [Fate]) {
-  require gives_true_reasons(scene, fates), blames_fairly(scene.sheet, fates)
-
-  claim spares_peaks(scene, fates)
-
-  prove every at, feature in scene.sheet.features {
-    if feature.shape is :peak(peak)
-        and feature.name is some(name)
-        and fates[at] is :left_out(_)
-        and is_on_the_map(scene.sheet.frame, peak) {
-      has_no_room(scene, fates, at, peak, name)
-    }
-  } by {
-    if feature.shape is :peak(peak)
-        and feature.name is some(name)
-        and fates[at] is :left_out(reason) {
-      true_reason_leaves_no_room(scene, fates, at, peak, name, reason)
-    }
-  }
-}
-
-proof fn true_reason_leaves_no_room(
-  scene: Scene,
-  fates: [Fate],
-  at: Size,
-  peak: Peak,
-  name: Name,
-  reason: Reason,
-) {
-  require fates.size == scene.sheet.features.size, at < fates.size
-  require scene.sheet.features[at].shape is :peak(summit) and identical(summit, peak)
-  require is_on_the_map(scene.sheet.frame, peak), is_true_reason(scene, fates, at, name, reason)
-  require if reason is :crowded_out(winners) {
-    every winner in winners {
-      winner < fates.size and may_displace(scene.sheet.features[winner], scene.sheet.features[at])
-    }
-  }
-
-  claim has_no_room(scene, fates, at, peak, name)
-
-  prove every spot: Spot {
-    if spot.sway == 0.0 and is_allowed(scene, at, name.rect_at(spot.pose)) {
-      is_clear(scene, at, name, spot)
-    }
-  } by {
-    offers.allowed_is_clear(scene, at, name, spot)
-  }
-
-  spec found = places(scene.sheet, scene.sheet.features[at].shape, name)
-  prove spots.are_around(scene.sheet, peak, name, found)
-  if found is :groups(groups) {
-    prove every group in groups {
-      if group is [spot] and spot.sway == 0.0 and is_allowed(scene, at, name.rect_at(spot.pose)) {
-        any winner, other in scene.sheet.features {
-          may_displace(other, scene.sheet.features[at])
-            and is_on(scene.sheet, fates, winner, name, spot.pose)
-        }
-      }
-    } by {
-      if group is [spot] and spot.sway == 0.0 and is_allowed(scene, at, name.rect_at(spot.pose)) {
-        prove is_clear(scene, at, name, group[0])
-        prove reason is :crowded_out(winners)
-          and any winner in winners { took_from(scene, fates, winner, at, name, group) }
       }
     }
   }

@@ -1,0 +1,114 @@
+// Shows how some of the map's rules follow from the others.
+
+part of rules
+
+pub proof fn allowed_places_mislead_nobody(scene: Scene, fates: [Fate]) {
+  require uses_allowed_places(scene, fates)
+
+  claim misleads_nobody(scene.sheet, fates)
+
+  prove every at, feature in scene.sheet.features {
+    if feature.name is some(name) and fates[at] is :placed(pose) {
+      is_nearest_its_own(scene.sheet.features, at, name.rect_at(pose))
+    }
+  } by {
+    if feature.name is some(name) and fates[at] is :placed(pose) {
+      allowed_is_nearest_its_own(scene, at, name.rect_at(pose))
+    }
+  }
+}
+
+proof fn allowed_is_nearest_its_own(scene: Scene, named: Size, rect: Rect) {
+  require named < scene.sheet.features.size, is_allowed(scene, named, rect)
+  require 0.0 <= rect.half_height <= 1e12
+
+  claim is_nearest_its_own(scene.sheet.features, named, rect)
+
+  spec near = scene.sheet.gap + rect.half_height / 50.0
+  spec far = 2.0 * scene.sheet.gap + rect.half_height
+  prove near <= far and far.is_finite()
+  if scene.sheet.features[named].shape.strokes().first_where(own => rect.is_near(own, near))
+      is some(own) {
+    prove every stroke: Stroke {
+      if rect.is_near(stroke, rect.distance_to(own)) { rect.is_near(stroke, far) }
+    } by {
+      geometry.is_near_at_longer(rect, stroke, rect.distance_to(own), far)
+    }
+  }
+}
+
+pub proof fn full_offers_give_true_reasons(scene: Scene, offers: [Offer], fates: [Fate]) {
+  require are_full(scene, offers), accounts_for_all(scene.sheet, fates)
+  require leaves_out_fairly(scene.sheet, offers, fates),
+    names_the_winners(scene.sheet, offers, fates)
+
+  claim gives_true_reasons(scene, fates)
+}
+
+pub proof fn true_reasons_spare_peaks(scene: Scene, fates: [Fate]) {
+  require gives_true_reasons(scene, fates), blames_fairly(scene.sheet, fates)
+
+  claim spares_peaks(scene, fates)
+
+  prove every at, feature in scene.sheet.features {
+    if feature.shape is :peak(peak)
+        and feature.name is some(name)
+        and fates[at] is :left_out(_)
+        and is_on_the_map(scene.sheet.frame, peak) {
+      has_no_room(scene, fates, at, peak, name)
+    }
+  } by {
+    if feature.shape is :peak(peak)
+        and feature.name is some(name)
+        and fates[at] is :left_out(reason) {
+      true_reason_leaves_no_room(scene, fates, at, peak, name, reason)
+    }
+  }
+}
+
+proof fn true_reason_leaves_no_room(
+  scene: Scene,
+  fates: [Fate],
+  at: Size,
+  peak: Peak,
+  name: Name,
+  reason: Reason,
+) {
+  require fates.size == scene.sheet.features.size, at < fates.size
+  require scene.sheet.features[at].shape is :peak(summit) and identical(summit, peak)
+  require is_on_the_map(scene.sheet.frame, peak), is_true_reason(scene, fates, at, name, reason)
+  require if reason is :crowded_out(winners) {
+    every winner in winners {
+      winner < fates.size and may_displace(scene.sheet.features[winner], scene.sheet.features[at])
+    }
+  }
+
+  claim has_no_room(scene, fates, at, peak, name)
+
+  prove every spot: Spot {
+    if spot.sway == 0.0 and is_allowed(scene, at, name.rect_at(spot.pose)) {
+      is_clear(scene, at, name, spot)
+    }
+  } by {
+    offers.allowed_is_clear(scene, at, name, spot)
+  }
+
+  spec found = places(scene.sheet, scene.sheet.features[at].shape, name)
+  prove spots.are_around(scene.sheet, peak, name, found)
+  if found is :groups(groups) {
+    prove every group in groups {
+      if group is [spot] and spot.sway == 0.0 and is_allowed(scene, at, name.rect_at(spot.pose)) {
+        any winner, other in scene.sheet.features {
+          may_displace(other, scene.sheet.features[at])
+            and is_on(scene.sheet, fates, winner, name, spot.pose)
+        }
+      }
+    } by {
+      if group is [spot] and spot.sway == 0.0 and is_allowed(scene, at, name.rect_at(spot.pose)) {
+        prove is_clear(scene, at, name, group[0])
+        prove reason is :crowded_out(winners)
+          and any winner in winners { took_from(scene, fates, winner, at, name, group) }
+      }
+    }
+  }
+}
