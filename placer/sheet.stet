@@ -30,11 +30,22 @@ pub data Name {
     "a pin is out of range"
 
 // Returns the rectangle that the name fills.
-pub fn Name.rect_at(self, pose: Pose) -> Rect { Rect.new(pose.center, pose.angle, @width, @height) }
+pub fn Name.rect_at(self, pose: Pose) -> Rect {
+  claim identical(result.center, pose.center)
+  claim identical(result.along, Point { x: pose.angle.cos(), y: pose.angle.sin() })
+  claim result.half_width == @width / 2.0 and result.half_height == @height / 2.0
+
+  Rect.new(pose.center, pose.angle, @width, @height)
+}
 
 // Returns that rectangle with the name's half of the room between it and another. It takes more at
 // its ends, since two names in a line would read as one if only a word's space parted them.
 pub fn Name.footprint_at(self, pose: Pose, spacing: Margin) -> Rect {
+  // The rules keep footprints apart, which only helps if a footprint holds all of its text.
+  spec text = @rect_at(pose)
+  claim identical(result.center, text.center) and identical(result.along, text.along)
+  claim result.half_width >= text.half_width and result.half_height >= text.half_height
+
   Rect.new(pose.center, pose.angle, @width + spacing + 0.7 * @height, @height + spacing)
 }
 
@@ -50,6 +61,16 @@ pub type Shape = peak(Peak) | trail(Trail)
 
 // Returns the shape's ink.
 pub fn Shape.strokes(self) -> List<Stroke> {
+  // The rules measure from these, so none of what's drawn may be missing.
+  claim match self {
+    :peak(peak) => result is [disc]
+      and identical((disc.start, disc.end, disc.radius), (peak.at, peak.at, peak.radius))
+    :trail(trail) => result.size == max(trail.points.size - 1, 0) and every at, stroke in result {
+      identical((stroke.start, stroke.end), (trail.points[at], trail.points[at + 1]))
+        and stroke.radius == trail.width / 2.0
+    }
+  }
+
   match self {
     :peak(peak) => [Stroke { start: peak.at, end: peak.at, radius: peak.radius }]
     :trail(trail) => List.filled_by(max(trail.points.size - 1, 0), at => {
