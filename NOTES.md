@@ -5,6 +5,7 @@
 - **What if a pin breaks another rule,** by covering a clear area, leaving the frame or lying near a neighbor? It stays and gets a warning. The map still counts as finished, since she put it there.
 - **May a peak's name cross a trail?** Yes, at a high cost in the scoring, or a summit where several trails meet could never be named. It may not lie along a trail, since that's how a trail's name looks.
 - **What if a major peak has no place that couldn't be misread,** because lesser summits ring it? It's left out, and the reason names those summits, so that she can pin it or drop a symbol. Leaving out their names wouldn't help.
+- **Must a trail be named if there's room anywhere along it?** No. Each side of each section offers one spot, so a trail can be crowded out while another place in a section is free. Leaving out lesser names wouldn't offer it more, and a pin is the remedy.
 - **Does a major trail outrank a minor peak?** Yes. Her importance decides, and a peak only wins a tie.
 
 ## Rules that must always hold
@@ -23,7 +24,8 @@
 - Before a trail is called too winding, it's tried again in steps up to 16 times shorter, and from the start of each leg that's as long as such a step or the name. A stretch that can only start between two of those steps is still missed.
 - A summit outside the frame isn't named. Nor are two summits at one point, or a trail that shares all its route with another, since the names could be misread.
 - A peak's name lies along a trail if trails run through it, or within the gap of it, for over half its width.
+- A name so tiny that rounding would part it from its feature is left out, as blocked by that feature.
 - A name may move to a worse spot so that a lesser name can be shown.
 - Besides the spacing, a name keeps 0.35 of its height free at each end, so that two in a line don't read as one.
 - Pins clash only if their text overlaps. They may touch, or be closer than the spacing.
-- A pin is warned of whatever would rule out its place for a name that the library places. If it stands more than the gap from its own feature, that distance counts as its gap, so one that's far away is warned of more neighbors.
+- A pin is warned of the edge, clear areas, neighbors and its own feature by the same distances as keep a placed name from them, with no extra room at a bend. If it stands more than the gap from its own feature, that distance counts as its gap, so one that's far away is warned of more neighbors. Being far away gets no warning by itself.

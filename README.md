@@ -58,19 +58,38 @@ A crowded map of 1,000 features takes about 0.2 s, one of 10,000 takes 3 s, and 
 Each peak is offered up to 28 spots around its summit, and each trail up to 48 beside its gentler stretches. Spots that could be misread are thrown out, and the rest are scored. Annealing arranges the names one level of importance at a time, and then all together. A last pass hands out the room from the most important name down, and takes annealing's choices only as wishes.
 
 ## What's proved
-These hold for every call of `place_labels` that returns. They rest on the library's own geometry, which says what overlaps and what's near, and which is only tested.
+These hold for every call of `place_labels` that returns. placer/rules.stet states them.
 
+Names on the map:
 - No name that the library places overlaps any other label.
-- Pins come back exactly as they were given. Every two that overlap are reported, and no others, and the map is `Finished` just when there are none.
-- A name that has spots is left out only if each of them is taken by a pin or by a name that's at least as important. Only such names are blamed for it.
 - A placed name is inside the frame, and touches no area to keep clear.
-- A placed name is more than twice the gap plus half its height from every other summit. A trail's name is that far from every other trail too.
+- A placed name is beside its own feature: more than half the gap from it, and within the gap plus a hundredth of the name's height. That's checked of each spot on every call, and a spot that fails isn't offered.
+- It's more than twice the gap plus half its height from every other summit, and so nearer its own feature than any of those. The same goes for a trail's name and every other trail.
+- A peak's name has trails through it, or within the gap of it, for at most half its width.
+
+Pins:
+- Pins come back exactly as they were given. Every two that overlap are reported, and no others, and the map is `Finished` just when there are none.
+- A pin gets a warning for the edge, a clear area, a neighbor or its own feature just when NOTES.md says that one is due.
+
+Names that are left out:
 - Every name is pinned, placed or left out with a reason.
+- A summit in the frame loses its name only if each of the places around it breaks one of the rules above, or is taken by a pin or by a name that's at least as important. The claim lists those places itself, so the library can't offer fewer.
+- A trail's name is tried on both sides of each gentle stretch that was found. It's `CrowdedOut` only if each side of each section that has a clear place lost one to such a name. Other places in that section may be free.
+- Only such names are blamed, and each of them is on one of the name's clear places.
+- A name is `Blocked` only if every place that was tried has one of the listed obstacles in its way, and each of those is really in the way of some place.
+- A name is `OffTheMap` only if its summit or all of its trail is outside the frame. It's `TooShort` only if its trail has under two points, or each run inside the frame is shorter than the name. Only a trail with a long enough run is called `TooWinding`.
+
+## Where the proofs stop
+- They rest on the library's own float geometry, which says what overlaps, what's near and how much of a name a trail runs along. That's only tested.
+- Cutting a trail into runs and measuring them, finding its gentle stretches and laying a name beside one are only tested. So it isn't proved that a `TooWinding` trail has no gentle stretch, and one that only just fits can be missed.
+- They don't say that a name which is in the way couldn't have gone elsewhere. That's up to the annealing.
 
 ## What's only tested
-- That spots are found at all, that they're upright and beside their own feature, and why a name has none.
-- That a peak's name doesn't lie along a trail, and that a trail's name keeps extra room where its trail bends away.
-- The warnings about pins.
-- How good the arrangement is. It isn't always the best: on 2,000 small crowded cases that are also solved by brute force, it keeps as many top names as fit in every one, and the best set of names in at least 1,990.
+The Rust tests audit hundreds of drawn maps by brute force, with geometry of their own, and test/hosts.sh runs them. The audit works out each name's places for itself, and checks every placed name, reason, clash and warning against what it finds. Besides the jobs above, these are only tested:
+
+- That a placed name is upright, that a trail's name keeps extra room where its trail bends away, and that no warning is given twice.
+- How good the arrangement is. On 40 crowded maps, as many names of each importance are shown as if there were no lesser ones. It isn't always the best: on 2,000 small crowded cases that are also solved by brute force, it keeps as many top names as fit in every one, and the best set of names in at least 1,990.
 - That no call panics, on numbers from the ends of their ranges and on very large maps.
-- The renderer. Its tests also audit whole layouts with geometry of their own, and test/hosts.sh runs them.
+- The renderer.
+
+A sheet's numbers are checked on every call, before any of this.

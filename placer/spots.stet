@@ -16,7 +16,7 @@ pub type Lack =
   | off_the_map
   // No run of its trail inside the frame is as long as the name.
   | too_short
-  // Its trail has no stretch that's straight enough.
+  // No stretch of its trail that was tried is straight enough.
   | too_winding
   // Every place that was tried has one of these in the way.
   | blocked(List<Obstacle>)
