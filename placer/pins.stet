@@ -77,7 +77,16 @@ fn clashes_from(features: [Feature], index: Index, first: Size) -> List<Clash> {
   }
 
   rect = pinned_rect(features[first]) else return []
-  index.parts_in(rect.bounds)
+  nearby = index.parts_in(rect.bounds)
+
+  // Pins that overlap have bounds that meet, so the index finds them.
+  prove every second in first + 1..features.size {
+    if do_pins_overlap(features[first], features[second]) {
+      nearby.has(Part { feature: second, number: 0 })
+    }
+  }
+
+  nearby
     .filter(
       part => part.feature > first
         and pinned_rect(features[part.feature]) is some(other)
