@@ -79,6 +79,13 @@ test "a name avoids an area to keep clear" {
   expect pose_of(fates_of(sheet)[0]).center.x < 170.0
 }
 
+test "a name stays off the part of an area that its outline goes around twice" {
+  shore = [(0, 0), (500, 0), (500, 500), (90, 500), (90, 90), (600, 90), (600, 600), (0, 600)]
+  lake = Area { outline: shore.map(((x, y)) => point(F64(x), F64(y))) }
+  expect fates_of(sheet_of([peak(300.0, 300.0)], [lake]))
+    == [:left_out(:no_spot(:blocked([:clear_area(0)])))]
+}
+
 test "a name with no clear spot says what's in the way" {
   sheet = sheet_of([peak(10.0, 200.0)], [area(0.0, 0.0, 9.0, 9.0), area(20.0, 0.0, 400.0, 400.0)])
   expect fates_of(sheet) == [:left_out(:no_spot(:blocked([:clear_area(1), :edge])))]
