@@ -78,6 +78,28 @@ test "a rectangle touches a triangle just when sides cross or one is inside the 
   }
 }
 
+// Whether someone at a point has to turn right around to watch a walker follow these sides.
+fn go_around(sides: [(Point, Point)], watcher: Point) -> Bool {
+  turns = sides.map(((a, b)) => {
+    (from, to) = (a - watcher, b - watcher)
+    (from.x * to.y - from.y * to.x).atan2(from.dot(to))
+  })
+
+  math.sum(turns).abs() > pi
+}
+
+test "a rectangle touches any polygon that crosses it, lies in it or goes around it" (seed: u32) {
+  var rng = random.new(seed)
+  for _ in 0..30 {
+    plain = any_plain(edit rng)
+    corners = List.filled_by(1 + rng.below(40), _ => any_point(edit rng) * 30.0 - 870.0)
+    sides = List.filled_by(corners.size, i => (corners[i], corners[(i + 1) % corners.size]))
+    sides_cross = sides.any(((a, b)) => plain.has_side_crossing(a, b))
+    expected = sides_cross or plain.holds(corners[0]) or go_around(sides, plain.center)
+    expect plain.rect().touches_polygon(corners) == expected
+  }
+}
+
 test "a rectangle can lie in a polygon's bay without touching it" {
   shore = [(-50, -50), (50, -50), (50, 50), (30, 50), (30, -20), (-30, -20), (-30, 50), (-50, 50)]
   lake = shore.map(((x, y)) => point(F64(x), F64(y)))

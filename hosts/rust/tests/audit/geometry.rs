@@ -104,11 +104,13 @@ fn point_distance(point: Point, (a, b): Segment) -> f64 {
     }
 }
 
+/// Whether a polygon goes around a point, however many times.
 fn holds(polygon: &[Point], point: Point) -> bool {
     let crosses_ray = |&(a, b): &Segment| {
         (a.y > point.y) != (b.y > point.y) && (turn(a, b, point) > 0.0) == (b.y > a.y)
     };
-    sides(polygon).filter(crosses_ray).count() % 2 == 1
+    let direction = |(a, b): Segment| if b.y > a.y { 1 } else { -1 };
+    sides(polygon).filter(crosses_ray).map(direction).sum::<i32>() != 0
 }
 
 pub fn cross((a, b): Segment, (c, d): Segment) -> bool {
