@@ -25,6 +25,7 @@
 - A summit outside the frame isn't named. Nor are two summits at one point, or a trail that shares all its route with another, since the names could be misread.
 - A peak's name lies along a trail if trails run through it, or within the gap of it, for over half its width.
 - A name so tiny that rounding would part it from its feature is left out, as blocked by that feature.
+- An area to keep clear is all that its outline goes around, even twice. An island is a hole in it only if the outline goes around the island the other way.
 - A name may move to a worse spot so that a lesser name can be shown.
 - Besides the spacing, a name keeps 0.35 of its height free at each end, so that two in a line don't read as one.
 - Pins clash only if their text overlaps. They may touch, or be closer than the spacing.

@@ -222,20 +222,23 @@ fn Rect.span_flanked(self, stroke: Stroke, margin: F64) -> (F64, F64)? {
   (min(a, b), max(a, b))
 }
 
-// Whether the rectangle shares a point with a polygon, whose last corner joins its first.
+// Whether the rectangle shares a point with a polygon, whose last corner joins its first. All that
+// the outline goes around is inside, even where it does so twice.
 pub fn Rect.touches_polygon(self, corners: [Point]) -> Bool {
   if not bounds_of(corners).meets(@bounds) { return false }
-  var previous = @local(corners.last() else return false), holds_center = false
+  var previous = @local(corners.last() else return false), laps = 0
   for corner in corners {
     next = @local(corner)
     if @local_bounds().clip(previous, next) is not none { return true }
-    if crosses_positive_x(previous, next) { holds_center = not holds_center }
+    laps += crossing_of_positive_x(previous, next)
     previous = next
   }
 
-  holds_center
+  laps != 0
 }
 
-fn crosses_positive_x(a: Point, b: Point) -> Bool {
-  (a.y > 0.0) != (b.y > 0.0) and a.x + (b.x - a.x) * (a.y / (a.y - b.y)) > 0.0
+// Returns 1 if a segment crosses the positive x axis downward, -1 if upward, and otherwise 0.
+fn crossing_of_positive_x(a: Point, b: Point) -> Int {
+  crosses = (a.y > 0.0) != (b.y > 0.0) and a.x + (b.x - a.x) * (a.y / (a.y - b.y)) > 0.0
+  if not crosses { 0 } else if b.y > 0.0 { 1 } else { -1 }
 }

@@ -108,6 +108,13 @@ test "a rectangle can lie in a polygon's bay without touching it" {
   expect not level(0.0, 0.0).touches_polygon([])
 }
 
+test "an island is a hole in a lake if its shore runs the other way around" {
+  lake = [(-90, -90), (90, -90), (90, 90), (-90, 90), (-90, -90)]
+  island = [(-40, -40), (-40, 40), (40, 40), (40, -40), (-40, -40)]
+  shores = [lake, island].flat_map(shore => shore.map(((x, y)) => point(F64(x), F64(y))))
+  expect not level(0.0, 0.0).touches_polygon(shores) and level(0.0, 60.0).touches_polygon(shores)
+}
+
 // Returns 101 points, spread evenly from one end of a segment to the other.
 fn points_along(start: Point, end: Point) -> List<Point> {
   List.filled_by(101, i => start + (end - start) * (F64(i) / 100.0))
