@@ -131,6 +131,13 @@ test "a pin that's tight against its summit is still held to the sheet's gap" {
   }
 }
 
+test "a pin whose trail has no line is only warned of neighbors that are near it" {
+  for lineless in [trail([], pinned(100.0, 100.0)), trail([(100, 90)], pinned(100.0, 100.0))] {
+    features = [lineless, peak(140.0, 100.0, none), peak(550.0, 550.0, none)]
+    expect finished(sheet_of(features)).warnings == [Warning { feature: 0, obstacle: :neighbor(1) }]
+  }
+}
+
 test "a peak's name takes the side that no trail crosses" {
   fates = fates_of(sheet_of([peak(200.0, 200.0), trail([(230, 0), (230, 600)], none)]))
   expect pose_of(fates[0]).center.x < 170.0
