@@ -138,6 +138,16 @@ test "a pin whose trail has no line is only warned of neighbors that are near it
   }
 }
 
+test "what's far from both a pin and its feature never changes the pin's warnings" (seed: u32) {
+  var rng = random.new(seed)
+  corners = List.filled_by(rng.below(4), _ => (rng.below(100), rng.below(100)))
+  label = pinned(100.0 * rng.float(), 100.0 * rng.float(), rng.float())
+  own = if rng.chance(0.3) { peak(50.0, 50.0, label) } else { trail(corners, label) }
+  nearby = [own, peak(100.0 * rng.float(), 50.0, none), trail([(0, 80), (100, 80)], none)]
+  far_off = [peak(550.0, 550.0, none), trail([(0, 590), (600, 590)], none)]
+  expect finished(sheet_of(nearby[..] + far_off)).warnings == finished(sheet_of(nearby)).warnings
+}
+
 test "a peak's name takes the side that no trail crosses" {
   fates = fates_of(sheet_of([peak(200.0, 200.0), trail([(230, 0), (230, 600)], none)]))
   expect pose_of(fates[0]).center.x < 170.0
