@@ -29,4 +29,4 @@
 - A name may move to a worse spot so that a lesser name can be shown.
 - Besides the spacing, a name keeps 0.35 of its height free at each end, so that two in a line don't read as one.
 - Pins clash only if their text overlaps. They may touch, or be closer than the spacing.
-- A pin is warned of the edge, clear areas, neighbors and its own feature by the same distances as keep a placed name from them, with no extra room at a bend. If it stands more than the gap from its own feature, that distance counts as its gap, so one that's far away is warned of more neighbors. Being far away gets no warning by itself.
+- A pin is warned of the edge, clear areas, neighbors and its own feature by the same distances as keep a placed name from them, with no extra room at a bend. If it stands more than the gap from its own feature, that distance counts as its gap, so one that's far away is warned of more neighbors. Being far away gets no warning by itself. If its trail has under two points, it's held to the sheet's gap.

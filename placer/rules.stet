@@ -260,12 +260,13 @@ pub spec fn warns_truly(scene: Scene, warnings: [Warning]) -> Bool {
 }
 
 // A pin is judged as a placed name would be. If it's farther than the gap from its own feature, it
-// has to be that much farther from the others.
+// has to be that much farther from the others. A trail with no line isn't far from anything.
 pub spec fn is_due(scene: Scene, warning: Warning) -> Bool {
   at = warning.feature
   if at >= scene.sheet.features.size { return false }
   name = scene.sheet.features[at].name else return false
   pose = name.pin else return false
   rect = name.rect_at(pose)
-  scene.is_obstacle(at, rect, max(scene.distance(at, rect), scene.sheet.gap), warning.obstacle)
+  gap = max(scene.distance(at, rect) else 0.0, scene.sheet.gap)
+  scene.is_obstacle(at, rect, gap, warning.obstacle)
 }

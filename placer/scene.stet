@@ -225,15 +225,18 @@ fn Scene.are_rivals(self, named: Size, other: Size) -> Bool {
   other != named and (@is_peak(other) or not @is_peak(named))
 }
 
-// Returns how far a rectangle is from a feature's ink.
-pub fn Scene.distance(self, feature: Size, rect: Rect) -> F64 {
+// Returns how far a rectangle is from a feature's ink, or none for a trail that has no line.
+pub fn Scene.distance(self, feature: Size, rect: Rect) -> F64? {
   require feature < @sheet.features.size
 
   spec ink = @sheet.features[feature].shape.strokes()
-  claim ink.is_empty() or any stroke in ink { identical(result, rect.distance_to(stroke)) }
-  claim every stroke in ink { not (rect.distance_to(stroke) < result) }
+  claim (result is none) == ink.is_empty()
+  claim if result is some(least) {
+    (any stroke in ink { identical(least, rect.distance_to(stroke)) })
+      and every stroke in ink { not (rect.distance_to(stroke) < least) }
+  }
 
-  @strokes[feature].map(stroke => rect.distance_to(stroke)).min() else F64.infinity()
+  @strokes[feature].map(stroke => rect.distance_to(stroke)).min()
 }
 
 // Whether a rectangle comes within `distance` of this feature's ink.

@@ -80,7 +80,9 @@ fn check_warnings(sheet: &Sheet, labels: &[Label], warnings: &[Warning]) {
     let mut due = vec![];
     for pin in labels.iter().filter(|label| label.name.pin.is_some()) {
         let own_distance = ink_distance(&pin.corners, &sheet.features[pin.feature].shape);
-        for obstacle in obstacles(sheet, pin, own_distance.max(sheet.gap)) {
+        let has_ink = own_distance.is_finite();
+        let gap = if has_ink { own_distance.max(sheet.gap) } else { sheet.gap };
+        for obstacle in obstacles(sheet, pin, gap) {
             due.push(Warning { feature: pin.feature, obstacle });
         }
     }
