@@ -1,0 +1,51 @@
+//! Real maps come with finely surveyed shores and trails. These tests compare the times that two
+//! sheets take, so that they don't depend on the speed of the machine.
+use std::f64::consts::TAU;
+use std::time::Instant;
+use stet_hikelabels::*;
+
+/// Takes the best of three runs, since the machine may be busy.
+fn seconds_for(sheet: &Sheet) -> f64 {
+    let run = |_| {
+        let start = Instant::now();
+        place_labels(sheet).unwrap();
+        start.elapsed().as_secs_f64()
+    };
+    (0..3).map(run).fold(f64::INFINITY, f64::min)
+}
+
+#[track_caller]
+fn assert_at_most(times: f64, slow: &Sheet, fast: &Sheet) {
+    let ratio = seconds_for(slow) / seconds_for(fast);
+    assert!(ratio <= times, "it took {ratio:.0} times as long");
+}
+
+/// Returns a sheet that's 2,000 by 2,000, with 900 named summits in rows.
+fn summits() -> Sheet {
+    let summit = |at: u32| {
+        let [x, y] = [at % 30, at / 30].map(|place| 40.0 + 66.0 * f64::from(place));
+        let shape = Shape::Peak(Peak { at: Point { x, y }, radius: 4.0 });
+        Feature { shape, name: Some(Name::with_defaults(40.0, 10.0, 1)) }
+    };
+    let frame = Bounds { left: 0.0, top: 0.0, right: 2000.0, bottom: 2000.0 };
+    Sheet { sweeps: 0, ..Sheet::with_defaults(frame, (0..900).map(summit).collect(), vec![]) }
+}
+
+/// Returns a loop that runs from one corner of the sheet to the other, and back.
+fn long_loop(count: u32, breadth: f64) -> Vec<Point> {
+    let point = |at: u32| {
+        let (across, along) = (TAU * f64::from(at) / f64::from(count)).sin_cos();
+        let (across, middle) = (breadth * across, 1000.0 + 900.0 * along);
+        Point { x: middle + across, y: middle - across }
+    };
+    (0..count).map(point).collect()
+}
+
+#[test]
+fn a_shore_of_fifty_thousand_corners_costs_little() {
+    let with_lake = |corners: u32| {
+        let lake = Area { outline: long_loop(corners, 100.0) };
+        Sheet { keep_clear: vec![lake], ..summits() }
+    };
+    assert_at_most(5.0, &with_lake(50_000), &with_lake(100));
+}
