@@ -49,3 +49,34 @@ fn a_shore_of_fifty_thousand_corners_costs_little() {
     };
     assert_at_most(5.0, &with_lake(50_000), &with_lake(100));
 }
+
+/// Returns the same loop with each side cut into `parts`.
+fn divided(corners: &[Point], parts: u32) -> Vec<Point> {
+    let sides = corners.iter().zip(corners.iter().cycle().skip(1));
+    let cuts = sides.flat_map(|(a, b)| {
+        let shares = (0..parts).map(move |part| f64::from(part) / f64::from(parts));
+        shares.map(|share| Point { x: a.x + (b.x - a.x) * share, y: a.y + (b.y - a.y) * share })
+    });
+    cuts.chain([corners[0]]).collect()
+}
+
+#[test]
+fn more_points_on_any_line_change_nothing_and_cost_little() {
+    let as_area = |outline| Sheet { keep_clear: vec![Area { outline }], ..summits() };
+    let as_trail = |points| {
+        let mut sheet = summits();
+        let shape = Shape::Trail(Trail { points, width: 2.0 });
+        sheet.features.push(Feature { shape, name: None });
+        sheet
+    };
+
+    // A river, a lake, and a border around most of the sheet.
+    for breadth in [3.0, 100.0, 900.0] {
+        for sheet_with in [as_area, as_trail] {
+            let line = long_loop(100, breadth);
+            let [plain, surveyed] = [1, 200].map(|parts| sheet_with(divided(&line, parts)));
+            assert!(place_labels(&surveyed).unwrap() == place_labels(&plain).unwrap());
+            assert_at_most(5.0, &surveyed, &plain);
+        }
+    }
+}
