@@ -34,6 +34,9 @@ pub fn Bounds.grown(self, margin: F64) -> Bounds {
   }
 }
 
+// Returns these bounds with all that's straight to their right.
+pub fn Bounds.rightward(self) -> Bounds { Bounds { ..self, right: F64.infinity() } }
+
 pub fn Bounds.covers(self, other: Bounds) -> Bool {
   @left <= other.left and other.right <= @right and @top <= other.top and other.bottom <= @bottom
 }
@@ -222,19 +225,27 @@ fn Rect.span_flanked(self, stroke: Stroke, margin: F64) -> (F64, F64)? {
   (min(a, b), max(a, b))
 }
 
-// Whether the rectangle shares a point with a polygon, whose last corner joins its first. All that
-// the outline goes around is inside, even where it does so twice.
-pub fn Rect.touches_polygon(self, corners: [Point]) -> Bool {
-  if not bounds_of(corners).meets(@bounds) { return false }
-  var previous = @local(corners.last() else return false), laps = 0
-  for corner in corners {
-    next = @local(corner)
-    if @local_bounds().clip(previous, next) is not none { return true }
-    laps += crossing_of_positive_x(previous, next)
-    previous = next
-  }
+// Returns the sides of a polygon, whose last corner joins its first.
+pub fn sides_of(corners: [Point]) -> List<Stroke> {
+  List.filled_by(corners.size, at => {
+    Stroke { start: corners[at], end: corners[(at + 1) % corners.size], radius: 0.0 }
+  })
+}
 
-  laps != 0
+// Whether the rectangle shares a point with a polygon. All that the outline goes around is inside,
+// even where it does so twice. An `Outline` gives the same answer faster.
+pub fn Rect.touches_polygon(self, corners: [Point]) -> Bool {
+  claim if result { bounds_of(corners).meets(@bounds) }
+
+  strip = @bounds.rightward()
+  bounds_of(corners).meets(@bounds)
+    and @touches_polygon_with(sides_of(corners).filter(side => side.bounds().meets(strip)))
+}
+
+// The same, given those of the polygon's sides that are on the rectangle or to its right.
+pub fn Rect.touches_polygon_with(self, sides: [Stroke]) -> Bool {
+  sides.any(side => @local_bounds().clip(@local(side.start), @local(side.end)) is not none)
+    or sides.sum(side => crossing_of_positive_x(side.start - @center, side.end - @center)) != 0
 }
 
 // Returns 1 if a segment crosses the positive x axis downward, -1 if upward, and otherwise 0.

@@ -2,6 +2,7 @@
 
 import ./geometry { Bounds, Rect, Stroke }
 import ./index { Index, Part }
+import ./outline { Outline }
 import ./sheet { Feature, Sheet }
 
 // What's wrong with a place, whatever the other names do.
@@ -20,6 +21,7 @@ pub type Scene {
   pub readonly sheet: read Sheet,
   strokes: List<List<Stroke>>,
   stroke_index: Index,
+  outlines: List<Outline>,
   area_index: Index,
 }
   claim @strokes.size == @sheet.features.size
@@ -31,6 +33,8 @@ pub type Scene {
       }
     }
   }
+  claim @outlines.size == @sheet.keep_clear.size
+  claim every at, outline in @outlines { identical(outline.corners, @sheet.keep_clear[at].outline) }
   claim every feature, clear in @sheet.keep_clear {
     every area: Bounds {
       if geometry.bounds_of(clear.outline).meets(area) {
@@ -44,8 +48,9 @@ pub fn Scene.new(sheet: Sheet) -> Scene {
 
   strokes = sheet.features.map(feature => feature.shape.strokes())
   stroke_index = Index.new(strokes.map(ink => ink.map(stroke => stroke.bounds())))
+  outlines = sheet.keep_clear.map(area => Outline.new(area.outline))
   area_index = Index.new(sheet.keep_clear.map(area => [geometry.bounds_of(area.outline)]))
-  Scene { sheet, strokes, stroke_index, area_index }
+  Scene { sheet, strokes, stroke_index, outlines, area_index }
 }
 
 // A name that stands `gap` from its own feature could be mistaken for that of any other this close.
@@ -157,9 +162,24 @@ fn Scene.areas_under(self, rect: Rect) -> List<Obstacle> {
       and rect.touches_polygon(@sheet.keep_clear[at].outline)
   }
 
-  @area_index.parts_in(rect.bounds)
-    .filter(part => rect.touches_polygon(@sheet.keep_clear[part.feature].outline))
-    .map(part => Obstacle.clear_area(part.feature))
+  nearby = @area_index.parts_in(rect.bounds)
+  prove every at, area in @sheet.keep_clear {
+    if rect.touches_polygon(area.outline) { nearby.has(Part { feature: at, number: 0 }) }
+  }
+
+  var found = List<Obstacle>()
+  for next, part in nearby {
+    invariant every at, area in @sheet.keep_clear {
+      if nearby[..next].has(Part { feature: at, number: 0 })
+          and rect.touches_polygon(area.outline) {
+        found.has(:clear_area(at))
+      }
+    }
+
+    if @outlines[part.feature].touches(rect) { found.push(:clear_area(part.feature)) }
+  }
+
+  found
 }
 
 // Returns the trails that would make a peak's name look like theirs.
