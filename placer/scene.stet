@@ -3,6 +3,7 @@
 import ./geometry { Bounds, Rect, Stroke }
 import ./index { Index, Part }
 import ./outline { Outline }
+import ./pieces { Piece, is_among }
 import ./sheet { Feature, Sheet }
 
 // What's wrong with a place, whatever the other names do.
@@ -17,19 +18,24 @@ pub type Obstacle =
   // part the two.
   | own_feature
 
+// The index holds pieces of trails, since a surveyed one has hundreds of strokes beside one name.
+const strokes_in_a_piece = 16
+
 pub type Scene {
   pub readonly sheet: read Sheet,
-  strokes: List<List<Stroke>>,
-  stroke_index: Index,
+  ink: List<List<Piece>>,
+  ink_index: Index,
   outlines: List<Outline>,
   area_index: Index,
 }
-  claim @strokes.size == @sheet.features.size
-  claim every feature, ink in @strokes { identical(ink, @sheet.features[feature].shape.strokes()) }
-  claim every feature, ink in @strokes {
-    every number, stroke in ink {
+  claim @ink.size == @sheet.features.size
+  claim every feature, line in @ink {
+    pieces.hold_just(line, @sheet.features[feature].shape.strokes())
+  }
+  claim every feature, line in @ink {
+    every number, piece in line {
       every area: Bounds {
-        if stroke.bounds().meets(area) { @stroke_index.finds(area, Part { feature, number }) }
+        if piece.bounds.meets(area) { @ink_index.finds(area, Part { feature, number }) }
       }
     }
   }
@@ -46,11 +52,11 @@ pub type Scene {
 pub fn Scene.new(sheet: Sheet) -> Scene {
   claim identical(result.sheet, sheet)
 
-  strokes = sheet.features.map(feature => feature.shape.strokes())
-  stroke_index = Index.new(strokes.map(ink => ink.map(stroke => stroke.bounds())))
+  ink = sheet.features.map(feature => pieces.cut(feature.shape.strokes(), strokes_in_a_piece))
+  ink_index = Index.new(ink.map(line => line.map(piece => piece.bounds)))
   outlines = sheet.keep_clear.map(area => Outline.new(area.outline))
   area_index = Index.new(sheet.keep_clear.map(area => [geometry.bounds_of(area.outline)]))
-  Scene { sheet, strokes, stroke_index, outlines, area_index }
+  Scene { sheet, ink, ink_index, outlines, area_index }
 }
 
 // A name that stands `gap` from its own feature could be mistaken for that of any other this close.
@@ -194,18 +200,8 @@ fn Scene.trails_along(self, rect: Rect, gap: F64) -> List<Obstacle> {
   claim if result.is_empty() { not @lies_along_trails(rect, gap) }
 
   share = rect.share_flanked(@trail_ink_near(rect, gap), gap)
-  if share > max_share_flanked { as_neighbors(@trails_near(rect, gap)) } else { [] }
-}
-
-fn as_neighbors(parts: [Part]) -> List<Obstacle> {
-  claim every part in parts { result.has(:neighbor(part.feature)) }
-  claim every obstacle in result {
-    any part in parts { obstacle == :neighbor(part.feature) }
-  }
-
-  var neighbors = List<Obstacle>()
-  for part in parts { neighbors.push_unique(:neighbor(part.feature)) }
-  neighbors
+  if not (share > max_share_flanked) { return [] }
+  @features_near(rect, gap).filter(at => not @is_peak(at)).map(at => Obstacle.neighbor(at))
 }
 
 // Returns the cost of what lies around a spot that has no obstacle. A name is clearer with no other
@@ -236,7 +232,9 @@ pub fn Scene.rivals_near(self, feature: Size, rect: Rect, distance: F64) -> List
 
   claim if result.is_empty() { is_apart(@sheet.features, feature, rect, distance) }
 
-  as_neighbors(@strokes_near(rect, distance).filter(part => @are_rivals(feature, part.feature)))
+  @features_near(rect, distance)
+    .filter(other => @are_rivals(feature, other))
+    .map(other => Obstacle.neighbor(other))
 }
 
 // Whether a feature's name has to keep its distance from another feature. A peak's name may cross a
@@ -256,7 +254,7 @@ pub fn Scene.distance(self, feature: Size, rect: Rect) -> F64? {
       and every stroke in ink { not (rect.distance_to(stroke) < least) }
   }
 
-  @strokes[feature].map(stroke => rect.distance_to(stroke)).min()
+  @sheet.features[feature].shape.strokes().map(stroke => rect.distance_to(stroke)).min()
 }
 
 // Whether a rectangle comes within `distance` of this feature's ink.
@@ -265,28 +263,58 @@ pub fn Scene.is_within(self, feature: Size, rect: Rect, distance: F64) -> Bool {
 
   claim result == comes_within(rect, @sheet.features[feature], distance)
 
-  @strokes_near(rect, distance).any(part => part.feature == feature)
+  @pieces_around(rect, distance)
+    .any(part => part.feature == feature and @piece(part).is_near(rect, distance))
 }
 
-fn Scene.strokes_near(self, rect: Rect, distance: F64) -> List<Part> {
-  claim every feature, ink in @strokes {
-    every number, stroke in ink {
-      if rect.is_near(stroke, distance) { result.has(Part { feature, number }) }
+// Returns each feature that's within `distance` of a rectangle, once.
+fn Scene.features_near(self, rect: Rect, distance: F64) -> List<Size> {
+  claim every at, feature in @sheet.features {
+    if comes_within(rect, feature, distance) { result.has(at) }
+  }
+
+  claim every at in result {
+    at < @sheet.features.size and comes_within(rect, @sheet.features[at], distance)
+  }
+
+  nearby = @pieces_around(rect, distance)
+  var found = Set<Size>()
+  for next, part in nearby {
+    invariant every done in nearby[..next] {
+      if done.feature < @ink.size
+          and done.number < @ink[done.feature].size
+          and @piece(done).is_near(rect, distance) {
+        found.has(done.feature)
+      }
+    }
+
+    invariant every at: Size {
+      if found.has(at) {
+        at < @ink.size and comes_within(rect, @sheet.features[at], distance)
+      }
+    }
+
+    if not found.has(part.feature) and @piece(part).is_near(rect, distance) {
+      found.add(part.feature)
     }
   }
 
-  claim every part in result {
-    part.feature < @strokes.size
-      and part.number < @strokes[part.feature].size
-      and rect.is_near(@strokes[part.feature][part.number], distance)
-  }
-
-  @stroke_index.parts_in(rect.bounds.grown(distance))
-    .filter(part => rect.is_near(@stroke(part), distance))
+  found.keys()
 }
 
-fn Scene.trails_near(self, rect: Rect, distance: F64) -> List<Part> {
-  @strokes_near(rect, distance).filter(part => not @is_peak(part.feature))
+// Returns the pieces of ink that could be within `distance` of a rectangle.
+fn Scene.pieces_around(self, rect: Rect, distance: F64) -> List<Part> {
+  claim every at, feature in @sheet.features {
+    every stroke in feature.shape.strokes() {
+      if rect.is_near(stroke, distance) {
+        any number, piece in @ink[at] {
+          is_among(stroke, piece.strokes) and result.has(Part { feature: at, number })
+        }
+      }
+    }
+  }
+
+  @ink_index.parts_in(rect.bounds.grown(distance))
 }
 
 // Returns the strokes of trails that are within `distance` of a rectangle, and no others.
@@ -306,9 +334,32 @@ fn Scene.trail_ink_near(self, rect: Rect, distance: F64) -> List<Stroke> {
     }
   }
 
-  @trails_near(rect, distance).map(part => @stroke(part))
+  nearby = @pieces_around(rect, distance)
+  var near = List<Stroke>()
+  for next, part in nearby {
+    invariant every done in nearby[..next] {
+      if done.feature < @ink.size
+          and done.number < @ink[done.feature].size
+          and not @is_peak(done.feature) {
+        every stroke in @piece(done).strokes {
+          if rect.is_near(stroke, distance) { is_among(stroke, near) }
+        }
+      }
+    }
+
+    invariant every found in near {
+      rect.is_near(found, distance) and any feature in @sheet.features {
+        feature.shape is :trail(_) and is_among(found, feature.shape.strokes())
+      }
+    }
+
+    if @is_peak(part.feature) { continue }
+    near.append(@piece(part).strokes.filter(stroke => rect.is_near(stroke, distance)))
+  }
+
+  near
 }
 
 fn Scene.is_peak(self, feature: Size) -> Bool { @sheet.features[feature].shape is :peak(_) }
 
-fn Scene.stroke(self, part: Part) -> Stroke { @strokes[part.feature][part.number] }
+fn Scene.piece(self, part: Part) -> read Piece { @ink[part.feature][part.number] }
