@@ -253,6 +253,18 @@ test "a peak's name slides along to fit between two other summits" {
   expect (pose_of(fates[0]).center - point(215.0, 189.0)).length() < 1e-9
 }
 
+test "a peak isn't called blocked if its name fits between two of the usual places" {
+  walls = [area(0.0, 0.0, 600.0, 192.0), area(0.0, 203.0, 600.0, 600.0)]
+  center = pose_of(fates_of(sheet_of([peak(200.0, 200.0)], walls))[0]).center
+  expect center.x == 236.0 and 197.0 < center.y < 198.0
+}
+
+test "a trail isn't called blocked if its name fits on a leg that the steps pass over" {
+  into_the_lake = trail([(112, 278), (100, 300), (161, 300), (150, 278), (150, 100)])
+  center = pose_of(fates_of(sheet_of([into_the_lake], [area(0.0, 0.0, 600.0, 270.0)]))[0]).center
+  expect 130.0 <= center.x <= 131.0 and center.y == 308.0
+}
+
 test "two names in a line don't run together" {
   features = [peak(200.0, 200.0), peak(330.0, 191.0, pinned(299.0, 191.0))]
   expect pose_of(fates_of(sheet_of(features))[0]).center.y > 205.0

@@ -38,6 +38,13 @@ fn no_major_peak_is_crowded_out() {
 }
 
 #[test]
+fn a_major_peak_is_named_though_only_a_narrow_place_is_left_beside_it() {
+    let range = Range::invent(3);
+    assert_eq!(range.landmarks[3].text, "Sorrel Horn");
+    assert!(matches!(finished(&range).fates[3], Fate::Placed(_)));
+}
+
+#[test]
 fn clashing_pins_are_reported_by_name() {
     let mut range = Range::invent(1);
     range.landmarks[1].pin = range.landmarks[0].pin;
