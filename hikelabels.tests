@@ -265,6 +265,41 @@ test "a trail isn't called blocked if its name fits on a leg that the steps pass
   expect 130.0 <= center.x <= 131.0 and center.y == 308.0
 }
 
+// Returns areas that cover the sheet, but for a window that's a little larger than a name.
+fn walls_around(label: Name, pose: Pose) -> List<Area> {
+  along = point(pose.angle.cos(), pose.angle.sin())
+  (end, edge) = (along * (label.width / 2.0 + 1.5), along.turned() * (label.height / 2.0 + 1.5))
+  [end, -end, edge, -edge].map(out => {
+    (foot, far) = (pose.center + out, out * 500.0)
+    Area { outline: [foot + far.turned(), foot - far.turned(), foot + far] }
+  })
+}
+
+// Moves a name out from the middle of the sheet, until it's the gap from a shape there.
+fn pushed_off(shape: Shape, label: Name, toward: Point, angle: F64) -> Pose {
+  var pose = Pose { center: point(300.0, 300.0), angle }
+  loop {
+    lacking = 2.0 - label.rect_at(pose).distance_to(shape.strokes()[0])
+    if lacking < 1e-6 { return pose }
+    pose.center += toward * lacking
+  }
+}
+
+test "a name is placed wherever around its summit or along its trail there's room" (seed: u32) {
+  var rng = random.new(seed)
+  label = Name { width: 20.0 + 70.0 * rng.float(), height: 6.0 + 10.0 * rng.float(), importance: 1 }
+  (middle, turn) = (point(300.0, 300.0), 2.0 * pi * rng.float())
+  heading = point(turn.cos(), turn.sin())
+
+  summit = Shape.peak(Peak { at: middle, radius: 8.0 * rng.float() })
+  ends = [middle - heading * (50.0 + 50.0 * rng.float()), middle + heading * 100.0]
+  path = Shape.trail(Trail { points: ends, width: 4.0 * rng.float() })
+  for (shape, toward, angle) in [(summit, heading, 0.0), (path, heading.turned(), turn)] {
+    walls = walls_around(label, pushed_off(shape, label, toward, angle))
+    expect fates_of(sheet_of([Feature { shape, name: label }], walls)) is [:placed(_)]
+  }
+}
+
 test "two names in a line don't run together" {
   features = [peak(200.0, 200.0), peak(330.0, 191.0, pinned(299.0, 191.0))]
   expect pose_of(fates_of(sheet_of(features))[0]).center.y > 205.0
