@@ -21,7 +21,8 @@
 - A peak's name is tried in 16 directions from its summit. Straight above and below, it also slides by up to three eighths of its width each way.
 - A stretch is gentle if its ends are the name's width apart, it sways by no more than the name's height, and it doesn't double back past its start. Only the part of a trail inside the frame counts.
 - A stretch is tried at every half of the name's height along a trail, or in 2,000 steps if those are longer. The gentle ones are split evenly into at most 24 sections, and each side of each section offers its best place that's clear.
-- Before a trail is called too winding, it's tried again in steps up to 16 times shorter, and from the start of each leg that's as long as such a step or the name. A stretch that can only start between two of those steps is still missed.
+- Before a peak's name is called blocked, it's taken right around its summit: along each of its four sides in 32 steps, and about each corner in 8. Each side and corner offers its best place that's clear.
+- Before a trail is called too winding or blocked, it's tried again in steps up to 16 times shorter, and from the start of each leg that's as long as such a step or the name. A stretch that can only start between two of those steps is still missed.
 - A summit outside the frame isn't named. Nor are two summits at one point, or a trail that shares all its route with another, since the names could be misread.
 - A peak's name lies along a trail if trails run through it, or within the gap of it, for over half its width.
 - A name so tiny that rounding would part it from its feature is left out, as blocked by that feature.

@@ -3,7 +3,7 @@
 import ./geometry { Rect }
 import ./scene { Obstacle, Scene, comes_within, is_apart, is_in_the_clear, is_rival_within }
 import ./sheet { Feature, Name, Pose }
-import ./spots { Lack, Spot, places }
+import ./spots { Lack, Spot, closer_places, places }
 
 // A name's spots, with the cheapest first, or else why it has none.
 pub type Offer = spots(List<Spot>) | lacking(Lack)
@@ -92,17 +92,36 @@ pub spec fn are_blocked(
     }
 }
 
+// A name is due its usual places, and if none of them is clear, those in between as well. That
+// doesn't depend on the other names, so a lesser one can't change what a greater one is offered.
+pub spec fn groups_due(
+  scene: Scene,
+  feature: Size,
+  name: Name,
+  usual: [List<Spot>],
+) -> [List<Spot>] {
+  require feature < scene.sheet.features.size
+
+  has_clear = any group in usual {
+    any place in group { is_clear(scene, feature, name, place) }
+  }
+
+  if has_clear { return usual }
+  usual + closer_places(scene.sheet, scene.sheet.features[feature].shape, name)
+}
+
 // Whether an offer withholds nothing, and gives the true reason if it has no spot.
 pub spec fn is_full(scene: Scene, feature: Size, name: Name, offer: Offer) -> Bool {
   require feature < scene.sheet.features.size
 
   match places(scene.sheet, scene.sheet.features[feature].shape, name) {
     :nowhere(lack) => offer is :lacking(given) and given == lack
-    :groups(groups) => is_best_of(scene, feature, name, groups, offer)
+    :groups(usual) =>
+      is_best_of(scene, feature, name, groups_due(scene, feature, name, usual), offer)
   }
 }
 
-spec fn is_best_of(
+pub spec fn is_best_of(
   scene: Scene,
   feature: Size,
   name: Name,
@@ -148,9 +167,14 @@ pub fn offer_for(scene: Scene, feature: Size, name: Name) -> Offer {
       and every spot in spots { is_allowed(scene, feature, name.rect_at(spot.pose)) }
   }
 
-  match places(scene.sheet, scene.sheet.features[feature].shape, name) {
+  shape = scene.sheet.features[feature].shape
+  match places(scene.sheet, shape, name) {
     :nowhere(lack) => :lacking(lack)
-    :groups(groups) => best_of(scene, feature, name, groups)
+    :groups(usual) => {
+      offer = best_of(scene, feature, name, usual)
+      if offer is :spots(_) { return offer }
+      best_of(scene, feature, name, usual + closer_places(scene.sheet, shape, name))
+    }
   }
 }
 

@@ -5,7 +5,7 @@ part proofs/rules
 
 import ./geometry { Rect, Stroke }
 import ./layout { Fate, Reason, Warning }
-import ./offers { Offer, are_blocked, is_allowed, is_clear, is_full }
+import ./offers { Offer, are_blocked, groups_due, is_allowed, is_clear, is_full }
 import ./scene { Scene, is_apart }
 import ./sheet { Feature, Name, Peak, Pose, Sheet }
 import ./spots { Spot, is_on_the_map, is_owed, places }
@@ -169,10 +169,10 @@ spec fn is_true_reason(scene: Scene, fates: [Fate], at: Size, name: Name, reason
 
   match (places(scene.sheet, scene.sheet.features[at].shape, name), reason) {
     (:nowhere(lack), :no_spot(given)) => given == lack
-    (:groups(groups), :no_spot(:blocked(obstacles))) =>
-      are_blocked(scene, at, name, groups, obstacles)
-    (:groups(groups), :crowded_out(winners)) =>
-      is_crowded_out(scene, fates, at, name, groups, winners)
+    (:groups(usual), :no_spot(:blocked(obstacles))) =>
+      are_blocked(scene, at, name, groups_due(scene, at, name, usual), obstacles)
+    (:groups(usual), :crowded_out(winners)) =>
+      is_crowded_out(scene, fates, at, name, groups_due(scene, at, name, usual), winners)
     else => false
   }
 }

@@ -38,6 +38,17 @@ pub fn places(sheet: Sheet, shape: Shape, name: Name) -> Places {
   :groups(groups)
 }
 
+// Returns the places that lie between those, for a name that would otherwise have none.
+pub fn closer_places(sheet: Sheet, shape: Shape, name: Name) -> List<List<Spot>> {
+  match shape {
+    :peak(peak) => closely_around(peak, name, sheet.gap)
+    :trail(trail) => {
+      found = close_stretches(stretches.runs_in(sheet.frame, trail.points), name)
+      if found.is_empty() { [] } else { both_sides(found, trail, name, sheet.gap) }
+    }
+  }
+}
+
 // Whether a summit is in the frame or on its edge.
 pub spec fn is_on_the_map(frame: Bounds, peak: Peak) -> Bool {
   frame.left <= peak.at.x <= frame.right and frame.top <= peak.at.y <= frame.bottom
@@ -136,6 +147,43 @@ fn toward(peak: Peak, name: Name, gap: F64, turn: F64, cost: F64) -> List<List<S
   groups
 }
 
+// On a closer look, a name slides along each of its sides, and swings about each of its corners, in
+// this many steps.
+const steps_along_a_side = 32
+const steps_about_a_corner = 8
+
+// Takes a name right around its summit. Returns a group for each side and each corner that the name
+// can turn to it, with the cheapest first.
+fn closely_around(peak: Peak, name: Name, gap: F64) -> List<List<Spot>> {
+  var groups = List<List<Spot>>()
+  for quarter in 0..4 {
+    turn = tau * F64(quarter) / 4.0
+    out = Point { x: turn.cos(), y: turn.sin() }
+    touch = peak.at + out * (peak.radius + gap)
+    sliding = List.filled_by(steps_along_a_side + 1, step => {
+      slide = F64(step) / F64(steps_along_a_side) - 0.5
+      center = touch + in_sizes_of(name, out * 0.5 + out.turned() * slide)
+      level_spot(center, direction_costs[4 * quarter] + 0.1 * slide.abs())
+    })
+
+    corner = in_sizes_of(name, (out + out.turned()) * 0.5)
+    swinging = List.filled_by(steps_about_a_corner - 1, step => {
+      swing = turn + tau / 4.0 * F64(step + 1) / F64(steps_about_a_corner)
+      center = peak.at + Point { x: swing.cos(), y: swing.sin() } * (peak.radius + gap) + corner
+      level_spot(center, direction_costs[4 * quarter + 2])
+    })
+
+    groups.push(sliding.sorted_by(spot => spot.cost))
+    groups.push(swinging)
+  }
+
+  groups
+}
+
+fn in_sizes_of(name: Name, shares: Point) -> Point {
+  Point { x: shares.x * name.width, y: shares.y * name.height }
+}
+
 fn level_spot(center: Point, cost: F64) -> Spot { Spot { pose: Pose { center, angle: 0.0 }, cost } }
 
 // A label touches the circle around a summit with a corner, or with the middle of a side if it's
@@ -197,8 +245,11 @@ fn along_trail(sheet: Sheet, trail: Trail, name: Name) -> List<List<Spot>> {
   claim if fails lack { is_lack_of(sheet.frame, trail, name, lack) }
   claim if succeeds { are_along(sheet, trail, name, :groups(result)) }
 
-  found = gentle_stretches(sheet.frame, trail, name)
-  distance = trail.width / 2.0 + sheet.gap + name.height / 2.0
+  both_sides(gentle_stretches(sheet.frame, trail, name), trail, name, sheet.gap)
+}
+
+fn both_sides(found: [Stretch], trail: Trail, name: Name, gap: F64) -> List<List<Spot>> {
+  distance = trail.width / 2.0 + gap + name.height / 2.0
   sections_beside(found, name, distance, true) + sections_beside(found, name, distance, false)
 }
 
@@ -248,21 +299,25 @@ fn gentle_stretches(frame: Bounds, trail: Trail, name: Name) -> List<Stretch> {
   runs = stretches.runs_in(frame, trail.points)
   if runs.is_empty() { fail Lack.off_the_map }
 
-  lengths = runs.map(run => stretches.length_of(run))
-  if lengths.all(length => length < name.width) { fail Lack.too_short }
+  if runs.all(run => stretches.length_of(run) < name.width) { fail Lack.too_short }
 
-  shortest_step = math.sum(lengths) / max_steps
-  step = max(name.height / 2.0, shortest_step)
+  step = max(name.height / 2.0, shortest_step(runs))
   found = runs.flat_map(run => stretches.gentle(run, name.width, name.height, step))
   if not found.is_empty() { return found }
 
   // The steps can pass over a stretch that only just fits, so look closer before giving up.
-  close_step = max(name.height / 32.0, shortest_step)
-  overlooked = runs.flat_map(
-    run => stretches.gentle(run, name.width, name.height, close_step, from_corners: true)
-  )
+  overlooked = close_stretches(runs, name)
   if overlooked.is_empty() { fail Lack.too_winding }
   overlooked
+}
+
+fn close_stretches(runs: [List<Point>], name: Name) -> List<Stretch> {
+  step = max(name.height / 32.0, shortest_step(runs))
+  runs.flat_map(run => stretches.gentle(run, name.width, name.height, step, from_corners: true))
+}
+
+fn shortest_step(runs: [List<Point>]) -> F64 {
+  math.sum(runs.map(run => stretches.length_of(run))) / max_steps
 }
 
 // Returns the pose whose center is `distance` beyond the farthest that the trail strays that way.

@@ -43,6 +43,43 @@ pub proof fn full_offers_give_true_reasons(scene: Scene, offers: [Offer], fates:
     names_the_winners(scene.sheet, offers, fates)
 
   claim gives_true_reasons(scene, fates)
+
+  prove every at, feature in scene.sheet.features {
+    if feature.name is some(name) and fates[at] is :left_out(reason) {
+      is_true_reason(scene, fates, at, name, reason)
+    }
+  } by {
+    if feature.name is some(name)
+        and fates[at] is :left_out(:crowded_out(winners))
+        and offers[at] is :spots(list)
+        and places(scene.sheet, feature.shape, name) is :groups(usual) {
+      taking_all_crowds_out(
+        scene,
+        fates,
+        at,
+        name,
+        groups_due(scene, at, name, usual),
+        list,
+        winners,
+      )
+    }
+  }
+}
+
+proof fn taking_all_crowds_out(
+  scene: Scene,
+  fates: [Fate],
+  at: Size,
+  name: Name,
+  groups: [List<Spot>],
+  list: List<Spot>,
+  winners: [Size],
+) {
+  require fates.size == scene.sheet.features.size, at < fates.size
+  require offers.is_best_of(scene, at, name, groups, :spots(list))
+  require took_all(scene.sheet, fates, winners, name, list)
+
+  claim is_crowded_out(scene, fates, at, name, groups, winners)
 }
 
 pub proof fn true_reasons_spare_peaks(scene: Scene, fates: [Fate]) {

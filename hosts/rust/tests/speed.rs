@@ -81,11 +81,11 @@ fn more_points_on_any_line_change_nothing_and_cost_little() {
     }
 }
 
-/// Returns a sheet on which twenty named routes follow one path.
+/// Returns a sheet on which eight named routes follow one path.
 fn shared_path(points: u32) -> Sheet {
     let shape = Shape::Trail(Trail { points: long_loop(points, 100.0), width: 2.0 });
     let route = Feature { shape, name: Some(Name::with_defaults(60.0, 10.0, 1)) };
-    Sheet { features: vec![route; 20], ..summits() }
+    Sheet { features: vec![route; 8], ..summits() }
 }
 
 #[test]

@@ -55,8 +55,14 @@ impl Label<'_> {
         let (center, far) = (self.pose.center, self.name.width + self.name.height + reach);
         let is_aside =
             |a: f64, b: f64, middle: f64| a.min(b) - middle > far || middle - a.max(b) > far;
+        let is_aside_of_text = || {
+            let (a, b) = (self.sees(a), self.sees(b));
+            let past = |a: f64, b: f64, size: f64| a.min(b).max(-a.max(b)) - size / 2.0;
+            past(a.x, b.x, self.name.width).max(past(a.y, b.y, self.name.height)) > reach + 0.01
+        };
         !is_aside(a.x, b.x, center.x)
             && !is_aside(a.y, b.y, center.y)
+            && !is_aside_of_text()
             && segment_distance(&self.corners, (a, b)) <= reach
     }
 }

@@ -109,7 +109,7 @@ fn check_place(sheet: &Sheet, labels: &[Label], placed: &Label) {
     let is_here = |place: &Place| {
         distance(place.pose.center, pose.center) + (place.pose.angle - pose.angle).abs() < SLACK
     };
-    let places = places(sheet, &sheet.features[feature].shape, name).unwrap().concat();
+    let places = places(sheet, feature, name).unwrap().concat();
     let place = places.into_iter().find(is_here).unwrap_or_else(|| panic!("{feature} is astray"));
     assert!(obstacles_at(sheet, feature, name, place).is_empty(), "{feature}");
     for other in labels.iter().filter(|other| other.feature != feature) {

@@ -1,5 +1,5 @@
 //! Works out the places that a name has to be tried in, from what NOTES.md says of them.
-use super::geometry::*;
+use super::{geometry::*, obstacles::obstacles_at};
 use mapmaker::range::distance;
 use std::f64::consts::TAU;
 use stet_hikelabels::*;
@@ -12,12 +12,18 @@ pub struct Place {
 }
 
 /// Returns a name's places, in groups that each owe it one spot, or else why it has no place.
-pub fn places(sheet: &Sheet, shape: &Shape, name: &Name) -> Result<Vec<Vec<Place>>, Lack> {
-    match shape {
+pub fn places(sheet: &Sheet, feature: usize, name: &Name) -> Result<Vec<Vec<Place>>, Lack> {
+    let look = |is_close: bool| match &sheet.features[feature].shape {
         Shape::Peak(peak) if !is_inside(sheet.frame, peak.at) => Err(Lack::OffTheMap),
+        Shape::Peak(peak) if is_close => Ok(closely_around(peak, name, sheet.gap)),
         Shape::Peak(peak) => Ok(around(peak, name, sheet.gap)),
-        Shape::Trail(trail) => along(sheet, trail, name),
+        Shape::Trail(trail) => along(sheet, trail, name, is_close),
+    };
+    let mut groups = look(false)?;
+    if groups.iter().flatten().all(|&place| !obstacles_at(sheet, feature, name, place).is_empty()) {
+        groups.extend(look(true)?);
     }
+    (!groups.is_empty()).then_some(groups).ok_or(Lack::TooWinding)
 }
 
 fn around(peak: &Peak, name: &Name, gap: f64) -> Vec<Vec<Place>> {
@@ -42,7 +48,37 @@ fn around(peak: &Peak, name: &Name, gap: f64) -> Vec<Vec<Place>> {
     groups
 }
 
-fn along(sheet: &Sheet, trail: &Trail, name: &Name) -> Result<Vec<Vec<Place>>, Lack> {
+/// Returns a group for each side and each corner of the name that can face the summit.
+fn closely_around(peak: &Peak, name: &Name, gap: f64) -> Vec<Vec<Place>> {
+    let reach = peak.radius + gap;
+    let (right, down) = (name.width / 2.0, name.height / 2.0);
+    let place = |x: f64, y: f64| {
+        let center = Point { x: peak.at.x + x, y: peak.at.y + y };
+        Place { pose: Pose { center, angle: 0.0 }, sway: 0.0 }
+    };
+    let slides = (-16..=16).map(|step| f64::from(step) / 16.0);
+    let swings = (1..8).map(|step| (TAU * f64::from(step) / 32.0).sin_cos());
+
+    let mut groups = vec![];
+    for sign in [-1.0, 1.0] {
+        groups.push(slides.clone().map(|it| place(it * right, sign * (reach + down))).collect());
+        groups.push(slides.clone().map(|it| place(sign * (reach + right), it * down)).collect());
+        for other in [-1.0, 1.0] {
+            let swung = |(sin, cos): (f64, f64)| {
+                place(sign * (reach * cos + right), other * (reach * sin + down))
+            };
+            groups.push(swings.clone().map(swung).collect());
+        }
+    }
+    groups
+}
+
+fn along(
+    sheet: &Sheet,
+    trail: &Trail,
+    name: &Name,
+    is_close: bool,
+) -> Result<Vec<Vec<Place>>, Lack> {
     let runs = runs_in(sheet.frame, &trail.points);
     if runs.is_empty() && trail.points.len() >= 2 {
         return Err(Lack::OffTheMap);
@@ -56,17 +92,15 @@ fn along(sheet: &Sheet, trail: &Trail, name: &Name) -> Result<Vec<Vec<Place>>, L
         let starts = runs.iter().flat_map(|run| steps_along(run, step, long_leg));
         starts.filter_map(|(start, ahead)| gentle(start, ahead, name)).collect()
     };
-    let mut stretches = look(shortest_step.max(name.height / 2.0), f64::INFINITY);
-    if stretches.is_empty() {
+    let stretches = if is_close {
         let step = shortest_step.max(name.height / 32.0);
-        stretches = look(step, step.min(name.width));
-    }
-    if stretches.is_empty() {
-        return Err(Lack::TooWinding);
-    }
+        look(step, step.min(name.width))
+    } else {
+        look(shortest_step.max(name.height / 2.0), f64::INFINITY)
+    };
 
     let room = trail.width / 2.0 + sheet.gap + name.height / 2.0;
-    let sections = stretches.chunks(stretches.len().div_ceil(24));
+    let sections = stretches.chunks(stretches.len().div_ceil(24).max(1));
     let sides = sections.flat_map(|section| {
         [true, false].map(|is_above| section.iter().map(|it| it.place(is_above, room)).collect())
     });

@@ -11,7 +11,7 @@ pub fn check_lack(sheet: &Sheet, feature: usize, name: &Name, lack: &Lack) {
         assert!(!is_gentle_from_a_corner(sheet.frame, trail, name), "{feature} isn't too winding");
     }
 
-    let due = match places(sheet, shape, name) {
+    let due = match places(sheet, feature, name) {
         Err(lack) => lack,
         Ok(groups) => {
             let mut in_the_way = BTreeSet::new();
@@ -56,7 +56,7 @@ pub fn check_winners(
         |takers: &Vec<usize>| !takers.is_empty() && takers.iter().all(|it| winners.contains(it));
 
     let mut to_blame = BTreeSet::new();
-    for mut group in places(sheet, &sheet.features[feature].shape, name).unwrap() {
+    for mut group in places(sheet, feature, name).unwrap() {
         group.retain(|&place| obstacles_at(sheet, feature, name, place).is_empty());
         let takers: Vec<_> = group.iter().map(|&place| takers_of(place)).collect();
         assert!(
