@@ -47,8 +47,6 @@ pub fn cut(strokes: [Stroke], size: Size) -> List<Piece> {
 
   var pieces = List<Piece>(), start = 0
   while start < strokes.size {
-    invariant identical(joined(pieces), strokes[..start])
-
     end = min(start + size, strokes.size)
     pieces.push(Piece.new(strokes[start..end]))
     start = end

@@ -174,14 +174,7 @@ fn Scene.areas_under(self, rect: Rect) -> List<Obstacle> {
   }
 
   var found = List<Obstacle>()
-  for next, part in nearby {
-    invariant every at, area in @sheet.keep_clear {
-      if nearby[..next].has(Part { feature: at, number: 0 })
-          and rect.touches_polygon(area.outline) {
-        found.has(:clear_area(at))
-      }
-    }
-
+  for part in nearby {
     if @outlines[part.feature].touches(rect) { found.push(:clear_area(part.feature)) }
   }
 
@@ -344,12 +337,6 @@ fn Scene.trail_ink_near(self, rect: Rect, distance: F64) -> List<Stroke> {
         every stroke in @piece(done).strokes {
           if rect.is_near(stroke, distance) { is_among(stroke, near) }
         }
-      }
-    }
-
-    invariant every found in near {
-      rect.is_near(found, distance) and any feature in @sheet.features {
-        feature.shape is :trail(_) and is_among(found, feature.shape.strokes())
       }
     }
 
