@@ -4,8 +4,11 @@
 - **What if two pins overlap?** No labels may overlap in the finished map, and pins may not move. Both pins stay, the clash is reported, and the layout is returned as a draft and not as a finished map.
 - **What if a pin breaks another rule,** by covering a clear area, leaving the frame or lying near a neighbor? It stays and gets a warning. The map still counts as finished, since she put it there.
 - **May a peak's name cross a trail?** Yes, at a high cost in the scoring, or a summit where several trails meet could never be named. It may not lie along a trail, since that's how a trail's name looks.
-- **What if a major peak has no place that couldn't be misread,** because lesser summits ring it? It's left out, and the reason names those summits, so that she can pin it or drop a symbol. Leaving out their names wouldn't help.
-- **Must a trail be named if there's room anywhere along it?** No. Each side of each section offers one spot, so a trail can be crowded out while another place in a section is free. Leaving out lesser names wouldn't offer it more, and a pin is the remedy.
+- **May a peak's name run beside a trail, just beyond the gap?** Yes, at a cost in the scoring, or a summit on a level ridge trail could never be named. It can then sit almost where the trail's name would, so the renderer has to set the two kinds of name in different styles.
+- **What if a major peak has no place that couldn't be misread,** because lesser summits ring it? It's left out, and the reason names those summits, so that she can pin it or drop a symbol. Leaving out their names wouldn't help. The alternative is to let it stand nearer a lesser summit, at the risk of being misread.
+- **Must a name be shown if there's room anywhere beside its feature?** No. It competes for a few dozen spots, so it can be crowded out while a place between them is free. Leaving out lesser names wouldn't offer it more, and a pin is the remedy. The alternative is more spots for every name, which is slower.
+- **Do pins that are stacked flush clash?** They do if rounding makes them overlap at all, which is usual unless their sizes and places are round numbers. She has to leave a hair between them. The alternative is to let pins overlap by a tiny amount.
+- **Should a pin that's far from its own feature get a warning?** It gets none unless a neighbor could be taken for its feature, since she may draw a leader line.
 - **Does a major trail outrank a minor peak?** Yes. Her importance decides, and a peak only wins a tie.
 
 ## Rules that must always hold

@@ -52,10 +52,10 @@ fn main() -> Result<(), stet::CallError> {
 - A `Sheet` also has the `gap` from a feature to its name, the `spacing` between names, the number of annealing `sweeps` and a `seed`. The same sheet always gives the same layout.
 - A NaN, a number beyond 1e12 or a name of no size is refused, with an error that says where it is.
 
-A crowded map of 1,000 features takes about 0.2 s, one of 10,000 takes 3 s, and one of 100,000 takes 45 s. A `spacing` that's many times a name's size makes far more names compete, and costs more time and memory.
+A crowded map of 1,000 features takes about 0.3 s, one of 10,000 takes 3 s, and one of 100,000 takes 45 s. A `spacing` that's many times a name's size makes far more names compete, and costs more time and memory. Many named routes along one path are slow too: 10 take about 1 s, and 100 take nearly a minute.
 
 ## How it works
-Each peak is offered up to 28 spots around its summit, and each trail up to 48 beside its gentler stretches. Spots that could be misread are thrown out, and the rest are scored. Annealing arranges the names one level of importance at a time, and then all together. A last pass hands out the room from the most important name down, and takes annealing's choices only as wishes.
+Each peak is offered up to 28 spots around its summit, and each trail up to 48 beside its gentler stretches. Spots that could be misread are thrown out, and the rest are scored. If none is left, the places in between are tried too. Annealing arranges the names one level of importance at a time, and then all together. A last pass hands out the room from the most important name down, and takes annealing's choices only as wishes.
 
 ## What's proved
 These hold for every call of `place_labels` that returns. placer/rules.stet states them.
@@ -65,7 +65,7 @@ Names on the map:
 - A placed name is inside the frame, and touches no area to keep clear.
 - A placed name is beside its own feature: more than half the gap from it, and within the gap plus a hundredth of the name's height. That's checked of each spot on every call, and a spot that fails isn't offered.
 - It's more than twice the gap plus half its height from every other summit, and so nearer its own feature than any of those. The same goes for a trail's name and every other trail.
-- A peak's name has trails through it, or within the gap of it, for at most half its width.
+- A peak's name has trails through it, or within the gap of it, for at most half its width. So a trail may still cross it, or run beside it just beyond the gap.
 
 Pins:
 - Pins come back exactly as they were given. Every two that overlap are reported, and no others, and the map is `Finished` just when there are none.
@@ -73,15 +73,16 @@ Pins:
 
 Names that are left out:
 - Every name is pinned, placed or left out with a reason.
-- A summit in the frame loses its name only if each of the places around it breaks one of the rules above, or is taken by a pin or by a name that's at least as important. The claim lists those places itself, so the library can't offer fewer.
-- A trail's name is tried on both sides of each gentle stretch that was found. It's `CrowdedOut` only if each side of each section that has a clear place lost one to such a name. Other places in that section may be free.
+- A summit in the frame loses its name only if each of the 28 usual places around it breaks one of the rules above, or is taken by a pin or by a name that's at least as important. The claim lists those places itself, so the library can't offer fewer.
+- A trail's name is tried on both sides of each gentle stretch that was found at first. It's `CrowdedOut` only if each side of each section that has a clear place lost one to such a name. Other places in that section may be free.
 - Only such names are blamed, and each of them is on one of the name's clear places.
-- A name is `Blocked` only if every place that was tried has one of the listed obstacles in its way, and each of those is really in the way of some place.
+- A name is `Blocked` only after a closer look, and only if every place that was tried has one of the listed obstacles in its way, and each of those is really in the way of some place.
 - A name is `OffTheMap` only if its summit or all of its trail is outside the frame. It's `TooShort` only if its trail has under two points, or each run inside the frame is shorter than the name. Only a trail with a long enough run is called `TooWinding`.
 
 ## Where the proofs stop
 - They rest on the library's own float geometry, which says what overlaps, what's near and how much of a name a trail runs along. That's only tested.
-- Cutting a trail into runs and measuring them, finding its gentle stretches and laying a name beside one are only tested. So it isn't proved that a `TooWinding` trail has no gentle stretch, and one that only just fits can be missed.
+- Cutting a trail into runs and measuring them, finding its gentle stretches and laying a name beside one are only tested. So it isn't proved that a `TooWinding` trail has no gentle stretch. One that only just fits can be missed, and so can a longer one on a track that's thousands of times the length of its name, counting its jitter.
+- Which places a closer look tries is only tested, and a sliver of room between two of them is missed.
 - They don't say that a name which is in the way couldn't have gone elsewhere. That's up to the annealing.
 
 ## What's only tested
@@ -89,6 +90,7 @@ The Rust tests audit hundreds of drawn maps by brute force, with geometry of the
 
 - That a placed name is upright, that a trail's name keeps extra room where its trail bends away, and that no warning is given twice.
 - How good the arrangement is. On 40 crowded maps, as many names of each importance are shown as if there were no lesser ones. It isn't always the best: on 2,000 small crowded cases that are also solved by brute force, it keeps as many top names as fit in every one, and the best set of names in at least 1,990.
+- That finely surveyed shores and trails cost little more time than coarse ones.
 - That no call panics, on numbers from the ends of their ranges and on very large maps.
 - The renderer.
 
