@@ -1,25 +1,25 @@
 # Notes
 
 ## Open questions about the spec
-- **What if two pins overlap?** No labels may overlap in the finished map, and pins may not move. Both pins stay, the clash is reported, and the layout is returned as a draft and not as a finished map.
-- **What if a pin breaks another rule,** by covering a clear area, leaving the frame or lying near a neighbor? It stays and gets a warning. The map still counts as finished, since she put it there.
-- **May a peak's name cross a trail?** Yes, at a high cost in the scoring, or a summit where several trails meet could never be named. It may not lie along a trail, since that's how a trail's name looks.
-- **May a peak's name run beside a trail, just beyond the gap?** Yes, at a cost in the scoring, or a summit on a level ridge trail could never be named. It can then sit almost where the trail's name would, so the renderer has to set the two kinds of name in different styles.
-- **What if a major peak has no place that couldn't be misread,** because lesser summits ring it? It's left out, and the reason names those summits, so that she can pin it or drop a symbol. Leaving out their names wouldn't help. The alternative is to let it stand nearer a lesser summit, at the risk of being misread.
-- **Must a name be shown if there's room anywhere beside its feature?** No. It competes for a few dozen spots, so it can be crowded out while a place between them is free. Leaving out lesser names wouldn't offer it more, and a pin is the remedy. The alternative is more spots for every name, which is slower.
-- **Do pins that are stacked flush clash?** They do if rounding makes them overlap at all, which is usual unless their sizes and places are round numbers. She has to leave a hair between them. The alternative is to let pins overlap by a tiny amount.
-- **Should a pin that's far from its own feature get a warning?** It gets none unless a neighbor could be taken for its feature, since she may draw a leader line.
-- **Does a major trail outrank a minor peak?** Yes. Her importance decides, and a peak only wins a tie.
+- **Does a place between a name's spots rule out a leader?** No. A name's places beside its summit are the 28 usual ones, and if all of those are blocked, those of the closer look too. So just as a name can be crowded out while a place between its usual ones is free, it can have a leader then. The alternative is over a hundred more spots for each name that may have a leader, which is slower.
+- **Should a leader be tried at exactly the longest length?** It isn't, since a more generous longest would then skip that length and could lose the name. So a name that only fits within a step of the longest is missed.
 
 ## Rules that must always hold
 1. No two labels overlap in a finished map.
 2. A name never loses its place to a less important one, unless she pinned that one.
-3. A name sits beside its own summit or trail, and never where it reads as a neighbor's.
+3. A name sits beside its own summit or trail, or has a leader to its summit, and is never where it reads as a neighbor's.
 4. A pinned label stays exactly where she put it, and she's told of every two pins that overlap.
 5. The library puts no name on an area to keep clear, or over the edge of the map.
 6. Every name is either on the map or listed as left out, with the reason.
+7. No leader touches another name, another leader, another summit or an area to keep clear.
+8. A name has a leader only when it can't stand beside its summit, and never because of a lesser name that isn't pinned.
+9. No name loses its place to a lesser name's leader.
 
 ## Other rules
+- Her importance decides between two names, so a major trail outranks a minor peak. A peak only wins a tie.
+- A name competes for a few dozen spots, so it can be crowded out while a place between them is free. A pin is the remedy.
+- A peak's name may cross a trail, at a high cost in the scoring, but may not lie along one. At a lower cost it may run beside one just beyond the gap, almost where the trail's name would, so the renderer has to set the two kinds of name in different styles.
+- A peak that's ringed by summits never has its name stand nearer one of those without a leader. If it gets no leader, it's left out, and the reason names those summits.
 - A name is straight and on one line. A peak's is level, and is best at the upper right. A trail's is best above a level stretch near its middle, and appears once.
 - A peak's name is tried in 16 directions from its summit. Straight above and below, it also slides by up to three eighths of its width each way.
 - A stretch is gentle if its ends are the name's width apart, it sways by no more than the name's height, and it doesn't double back past its start. Only the part of a trail inside the frame counts.
@@ -32,5 +32,20 @@
 - An area to keep clear is all that its outline goes around, even twice. An island is a hole in it only if the outline goes around the island the other way.
 - A name may move to a worse spot so that a lesser name can be shown.
 - Besides the spacing, a name keeps 0.35 of its height free at each end, so that two in a line don't read as one.
-- Pins clash only if their text overlaps. They may touch, or be closer than the spacing.
+- Two pins that overlap both stay. The clash is reported, and the layout is a draft and not a finished map.
+- Pins clash only if their text overlaps. They may touch, or be closer than the spacing. But pins that are stacked flush clash if rounding makes them overlap at all, so she has to leave a hair between them.
+- A pin that breaks any other rule stays and gets a warning, and the map still counts as finished.
 - A pin is warned of the edge, clear areas, neighbors and its own feature by the same distances as keep a placed name from them, with no extra room at a bend. If it stands more than the gap from its own feature, that distance counts as its gap, so one that's far away is warned of more neighbors. Being far away gets no warning by itself. If its trail has under two points, it's held to the sheet's gap.
+
+### Leaders
+- A sheet may give the longest leader, and the least importance that earns one. Only an unpinned name of a summit in the frame, of that importance or more, may have one.
+- A leader is a last resort. Each of the name's places beside its summit must be blocked, or taken by a pin or by a name that may displace it. If such a name needs the closer look, it's offered every clear place of it.
+- A leader is one straight line of no width. It points at the summit's center, and runs from the symbol's edge to the nearest point of the name's box. It's longer than the gap, and no longer than the longest.
+- Carried on to the summit's center, it stays more than the gap from every other summit's symbol. It keeps the spacing from the text of other labels, and from other leaders. It may cross a trail, but may not be within the gap of trails for over half its length.
+- Its name is level, and keeps every rule of a placed name except standing beside its summit. It's more than twice the gap plus its whole height from every other summit.
+- A leader counts as part of its name. A lesser name moves or goes to let it through, and is then crowded out by its owner.
+- Leaders are tried in 32 directions. Straight above and below, the name also slides as it does beside its summit. The first length is the gap plus a quarter of the name's height, and each step adds that quarter again, or a sixteenth of the length if that's more. The longest only says where the steps stop.
+- A direction is given up once the name runs over the edge, or the leader meets a summit or an area. Each direction and slide offers its shortest clear leader and up to two more, each at least twice the name's height longer than the last.
+- Short leaders are preferred, and so are those that cross no trail.
+- A name that may have a leader is blocked only if no place is clear, with a leader or without, and the obstacles include those in its leaders' way. Otherwise, if it's left out, it's crowded out by the names in the way of it or its leaders.
+- The renderer asks for leaders of up to 100 for its major peaks, and draws them thin and solid.
