@@ -118,7 +118,22 @@ pub type Rect {
 }
 
 pub fn Rect.new(center: Point, angle: F64, width: F64, height: F64) -> Rect {
-  along = Point { x: angle.cos(), y: angle.sin() }
+  Rect.laid_along(center, Point { x: angle.cos(), y: angle.sin() }, width, height)
+}
+
+// Returns a segment as a rectangle of no height.
+pub fn Rect.between(start: Point, end: Point) -> Rect {
+  length = (end - start).length()
+  along = if length == 0.0 { Point { x: 1.0, y: 0.0 } } else { (end - start) / length }
+  Rect.laid_along((start + end) * 0.5, along, length, 0.0)
+}
+
+// Returns a rectangle with the same center and angle.
+pub fn Rect.resized(self, width: F64, height: F64) -> Rect {
+  Rect.laid_along(@center, @along, width, height)
+}
+
+fn Rect.laid_along(center: Point, along: Point, width: F64, height: F64) -> Rect {
   (half_width, half_height) = (width / 2.0, height / 2.0)
   reach_x = half_width * along.x.abs() + half_height * along.y.abs()
   reach_y = half_width * along.y.abs() + half_height * along.x.abs()
@@ -207,7 +222,22 @@ proof fn reaches_farther(side: F64, target: F64, distance: F64, longer: F64) {
 pub fn Rect.share_flanked(self, strokes: [Stroke], margin: F64) -> F64 {
   claim if strokes.is_empty() { not (result > 0.0) }
 
-  spans = strokes.filter_map(stroke => @span_flanked(stroke, margin)).sorted_by(span => span.0)
+  @share_covered(strokes.filter_map(stroke => @span_flanked(stroke, margin)))
+}
+
+// Returns the share of the rectangle's midline, from 0 to 1, that's within `margin` of one of these
+// strokes.
+pub fn Rect.share_near(self, strokes: [Stroke], margin: F64) -> F64 {
+  claim if strokes.is_empty() { not (result > 0.0) }
+
+  @share_covered(strokes.flat_map(stroke => @spans_near(stroke, margin)))
+}
+
+// Each span runs from left to right, and they may overlap.
+fn Rect.share_covered(self, take spans: List<(F64, F64)>) -> F64 {
+  claim if (old spans).is_empty() { not (result > 0.0) }
+
+  spans.sort_by(span => span.0)
   var covered = 0.0, reached = -@half_width
   for (left, right) in spans {
     covered += max(right - max(left, reached), 0.0)
@@ -223,6 +253,27 @@ fn Rect.span_flanked(self, stroke: Stroke, margin: F64) -> (F64, F64)? {
   (enters, leaves) = try band.clip(start, end)
   (a, b) = (start.x + (end.x - start.x) * enters, start.x + (end.x - start.x) * leaves)
   (min(a, b), max(a, b))
+}
+
+// What's near a stroke is a band along it, and a disc around each of its ends.
+fn Rect.spans_near(self, stroke: Stroke, margin: F64) -> List<(F64, F64)> {
+  (start, end, reach) = (@local(stroke.start), @local(stroke.end), stroke.radius + margin)
+  var spans = List<(F64, F64)>()
+  for center in [start, end] {
+    if center.y.abs() > reach { continue }
+    half = (reach * reach - center.y * center.y).sqrt()
+    (left, right) = (max(center.x - half, -@half_width), min(center.x + half, @half_width))
+    if left < right { spans.push((left, right)) }
+  }
+
+  line = Rect.between(start, end)
+  band = Bounds.around(Point { x: 0.0, y: 0.0 }, line.half_width, reach)
+  tip = Point { x: @half_width, y: 0.0 }
+  if band.clip(line.local(-tip), line.local(tip)) is some((enters, leaves)) {
+    spans.push(((2.0 * enters - 1.0) * @half_width, (2.0 * leaves - 1.0) * @half_width))
+  }
+
+  spans
 }
 
 // Returns the sides of a polygon, whose last corner joins its first.

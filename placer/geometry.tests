@@ -159,3 +159,41 @@ test "a line flanks as much of a rectangle as it runs beside" {
   // What two lines both flank only counts once.
   expect rect.share_flanked([line(5.0, 6.0, -5.0, 6.0), line(0.0, -6.0, 15.0, -6.0)], 2.0) == 0.5
 }
+
+test "a segment meets what crosses it, and is measured from what doesn't" {
+  upright = Rect.between(point(0.0, -10.0), point(0.0, 10.0))
+  expect upright.distance_to(line(-5.0, 3.0, 5.0, 4.0)) == 0.0
+  expect upright.distance_to(line(0.0, 10.0, 0.0, 20.0)) == 0.0
+  expect upright.distance_to(line(2.0, -99.0, 2.0, 99.0)) == 2.0
+  expect upright.distance_to(line(3.0, 14.0, 9.0, 14.0)) == 5.0
+
+  // This one runs through two of the square's corners.
+  square = [point(5.0, 5.0), point(17.0, 5.0), point(17.0, 17.0), point(5.0, 17.0)]
+  expect Rect.between(point(0.0, 0.0), point(90.0, 90.0)).touches_polygon(square)
+  expect Rect.between(point(5.0, 0.0), point(5.0, 90.0)).touches_polygon(square)
+  expect not upright.touches_polygon(square)
+}
+
+test "a line that crosses a segment is near only a little of it" {
+  segment = Rect.between(point(0.0, 0.0), point(32.0, 0.0))
+  expect segment.share_near([line(16.0, -99.0, 16.0, 99.0)], 2.0) == 0.125
+  expect segment.share_near([line(-99.0, 2.0, 99.0, 2.0)], 2.0) == 1.0
+  expect segment.share_near([line(-99.0, 2.1, 99.0, 2.1)], 2.0) == 0.0
+  expect segment.share_near([line(-99.0, 0.0, 14.0, 0.0), line(8.0, 0.0, 8.0, 0.0)], 2.0) == 0.5
+}
+
+test "the share of a segment that's near some strokes is that of the points along it" (seed: u32) {
+  var rng = random.new(seed)
+  (start, end, margin) = (any_point(edit rng), any_point(edit rng), rng.float() * 5.0)
+  strokes = List.filled_by(rng.below(4), _ => {
+    Stroke { start: any_point(edit rng), end: any_point(edit rng), radius: rng.float() * 5.0 }
+  })
+
+  near = points_along(start, end).count(point => {
+    strokes.any(it => distance_to_segment(point, it.start, it.end) <= it.radius + margin)
+  })
+
+  // Each stroke is near one part of the segment, which the points measure to within a step.
+  share = Rect.between(start, end).share_near(strokes, margin)
+  expect (share - F64(near) / 100.0).abs() <= 0.0101 * F64(strokes.size)
+}
