@@ -2,7 +2,7 @@
 
 import ./placer/anneal
 import ./placer/contest { Bid, Choice, Contest, Entrant, Rank, blocks, is_settled }
-import ./placer/geometry { Rect }
+import ./placer/label { Label }
 import ./placer/layout { Fate, Layout, Outcome, Warning }
 import ./placer/offers { Offer, is_allowed, offer_for }
 import ./placer/pins
@@ -100,9 +100,9 @@ fn decide(scene: Scene, offers: [Offer]) -> List<Fate> {
 
   // The contest's terms and the map's say the same.
   prove every at, feature in sheet.features {
-    every footprint: Rect {
-      blocks(contest.entrants[at], choices[at], footprint)
-        == rules.is_in_the_way(sheet, feature, fates[at], footprint)
+    every label: Label {
+      blocks(contest.entrants[at], choices[at], label)
+        == rules.is_in_the_way(sheet, feature, fates[at], label)
     }
   }
 
@@ -112,10 +112,8 @@ fn decide(scene: Scene, offers: [Offer]) -> List<Fate> {
 fn entrant(sheet: Sheet, feature: Feature, offer: Offer) -> Entrant {
   name = feature.name else return Entrant { rank: Rank {}, bids: [] }
   :spots(list) = offer else return Entrant { rank: Rank {}, bids: [] }
-  bids = list.map(spot => Bid {
-    footprint: name.footprint_at(spot.pose, sheet.spacing),
-    cost: spot.cost,
-  })
+  bids =
+    list.map(spot => Bid { label: Label(name, spot.pose, none, sheet.spacing), cost: spot.cost })
 
   is_pinned = name.pin is not none
   is_peak = feature.shape is :peak(_)

@@ -65,7 +65,7 @@ fn conflicts_by_bid(contest: Contest, feature: Size) -> List<List<Conflict>> {
 
 fn conflicts_of(contest: Contest, feature: Size, bid: Bid) -> List<Conflict> {
   var conflicts = List<Conflict>()
-  for other in contest.overlapping(bid.footprint).sorted_by(part => part.feature) {
+  for other in contest.overlapping(bid.label).sorted_by(part => part.feature) {
     if other.feature == feature { continue }
     if conflicts.last()?.feature != other.feature {
       conflicts.push(Conflict { feature: other.feature, bids: 0 })

@@ -1,10 +1,8 @@
 import ./contest { Rank }
-import ./geometry { Point, Rect }
+import ./samples { slot }
 
 // A bid that's 10 wide, on one line with all the others.
-fn bid(x: Int, cost: F64 = 0.0) -> Bid {
-  Bid { footprint: Rect.new(Point { x: F64(x), y: 0.0 }, 0.0, 10.0, 1.0), cost }
-}
+fn bid(x: Int, cost: F64 = 0.0) -> Bid { Bid { label: slot(x), cost } }
 
 fn entrant(importance: Int, places: [Int]) -> Entrant {
   Entrant { rank: Rank { importance }, bids: places.map(x => bid(x)) }

@@ -1,34 +1,35 @@
 // Names compete for room on the map. This module decides who gets it.
 
-import ./geometry { Bounds, Rect }
+import ./geometry { Bounds }
 import ./index { Index, Part }
+import ./label { Label }
 
 // Who keeps a place when there's room for only one. The first field that differs decides.
 pub data Rank { is_pinned: Bool = false, importance: Int = 0, is_peak: Bool = false }
 pub Rank is Ordered
 
-// A spot that a name may take. Its footprint includes the room that it needs around it.
-pub data Bid { footprint: Rect, cost: F64 }
+// A spot that a name may take.
+pub data Bid { label: Label, cost: F64 }
 
-// A feature's rank and its bids, with the cheapest first. A feature with no name has no bids,
-// and a pinned name has just one.
+pub fn Bid.is_beside(self) -> Bool { @label.leader is none }
+
+// A feature's rank and its bids: those beside it and then those with a leader, each with the
+// cheapest first. A feature with no name has no bids, and a pinned name has just one.
 pub data Entrant { rank: Rank, bids: List<Bid> }
 
 // Which of its bids an entrant got, if any.
 pub type Choice = Size?
 
-// Whether the bid that an entrant got overlaps a footprint.
-pub spec fn blocks(entrant: Entrant, choice: Choice, footprint: Rect) -> Bool {
-  choice is some(number)
-    and number < entrant.bids.size
-    and footprint.overlaps(entrant.bids[number].footprint)
+// Whether the bid that an entrant got meets a label.
+pub spec fn blocks(entrant: Entrant, choice: Choice, label: Label) -> Bool {
+  choice is some(number) and number < entrant.bids.size and label.meets(entrant.bids[number].label)
 }
 
 pub type Contest { pub readonly entrants: List<Entrant>, index: Index }
   claim every feature, entrant in @entrants {
     every number, bid in entrant.bids {
       every area: Bounds {
-        if bid.footprint.bounds.meets(area) { @index.finds(area, Part { feature, number }) }
+        if bid.label.bounds().meets(area) { @index.finds(area, Part { feature, number }) }
       }
     }
   }
@@ -36,40 +37,40 @@ pub type Contest { pub readonly entrants: List<Entrant>, index: Index }
 pub fn Contest.new(take entrants: List<Entrant>) -> Contest {
   claim identical(result.entrants, old entrants)
 
-  index = Index.new(entrants.map(entrant => entrant.bids.map(bid => bid.footprint.bounds)))
+  index = Index.new(entrants.map(entrant => entrant.bids.map(bid => bid.label.bounds())))
   Contest { entrants, index }
 }
 
-fn Contest.footprint(self, bid: Part) -> Rect { @entrants[bid.feature].bids[bid.number].footprint }
+fn Contest.label(self, bid: Part) -> read Label { @entrants[bid.feature].bids[bid.number].label }
 
-// Returns every bid that overlaps a footprint, whoever made it.
-pub fn Contest.overlapping(self, footprint: Rect) -> List<Part> {
+// Returns every bid that meets a label, whoever made it.
+pub fn Contest.overlapping(self, label: Label) -> List<Part> {
   claim every feature, entrant in @entrants {
     every number, bid in entrant.bids {
-      if footprint.overlaps(bid.footprint) { result.has(Part { feature, number }) }
+      if label.meets(bid.label) { result.has(Part { feature, number }) }
     }
   }
 
   claim every part in result {
-    part.feature < @entrants.size and blocks(@entrants[part.feature], part.number, footprint)
+    part.feature < @entrants.size and blocks(@entrants[part.feature], part.number, label)
   }
 
-  @index.parts_in(footprint.bounds).filter(other => footprint.overlaps(@footprint(other)))
+  @index.parts_in(label.bounds()).filter(other => label.meets(@label(other)))
 }
 
-// Returns the entrants whose choices overlap a footprint.
-fn Contest.blockers(self, choices: [Choice], footprint: Rect) -> List<Size> {
+// Returns the entrants whose choices meet a label.
+fn Contest.blockers(self, choices: [Choice], label: Label) -> List<Size> {
   require choices.size == @entrants.size
 
   claim every other, entrant in @entrants {
-    if blocks(entrant, choices[other], footprint) { result.has(other) }
+    if blocks(entrant, choices[other], label) { result.has(other) }
   }
 
   claim every other in result {
-    other < @entrants.size and blocks(@entrants[other], choices[other], footprint)
+    other < @entrants.size and blocks(@entrants[other], choices[other], label)
   }
 
-  @overlapping(footprint)
+  @overlapping(label)
     .filter(other => choices[other.feature] == other.number)
     .map(other => other.feature)
 }
@@ -81,8 +82,7 @@ pub spec fn has_room(entrants: [Entrant], choices: [Choice], feature: Size) -> B
   choices[feature] is some(number)
     and number < entrants[feature].bids.size
     and every other, entrant in entrants {
-      other == feature
-        or not blocks(entrant, choices[other], entrants[feature].bids[number].footprint)
+      other == feature or not blocks(entrant, choices[other], entrants[feature].bids[number].label)
     }
 }
 
@@ -92,8 +92,27 @@ pub spec fn is_outranked(entrants: [Entrant], choices: [Choice], feature: Size) 
 
   every bid in entrants[feature].bids {
     any other, entrant in entrants {
-      entrant.rank >= entrants[feature].rank and blocks(entrant, choices[other], bid.footprint)
+      entrant.rank >= entrants[feature].rank and blocks(entrant, choices[other], bid.label)
     }
+  }
+}
+
+// Whether an entrant has a leader only because each of its bids without one is blocked by another
+// that ranks at least as high.
+pub spec fn leads_as_a_last_resort(entrants: [Entrant], choices: [Choice], feature: Size) -> Bool {
+  require choices.size == entrants.size, feature < entrants.size
+
+  bids = entrants[feature].bids
+  if choices[feature] is some(number) and number < bids.size and not bids[number].is_beside() {
+    every bid in bids {
+      not bid.is_beside() or any other, entrant in entrants {
+        other != feature
+          and entrant.rank >= entrants[feature].rank
+          and blocks(entrant, choices[other], bid.label)
+      }
+    }
+  } else {
+    true
   }
 }
 
@@ -106,12 +125,13 @@ pub spec fn is_settled(entrants: [Entrant], choices: [Choice], feature: Size) ->
   } else if choices[feature] is none {
     is_outranked(entrants, choices, feature)
   } else {
-    has_room(entrants, choices, feature)
+    has_room(entrants, choices, feature) and leads_as_a_last_resort(entrants, choices, feature)
   }
 }
 
 // Hands out the room, from the highest rank down. A pin always gets its place. Any other entrant
-// gets the bid that it wishes for if that's still free, or else its first that is.
+// gets the bid that it wishes for if that's still free, or else its first that is. But it only gets
+// a leader if no bid without one is free.
 pub fn Contest.settle(self, wishes: [Choice]) -> List<Choice> {
   require wishes.size == @entrants.size
 
@@ -132,7 +152,7 @@ pub fn Contest.settle(self, wishes: [Choice]) -> List<Choice> {
 }
 
 // Returns the entrants from the highest rank down. Among equals, those with a wish go first, so
-// that the others can't spoil it.
+// that the others can't spoil it. A wish for a leader waits for the rest, which may be its reason.
 fn Contest.turns(self, wishes: [Choice]) -> List<Size> {
   require wishes.size == @entrants.size
 
@@ -146,8 +166,13 @@ fn Contest.turns(self, wishes: [Choice]) -> List<Size> {
   }
 
   var turns: List<Size> = List.filled_by(@entrants.size, feature => feature)
-  turns.sort_by(feature => (@entrants[feature].rank, wishes[feature] is not none, -feature))
+  turns.sort_by(feature => (@entrants[feature].rank, @urgency(feature, wishes[feature]), -feature))
   turns.reversed()
+}
+
+fn Contest.urgency(self, feature: Size, wish: Choice) -> Int {
+  number = wish else return 0
+  if @entrants[feature].bids[number].is_beside() { 2 } else { 1 }
 }
 
 fn Contest.take_turn(self, edit choices: [Choice], feature: Size, wish: Choice) {
@@ -175,31 +200,43 @@ fn Contest.free_bid(self, choices: [Choice], bids: [Bid], wish: Choice) -> Choic
   require choices.size == @entrants.size
 
   claim if result is some(number) {
-    number < bids.size and not @is_taken(choices, bids[number].footprint)
+    number < bids.size and not @is_taken(choices, bids[number].label)
   } else {
-    every bid in bids { @is_taken(choices, bid.footprint) }
+    every bid in bids { @is_taken(choices, bid.label) }
   }
 
-  if wish is some(number) and @blockers(choices, bids[number].footprint).is_empty() {
-    return number
+  claim if result is some(number) and not bids[number].is_beside() {
+    every bid in bids { not bid.is_beside() or @is_taken(choices, bid.label) }
   }
 
-  bids.find_where(bid => @blockers(choices, bid.footprint).is_empty())
+  granted = if wish is some(number) and @is_free(choices, bids[number]) { wish } else { none }
+  if granted is some(number) and bids[number].is_beside() { return number }
+
+  bids.find_where(bid => bid.is_beside() and @is_free(choices, bid))
+    else granted
+    else bids.find_where(bid => not bid.is_beside() and @is_free(choices, bid))
 }
 
-spec fn Contest.is_taken(self, choices: [Choice], footprint: Rect) -> Bool {
+fn Contest.is_free(self, choices: [Choice], bid: Bid) -> Bool {
   require choices.size == @entrants.size
 
-  any other, entrant in @entrants { blocks(entrant, choices[other], footprint) }
+  claim result == not @is_taken(choices, bid.label)
+
+  @blockers(choices, bid.label).is_empty()
+}
+
+spec fn Contest.is_taken(self, choices: [Choice], label: Label) -> Bool {
+  require choices.size == @entrants.size
+
+  any other, entrant in @entrants { blocks(entrant, choices[other], label) }
 }
 
 // Whether one entrant's choice overlaps any of another's bids.
 pub spec fn Contest.is_on_a_bid(self, choices: [Choice], other: Size, bidder: Size) -> Bool {
   require choices.size == @entrants.size, bidder < @entrants.size
 
-  other < @entrants.size and any bid in @entrants[bidder].bids {
-    blocks(@entrants[other], choices[other], bid.footprint)
-  }
+  other < @entrants.size
+    and any bid in @entrants[bidder].bids { blocks(@entrants[other], choices[other], bid.label) }
 }
 
 // Returns the entrants that kept this one off the map. Lesser ones may lie on its bids too, but
@@ -226,13 +263,13 @@ pub fn Contest.winners_over(self, choices: [Choice], feature: Size) -> List<Size
     invariant every done in 0..at {
       every other, entrant in @entrants {
         if entrant.rank >= @entrants[feature].rank
-            and blocks(entrant, choices[other], @entrants[feature].bids[done].footprint) {
+            and blocks(entrant, choices[other], @entrants[feature].bids[done].label) {
           winners.has(other)
         }
       }
     }
 
-    blockers = @blockers(choices, bid.footprint)
+    blockers = @blockers(choices, bid.label)
     for next, other in blockers {
       invariant every seen in blockers[..next] {
         if @entrants[seen].rank >= @entrants[feature].rank { winners.has(seen) }

@@ -1,13 +1,9 @@
-import ./geometry { Point }
+import ./samples { slot }
 
 // An entrant whose bids are 10 wide, and centered at these places on one line.
-fn entrant(importance: Int, places: [Int]) -> Entrant {
-  bids = places.map(x => Bid {
-    footprint: Rect.new(Point { x: F64(x), y: 0.0 }, 0.0, 10.0, 1.0),
-    cost: 0.0,
-  })
-
-  Entrant { rank: Rank { importance }, bids }
+fn entrant(importance: Int, places: [Int], with_leaders: [Int] = []) -> Entrant {
+  labels = places.map(x => slot(x)) + with_leaders.map(x => slot(x, true))
+  Entrant { rank: Rank { importance }, bids: labels.map(label => Bid { label, cost: 0.0 }) }
 }
 
 test "the higher rank gets the room, wherever it's listed" {
@@ -29,4 +25,19 @@ test "a wish is granted only if no higher rank needs the room" {
   contest = Contest.new([entrant(1, [30, 0]), entrant(2, [5, 60])])
   expect contest.settle([1, 1]) == [1, 1]
   expect contest.settle([1, none]) == [0, 0]
+}
+
+test "a wish for a leader is granted only if no bid without one is free" {
+  expect Contest.new([entrant(5, [0], [30, 60]), entrant(9, [5])]).settle([2, 0]) == [2, 0]
+  expect Contest.new([entrant(5, [0], [30, 60]), entrant(1, [5])]).settle([2, 0]) == [0, none]
+}
+
+test "a leader that nobody wished for is still used before a name is left out" {
+  contest = Contest.new([entrant(5, [0], [30]), entrant(9, [5]), entrant(1, [35])])
+  expect contest.settle([none, 0, 0]) == [1, 0, none]
+}
+
+test "a name may take a leader for an equal, but two can't do so for each other" {
+  expect Contest.new([entrant(5, [0], [30]), entrant(5, [5])]).settle([1, 0]) == [1, 0]
+  expect Contest.new([entrant(5, [0], [30]), entrant(5, [35], [5])]).settle([1, 1]) == [0, 0]
 }

@@ -4,6 +4,7 @@
 part proofs/rules
 
 import ./geometry { Rect, Stroke }
+import ./label { Label }
 import ./layout { Fate, Reason, Warning }
 import ./offers { Offer, are_blocked, groups_due, is_allowed, is_clear, is_full }
 import ./scene { Scene, is_apart }
@@ -24,11 +25,11 @@ pub spec fn accounts_for(feature: Feature, fate: Fate) -> Bool {
   }
 }
 
-// Whether a feature's label is on the map, with a footprint that overlaps this one.
-pub spec fn is_in_the_way(sheet: Sheet, feature: Feature, fate: Fate, footprint: Rect) -> Bool {
+// Whether a feature's label is on the map, and meets this one.
+pub spec fn is_in_the_way(sheet: Sheet, feature: Feature, fate: Fate, label: Label) -> Bool {
   feature.name is some(name)
     and fate is :pinned(pose) | :placed(pose)
-    and footprint.overlaps(name.footprint_at(pose, sheet.spacing))
+    and label.meets(Label(name, pose, none, sheet.spacing))
 }
 
 // A name that the library placed overlaps no other label, pinned or placed.
@@ -41,7 +42,7 @@ pub spec fn keeps_labels_apart(sheet: Sheet, fates: [Fate]) -> Bool {
             sheet,
             other,
             fates[other_at],
-            name.footprint_at(pose, sheet.spacing),
+            Label(name, pose, none, sheet.spacing),
           )
       }
     }
@@ -102,7 +103,7 @@ pub spec fn leaves_out_fairly(sheet: Sheet, offers: [Offer], fates: [Fate]) -> B
                   sheet,
                   other,
                   fates[other_at],
-                  name.footprint_at(spot.pose, sheet.spacing),
+                  Label(name, spot.pose, none, sheet.spacing),
                 )
             }
           }
@@ -223,7 +224,7 @@ spec fn is_on(sheet: Sheet, fates: [Fate], feature: Size, name: Name, pose: Pose
       sheet,
       sheet.features[feature],
       fates[feature],
-      name.footprint_at(pose, sheet.spacing),
+      Label(name, pose, none, sheet.spacing),
     )
 }
 
