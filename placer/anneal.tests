@@ -4,8 +4,9 @@ import ./samples { slot }
 // A bid that's 10 wide, on one line with all the others.
 fn bid(x: Int, cost: F64 = 0.0) -> Bid { Bid { label: slot(x), cost } }
 
-fn entrant(importance: Int, places: [Int]) -> Entrant {
-  Entrant { rank: Rank { importance }, bids: places.map(x => bid(x)) }
+fn entrant(importance: Int, places: [Int], with_leaders: [Int] = []) -> Entrant {
+  last_resorts = with_leaders.map(x => Bid { label: slot(x, true), cost: 2.0 })
+  Entrant { rank: Rank { importance }, bids: places.map(x => bid(x)) + last_resorts }
 }
 
 fn annealed(entrants: List<Entrant>) -> List<Choice> { arrange(Contest.new(entrants), 100, 1) }
@@ -35,6 +36,27 @@ test "a name gives up a little so that another gains a lot" {
 test "a pin is never pushed, even by a more important name" {
   pin = Entrant { rank: Rank { is_pinned: true }, bids: [bid(0)] }
   expect annealed([pin, entrant(9, [5])]) == [0, none]
+}
+
+test "a name takes a leader for a greater name or an equal one, but not for a lesser one" {
+  expect annealed([entrant(5, [0], [50]), entrant(9, [5])]) == [1, 0]
+  expect annealed([entrant(5, [0], [50]), entrant(5, [5])]) == [1, 0]
+  expect annealed([entrant(5, [0], [50]), entrant(1, [5])]) == [0, none]
+}
+
+test "a major name steps aside for a leader, but doesn't go for one" {
+  expect annealed([entrant(9, [0, 50]), entrant(5, [], [5])]) == [1, 0]
+  expect annealed([entrant(9, [0]), entrant(5, [], [5])]) == [0, none]
+}
+
+test "a minor name goes if that spares a greater one its leader" {
+  entrants = [entrant(9, [0, 50]), entrant(5, [5], [90]), entrant(1, [55])]
+  expect annealed(entrants) == [1, 0, none]
+}
+
+test "a name may have more than 64 bids" {
+  crowded = entrant(5, [], List.filled_by(150, at => if at == 140 { 50 } else { 0 }))
+  expect annealed([entrant(9, [5]), crowded, entrant(1, [55, 5, 90])]) == [0, 140, 2]
 }
 
 // Weighs the names that are shown so that one outweighs all of a lower importance.
@@ -76,4 +98,31 @@ test "on small crowded maps, it keeps all the top names that fit, and nearly alw
 
   // Annealing isn't exhaustive, and a few maps need a longer chain of moves than it tries.
   expect misses <= 10
+}
+
+// Returns how many names of at least this importance are shown, and how many of those have leaders.
+fn tally(entrants: List<Entrant>, least: Int) -> (Int, Int) {
+  contest = Contest.new(entrants)
+  var shown = 0, leaders = 0
+  for at, choice in contest.settle(arrange(contest, 100, 1)) {
+    number = choice else continue
+    if contest.entrants[at].rank.importance < least { continue }
+    shown += 1
+    if not contest.entrants[at].bids[number].is_beside() { leaders += 1 }
+  }
+
+  (shown, leaders)
+}
+
+test "on small crowded maps, lesser names cost greater ones no place, and give them no leader" {
+  for seed in 0..1000 {
+    var rng = random.new(seed)
+    entrants = List.filled_by(8, _ => {
+      places = List.filled_by(rng.below(3), _ => rng.below(70))
+      entrant(rng.below(4), places, List.filled_by(rng.below(3), _ => rng.below(110)))
+    })
+
+    greater = entrants.filter(it => it.rank.importance >= 2)
+    expect (seed, tally(entrants, 2)) == (seed, tally(greater, 2))
+  }
 }
