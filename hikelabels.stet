@@ -4,7 +4,7 @@ import ./placer/anneal
 import ./placer/contest { Bid, Choice, Contest, Entrant, Rank, blocks, is_settled }
 import ./placer/label { Label }
 import ./placer/layout { Fate, Layout, Outcome, Warning }
-import ./placer/offers { Offer, is_allowed, offer_for }
+import ./placer/offers { Offer, is_allowed_at, offer_for }
 import ./placer/pins
 import ./placer/rules
 import ./placer/scene { Scene }
@@ -67,10 +67,9 @@ spec fn are_sound(scene: Scene, offers: [Offer]) -> Bool {
   offers.size == scene.sheet.features.size and every at, feature in scene.sheet.features {
     if feature.name is some(name) {
       match (name.pin, offers[at]) {
-        (some(pin), offer) => offer is :spots([spot]) and identical(spot.pose, pin)
-        (none, :spots(list)) => every spot in list {
-          is_allowed(scene, at, name.rect_at(spot.pose))
-        }
+        (some(pin), offer) =>
+          offer is :spots([spot]) and identical(spot.pose, pin) and spot.leader is none
+        (none, :spots(list)) => every spot in list { is_allowed_at(scene, at, name, spot) }
         (none, :lacking(_)) => true
       }
     }
@@ -112,8 +111,10 @@ fn decide(scene: Scene, offers: [Offer]) -> List<Fate> {
 fn entrant(sheet: Sheet, feature: Feature, offer: Offer) -> Entrant {
   name = feature.name else return Entrant { rank: Rank {}, bids: [] }
   :spots(list) = offer else return Entrant { rank: Rank {}, bids: [] }
-  bids =
-    list.map(spot => Bid { label: Label(name, spot.pose, none, sheet.spacing), cost: spot.cost })
+  bids = list.map(spot => Bid {
+    label: Label(name, spot.pose, spot.leader, sheet.spacing),
+    cost: spot.cost,
+  })
 
   is_pinned = name.pin is not none
   is_peak = feature.shape is :peak(_)
@@ -127,7 +128,8 @@ fn fate(feature: Feature, offer: Offer, contest: Contest, choices: [Choice], at:
     :lacking(lack) => :left_out(:no_spot(lack))
     :spots(list) => {
       number = choices[at] else return :left_out(:crowded_out(contest.winners_over(choices, at)))
-      :placed(list[number].pose)
+      spot = list[number]
+      if spot.leader is some(leader) { :with_leader(spot.pose, leader) } else { :placed(spot.pose) }
     }
   }
 }

@@ -1,7 +1,7 @@
 import math { pi }
 import random
 import ./placer/geometry { Bounds, Point }
-import ./placer/sheet { Area, Length, Name, Peak, Pose, Shape, Trail }
+import ./placer/sheet { Area, Leaders, Length, Name, Peak, Pose, Shape, Trail }
 import ./placer/pins { Clash }
 import ./placer/samples { area, name, peak, pinned, point, sheet_of, trail }
 
@@ -373,11 +373,16 @@ test "a sheet of extreme numbers gets an answer, with each placed name inside th
     gap: odd_length(edit rng),
     spacing: odd_length(edit rng),
     sweeps: 2,
+    leaders: if rng.chance(0.5) {
+      Leaders { longest: odd_length(edit rng), least_importance: 0 }
+    } else {
+      none
+    },
   }
 
   :finished(layout) | :draft(layout, _) = place_labels(sheet)
   for fate in layout.fates {
-    if fate is :placed(pose) {
+    if fate is :placed(pose) | :with_leader(pose, _) {
       expect pose.center.x.abs() <= reach and pose.center.y.abs() <= reach
     }
   }

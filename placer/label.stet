@@ -10,6 +10,9 @@ pub fn Leader.line(self) -> Stroke { Stroke { start: @start, end: @end, radius: 
 pub fn Leader.rect(self) -> Rect { Rect.between(@start, @end) }
 pub fn Leader.length(self) -> F64 { (@end - @start).length() }
 
+// Returns the line from a summit's center to the leader's end.
+pub fn Leader.carried_to(self, summit: Point) -> Rect { Rect.between(summit, @end) }
+
 fn Leader.reach(self, spacing: F64) -> Bounds { @line().bounds().grown(spacing) }
 
 // Whether the leader touches a rectangle, or is nearer to it than `spacing`.

@@ -1,5 +1,6 @@
 // What the library hands back. A feature is given by its position in the sheet's `features`.
 
+import ./label { Leader }
 import ./pins { Clash }
 import ./scene { Obstacle }
 import ./sheet { Pose }
@@ -14,7 +15,14 @@ pub type Reason =
   | crowded_out(List<Size>)
 
 // What became of a feature's name.
-pub type Fate = unnamed | pinned(Pose) | placed(Pose) | left_out(Reason)
+pub type Fate =
+  | unnamed
+  | pinned(Pose)
+  // It's beside its feature.
+  | placed(Pose)
+  | left_out(Reason)
+  // It's in open ground, and could be misread unless the leader is drawn too.
+  | with_leader(pose: Pose, leader: Leader)
 
 // A pinned label that's where the library wouldn't have put it.
 pub data Warning { feature: Size, obstacle: Obstacle }

@@ -1,11 +1,14 @@
 // Chooses which of a name's places it's offered, or says why it has none.
 
 import ./geometry { Rect }
+import ./label { Leader }
+import ./leaders
 import ./scene { Obstacle, Scene, comes_within, is_apart, is_in_the_clear, is_rival_within }
 import ./sheet { Feature, Name, Pose }
 import ./spots { Lack, Spot, closer_places, places }
 
-// A name's spots, with the cheapest first, or else why it has none.
+// A name's spots, or else why it has none. Those with a leader come last, and otherwise the
+// cheapest come first.
 pub type Offer = spots(List<Spot>) | lacking(Lack)
 
 // Whether a feature's name may be drawn in this rectangle.
@@ -17,6 +20,38 @@ pub spec fn is_allowed(scene: Scene, feature: Size, rect: Rect) -> Bool {
     and is_beside(rect, sheet.features[feature], sheet.gap)
     and is_apart(sheet.features, feature, rect, 2.0 * sheet.gap + rect.half_height)
     and not (sheet.features[feature].shape is :peak(_) and scene.lies_along_trails(rect, sheet.gap))
+}
+
+// Whether a peak's name may be drawn in this pose, with this leader.
+pub spec fn is_allowed_with(
+  scene: Scene,
+  feature: Size,
+  name: Name,
+  pose: Pose,
+  leader: Leader,
+) -> Bool {
+  require feature < scene.sheet.features.size
+
+  sheet = scene.sheet
+  (own, rect) = (sheet.features[feature], name.rect_at(pose))
+  leaders.is_proper(sheet, own.shape, name, pose, leader)
+    and is_in_the_clear(sheet, rect)
+    and not comes_within(rect, own, sheet.gap / 2.0)
+    and is_apart(sheet.features, feature, rect, 2.0 * (sheet.gap + rect.half_height))
+    and not scene.lies_along_trails(rect, sheet.gap)
+    and own.shape is :peak(peak)
+    and is_apart(sheet.features, feature, leader.carried_to(peak.at), sheet.gap)
+    and (every area in sheet.keep_clear { not leader.rect().touches_polygon(area.outline) })
+    and not scene.follows_trails(leader.rect())
+}
+
+pub spec fn is_allowed_at(scene: Scene, feature: Size, name: Name, spot: Spot) -> Bool {
+  require feature < scene.sheet.features.size
+
+  match spot.leader {
+    none => is_allowed(scene, feature, name.rect_at(spot.pose))
+    some(leader) => is_allowed_with(scene, feature, name, spot.pose, leader)
+  }
 }
 
 // Whether a name stands more than half the gap from its feature, and at most the gap, with a
@@ -37,7 +72,14 @@ pub spec fn rules_out(
 
   sheet = scene.sheet
   rect = name.rect_at(spot.pose)
-  scene.is_obstacle(feature, rect, sheet.gap, obstacle) or match obstacle {
+  if scene.is_obstacle(feature, rect, sheet.gap, obstacle) { return true }
+  if spot.leader is some(leader) {
+    return leaders.is_obstacle(scene, feature, rect, leader, obstacle)
+      or (obstacle is :own_feature
+        and not leaders.is_proper(sheet, sheet.features[feature].shape, name, spot.pose, leader))
+  }
+
+  match obstacle {
     :own_feature => not is_beside(rect, sheet.features[feature], sheet.gap)
     :neighbor(other) => spot.sway != 0.0
       and is_rival_within(sheet.features, feature, other, rect, 2.0 * sheet.gap + spot.sway)
@@ -54,7 +96,7 @@ pub spec fn is_clear(scene: Scene, feature: Size, name: Name, spot: Spot) -> Boo
 // Unless a trail bends away from it, a name needs no more than an allowed place.
 pub proof fn allowed_is_clear(scene: Scene, feature: Size, name: Name, spot: Spot) {
   require feature < scene.sheet.features.size
-  require spot.sway == 0.0, is_allowed(scene, feature, name.rect_at(spot.pose))
+  require spot.sway == 0.0, spot.leader is none, is_allowed(scene, feature, name.rect_at(spot.pose))
 
   claim is_clear(scene, feature, name, spot)
 }
@@ -92,8 +134,9 @@ pub spec fn are_blocked(
     }
 }
 
-// A name is due its usual places, and if none of them is clear, those in between as well. That
-// doesn't depend on the other names, so a lesser one can't change what a greater one is offered.
+// A name is due its usual places, and if none of them is clear, those in between as well. Then
+// come any with a leader. That doesn't depend on the other names, so a lesser one can't change what
+// a greater one is offered.
 pub spec fn groups_due(
   scene: Scene,
   feature: Size,
@@ -106,8 +149,7 @@ pub spec fn groups_due(
     any place in group { is_clear(scene, feature, name, place) }
   }
 
-  if has_clear { return usual }
-  usual + closer_places(scene.sheet, scene.sheet.features[feature].shape, name)
+  usual + further_groups(scene, feature, name, needs_closer_look: not has_clear)
 }
 
 // Whether an offer withholds nothing, and gives the true reason if it has no spot.
@@ -136,7 +178,7 @@ pub spec fn is_best_of(
     :spots(spots) => not spots.is_empty()
       and (every group in groups { is_served(scene, feature, name, group, spots) })
       and every spot in spots {
-        any group in groups { is_clear_in(scene, feature, name, group, spot.pose) }
+        any group in groups { is_clear_in(scene, feature, name, group, spot) }
       }
   }
 }
@@ -146,14 +188,15 @@ spec fn is_served(scene: Scene, feature: Size, name: Name, group: [Spot], spots:
   require feature < scene.sheet.features.size
 
   (every place in group { not is_clear(scene, feature, name, place) })
-    or any spot in spots { is_clear_in(scene, feature, name, group, spot.pose) }
+    or any spot in spots { is_clear_in(scene, feature, name, group, spot) }
 }
 
-spec fn is_clear_in(scene: Scene, feature: Size, name: Name, group: [Spot], pose: Pose) -> Bool {
+spec fn is_clear_in(scene: Scene, feature: Size, name: Name, group: [Spot], spot: Spot) -> Bool {
   require feature < scene.sheet.features.size
 
   any place in group {
-    identical(place.pose, pose) and is_clear(scene, feature, name, place)
+    identical((place.pose, place.leader), (spot.pose, spot.leader))
+      and is_clear(scene, feature, name, place)
   }
 }
 
@@ -163,8 +206,7 @@ pub fn offer_for(scene: Scene, feature: Size, name: Name) -> Offer {
 
   claim is_full(scene, feature, name, result)
   claim if result is :spots(spots) {
-    not spots.is_empty()
-      and every spot in spots { is_allowed(scene, feature, name.rect_at(spot.pose)) }
+    not spots.is_empty() and every spot in spots { is_allowed_at(scene, feature, name, spot) }
   }
 
   shape = scene.sheet.features[feature].shape
@@ -172,10 +214,26 @@ pub fn offer_for(scene: Scene, feature: Size, name: Name) -> Offer {
     :nowhere(lack) => :lacking(lack)
     :groups(usual) => {
       offer = best_of(scene, feature, name, usual)
-      if offer is :spots(_) { return offer }
-      best_of(scene, feature, name, usual + closer_places(scene.sheet, shape, name))
+      further = further_groups(scene, feature, name, needs_closer_look: offer is :lacking(_))
+      if further.is_empty() { offer } else { best_of(scene, feature, name, usual + further) }
     }
   }
+}
+
+fn further_groups(
+  scene: Scene,
+  feature: Size,
+  name: Name,
+  needs_closer_look: Bool,
+) -> List<List<Spot>> {
+  require feature < scene.sheet.features.size
+
+  shape = scene.sheet.features[feature].shape
+  closer = if needs_closer_look { closer_places(scene.sheet, shape, name) } else { [] }
+  if leaders.longest_for(scene.sheet, shape, name) is none { return closer }
+
+  // A leader is a last resort, so no clear place beside the summit is held back.
+  (closer.flat_map(group => group) + leaders.places(scene, feature, name)).map(place => [place])
 }
 
 fn best_of(scene: Scene, feature: Size, name: Name, groups: [List<Spot>]) -> Offer {
@@ -183,14 +241,14 @@ fn best_of(scene: Scene, feature: Size, name: Name, groups: [List<Spot>]) -> Off
 
   claim is_best_of(scene, feature, name, groups, result)
   claim if result is :spots(spots) {
-    every spot in spots { is_allowed(scene, feature, name.rect_at(spot.pose)) }
+    every spot in spots { is_allowed_at(scene, feature, name, spot) }
   }
 
   var spots = List<Spot>(), in_the_way = Set<Obstacle>()
   for at, group in groups {
-    invariant every spot in spots { is_allowed(scene, feature, name.rect_at(spot.pose)) }
+    invariant every spot in spots { is_allowed_at(scene, feature, name, spot) }
     invariant every spot in spots {
-      any earlier in groups { is_clear_in(scene, feature, name, earlier, spot.pose) }
+      any earlier in groups { is_clear_in(scene, feature, name, earlier, spot) }
     }
 
     invariant every done in 0..at { is_served(scene, feature, name, groups[done], spots) }
@@ -215,7 +273,7 @@ fn best_of(scene: Scene, feature: Size, name: Name, groups: [List<Spot>]) -> Off
   }
 
   if spots.is_empty() { return :lacking(:blocked(in_the_way.keys())) }
-  :spots(spots.sorted_by(spot => spot.cost))
+  :spots(spots.sorted_by(spot => (spot.leader is not none, spot.cost)))
 }
 
 // Also notes what's in the way of the places that it passes over.
@@ -229,8 +287,7 @@ fn first_clear(
   require feature < scene.sheet.features.size
 
   claim if result is some(spot) {
-    is_clear_in(scene, feature, name, group, spot.pose)
-      and is_allowed(scene, feature, name.rect_at(spot.pose))
+    is_clear_in(scene, feature, name, group, spot) and is_allowed_at(scene, feature, name, spot)
   } else {
     every place in group {
       is_ruled_out_by(scene, feature, name, place, in_the_way.keys())
@@ -265,13 +322,19 @@ fn obstacles_at(scene: Scene, feature: Size, name: Name, spot: Spot) -> List<Obs
   require feature < scene.sheet.features.size
 
   claim if result.is_empty() {
-    is_clear(scene, feature, name, spot) and is_allowed(scene, feature, name.rect_at(spot.pose))
+    is_clear(scene, feature, name, spot) and is_allowed_at(scene, feature, name, spot)
   }
 
   claim every obstacle in result { rules_out(scene, feature, name, spot, obstacle) }
 
   rect = name.rect_at(spot.pose)
   obstacles = scene.obstacles(feature, rect, scene.sheet.gap)
+  if spot.leader is some(leader) {
+    shape = scene.sheet.features[feature].shape
+    if not leaders.is_proper(scene.sheet, shape, name, spot.pose, leader) { return [:own_feature] }
+    return obstacles + leaders.obstacles(scene, feature, rect, leader)
+  }
+
   if not obstacles.is_empty() { return obstacles }
 
   // Rounding can part a name from its feature, if the name is tiny and its coordinates are huge.

@@ -21,7 +21,8 @@ pub spec fn accounts_for(feature: Feature, fate: Fate) -> Bool {
   match fate {
     :unnamed => feature.name is none
     :pinned(pose) => feature.name is some(name) and name.pin is some(pin) and identical(pose, pin)
-    :placed(_) | :left_out(_) => feature.name is some(name) and name.pin is none
+    :placed(_) | :with_leader(_, _) | :left_out(_) =>
+      feature.name is some(name) and name.pin is none
   }
 }
 

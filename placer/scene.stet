@@ -6,7 +6,7 @@ import ./outline { Outline }
 import ./pieces { Piece, is_among }
 import ./sheet { Feature, Sheet }
 
-// What's wrong with a place, whatever the other names do.
+// What's wrong with a place, or with the leader to it, whatever the other names do.
 pub type Obstacle =
   // The name would run over the edge of the frame.
   | edge
@@ -157,7 +157,7 @@ pub fn Scene.obstacles(self, feature: Size, rect: Rect, gap: F64) -> List<Obstac
   found
 }
 
-fn Scene.areas_under(self, rect: Rect) -> List<Obstacle> {
+pub fn Scene.areas_under(self, rect: Rect) -> List<Obstacle> {
   claim every at, area in @sheet.keep_clear {
     if rect.touches_polygon(area.outline) { result.has(:clear_area(at)) }
   }
@@ -194,7 +194,37 @@ fn Scene.trails_along(self, rect: Rect, gap: F64) -> List<Obstacle> {
 
   share = rect.share_flanked(@trail_ink_near(rect, gap), gap)
   if not (share > max_share_flanked) { return [] }
-  @features_near(rect, gap).filter(at => not @is_peak(at)).map(at => Obstacle.neighbor(at))
+  @trails_near(rect, gap)
+}
+
+// Whether a line is within the gap of trails for over half its length.
+pub spec fn Scene.follows_trails(self, line: Rect) -> Bool {
+  line.share_near(@trail_ink_near(line, @sheet.gap), @sheet.gap) > 0.5
+}
+
+// Whether it is, and this is one of the trails.
+pub spec fn Scene.is_followed(self, trail: Size, line: Rect) -> Bool {
+  is_trail_within(@sheet.features, trail, line, @sheet.gap) and @follows_trails(line)
+}
+
+// Returns the trails that would hide a leader, or make it look like a path.
+pub fn Scene.trails_followed(self, line: Rect) -> List<Obstacle> {
+  claim every obstacle: Obstacle {
+    result.has(obstacle) == (obstacle is :neighbor(at) and @is_followed(at, line))
+  }
+
+  claim if result.is_empty() { not @follows_trails(line) }
+
+  share = line.share_near(@trail_ink_near(line, @sheet.gap), @sheet.gap)
+  if share > 0.5 { @trails_near(line, @sheet.gap) } else { [] }
+}
+
+fn Scene.trails_near(self, rect: Rect, distance: F64) -> List<Obstacle> {
+  @features_near(rect, distance).filter(at => not @is_peak(at)).map(at => Obstacle.neighbor(at))
+}
+
+pub fn Scene.has_trail_across(self, line: Rect) -> Bool {
+  not @trail_ink_near(line, 0.0).is_empty()
 }
 
 // Returns the cost of what lies around a spot that has no obstacle. A name is clearer with no other

@@ -90,6 +90,9 @@ fn is_frame(bounds: Bounds) -> Bool {
   -1e12 <= bounds.left < bounds.right <= 1e12 and -1e12 <= bounds.top < bounds.bottom <= 1e12
 }
 
+// Lets a peak's name that can't stand beside its summit go in open ground, with a line back to it.
+pub data Leaders { longest: Length, least_importance: Int }
+
 // One map, to be labeled.
 pub data Sheet {
   // The part of the map that's shown. Features may run beyond it.
@@ -108,4 +111,7 @@ pub data Sheet {
 
   // The same sheet always gives the same layout. Change this to see another.
   seed: Int = 0,
+
+  // Without this, no name gets a leader.
+  leaders: Leaders? = none,
 } where is_frame(frame), "the frame is empty or out of range"

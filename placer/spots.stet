@@ -2,13 +2,14 @@
 
 import math { tau }
 import ./geometry { Bounds, Point }
+import ./label { Leader }
 import ./scene { Obstacle }
 import ./sheet { Name, Peak, Pose, Shape, Sheet, Trail }
 import ./stretches { Stretch }
 
 // A place for a name. Its cost is 0 if it's ideal, and about 1 if it's poor. A trail bends
 // away from its name by `sway`.
-pub data Spot { pose: Pose, cost: F64, sway: F64 = 0.0 }
+pub data Spot { pose: Pose, cost: F64, sway: F64 = 0.0, leader: Leader? = none }
 
 // Why a name has no spot at all.
 pub type Lack =
@@ -88,7 +89,7 @@ pub spec fn are_around(sheet: Sheet, peak: Peak, name: Name, found: Places) -> B
 
 pub spec fn has_alone(groups: [List<Spot>], pose: Pose) -> Bool {
   any group in groups {
-    group is [spot] and identical(spot.pose, pose) and spot.sway == 0.0
+    group is [spot] and identical(spot.pose, pose) and spot.sway == 0.0 and spot.leader is none
   }
 }
 
@@ -178,6 +179,33 @@ fn closely_around(peak: Peak, name: Name, gap: F64) -> List<List<Spot>> {
   }
 
   groups
+}
+
+// A way for a leader to go. `offset` is from the leader's end to the center of the name.
+pub data Ray { direction: Point, offset: Point, cost: F64 }
+
+pub fn Ray.pose_at(self, peak: Peak, length: F64) -> Pose {
+  Pose { center: peak.at + @direction * (peak.radius + length) + @offset, angle: 0.0 }
+}
+
+// Returns rays in the usual directions and halfway between them, with the usual slides. A leader's
+// direction matters far less than its length.
+pub fn rays(name: Name) -> List<Ray> {
+  var found = List<Ray>()
+  for step in 0..2 * direction_costs.size {
+    turn = tau * F64(step) / F64(2 * direction_costs.size)
+    direction = Point { x: turn.cos(), y: turn.sin() }
+    shares = Point { x: side(direction.x), y: side(direction.y) }
+    cost = 0.1 * direction_costs[step / 2]
+    found.push(Ray { direction, offset: in_sizes_of(name, shares), cost })
+    if shares.x != 0.0 { continue }
+    for slide in slides {
+      offset = in_sizes_of(name, Point { ..shares, x: slide })
+      found.push(Ray { direction, offset, cost: cost + 0.01 })
+    }
+  }
+
+  found
 }
 
 fn in_sizes_of(name: Name, shares: Point) -> Point {

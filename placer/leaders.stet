@@ -1,0 +1,146 @@
+// Finds places in open ground for a peak's name, with a leader back to its summit.
+
+import ./geometry { Bounds, Point, Rect }
+import ./label { Leader }
+import ./scene { Obstacle, Scene, is_rival_within }
+import ./sheet { Name, Peak, Pose, Shape, Sheet }
+import ./spots { Ray, Spot, is_on_the_map }
+
+// Returns the longest leader that a name may have, or none if it may not have one.
+pub fn longest_for(sheet: Sheet, shape: Shape, name: Name) -> F64? {
+  claim (result is not none)
+    == (sheet.leaders is some(asked)
+      and name.importance >= asked.least_importance
+      and name.pin is none
+      and shape is :peak(peak)
+      and is_on_the_map(sheet.frame, peak))
+  claim if result is some(longest) { sheet.leaders is some(asked) and longest == asked.longest }
+
+  asked = try sheet.leaders
+  :peak(peak) = shape else return none
+  if name.importance < asked.least_importance or name.pin is not none { return none }
+  if sheet.frame.covers(Bounds.around(peak.at, 0.0, 0.0)) { asked.longest } else { none }
+}
+
+// Returns the leader from a summit to a level name.
+pub fn leader_to(peak: Peak, rect: Rect) -> Leader {
+  end = Point {
+    x: min(max(peak.at.x, rect.bounds.left), rect.bounds.right),
+    y: min(max(peak.at.y, rect.bounds.top), rect.bounds.bottom),
+  }
+
+  out = end - peak.at
+  Leader { start: peak.at + out / out.length() * peak.radius, end }
+}
+
+// Whether a name may have a leader, is level, and has the right one, of a length that's allowed.
+pub fn is_proper(sheet: Sheet, shape: Shape, name: Name, pose: Pose, leader: Leader) -> Bool {
+  longest_for(sheet, shape, name) is some(longest)
+    and shape is :peak(peak)
+    and pose.angle == 0.0
+    and leader == leader_to(peak, name.rect_at(pose))
+    and sheet.gap < leader.length() <= longest
+}
+
+// Whether an obstacle is in a leader's way, or is a summit that's too near a name which has one.
+pub spec fn is_obstacle(
+  scene: Scene,
+  feature: Size,
+  rect: Rect,
+  leader: Leader,
+  obstacle: Obstacle,
+) -> Bool {
+  require feature < scene.sheet.features.size
+
+  sheet = scene.sheet
+  match obstacle {
+    :clear_area(at) =>
+      at < sheet.keep_clear.size and leader.rect().touches_polygon(sheet.keep_clear[at].outline)
+    :neighbor(at) => sheet.features[feature].shape is :peak(peak)
+      and (is_rival_within(sheet.features, feature, at, leader.carried_to(peak.at), sheet.gap)
+        or is_rival_within(sheet.features, feature, at, rect, 2.0 * (sheet.gap + rect.half_height))
+        or scene.is_followed(at, leader.rect()))
+    :edge | :own_feature => false
+  }
+}
+
+// Returns all of those. Some may be listed twice.
+pub fn obstacles(scene: Scene, feature: Size, rect: Rect, leader: Leader) -> List<Obstacle> {
+  require feature < scene.sheet.features.size
+
+  claim every obstacle: Obstacle {
+    result.has(obstacle) == is_obstacle(scene, feature, rect, leader, obstacle)
+  }
+
+  var found = scene.areas_under(leader.rect())
+  :peak(peak) = scene.sheet.features[feature].shape else return found
+  found.append(scene.rivals_near(feature, leader.carried_to(peak.at), scene.sheet.gap))
+  found.append(scene.rivals_near(feature, rect, 2.0 * (scene.sheet.gap + rect.half_height)))
+  found.append(scene.trails_followed(leader.rect()))
+  found
+}
+
+// A ray offers more than its shortest leader, since another name may be at the end of that. Each
+// is longer than the last by over this many heights of the name.
+const spots_on_a_ray = 3
+const heights_between_spots = 1.9
+
+// Returns a name's clear places with a leader, or if none is clear, all that were tried.
+pub fn places(scene: Scene, feature: Size, name: Name) -> List<Spot> {
+  require feature < scene.sheet.features.size
+
+  claim every spot in result { spot.leader is not none }
+
+  shape = scene.sheet.features[feature].shape
+  longest = longest_for(scene.sheet, shape, name) else return []
+  :peak(peak) = shape else return []
+
+  var clear = List<Spot>(), blocked = List<Spot>()
+  for ray in spots.rays(name) {
+    var wanted = spots_on_a_ray, shortest = scene.sheet.gap, length = scene.sheet.gap
+    while wanted > 0 {
+      length = step_out(length, name) else break
+      pose = ray.pose_at(peak, length)
+      rect = name.rect_at(pose)
+      leader = leader_to(peak, rect)
+      if leader.length() > longest { break }
+      if not (leader.length() > shortest) { continue }
+
+      if is_clear(scene, feature, rect, leader) {
+        clear.push(Spot { pose, cost: ray.cost + cost_of(scene, name, leader), leader })
+        (wanted, shortest) = (wanted - 1, leader.length() + heights_between_spots * name.height)
+      } else {
+        if clear.is_empty() { blocked.push(Spot { pose, cost: 0.0, leader }) }
+        if is_dead_end(scene, feature, peak, rect, leader) { break }
+      }
+    }
+  }
+
+  if clear.is_empty() { blocked } else { clear }
+}
+
+// Returns the next length to try. The steps don't depend on the longest leader, so a more generous
+// one only adds places, and they grow, so it adds few. There's none if the step is lost in
+// rounding.
+fn step_out(length: F64, name: Name) -> F64? {
+  next = length + max(name.height / 4.0, length / 16.0)
+  if next > length { next } else { none }
+}
+
+fn is_clear(scene: Scene, feature: Size, rect: Rect, leader: Leader) -> Bool {
+  scene.obstacles(feature, rect, scene.sheet.gap).is_empty()
+    and obstacles(scene, feature, rect, leader).is_empty()
+}
+
+// Whether every longer leader on the same ray would be blocked too.
+fn is_dead_end(scene: Scene, feature: Size, peak: Peak, rect: Rect, leader: Leader) -> Bool {
+  not scene.sheet.frame.covers(rect.bounds)
+    or not scene.rivals_near(feature, leader.carried_to(peak.at), scene.sheet.gap).is_empty()
+    or not scene.areas_under(leader.rect()).is_empty()
+}
+
+// Any leader is poor. Crossing a trail is as bad as being about two thirds longer.
+fn cost_of(scene: Scene, name: Name, leader: Leader) -> F64 {
+  crossing = if scene.has_trail_across(leader.rect()) { 1.0 } else { 0.0 }
+  2.0 + 2.0 * ((leader.length() + name.height).ln() - name.height.ln()) + crossing
+}

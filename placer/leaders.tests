@@ -1,0 +1,155 @@
+import random
+import ../hikelabels { place_labels }
+import ./layout { Fate }
+import ./sheet { Area, Feature, Leaders, Length, Trail }
+import ./samples { area, name, peak, point, sheet_of, trail }
+
+const whole = Bounds { left: 0.0, top: 0.0, right: 600.0, bottom: 600.0 }
+
+fn fates_of(
+  features: List<Feature>,
+  keep_clear: List<Area> = [],
+  frame: Bounds = whole,
+  longest: Length = 60.0,
+) -> List<Fate> {
+  leaders = Leaders { longest, least_importance: 5 }
+  sheet = Sheet { ..sheet_of(features, keep_clear), frame, leaders }
+  :finished(layout) = place_labels(sheet) else panic("expected a finished map")
+  layout.fates
+}
+
+fn summit(importance: Int = 9) -> Feature { peak(300.0, 300.0, name(importance)) }
+
+fn leader_of(fate: Fate) -> Leader {
+  :with_leader(_, leader) = fate else panic("expected a leader, and got {fate}")
+  leader
+}
+
+fn is_blocked_by_just(fate: Fate, expected: [Obstacle]) -> Bool {
+  fate is :left_out(:no_spot(:blocked(given))) and Set.of(given) == Set.of(expected)
+}
+
+fn ringed(importance: Int = 9) -> List<Feature> {
+  ring = [(280.0, 300.0), (320.0, 300.0), (300.0, 280.0), (300.0, 320.0)]
+  [summit(importance)] + ring.map(((x, y)) => peak(x, y, none))
+}
+
+test "a ringed peak has a short leader, which passes between two of the ring" {
+  fates = fates_of(ringed(each(9, 5)), longest: each(60.0, 1e12))
+  :with_leader(pose, leader) = fates[0] else panic("expected a leader")
+  expect ((leader.start - point(300.0, 300.0)).length() - 4.0).abs() < 1e-9
+  expect (leader.end - (pose.center + point(-30.0, 5.0))).length() < 1e-9 and pose.angle == 0.0
+  expect 21.4 < leader.length() < 24.0 and leader.end.x > 318.0 and leader.end.y < 282.0
+}
+
+test "a ringed peak is blocked by the ring if it may have no leader that's long enough" {
+  ring = [1, 2, 3, 4].map(at => Obstacle.neighbor(at))
+  expect is_blocked_by_just(fates_of(ringed(), longest: 21.0)[0], ring)
+  expect is_blocked_by_just(fates_of(ringed(4))[0], ring)
+
+  :finished(unasked) = place_labels(sheet_of(ringed())) else panic("expected a finished map")
+  expect is_blocked_by_just(unasked.fates[0], ring)
+}
+
+test "a name that has room beside its summit stays there" {
+  expect fates_of([summit()]) == fates_of([summit(1)])
+}
+
+test "a trail, a pin and a summit outside the frame get no leader" {
+  lake = [area(0.0, 280.0, 600.0, 320.0)]
+  expect fates_of([trail([(0, 300), (600, 300)], name(9))], lake) is [:left_out(_)]
+  expect fates_of([peak(-1.0, 300.0, name(9))]) == [:left_out(:no_spot(:off_the_map))]
+
+  pin = Pose { center: point(100.0, 100.0), angle: 0.0 }
+  expect fates_of([peak(300.0, 300.0, Name { ..name(9), pin })]) == [:pinned(pin)]
+}
+
+// The only way out for the first summit is to the upper right, past the second.
+fn cornered(importance: Int, rival: Name?, keep_clear: List<Area> = []) -> List<Fate> {
+  features = [summit(importance), peak(320.0, 300.0, rival), peak(300.0, 280.0, none)]
+  fates_of(features, keep_clear, Bounds { left: 290.0, top: 268.0, right: 400.0, bottom: 306.0 })
+}
+
+test "a lesser name goes to let a leader through, and a greater one doesn't" {
+  fates = cornered(9, Name { ..name(1), height: 30.0 })
+  expect leader_of(fates[0]).end.x > 300.0 and leader_of(fates[0]).end.y < 300.0
+  expect fates[1] == :left_out(:crowded_out([0]))
+
+  expect cornered(5, Name { ..name(9), height: 30.0 })
+    is [:left_out(:crowded_out([1])), :placed(_), _]
+}
+
+test "a pin across the only way out crowds a name out, and an area there blocks it" {
+  pin = Pose { center: point(311.0, 289.0), angle: 0.0 }
+  fates = cornered(9, Name { width: 12.0, height: 12.0, importance: 1, pin })
+  expect fates[..2] == [:left_out(:crowded_out([1])), :pinned(pin)]
+
+  expect cornered(9, none, [area(305.0, 283.0, 317.0, 295.0)])[0]
+      is :left_out(:no_spot(:blocked(obstacles)))
+    and obstacles.has(:clear_area(0))
+}
+
+// Two summits want the room between them, and a corridor runs down from the first.
+fn in_a_corridor(importance: Int, rival: Int, others: List<Feature> = []) -> List<Fate> {
+  walls = [area(200.0, 294.0, 296.0, 330.0), area(304.0, 307.0, 386.0, 330.0)]
+  frame = Bounds { left: 200.0, top: 294.0, right: 386.0, bottom: 400.0 }
+  fates_of([summit(importance), peak(380.0, 300.0, name(rival))] + others, walls, frame)
+}
+
+test "a name takes no leader to make room for a lesser one" {
+  expect in_a_corridor(9, 1) is [:placed(pose), :left_out(:crowded_out([0]))]
+    and pose.center.x > 300.0
+}
+
+test "a name takes a leader when one that may displace it has its place" {
+  [:with_leader(pose, leader), :placed(rival)] = in_a_corridor(5, each(9, 5)) else {
+    panic("expected both names")
+  }
+
+  expect leader.start == point(300.0, 304.0) and leader.end.x == 300.0
+  expect pose.center.y - 5.0 > 330.0 and rival.center.x < 380.0
+}
+
+test "a leader may cross a trail, but not lie along one" {
+  expect in_a_corridor(5, 9, [trail([(200, 320), (386, 320)], none)])[0] is :with_leader(_, _)
+
+  road = Trail { points: [point(300.0, 300.0), point(300.0, 400.0)], width: 8.0 }
+  expect in_a_corridor(5, 9, [Feature { shape: :trail(road), name: none }])[0]
+    == :left_out(:crowded_out([1]))
+}
+
+test "a leader goes on past a pin that's beside its way" {
+  pin = Pose { center: point(308.0, 338.0), angle: 0.0 }
+  others = [peak(380.0, 395.0, Name { width: 10.0, height: 10.0, importance: 1, pin })]
+  expect leader_of(in_a_corridor(5, 9, others)[0]).end.y > 343.0
+}
+
+test "a leader takes a way that crosses no trail" {
+  path = trail([(300, 290), (310, 290), (310, 310), (290, 310), (290, 300)], none)
+  end = leader_of(fates_of(ringed() + [path])[0]).end
+  expect end.x < 300.0 and end.y < 300.0
+}
+
+test "two summits at one point get no leader" {
+  twin = Feature { shape: :peak(Peak { at: point(300.0, 300.0), radius: 1.0 }), name: none }
+  fates = fates_of([summit(), twin], longest: each(60.0, 1e12))
+  expect is_blocked_by_just(fates[0], [:neighbor(1)])
+}
+
+test "a leader is as long as it has to be, if the longest allows" {
+  walls = [area(0.0, 0.0, 299.0, 560.0), area(301.0, 0.0, 600.0, 560.0)]
+  expect 256.0 < leader_of(fates_of([summit()], walls, longest: 1e12)[0]).length() < 273.0
+  expect fates_of([summit()], walls, longest: 256.0)[0] is :left_out(:no_spot(:blocked(_)))
+}
+
+test "a more generous longest never loses a name" (seed: u32) {
+  var rng = random.new(seed)
+  crowd =
+    List.filled_by(40, _ => peak(200.0 + 200.0 * rng.float(), 200.0 + 200.0 * rng.float(), none))
+  short = 80.0 * rng.float() + 1.0
+  if fates_of([summit()] + crowd, longest: short)[0] is :with_leader(_, _) {
+    for longest in [short + rng.float(), 1e12] {
+      expect fates_of([summit()] + crowd, longest: longest)[0] is :with_leader(_, _)
+    }
+  }
+}
