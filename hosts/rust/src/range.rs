@@ -7,6 +7,10 @@ pub const FRAME: Bounds = Bounds { left: 0.0, top: 0.0, right: 1200.0, bottom: 8
 pub const LEGEND: Bounds = Bounds { left: 16.0, top: 684.0, right: 286.0, bottom: 784.0 };
 pub const LAKE: Point = Point { x: 850.0, y: 610.0 };
 
+/// A summit of at least this height is a major peak.
+const MAJOR_METERS: i64 = 2900;
+const LONGEST_LEADER: f64 = 100.0;
+
 const PIN: Point = Point { x: 560.0, y: 301.5 };
 
 /// A summit or a trail, with all that's needed to draw it.
@@ -88,7 +92,8 @@ impl Range {
         let legend = [(left, top), (right, top), (right, bottom), (left, bottom)];
         let legend = Area { outline: legend.map(|(x, y)| Point { x, y }).to_vec() };
         let lake = Area { outline: self.shore.clone() };
-        Sheet::with_defaults(FRAME, features.collect(), vec![legend, lake])
+        let leaders = Some(Leaders { longest: LONGEST_LEADER, least_importance: MAJOR_METERS });
+        Sheet { leaders, ..Sheet::with_defaults(FRAME, features.collect(), vec![legend, lake]) }
     }
 
     /// Returns each summit's position and height.
@@ -100,7 +105,7 @@ impl Range {
     }
 
     fn add_peak(&mut self, text: String, at: Point, meters: i64) {
-        let (radius, font_size) = if meters >= 2900 { (7.0, 17.0) } else { (4.0, 11.0) };
+        let (radius, font_size) = if meters >= MAJOR_METERS { (7.0, 17.0) } else { (4.0, 11.0) };
         let shape = Shape::Peak(Peak { at, radius });
         self.landmarks.push(Landmark { text, font_size, importance: meters, shape, pin: None });
     }

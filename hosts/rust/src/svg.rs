@@ -16,13 +16,17 @@ pub fn draw(range: &Range, layout: &Layout) -> String {
     parts.extend(land(range));
     parts.push(format!(r##"<path d="{}Z" fill="#a9d3e8" stroke="#5b9cc0"/>"##, line(&range.shore)));
 
-    // Summits go on top of trails, and names on top of both.
+    // Summits go on top of trails, and names and their leaders on top of both.
     let shapes = range.landmarks.iter().map(|landmark| &landmark.shape);
     let (peaks, trails): (Vec<_>, Vec<_>) = shapes.partition(|it| matches!(it, Shape::Peak(_)));
     parts.extend(trails.into_iter().chain(peaks).map(symbol));
     for (landmark, fate) in range.landmarks.iter().zip(&layout.fates) {
-        if let Fate::Placed(pose) | Fate::Pinned(pose) = fate {
-            parts.push(label(landmark, pose));
+        match fate {
+            Fate::Placed(pose) | Fate::Pinned(pose) => parts.push(label(landmark, pose)),
+            Fate::WithLeader { pose, leader } => {
+                parts.extend([label(landmark, pose), leader_line(leader)])
+            }
+            Fate::LeftOut(_) | Fate::Unnamed => {}
         }
     }
 
@@ -81,6 +85,14 @@ fn label(landmark: &Landmark, pose: &Pose) -> String {
     let (baseline, width) = (font::BASELINE * size, font::width(&landmark.text, size));
     format!(
         r##"<text transform="translate({x:.2} {y:.2}) rotate({degrees:.2})" y="{baseline:.1}" text-anchor="middle" textLength="{width:.1}" font-size="{size}" font-style="{style}" fill="{ink}" stroke="#fbf8ee" stroke-opacity="0.8" stroke-width="2.5" paint-order="stroke">{text}</text>"##
+    )
+}
+
+/// A leader is thin, solid and dark, so that nobody takes it for a path.
+fn leader_line(Leader { start, end }: &Leader) -> String {
+    format!(
+        r#"<line x1="{:.2}" y1="{:.2}" x2="{:.2}" y2="{:.2}" stroke="{PEAK_INK}" stroke-width="0.8"/>"#,
+        start.x, start.y, end.x, end.y
     )
 }
 

@@ -46,6 +46,15 @@ fn a_bad_number_is_refused_and_the_message_says_where() {
 }
 
 #[test]
+fn a_bad_longest_leader_is_refused_and_the_message_says_where() {
+    for longest in [0.0, -1.0, f64::NAN, 2e12] {
+        let leaders = Some(Leaders { longest, least_importance: 5 });
+        let message = refusal(&Sheet { leaders, ..sheet_of(vec![summit(100.0, 60.0)]) });
+        assert!(message.contains("leaders") && message.contains("longest"), "{message}");
+    }
+}
+
+#[test]
 fn clashing_pins_come_back_unmoved_in_a_draft() {
     let sheet = sheet_of(vec![pinned(1.0 / 3.0, 7.0), pinned(2.0 / 3.0, -0.3)]);
     let outcome = place_labels(&sheet).unwrap();

@@ -1,5 +1,6 @@
 //! The invented range, from its landmarks to what the mapmaker sees.
-use mapmaker::{range::Range, report, svg};
+use mapmaker::range::{distance, Range};
+use mapmaker::{report, svg};
 use std::process::Command;
 use stet_hikelabels::*;
 
@@ -24,15 +25,13 @@ fn the_first_range_shows_every_major_name_and_reports_the_lesser_ones_that_go() 
     }
 }
 
-/// A major peak may be so ringed by summits that any place could be misread, but it never has a
-/// place and loses it.
 #[test]
-fn no_major_peak_is_crowded_out() {
-    for seed in 0..20 {
+fn every_major_peak_is_named() {
+    for seed in 0..60 {
         let range = Range::invent(seed);
         for (landmark, fate) in range.landmarks.iter().zip(finished(&range).fates) {
-            let is_crowded_out = matches!(fate, Fate::LeftOut(Reason::CrowdedOut(_)));
-            assert!(!is_crowded_out || landmark.importance < 2900, "{seed}: {}", landmark.text);
+            let is_left_out = matches!(fate, Fate::LeftOut(_));
+            assert!(!is_left_out || landmark.importance < 2900, "{seed}: {}", landmark.text);
         }
     }
 }
@@ -42,6 +41,28 @@ fn a_major_peak_is_named_though_only_a_narrow_place_is_left_beside_it() {
     let range = Range::invent(3);
     assert_eq!(range.landmarks[3].text, "Sorrel Horn");
     assert!(matches!(finished(&range).fates[3], Fate::Placed(_)));
+}
+
+#[test]
+fn the_ringed_peaks_of_range_nine_are_drawn_with_thin_solid_leaders() {
+    let range = Range::invent(9);
+    let layout = finished(&range);
+    let picture = svg::draw(&range, &layout);
+    let lines: Vec<_> = picture.lines().filter(|line| line.starts_with("<line ")).collect();
+    assert_eq!(lines.len(), 2);
+
+    for (line, (at, text)) in lines.iter().zip([(1, "The Anvil"), (2, "Greywether")]) {
+        let Fate::WithLeader { leader, .. } = layout.fates[at] else { panic!("{text}") };
+        let number = |key: &str| -> f64 {
+            let (_, rest) = line.split_once(&format!(" {key}=\"")).unwrap();
+            rest.split('"').next().unwrap().parse().unwrap()
+        };
+        assert!(distance(Point { x: number("x1"), y: number("y1") }, leader.start) < 0.01);
+        assert!(distance(Point { x: number("x2"), y: number("y2") }, leader.end) < 0.01);
+        assert!(number("stroke-width") < 1.0 && !line.contains("dash"), "{line}");
+        assert_eq!(range.landmarks[at].text, text);
+        assert!(picture.contains(&format!(">{text}</text>")));
+    }
 }
 
 #[test]

@@ -93,7 +93,7 @@ fn fates(outcome: Outcome) -> Vec<Fate> {
 
 #[test]
 fn invented_ranges_keep_the_rules() {
-    for seed in 0..20 {
+    for seed in 0..60 {
         let sheet = Range::invent(seed).sheet();
         audit(&sheet, &place_labels(&sheet).unwrap());
     }
@@ -117,6 +117,43 @@ fn crowded_maps_keep_the_rules_however_long_they_anneal() {
 
     // An audit of empty maps would pass too.
     assert!(placed > 6000 && crowded_out > 500 && (20..100).contains(&drafts));
+}
+
+fn with_leaders(sheet: Sheet, longest: f64, least_importance: i64) -> Sheet {
+    Sheet { leaders: Some(Leaders { longest, least_importance }), ..sheet }
+}
+
+#[test]
+fn crowded_maps_keep_the_rules_with_leaders() {
+    let (mut leaders, mut crowded_out, mut blocked) = (0, 0, 0);
+    for seed in 0..72 {
+        let least = seed as i64 % 4;
+        let sheet =
+            if seed % 2 == 0 { tangle(seed) } else { jumble(seed, 80, 30.0 * (30 + seed) as f64) };
+        let mut sheet = with_leaders(sheet, [20.0, 60.0, 1e12][seed as usize % 3], least);
+        sheet.sweeps = [0, 10, 300][seed as usize / 3 % 3];
+        if seed % 5 == 0 {
+            sheet.spacing = 0.0;
+        }
+        let outcome = place_labels(&sheet).unwrap();
+        audit(&sheet, &outcome);
+
+        for (Feature { shape, name }, fate) in sheet.features.iter().zip(fates(outcome)) {
+            if matches!((shape, name), (Shape::Peak(_), Some(name)) if name.importance >= least) {
+                match fate {
+                    Fate::WithLeader { .. } => leaders += 1,
+                    Fate::LeftOut(Reason::CrowdedOut(_)) => crowded_out += 1,
+                    Fate::LeftOut(Reason::NoSpot(Lack::Blocked(_))) => blocked += 1,
+                    _ => {}
+                }
+            }
+        }
+    }
+
+    assert!(
+        leaders > 100 && crowded_out > 100 && blocked > 100,
+        "{leaders} {crowded_out} {blocked}"
+    );
 }
 
 #[test]

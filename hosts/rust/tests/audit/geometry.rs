@@ -10,10 +10,11 @@ pub struct Label<'a> {
     pub name: &'a Name,
     pub pose: Pose,
     pub corners: [Point; 4],
+    pub leader: Option<Leader>,
 }
 
 pub fn label(feature: usize, name: &Name, pose: Pose) -> Label<'_> {
-    Label { feature, name, pose, corners: corners(pose, name.width, name.height) }
+    Label { feature, name, pose, corners: corners(pose, name.width, name.height), leader: None }
 }
 
 fn corners(pose: Pose, width: f64, height: f64) -> [Point; 4] {
@@ -32,13 +33,24 @@ impl Label<'_> {
         Point { x: x * cos + y * sin, y: y * cos - x * sin }
     }
 
-    /// Whether two labels lack the spacing between them, or the extra room at their ends.
+    /// Whether two labels lack the spacing between them, or the extra room at their ends. A leader
+    /// counts as part of its label.
     pub fn crowds(&self, other: &Label, spacing: f64) -> bool {
         let [a, b] = [self, other].map(|Label { name, pose, .. }| {
             corners(*pose, name.width + spacing + 2.0 * 0.35 * name.height, name.height + spacing)
         });
         let diagonals = distance(a[0], a[2]) + distance(b[0], b[2]);
-        distance(a[0], b[0]) <= diagonals && polygon_distance(&a, &b) == 0.0
+        (distance(a[0], b[0]) <= diagonals && polygon_distance(&a, &b) == 0.0)
+            || self.leads_into(other, spacing)
+            || other.leads_into(self, spacing)
+    }
+
+    fn leads_into(&self, other: &Label, spacing: f64) -> bool {
+        let Some(Leader { start, end }) = self.leader else { return false };
+        let to_leader = other.leader.map(|it| line_distance((start, end), (it.start, it.end)));
+        let room =
+            least(to_leader.into_iter().chain([segment_distance(&other.corners, (start, end))]));
+        room == 0.0 || room < spacing
     }
 
     pub fn is_within(&self, reach: f64, shape: &Shape) -> bool {
@@ -92,7 +104,7 @@ pub fn polygon_distance(a: &[Point], b: &[Point]) -> f64 {
     }
 }
 
-fn segment_distance(polygon: &[Point], (from, to): Segment) -> f64 {
+pub fn segment_distance(polygon: &[Point], (from, to): Segment) -> f64 {
     if holds(polygon, from) || sides(polygon).any(|side| cross(side, (from, to))) {
         return 0.0;
     }
@@ -100,7 +112,18 @@ fn segment_distance(polygon: &[Point], (from, to): Segment) -> f64 {
     least(ends.chain(polygon.iter().map(|&corner| point_distance(corner, (from, to)))))
 }
 
-fn point_distance(point: Point, (a, b): Segment) -> f64 {
+pub fn line_distance(a: Segment, b: Segment) -> f64 {
+    if cross(a, b) {
+        return 0.0;
+    }
+    least(
+        [(a.0, b), (a.1, b), (b.0, a), (b.1, a)]
+            .into_iter()
+            .map(|(end, to)| point_distance(end, to)),
+    )
+}
+
+pub fn point_distance(point: Point, (a, b): Segment) -> f64 {
     let is_past =
         |a: Point, b: Point| (point.x - a.x) * (b.x - a.x) + (point.y - a.y) * (b.y - a.y) <= 0.0;
     if is_past(a, b) || is_past(b, a) {

@@ -1,10 +1,12 @@
 //! Checks a layout against the rules in NOTES.md, by brute force and with geometry of its own.
 mod geometry;
+mod leaders;
 mod obstacles;
 mod places;
 mod reasons;
 
 use geometry::*;
+use leaders::*;
 use mapmaker::range::distance;
 use obstacles::*;
 use places::*;
@@ -32,6 +34,9 @@ pub fn audit(sheet: &Sheet, outcome: &Outcome) {
             (Some(name), Fate::Placed(pose)) if name.pin.is_none() => {
                 labels.push(label(feature, name, *pose))
             }
+            (Some(name), &Fate::WithLeader { pose, leader }) if name.pin.is_none() => {
+                labels.push(Label { leader: Some(leader), ..label(feature, name, pose) })
+            }
             (Some(name), Fate::LeftOut(reason)) if name.pin.is_none() => {
                 left_out.push((feature, name, reason))
             }
@@ -43,7 +48,10 @@ pub fn audit(sheet: &Sheet, outcome: &Outcome) {
     check_warnings(sheet, &labels, &layout.warnings);
     for label in labels.iter().filter(|label| label.name.pin.is_none()) {
         check_clear(sheet, label);
-        check_unmistakable(sheet, label);
+        match label.leader {
+            None => check_unmistakable(sheet, label),
+            Some(leader) => check_leader(sheet, &labels, label, leader),
+        }
         check_place(sheet, &labels, label);
     }
     for (feature, name, reason) in left_out {

@@ -1,5 +1,5 @@
 //! Works out what's wrong with a label's place, whatever the other names do.
-use super::{geometry::*, places::Place};
+use super::{geometry::*, leaders::leader_obstacles, places::Place};
 use std::collections::BTreeSet;
 use stet_hikelabels::*;
 
@@ -24,7 +24,8 @@ pub fn obstacles(sheet: &Sheet, label: &Label, gap: f64) -> BTreeSet<Obstacle> {
     found
 }
 
-/// A place that's otherwise clear needs more room if its trail bends away.
+/// A place that's otherwise clear needs more room if its trail bends away, and so does one with
+/// a leader.
 pub fn obstacles_at(
     sheet: &Sheet,
     feature: usize,
@@ -33,7 +34,9 @@ pub fn obstacles_at(
 ) -> BTreeSet<Obstacle> {
     let label = label(feature, name, place.pose);
     let found = obstacles(sheet, &label, sheet.gap);
-    if found.is_empty() {
+    if let Some(leader) = place.leader {
+        &found | &leader_obstacles(sheet, &label, leader)
+    } else if found.is_empty() {
         rivals_within(sheet, &label, 2.0 * sheet.gap + place.sway)
     } else {
         found
@@ -41,7 +44,7 @@ pub fn obstacles_at(
 }
 
 /// Returns the other summits within `reach` of a label, and for a trail's, the other trails too.
-fn rivals_within(sheet: &Sheet, label: &Label, reach: f64) -> BTreeSet<Obstacle> {
+pub fn rivals_within(sheet: &Sheet, label: &Label, reach: f64) -> BTreeSet<Obstacle> {
     features_within(sheet, label, reach)
         .filter(|&other| is_peak(sheet, other) || !is_peak(sheet, label.feature))
         .map(Obstacle::Neighbor)

@@ -1,5 +1,5 @@
 //! Works out the places that a name has to be tried in, from what NOTES.md says of them.
-use super::{geometry::*, obstacles::obstacles_at};
+use super::{geometry::*, leaders::*, obstacles::obstacles_at};
 use mapmaker::range::distance;
 use std::f64::consts::TAU;
 use stet_hikelabels::*;
@@ -9,6 +9,13 @@ use stet_hikelabels::*;
 pub struct Place {
     pub pose: Pose,
     pub sway: f64,
+    pub leader: Option<Leader>,
+}
+
+impl Place {
+    pub fn label(self, feature: usize, name: &Name) -> Label<'_> {
+        Label { leader: self.leader, ..label(feature, name, self.pose) }
+    }
 }
 
 /// Returns a name's places, in groups that each owe it one spot, or else why it has no place.
@@ -22,6 +29,10 @@ pub fn places(sheet: &Sheet, feature: usize, name: &Name) -> Result<Vec<Vec<Plac
     let mut groups = look(false)?;
     if groups.iter().flatten().all(|&place| !obstacles_at(sheet, feature, name, place).is_empty()) {
         groups.extend(look(true)?);
+    }
+    if allowance(sheet, feature, name).is_some() {
+        let all = groups.concat().into_iter().chain(leader_places(sheet, feature, name));
+        groups = all.map(|place| vec![place]).collect();
     }
     (!groups.is_empty()).then_some(groups).ok_or(Lack::TooWinding)
 }
@@ -42,7 +53,7 @@ fn around(peak: &Peak, name: &Name, gap: f64) -> Vec<Vec<Place>> {
             let x = peak.at.x + cos * (peak.radius + gap) + name.width * f64::from(eighth) / 8.0;
             let y = peak.at.y + sin * (peak.radius + gap) + name.height * down;
             let pose = Pose { center: Point { x, y }, angle: 0.0 };
-            groups.push(vec![Place { pose, sway: 0.0 }]);
+            groups.push(vec![Place { pose, sway: 0.0, leader: None }]);
         }
     }
     groups
@@ -54,7 +65,7 @@ fn closely_around(peak: &Peak, name: &Name, gap: f64) -> Vec<Vec<Place>> {
     let (right, down) = (name.width / 2.0, name.height / 2.0);
     let place = |x: f64, y: f64| {
         let center = Point { x: peak.at.x + x, y: peak.at.y + y };
-        Place { pose: Pose { center, angle: 0.0 }, sway: 0.0 }
+        Place { pose: Pose { center, angle: 0.0 }, sway: 0.0, leader: None }
     };
     let slides = (-16..=16).map(|step| f64::from(step) / 16.0);
     let swings = (1..8).map(|step| (TAU * f64::from(step) / 32.0).sin_cos());
@@ -125,7 +136,7 @@ impl Stretch {
         let Pose { center, angle } = self.chord;
         let down = if is_above { self.top - room } else { self.bottom + room };
         let center = Point { x: center.x - down * angle.sin(), y: center.y + down * angle.cos() };
-        Place { pose: Pose { center, angle }, sway: self.bottom - self.top }
+        Place { pose: Pose { center, angle }, sway: self.bottom - self.top, leader: None }
     }
 }
 
@@ -190,7 +201,7 @@ fn runs_in(frame: Bounds, points: &[Point]) -> Vec<Vec<Point>> {
 }
 
 /// Finds by halving where a segment leaves a convex region.
-fn boundary(mut inside: Point, mut outside: Point, holds: impl Fn(Point) -> bool) -> Point {
+pub fn boundary(mut inside: Point, mut outside: Point, holds: impl Fn(Point) -> bool) -> Point {
     for _ in 0..60 {
         let middle = between(inside, outside, 0.5);
         *(if holds(middle) { &mut inside } else { &mut outside }) = middle;
@@ -198,7 +209,7 @@ fn boundary(mut inside: Point, mut outside: Point, holds: impl Fn(Point) -> bool
     outside
 }
 
-fn between(a: Point, b: Point, share: f64) -> Point {
+pub fn between(a: Point, b: Point, share: f64) -> Point {
     Point { x: a.x + (b.x - a.x) * share, y: a.y + (b.y - a.y) * share }
 }
 

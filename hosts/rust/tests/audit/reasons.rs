@@ -40,25 +40,14 @@ pub fn check_winners(
     name: &Name,
     winners: &[usize],
 ) {
-    let rank = |feature: usize, name: &Name| {
-        (name.pin.is_some(), name.importance, is_peak(sheet, feature))
-    };
-    let stronger = labels.iter().filter(|it| rank(it.feature, it.name) >= rank(feature, name));
-    let takers_of = |place: Place| -> Vec<usize> {
-        let wanted = label(feature, name, place.pose);
-        stronger
-            .clone()
-            .filter(|it| it.crowds(&wanted, sheet.spacing))
-            .map(|it| it.feature)
-            .collect()
-    };
     let is_lost =
         |takers: &Vec<usize>| !takers.is_empty() && takers.iter().all(|it| winners.contains(it));
 
     let mut to_blame = BTreeSet::new();
     for mut group in places(sheet, feature, name).unwrap() {
         group.retain(|&place| obstacles_at(sheet, feature, name, place).is_empty());
-        let takers: Vec<_> = group.iter().map(|&place| takers_of(place)).collect();
+        let takers: Vec<_> =
+            group.iter().map(|&place| takers_of(sheet, labels, feature, name, place)).collect();
         assert!(
             group.is_empty() || takers.iter().any(is_lost),
             "{feature} had room at {:?}",
@@ -71,4 +60,24 @@ pub fn check_winners(
     for winner in winners {
         assert!(to_blame.contains(winner), "{winner} didn't displace {feature}");
     }
+}
+
+/// Returns the other features whose labels are on a place, and may displace this name.
+pub fn takers_of(
+    sheet: &Sheet,
+    labels: &[Label],
+    feature: usize,
+    name: &Name,
+    place: Place,
+) -> Vec<usize> {
+    let rank = |feature: usize, name: &Name| {
+        (name.pin.is_some(), name.importance, is_peak(sheet, feature))
+    };
+    let wanted = place.label(feature, name);
+    labels
+        .iter()
+        .filter(|it| it.feature != feature && rank(it.feature, it.name) >= rank(feature, name))
+        .filter(|it| it.crowds(&wanted, sheet.spacing))
+        .map(|it| it.feature)
+        .collect()
 }
