@@ -46,6 +46,7 @@
 - A leader counts as part of its name. A lesser name moves or goes to let it through, and is then crowded out by its owner.
 - Leaders are tried in 32 directions. Straight above and below, the name also slides as it does beside its summit. The first length is the gap plus a quarter of the name's height, and each step adds that quarter again, or a sixteenth of the length if that's more. The longest only says where the steps stop.
 - A direction is given up once the name runs over the edge, or the leader meets a summit or an area. Each direction and slide offers its shortest clear leader and up to two more, each longer than the last by over 1.9 times the name's height.
+- Once a name has 12 clear places with leaders, it's tried in no more that are over the gap plus 6.1 times its height.
 - Short leaders are preferred, and so are those that cross no trail.
 - A name that may have a leader is blocked only if no place is clear, with a leader or without, and the obstacles include those in its leaders' way. Otherwise, if it's left out, it's crowded out by the names in the way of it or its leaders.
 - The renderer asks for leaders of up to 100 for its major peaks, and draws them thin and solid.

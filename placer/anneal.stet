@@ -71,8 +71,7 @@ fn conflicts_by_bid(contest: Contest, feature: Size) -> List<List<Conflict>> {
 
 fn conflicts_of(contest: Contest, feature: Size, bid: Bid) -> List<Conflict> {
   var conflicts = List<Conflict>()
-  for other in contest.overlapping(bid.label).sorted_by(part => (part.feature, part.number / 64)) {
-    if other.feature == feature { continue }
+  for other in contest.rivals_of(feature, bid).sorted_by(part => (part.feature, part.number / 64)) {
     block = other.number / 64
     if conflicts.last()?.feature != other.feature or conflicts.last()?.block != block {
       conflicts.push(Conflict { feature: other.feature, block, bids: 0 })

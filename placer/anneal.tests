@@ -126,3 +126,33 @@ test "on small crowded maps, lesser names cost greater ones no place, and give t
     expect (seed, tally(entrants, 2)) == (seed, tally(greater, 2))
   }
 }
+
+// Returns how many names are shown, and how many of those without a leader, from the top rank down.
+fn Search.standing(self) -> List<(Int, Int)> {
+  var counts = List.filled(4, (0, 0))
+  for feature, choice in @choices {
+    if choice is none { continue }
+    edit count = counts[3 - @rank(feature).importance]
+    count.0 += 1
+    if not @has_leader(feature) { count.1 += 1 }
+  }
+
+  counts
+}
+
+test "no move costs a name its place, or gives it a leader, for the sake of lesser ones" (
+  seed: u32,
+) {
+  var rng = random.new(seed)
+  contest = Contest.new(List.filled_by(20, _ => {
+    places = List.filled_by(rng.below(4), _ => rng.below(150))
+    entrant(rng.below(4), places, List.filled_by(1 + rng.below(4), _ => rng.below(220)))
+  }))
+
+  var search = Search.new(contest, seed)
+  for _ in 0..500 {
+    (feature, before) = (rng.below(20), search.standing())
+    _ = search.try_move(feature, rng.below(search.bids_open(feature)), 100.0)
+    expect search.standing() >= before
+  }
+}

@@ -43,8 +43,14 @@ pub fn Contest.new(take entrants: List<Entrant>) -> Contest {
 
 fn Contest.label(self, bid: Part) -> read Label { @entrants[bid.feature].bids[bid.number].label }
 
+// Returns the other entrants' bids that meet one of this entrant's.
+pub fn Contest.rivals_of(self, feature: Size, bid: Bid) -> List<Part> {
+  @index.parts_in(bid.label.bounds())
+    .filter(other => other.feature != feature and bid.label.meets(@label(other)))
+}
+
 // Returns every bid that meets a label, whoever made it.
-pub fn Contest.overlapping(self, label: Label) -> List<Part> {
+fn Contest.overlapping(self, label: Label) -> List<Part> {
   claim every feature, entrant in @entrants {
     every number, bid in entrant.bids {
       if label.meets(bid.label) { result.has(Part { feature, number }) }

@@ -64,7 +64,10 @@ pub spec fn is_obstacle(
   }
 }
 
-// Returns all of those. Some may be listed twice.
+// A name that's farther from its own summit needs more room from the others.
+fn room_for(rect: Rect, gap: F64) -> F64 { 2.0 * (gap + rect.half_height) }
+
+// Returns all of those obstacles. Some may be listed twice.
 pub fn obstacles(scene: Scene, feature: Size, rect: Rect, leader: Leader) -> List<Obstacle> {
   require feature < scene.sheet.features.size
 
@@ -75,7 +78,7 @@ pub fn obstacles(scene: Scene, feature: Size, rect: Rect, leader: Leader) -> Lis
   var found = scene.areas_under(leader.rect())
   :peak(peak) = scene.sheet.features[feature].shape else return found
   found.append(scene.rivals_near(feature, leader.carried_to(peak.at), scene.sheet.gap))
-  found.append(scene.rivals_near(feature, rect, 2.0 * (scene.sheet.gap + rect.half_height)))
+  found.append(scene.rivals_near(feature, rect, room_for(rect, scene.sheet.gap)))
   found.append(scene.trails_followed(leader.rect()))
   found
 }
@@ -84,6 +87,14 @@ pub fn obstacles(scene: Scene, feature: Size, rect: Rect, leader: Leader) -> Lis
 // is longer than the last by over this many heights of the name.
 const spots_on_a_ray = 3
 const heights_between_spots = 1.9
+
+// A long leader competes with every name that it passes, which is slow. So a name that has plenty
+// of spots looks no farther than this many of its heights.
+const plenty_of_spots = 12
+const heights_always_tried = 6.1
+
+// A ray that's still being tried, for this many more leaders that are longer than `shortest`.
+data Probe { ray: Ray, shortest: F64, wanted: Int = spots_on_a_ray }
 
 // Returns a name's clear places with a leader, or if none is clear, all that were tried.
 pub fn places(scene: Scene, feature: Size, name: Name) -> List<Spot> {
@@ -95,25 +106,31 @@ pub fn places(scene: Scene, feature: Size, name: Name) -> List<Spot> {
   longest = longest_for(scene.sheet, shape, name) else return []
   :peak(peak) = shape else return []
 
+  gap = scene.sheet.gap
+  var probes = spots.rays(name).map(ray => Probe { ray, shortest: gap }), length = gap
   var clear = List<Spot>(), blocked = List<Spot>()
-  for ray in spots.rays(name) {
-    var wanted = spots_on_a_ray, shortest = scene.sheet.gap, length = scene.sheet.gap
-    while wanted > 0 {
-      length = step_out(length, name) else break
-      pose = ray.pose_at(peak, length)
+  while not probes.is_empty() {
+    length = step_out(length, name) else break
+    if clear.size >= plenty_of_spots and length > gap + heights_always_tried * name.height { break }
+
+    for edit probe in probes {
+      pose = probe.ray.pose_at(peak, length)
       rect = name.rect_at(pose)
       leader = leader_to(peak, rect)
-      if leader.length() > longest { break }
-      if not (leader.length() > shortest) { continue }
+      if leader.length() > longest { probe.wanted = 0 }
+      if not (probe.shortest < leader.length() <= longest) { continue }
 
       if is_clear(scene, feature, rect, leader) {
-        clear.push(Spot { pose, cost: ray.cost + cost_of(scene, name, leader), leader })
-        (wanted, shortest) = (wanted - 1, leader.length() + heights_between_spots * name.height)
+        clear.push(Spot { pose, cost: probe.ray.cost + cost_of(scene, name, leader), leader })
+        probe.wanted -= 1
+        probe.shortest = leader.length() + heights_between_spots * name.height
       } else {
         if clear.is_empty() { blocked.push(Spot { pose, cost: 0.0, leader }) }
-        if is_dead_end(scene, feature, peak, rect, leader) { break }
+        if is_dead_end(scene, feature, peak, rect, leader) { probe.wanted = 0 }
       }
     }
+
+    probes.retain(probe => probe.wanted > 0)
   }
 
   if clear.is_empty() { blocked } else { clear }
@@ -128,7 +145,9 @@ fn step_out(length: F64, name: Name) -> F64? {
 }
 
 fn is_clear(scene: Scene, feature: Size, rect: Rect, leader: Leader) -> Bool {
-  scene.obstacles(feature, rect, scene.sheet.gap).is_empty()
+  // Most places fail the first test, which is the quickest.
+  scene.rivals_near(feature, rect, room_for(rect, scene.sheet.gap)).is_empty()
+    and scene.obstacles(feature, rect, scene.sheet.gap).is_empty()
     and obstacles(scene, feature, rect, leader).is_empty()
 }
 

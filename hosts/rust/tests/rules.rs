@@ -215,31 +215,45 @@ fn pins_that_were_nudged_get_just_the_warnings_that_are_due() {
     assert!(counts.iter().all(|&count| count > 50) && unwarned > 1000, "{counts:?} {unwarned}");
 }
 
-/// Lists the importance of each placed name, and whether it's a peak's.
-fn ranks_shown(sheet: &Sheet) -> Vec<(i64, bool)> {
+/// Lists the importance of each placed name, whether it's a peak's, and whether it has a leader.
+fn ranks_shown(sheet: &Sheet) -> Vec<(i64, bool, bool)> {
     let mut ranks = vec![];
     for (feature, fate) in sheet.features.iter().zip(fates(place_labels(sheet).unwrap())) {
-        if let (Some(name), Fate::Placed(_)) = (&feature.name, fate) {
-            ranks.push((name.importance, matches!(feature.shape, Shape::Peak(_))));
+        if let (Some(name), Fate::Placed(_) | Fate::WithLeader { .. }) = (&feature.name, &fate) {
+            let has_leader = matches!(fate, Fate::WithLeader { .. });
+            ranks.push((name.importance, matches!(feature.shape, Shape::Peak(_)), has_leader));
         }
     }
     ranks.sort();
     ranks
 }
 
+/// Whether the same ranks are shown, with as many leaders, once the lesser names are taken away.
+fn is_as_if_without_lesser_names(mut sheet: Sheet) -> bool {
+    let mut with_lesser = ranks_shown(&sheet);
+    (1..=3).all(|least| {
+        for Feature { name, .. } in &mut sheet.features {
+            name.take_if(|name| name.importance < least && name.pin.is_none());
+        }
+        with_lesser.retain(|&(importance, ..)| importance >= least);
+        with_lesser == ranks_shown(&sheet)
+    })
+}
+
 #[test]
 fn as_many_names_of_each_rank_are_shown_as_if_there_were_no_lesser_ones() {
     for seed in 0..40 {
-        let mut sheet = jumble(seed, 150, 1800.0);
-        let mut with_lesser = ranks_shown(&sheet);
-        for least in 1..=3 {
-            for Feature { name, .. } in &mut sheet.features {
-                name.take_if(|name| name.importance < least && name.pin.is_none());
-            }
-            with_lesser.retain(|&(importance, _)| importance >= least);
-            assert_eq!(with_lesser, ranks_shown(&sheet), "seed {seed}");
-        }
+        assert!(is_as_if_without_lesser_names(jumble(seed, 150, 1800.0)), "seed {seed}");
     }
+}
+
+/// No move gives up a greater name's place, which anneal.tests checks exactly. But the last cooling
+/// may still gain one by luck, and its luck isn't the same once some names are taken away.
+#[test]
+fn the_same_is_nearly_always_so_when_every_peak_may_have_a_leader() {
+    let sheet = |seed: u64| with_leaders(jumble(seed, 100, 1800.0), 60.0, 0);
+    let differing = (0..40).filter(|&seed| !is_as_if_without_lesser_names(sheet(seed))).count();
+    assert!(differing <= 4, "{differing}");
 }
 
 #[test]

@@ -116,3 +116,20 @@ fn the_time_to_list_a_names_neighbors_grows_no_faster_than_the_list() {
         assert_at_most(5.0 * 25.0, &with_neighbors(25 * 2000), &with_neighbors(2000));
     }
 }
+
+#[test]
+fn a_generous_longest_leader_costs_little() {
+    // The first names fit between the summits. The second only fit outside them all.
+    for width in [40.0, 400.0] {
+        let asking_for = |longest: f64| {
+            let mut sheet = summits();
+            sheet.features.truncate(300);
+            for feature in &mut sheet.features {
+                feature.name = Some(Name::with_defaults(width, width / 4.0, 1));
+            }
+            let frame = Bounds { left: -1e12, top: -1e12, right: 1e12, bottom: 1e12 };
+            Sheet { frame, leaders: Some(Leaders { longest, least_importance: 1 }), ..sheet }
+        };
+        assert_at_most(10.0, &asking_for(1e12), &asking_for(6.0 * width / 4.0));
+    }
+}

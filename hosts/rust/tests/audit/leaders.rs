@@ -20,7 +20,7 @@ pub fn leader_places(sheet: &Sheet, feature: usize, name: &Name) -> Vec<Place> {
     let lengths = std::iter::successors(Some(sheet.gap), step).skip(1);
     let lengths: Vec<_> = lengths.take_while(|&length| length <= longest).collect();
 
-    let mut found = vec![];
+    let (mut found, mut clear_lengths) = (vec![], vec![]);
     for direction in 0..32 {
         let (sin, cos) = (TAU * f64::from(direction) / 32.0).sin_cos();
         let out = |far: f64| Point { x: peak.at.x + cos * far, y: peak.at.y + sin * far };
@@ -37,7 +37,7 @@ pub fn leader_places(sheet: &Sheet, feature: usize, name: &Name) -> Vec<Place> {
                 let center = Point { x, y: leader.end.y + name.height * down };
                 let place =
                     Place { pose: Pose { center, angle: 0.0 }, sway: 0.0, leader: Some(leader) };
-                found.push(place);
+                found.push((length, place));
 
                 let obstacles = obstacles_at(sheet, feature, name, place);
                 if obstacles.is_empty() {
@@ -49,9 +49,14 @@ pub fn leader_places(sheet: &Sheet, feature: usize, name: &Name) -> Vec<Place> {
                     break;
                 }
             }
+            clear_lengths.extend(offered);
         }
     }
-    found
+
+    clear_lengths.sort_by(f64::total_cmp);
+    let twelfth = *clear_lengths.get(11).unwrap_or(&f64::INFINITY);
+    let farthest = twelfth.max(sheet.gap + 6.1 * name.height);
+    found.into_iter().filter(|&(length, _)| length <= farthest).map(|(_, place)| place).collect()
 }
 
 /// Returns the summits and areas that a leader can't pass.
