@@ -28,6 +28,8 @@ export fn place_labels(sheet: Sheet) -> Outcome {
   layout = Layout { fates: decide(scene, offers), warnings: warnings_in(scene) }
   proof rules.full_offers_give_true_reasons(scene, offers, layout.fates)
   proof rules.true_reasons_spare_peaks(scene, layout.fates)
+  proof rules.full_offers_make_leaders_a_last_resort(scene, offers, layout.fates)
+  proof rules.labels_apart_keep_leaders_apart(sheet, layout.fates)
 
   clashes = pins.clashes(sheet.features)
   if clashes.is_empty() { :finished(layout) } else { :draft(layout, clashes) }
@@ -49,6 +51,9 @@ spec fn keeps_the_rules(scene: Scene, offers: [Offer], fates: [Fate]) -> Bool {
     and rules.blames_fairly(sheet, fates)
     and rules.gives_true_reasons(scene, fates)
     and rules.spares_peaks(scene, fates)
+    and rules.uses_allowed_leaders(scene, fates)
+    and rules.keeps_leaders_apart(sheet, fates)
+    and rules.leads_as_a_last_resort(scene, fates)
 }
 
 // Returns each feature's offer. A pin's one spot is where it's pinned.
@@ -89,6 +94,8 @@ fn decide(scene: Scene, offers: [Offer]) -> List<Fate> {
   claim rules.leaves_out_fairly(scene.sheet, offers, result)
   claim rules.blames_fairly(scene.sheet, result)
   claim rules.names_the_winners(scene.sheet, offers, result)
+  claim rules.uses_allowed_leaders(scene, result)
+  claim rules.leads_fairly(scene.sheet, offers, result)
 
   sheet = scene.sheet
   contest =

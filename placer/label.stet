@@ -38,6 +38,12 @@ pub fn Label.text(self) -> Rect { @footprint.resized(@width, @height) }
 
 // Whether the two can't both be on the map.
 pub fn Label.meets(self, other: Label) -> Bool {
+  // The rules rely on this to keep names apart, and to say which are in each other's way.
+  claim if @footprint.overlaps(other.footprint) { result }
+  claim if @leader is none and other.leader is none {
+    result == @footprint.overlaps(other.footprint)
+  }
+
   claim if result { @bounds().meets(other.bounds()) }
 
   @footprint.overlaps(other.footprint) or @leads_into(other) or other.leads_into(self)

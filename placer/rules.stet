@@ -4,9 +4,9 @@
 part proofs/rules
 
 import ./geometry { Rect, Stroke }
-import ./label { Label }
+import ./label { Label, Leader }
 import ./layout { Fate, Reason, Warning }
-import ./offers { Offer, are_blocked, groups_due, is_allowed, is_clear, is_full }
+import ./offers { Offer, are_blocked, groups_due, is_allowed, is_allowed_with, is_clear, is_full }
 import ./scene { Scene, is_apart }
 import ./sheet { Feature, Name, Peak, Pose, Sheet }
 import ./spots { Spot, is_on_the_map, is_owed, places }
@@ -26,32 +26,61 @@ pub spec fn accounts_for(feature: Feature, fate: Fate) -> Bool {
   }
 }
 
-// Whether a feature's label is on the map, and meets this one.
+// Whether a feature's label is on the map, and meets this one. A leader is part of its label.
 pub spec fn is_in_the_way(sheet: Sheet, feature: Feature, fate: Fate, label: Label) -> Bool {
   feature.name is some(name)
-    and fate is :pinned(pose) | :placed(pose)
-    and label.meets(Label(name, pose, none, sheet.spacing))
+    and fate is :pinned(pose) | :placed(pose) | :with_leader(pose, _)
+    and label.meets(Label(name, pose, leader_in(fate), sheet.spacing))
 }
 
-// A name that the library placed overlaps no other label, pinned or placed.
+spec fn leader_in(fate: Fate) -> Leader? {
+  if fate is :with_leader(_, leader) { leader } else { none }
+}
+
+// A name that the library placed meets no other label, pinned or placed.
 pub spec fn keeps_labels_apart(sheet: Sheet, fates: [Fate]) -> Bool {
   fates.size == sheet.features.size and every at, feature in sheet.features {
-    if feature.name is some(name) and fates[at] is :placed(pose) {
+    if feature.name is some(name) and fates[at] is :placed(pose) | :with_leader(pose, _) {
+      label = Label(name, pose, leader_in(fates[at]), sheet.spacing)
       every other_at, other in sheet.features {
-        other_at == at
-          or not is_in_the_way(
-            sheet,
-            other,
-            fates[other_at],
-            Label(name, pose, none, sheet.spacing),
-          )
+        other_at == at or not is_in_the_way(sheet, other, fates[other_at], label)
       }
     }
   }
 }
 
-// A name that the library placed is in the frame, off the clear areas, beside its own feature and
-// away from its rivals. A peak's name doesn't lie along a trail.
+// A hiker who follows a leader comes to no other name and no other leader.
+pub spec fn keeps_leaders_apart(sheet: Sheet, fates: [Fate]) -> Bool {
+  fates.size == sheet.features.size and every at, fate in fates {
+    if fate is :with_leader(_, leader) {
+      every other_at, other in sheet.features {
+        other_at == at or passes_by(leader, other, fates[other_at], sheet.spacing)
+      }
+    }
+  }
+}
+
+spec fn passes_by(leader: Leader, feature: Feature, fate: Fate, spacing: F64) -> Bool {
+  name = feature.name else return true
+  match fate {
+    :unnamed | :left_out(_) => true
+    :pinned(pose) | :placed(pose) => not leader.crowds(name.rect_at(pose), spacing)
+    :with_leader(pose, other) =>
+      not leader.crowds(name.rect_at(pose), spacing) and not leader.crowds(other.rect(), spacing)
+  }
+}
+
+// Each leader is one that's allowed, and so is the place of its name.
+pub spec fn uses_allowed_leaders(scene: Scene, fates: [Fate]) -> Bool {
+  fates.size == scene.sheet.features.size and every at, feature in scene.sheet.features {
+    if feature.name is some(name) and fates[at] is :with_leader(pose, leader) {
+      is_allowed_with(scene, at, name, pose, leader)
+    }
+  }
+}
+
+// A name that the library placed with no leader is in the frame, off the clear areas, beside its
+// own feature and away from its rivals. A peak's name doesn't lie along a trail.
 pub spec fn uses_allowed_places(scene: Scene, fates: [Fate]) -> Bool {
   fates.size == scene.sheet.features.size and every at, feature in scene.sheet.features {
     if feature.name is some(name) and fates[at] is :placed(pose) {
@@ -104,7 +133,7 @@ pub spec fn leaves_out_fairly(sheet: Sheet, offers: [Offer], fates: [Fate]) -> B
                   sheet,
                   other,
                   fates[other_at],
-                  Label(name, spot.pose, none, sheet.spacing),
+                  Label(name, spot.pose, spot.leader, sheet.spacing),
                 )
             }
           }
@@ -113,13 +142,38 @@ pub spec fn leaves_out_fairly(sheet: Sheet, offers: [Offer], fates: [Fate]) -> B
     }
 }
 
+// A name has a leader only if each of its spots without one is taken by a name that may displace
+// it.
+pub spec fn leads_fairly(sheet: Sheet, offers: [Offer], fates: [Fate]) -> Bool {
+  fates.size == sheet.features.size
+    and offers.size == fates.size
+    and every at, feature in sheet.features {
+      if feature.name is some(name) and fates[at] is :with_leader(_, _) {
+        offers[at] is :spots(list) and every spot in list {
+          spot.leader is not none or is_lost(sheet, fates, at, name, spot.pose)
+        }
+      }
+    }
+}
+
+// Whether a place with no leader is taken by another name, which may displace this one.
+spec fn is_lost(sheet: Sheet, fates: [Fate], at: Size, name: Name, pose: Pose) -> Bool {
+  require fates.size == sheet.features.size, at < fates.size
+
+  any winner, other in sheet.features {
+    winner != at
+      and may_displace(other, sheet.features[at])
+      and is_on(sheet, fates, winner, name, pose, none)
+  }
+}
+
 // She's never told that a name lost its place to a lesser one, or to one that isn't on the map.
 pub spec fn blames_fairly(sheet: Sheet, fates: [Fate]) -> Bool {
   fates.size == sheet.features.size and every at, feature in sheet.features {
     if fates[at] is :left_out(:crowded_out(winners)) {
       every winner in winners {
         winner < fates.size
-          and fates[winner] is :pinned(_) | :placed(_)
+          and fates[winner] is :pinned(_) | :placed(_) | :with_leader(_, _)
           and may_displace(sheet.features[winner], feature)
       }
     }
@@ -143,10 +197,10 @@ spec fn took_all(sheet: Sheet, fates: [Fate], winners: [Size], name: Name, list:
   require fates.size == sheet.features.size
 
   (every spot in list {
-    any winner in winners { is_on(sheet, fates, winner, name, spot.pose) }
+    any winner in winners { is_on(sheet, fates, winner, name, spot.pose, spot.leader) }
   })
     and every winner in winners {
-      any spot in list { is_on(sheet, fates, winner, name, spot.pose) }
+      any spot in list { is_on(sheet, fates, winner, name, spot.pose, spot.leader) }
     }
 }
 
@@ -212,12 +266,20 @@ spec fn took_from(
   require fates.size == scene.sheet.features.size, at < fates.size
 
   any place in group {
-    is_clear(scene, at, name, place) and is_on(scene.sheet, fates, winner, name, place.pose)
+    is_clear(scene, at, name, place)
+      and is_on(scene.sheet, fates, winner, name, place.pose, place.leader)
   }
 }
 
 // Whether a feature's label is in the way of a name in this pose.
-spec fn is_on(sheet: Sheet, fates: [Fate], feature: Size, name: Name, pose: Pose) -> Bool {
+spec fn is_on(
+  sheet: Sheet,
+  fates: [Fate],
+  feature: Size,
+  name: Name,
+  pose: Pose,
+  leader: Leader?,
+) -> Bool {
   require fates.size == sheet.features.size
 
   feature < fates.size
@@ -225,7 +287,7 @@ spec fn is_on(sheet: Sheet, fates: [Fate], feature: Size, name: Name, pose: Pose
       sheet,
       sheet.features[feature],
       fates[feature],
-      Label(name, pose, none, sheet.spacing),
+      Label(name, pose, leader, sheet.spacing),
     )
 }
 
@@ -243,15 +305,24 @@ pub spec fn spares_peaks(scene: Scene, fates: [Fate]) -> Bool {
   }
 }
 
+// The same has to be so before its name is given a leader.
+pub spec fn leads_as_a_last_resort(scene: Scene, fates: [Fate]) -> Bool {
+  fates.size == scene.sheet.features.size and every at, feature in scene.sheet.features {
+    if feature.shape is :peak(peak)
+        and feature.name is some(name)
+        and fates[at] is :with_leader(_, _) {
+      has_no_room(scene, fates, at, peak, name)
+    }
+  }
+}
+
 spec fn has_no_room(scene: Scene, fates: [Fate], at: Size, peak: Peak, name: Name) -> Bool {
   require fates.size == scene.sheet.features.size, at < fates.size
 
   sheet = scene.sheet
   every pose: Pose {
     if is_owed(peak, name, sheet.gap, pose) and is_allowed(scene, at, name.rect_at(pose)) {
-      any winner, other in sheet.features {
-        may_displace(other, sheet.features[at]) and is_on(sheet, fates, winner, name, pose)
-      }
+      is_lost(sheet, fates, at, name, pose)
     }
   }
 }

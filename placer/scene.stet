@@ -220,6 +220,13 @@ pub fn Scene.trails_followed(self, line: Rect) -> List<Obstacle> {
 }
 
 fn Scene.trails_near(self, rect: Rect, distance: F64) -> List<Obstacle> {
+  claim every obstacle: Obstacle {
+    result.has(obstacle)
+      == (obstacle is :neighbor(at) and is_trail_within(@sheet.features, at, rect, distance))
+  }
+
+  claim if result.is_empty() { @trail_ink_near(rect, distance).is_empty() }
+
   @features_near(rect, distance).filter(at => not @is_peak(at)).map(at => Obstacle.neighbor(at))
 }
 

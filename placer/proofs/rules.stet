@@ -114,6 +114,7 @@ proof fn true_reason_leaves_no_room(
   require fates.size == scene.sheet.features.size, at < fates.size
   require scene.sheet.features[at].shape is :peak(summit) and identical(summit, peak)
   require is_on_the_map(scene.sheet.frame, peak), is_true_reason(scene, fates, at, name, reason)
+  require fates[at] is :left_out(_)
   require if reason is :crowded_out(winners) {
     every winner in winners {
       winner < fates.size and may_displace(scene.sheet.features[winner], scene.sheet.features[at])
@@ -123,7 +124,7 @@ proof fn true_reason_leaves_no_room(
   claim has_no_room(scene, fates, at, peak, name)
 
   prove every spot: Spot {
-    if spot.sway == 0.0 and is_allowed(scene, at, name.rect_at(spot.pose)) {
+    if spot.sway == 0.0 and spot.leader is none and is_allowed(scene, at, name.rect_at(spot.pose)) {
       is_clear(scene, at, name, spot)
     }
   } by {
@@ -134,18 +135,90 @@ proof fn true_reason_leaves_no_room(
   prove spots.are_around(scene.sheet, peak, name, found)
   if found is :groups(groups) {
     prove every group in groups {
-      if group is [spot] and spot.sway == 0.0 and is_allowed(scene, at, name.rect_at(spot.pose)) {
-        any winner, other in scene.sheet.features {
-          may_displace(other, scene.sheet.features[at])
-            and is_on(scene.sheet, fates, winner, name, spot.pose)
-        }
+      if group is [spot]
+          and spot.sway == 0.0
+          and spot.leader is none
+          and is_allowed(scene, at, name.rect_at(spot.pose)) {
+        is_lost(scene.sheet, fates, at, name, spot.pose)
       }
     } by {
-      if group is [spot] and spot.sway == 0.0 and is_allowed(scene, at, name.rect_at(spot.pose)) {
+      if group is [spot]
+          and spot.sway == 0.0
+          and spot.leader is none
+          and is_allowed(scene, at, name.rect_at(spot.pose)) {
         prove is_clear(scene, at, name, group[0])
         prove reason is :crowded_out(winners)
           and any winner in winners { took_from(scene, fates, winner, at, name, group) }
       }
     }
   }
+}
+
+pub proof fn full_offers_make_leaders_a_last_resort(scene: Scene, offers: [Offer], fates: [Fate]) {
+  require are_full(scene, offers), accounts_for_all(scene.sheet, fates)
+  require leads_fairly(scene.sheet, offers, fates)
+
+  claim leads_as_a_last_resort(scene, fates)
+
+  prove every at, feature in scene.sheet.features {
+    if feature.shape is :peak(peak)
+        and feature.name is some(name)
+        and fates[at] is :with_leader(_, _) {
+      has_no_room(scene, fates, at, peak, name)
+    }
+  } by {
+    if feature.shape is :peak(peak)
+        and feature.name is some(name)
+        and fates[at] is :with_leader(_, _)
+        and offers[at] is :spots(list) {
+      losing_all_leaves_no_room(scene, fates, at, peak, name, list)
+    }
+  }
+}
+
+proof fn losing_all_leaves_no_room(
+  scene: Scene,
+  fates: [Fate],
+  at: Size,
+  peak: Peak,
+  name: Name,
+  list: List<Spot>,
+) {
+  require fates.size == scene.sheet.features.size, at < fates.size
+  require scene.sheet.features[at].shape is :peak(summit) and identical(summit, peak)
+  require is_full(scene, at, name, :spots(list))
+  require every spot in list {
+    spot.leader is not none or is_lost(scene.sheet, fates, at, name, spot.pose)
+  }
+
+  claim has_no_room(scene, fates, at, peak, name)
+
+  spec found = places(scene.sheet, scene.sheet.features[at].shape, name)
+  prove spots.are_around(scene.sheet, peak, name, found)
+  if found is :groups(groups) {
+    prove every group in groups {
+      if group is [spot]
+          and spot.sway == 0.0
+          and spot.leader is none
+          and is_allowed(scene, at, name.rect_at(spot.pose)) {
+        is_lost(scene.sheet, fates, at, name, spot.pose)
+      }
+    } by {
+      if group is [spot]
+          and spot.sway == 0.0
+          and spot.leader is none
+          and is_allowed(scene, at, name.rect_at(spot.pose)) {
+        offers.allowed_is_clear(scene, at, name, spot)
+        prove any offered in list {
+          identical(offered.pose, spot.pose) and offered.leader is none
+        }
+      }
+    }
+  }
+}
+
+pub proof fn labels_apart_keep_leaders_apart(sheet: Sheet, fates: [Fate]) {
+  require accounts_for_all(sheet, fates), keeps_labels_apart(sheet, fates)
+
+  claim keeps_leaders_apart(sheet, fates)
 }
