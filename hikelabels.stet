@@ -112,6 +112,19 @@ fn decide(scene: Scene, offers: [Offer]) -> List<Fate> {
     }
   }
 
+  // So the contest's last resort is the map's.
+  prove every at, feature in sheet.features {
+    if fates[at] is :with_leader(_, _) and offers[at] is :spots(list) {
+      every number, spot in list {
+        spot.leader is not none or any other, rival in contest.entrants {
+          other != at
+            and rules.may_displace(sheet.features[other], feature)
+            and blocks(rival, choices[other], contest.entrants[at].bids[number].label)
+        }
+      }
+    }
+  }
+
   fates
 }
 

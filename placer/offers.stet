@@ -216,7 +216,6 @@ pub fn offer_for(scene: Scene, feature: Size, name: Name) -> Offer {
       offer = best_of(scene, feature, name, usual)
       further = further_groups(scene, feature, name, needs_closer_look: offer is :lacking(_))
       prove identical(groups_due(scene, feature, name, usual), usual + further)
-      prove if further.is_empty() { identical(usual + further, usual) }
       if further.is_empty() { offer } else { best_of(scene, feature, name, usual + further) }
     }
   }
