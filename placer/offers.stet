@@ -149,7 +149,10 @@ pub spec fn groups_due(
     any place in group { is_clear(scene, feature, name, place) }
   }
 
-  usual + further_groups(scene, feature, name, needs_closer_look: not has_clear)
+  shape = scene.sheet.features[feature].shape
+  closer = if has_clear { [] } else { closer_places(scene.sheet, shape, name) }
+  if leaders.longest_for(scene.sheet, shape, name) is none { return usual + closer }
+  usual + (closer.flat_map(group => group) + leaders.places(scene, feature, name)).map(it => [it])
 }
 
 // Whether an offer withholds nothing, and gives the true reason if it has no spot.
