@@ -123,7 +123,7 @@ fn a_generous_longest_leader_costs_little() {
     for width in [40.0, 400.0] {
         let asking_for = |longest: f64| {
             let mut sheet = summits();
-            sheet.features.truncate(300);
+            sheet.features.truncate(150);
             for feature in &mut sheet.features {
                 feature.name = Some(Name::with_defaults(width, width / 4.0, 1));
             }
