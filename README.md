@@ -7,7 +7,7 @@ Build the crate, and then have the small renderer in hosts/rust draw an invented
     stet release --lib rust hikelabels.stet -o dist/rust
     cargo run --release --manifest-path hosts/rust/Cargo.toml > dist/range.svg
 
-It lists the names that it left out, and why. Add a number after `Cargo.toml` for another range.
+It lists the names that it left out, and why. Add a number after `Cargo.toml` for another range. In range 9, two major peaks are named with leader lines.
 
 ## Calling it
 Add `stet_hikelabels = { path = "dist/rust" }` to your dependencies.
@@ -34,6 +34,7 @@ fn main() -> Result<(), stet::CallError> {
             for (text, fate) in ["Mount Orrin", "Goat Path"].iter().zip(layout.fates) {
                 match fate {
                     Fate::Placed(pose) | Fate::Pinned(pose) => println!("{text} at {pose:?}"),
+                    Fate::WithLeader { pose, leader } => println!("{text} at {pose:?}, {leader:?}"),
                     Fate::LeftOut(reason) => println!("{text} is left out: {reason:?}"),
                     Fate::Unnamed => {}
                 }
@@ -50,12 +51,13 @@ fn main() -> Result<(), stet::CallError> {
 - Use any one unit, with y growing downward. A `Pose` is the center of the text, and its angle in radians clockwise.
 - Pass summits and trails that have no name too, so that other names keep away from them.
 - A `Sheet` also has the `gap` from a feature to its name, the `spacing` between names, the number of annealing `sweeps` and a `seed`. The same sheet always gives the same layout.
+- To name hemmed-in peaks, set the sheet's `leaders` to `Some(Leaders { longest, least_importance })`. A peak of that importance or more whose name can't stand beside it may then come back `WithLeader`. Draw the name at its pose, and a thin line from the leader's `start` to its `end`.
 - A NaN, a number beyond 1e12 or a name of no size is refused, with an error that says where it is.
 
-A crowded map of 1,000 features takes about 0.3 s, one of 10,000 takes 3 s, and one of 100,000 takes 45 s. A `spacing` that's many times a name's size makes far more names compete, and costs more time and memory. Many named routes along one path are slow too: 10 take about 1 s, and 100 take nearly a minute.
+A crowded map of 1,000 features takes about 0.3 s, one of 10,000 takes 3 s, and one of 100,000 takes 45 s. A `spacing` that's many times a name's size makes far more names compete, and costs more time and memory. Many named routes along one path are slow too: 10 take about 1 s, and 100 take nearly a minute. Each peak that may have a leader adds about 2 ms, whether or not it needs one. A `longest` of 1e12 takes up to about twice as long as one of a few names' heights.
 
 ## How it works
-Each peak is offered up to 28 spots around its summit, and each trail up to 48 beside its gentler stretches. Spots that could be misread are thrown out, and the rest are scored. If none is left, the places in between are tried too. Annealing arranges the names one level of importance at a time, and then all together. A last pass hands out the room from the most important name down, and takes annealing's choices only as wishes.
+Each peak is offered up to 28 spots around its summit, and each trail up to 48 beside its gentler stretches. Spots that could be misread are thrown out, and the rest are scored. If none is left, the places in between are tried too. A peak that may have a leader is also offered spots in open ground, in 32 directions, as a last resort. Annealing arranges the names one level of importance at a time, and then all together. A last pass hands out the room from the most important name down, and takes annealing's choices only as wishes.
 
 ## What's proved
 These hold for every call of `place_labels` that returns. placer/rules.stet states them.
@@ -63,9 +65,16 @@ These hold for every call of `place_labels` that returns. placer/rules.stet stat
 Names on the map:
 - No name that the library places overlaps any other label.
 - A placed name is inside the frame, and touches no area to keep clear.
-- A placed name is beside its own feature: more than half the gap from it, and within the gap plus a hundredth of the name's height. That's checked of each spot on every call, and a spot that fails isn't offered.
-- It's more than twice the gap plus half its height from every other summit, and so nearer its own feature than any of those. The same goes for a trail's name and every other trail.
+- A placed name with no leader is beside its own feature: more than half the gap from it, and within the gap plus a hundredth of the name's height. That's checked of each spot on every call, and a spot that fails isn't offered.
+- Such a name is more than twice the gap plus half its height from every other summit, and so nearer its own feature than any of those. The same goes for a trail's name and every other trail.
 - A peak's name has trails through it, or within the gap of it, for at most half its width. So a trail may still cross it, or run beside it just beyond the gap.
+
+Leaders:
+- Only an unpinned name of a summit in the frame has one, and only if the sheet asks for leaders for its importance. The name is level, and the leader is longer than the gap and no longer than the longest. That's checked of each spot on every call.
+- No leader touches another label or another leader, or is nearer to one than the spacing.
+- A leader touches no area to keep clear, and is within the gap of trails for at most half its length. Carried on to its summit's center, it's more than the gap from every other summit.
+- Its name is more than twice the gap plus its whole height from every other summit. It keeps the rules above on other labels, the frame, clear areas and trails.
+- A name has a leader only if each of the 28 usual places around its summit breaks a rule, or is taken by a pin or by another name that's at least as important, or by that name's leader.
 
 Pins:
 - Pins come back exactly as they were given. Every two that overlap are reported, and no others, and the map is `Finished` just when there are none.
@@ -75,22 +84,25 @@ Names that are left out:
 - Every name is pinned, placed or left out with a reason.
 - A summit in the frame loses its name only if each of the 28 usual places around it breaks one of the rules above, or is taken by a pin or by a name that's at least as important. The claim lists those places itself, so the library can't offer fewer.
 - A trail's name is tried on both sides of each gentle stretch that was found at first. It's `CrowdedOut` only if each side of each section that has a clear place lost one to such a name. Other places in that section may be free.
-- Only such names are blamed, and each of them is on one of the name's clear places.
+- Only such names are blamed, and each of them is on one of the name's clear places. A leader counts as part of its name, so a lesser name's leader is never the reason.
+- A name that may have a leader is `CrowdedOut` only if each clear place that was found for one is taken by such a name too.
 - A name is `Blocked` only after a closer look, and only if every place that was tried has one of the listed obstacles in its way, and each of those is really in the way of some place.
 - A name is `OffTheMap` only if its summit or all of its trail is outside the frame. It's `TooShort` only if its trail has under two points, or each run inside the frame is shorter than the name. Only a trail with a long enough run is called `TooWinding`.
 
 ## Where the proofs stop
-- They rest on the library's own float geometry, which says what overlaps, what's near and how much of a name a trail runs along. That's only tested.
+- They rest on the library's own float geometry, which says what overlaps, what's near and how much of a name or a leader a trail runs along. That's only tested.
 - Cutting a trail into runs and measuring them, finding its gentle stretches and laying a name beside one are only tested. So it isn't proved that a `TooWinding` trail has no gentle stretch. One that only just fits can be missed, and so can a longer one on a track that's thousands of times the length of its name, counting its jitter.
 - Which places a closer look tries is only tested, and a sliver of room between two of them is missed.
-- They don't say that a name which is in the way couldn't have gone elsewhere. That's up to the annealing.
+- Which places are tried with a leader is only tested, and so is working out its two ends. So it isn't proved that a `Blocked` name has no place with a leader, or that a more generous `longest` never loses one. That a name is offered every clear place of a closer look before a leader is only tested too.
+- They don't say that a name which is in the way couldn't have gone elsewhere. That's up to the annealing, and it's only tested that none of its moves costs a name its place, or gives it a leader, for the sake of lesser ones.
 
 ## What's only tested
 The Rust tests audit hundreds of drawn maps by brute force, with geometry of their own, and test/hosts.sh runs them. The audit works out each name's places for itself, and checks every placed name, reason, clash and warning against what it finds. Besides the jobs above, these are only tested:
 
 - That a placed name is upright, that a trail's name keeps extra room where its trail bends away, and that no warning is given twice.
-- How good the arrangement is. On 40 crowded maps, as many names of each importance are shown as if there were no lesser ones. It isn't always the best: on 2,000 small crowded cases that are also solved by brute force, it keeps as many top names as fit in every one, and the best set of names in at least 1,990.
-- That finely surveyed shores and trails cost little more time than coarse ones.
+- How good the arrangement is. On 40 crowded maps, as many names of each importance are shown as if there were no lesser ones. Where every peak may have a leader, that's so on at least 36 of 40, and with as many leaders. The rest differ either way, by the annealing's luck. It isn't always the best: on 2,000 small crowded cases that are also solved by brute force, it keeps as many top names as fit in every one, and the best set of names in at least 1,990.
+- That short leaders are preferred, and those that cross no trail, and that every major peak is named in the first 60 invented ranges.
+- That finely surveyed shores and trails cost little more time than coarse ones, and a generous `longest` little more than a short one.
 - That no call panics, on numbers from the ends of their ranges and on very large maps.
 - The renderer.
 
