@@ -1,5 +1,6 @@
 //! Real maps come with finely surveyed shores and trails. These tests compare the times that two
 //! sheets take, so that they don't depend on the speed of the machine.
+use mapmaker::range::Dice;
 use std::f64::consts::TAU;
 use std::time::Instant;
 use stet_hikelabels::*;
@@ -119,17 +120,18 @@ fn the_time_to_list_a_names_neighbors_grows_no_faster_than_the_list() {
 
 #[test]
 fn a_generous_longest_leader_costs_little() {
-    // The first names fit between the summits. The second only fit outside them all.
-    for width in [40.0, 400.0] {
-        let asking_for = |longest: f64| {
-            let mut sheet = summits();
-            sheet.features.truncate(150);
-            for feature in &mut sheet.features {
-                feature.name = Some(Name::with_defaults(width, width / 4.0, 1));
-            }
-            let frame = Bounds { left: -1e12, top: -1e12, right: 1e12, bottom: 1e12 };
-            Sheet { frame, leaders: Some(Leaders { longest, least_importance: 1 }), ..sheet }
-        };
-        assert_at_most(10.0, &asking_for(1e12), &asking_for(6.0 * width / 4.0));
-    }
+    // Among scattered summits, a leader can run a long way before it meets one.
+    let dice = &mut Dice(1);
+    let summit = |_| {
+        let at = Point { x: dice.between(0.0, 800.0), y: dice.between(0.0, 800.0) };
+        let shape = Shape::Peak(Peak { at, radius: 1.0 });
+        Feature { shape, name: Some(Name::with_defaults(60.0, 10.0, 1)) }
+    };
+    let frame = Bounds { left: -1e12, top: -1e12, right: 1e12, bottom: 1e12 };
+    let sheet = Sheet { frame, features: (0..250).map(summit).collect(), gap: 0.5, ..summits() };
+    let asking_for = |longest: f64| Sheet {
+        leaders: Some(Leaders { longest, least_importance: 1 }),
+        ..sheet.clone()
+    };
+    assert_at_most(4.0, &asking_for(1e12), &asking_for(60.0));
 }
