@@ -1,8 +1,7 @@
 # Notes
 
 ## Open questions about the spec
-- **Does a place between a name's spots rule out a leader?** No. A name's places beside its summit are the 28 usual ones, and if all of those are blocked, those of the closer look too. So just as a name can be crowded out while a place between its usual ones is free, it can have a leader then. The alternative is over a hundred more spots for each name that may have a leader, which is slower.
-- **Should a leader be tried at exactly the longest length?** It isn't, since a more generous longest would then skip that length and could lose the name. So a name that only fits within a step of the longest is missed.
+- **How far from other summits must a name stay once a pixel has moved it away from its own?** With a coarse pixel, the usual room would let it stand nearer a neighbor than its own summit, and rule 3 forbids that. So it's judged as a pin is: its distance from its own summit counts as its gap. Asking only that it be nearest its own would show more names on a very coarse screen, some of them almost midway between two summits.
 
 ## Rules that must always hold
 1. No two labels overlap in a finished map.
@@ -14,6 +13,7 @@
 7. No leader touches another name, another leader, another summit or an area to keep clear.
 8. A name has a leader only when it can't stand beside its summit, and never because of a lesser name that isn't pinned.
 9. No name loses its place to a lesser name's leader.
+10. With a pixel size, every peak's name that the library places starts on a whole pixel.
 
 ## Other rules
 - Her importance decides between two names, so a major trail outranks a minor peak. A peak only wins a tie.
@@ -40,13 +40,23 @@
 ### Leaders
 - A sheet may give the longest leader, and the least importance that earns one. Only an unpinned name of a summit in the frame, of that importance or more, may have one.
 - A leader is a last resort. Each of the name's places beside its summit must be blocked, or taken by a pin or by a name that may displace it. If such a name needs the closer look, it's offered every clear place of it.
+- A name's places beside its summit are the 28 usual ones, and if all of those are blocked, those of the closer look too. So it can have a leader while a place between its usual ones is free.
 - A leader is one straight line of no width. It points at the summit's center, and runs from the symbol's edge to the nearest point of the name's box. It's longer than the gap, and no longer than the longest.
 - Carried on to the summit's center, it stays more than the gap from every other summit's symbol. It keeps the spacing from the text of other labels, and from other leaders. It may cross a trail, but may not be within the gap of trails for over half its length.
 - Its name is level, and keeps every rule of a placed name except standing beside its summit. It's more than twice the gap plus its whole height from every other summit.
 - A leader counts as part of its name. A lesser name moves or goes to let it through, and is then crowded out by its owner.
 - Leaders are tried in 32 directions. Straight above and below, the name also slides as it does beside its summit. The first length is the gap plus a quarter of the name's height, and each step adds that quarter again, or a sixteenth of the length if that's more. The longest only says where the steps stop.
+- A leader isn't tried at exactly the longest length, since a more generous longest would then skip that length and could lose the name. So a name that only fits within a step of the longest is missed.
 - A direction is given up once the name runs over the edge, or the leader meets a summit or an area. Each direction and slide offers its shortest clear leader and up to two more, each longer than the last by over 1.9 times the name's height.
-- Once a name has 12 clear places with leaders, it's tried in no more that are over the gap plus 6.1 times its height.
+- Once a name has 12 clear places with leaders, it's tried in no more that are over the gap plus 6.1 times its height. It can then be crowded out while a longer leader is free.
 - Short leaders are preferred, and so are those that cross no trail.
 - A name that may have a leader is blocked only if no place is clear, with a leader or without, and the obstacles include those in its leaders' way. Otherwise, if it's left out, it's crowded out by the names in the way of it or its leaders.
 - The renderer asks for leaders of up to 100 for its major peaks, and draws them thin and solid.
+
+### Pixels
+- A sheet may give the size of a pixel. Pixels are square, and are counted from the frame's top left corner. The top left corner of each peak's name that the library places is then on a whole pixel, with a leader or without. Pins and trails' names aren't lined up.
+- From each of a name's places, the corner goes to the nearest whole pixel where the name is clear, of those that are less than a pixel away across, and up or down. A half goes right or down, and of two others that are equally near, the one in the nearest row comes first. A corner within a millionth of a pixel of a whole or a half counts as on it.
+- Every rule is judged where the name ends up, and its leader runs to there. So a name is left out if none of those pixels is clear, even if it would fit between them.
+- A name beside its summit may stand up to a pixel's diagonal farther than the gap from it, and still stands more than half the gap from it.
+- One that's farther than the gap must be more than twice that distance, plus half its height, from every other summit. If that's all that blocks it, the reason may list only the nearer of those summits.
+- The renderer asks for a pixel of 1, and sets the baselines of those names on whole pixels too.
