@@ -55,7 +55,8 @@
 
 ### Pixels
 - A sheet may give the size of a pixel. Pixels are square, and are counted from the frame's top left corner. The top left corner of each peak's name that the library places is then on a whole pixel, with a leader or without. Pins and trails' names aren't lined up.
-- From each of a name's places, the corner goes to the nearest whole pixel where the name is clear, of those that are less than a pixel away across, and up or down. A half goes right or down, and of two others that are equally near, the one in the nearest row comes first. A corner within a millionth of a pixel of a whole or a half counts as on it.
+- From each of a name's places, the corner goes to the nearest whole pixel that's neither blocked nor taken, of the up to four that are less than a pixel away each way. A half goes right or down, and of two others that are equally near, the one in the nearest row comes first. A corner within a millionth of a pixel of a whole or a half counts as on it.
+- On the closer look, each side and corner still offers one spot: the nearest clear pixel of its best place that has one.
 - Every rule is judged where the name ends up, and its leader runs to there. So a name is left out if none of those pixels is clear, even if it would fit between them.
 - A name beside its summit may stand up to a pixel's diagonal farther than the gap from it, and still stands more than half the gap from it.
 - One that's farther than the gap must be more than twice that distance, plus half its height, from every other summit. If that's all that blocks it, the reason may list only the nearer of those summits.

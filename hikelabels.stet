@@ -179,6 +179,6 @@ fn warnings_of(scene: Scene, at: Size) -> List<Warning> {
   name = scene.sheet.features[at].name else return []
   pose = name.pin else return []
   rect = name.rect_at(pose)
-  gap = max(scene.distance(at, rect) else 0.0, scene.sheet.gap)
+  gap = scene.gap_at(at, rect)
   scene.obstacles(at, rect, gap).map(obstacle => Warning { feature: at, obstacle })
 }

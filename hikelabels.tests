@@ -378,6 +378,7 @@ test "a sheet of extreme numbers gets an answer, with each placed name inside th
     } else {
       none
     },
+    pixel: if rng.chance(0.5) { odd_length(edit rng) } else { none },
   }
 
   :finished(layout) | :draft(layout, _) = place_labels(sheet)

@@ -3,8 +3,9 @@
 import ./geometry { Rect }
 import ./label { Leader }
 import ./leaders
+import ./pixels
 import ./scene { Obstacle, Scene, comes_within, is_apart, is_in_the_clear, is_rival_within }
-import ./sheet { Feature, Name, Pose }
+import ./sheet { Feature, Name, Pose, Sheet }
 import ./spots { Lack, Spot, closer_places, places }
 
 // A name's spots, or else why it has none. Those with a leader come last, and otherwise the
@@ -17,8 +18,10 @@ pub spec fn is_allowed(scene: Scene, feature: Size, rect: Rect) -> Bool {
 
   sheet = scene.sheet
   is_in_the_clear(sheet, rect)
-    and is_beside(rect, sheet.features[feature], sheet.gap)
+    and is_beside(sheet, rect, sheet.features[feature])
     and is_apart(sheet.features, feature, rect, 2.0 * sheet.gap + rect.half_height)
+    and (sheet.pixel_for(sheet.features[feature].shape) is none
+      or is_apart(sheet.features, feature, rect, scene.room_once_moved(feature, rect)))
     and not (sheet.features[feature].shape is :peak(_) and scene.lies_along_trails(rect, sheet.gap))
 }
 
@@ -55,9 +58,20 @@ pub spec fn is_allowed_at(scene: Scene, feature: Size, name: Name, spot: Spot) -
 }
 
 // Whether a name stands more than half the gap from its feature, and at most the gap, with a
-// hundredth of its height to spare for rounding.
-spec fn is_beside(rect: Rect, own: Feature, gap: F64) -> Bool {
-  comes_within(rect, own, gap + rect.half_height / 50.0) and not comes_within(rect, own, gap / 2.0)
+// hundredth of its height to spare for rounding. One that's lined up may be a pixel's diagonal
+// farther.
+spec fn is_beside(sheet: Sheet, rect: Rect, own: Feature) -> Bool {
+  comes_within(rect, own, farthest_beside(sheet, rect, own))
+    and not comes_within(rect, own, sheet.gap / 2.0)
+}
+
+pub spec fn farthest_beside(sheet: Sheet, rect: Rect, own: Feature) -> F64 {
+  near = sheet.gap + rect.half_height / 50.0
+  if own.shape is :peak(_) and sheet.pixel is some(pixel) {
+    near + 1.4142135623730951 * pixel
+  } else {
+    near
+  }
 }
 
 // Whether an obstacle keeps a feature's name off a spot.
@@ -80,7 +94,9 @@ pub spec fn rules_out(
   }
 
   match obstacle {
-    :own_feature => not is_beside(rect, sheet.features[feature], sheet.gap)
+    :own_feature => not is_beside(sheet, rect, sheet.features[feature])
+    :neighbor(other) if sheet.pixel_for(sheet.features[feature].shape) is not none =>
+      is_rival_within(sheet.features, feature, other, rect, scene.room_once_moved(feature, rect))
     :neighbor(other) => spot.sway != 0.0
       and is_rival_within(sheet.features, feature, other, rect, 2.0 * sheet.gap + spot.sway)
     :edge | :clear_area(_) => false
@@ -273,11 +289,23 @@ fn best_of(scene: Scene, feature: Size, name: Name, groups: [List<Spot>]) -> Off
     }
 
     spot = first_clear(scene, feature, name, group, edit in_the_way) else continue
-    spots.push(Spot { ..spot, cost: spot.cost + scene.clutter(feature, name.rect_at(spot.pose)) })
+    cost = spot.cost + scene.clutter(feature, name.rect_at(spot.pose))
+    spots.push(Spot { ..spot, cost: max(cost, least_cost_after(spots, spot)) })
   }
 
   if spots.is_empty() { return :lacking(:blocked(in_the_way.keys())) }
   :spots(spots.sorted_by(spot => (spot.leader is not none, spot.cost)))
+}
+
+// A spot costs more than a nearer pixel of the same place, whatever their clutter, so that a name
+// only has it when the nearer one is taken.
+fn least_cost_after(earlier: [Spot], spot: Spot) -> F64 {
+  last = earlier.last() else return 0.0
+  if spot.moved_from is not none and spot.moved_from == last.moved_from {
+    last.cost + 0.01
+  } else {
+    0.0
+  }
 }
 
 // Also notes what's in the way of the places that it passes over.
@@ -341,11 +369,14 @@ fn obstacles_at(scene: Scene, feature: Size, name: Name, spot: Spot) -> List<Obs
 
   if not obstacles.is_empty() { return obstacles }
 
-  // Rounding can part a name from its feature, if the name is tiny and its coordinates are huge.
-  if not scene.is_within(feature, rect, scene.sheet.gap + rect.half_height / 50.0) {
-    return [:own_feature]
-  }
+  pixel = scene.sheet.pixel_for(scene.sheet.features[feature].shape)
+  var reach = scene.sheet.gap + rect.half_height / 50.0
+  if pixel is some(size) { reach += pixels.diagonal * size }
 
+  // Rounding can part a name from its feature, if the name is tiny and its coordinates are huge.
+  if not scene.is_within(feature, rect, reach) { return [:own_feature] }
+
+  if pixel is not none { return scene.rivals_once_moved(feature, rect) }
   if spot.sway == 0.0 { return [] }
 
   // A name has to be nearest its own trail even where that has bent away.

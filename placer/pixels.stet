@@ -3,6 +3,9 @@
 import ./geometry { Bounds, Point }
 import ./sheet { Length, Name }
 
+// A pixel's diagonal, in pixels.
+pub const diagonal = 1.4142135623730951
+
 // Rounding mustn't decide which way a name goes, so this share of a pixel counts as nothing.
 const hair = 1e-6
 

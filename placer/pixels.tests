@@ -1,5 +1,8 @@
 import random
-import ./samples { name, point }
+import ../hikelabels { place_labels }
+import ./layout { Fate }
+import ./samples { area, name, peak, pinned, point, sheet_of }
+import ./sheet { Area, Feature, Pose, Sheet, Trail }
 
 const whole = Bounds { left: 0.0, top: 0.0, right: 600.0, bottom: 600.0 }
 
@@ -48,4 +51,99 @@ test "a name on the first pixel is inside the frame" {
 
 test "a pixel that's lost in rounding moves nothing" {
   expect centers_near(whole, each(5e-324, 1e-20), name(), point(70.1, 9.3)) == [point(70.1, 9.3)]
+}
+
+fn fates_of(sheet: Sheet) -> List<Fate> {
+  :finished(layout) = place_labels(sheet) else panic("expected a finished map")
+  layout.fates
+}
+
+fn screen(features: List<Feature>, keep_clear: List<Area> = [], pixel: Length = 1.0) -> Sheet {
+  Sheet { ..sheet_of(features, keep_clear), pixel }
+}
+
+fn summit(label: Name = name()) -> Feature { peak(300.0, 300.0, label) }
+
+// Returns the center of the first feature's name, to three places.
+fn center_on(sheet: Sheet) -> Point {
+  fate = fates_of(sheet)[0]
+  :placed(pose) = fate else panic("expected a placed name, and got {fate}")
+  point(pose.center.x.round_to(3), pose.center.y.round_to(3))
+}
+
+test "a lone summit's name starts on the nearest whole pixel, if the sheet has pixels" {
+  expect center_on(screen([summit()])) == point(334.0, 291.0)
+  expect center_on(sheet_of([summit()])) == point(334.243, 290.757)
+}
+
+test "it's the corner that's lined up, whatever the name's size" {
+  expect center_on(screen([summit(Name { ..name(), width: 61.0, height: 11.0 })]))
+    == point(334.5, 290.5)
+  expect center_on(screen([summit(Name { ..name(), width: 60.6, height: 12.1 })]))
+    == point(334.3, 290.05)
+}
+
+test "a pixel may be fine, or so coarse that the name stands beyond the gap" {
+  expect center_on(screen([summit()], pixel: 0.25)) == point(334.25, 290.75)
+  expect center_on(screen([summit()], pixel: 5.0)) == point(335.0, 290.0)
+  expect center_on(screen([summit()], pixel: 5e-324)) == point(334.243, 290.757)
+  expect center_on(screen([summit()], pixel: 1e12)) == point(30.0, 5.0)
+}
+
+test "pixels are counted from the frame's corner" {
+  frame = Bounds { ..whole, left: 0.4, top: 0.4 }
+  expect center_on(Sheet { ..screen([summit()]), frame }) == point(334.4, 290.4)
+}
+
+test "a level trail's name and a pin aren't lined up" {
+  path = Trail { points: [point(100.3, 200.3), point(300.3, 200.3)], width: 2.0 }
+  features = [Feature { shape: :trail(path), name: name() }]
+  expect fates_of(screen(features)) == fates_of(sheet_of(features))
+  expect center_on(screen(features)).y == 192.3
+
+  expect fates_of(screen([summit(pinned(334.3, 290.7))]))
+    == [:pinned(Pose { center: point(334.3, 290.7), angle: 0.0 })]
+}
+
+test "a name takes the next pixel if the nearest is on its symbol, an area, the edge or a pin" {
+  expect center_on(screen([summit()], pixel: 10.0)) == point(340.0, 295.0)
+  expect center_on(screen([summit()], [area(310.0, 295.9, 400.0, 400.0)])) == point(334.0, 290.0)
+
+  frame = Bounds { ..whole, right: 364.8 }
+  expect center_on(Sheet { ..screen([peak(300.4, 300.0)]), frame }) == point(334.0, 291.0)
+  expect center_on(screen([summit(), peak(500.0, 500.0, pinned(340.0, 302.9))]))
+    == point(334.0, 290.0)
+}
+
+test "a name keeps the nearest pixel though the next has less clutter" {
+  path = Trail { points: [point(330.0, 280.0), point(330.0, 285.5)], width: 0.0 }
+  walls = [
+    area(0.0, 0.0, 303.0, 600.0),
+    area(0.0, 296.5, 600.0, 600.0),
+    area(0.0, 0.0, 600.0, 284.5),
+  ]
+  features = [peak(300.0, 299.5), Feature { shape: :trail(path), name: none }]
+  expect center_on(screen(features, walls)) == point(334.0, 290.0)
+}
+
+test "a name is left out if it only fits between the pixels" {
+  walls = [area(0.0, 0.0, 600.0, 292.1), area(0.0, 302.9, 600.0, 600.0)]
+  expect fates_of(screen([summit()], walls)) is [:left_out(:no_spot(:blocked(_)))]
+
+  // This takes the closer look.
+  expect center_on(screen([summit()], walls, 0.5)) == point(336.0, 297.5)
+}
+
+test "a coarse pixel never puts a name where it reads as a neighbor's" {
+  // The only pixel with room is 16 from the summit's symbol, so the name needs 37 from the other's.
+  frame = Bounds { left: 320.0, top: 295.0, right: 410.0, bottom: 400.0 }
+  for (y, is_shown) in [(320.0, false), (346.0, false), (346.1, true)] {
+    features = [peak(400.0, 300.0), peak(350.0, y, none)]
+    match fates_of(Sheet { ..screen(features, pixel: 100.0), frame })[0] {
+      :placed(pose) => expect is_shown and pose.center == point(350.0, 300.0)
+      :left_out(:no_spot(:blocked(obstacles))) =>
+        expect not is_shown and obstacles.has(:neighbor(1))
+      else => panic("expected it to be placed or blocked")
+    }
+  }
 }

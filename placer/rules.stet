@@ -321,7 +321,7 @@ spec fn has_no_room(scene: Scene, fates: [Fate], at: Size, peak: Peak, name: Nam
 
   sheet = scene.sheet
   every pose: Pose {
-    if is_owed(peak, name, sheet.gap, pose) and is_allowed(scene, at, name.rect_at(pose)) {
+    if is_owed(sheet, peak, name, pose) and is_allowed(scene, at, name.rect_at(pose)) {
       is_lost(sheet, fates, at, name, pose)
     }
   }

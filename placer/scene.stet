@@ -267,6 +267,40 @@ pub fn Scene.rivals_near(self, feature: Size, rect: Rect, distance: F64) -> List
     .map(other => Obstacle.neighbor(other))
 }
 
+// A name that a pixel has moved beyond the gap needs as much room from its rivals as a pin there.
+pub spec fn Scene.room_once_moved(self, feature: Size, rect: Rect) -> F64 {
+  require feature < @sheet.features.size
+
+  2.0 * max(@distance(feature, rect) else 0.0, @sheet.gap) + rect.half_height
+}
+
+// Returns the nearer of the rivals in that room. The search widens by steps, and stops once it
+// finds some, since with a huge pixel the room is most of the map.
+pub fn Scene.rivals_once_moved(self, feature: Size, rect: Rect) -> List<Obstacle> {
+  require feature < @sheet.features.size
+
+  spec room = @room_once_moved(feature, rect)
+  claim if result.is_empty() { is_apart(@sheet.features, feature, rect, room) }
+  claim every obstacle in result {
+    obstacle is :neighbor(at) and is_rival_within(@sheet.features, feature, at, rect, room)
+  }
+
+  far = doubtful_distance(rect, @gap_at(feature, rect))
+  var reach = doubtful_distance(rect, @sheet.gap)
+  loop {
+    reach = if 2.0 * reach < far { 2.0 * reach } else { far }
+    found = @rivals_near(feature, rect, reach)
+    if not found.is_empty() or not (reach < far) { return found }
+  }
+}
+
+// A name that stands farther than the sheet's gap from its feature has that distance as its gap.
+pub fn Scene.gap_at(self, feature: Size, rect: Rect) -> F64 {
+  require feature < @sheet.features.size
+
+  max(@distance(feature, rect) else 0.0, @sheet.gap)
+}
+
 // Whether a feature's name has to keep its distance from another feature. A peak's name may cross a
 // trail, or a summit where several trails meet could never be named.
 fn Scene.are_rivals(self, named: Size, other: Size) -> Bool {
@@ -292,6 +326,11 @@ pub fn Scene.is_within(self, feature: Size, rect: Rect, distance: F64) -> Bool {
   require feature < @sheet.features.size
 
   claim result == comes_within(rect, @sheet.features[feature], distance)
+
+  // A summit needs no search, which with a huge pixel would cover the whole map.
+  if @is_peak(feature) {
+    return @ink[feature].any(piece => piece.is_near(rect, distance))
+  }
 
   @pieces_around(rect, distance)
     .any(part => part.feature == feature and @piece(part).is_near(rect, distance))

@@ -114,4 +114,13 @@ pub data Sheet {
 
   // Without this, no name gets a leader.
   leaders: Leaders? = none,
+
+  // With this, each peak's name that the library places has its top left corner on a whole pixel.
+  // Pixels are square, and are counted from the frame's top left corner.
+  pixel: Length? = none,
 } where is_frame(frame), "the frame is empty or out of range"
+
+// Returns the size of the pixels that a shape's name is lined up with. A trail's never is.
+pub fn Sheet.pixel_for(self, shape: Shape) -> Length? {
+  if shape is :peak(_) { @pixel } else { none }
+}

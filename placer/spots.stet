@@ -3,13 +3,28 @@
 import math { tau }
 import ./geometry { Bounds, Point }
 import ./label { Leader }
+import ./pixels
 import ./scene { Obstacle }
 import ./sheet { Name, Peak, Pose, Shape, Sheet, Trail }
 import ./stretches { Stretch }
 
 // A place for a name. Its cost is 0 if it's ideal, and about 1 if it's poor. A trail bends
-// away from its name by `sway`.
-pub data Spot { pose: Pose, cost: F64, sway: F64 = 0.0, leader: Leader? = none }
+// away from its name by `sway`. One that's lined up with the pixels had its center at `moved_from`.
+pub data Spot {
+  pose: Pose,
+  cost: F64,
+  sway: F64 = 0.0,
+  leader: Leader? = none,
+  moved_from: Point? = none,
+}
+
+// Returns the spots on whole pixels that stand for a peak's, with the nearest first. On a sheet
+// with no pixels, it stands for itself.
+pub fn lined_up(sheet: Sheet, name: Name, spot: Spot) -> List<Spot> {
+  pixel = sheet.pixel else return [spot]
+  pixels.centers_near(sheet.frame, pixel, name, spot.pose.center)
+    .map(center => Spot { ..spot, pose: Pose { center, angle: 0.0 }, moved_from: spot.pose.center })
+}
 
 // Why a name has no spot at all.
 pub type Lack =
@@ -43,6 +58,7 @@ pub fn places(sheet: Sheet, shape: Shape, name: Name) -> Places {
 pub fn closer_places(sheet: Sheet, shape: Shape, name: Name) -> List<List<Spot>> {
   match shape {
     :peak(peak) => closely_around(peak, name, sheet.gap)
+      .map(group => group.flat_map(spot => lined_up(sheet, name, spot)))
     :trail(trail) => {
       found = close_stretches(stretches.runs_in(sheet.frame, trail.points), name)
       if found.is_empty() { [] } else { both_sides(found, trail, name, sheet.gap) }
@@ -55,9 +71,24 @@ pub spec fn is_on_the_map(frame: Bounds, peak: Peak) -> Bool {
   frame.left <= peak.at.x <= frame.right and frame.top <= peak.at.y <= frame.bottom
 }
 
-// Whether this is one of the places that a peak's name is owed: level, and the gap from its symbol
-// in one of 16 directions, or slid along from straight above or below it.
-pub spec fn is_owed(peak: Peak, name: Name, gap: F64, pose: Pose) -> Bool {
+// Whether a peak's name is owed this pose: a usual place, or on a screen, any whole pixel around
+// one.
+pub spec fn is_owed(sheet: Sheet, peak: Peak, name: Name, pose: Pose) -> Bool {
+  any usual: Pose {
+    is_usual(peak, name, sheet.gap, usual) and stands_for(sheet, name, pose, usual)
+  }
+}
+
+pub spec fn stands_for(sheet: Sheet, name: Name, pose: Pose, place: Pose) -> Bool {
+  pixel = sheet.pixel else return identical(pose, place)
+  any center in pixels.centers_near(sheet.frame, pixel, name, place.center) {
+    identical(pose, Pose { center, angle: 0.0 })
+  }
+}
+
+// Whether a name is level, and the gap from its symbol in one of 16 directions, or slid along from
+// straight above or below it.
+spec fn is_usual(peak: Peak, name: Name, gap: F64, pose: Pose) -> Bool {
   any step in 0..16 {
     is_owed_toward(peak, name, gap, tau * F64(step) / 16.0, pose)
   }
@@ -82,7 +113,7 @@ pub spec fn are_around(sheet: Sheet, peak: Peak, name: Name, found: Places) -> B
   match found {
     :nowhere(lack) => lack is :off_the_map and not is_on_the_map(sheet.frame, peak)
     :groups(groups) => is_on_the_map(sheet.frame, peak) and every pose: Pose {
-      if is_owed(peak, name, sheet.gap, pose) { has_alone(groups, pose) }
+      if is_owed(sheet, peak, name, pose) { has_alone(groups, pose) }
     }
   }
 }
@@ -90,6 +121,12 @@ pub spec fn are_around(sheet: Sheet, peak: Peak, name: Name, found: Places) -> B
 pub spec fn has_alone(groups: [List<Spot>], pose: Pose) -> Bool {
   any group in groups {
     group is [spot] and identical(spot.pose, pose) and spot.sway == 0.0 and spot.leader is none
+  }
+}
+
+spec fn has_beside(found: [Spot], pose: Pose) -> Bool {
+  any spot in found {
+    identical(spot.pose, pose) and spot.sway == 0.0 and spot.leader is none
   }
 }
 
@@ -108,44 +145,44 @@ fn around_peak(sheet: Sheet, peak: Peak, name: Name) -> List<List<Spot>> {
   claim if is_on_the_map(sheet.frame, peak) { succeeds } else { fails :off_the_map }
   claim if succeeds {
     every pose: Pose {
-      if is_owed(peak, name, sheet.gap, pose) { has_alone(result, pose) }
+      if is_owed(sheet, peak, name, pose) { has_alone(result, pose) }
     }
   }
 
   if not sheet.frame.covers(Bounds.around(peak.at, 0.0, 0.0)) { fail Lack.off_the_map }
 
-  var groups = List<List<Spot>>()
+  var found = List<Spot>()
   for step, cost in direction_costs {
     invariant every done in 0..step {
       every pose: Pose {
         if is_owed_toward(peak, name, sheet.gap, tau * F64(done) / 16.0, pose) {
-          has_alone(groups, pose)
+          has_beside(found, pose)
         }
       }
     }
 
     turn = tau * F64(step) / F64(direction_costs.size)
-    groups.append(toward(peak, name, sheet.gap, turn, cost))
+    found.append(toward(peak, name, sheet.gap, turn, cost))
   }
 
-  groups
+  found.flat_map(spot => lined_up(sheet, name, spot)).map(spot => [spot])
 }
 
-fn toward(peak: Peak, name: Name, gap: F64, turn: F64, cost: F64) -> List<List<Spot>> {
+fn toward(peak: Peak, name: Name, gap: F64, turn: F64, cost: F64) -> List<Spot> {
   claim every pose: Pose {
-    if is_owed_toward(peak, name, gap, turn, pose) { has_alone(result, pose) }
+    if is_owed_toward(peak, name, gap, turn, pose) { has_beside(result, pose) }
   }
 
   direction = Point { x: turn.cos(), y: turn.sin() }
   touch = peak.at + direction * (peak.radius + gap)
   center = touch + Point { x: side(direction.x) * name.width, y: side(direction.y) * name.height }
-  var groups: List<List<Spot>> = [[level_spot(center, cost)]]
-  if side(direction.x) != 0.0 { return groups }
+  var found: List<Spot> = [level_spot(center, cost)]
+  if side(direction.x) != 0.0 { return found }
   for slide in slides {
-    groups.push([level_spot(center + Point { x: slide * name.width, y: 0.0 }, cost + 0.1)])
+    found.push(level_spot(center + Point { x: slide * name.width, y: 0.0 }, cost + 0.1))
   }
 
-  groups
+  found
 }
 
 // On a closer look, a name slides along each of its sides, and swings about each of its corners, in

@@ -55,6 +55,14 @@ fn a_bad_longest_leader_is_refused_and_the_message_says_where() {
 }
 
 #[test]
+fn a_bad_pixel_is_refused_and_the_message_says_where() {
+    for bad in [0.0, -1.0, f64::NAN, 2e12] {
+        let message = refusal(&Sheet { pixel: Some(bad), ..sheet_of(vec![summit(100.0, 60.0)]) });
+        assert!(message.contains("pixel"), "{message}");
+    }
+}
+
+#[test]
 fn clashing_pins_come_back_unmoved_in_a_draft() {
     let sheet = sheet_of(vec![pinned(1.0 / 3.0, 7.0), pinned(2.0 / 3.0, -0.3)]);
     let outcome = place_labels(&sheet).unwrap();
