@@ -60,4 +60,5 @@
 - Every rule is judged where the name ends up, and its leader runs to there. So a name is left out if none of those pixels is clear, even if it would fit between them.
 - A name beside its summit may stand up to a pixel's diagonal farther than the gap from it, and still stands more than half the gap from it.
 - One that's farther than the gap must be more than twice that distance, plus half its height, from every other summit. If that's all that blocks it, the reason may list only the nearer of those summits.
+- A place with a leader offers its nearest clear pixel, and any other whose leader is the shortest so far in its direction. A direction is also given up after a place where the pixel that's next in line is beyond the longest, so a name that only fits within a pixel's diagonal of the longest may be missed. Places that share a pixel count once toward the 12.
 - The renderer asks for a pixel of 1, and sets the baselines of those names on whole pixels too.

@@ -94,7 +94,8 @@ const plenty_of_spots = 12
 const heights_always_tried = 6.1
 
 // A ray that's still being tried, for this many more leaders that are longer than `shortest`.
-data Probe { ray: Ray, shortest: F64, wanted: Int = spots_on_a_ray }
+// `best` is the length of the shortest that it has offered.
+data Probe { ray: Ray, shortest: F64, wanted: Int = spots_on_a_ray, best: F64 = F64.infinity() }
 
 // Returns a name's clear places with a leader, or if none is clear, all that were tried.
 pub fn places(scene: Scene, feature: Size, name: Name) -> List<Spot> {
@@ -108,10 +109,12 @@ pub fn places(scene: Scene, feature: Size, name: Name) -> List<Spot> {
 
   gap = scene.sheet.gap
   var probes = spots.rays(name).map(ray => Probe { ray, shortest: gap }), length = gap
-  var clear = List<Spot>(), blocked = List<Spot>()
+  var search = Search { scene, feature, name, peak, longest }
   while not probes.is_empty() {
     length = step_out(length, name) else break
-    if clear.size >= plenty_of_spots and length > gap + heights_always_tried * name.height { break }
+    if search.clear_count >= plenty_of_spots and length > gap + heights_always_tried * name.height {
+      break
+    }
 
     for edit probe in probes {
       pose = probe.ray.pose_at(peak, length)
@@ -120,20 +123,72 @@ pub fn places(scene: Scene, feature: Size, name: Name) -> List<Spot> {
       if leader.length() > longest { probe.wanted = 0 }
       if not (probe.shortest < leader.length() <= longest) { continue }
 
-      if is_clear(scene, feature, rect, leader) {
-        clear.push(Spot { pose, cost: probe.ray.cost + cost_of(scene, name, leader), leader })
+      if search.try_place(edit probe, pose) {
         probe.wanted -= 1
         probe.shortest = leader.length() + heights_between_spots * name.height
-      } else {
-        if clear.is_empty() { blocked.push(Spot { pose, cost: 0.0, leader }) }
-        if is_dead_end(scene, feature, peak, rect, leader) { probe.wanted = 0 }
+      } else if is_dead_end(scene, feature, peak, rect, leader) {
+        probe.wanted = 0
       }
     }
 
     probes.retain(probe => probe.wanted > 0)
   }
 
-  if clear.is_empty() { blocked } else { clear }
+  if search.clear.is_empty() { search.blocked } else { search.clear }
+}
+
+// One name's search, and what it has found so far.
+type Search {
+  scene: read Scene,
+  feature: Size,
+  name: Name,
+  peak: Peak,
+  longest: F64,
+  clear: List<Spot> = [],
+  blocked: List<Spot> = [],
+
+  // Many places share one coarse pixel, which is only judged and counted once.
+  verdicts: Map<(u64, u64), Bool> = Map(),
+  clear_count: Int = 0,
+}
+  claim every spot in @clear { spot.leader is not none }
+  claim every spot in @blocked { spot.leader is not none }
+
+// Returns whether a place gave a spot. On a screen, that's its nearest clear pixel, and any other
+// that has the shortest leader on the ray so far.
+fn Search.try_place(edit self, edit probe: Probe, pose: Pose) -> Bool {
+  before = @clear.size
+  var has_nearer = false
+  for spot in spots.lined_up(@scene.sheet, @name, Spot { pose, cost: 0.0 }) {
+    rect = @name.rect_at(spot.pose)
+    leader = leader_to(@peak, rect)
+    length = leader.length()
+    if not (@scene.sheet.gap < length) or (has_nearer and length >= probe.best) { continue }
+
+    if length > @longest {
+      // This pixel may be clear, so the ray offers nothing more that a generous longest wouldn't.
+      (has_nearer, probe.wanted) = (true, 0)
+    } else if @judge(spot.pose, rect, leader) {
+      cost = probe.ray.cost + cost_of(@scene, @name, leader)
+      @clear.push(Spot { ..spot, cost, leader })
+      (has_nearer, probe.best) = (true, min(probe.best, length))
+    }
+  }
+
+  @clear.size > before
+}
+
+// Returns whether a spot is clear. It counts those that are, and until then keeps those that
+// aren't.
+fn Search.judge(edit self, pose: Pose, rect: Rect, leader: Leader) -> Bool {
+  key = (pose.center.x.bits(), pose.center.y.bits())
+  if @verdicts.get(key) is some(known) { return known }
+
+  verdict = is_clear(@scene, @feature, rect, leader)
+  if @scene.sheet.pixel is not none { @verdicts[key] = verdict }
+  if verdict { @clear_count += 1 }
+  if @clear_count == 0 { @blocked.push(Spot { pose, cost: 0.0, leader }) }
+  verdict
 }
 
 // Returns the next length to try. The steps don't depend on the longest leader, so a more generous

@@ -11,9 +11,10 @@ fn fates_of(
   keep_clear: List<Area> = [],
   frame: Bounds = whole,
   longest: Length = 60.0,
+  pixel: Length? = none,
 ) -> List<Fate> {
   leaders = Leaders { longest, least_importance: 5 }
-  sheet = Sheet { ..sheet_of(features, keep_clear), frame, leaders }
+  sheet = Sheet { ..sheet_of(features, keep_clear), frame, leaders, pixel }
   :finished(layout) = place_labels(sheet) else panic("expected a finished map")
   layout.fates
 }
@@ -147,9 +148,53 @@ test "a more generous longest never loses a name" (seed: u32) {
   crowd =
     List.filled_by(40, _ => peak(200.0 + 200.0 * rng.float(), 200.0 + 200.0 * rng.float(), none))
   short = 80.0 * rng.float() + 1.0
-  if fates_of([summit()] + crowd, longest: short)[0] is :with_leader(_, _) {
+  for pixel in [none, Length.of(0.1 + 12.0 * rng.float())] {
+    if fates_of([summit()] + crowd, longest: short, pixel: pixel)[0] is not :with_leader(_, _) {
+      continue
+    }
+
     for longest in [short + rng.float(), 1e12] {
-      expect fates_of([summit()] + crowd, longest: longest)[0] is :with_leader(_, _)
+      expect fates_of([summit()] + crowd, longest: longest, pixel: pixel)[0] is :with_leader(_, _)
     }
   }
+}
+
+test "a name with a leader starts on a whole pixel, and its leader runs to there" {
+  :with_leader(pose, leader) = fates_of(ringed(), pixel: 0.5)[0] else panic("expected a leader")
+  expect pose.center - point(30.0, 5.0) == point(318.5, 271.5) and leader.end == point(318.5, 281.5)
+}
+
+test "a name takes another pixel if the nearest would make its leader too long" {
+  expect leader_of(fates_of(ringed(), pixel: 0.25)[0]).end == point(318.5, 281.5)
+  expect leader_of(fates_of(ringed(), longest: 22.1, pixel: 0.25)[0]).end == point(318.25, 281.5)
+  expect fates_of(ringed(), longest: 22.1, pixel: 0.5)[0] is :left_out(:no_spot(:blocked(_)))
+}
+
+test "a name takes the next pixel beside its summit sooner than a leader" {
+  frame = Bounds { left: 296.0, top: 295.0, right: 400.0, bottom: 305.0 }
+  pin = Name {
+    width: 6.0,
+    height: 1.0,
+    importance: 1,
+    pin: Pose { center: point(297.5, 300.0), angle: 0.0 },
+  }
+
+  features = [peak(300.2, 300.0, name(9)), peak(0.0, 0.0, pin)]
+  expect fates_of(features, [], frame, pixel: 1.0)[0] is :placed(pose) and pose.center.x == 337.0
+}
+
+fn clear_poses(longest: Length, pixel: Length) -> List<Pose> {
+  leaders = Leaders { longest, least_importance: 1 }
+  sheet = Sheet { ..sheet_of([summit(), peak(320.0, 300.0, none)]), leaders, pixel }
+  scene = Scene.new(sheet)
+  places(scene, 0, name())
+    .filter(it => it.leader is some(leader) and is_clear(scene, 0, name().rect_at(it.pose), leader))
+    .map(it => it.pose)
+}
+
+test "on a screen, a more generous longest is offered every short leader too" (seed: u32) {
+  var rng = random.new(seed)
+  (short, pixel) = (10.0 + 50.0 * rng.float(), 0.1 + 12.0 * rng.float())
+  generous = clear_poses(1e12, pixel)
+  expect clear_poses(short, pixel).all(pose => generous.has(pose))
 }
