@@ -156,6 +156,44 @@ fn crowded_maps_keep_the_rules_with_leaders() {
     );
 }
 
+fn audit_screens(maps: u64) {
+    let mut counts = [0; 4];
+    for seed in 0..maps {
+        let mut sheet = if seed % 2 == 0 { tangle(seed) } else { jumble(seed, 60, 2000.0) };
+        if seed % 3 != 0 {
+            sheet = with_leaders(sheet, [30.0, 1e12][seed as usize % 3 - 1], 2);
+        }
+        sheet.pixel = Some([0.1, 1.0, 2.5, 6.0, 15.0, 70.0, 1e12][seed as usize % 7]);
+        (sheet.frame.left, sheet.frame.top) = (0.4, -3.3);
+        let outcome = place_labels(&sheet).unwrap();
+        audit(&sheet, &outcome);
+
+        for (feature, fate) in sheet.features.iter().zip(fates(outcome)) {
+            match fate {
+                _ if matches!(feature.shape, Shape::Trail(_)) => {}
+                Fate::Placed(_) => counts[0] += 1,
+                Fate::WithLeader { .. } => counts[1] += 1,
+                Fate::LeftOut(Reason::CrowdedOut(_)) => counts[2] += 1,
+                Fate::LeftOut(Reason::NoSpot(Lack::Blocked(_))) => counts[3] += 1,
+                _ => {}
+            }
+        }
+    }
+
+    assert!(counts.iter().all(|&count| count > maps), "{counts:?}");
+}
+
+#[test]
+fn crowded_maps_keep_the_rules_on_fine_and_coarse_screens() {
+    audit_screens(14);
+}
+
+#[test]
+#[ignore = "slow/screens.sh runs it"]
+fn many_more_screens_keep_the_rules() {
+    audit_screens(210);
+}
+
 #[test]
 fn the_reason_that_a_name_has_no_spot_is_true() {
     let mut counts = [0; 5];

@@ -53,6 +53,12 @@ impl Label<'_> {
         room == 0.0 || room < spacing
     }
 
+    /// A name on the first pixel is flush with the frame, so this allows for rounding.
+    pub fn is_in(&self, frame: Bounds) -> bool {
+        let frame = Bounds { left: frame.left - 1e-9, top: frame.top - 1e-9, ..frame };
+        self.corners.iter().all(|&corner| is_inside(frame, corner))
+    }
+
     pub fn is_within(&self, reach: f64, shape: &Shape) -> bool {
         match shape {
             Shape::Peak(peak) => self.is_near((peak.at, peak.at), reach + peak.radius),

@@ -1,7 +1,10 @@
 //! Works out where a name may go with a leader, and checks each leader that's given.
 use super::{geometry::*, obstacles::*, places::*, reasons::takers_of, SLACK};
 use mapmaker::range::distance;
-use std::{collections::BTreeSet, f64::consts::TAU};
+use std::{
+    collections::{BTreeMap, BTreeSet},
+    f64::consts::TAU,
+};
 use stet_hikelabels::*;
 
 /// Returns the summit and the longest leader of a name that may have one.
@@ -20,14 +23,22 @@ pub fn leader_places(sheet: &Sheet, feature: usize, name: &Name) -> Vec<Place> {
     let lengths = std::iter::successors(Some(sheet.gap), step).skip(1);
     let lengths: Vec<_> = lengths.take_while(|&length| length <= longest).collect();
 
-    let (mut found, mut clear_lengths) = (vec![], vec![]);
+    // A pixel that several places share is listed once, with the shortest length that tries it.
+    let mut found = BTreeMap::new();
+    let mut is_clear = |length: f64, place: Place| {
+        let key = [place.pose.center.x, place.pose.center.y].map(|it| (it / SLACK).round() as i128);
+        let judge = || (length, place, obstacles_at(sheet, feature, name, place).is_empty());
+        let (first_length, _, verdict) = found.entry(key).or_insert_with(judge);
+        *first_length = length.min(*first_length);
+        *verdict
+    };
     for direction in 0..32 {
         let (sin, cos) = (TAU * f64::from(direction) / 32.0).sin_cos();
         let out = |far: f64| Point { x: peak.at.x + cos * far, y: peak.at.y + sin * far };
         let down = if direction % 16 == 0 { 0.0 } else { sin.signum() / 2.0 };
         let side = 4 * cos.signum() as i32;
         for eighth in if direction % 16 == 8 { -3..=3 } else { side..=side } {
-            let mut offered: Vec<f64> = vec![];
+            let (mut offered, mut shortest) = (Vec::<f64>::new(), f64::INFINITY);
             for &length in &lengths {
                 if offered.last().is_some_and(|last| length <= last + 1.9 * name.height) {
                     continue;
@@ -35,28 +46,48 @@ pub fn leader_places(sheet: &Sheet, feature: usize, name: &Name) -> Vec<Place> {
                 let leader = Leader { start: out(peak.radius), end: out(peak.radius + length) };
                 let x = leader.end.x + name.width * f64::from(eighth) / 8.0;
                 let center = Point { x, y: leader.end.y + name.height * down };
-                let place =
-                    Place { pose: Pose { center, angle: 0.0 }, sway: 0.0, leader: Some(leader) };
-                found.push((length, place));
+                let meant = Pose { center, angle: 0.0 };
 
-                let obstacles = obstacles_at(sheet, feature, name, place);
-                if obstacles.is_empty() {
-                    offered.push(length);
+                let (mut is_served, mut is_cut_off) = (false, false);
+                for pose in lined_up(sheet, name, meant) {
+                    let leader = if pose == meant { leader } else { leader_to(peak, name, pose) };
+                    let actual = distance(leader.start, leader.end);
+                    let is_wanted = !(is_served || is_cut_off) || actual < shortest;
+                    is_cut_off |= is_wanted && actual > longest;
+                    if is_wanted && sheet.gap < actual && actual <= longest {
+                        let place = Place { pose, sway: 0.0, leader: Some(leader) };
+                        if is_clear(length, place) {
+                            (is_served, shortest) = (true, shortest.min(actual));
+                        }
+                    }
                 }
-                let is_cut_off = obstacles.contains(&Obstacle::Edge)
-                    || !across(sheet, feature, leader).is_empty();
+
+                if is_served {
+                    offered.push(length);
+                } else {
+                    let corners = label(feature, name, meant).corners;
+                    is_cut_off |= !corners.iter().all(|&it| is_inside(sheet.frame, it))
+                        || !across(sheet, feature, leader).is_empty();
+                }
                 if is_cut_off || offered.len() == 3 {
                     break;
                 }
             }
-            clear_lengths.extend(offered);
         }
     }
 
+    let mut clear_lengths: Vec<_> = found.values().filter(|it| it.2).map(|it| it.0).collect();
     clear_lengths.sort_by(f64::total_cmp);
     let twelfth = *clear_lengths.get(11).unwrap_or(&f64::INFINITY);
     let farthest = twelfth.max(sheet.gap + 6.1 * name.height);
-    found.into_iter().filter(|&(length, _)| length <= farthest).map(|(_, place)| place).collect()
+    found.into_values().filter(|it| it.0 <= farthest).map(|(_, place, _)| place).collect()
+}
+
+/// Returns the shortest line from a summit's symbol to a level name.
+fn leader_to(peak: &Peak, name: &Name, pose: Pose) -> Leader {
+    let [first, _, last, _] = label(0, name, pose).corners;
+    let end = Point { x: peak.at.x.clamp(first.x, last.x), y: peak.at.y.clamp(first.y, last.y) };
+    Leader { start: between(peak.at, end, peak.radius / distance(peak.at, end)), end }
 }
 
 /// Returns the summits and areas that a leader can't pass.

@@ -53,6 +53,9 @@ pub fn audit(sheet: &Sheet, outcome: &Outcome) {
             Some(leader) => check_leader(sheet, &labels, label, leader),
         }
         check_place(sheet, &labels, label);
+        if let Some(pixel) = pixel_for(sheet, label) {
+            check_lined_up(sheet, &labels, label, pixel);
+        }
     }
     for (feature, name, reason) in left_out {
         match reason {
@@ -60,6 +63,32 @@ pub fn audit(sheet: &Sheet, outcome: &Outcome) {
             Reason::CrowdedOut(winners) => check_winners(sheet, &labels, feature, name, winners),
         }
     }
+}
+
+fn pixel_for(sheet: &Sheet, label: &Label) -> Option<f64> {
+    sheet.pixel.filter(|_| is_peak(sheet, label.feature))
+}
+
+/// A name starts on a whole pixel. If that's for a usual place, each nearer one is blocked or taken.
+fn check_lined_up(sheet: &Sheet, labels: &[Label], placed: &Label, pixel: f64) {
+    let Label { feature, name, pose, corners: [corner, ..], .. } = *placed;
+    for count in [(corner.x - sheet.frame.left) / pixel, (corner.y - sheet.frame.top) / pixel] {
+        assert!((count - count.round()).abs() * pixel < SLACK, "{feature} is blurred");
+    }
+
+    let (Shape::Peak(peak), None) = (&sheet.features[feature].shape, placed.leader) else { return };
+    let is_free = |&pose: &Pose| {
+        let place = Place { pose, sway: 0.0, leader: None };
+        let wanted = place.label(feature, name);
+        obstacles_at(sheet, feature, name, place).is_empty()
+            && labels.iter().all(|it| it.feature == feature || !it.crowds(&wanted, sheet.spacing))
+    };
+    let passed_over = around(peak, name, sheet.gap).concat().into_iter().filter_map(|place| {
+        let poses = lined_up(sheet, name, place.pose);
+        let here = poses.iter().position(|it| distance(it.center, pose.center) < SLACK)?;
+        Some(poses[..here].iter().any(is_free))
+    });
+    assert_ne!(passed_over.min(), Some(true), "{feature} had a nearer pixel");
 }
 
 /// Also checks that every other two labels have the sheet's spacing between them.
@@ -116,6 +145,7 @@ fn check_place(sheet: &Sheet, labels: &[Label], placed: &Label) {
     let Label { feature, name, pose, .. } = *placed;
     let is_here = |place: &Place| {
         distance(place.pose.center, pose.center) + (place.pose.angle - pose.angle).abs() < SLACK
+            && place.leader.is_some() == placed.leader.is_some()
     };
     let places = places(sheet, feature, name).unwrap().concat();
     let place = places.into_iter().find(is_here).unwrap_or_else(|| panic!("{feature} is astray"));
@@ -128,7 +158,8 @@ fn check_place(sheet: &Sheet, labels: &[Label], placed: &Label) {
 fn check_unmistakable(sheet: &Sheet, label: &Label) {
     let own = &sheet.features[label.feature].shape;
     let own_distance = ink_distance(&label.corners, own);
-    assert!((sheet.gap / 2.0..sheet.gap + SLACK).contains(&own_distance), "{}", label.feature);
+    let farthest = sheet.gap + pixel_for(sheet, label).map_or(0.0, |pixel| pixel.hypot(pixel));
+    assert!((sheet.gap / 2.0..farthest + SLACK).contains(&own_distance), "{}", label.feature);
 
     if let Shape::Peak(_) = own {
         let share = share_along_trails(sheet, label, sheet.gap);
@@ -137,7 +168,7 @@ fn check_unmistakable(sheet: &Sheet, label: &Label) {
 
     for (other, Feature { shape, .. }) in sheet.features.iter().enumerate() {
         if other != label.feature && !matches!((own, shape), (Shape::Peak(_), Shape::Trail(_))) {
-            let needed = 2.0 * sheet.gap + label.name.height / 2.0 - SLACK;
+            let needed = 2.0 * own_distance.max(sheet.gap) + label.name.height / 2.0 - SLACK;
             assert!(
                 ink_distance(&label.corners, shape) > needed,
                 "{} is by {other}",

@@ -6,7 +6,7 @@ use stet_hikelabels::*;
 /// Returns all that's in the way of a label that's meant to stand `gap` from its feature.
 pub fn obstacles(sheet: &Sheet, label: &Label, gap: f64) -> BTreeSet<Obstacle> {
     let mut found = rivals_within(sheet, label, 2.0 * gap + label.name.height / 2.0);
-    if !label.corners.iter().all(|&corner| is_inside(sheet.frame, corner)) {
+    if !label.is_in(sheet.frame) {
         found.insert(Obstacle::Edge);
     }
     for (at, area) in sheet.keep_clear.iter().enumerate() {
@@ -25,7 +25,7 @@ pub fn obstacles(sheet: &Sheet, label: &Label, gap: f64) -> BTreeSet<Obstacle> {
 }
 
 /// A place that's otherwise clear needs more room if its trail bends away, and so does one with
-/// a leader.
+/// a leader, or one that a pixel has moved beyond the gap.
 pub fn obstacles_at(
     sheet: &Sheet,
     feature: usize,
@@ -36,6 +36,16 @@ pub fn obstacles_at(
     let found = obstacles(sheet, &label, sheet.gap);
     if let Some(leader) = place.leader {
         &found | &leader_obstacles(sheet, &label, leader)
+    } else if found.is_empty() && sheet.pixel.is_some() && is_peak(sheet, feature) {
+        // Only the nearer summits are listed.
+        let room = |gap: f64| 2.0 * gap + name.height / 2.0;
+        let needed = room(ink_distance(&label.corners, &sheet.features[feature].shape));
+        let wider = |&reach: &f64| (reach < needed).then_some(needed.min(2.0 * reach));
+        let reaches = std::iter::successors(Some(room(sheet.gap)), wider).skip(1);
+        reaches
+            .map(|it| rivals_within(sheet, &label, it))
+            .find(|it| !it.is_empty())
+            .unwrap_or(found)
     } else if found.is_empty() {
         rivals_within(sheet, &label, 2.0 * sheet.gap + place.sway)
     } else {

@@ -20,10 +20,20 @@ impl Place {
 
 /// Returns a name's places, in groups that each owe it one spot, or else why it has no place.
 pub fn places(sheet: &Sheet, feature: usize, name: &Name) -> Result<Vec<Vec<Place>>, Lack> {
+    let on_pixels = |group: Vec<Place>| -> Vec<Place> {
+        let poses = group.iter().flat_map(|place| lined_up(sheet, name, place.pose));
+        poses.map(|pose| Place { pose, sway: 0.0, leader: None }).collect()
+    };
     let look = |is_close: bool| match &sheet.features[feature].shape {
         Shape::Peak(peak) if !is_inside(sheet.frame, peak.at) => Err(Lack::OffTheMap),
-        Shape::Peak(peak) if is_close => Ok(closely_around(peak, name, sheet.gap)),
-        Shape::Peak(peak) => Ok(around(peak, name, sheet.gap)),
+        Shape::Peak(peak) if is_close => {
+            Ok(closely_around(peak, name, sheet.gap).into_iter().map(on_pixels).collect())
+        }
+        Shape::Peak(peak) => Ok(around(peak, name, sheet.gap)
+            .into_iter()
+            .flat_map(on_pixels)
+            .map(|it| vec![it])
+            .collect()),
         Shape::Trail(trail) => along(sheet, trail, name, is_close),
     };
     let mut groups = look(false)?;
@@ -37,7 +47,28 @@ pub fn places(sheet: &Sheet, feature: usize, name: &Name) -> Result<Vec<Vec<Plac
     (!groups.is_empty()).then_some(groups).ok_or(Lack::TooWinding)
 }
 
-fn around(peak: &Peak, name: &Name, gap: f64) -> Vec<Vec<Place>> {
+/// Returns the poses on whole pixels that stand for a level one, with the nearest first.
+pub fn lined_up(sheet: &Sheet, name: &Name, pose: Pose) -> Vec<Pose> {
+    let Some(pixel) = sheet.pixel else { return vec![pose] };
+    let corner = label(0, name, pose).corners[0];
+    let shifts = |from_edge: f64| {
+        let near = [1.0, 0.0, -1.0].map(|by| (from_edge / pixel).round() + by - from_edge / pixel);
+        let mut near: Vec<_> = near.into_iter().filter(|it| it.abs() < 1.0 - 1e-6).collect();
+        near.sort_by_key(|it| (it.abs() * 1e6).round() as i64);
+        near
+    };
+
+    let mut moves = vec![];
+    for down in shifts(corner.y - sheet.frame.top) {
+        moves.extend(shifts(corner.x - sheet.frame.left).iter().map(|&right| (right, down)));
+    }
+    moves.sort_by_key(|&(right, down)| (right.hypot(down) * 1e9).round() as i64);
+    let Point { x, y } = pose.center;
+    let centers = moves.iter().map(|it| Point { x: x + it.0 * pixel, y: y + it.1 * pixel });
+    centers.map(|center| Pose { center, ..pose }).collect()
+}
+
+pub fn around(peak: &Peak, name: &Name, gap: f64) -> Vec<Vec<Place>> {
     let mut groups = vec![];
     for direction in 0..16 {
         let (sin, cos) = (TAU * f64::from(direction) / 16.0).sin_cos();
