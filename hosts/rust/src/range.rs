@@ -93,7 +93,8 @@ impl Range {
         let legend = Area { outline: legend.map(|(x, y)| Point { x, y }).to_vec() };
         let lake = Area { outline: self.shore.clone() };
         let leaders = Some(Leaders { longest: LONGEST_LEADER, least_importance: MAJOR_METERS });
-        Sheet { leaders, ..Sheet::with_defaults(FRAME, features.collect(), vec![legend, lake]) }
+        let plain = Sheet::with_defaults(FRAME, features.collect(), vec![legend, lake]);
+        Sheet { leaders, pixel: Some(1.0), ..plain }
     }
 
     /// Returns each summit's position and height.

@@ -73,7 +73,8 @@ fn symbol(shape: &Shape) -> String {
     }
 }
 
-/// Draws a name over a pale halo. `textLength` keeps it to its measured width in any font.
+/// Draws a name over a pale halo. `textLength` keeps it to its measured width in any font. With
+/// fewer decimals, a peak's name wouldn't quite start on its pixel.
 fn label(landmark: &Landmark, pose: &Pose) -> String {
     let (size, text) =
         (landmark.font_size, landmark.text.replace('&', "&amp;").replace('<', "&lt;"));
@@ -82,10 +83,20 @@ fn label(landmark: &Landmark, pose: &Pose) -> String {
         Shape::Trail(_) => (TRAIL_INK, "oblique"),
     };
     let (Point { x, y }, degrees) = (pose.center, pose.angle.to_degrees());
-    let (baseline, width) = (font::BASELINE * size, font::width(&landmark.text, size));
+    let (baseline, width) = (baseline(landmark, pose), font::width(&landmark.text, size));
     format!(
-        r##"<text transform="translate({x:.2} {y:.2}) rotate({degrees:.2})" y="{baseline:.1}" text-anchor="middle" textLength="{width:.1}" font-size="{size}" font-style="{style}" fill="{ink}" stroke="#fbf8ee" stroke-opacity="0.8" stroke-width="2.5" paint-order="stroke">{text}</text>"##
+        r##"<text transform="translate({x:.3} {y:.2}) rotate({degrees:.2})" y="{baseline:.2}" text-anchor="middle" textLength="{width:.2}" font-size="{size}" font-style="{style}" fill="{ink}" stroke="#fbf8ee" stroke-opacity="0.8" stroke-width="2.5" paint-order="stroke">{text}</text>"##
     )
+}
+
+/// Returns how far a name's baseline is below its center. If the library lined the name up with the
+/// pixels, that's on a whole pixel too.
+fn baseline(landmark: &Landmark, pose: &Pose) -> f64 {
+    let drop = font::BASELINE * landmark.font_size;
+    match (&landmark.shape, landmark.pin) {
+        (Shape::Peak(_), None) => (pose.center.y + drop).round() - pose.center.y,
+        _ => drop,
+    }
 }
 
 /// A leader is thin, solid and dark, so that nobody takes it for a path.

@@ -1,6 +1,6 @@
 //! The invented range, from its landmarks to what the mapmaker sees.
 use mapmaker::range::{distance, Range};
-use mapmaker::{report, svg};
+use mapmaker::{font, report, svg};
 use std::process::Command;
 use stet_hikelabels::*;
 
@@ -9,6 +9,11 @@ fn finished(range: &Range) -> Layout {
         Outcome::Finished(layout) => layout,
         draft => panic!("{draft:?}"),
     }
+}
+
+fn attribute<'a>(line: &'a str, key: &str) -> &'a str {
+    let (_, rest) = line.split_once(&format!(" {key}=\"")).unwrap();
+    rest.split('"').next().unwrap()
 }
 
 #[test]
@@ -53,16 +58,42 @@ fn the_ringed_peaks_of_range_nine_are_drawn_with_thin_solid_leaders() {
 
     for (line, (at, text)) in lines.iter().zip([(1, "The Anvil"), (2, "Greywether")]) {
         let Fate::WithLeader { leader, .. } = layout.fates[at] else { panic!("{text}") };
-        let number = |key: &str| -> f64 {
-            let (_, rest) = line.split_once(&format!(" {key}=\"")).unwrap();
-            rest.split('"').next().unwrap().parse().unwrap()
-        };
+        let number = |key: &str| -> f64 { attribute(line, key).parse().unwrap() };
         assert!(distance(Point { x: number("x1"), y: number("y1") }, leader.start) < 0.01);
         assert!(distance(Point { x: number("x2"), y: number("y2") }, leader.end) < 0.01);
         assert!(number("stroke-width") < 1.0 && !line.contains("dash"), "{line}");
         assert_eq!(range.landmarks[at].text, text);
         assert!(picture.contains(&format!(">{text}</text>")));
     }
+}
+
+#[test]
+fn a_placed_peaks_text_starts_on_a_whole_pixel_and_has_its_baseline_on_one() {
+    let range = Range::invent(9);
+    let layout = finished(&range);
+    let picture = svg::draw(&range, &layout);
+    let mut lined_up = 0;
+    for (landmark, fate) in range.landmarks.iter().zip(&layout.fates) {
+        let ending = format!(">{}</text>", landmark.text);
+        let Some(line) = picture.lines().find(|line| line.ends_with(&ending)) else { continue };
+        let number = |key: &str| -> f64 { attribute(line, key).parse().unwrap() };
+        let words = attribute(line, "transform").split(['(', ' ', ')']);
+        let center: Vec<f64> = words.filter_map(|word| word.parse().ok()).collect();
+        let moved = (number("y") - font::BASELINE * landmark.font_size).abs();
+
+        if let (Shape::Peak(_), Fate::Placed(_) | Fate::WithLeader { .. }) = (&landmark.shape, fate)
+        {
+            let start = [center[0] - number("textLength") / 2.0, center[1] + number("y")];
+            assert!(
+                start.iter().all(|it| (it - it.round()).abs() < 1e-9) && moved <= 0.5,
+                "{line}"
+            );
+            lined_up += 1;
+        } else {
+            assert!(moved < 1e-9, "{line}");
+        }
+    }
+    assert!(lined_up > 50, "{lined_up}");
 }
 
 #[test]
