@@ -164,8 +164,8 @@ pub fn check_leader(sheet: &Sheet, labels: &[Label], label: &Label, leader: Lead
     assert!(segment_distance(&label.corners, (leader.end, leader.end)) < SLACK, "{feature}");
     assert!(leader_obstacles(sheet, label, leader).is_empty(), "{feature}");
 
-    for place in places(sheet, feature, name).unwrap().concat() {
-        if place.leader.is_none() && obstacles_at(sheet, feature, name, place).is_empty() {
+    for place in places_beside(sheet, feature, name).unwrap().concat() {
+        if obstacles_at(sheet, feature, name, place).is_empty() {
             let takers = takers_of(sheet, labels, feature, name, place);
             assert!(!takers.is_empty(), "{feature} had room at {:?}", place.pose);
         }

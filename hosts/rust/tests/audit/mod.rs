@@ -145,9 +145,11 @@ fn check_place(sheet: &Sheet, labels: &[Label], placed: &Label) {
     let Label { feature, name, pose, .. } = *placed;
     let is_here = |place: &Place| {
         distance(place.pose.center, pose.center) + (place.pose.angle - pose.angle).abs() < SLACK
-            && place.leader.is_some() == placed.leader.is_some()
     };
-    let places = places(sheet, feature, name).unwrap().concat();
+    let places = match placed.leader {
+        None => places_beside(sheet, feature, name).unwrap().concat(),
+        Some(_) => leader_places(sheet, feature, name),
+    };
     let place = places.into_iter().find(is_here).unwrap_or_else(|| panic!("{feature} is astray"));
     assert!(obstacles_at(sheet, feature, name, place).is_empty(), "{feature}");
     for other in labels.iter().filter(|other| other.feature != feature) {

@@ -20,6 +20,16 @@ impl Place {
 
 /// Returns a name's places, in groups that each owe it one spot, or else why it has no place.
 pub fn places(sheet: &Sheet, feature: usize, name: &Name) -> Result<Vec<Vec<Place>>, Lack> {
+    let mut groups = places_beside(sheet, feature, name)?;
+    if allowance(sheet, feature, name).is_some() {
+        let all = groups.concat().into_iter().chain(leader_places(sheet, feature, name));
+        groups = all.map(|place| vec![place]).collect();
+    }
+    Ok(groups)
+}
+
+/// Returns just those with no leader, which is much quicker.
+pub fn places_beside(sheet: &Sheet, feature: usize, name: &Name) -> Result<Vec<Vec<Place>>, Lack> {
     let on_pixels = |group: Vec<Place>| -> Vec<Place> {
         let poses = group.iter().flat_map(|place| lined_up(sheet, name, place.pose));
         poses.map(|pose| Place { pose, sway: 0.0, leader: None }).collect()
@@ -39,10 +49,6 @@ pub fn places(sheet: &Sheet, feature: usize, name: &Name) -> Result<Vec<Vec<Plac
     let mut groups = look(false)?;
     if groups.iter().flatten().all(|&place| !obstacles_at(sheet, feature, name, place).is_empty()) {
         groups.extend(look(true)?);
-    }
-    if allowance(sheet, feature, name).is_some() {
-        let all = groups.concat().into_iter().chain(leader_places(sheet, feature, name));
-        groups = all.map(|place| vec![place]).collect();
     }
     (!groups.is_empty()).then_some(groups).ok_or(Lack::TooWinding)
 }
