@@ -157,8 +157,8 @@ type Search {
 // Returns whether a place gave a spot. On a screen, that's its nearest clear pixel, and any other
 // that has the shortest leader on the ray so far.
 fn Search.try_place(edit self, edit probe: Probe, pose: Pose) -> Bool {
-  before = @clear.size
-  var has_nearer = false
+  known = @clear_count
+  var found = List<Spot>(), has_nearer = false
   for spot in spots.lined_up(@scene.sheet, @name, Spot { pose, cost: 0.0 }) {
     rect = @name.rect_at(spot.pose)
     leader = leader_to(@peak, rect)
@@ -170,12 +170,14 @@ fn Search.try_place(edit self, edit probe: Probe, pose: Pose) -> Bool {
       (has_nearer, probe.wanted) = (true, 0)
     } else if @judge(spot.pose, rect, leader) {
       cost = probe.ray.cost + cost_of(@scene, @name, leader)
-      @clear.push(Spot { ..spot, cost, leader })
+      found.push(Spot { ..spot, cost, leader })
       (has_nearer, probe.best) = (true, min(probe.best, length))
     }
   }
 
-  @clear.size > before
+  // The same coarse pixel over and over would only slow the contest.
+  if @clear_count > known { @clear.extend(found) }
+  not found.is_empty()
 }
 
 // Returns whether a spot is clear. It counts those that are, and until then keeps those that

@@ -135,3 +135,12 @@ fn a_generous_longest_leader_costs_little() {
     };
     assert_at_most(4.0, &asking_for(1e12), &asking_for(60.0));
 }
+
+#[test]
+fn a_huge_pixel_costs_little_more_than_a_fine_one() {
+    let mut sheet = summits();
+    sheet.features.truncate(90);
+    sheet.leaders = Some(Leaders { longest: 1e12, least_importance: 1 });
+    let with_pixel = |size: f64| Sheet { pixel: Some(size), ..sheet.clone() };
+    assert_at_most(2.0, &with_pixel(1000.0), &with_pixel(1.0));
+}
