@@ -9,7 +9,7 @@ import ./placer/pins
 import ./placer/rules
 import ./placer/scene { Scene }
 import ./placer/sheet { Feature, Sheet }
-import ./placer/spots { Spot }
+import ./placer/spots { Spot, is_lined_up }
 
 // Chooses where each name goes, and which to leave out. The same sheet always gives the same
 // outcome.
@@ -54,6 +54,7 @@ spec fn keeps_the_rules(scene: Scene, offers: [Offer], fates: [Fate]) -> Bool {
     and rules.uses_allowed_leaders(scene, fates)
     and rules.keeps_leaders_apart(sheet, fates)
     and rules.leads_as_a_last_resort(scene, fates)
+    and rules.lines_up_peaks(sheet, fates)
 }
 
 // Returns each feature's offer. A pin's one spot is where it's pinned.
@@ -74,7 +75,10 @@ spec fn are_sound(scene: Scene, offers: [Offer]) -> Bool {
       match (name.pin, offers[at]) {
         (some(pin), offer) =>
           offer is :spots([spot]) and identical(spot.pose, pin) and spot.leader is none
-        (none, :spots(list)) => every spot in list { is_allowed_at(scene, at, name, spot) }
+        (none, :spots(list)) => every spot in list {
+          is_allowed_at(scene, at, name, spot)
+            and (feature.shape is :trail(_) or is_lined_up(scene.sheet, name, spot.pose))
+        }
         (none, :lacking(_)) => true
       }
     }
@@ -96,6 +100,7 @@ fn decide(scene: Scene, offers: [Offer]) -> List<Fate> {
   claim rules.names_the_winners(scene.sheet, offers, result)
   claim rules.uses_allowed_leaders(scene, result)
   claim rules.leads_fairly(scene.sheet, offers, result)
+  claim rules.lines_up_peaks(scene.sheet, result)
 
   sheet = scene.sheet
   contest =

@@ -4,7 +4,7 @@ import ./geometry { Bounds, Point, Rect }
 import ./label { Leader }
 import ./scene { Obstacle, Scene, is_rival_within }
 import ./sheet { Name, Peak, Pose, Shape, Sheet }
-import ./spots { Ray, Spot, is_on_the_map }
+import ./spots { Ray, Spot, is_lined_up, is_on_the_map }
 
 // Returns the longest leader that a name may have, or none if it may not have one.
 pub fn longest_for(sheet: Sheet, shape: Shape, name: Name) -> F64? {
@@ -101,7 +101,9 @@ data Probe { ray: Ray, shortest: F64, wanted: Int = spots_on_a_ray, best: F64 = 
 pub fn places(scene: Scene, feature: Size, name: Name) -> List<Spot> {
   require feature < scene.sheet.features.size
 
-  claim every spot in result { spot.leader is not none }
+  claim every spot in result {
+    spot.leader is not none and is_lined_up(scene.sheet, name, spot.pose)
+  }
 
   shape = scene.sheet.features[feature].shape
   longest = longest_for(scene.sheet, shape, name) else return []
@@ -151,8 +153,12 @@ type Search {
   verdicts: Map<(u64, u64), Bool> = Map(),
   clear_count: Int = 0,
 }
-  claim every spot in @clear { spot.leader is not none }
-  claim every spot in @blocked { spot.leader is not none }
+  claim every spot in @clear {
+    spot.leader is not none and is_lined_up(@scene.sheet, @name, spot.pose)
+  }
+  claim every spot in @blocked {
+    spot.leader is not none and is_lined_up(@scene.sheet, @name, spot.pose)
+  }
 
 // Returns whether a place gave a spot. On a screen, that's its nearest clear pixel, and any other
 // that has the shortest leader on the ray so far.
@@ -183,6 +189,8 @@ fn Search.try_place(edit self, edit probe: Probe, pose: Pose) -> Bool {
 // Returns whether a spot is clear. It counts those that are, and until then keeps those that
 // aren't.
 fn Search.judge(edit self, pose: Pose, rect: Rect, leader: Leader) -> Bool {
+  proved require is_lined_up(@scene.sheet, @name, pose)
+
   key = (pose.center.x.bits(), pose.center.y.bits())
   if @verdicts.get(key) is some(known) { return known }
 

@@ -6,7 +6,7 @@ import ./leaders
 import ./pixels
 import ./scene { Obstacle, Scene, comes_within, is_apart, is_in_the_clear, is_rival_within }
 import ./sheet { Feature, Name, Pose, Sheet }
-import ./spots { Lack, Spot, closer_places, places }
+import ./spots { Lack, Spot, are_lined_up, closer_places, is_lined_up, places }
 
 // A name's spots, or else why it has none. Those with a leader come last, and otherwise the
 // cheapest come first.
@@ -175,7 +175,8 @@ pub spec fn groups_due(
 pub spec fn is_full(scene: Scene, feature: Size, name: Name, offer: Offer) -> Bool {
   require feature < scene.sheet.features.size
 
-  match places(scene.sheet, scene.sheet.features[feature].shape, name) {
+  shape = scene.sheet.features[feature].shape
+  places(scene.sheet, shape, name) returns _ and match places(scene.sheet, shape, name) {
     :nowhere(lack) => offer is :lacking(given) and given == lack
     :groups(usual) =>
       is_best_of(scene, feature, name, groups_due(scene, feature, name, usual), offer)
@@ -224,6 +225,10 @@ pub fn offer_for(scene: Scene, feature: Size, name: Name) -> Offer {
   require feature < scene.sheet.features.size
 
   claim is_full(scene, feature, name, result)
+  claim if scene.sheet.features[feature].shape is :peak(_) and result is :spots(spots) {
+    every spot in spots { is_lined_up(scene.sheet, name, spot.pose) }
+  }
+
   claim if result is :spots(spots) {
     not spots.is_empty() and every spot in spots { is_allowed_at(scene, feature, name, spot) }
   }
@@ -247,6 +252,10 @@ fn further_groups(
   needs_closer_look: Bool,
 ) -> List<List<Spot>> {
   require feature < scene.sheet.features.size
+
+  claim if scene.sheet.features[feature].shape is :peak(_) {
+    are_lined_up(scene.sheet, name, result)
+  }
 
   shape = scene.sheet.features[feature].shape
   closer = if needs_closer_look { closer_places(scene.sheet, shape, name) } else { [] }

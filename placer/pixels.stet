@@ -12,34 +12,60 @@ const hair = 1e-6
 // An F64 can't count more pixels than this one by one.
 const max_count = 9_007_199_254_740_992.0
 
+// Whether a level name's top left corner is a whole number of pixels from the frame's.
+pub spec fn is_on_a_pixel(frame: Bounds, pixel: F64, name: Name, center: Point) -> Bool {
+  starts_whole(frame.left, pixel, name.width, center.x)
+    and starts_whole(frame.top, pixel, name.height, center.y)
+}
+
+// That's as nearly as rounding allows: the middle may be the next F64 up, and may be anywhere once
+// there are too many pixels to count.
+spec fn starts_whole(edge: F64, pixel: F64, size: F64, middle: F64) -> Bool {
+  not (((middle - size / 2.0 - edge) / pixel).abs() < 9_007_199_254_740_992.0) or any count: F64 {
+    count.floor() == count and is_middle(edge + count * pixel, size, middle)
+  }
+}
+
+spec fn is_middle(start: F64, size: F64, middle: F64) -> Bool {
+  exact = start + size / 2.0
+  identical(middle, exact) or identical(middle, exact.nextafter(F64.infinity()))
+}
+
 // Returns the centers that put a name's top left corner on a whole pixel, less than a pixel each
 // way from where it is. The nearest comes first, and a half goes right or down.
 pub fn centers_near(frame: Bounds, pixel: Length, name: Name, center: Point) -> List<Point> {
-  across = stops(frame.left, pixel, name.width, center.x)
-  down = stops(frame.top, pixel, name.height, center.y)
-  var centers = down.flat_map(y => across.map(x => Point { x: x.middle, y: y.middle }))
-  if centers.size == 4 and down[1].moved < across[1].moved - hair { centers.swap(1, 2) }
-  centers
+  claim result.size <= 4
+  claim every moved in result { is_on_a_pixel(frame, pixel, name, moved) }
+
+  (x, next_x) = stops(frame.left, pixel, name.width, center.x)
+  (y, next_y) = stops(frame.top, pixel, name.height, center.y)
+  match (next_x, next_y) {
+    (none, none) => [Point { x, y }]
+    (some(across), none) => [Point { x, y }, Point { x: across.middle, y }]
+    (none, some(down)) => [Point { x, y }, Point { x, y: down.middle }]
+    (some(across), some(down)) => {
+      var second = Point { x: across.middle, y }, third = Point { x, y: down.middle }
+      if down.moved < across.moved - hair { swap(edit second, edit third) }
+      [Point { x, y }, second, third, Point { x: across.middle, y: down.middle }]
+    }
+  }
 }
 
 // Where a name's middle may go along one axis, and by what share of a pixel that moves it.
 data Stop { middle: F64, moved: F64 }
 
-// Returns one or two, with the nearer first.
-fn stops(edge: F64, pixel: F64, size: F64, middle: F64) -> List<Stop> {
-  count = (middle - size / 2.0 - edge) / pixel
-  if count.abs() >= max_count { return [Stop { middle, moved: 0.0 }] }
+// Returns the nearest middle, and the stop on the other side unless that's a whole pixel away.
+fn stops(edge: F64, pixel: F64, size: F64, middle: F64) -> (F64, Stop?) {
+  claim starts_whole(edge, pixel, size, result.0)
+  claim if result.1 is some(next) { starts_whole(edge, pixel, size, next.middle) }
 
-  before = count.floor()
-  wholes = if count - before < 0.5 - hair { [before, before + 1.0] } else { [before + 1.0, before] }
-  wholes.filter_map(whole => {
-    moved = (whole - count).abs()
-    if moved < 1.0 - hair {
-      Stop { middle: middle_from(edge + whole * pixel, size), moved }
-    } else {
-      none
-    }
-  })
+  count = (middle - size / 2.0 - edge) / pixel
+  if not (count.abs() < max_count) { return (middle, none) }
+
+  (before, after) = (count.floor(), count.ceil())
+  (near, far) = if count - before < 0.5 - hair { (before, after) } else { (after, before) }
+  next = Stop { middle: middle_from(edge + far * pixel, size), moved: (far - count).abs() }
+  (middle_from(edge + near * pixel, size), if (near - count).abs() > hair { next } else { none })
 }
 
 // This never rounds the start backward, which would put a name on the first pixel over the edge.

@@ -9,7 +9,7 @@ import ./layout { Fate, Reason, Warning }
 import ./offers { Offer, are_blocked, groups_due, is_allowed, is_allowed_with, is_clear, is_full }
 import ./scene { Scene, is_apart }
 import ./sheet { Feature, Name, Peak, Pose, Sheet }
-import ./spots { Spot, is_on_the_map, is_owed, places }
+import ./spots { Spot, is_lined_up, is_on_the_map, is_owed, places }
 
 // Each feature has a fate. A pin stays as it was given, and any other name is placed or left out.
 pub spec fn accounts_for_all(sheet: Sheet, fates: [Fate]) -> Bool {
@@ -85,6 +85,17 @@ pub spec fn uses_allowed_places(scene: Scene, fates: [Fate]) -> Bool {
   fates.size == scene.sheet.features.size and every at, feature in scene.sheet.features {
     if feature.name is some(name) and fates[at] is :placed(pose) {
       is_allowed(scene, at, name.rect_at(pose))
+    }
+  }
+}
+
+// On a sheet with pixels, each peak's name that the library placed starts on a whole one.
+pub spec fn lines_up_peaks(sheet: Sheet, fates: [Fate]) -> Bool {
+  fates.size == sheet.features.size and every at, feature in sheet.features {
+    if feature.shape is :peak(_)
+        and feature.name is some(name)
+        and fates[at] is :placed(pose) | :with_leader(pose, _) {
+      is_lined_up(sheet, name, pose)
     }
   }
 }
@@ -223,7 +234,8 @@ pub spec fn gives_true_reasons(scene: Scene, fates: [Fate]) -> Bool {
 spec fn is_true_reason(scene: Scene, fates: [Fate], at: Size, name: Name, reason: Reason) -> Bool {
   require fates.size == scene.sheet.features.size, at < fates.size
 
-  match (places(scene.sheet, scene.sheet.features[at].shape, name), reason) {
+  shape = scene.sheet.features[at].shape
+  places(scene.sheet, shape, name) returns _ and match (places(scene.sheet, shape, name), reason) {
     (:nowhere(lack), :no_spot(given)) => given == lack
     (:groups(usual), :no_spot(:blocked(obstacles))) =>
       are_blocked(scene, at, name, groups_due(scene, at, name, usual), obstacles)

@@ -288,8 +288,14 @@ pub fn Scene.rivals_once_moved(self, feature: Size, rect: Rect) -> List<Obstacle
   far = doubtful_distance(rect, @gap_at(feature, rect))
   var reach = doubtful_distance(rect, @sheet.gap)
   loop {
-    reach = if 2.0 * reach < far { 2.0 * reach } else { far }
+    reach = if 2.0 * reach < far < F64.infinity() { 2.0 * reach } else { far }
     found = @rivals_near(feature, rect, reach)
+    prove every stroke: Stroke {
+      if rect.is_near(stroke, reach) { rect.is_near(stroke, far) }
+    } by {
+      if reach < far { geometry.is_near_at_longer(rect, stroke, reach, far) }
+    }
+
     if not found.is_empty() or not (reach < far) { return found }
   }
 }

@@ -21,9 +21,29 @@ pub data Spot {
 // Returns the spots on whole pixels that stand for a peak's, with the nearest first. On a sheet
 // with no pixels, it stands for itself.
 pub fn lined_up(sheet: Sheet, name: Name, spot: Spot) -> List<Spot> {
+  claim result.size <= 4
+  claim every moved in result { is_lined_up(sheet, name, moved.pose) }
+  claim if spot.sway == 0.0 and spot.leader is none {
+    every pose: Pose {
+      if stands_for(sheet, name, pose, spot.pose) { has_beside(result, pose) }
+    }
+  }
+
   pixel = sheet.pixel else return [spot]
   pixels.centers_near(sheet.frame, pixel, name, spot.pose.center)
     .map(center => Spot { ..spot, pose: Pose { center, angle: 0.0 }, moved_from: spot.pose.center })
+}
+
+// Whether a peak's name is level and starts on a whole pixel, if the sheet has pixels.
+pub spec fn is_lined_up(sheet: Sheet, name: Name, pose: Pose) -> Bool {
+  pixel = sheet.pixel else return true
+  pose.angle == 0.0 and pixels.is_on_a_pixel(sheet.frame, pixel, name, pose.center)
+}
+
+pub spec fn are_lined_up(sheet: Sheet, name: Name, groups: [List<Spot>]) -> Bool {
+  every group in groups {
+    every spot in group { is_lined_up(sheet, name, spot.pose) }
+  }
 }
 
 // Why a name has no spot at all.
@@ -43,6 +63,7 @@ pub type Places = groups(List<List<Spot>>) | nowhere(Lack)
 pub fn places(sheet: Sheet, shape: Shape, name: Name) -> Places {
   claim if shape is :peak(peak) { are_around(sheet, peak, name, result) }
   claim if shape is :trail(trail) { are_along(sheet, trail, name, result) }
+  claim if shape is :peak(_) and result is :groups(found) { are_lined_up(sheet, name, found) }
 
   groups = match shape {
     :peak(peak) => around_peak(sheet, peak, name)
@@ -56,6 +77,8 @@ pub fn places(sheet: Sheet, shape: Shape, name: Name) -> Places {
 
 // Returns the places that lie between those, for a name that would otherwise have none.
 pub fn closer_places(sheet: Sheet, shape: Shape, name: Name) -> List<List<Spot>> {
+  claim if shape is :peak(_) { are_lined_up(sheet, name, result) }
+
   match shape {
     :peak(peak) => closely_around(peak, name, sheet.gap)
       .map(group => group.flat_map(spot => lined_up(sheet, name, spot)))
@@ -79,7 +102,7 @@ pub spec fn is_owed(sheet: Sheet, peak: Peak, name: Name, pose: Pose) -> Bool {
   }
 }
 
-pub spec fn stands_for(sheet: Sheet, name: Name, pose: Pose, place: Pose) -> Bool {
+spec fn stands_for(sheet: Sheet, name: Name, pose: Pose, place: Pose) -> Bool {
   pixel = sheet.pixel else return identical(pose, place)
   any center in pixels.centers_near(sheet.frame, pixel, name, place.center) {
     identical(pose, Pose { center, angle: 0.0 })
@@ -143,6 +166,7 @@ const slides = [-0.375, -0.25, -0.125, 0.125, 0.25, 0.375]
 // Returns level spots all around a summit, each in a group of its own.
 fn around_peak(sheet: Sheet, peak: Peak, name: Name) -> List<List<Spot>> {
   claim if is_on_the_map(sheet.frame, peak) { succeeds } else { fails :off_the_map }
+  claim if succeeds { are_lined_up(sheet, name, result) }
   claim if succeeds {
     every pose: Pose {
       if is_owed(sheet, peak, name, pose) { has_alone(result, pose) }
@@ -165,7 +189,30 @@ fn around_peak(sheet: Sheet, peak: Peak, name: Name) -> List<List<Spot>> {
     found.append(toward(peak, name, sheet.gap, turn, cost))
   }
 
-  found.flat_map(spot => lined_up(sheet, name, spot)).map(spot => [spot])
+  each_pixel_alone(sheet, name, found)
+}
+
+fn each_pixel_alone(sheet: Sheet, name: Name, usual: [Spot]) -> List<List<Spot>> {
+  claim are_lined_up(sheet, name, result)
+  claim every spot in usual { has_pixels_of(sheet, name, result, spot) }
+
+  var groups = List<List<Spot>>()
+  for at, spot in usual {
+    invariant groups.size <= 4 * at and are_lined_up(sheet, name, groups)
+    invariant every done in 0..at { has_pixels_of(sheet, name, groups, usual[done]) }
+
+    groups.append(lined_up(sheet, name, spot).map(moved => [moved]))
+  }
+
+  groups
+}
+
+spec fn has_pixels_of(sheet: Sheet, name: Name, groups: [List<Spot>], spot: Spot) -> Bool {
+  every pose: Pose {
+    if spot.sway == 0.0 and spot.leader is none and stands_for(sheet, name, pose, spot.pose) {
+      has_alone(groups, pose)
+    }
+  }
 }
 
 fn toward(peak: Peak, name: Name, gap: F64, turn: F64, cost: F64) -> List<Spot> {

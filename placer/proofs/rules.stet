@@ -24,17 +24,44 @@ proof fn allowed_is_nearest_its_own(scene: Scene, named: Size, rect: Rect) {
 
   claim is_nearest_its_own(scene.sheet.features, named, rect)
 
-  spec near = scene.sheet.gap + rect.half_height / 50.0
-  spec far = 2.0 * scene.sheet.gap + rect.half_height
-  prove near <= far and far.is_finite()
+  spec near = offers.farthest_beside(scene.sheet, rect, scene.sheet.features[named])
+  spec is_moved = scene.sheet.pixel_for(scene.sheet.features[named].shape) is not none
+  spec far = if is_moved {
+    scene.room_once_moved(named, rect)
+  } else {
+    2.0 * scene.sheet.gap + rect.half_height
+  }
+
   if scene.sheet.features[named].shape.strokes().first_where(own => rect.is_near(own, near))
       is some(own) {
+    prove near <= 1e13
+    prove if is_moved {
+      scene.distance(named, rect) is some(least) and identical(least, rect.distance_to(own))
+    }
+
+    if is_moved {
+      room_exceeds(rect.distance_to(own), scene.sheet.gap, rect.half_height)
+    }
+
+    prove if not is_moved { near <= far and far.is_finite() }
+    prove rect.distance_to(own) <= far and far.is_finite()
     prove every stroke: Stroke {
       if rect.is_near(stroke, rect.distance_to(own)) { rect.is_near(stroke, far) }
     } by {
       geometry.is_near_at_longer(rect, stroke, rect.distance_to(own), far)
     }
   }
+}
+
+proof fn room_exceeds(distance: F64, gap: F64, half_height: F64) {
+  require distance <= 1e13, 0.0 < gap <= 1e12, 0.0 <= half_height <= 1e12
+
+  spec room = 2.0 * max(distance, gap) + half_height
+  claim distance <= room and room.is_finite()
+
+  spec wider = max(distance, gap)
+  prove 0.0 < wider <= 1e13 and distance <= wider
+  prove wider <= 2.0 * wider <= room
 }
 
 pub proof fn full_offers_give_true_reasons(scene: Scene, offers: [Offer], fates: [Fate]) {
