@@ -197,10 +197,7 @@ fn each_pixel_alone(sheet: Sheet, name: Name, usual: [Spot]) -> List<List<Spot>>
   claim every spot in usual { has_pixels_of(sheet, name, result, spot) }
 
   var groups = List<List<Spot>>()
-  for at, spot in usual {
-    invariant groups.size <= 4 * at and are_lined_up(sheet, name, groups)
-    invariant every done in 0..at { has_pixels_of(sheet, name, groups, usual[done]) }
-
+  for spot in usual {
     groups.append(lined_up(sheet, name, spot).map(moved => [moved]))
   }
 

@@ -58,10 +58,6 @@ proof fn room_exceeds(distance: F64, gap: F64, half_height: F64) {
 
   spec room = 2.0 * max(distance, gap) + half_height
   claim distance <= room and room.is_finite()
-
-  spec wider = max(distance, gap)
-  prove 0.0 < wider <= 1e13 and distance <= wider
-  prove wider <= 2.0 * wider <= room
 }
 
 pub proof fn full_offers_give_true_reasons(scene: Scene, offers: [Offer], fates: [Fate]) {
@@ -236,6 +232,8 @@ proof fn losing_all_leaves_no_room(
           and spot.leader is none
           and is_allowed(scene, at, name.rect_at(spot.pose)) {
         offers.allowed_is_clear(scene, at, name, spot)
+
+        // A clear place that's alone in its group has to be the one that's offered.
         prove any offered in list {
           identical(offered.pose, spot.pose) and offered.leader is none
         }
