@@ -285,6 +285,18 @@ fn as_many_names_of_each_rank_are_shown_as_if_there_were_no_lesser_ones() {
     }
 }
 
+#[test]
+#[ignore = "slow/screens.sh runs it"]
+fn the_same_is_so_on_a_screen() {
+    for seed in 0..40 {
+        let pixel = Some([1.0, 5.0][seed as usize % 2]);
+        assert!(
+            is_as_if_without_lesser_names(Sheet { pixel, ..jumble(seed, 150, 1800.0) }),
+            "{seed}"
+        );
+    }
+}
+
 /// No move gives up a greater name's place, which anneal.tests checks exactly. But the last cooling
 /// may still gain one by luck, and its luck isn't the same once some names are taken away.
 #[test]
