@@ -17,7 +17,7 @@
 
 ## Other rules
 - Her importance decides between two names, so a major trail outranks a minor peak. A peak only wins a tie.
-- A name competes for a few dozen spots, so it can be crowded out while a place between them is free. A pin is the remedy.
+- A name competes for a few dozen spots, or the pixels around them, so it can be crowded out while a place between them is free. A pin is the remedy.
 - A peak's name may cross a trail, at a high cost in the scoring, but may not lie along one. At a lower cost it may run beside one just beyond the gap, almost where the trail's name would, so the renderer has to set the two kinds of name in different styles.
 - A peak that's ringed by summits never has its name stand nearer one of those without a leader. If it gets no leader, it's left out, and the reason names those summits.
 - A name is straight and on one line. A peak's is level, and is best at the upper right. A trail's is best above a level stretch near its middle, and appears once.
@@ -57,6 +57,7 @@
 - A sheet may give the size of a pixel. Pixels are square, and are counted from the frame's top left corner. The top left corner of each peak's name that the library places is then on a whole pixel, with a leader or without. Pins and trails' names aren't lined up.
 - From each of a name's places, the corner goes to the nearest whole pixel that's neither blocked nor taken, of the up to four that are less than a pixel away each way. A half goes right or down, and of two others that are equally near, the one in the nearest row comes first. A corner within a millionth of a pixel of a whole or a half counts as on it.
 - On the closer look, each side and corner still offers one spot: the nearest clear pixel of its best place that has one.
+- A name may take a farther pixel so that a lesser name has room, as it may any worse spot.
 - Every rule is judged where the name ends up, and its leader runs to there. So a name is left out if none of those pixels is clear, even if it would fit between them.
 - A name beside its summit may stand up to a pixel's diagonal farther than the gap from it, and still stands more than half the gap from it.
 - One that's farther than the gap must be more than twice that distance, plus half its height, from every other summit. If that's all that blocks it, the reason may list only the nearer of those summits.

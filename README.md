@@ -52,12 +52,13 @@ fn main() -> Result<(), stet::CallError> {
 - Pass summits and trails that have no name too, so that other names keep away from them.
 - A `Sheet` also has the `gap` from a feature to its name, the `spacing` between names, the number of annealing `sweeps` and a `seed`. The same sheet always gives the same layout.
 - To name hemmed-in peaks, set the sheet's `leaders` to `Some(Leaders { longest, least_importance })`. A peak of that importance or more whose name can't stand beside it may then come back `WithLeader`. Draw the name at its pose, and a thin line from the leader's `start` to its `end`.
-- A NaN, a number beyond 1e12 or a name of no size is refused, with an error that says where it is.
+- For a screen, set the sheet's `pixel` to `Some(size)`. Each peak's name that the library places then has its top left corner on a whole pixel, counted from the frame's top left corner. Its pose is still its center. Pins and trails' names aren't lined up. A pixel much larger than the gap costs a crowded map some names.
+- A NaN, a number beyond 1e12, or a name or a pixel of no size is refused, with an error that says where it is.
 
-A crowded map of 1,000 features takes about 0.3 s, one of 10,000 takes 3 s, and one of 100,000 takes 45 s. A `spacing` that's many times a name's size makes far more names compete, and costs more time and memory. Many named routes along one path are slow too: 10 take about 1 s, and 100 take nearly a minute. Each peak that may have a leader adds about 2 ms, whether or not it needs one. A `longest` of 1e12 takes up to about twice as long as one of a few names' heights.
+A crowded map of 1,000 features takes about 0.3 s, one of 10,000 takes 3 s, and one of 100,000 takes 45 s. A `spacing` that's many times a name's size makes far more names compete, and costs more time and memory. Many named routes along one path are slow too: 10 take about 1 s, and 100 take nearly a minute. Each peak that may have a leader adds about 2 ms, whether or not it needs one. A `longest` of 1e12 takes up to about twice as long as one of a few names' heights. With a `pixel`, a map takes two to four times as long, and up to about three times the memory.
 
 ## How it works
-Each peak is offered up to 28 spots around its summit, and each trail up to 48 beside its gentler stretches. Spots that could be misread are thrown out, and the rest are scored. If none is left, the places in between are tried too. A peak that may have a leader is also offered spots in open ground, in 32 directions, as a last resort. Annealing arranges the names one level of importance at a time, and then all together. A last pass hands out the room from the most important name down, and takes annealing's choices only as wishes.
+Each peak is offered up to 28 spots around its summit, and each trail up to 48 beside its gentler stretches. Spots that could be misread are thrown out, and the rest are scored. If none is left, the places in between are tried too. A peak that may have a leader is also offered spots in open ground, in 32 directions, as a last resort. On a screen, a peak's places are moved to the whole pixels around them before they're judged. Annealing arranges the names one level of importance at a time, and then all together. A last pass hands out the room from the most important name down, and takes annealing's choices only as wishes.
 
 ## What's proved
 These hold for every call of `place_labels` that returns. placer/rules.stet states them.
@@ -65,8 +66,8 @@ These hold for every call of `place_labels` that returns. placer/rules.stet stat
 Names on the map:
 - No name that the library places overlaps any other label.
 - A placed name is inside the frame, and touches no area to keep clear.
-- A placed name with no leader is beside its own feature: more than half the gap from it, and within the gap plus a hundredth of the name's height. That's checked of each spot on every call, and a spot that fails isn't offered.
-- Such a name is more than twice the gap plus half its height from every other summit, and so nearer its own feature than any of those. The same goes for a trail's name and every other trail.
+- A placed name with no leader is beside its own feature: more than half the gap from it, and within the gap plus a hundredth of the name's height. On a screen, a peak's may be a pixel's diagonal farther. That's checked of each spot on every call, and a spot that fails isn't offered.
+- Such a name is more than twice the gap plus half its height from every other summit, and nearer its own feature than any of those, however coarse the pixel. The same goes for a trail's name and every other trail.
 - A peak's name has trails through it, or within the gap of it, for at most half its width. So a trail may still cross it, or run beside it just beyond the gap.
 
 Leaders:
@@ -75,6 +76,11 @@ Leaders:
 - A leader touches no area to keep clear, and is within the gap of trails for at most half its length. Carried on to its summit's center, it's more than the gap from every other summit.
 - Its name is more than twice the gap plus its whole height from every other summit. It keeps the rules above on other labels, the frame, clear areas and trails.
 - A name has a leader only if each of the 28 usual places around its summit breaks a rule, or is taken by a pin or by another name that's at least as important, or by that name's leader.
+
+On a sheet with a pixel size:
+- Each peak's name that the library places, with a leader or without, is level and starts a whole number of pixels from the frame's corner, as nearly as rounding allows. Past 2^53 pixels from it, an F64 can't count them, and the name isn't moved.
+- One that has no leader, and stands farther than the gap from its summit, is more than twice that distance plus half its height from every other summit.
+- The 28 usual places, wherever this list names them, are every whole pixel that's found around each of those.
 
 Pins:
 - Pins come back exactly as they were given. Every two that overlap are reported, and no others, and the map is `Finished` just when there are none.
@@ -92,18 +98,19 @@ Names that are left out:
 ## Where the proofs stop
 - They rest on the library's own float geometry, which says what overlaps, what's near and how much of a name or a leader a trail runs along. That's only tested.
 - Cutting a trail into runs and measuring them, finding its gentle stretches and laying a name beside one are only tested. So it isn't proved that a `TooWinding` trail has no gentle stretch. One that only just fits can be missed, and so can a longer one on a track that's thousands of times the length of its name, counting its jitter.
+- Which pixels are found around a place is only tested: that they're all those less than a pixel away, and that a name has the nearest that's free. So is leaving trails' names off the pixels.
 - Which places a closer look tries is only tested, and a sliver of room between two of them is missed.
 - Which places are tried with a leader is only tested, and so is working out its two ends. So it isn't proved that a `Blocked` name has no place with a leader, or that a more generous `longest` never loses one. That a name is offered every clear place of a closer look before a leader is only tested too.
 - They don't say that a name which is in the way couldn't have gone elsewhere. That's up to the annealing, and it's only tested that none of its moves costs a name its place, or gives it a leader, for the sake of lesser ones.
 
 ## What's only tested
-The Rust tests audit hundreds of drawn maps by brute force, with geometry of their own, and test/hosts.sh runs them. The audit works out each name's places for itself, and checks every placed name, reason, clash and warning against what it finds. Besides the jobs above, these are only tested:
+The Rust tests audit hundreds of drawn maps by brute force, with geometry of their own, and test/hosts.sh runs them. slow/screens.sh audits 210 more with fine and coarse pixels. The audit works out each name's places for itself, and checks every placed name, reason, clash and warning against what it finds. Besides the jobs above, these are only tested:
 
 - That a placed name is upright, that a trail's name keeps extra room where its trail bends away, and that no warning is given twice.
-- How good the arrangement is. On 40 crowded maps, as many names of each importance are shown as if there were no lesser ones. Where every peak may have a leader, that's so on at least 36 of 40, and with as many leaders. The rest differ either way, by the annealing's luck. It isn't always the best: on 2,000 small crowded cases that are also solved by brute force, it keeps as many top names as fit in every one, and the best set of names in at least 1,990.
+- How good the arrangement is. On 40 crowded maps, as many names of each importance are shown as if there were no lesser ones, with pixels or without. Where every peak may have a leader, that's so on at least 36 of 40, and with as many leaders. The rest differ either way, by the annealing's luck. It isn't always the best: on 2,000 small crowded cases that are also solved by brute force, it keeps as many top names as fit in every one, and the best set of names in at least 1,990.
 - That short leaders are preferred, and those that cross no trail, and that every major peak is named in the first 60 invented ranges.
-- That finely surveyed shores and trails cost little more time than coarse ones, and a generous `longest` little more than a short one.
+- That finely surveyed shores and trails cost little more time than coarse ones, a generous `longest` little more than a short one, and a huge pixel little more than a fine one.
 - That no call panics, on numbers from the ends of their ranges and on very large maps.
-- The renderer.
+- The renderer, which asks for a pixel of 1 and sets the baselines of placed peaks' names on whole pixels.
 
 A sheet's numbers are checked on every call, before any of this.
