@@ -1,5 +1,4 @@
 //! The audit's geometry, which shares no code with the library's.
-use mapmaker::range::distance;
 use stet_hikelabels::*;
 
 pub type Segment = (Point, Point);
@@ -83,6 +82,11 @@ impl Label<'_> {
             && !is_aside_of_text()
             && segment_distance(&self.corners, (a, b)) <= reach
     }
+}
+
+/// With `hypot`, this would take a quarter of the audit's time.
+pub fn distance(a: Point, b: Point) -> f64 {
+    ((a.x - b.x).powi(2) + (a.y - b.y).powi(2)).sqrt()
 }
 
 pub fn is_inside(frame: Bounds, Point { x, y }: Point) -> bool {

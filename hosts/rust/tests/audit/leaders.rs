@@ -1,6 +1,5 @@
 //! Works out where a name may go with a leader, and checks each leader that's given.
 use super::{geometry::*, obstacles::*, places::*, reasons::takers_of, SLACK};
-use mapmaker::range::distance;
 use std::{
     collections::{BTreeMap, BTreeSet},
     f64::consts::TAU,

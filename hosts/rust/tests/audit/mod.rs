@@ -7,7 +7,6 @@ mod reasons;
 
 use geometry::*;
 use leaders::*;
-use mapmaker::range::distance;
 use obstacles::*;
 use places::*;
 use reasons::*;

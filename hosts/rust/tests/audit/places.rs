@@ -1,6 +1,5 @@
 //! Works out the places that a name has to be tried in, from what NOTES.md says of them.
 use super::{geometry::*, leaders::*, obstacles::obstacles_at};
-use mapmaker::range::distance;
 use std::f64::consts::TAU;
 use stet_hikelabels::*;
 
