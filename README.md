@@ -104,7 +104,7 @@ Names that are left out:
 - They don't say that a name which is in the way couldn't have gone elsewhere. That's up to the annealing, and it's only tested that none of its moves costs a name its place, or gives it a leader, for the sake of lesser ones.
 
 ## What's only tested
-The Rust tests audit hundreds of drawn maps by brute force, with geometry of their own, and test/hosts.sh runs them. slow/screens.sh audits 210 more with fine and coarse pixels. The audit works out each name's places for itself, and checks every placed name, reason, clash and warning against what it finds. Besides the jobs above, these are only tested:
+The Rust tests audit hundreds of drawn maps by brute force, with geometry of their own, and test/hosts.sh runs them. slow/screens.sh audits 255 more with fine and coarse pixels. The audit works out each name's places for itself, and checks every placed name, reason, clash and warning against what it finds. Besides the jobs above, these are only tested:
 
 - That a placed name is upright, that a trail's name keeps extra room where its trail bends away, and that no warning is given twice.
 - How good the arrangement is. On 40 crowded maps, as many names of each importance are shown as if there were no lesser ones, with pixels or without. Where every peak may have a leader, that's so on at least 36 of 40, and with as many leaders. The rest differ either way, by the annealing's luck. It isn't always the best: on 2,000 small crowded cases that are also solved by brute force, it keeps as many top names as fit in every one, and the best set of names in at least 1,990.

@@ -91,12 +91,20 @@ fn fates(outcome: Outcome) -> Vec<Fate> {
     layout(outcome).fates
 }
 
+fn audit_range(seed: u64) {
+    let sheet = Range::invent(seed).sheet();
+    audit(&sheet, &place_labels(&sheet).unwrap());
+}
+
 #[test]
 fn invented_ranges_keep_the_rules() {
-    for seed in 0..60 {
-        let sheet = Range::invent(seed).sheet();
-        audit(&sheet, &place_labels(&sheet).unwrap());
-    }
+    (0..15).for_each(audit_range);
+}
+
+#[test]
+#[ignore = "slow/screens.sh runs it"]
+fn more_invented_ranges_keep_the_rules() {
+    (15..60).for_each(audit_range);
 }
 
 #[test]
