@@ -63,24 +63,25 @@ Each peak is offered up to 28 spots around its summit, and each trail up to 48 b
 ## What's proved
 These hold for every call of `place_labels` that returns. placer/rules.stet states them.
 
+A peak's *usual places* are 28 fixed places around its summit, or on a screen, the whole pixels that are found around those. A place is *clear* if it breaks no rule, whatever the other names do. It's *taken* if a pin, or another name that's at least as important, is on it or too near it. A leader counts as part of its name.
+
 Names on the map:
 - No name that the library places overlaps any other label.
 - A placed name is inside the frame, and touches no area to keep clear.
 - A placed name with no leader is beside its own feature: more than half the gap from it, and within the gap plus a hundredth of the name's height. On a screen, a peak's may be a pixel's diagonal farther. That's checked of each spot on every call, and a spot that fails isn't offered.
 - Such a name is more than twice the gap plus half its height from every other summit, and nearer its own feature than any of those, however coarse the pixel. The same goes for a trail's name and every other trail.
-- A peak's name has trails through it, or within the gap of it, for at most half its width. So a trail may still cross it, or run beside it just beyond the gap.
+- Trails run along at most half the width of a peak's name, through it or within the gap above or below it. A trail may still cross it, or run beside it just beyond the gap. One that crosses it squarely counts for nothing, however wide, so it can cover most of a short name.
 
 Leaders:
 - Only an unpinned name of a summit in the frame has one, and only if the sheet asks for leaders for its importance. The name is level, and the leader is longer than the gap and no longer than the longest. That's checked of each spot on every call.
 - No leader touches another label or another leader, or is nearer to one than the spacing.
 - A leader touches no area to keep clear, and is within the gap of trails for at most half its length. Carried on to its summit's center, it's more than the gap from every other summit.
 - Its name is more than twice the gap plus its whole height from every other summit. It keeps the rules above on other labels, the frame, clear areas and trails.
-- A name has a leader only if each of the 28 usual places around its summit breaks a rule, or is taken by a pin or by another name that's at least as important, or by that name's leader.
+- A name has a leader only if each of its usual places breaks a rule or is taken.
 
 On a sheet with a pixel size:
 - Each peak's name that the library places, with a leader or without, is level and starts a whole number of pixels from the frame's corner, as nearly as rounding allows. Past 2^53 pixels from it, an F64 can't count them, and the name isn't moved.
 - One that has no leader, and stands farther than the gap from its summit, is more than twice that distance plus half its height from every other summit.
-- The 28 usual places, wherever this list names them, are every whole pixel that's found around each of those.
 
 Pins:
 - Pins come back exactly as they were given. Every two that overlap are reported, and no others, and the map is `Finished` just when there are none.
@@ -88,25 +89,26 @@ Pins:
 
 Names that are left out:
 - Every name is pinned, placed or left out with a reason.
-- A summit in the frame loses its name only if each of the 28 usual places around it breaks one of the rules above, or is taken by a pin or by a name that's at least as important. The claim lists those places itself, so the library can't offer fewer.
-- A trail's name is tried on both sides of each gentle stretch that was found at first. It's `CrowdedOut` only if each side of each section that has a clear place lost one to such a name. Other places in that section may be free.
-- Only such names are blamed, and each of them is on one of the name's clear places. A leader counts as part of its name, so a lesser name's leader is never the reason.
-- A name that may have a leader is `CrowdedOut` only if each clear place that was found for one is taken by such a name too.
-- A name is `Blocked` only after a closer look, and only if every place that was tried has one of the listed obstacles in its way, and each of those is really in the way of some place.
+- A summit in the frame loses its name only if each of its usual places breaks a rule or is taken. A place between them may be free.
+- A trail's name is tried on both sides of each gentle stretch that the first search finds, and those are split into sections. It's `CrowdedOut` only if a clear place is taken on each side of each section that has one. Other places there may be free.
+- `CrowdedOut` lists only pins and names that are at least as important, and each is in the way of one of the name's clear places.
+- A name that may have a leader is `CrowdedOut` only if each clear place that was found for one is taken too.
+- A name is `Blocked` only after a closer look between its first places, and only if every place that was tried has one of the listed obstacles in its way, and each of those is really in the way of some place.
 - A name is `OffTheMap` only if its summit or all of its trail is outside the frame. It's `TooShort` only if its trail has under two points, or each run inside the frame is shorter than the name. Only a trail with a long enough run is called `TooWinding`.
 
 ## Where the proofs stop
-- They rest on the library's own float geometry, which says what overlaps, what's near and how much of a name or a leader a trail runs along. That's only tested.
+- A name should never lose its place, or need a leader, for the sake of a lesser one that isn't pinned. What's proved is less: that pins, or names at least as important, are in the way of its clear places. One of those names might have had room elsewhere, until a lesser name took it. So, rarely, naming a minor path costs a peak its name. REVIEWS.md has a case.
+- The proofs rest on the library's own float geometry, which says what overlaps, what's near and how much of a name or a leader a trail runs along. That's only tested. Rounding counts, so two pins that are stacked flush may be reported as overlapping.
 - Cutting a trail into runs and measuring them, finding its gentle stretches and laying a name beside one are only tested. So it isn't proved that a `TooWinding` trail has no gentle stretch. One that only just fits can be missed, and so can a longer one on a track that's thousands of times the length of its name, counting its jitter.
 - Which pixels are found around a place is only tested: that they're all those less than a pixel away, and that a name has the nearest that's free. So is leaving trails' names off the pixels.
 - Which places a closer look tries is only tested, and a sliver of room between two of them is missed.
 - Which places are tried with a leader is only tested, and so is working out its two ends. So it isn't proved that a `Blocked` name has no place with a leader, or that a more generous `longest` never loses one. That a name is offered every clear place of a closer look before a leader is only tested too.
-- They don't say that a name which is in the way couldn't have gone elsewhere. That's up to the annealing, and it's only tested that none of its moves costs a name its place, or gives it a leader, for the sake of lesser ones.
 
 ## What's only tested
 The Rust tests audit hundreds of drawn maps by brute force, with geometry of their own, and test/hosts.sh runs them. slow/screens.sh audits 255 more with fine and coarse pixels. The audit works out each name's places for itself, and checks every placed name, reason, clash and warning against what it finds. Besides the jobs above, these are only tested:
 
 - That a placed name is upright, that a trail's name keeps extra room where its trail bends away, and that no warning is given twice.
+- That no single move of the annealing costs a name its place, or gives it a leader, for the sake of lesser ones.
 - How good the arrangement is. On 40 crowded maps, as many names of each importance are shown as if there were no lesser ones, with pixels or without. Where every peak may have a leader, that's so on at least 36 of 40, and with as many leaders. The rest differ either way, by the annealing's luck. It isn't always the best: on 2,000 small crowded cases that are also solved by brute force, it keeps as many top names as fit in every one, and the best set of names in at least 1,990.
 - That short leaders are preferred, and those that cross no trail, and that every major peak is named in the first 60 invented ranges.
 - That finely surveyed shores and trails cost little more time than coarse ones, a generous `longest` little more than a short one, and a huge pixel little more than a fine one.
