@@ -58,3 +58,41 @@ Each is as README.md or NOTES.md describes it.
 - **A very long trail can be `TooWinding` despite a long straight.** In a zigzag 600,000 long, a straight of 300 was missed in 4 of 20 positions, and one of 120 in 16.
 - **Pins that are stacked flush can make the map a draft.** Two that are 12.1 high clash at (100, 100) and (100, 112.1).
 - **A pin that's far from its feature may get no warning.** A lone summit at (50, 50) that's pinned at (500, 500) gets none.
+
+## 2027-01-07, at cb32b54
+A second look at the same code, where the review above didn't look. Its bugs are still open, and its defaults hold here too.
+
+### What was tried
+All of it was through a Rust caller of the released crate.
+
+- Loop trails, each started from 24 points around it. That found bug 4.
+- Summits along ridges and scattered, with and without leaders and pixels. That found bug 5.
+- 600 random sheets with no pixel, here and at a331673, before pixels came. Every layout was the same, as the ticket asks.
+- 200 maps built so that every name is known to fit. One name of 21,753 was left out. A row of names that all have to shift together was always solved at 12 long, and at 20 it lost a name in 38 of 100 tries.
+- 1,020 maps of 100 or 200 summits, each with and without its lesser names. That's bug 1 again, and with leaders it's far more common than on the small sheets above. Without leaders, none of 480 differed. With them, the greater names did worse on 15 of 540, and better on 4.
+- Jittery tracks of up to 200,000 points, shores of up to 500,000 corners, and a map with all its 8,938 placed names then pinned, which gave no warning. 15,000 calls and 1,500 threads leaked nothing. A thread with 64 KiB of stack gets an error and no crash, and 256 KiB is enough.
+- The renderer on ranges 0 to 399. None failed or wrote a NaN. The picture still hasn't been looked at, since there was nothing here to view an SVG with.
+
+### Bug 4: a loop trail loses its name, for a false reason, because of where its points start
+**Input.** One trail, alone on the map, with a name 80 by 10. It's a loop that's partly off the sheet: (300, 20), (350, 20), (350, -200), (250, -200), (250, 20), and back to (300, 20).
+
+**The right answer.** It's named beside its level straight, which is 100 long and has nothing near it. The map shows one unbroken line that's 140 long, and README.md allows `TooShort` only if each run inside the frame is shorter than the name. The same loop, listed from (350, 20), is `Placed` at (295, 12).
+
+**What it did.** It's `TooShort`, which the renderer words as "the trail is shorter than its name". With a name 60 wide, it's `TooWinding`, or "the trail has no gentle stretch".
+
+It happens to a loop that's wholly in the frame too. The one through (300, 300), (355, 300), (355, 330), (330, 360), (300, 330), (270, 360), (245, 330), (245, 300) and back to (300, 300) is `TooWinding` for a name 60 wide, despite a straight of 110. Listed from (355, 300), it's placed. A recorded loop starts at its trailhead, which can be anywhere on it. Of 342 random loops that could be named on a screen of 320 by 240, 52 were left out for some starting point, and that was about 2% of all the starts.
+
+### Bug 5: leaders on a ridge take minutes, about 30 times what README.md says
+**Input.** Ten level ridges, each of 100 summits that are 12 apart: summit `i` is at (100 + 12 × (`i` mod 100), 100 + 200 × (`i` div 100)). The frame is 1,400 by 2,000, every name has importance 1, and all may have leaders of up to 60. There's no pixel. Summits that are too close to be named beside their symbols are what leaders are for.
+
+**The right answer.** A few seconds. README.md gives 0.3 s for 1,000 features, and says that each peak that may have a leader "adds about 2 ms, whether or not it needs one". None of its slow cases is this one. The same 1,000 summits scattered over that frame take 2.3 s, and the ridges with no leaders take 0.3 s.
+
+**What it did.** It took 72 s, and 20 such ridges took 143 s. It still takes 52 s with no sweeps, and 54 s if the importances all differ. With the summits 20 apart it takes 34 s, and 30 apart, 14 s. Wandering ridges, with summits 10 to 18 apart and names 40 to 90 wide, take 22 s. Unlike bug 2's, these are usable maps: about nine names in ten are shown.
+
+### More known gaps that could hurt, for the owner to decide
+Each is within the rules that README.md and NOTES.md give.
+
+- **A long name can stand centered over the wrong summit.** A summit at (10, 20) has a name 120 by 10, and an unnamed one is at (74, 30). The name is `Placed` at (74.2, 10.8), squarely above the neighbor and 10 from its symbol, and only a corner is by its own.
+- **Unnamed side paths can silence a main trail.** A straight one from (0, 300) to (600, 300) is `Blocked` by eight spurs that run 60 down from it, every 75 from x = 40, though nothing is drawn above it.
+- **A trail that's given in pieces competes with itself.** A straight one that's 280 long is named once if it's whole, twice in four equal pieces, and not at all in five. Map data often splits a trail at each junction, and README.md doesn't say to join the pieces first.
+- **Pinning a name that has a leader drops the leader.** In the ticket's case 5 with no pixel, pin A's name just where the library put it. It comes back with no line, nearer two other summits than its own. She's warned, but has no way to keep the line.
