@@ -1,7 +1,7 @@
 import math { pi }
 import random
 import ./placer/geometry { Bounds, Point }
-import ./placer/sheet { Area, Leaders, Length, Name, Peak, Pose, Shape, Trail }
+import ./placer/sheet { Area, Leaders, Length, Margin, Name, Peak, Pose, Shape, Trail }
 import ./placer/pins { Clash }
 import ./placer/samples { area, name, peak, pinned, point, sheet_of, trail }
 
@@ -163,6 +163,31 @@ test "a peak's name never lies along a trail" {
   trails = [191, 200, 209].map(y => trail([(0, y), (600, y)], none))
   fates = fates_of(sheet_of(trails + [peak(200.0, 200.0)]))
   expect fates[3] is :left_out(:no_spot(:blocked(obstacles))) and obstacles.size == 3
+}
+
+// The only room for the summit's name is to its right, where a trail runs down the sheet.
+fn crossed(label: Name, trail_width: Margin) -> Layout {
+  road = Trail { points: [point(313.0, 100.0), point(313.0, 500.0)], width: trail_width }
+  features = [peak(300.0, 300.0, label), Feature { shape: :trail(road), name: none }]
+  finished(sheet_of(features, [area(0.0, 0.0, 305.0, 600.0)]))
+}
+
+const k2 = Name { width: 14.0, height: 10.0, importance: 1 }
+const on_the_trail = Pose { center: Point { x: 313.0, y: 300.0 }, angle: 0.0 }
+
+test "a wide trail may not cover most of a short name, and a pin there gets a warning" {
+  expect crossed(k2, 8.0).fates[0] is :left_out(:no_spot(:blocked(obstacles)))
+    and obstacles.has(:neighbor(1))
+
+  layout = crossed(Name { ..k2, pin: on_the_trail }, 8.0)
+  expect layout.fates[0] == :pinned(on_the_trail)
+  expect layout.warnings == [Warning { feature: 0, obstacle: :neighbor(1) }]
+}
+
+test "a thin trail may cross a short name, and a wide one a long name" {
+  expect crossed(k2, 2.0).fates[0] == :placed(on_the_trail)
+  expect crossed(Name { ..k2, pin: on_the_trail }, 2.0).warnings.is_empty()
+  expect pose_of(crossed(name(), 8.0).fates[0]).center == point(336.0, 300.0)
 }
 
 fn fate_of(feature: Feature) -> Fate { fates_of(sheet_of([feature]))[0] }
