@@ -1,6 +1,6 @@
 import math { pi }
 import random
-import ./placer/geometry { Bounds, Point }
+import ./placer/geometry { Bounds, Point, Rect }
 import ./placer/sheet { Area, Leaders, Length, Margin, Name, Peak, Pose, Shape, Trail }
 import ./placer/pins { Clash }
 import ./placer/samples { area, name, peak, pinned, point, sheet_of, trail }
@@ -188,6 +188,42 @@ test "a thin trail may cross a short name, and a wide one a long name" {
   expect crossed(k2, 2.0).fates[0] == :placed(on_the_trail)
   expect crossed(Name { ..k2, pin: on_the_trail }, 2.0).warnings.is_empty()
   expect pose_of(crossed(name(), 8.0).fates[0]).center == point(336.0, 300.0)
+}
+
+// Cuts a name into 200 slices from top to bottom, and counts those within the gap of a trail.
+fn slices_along(trails: [Feature], label: Name, pose: Pose) -> Int {
+  ink = trails.flat_map(it => it.shape.strokes())
+  along = point(pose.angle.cos(), pose.angle.sin())
+  slices = List.filled_by(200, at => {
+    center = pose.center + along * (label.width * (F64(at) - 99.5) / 200.0)
+    Rect.new(center, pose.angle, 0.0, label.height)
+  })
+
+  slices.count(slice => ink.any(stroke => slice.distance_to(stroke) <= 2.0))
+}
+
+test "trails of any width and direction are along at most half of a name, or its pin is warned" (
+  seed: u32,
+) {
+  var rng = random.new(seed)
+  trails = List.filled_by(1 + rng.below(3), _ => {
+    points = List.filled_by(2, _ => point(270.0 + 60.0 * rng.float(), 270.0 + 60.0 * rng.float()))
+    Feature { shape: :trail(Trail { points, width: 12.0 * rng.float() }), name: none }
+  })
+
+  // The count can be off by a slice for each trail.
+  label = Name { width: 6.0 + 34.0 * rng.float(), height: 6.0 + 10.0 * rng.float(), importance: 1 }
+  window = [area(0.0, 0.0, 305.0, 600.0)]
+  if fates_of(sheet_of([peak(300.0, 300.0, label)] + trails, window))[0] is :placed(pose) {
+    expect slices_along(trails, label, pose) <= 100 + trails.size
+  }
+
+  pin = Pose { center: point(300.0, 300.0), angle: 2.0 * pi * rng.float() }
+  warnings = finished(sheet_of([peak(300.0, 300.0, Name { ..label, pin })] + trails)).warnings
+  slices = slices_along(trails, label, pin)
+  if (slices - 100).abs() > trails.size {
+    expect warnings.any(warning => warning.obstacle is :neighbor(_)) == (slices > 100)
+  }
 }
 
 fn fate_of(feature: Feature) -> Fate { fates_of(sheet_of([feature]))[0] }

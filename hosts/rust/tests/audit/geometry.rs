@@ -152,7 +152,7 @@ fn holds(polygon: &[Point], point: Point) -> bool {
     sides(polygon).filter(crosses_ray).map(direction).sum::<i32>() != 0
 }
 
-pub fn cross((a, b): Segment, (c, d): Segment) -> bool {
+fn cross((a, b): Segment, (c, d): Segment) -> bool {
     turn(a, b, c) * turn(a, b, d) < 0.0 && turn(c, d, a) * turn(c, d, b) < 0.0
 }
 

@@ -74,31 +74,40 @@ pub fn is_peak(sheet: &Sheet, feature: usize) -> bool {
     matches!(sheet.features[feature].shape, Shape::Peak(_))
 }
 
-/// Returns the share of a label's width that has some trail through it, or within `gap`.
+/// Returns the share of a label's width that has some trail's ink on it, or within `gap` of it.
 pub fn share_along_trails(sheet: &Sheet, label: &Label, gap: f64) -> f64 {
-    // Each nearby segment as the label sees it, and how far from the midline it still counts.
+    // Each nearby segment as the label sees it, and how far from it still counts.
     let mut lines = vec![];
     for Feature { shape, .. } in &sheet.features {
         let Shape::Trail(Trail { points, width }) = shape else { continue };
-        for segment in segments(points).filter(|&it| label.is_near(it, gap + width / 2.0)) {
-            let reach = (label.name.height + width) / 2.0 + gap;
+        let reach = gap + width / 2.0;
+        for segment in segments(points).filter(|&it| label.is_near(it, reach)) {
             lines.push(((label.sees(segment.0), label.sees(segment.1)), reach));
         }
     }
 
-    // Between two of these cuts, either every column of the label is flanked or none is.
-    let half = label.name.width / 2.0;
+    // A column of the label comes within reach of a segment's end, or a column's end of its line.
+    // Between two of those cuts, either every column is near a trail or none is.
+    let (half, top) = (label.name.width / 2.0, label.name.height / 2.0);
     let mut cuts = vec![-half, half];
     for &((a, b), reach) in &lines {
-        let x_at = |y: f64| a.x + (b.x - a.x) * (y - a.y) / (b.y - a.y);
-        cuts.extend([a.x, b.x, x_at(-reach), x_at(reach)].into_iter().filter(|x| x.abs() < half));
+        for sign in [-1.0, 1.0] {
+            let by_end = |end: Point| {
+                end.x + sign * (reach.powi(2) - (end.y.abs() - top).max(0.0).powi(2)).sqrt()
+            };
+            let by_line = |y: f64| {
+                a.x + ((b.x - a.x) * (y - a.y) + sign * reach * distance(a, b)) / (b.y - a.y)
+            };
+            let found = [by_end(a), by_end(b), by_line(-top), by_line(top)];
+            cuts.extend(found.into_iter().filter(|x| x.abs() < half));
+        }
     }
     cuts.sort_by(f64::total_cmp);
 
-    let is_flanked = |x: f64| {
-        let column = |reach: f64| (Point { x, y: -reach }, Point { x, y: reach });
-        lines.iter().any(|&(segment, reach)| cross(column(reach), segment))
+    let is_near = |x: f64| {
+        let column = (Point { x, y: -top }, Point { x, y: top });
+        lines.iter().any(|&(segment, reach)| line_distance(column, segment) <= reach)
     };
-    let flanked = cuts.windows(2).filter(|cut| is_flanked((cut[0] + cut[1]) / 2.0));
-    flanked.map(|cut| cut[1] - cut[0]).sum::<f64>() / label.name.width
+    let near = cuts.windows(2).filter(|cut| is_near((cut[0] + cut[1]) / 2.0));
+    near.map(|cut| cut[1] - cut[0]).sum::<f64>() / label.name.width
 }
