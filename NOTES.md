@@ -14,6 +14,7 @@
 8. A name has a leader only when it can't stand beside its summit, and never because of a lesser name that isn't pinned.
 9. No name loses its place to a lesser name's leader.
 10. With a pixel size, every peak's name that the library places starts on a whole pixel.
+11. No peak's name that the library places has trails on it, or within the gap of it, for over half its width.
 
 ## Other rules
 - Her importance decides between two names, so a major trail outranks a minor peak. A peak only wins a tie.
@@ -27,7 +28,7 @@
 - Before a peak's name is called blocked, it's taken right around its summit: along each of its four sides in 32 steps, and about each corner in 8. Each side and corner offers its best place that's clear.
 - Before a trail is called too winding or blocked, it's tried again in steps up to 16 times shorter, and from the start of each leg that's as long as such a step or the name. A stretch that can only start between two of those steps is still missed.
 - A summit outside the frame isn't named. Nor are two summits at one point, or a trail that shares all its route with another, since the names could be misread.
-- A peak's name lies along a trail if trails run through it, or within the gap of it, for over half its width.
+- A part of a peak's name is along a trail if the trail's ink, at its full width, is on that part or within the gap of it, on any side. Which way the trail runs doesn't matter. The name lies along trails if that's so for over half its width.
 - A name so tiny that rounding would part it from its feature is left out, as blocked by that feature.
 - An area to keep clear is all that its outline goes around, even twice. An island is a hole in it only if the outline goes around the island the other way.
 - A name may move to a worse spot so that a lesser name can be shown.

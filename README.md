@@ -70,7 +70,7 @@ Names on the map:
 - A placed name is inside the frame, and touches no area to keep clear.
 - A placed name with no leader is beside its own feature: more than half the gap from it, and within the gap plus a hundredth of the name's height. On a screen, a peak's may be a pixel's diagonal farther. That's checked of each spot on every call, and a spot that fails isn't offered.
 - Such a name is more than twice the gap plus half its height from every other summit, and nearer its own feature than any of those, however coarse the pixel. The same goes for a trail's name and every other trail.
-- Trails run along at most half the width of a peak's name, through it or within the gap above or below it. A trail may still cross it, or run beside it just beyond the gap. One that crosses it squarely counts for nothing, however wide, so it can cover most of a short name.
+- At most half the width of a peak's name has trails on it, or within the gap of it. A trail may still cross it, or run beside it just beyond the gap.
 
 Leaders:
 - Only an unpinned name of a summit in the frame has one, and only if the sheet asks for leaders for its importance. The name is level, and the leader is longer than the gap and no longer than the longest. That's checked of each spot on every call.

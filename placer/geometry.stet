@@ -217,26 +217,12 @@ proof fn reaches_farther(side: F64, target: F64, distance: F64, longer: F64) {
   claim if target <= side + distance { target <= side + longer }
 }
 
-// Returns the share of the rectangle's width, from 0 to 1, along which one of these strokes runs
-// through it, or within `margin` above or below it.
-pub fn Rect.share_flanked(self, strokes: [Stroke], margin: F64) -> F64 {
-  claim if strokes.is_empty() { not (result > 0.0) }
-
-  @share_covered(strokes.filter_map(stroke => @span_flanked(stroke, margin)))
-}
-
-// Returns the share of the rectangle's midline, from 0 to 1, that's within `margin` of one of these
-// strokes.
+// Returns the share of the rectangle's width, from 0 to 1, that has one of these strokes on it or
+// within `margin` of it, on any side.
 pub fn Rect.share_near(self, strokes: [Stroke], margin: F64) -> F64 {
   claim if strokes.is_empty() { not (result > 0.0) }
 
-  @share_covered(strokes.flat_map(stroke => @spans_near(stroke, margin)))
-}
-
-// Each span runs from left to right, and they may overlap.
-fn Rect.share_covered(self, take spans: List<(F64, F64)>) -> F64 {
-  claim if (old spans).is_empty() { not (result > 0.0) }
-
+  var spans = strokes.filter_map(stroke => @span_near(stroke, margin))
   spans.sort_by(span => span.0)
   var covered = 0.0, reached = -@half_width
   for (left, right) in spans {
@@ -247,33 +233,27 @@ fn Rect.share_covered(self, take spans: List<(F64, F64)>) -> F64 {
   covered / (2.0 * @half_width)
 }
 
-fn Rect.span_flanked(self, stroke: Stroke, margin: F64) -> (F64, F64)? {
-  (start, end) = (@local(stroke.start), @local(stroke.end))
-  band = Bounds.around(Point { x: 0.0, y: 0.0 }, @half_width, @half_height + margin + stroke.radius)
-  (enters, leaves) = try band.clip(start, end)
-  (a, b) = (start.x + (end.x - start.x) * enters, start.x + (end.x - start.x) * leaves)
-  (min(a, b), max(a, b))
-}
-
-// What's near a stroke is a band along it, and a disc around each of its ends.
-fn Rect.spans_near(self, stroke: Stroke, margin: F64) -> List<(F64, F64)> {
+// Returns where that part starts and ends, for one stroke. What's near a stroke is bounded by a
+// circle around each of its ends, and a line along each of its sides.
+fn Rect.span_near(self, stroke: Stroke, margin: F64) -> (F64, F64)? {
   (start, end, reach) = (@local(stroke.start), @local(stroke.end), stroke.radius + margin)
-  var spans = List<(F64, F64)>()
+  var left = F64.infinity(), right = -F64.infinity()
   for center in [start, end] {
-    if center.y.abs() > reach { continue }
-    half = (reach * reach - center.y * center.y).sqrt()
-    (left, right) = (max(center.x - half, -@half_width), min(center.x + half, @half_width))
-    if left < right { spans.push((left, right)) }
+    beyond = max(center.y.abs() - @half_height, 0.0)
+    if beyond > reach { continue }
+    half = (reach * reach - beyond * beyond).sqrt()
+    (left, right) = (min(left, center.x - half), max(right, center.x + half))
   }
 
-  line = Rect.between(start, end)
-  band = Bounds.around(Point { x: 0.0, y: 0.0 }, line.half_width, reach)
-  tip = Point { x: @half_width, y: 0.0 }
-  if band.clip(line.local(-tip), line.local(tip)) is some((enters, leaves)) {
-    spans.push(((2.0 * enters - 1.0) * @half_width, (2.0 * leaves - 1.0) * @half_width))
+  aside = Rect.between(start, end).along.turned() * reach
+  for (from, to) in [(start + aside, end + aside), (start - aside, end - aside)] {
+    (enters, leaves) = clip_axis(from.y, to.y, -@half_height, @half_height) else continue
+    (a, b) = (from.x + (to.x - from.x) * enters, from.x + (to.x - from.x) * leaves)
+    (left, right) = (min(left, min(a, b)), max(right, max(a, b)))
   }
 
-  spans
+  (left, right) = (max(left, -@half_width), min(right, @half_width))
+  if left < right { (left, right) } else { none }
 }
 
 // Returns the sides of a polygon, whose last corner joins its first.

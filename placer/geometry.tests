@@ -150,14 +150,16 @@ fn line(x0: F64, y0: F64, x1: F64, y1: F64) -> Stroke {
   Stroke { start: point(x0, y0), end: point(x1, y1), radius: 0.0 }
 }
 
-test "a line flanks as much of a rectangle as it runs beside" {
+test "a line is near as much of a rectangle as it runs beside or across, and the margin too" {
   rect = level(0.0, 0.0)
-  expect rect.share_flanked([line(-99.0, 6.0, 99.0, 6.0)], 2.0) > 0.999
-  expect rect.share_flanked([line(-99.0, 8.0, 99.0, 8.0)], 2.0) == 0.0
-  expect rect.share_flanked([line(0.0, -99.0, 0.0, 99.0)], 2.0) == 0.0
+  expect rect.share_near([line(-99.0, 6.0, 99.0, 6.0)], 2.0) > 0.999
+  expect rect.share_near([line(-99.0, 8.0, 99.0, 8.0)], 2.0) == 0.0
+  expect rect.share_near([line(0.0, -99.0, 0.0, 99.0)], 2.0) == 0.1
+  expect rect.share_near([Stroke { ..line(0.0, -99.0, 0.0, 99.0), radius: 4.0 }], 2.0) == 0.3
+  expect rect.share_near([line(21.0, -99.0, 21.0, 99.0)], 2.0) == 0.025
 
-  // What two lines both flank only counts once.
-  expect rect.share_flanked([line(5.0, 6.0, -5.0, 6.0), line(0.0, -6.0, 15.0, -6.0)], 2.0) == 0.5
+  // What two lines are both near only counts once.
+  expect rect.share_near([line(5.0, 5.0, -5.0, 5.0), line(0.0, -5.0, 11.0, -5.0)], 2.0) == 0.5
 }
 
 test "a segment meets what crosses it, and is measured from what doesn't" {

@@ -64,7 +64,7 @@ pub fn Scene.new(sheet: Sheet) -> Scene {
 fn doubtful_distance(rect: Rect, gap: F64) -> F64 { 2.0 * gap + rect.half_height }
 
 // A peak's name looks like a trail's once a trail runs along more than this share of it.
-const max_share_flanked = 0.5
+const max_share_along = 0.5
 
 // Whether a rectangle is inside the frame, and off each area to keep clear.
 pub spec fn is_in_the_clear(sheet: Sheet, rect: Rect) -> Bool {
@@ -89,9 +89,9 @@ pub spec fn comes_within(rect: Rect, feature: Feature, distance: F64) -> Bool {
   any stroke in feature.shape.strokes() { rect.is_near(stroke, distance) }
 }
 
-// Whether trails run through a rectangle, or within `gap` of it, for over half its width.
+// Whether trails' ink is on a rectangle, or within `gap` of it, for over half its width.
 pub spec fn Scene.lies_along_trails(self, rect: Rect, gap: F64) -> Bool {
-  rect.share_flanked(@trail_ink_near(rect, gap), gap) > 0.5
+  rect.share_near(@trail_ink_near(rect, gap), gap) > 0.5
 }
 
 // Whether an obstacle is really there, for a name in a rectangle that stands `gap` from its
@@ -192,8 +192,8 @@ fn Scene.trails_along(self, rect: Rect, gap: F64) -> List<Obstacle> {
 
   claim if result.is_empty() { not @lies_along_trails(rect, gap) }
 
-  share = rect.share_flanked(@trail_ink_near(rect, gap), gap)
-  if not (share > max_share_flanked) { return [] }
+  share = rect.share_near(@trail_ink_near(rect, gap), gap)
+  if not (share > max_share_along) { return [] }
   @trails_near(rect, gap)
 }
 
@@ -243,7 +243,7 @@ pub fn Scene.clutter(self, feature: Size, rect: Rect) -> F64 {
 
   if @is_peak(feature) {
     trails = @trail_ink_near(rect, distance)
-    cost += 0.6 * rect.share_flanked(trails, distance)
+    cost += 0.6 * rect.share_near(trails, distance)
     if trails.any(stroke => rect.is_near(stroke, 0.0)) { cost += 1.5 }
   }
 
