@@ -99,22 +99,22 @@ fn routes_that_share_a_surveyed_path_cost_little_more() {
 }
 
 #[test]
-fn the_time_to_list_a_names_neighbors_grows_no_faster_than_the_list() {
+fn listing_fifty_thousand_neighbors_costs_little() {
     let summit: fn(Point) -> Shape = |at| Shape::Peak(Peak { at, radius: 4.0 });
     let stub: fn(Point) -> Shape =
         |at| Shape::Trail(Trail { points: vec![at, Point { x: at.x + 5.0, ..at }], width: 2.0 });
 
     // A pin that's far from its own feature is warned of each of the others.
     for (own, other) in [(summit, summit), (summit, stub), (stub, summit), (stub, stub)] {
-        let with_neighbors = |count: u32| {
+        let with_own_at = |x: f64| {
             let pin = Some(Pose { center: Point { x: 1000.0, y: 1000.0 }, angle: 0.0 });
             let name = Some(Name { pin, ..Name::with_defaults(60.0, 10.0, 1) });
-            let others = long_loop(count, 100.0).into_iter().map(other);
+            let others = long_loop(50_000, 100.0).into_iter().map(other);
             let mut features: Vec<_> = others.map(|shape| Feature { shape, name: None }).collect();
-            features.push(Feature { shape: own(Point { x: -5000.0, y: 0.0 }), name });
+            features.push(Feature { shape: own(Point { x, y: 1000.0 }), name });
             Sheet { features, ..summits() }
         };
-        assert_at_most(5.0 * 25.0, &with_neighbors(25 * 2000), &with_neighbors(2000));
+        assert_at_most(5.0, &with_own_at(-5000.0), &with_own_at(965.0));
     }
 }
 
