@@ -3,6 +3,7 @@ import random
 import ./placer/geometry { Bounds, Point, Rect }
 import ./placer/sheet { Area, Leaders, Length, Margin, Name, Peak, Pose, Shape, Trail }
 import ./placer/pins { Clash }
+import ./placer/spots { Lack }
 import ./placer/samples { area, name, peak, pinned, point, sheet_of, trail }
 
 fn finished(sheet: Sheet) -> Layout {
@@ -262,6 +263,46 @@ test "a leg that's as long as the name is found, though the steps pass over its 
   // This one is so long that a step is longer than the leg.
   laps = List.filled_by(9000, i => (100 + 30 * (i % 2), 400 + 20 * (i % 3)))
   expect fate_of(trail(laps + [(150, 400), (210, 400), (190, 430)])) is :placed(_)
+}
+
+// Returns the loop through these corners from each of them, in each direction.
+fn loops_through(corners: [(Int, Int)], label: Name = name()) -> List<Feature> {
+  [copy corners, corners.reversed()].flat_map(way => {
+    List.filled_by(way.size, start => trail(way[start..] + way[..start + 1], label))
+  })
+}
+
+const partly_shown = [(300, 20), (350, 20), (350, -200), (250, -200), (250, 20)]
+
+test "a loop that's partly off the sheet has one run, wherever it starts" {
+  for path in loops_through(partly_shown, Name { ..name(), width: each(80.0, 60.0) }) {
+    pose = pose_of(fate_of(path))
+    expect pose.angle == 0.0 and (pose.center.y - 20.0).abs() == 8.0
+  }
+
+  for (width, lack) in [(130.0, Lack.too_winding), (150.0, Lack.too_short)] {
+    for path in loops_through(partly_shown, Name { ..name(), width }) {
+      expect fate_of(path) == :left_out(:no_spot(lack))
+    }
+  }
+}
+
+test "a loop that's all on the sheet is named, wherever it starts" {
+  straight = [(245, 300), (300, 300), (355, 300)]
+  for path in loops_through(
+    straight[..] + [(355, 330), (330, 360), (300, 330), (270, 360), (245, 330)]
+  ) {
+    expect fate_of(path) is :placed(_)
+  }
+}
+
+test "a loop's length counts once, and ends that only nearly meet make no loop" {
+  for path in loops_through([(300, 300), (310, 300), (310, 310), (300, 310)]) {
+    expect fate_of(path) == :left_out(:no_spot(:too_short))
+  }
+
+  nearly = trail(partly_shown[..] + [(299, 20)], Name { ..name(), width: 80.0 })
+  expect fate_of(nearly) == :left_out(:no_spot(:too_short))
 }
 
 test "a long-distance trail is named where it crosses the sheet" {
