@@ -15,6 +15,7 @@
 9. No name loses its place to a lesser name's leader.
 10. With a pixel size, every peak's name that the library places starts on a whole pixel.
 11. No peak's name that the library places has trails on it, or within the gap of it, for over half its width.
+12. A loop is never too short or too winding just because its points start partway along a stretch.
 
 ## Other rules
 - Her importance decides between two names, so a major trail outranks a minor peak. A peak only wins a tie.
@@ -24,6 +25,7 @@
 - A name is straight and on one line. A peak's is level, and is best at the upper right. A trail's is best above a level stretch near its middle, and appears once.
 - A peak's name is tried in 16 directions from its summit. Straight above and below, it also slides by up to three eighths of its width each way.
 - A stretch is gentle if its ends are the name's width apart, it sways by no more than the name's height, and it doesn't double back past its start. Only the part of a trail inside the frame counts.
+- A loop's run inside the frame, and its gentle stretches, carry on through its first point as through any other. Its length counts once. Its steps and its middle are counted from its leftmost point outside the frame, or if it has none there, from its leftmost point.
 - A stretch is tried at every half of the name's height along a trail, or in 2,000 steps if those are longer. The gentle ones are split evenly into at most 24 sections, and each side of each section offers its best place that's clear.
 - Before a peak's name is called blocked, it's taken right around its summit: along each of its four sides in 32 steps, and about each corner in 8. Each side and corner offers its best place that's clear.
 - Before a trail is called too winding or blocked, it's tried again in steps up to 16 times shorter, and from the start of each leg that's as long as such a step or the name. A stretch that can only start between two of those steps is still missed.

@@ -50,6 +50,7 @@ fn main() -> Result<(), stet::CallError> {
 
 - Use any one unit, with y growing downward. A `Pose` is the center of the text, and its angle in radians clockwise.
 - Pass summits and trails that have no name too, so that other names keep away from them.
+- A trail whose last point is exactly its first is a loop, and may start anywhere along it. Ends that only nearly meet make no loop, so close a recorded track by repeating its first point.
 - A `Sheet` also has the `gap` from a feature to its name, the `spacing` between names, the number of annealing `sweeps` and a `seed`. The same sheet always gives the same layout.
 - To name hemmed-in peaks, set the sheet's `leaders` to `Some(Leaders { longest, least_importance })`. A peak of that importance or more whose name can't stand beside it may then come back `WithLeader`. Draw the name at its pose, and a thin line from the leader's `start` to its `end`.
 - For a screen, set the sheet's `pixel` to `Some(size)`. Each peak's name that the library places then has its top left corner on a whole pixel, counted from the frame's top left corner. Its pose is still its center. Pins and trails' names aren't lined up. A pixel much larger than the gap costs a crowded map some names.
@@ -99,7 +100,7 @@ Names that are left out:
 ## Where the proofs stop
 - A name should never lose its place, or need a leader, for the sake of a lesser one that isn't pinned. What's proved is less: that pins, or names at least as important, are in the way of its clear places. One of those names might have had room elsewhere, until a lesser name took it. So, rarely, naming a minor path costs a peak its name. REVIEWS.md has a case.
 - The proofs rest on the library's own float geometry, which says what overlaps, what's near and how much of a name or a leader a trail runs along. That's only tested. Rounding counts, so two pins that are stacked flush may be reported as overlapping.
-- Cutting a trail into runs and measuring them, finding its gentle stretches and laying a name beside one are only tested. So it isn't proved that a `TooWinding` trail has no gentle stretch. One that only just fits can be missed, and so can a longer one on a track that's thousands of times the length of its name, counting its jitter.
+- Cutting a trail into runs and measuring them, carrying a loop on through its first point, finding gentle stretches and laying a name beside one are only tested. So it isn't proved that a `TooWinding` trail has no gentle stretch. One that only just fits can be missed, and so can a longer one on a track that's thousands of times the length of its name, counting its jitter.
 - Which pixels are found around a place is only tested: that they're all those less than a pixel away, and that a name has the nearest that's free. So is leaving trails' names off the pixels.
 - Which places a closer look tries is only tested, and a sliver of room between two of them is missed.
 - Which places are tried with a leader is only tested, and so is working out its two ends. So it isn't proved that a `Blocked` name has no place with a leader, or that a more generous `longest` never loses one. That a name is offered every clear place of a closer look before a leader is only tested too.

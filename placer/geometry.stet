@@ -41,6 +41,10 @@ pub fn Bounds.covers(self, other: Bounds) -> Bool {
   @left <= other.left and other.right <= @right and @top <= other.top and other.bottom <= @bottom
 }
 
+pub fn Bounds.holds(self, point: Point) -> Bool {
+  @left <= point.x <= @right and @top <= point.y <= @bottom
+}
+
 // Returns where a segment enters and leaves the bounds, as fractions of the way from `start` to
 // `end`, or none if it misses them.
 pub fn Bounds.clip(self, start: Point, end: Point) -> (F64, F64)? {

@@ -53,7 +53,8 @@ pub fn Name.footprint_at(self, pose: Pose, spacing: Margin) -> Rect {
 pub data Peak { at: Point, radius: Margin }
   where is_in_range(at), "a peak's position is out of range"
 
-// A trail's line, through these points, as wide as it's drawn.
+// A trail's line, through these points, as wide as it's drawn. It's a loop if its last point is
+// exactly its first.
 pub data Trail { points: List<Point>, width: Margin }
   where points.all(is_in_range), "a trail's point is out of range"
 

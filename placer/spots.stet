@@ -6,7 +6,7 @@ import ./label { Leader }
 import ./pixels
 import ./scene { Obstacle }
 import ./sheet { Name, Peak, Pose, Shape, Sheet, Trail }
-import ./stretches { Stretch }
+import ./stretches { Run, Stretch }
 
 // A place for a name. Its cost is 0 if it's ideal, and about 1 if it's poor. A trail bends
 // away from its name by `sway`. One that's lined up with the pixels had its center at `moved_from`.
@@ -315,9 +315,7 @@ pub spec fn are_along(sheet: Sheet, trail: Trail, name: Name, found: Places) -> 
 spec fn is_lack_of(frame: Bounds, trail: Trail, name: Name, lack: Lack) -> Bool {
   if trail.points.size < 2 { return lack is :too_short }
   if stretches.misses(frame, trail.points) { return lack is :off_the_map }
-  is_short = every run in stretches.runs_in(frame, trail.points) {
-    stretches.length_of(run) < name.width
-  }
+  is_short = every run in stretches.runs_in(frame, trail.points) { run.length() < name.width }
 
   if is_short { lack is :too_short } else { lack is :too_winding }
 }
@@ -408,7 +406,7 @@ fn gentle_stretches(frame: Bounds, trail: Trail, name: Name) -> List<Stretch> {
   runs = stretches.runs_in(frame, trail.points)
   if runs.is_empty() { fail Lack.off_the_map }
 
-  if runs.all(run => stretches.length_of(run) < name.width) { fail Lack.too_short }
+  if runs.all(run => run.length() < name.width) { fail Lack.too_short }
 
   step = max(name.height / 2.0, shortest_step(runs))
   found = runs.flat_map(run => stretches.gentle(run, name.width, name.height, step))
@@ -420,14 +418,12 @@ fn gentle_stretches(frame: Bounds, trail: Trail, name: Name) -> List<Stretch> {
   overlooked
 }
 
-fn close_stretches(runs: [List<Point>], name: Name) -> List<Stretch> {
+fn close_stretches(runs: [Run], name: Name) -> List<Stretch> {
   step = max(name.height / 32.0, shortest_step(runs))
   runs.flat_map(run => stretches.gentle(run, name.width, name.height, step, from_corners: true))
 }
 
-fn shortest_step(runs: [List<Point>]) -> F64 {
-  math.sum(runs.map(run => stretches.length_of(run))) / max_steps
-}
+fn shortest_step(runs: [Run]) -> F64 { math.sum(runs.map(run => run.length())) / max_steps }
 
 // Returns the pose whose center is `distance` beyond the farthest that the trail strays that way.
 fn pose_beside(stretch: Stretch, distance: F64, is_above: Bool) -> Pose {

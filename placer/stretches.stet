@@ -21,37 +21,60 @@ pub spec fn misses(frame: Bounds, points: [Point]) -> Bool {
   every at in 1..points.size { frame.clip(points[at - 1], points[at]) is none }
 }
 
+// An unbroken part of a line. A ring is a whole loop, and carries on from its end to its start.
+pub data Run { points: List<Point>, is_ring: Bool = false }
+
+pub fn Run.length(self) -> F64 {
+  var length = 0.0
+  for at in 1..@points.size { length += (@points[at] - @points[at - 1]).length() }
+  length
+}
+
 // Returns the runs of a line that lie in the frame. There's a new one each time it comes back in.
-pub fn runs_in(frame: Bounds, points: [Point]) -> List<List<Point>> {
+pub fn runs_in(frame: Bounds, points: [Point]) -> List<Run> {
   claim result.is_empty() == misses(frame, points)
 
-  var runs = List<List<Point>>(), is_inside = false
-  for at in 1..points.size {
-    (start, end) = (points[at - 1], points[at])
+  if points.size < 2 { return [] }
+  legs = points.size - 1
+  is_loop = points[0] == points[legs]
+  first = if is_loop { start_of_loop(frame, points[..legs]) } else { 0 }
+  is_ring = is_loop and frame.holds(points[first])
+
+  var runs = List<Run>(), is_inside = false
+  for count in 0..legs {
+    at = if count < legs - first { first + count } else { first + count - legs }
+    (start, end) = (points[at], points[at + 1])
     (enters, leaves) = frame.clip(start, end) else {
       is_inside = false
       continue
     }
 
-    if not is_inside { runs.push([start + (end - start) * enters]) }
-    runs[runs.size - 1].push(start + (end - start) * leaves)
+    if not is_inside {
+      runs.push(Run { points: [start + (end - start) * enters], is_ring })
+    }
+
+    runs[runs.size - 1].points.push(start + (end - start) * leaves)
     is_inside = leaves == 1.0
   }
 
   runs
 }
 
-pub fn length_of(run: [Point]) -> F64 {
-  var length = 0.0
-  for at in 1..run.size { length += (run[at] - run[at - 1]).length() }
-  length
+// A loop is walked from a corner outside the frame if it has one, so that no run is cut in two.
+// Taking the leftmost makes the steps fall in the same places wherever the trailhead is.
+fn start_of_loop(frame: Bounds, corners: [Point]) -> Size {
+  require not corners.is_empty()
+
+  claim result < corners.size
+
+  corners.find_min_by(it => (frame.holds(it), it.x, it.y)) else panic("there's a corner")
 }
 
 // Returns the stretches whose ends are `span` apart and that sway by at most `max_sway`, in order.
 // One is tried at each `step` along the run. With `from_corners`, the steps start afresh on each
 // leg that's as long as a step or the span.
 pub fn gentle(
-  run: [Point],
+  run: Run,
   span: F64,
   max_sway: F64,
   step: F64,
@@ -59,14 +82,16 @@ pub fn gentle(
 ) -> List<Stretch> {
   require step > 0.0
 
+  // A stretch starts on a ring's first lap, and may end on its second.
+  path = if run.is_ring { run.points + run.points } else { run.points }
   var found = List<Stretch>(), offset = 0.0
-  for at in 1..run.size {
-    segment = run[at] - run[at - 1]
+  for at in 1..run.points.size {
+    segment = path[at] - path[at - 1]
     length = segment.length()
     if from_corners and length >= min(step, span) { offset = 0.0 }
     while offset < length {
-      start = run[at - 1] + segment * (offset / length)
-      if stretch_from(start, run[at..], span) is some(stretch) and stretch.sway() <= max_sway {
+      start = path[at - 1] + segment * (offset / length)
+      if stretch_from(start, path[at..], span) is some(stretch) and stretch.sway() <= max_sway {
         found.push(stretch)
       }
 

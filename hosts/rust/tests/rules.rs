@@ -226,6 +226,27 @@ fn the_reason_that_a_name_has_no_spot_is_true() {
     assert!(counts.iter().all(|&count| count > 200), "{counts:?}");
 }
 
+#[test]
+fn maps_of_loop_trails_keep_the_rules() {
+    let mut named = 0;
+    for seed in 0..60 {
+        let mut sheet = Sheet { sweeps: 10, ..tangle(seed) };
+        for Feature { shape, .. } in &mut sheet.features {
+            if let Shape::Trail(Trail { points, .. }) = shape {
+                points.extend(points.first().copied());
+            }
+        }
+        let outcome = place_labels(&sheet).unwrap();
+        audit(&sheet, &outcome);
+
+        for (Feature { shape, .. }, fate) in sheet.features.iter().zip(fates(outcome)) {
+            named += usize::from(matches!((shape, fate), (Shape::Trail(_), Fate::Placed(_))));
+        }
+    }
+
+    assert!(named > 100, "{named}");
+}
+
 /// Pins each name that the library places, up to `reach` from that place.
 fn pin_near_their_places(sheet: &mut Sheet, dice: &mut Dice, reach: f64) {
     for (fate, feature) in fates(place_labels(sheet).unwrap()).iter().zip(&mut sheet.features) {

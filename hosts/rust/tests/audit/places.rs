@@ -134,10 +134,11 @@ fn along(
         return Err(Lack::TooShort);
     }
 
+    let beyond = past_the_end(sheet.frame, &trail.points, &runs);
     let shortest_step = runs.iter().map(|run| length(run)).sum::<f64>() / 2000.0;
     let look = |step: f64, long_leg: f64| -> Vec<Stretch> {
         let starts = runs.iter().flat_map(|run| steps_along(run, step, long_leg));
-        starts.filter_map(|(start, ahead)| gentle(start, ahead, name)).collect()
+        starts.filter_map(|(start, ahead)| gentle(start, ahead, beyond, name)).collect()
     };
     let stretches = if is_close {
         let step = shortest_step.max(name.height / 32.0);
@@ -156,8 +157,24 @@ fn along(
 
 /// Whether a gentle stretch begins at one of a trail's corners, wherever the steps may fall.
 pub fn is_gentle_from_a_corner(frame: Bounds, trail: &Trail, name: &Name) -> bool {
-    let begins_one = |run: &[Point]| gentle(run[0], &run[1..], name).is_some();
-    runs_in(frame, &trail.points).iter().any(|run| (0..run.len()).any(|at| begins_one(&run[at..])))
+    let runs = runs_in(frame, &trail.points);
+    let beyond = past_the_end(frame, &trail.points, &runs);
+    let begins_one = |run: &[Point]| gentle(run[0], &run[1..], beyond, name).is_some();
+    runs.iter().any(|run| (0..run.len()).any(|at| begins_one(&run[at..])))
+}
+
+fn is_loop(points: &[Point]) -> bool {
+    points.len() > 1 && points.first() == points.last()
+}
+
+/// Returns the corners that come after a run's end, which for a loop inside the frame is a new lap.
+fn past_the_end<'a>(frame: Bounds, points: &[Point], runs: &'a [Vec<Point>]) -> &'a [Point] {
+    let is_ring = is_loop(points) && points.iter().all(|&point| is_inside(frame, point));
+    if is_ring {
+        &runs[0]
+    } else {
+        &[]
+    }
 }
 
 /// The trail strays from `top` to `bottom` of a name that's laid from one end of it to the other.
@@ -177,10 +194,12 @@ impl Stretch {
 }
 
 /// Returns the stretch that begins at `start`, if it's gentle.
-fn gentle(start: Point, ahead: &[Point], name: &Name) -> Option<Stretch> {
+fn gentle(start: Point, ahead: &[Point], beyond: &[Point], name: &Name) -> Option<Stretch> {
     let is_within = |point: Point| distance(start, point) < name.width;
-    let (within, beyond) = ahead.split_at(ahead.iter().position(|&point| !is_within(point))?);
-    let end = boundary(*within.last().unwrap_or(&start), beyond[0], is_within);
+    let corners = ahead.iter().chain(beyond).copied();
+    let outside = corners.clone().find(|&point| !is_within(point))?;
+    let within: Vec<_> = corners.take_while(|&point| is_within(point)).collect();
+    let end = boundary(*within.last().unwrap_or(&start), outside, is_within);
     if within.iter().any(|&point| is_past(point, start, end)) {
         return None;
     }
@@ -215,8 +234,15 @@ fn steps_along(run: &[Point], step: f64, long_leg: f64) -> Vec<(Point, &[Point])
 
 /// Cuts a line wherever it crosses the line of one of the frame's sides, and keeps what's inside.
 fn runs_in(frame: Bounds, points: &[Point]) -> Vec<Vec<Point>> {
+    let mut legs: Vec<_> = segments(points).collect();
+    if is_loop(points) {
+        let key = |at: usize| (is_inside(frame, points[at]), points[at].x, points[at].y);
+        let first = (0..legs.len()).min_by(|&a, &b| key(a).partial_cmp(&key(b)).unwrap());
+        legs.rotate_left(first.unwrap());
+    }
+
     let (mut runs, mut was_inside) = (Vec::<Vec<Point>>::new(), false);
-    for (a, b) in segments(points) {
+    for (a, b) in legs {
         let across = [frame.left, frame.right].map(|x| (x - a.x) / (b.x - a.x));
         let down = [frame.top, frame.bottom].map(|y| (y - a.y) / (b.y - a.y));
         let mut cuts = [&[0.0, 1.0][..], &across, &down].concat();
