@@ -5,24 +5,24 @@ use std::f64::consts::TAU;
 use std::time::Instant;
 use stet_hikelabels::*;
 
-/// Takes the best of three tries, since the machine may be busy. A quick call is repeated, or it
-/// could finish between two interruptions that a slow one has to sit through.
+/// A quick call is repeated, or it could finish between two interruptions that a slow one has to
+/// sit through.
 fn seconds_for(sheet: &Sheet) -> f64 {
-    let run = |_| {
-        let (start, mut calls) = (Instant::now(), 0.0);
-        while calls == 0.0 || start.elapsed().as_millis() < 100 {
-            place_labels(sheet).unwrap();
-            calls += 1.0;
-        }
-        start.elapsed().as_secs_f64() / calls
-    };
-    (0..3).map(run).fold(f64::INFINITY, f64::min)
+    let (start, mut calls) = (Instant::now(), 0.0);
+    while calls == 0.0 || start.elapsed().as_millis() < 100 {
+        place_labels(sheet).unwrap();
+        calls += 1.0;
+    }
+    start.elapsed().as_secs_f64() / calls
 }
 
+/// Times the two in turn and takes the middle of three ratios, since the machine's load changes as
+/// other tests start and end.
 #[track_caller]
 fn assert_at_most(times: f64, slow: &Sheet, fast: &Sheet) {
-    let ratio = seconds_for(slow) / seconds_for(fast);
-    assert!(ratio <= times, "it took {ratio:.0} times as long");
+    let mut ratios = [(); 3].map(|_| seconds_for(slow) / seconds_for(fast));
+    ratios.sort_by(f64::total_cmp);
+    assert!(ratios[1] <= times, "it took {:.0} times as long", ratios[1]);
 }
 
 /// Returns a sheet that's 2,000 by 2,000, with 900 named summits in rows.
