@@ -144,3 +144,77 @@ fn a_huge_pixel_costs_little_more_than_a_fine_one() {
     let with_pixel = |size: f64| Sheet { pixel: Some(size), ..sheet.clone() };
     assert_at_most(2.0, &with_pixel(1000.0), &with_pixel(1.0));
 }
+
+fn sheet_of(right: f64, bottom: f64, shapes: impl Iterator<Item = Shape>) -> Sheet {
+    let name = Some(Name::with_defaults(60.0, 10.0, 1));
+    let features = shapes.map(|shape| Feature { shape, name: name.clone() }).collect();
+    Sheet::with_defaults(Bounds { left: 0.0, top: 0.0, right, bottom }, features, vec![])
+}
+
+fn summit_at(x: f64, y: f64) -> Shape {
+    Shape::Peak(Peak { at: Point { x, y }, radius: 4.0 })
+}
+
+fn fates(sheet: &Sheet) -> Vec<Fate> {
+    let Outcome::Finished(layout) = place_labels(sheet).unwrap() else { panic!("a draft") };
+    layout.fates
+}
+
+/// Returns rows of 100 summits, of which 50 fill a screen of 320 by 240 at a zoom of 1.
+fn screen_of_summits(rows: u32, zoom: f64) -> Sheet {
+    let summit = |at: u32| {
+        let (x, y) = (1.0 + 3.2 * f64::from(at % 100), 1.0 + 4.8 * f64::from(at / 100));
+        summit_at(zoom * x, zoom * y)
+    };
+    let sheet = sheet_of(zoom * 320.0, zoom * 4.8 * f64::from(rows), (0..100 * rows).map(summit));
+    Sheet { pixel: Some(1.0), ..sheet }
+}
+
+fn time_zoomed_out_summits(rows: u32) {
+    let sheet = screen_of_summits(rows, 1.0);
+    assert_at_most(5.0, &sheet, &screen_of_summits(rows, 18.75));
+    for fate in fates(&sheet) {
+        assert!(matches!(fate, Fate::LeftOut(Reason::NoSpot(Lack::Blocked(_)))), "{fate:?}");
+    }
+}
+
+/// Returns trails that are 300 long and have 600 points each, and wander gently from random starts.
+fn wandering_trails(count: usize, right: f64, bottom: f64) -> Sheet {
+    let dice = &mut Dice(1);
+    let trail = |_| {
+        let start = Point { x: dice.between(0.0, right), y: dice.between(0.0, bottom) };
+        let mut heading = dice.between(0.0, TAU);
+        let next = |from: &Point| {
+            heading += dice.between(-0.05, 0.05);
+            Some(Point { x: from.x + 0.5 * heading.cos(), y: from.y + 0.5 * heading.sin() })
+        };
+        let points = std::iter::successors(Some(start), next).take(600).collect();
+        Shape::Trail(Trail { points, width: 1.5 })
+    };
+    sheet_of(right, bottom, (0..count).map(trail))
+}
+
+/// At a scale of 1, there are 1,000 trails on 1,200 by 800.
+fn time_zoomed_out_trails(scale: f64) {
+    let count = (1000.0 * scale * scale) as usize;
+    let [near, spread] =
+        [scale, 10.0 * scale].map(|it| wandering_trails(count, 1200.0 * it, 800.0 * it));
+    assert_at_most(5.0, &near, &spread);
+}
+
+#[test]
+fn a_zoomed_out_map_of_summits_costs_little_more_than_one_with_room() {
+    time_zoomed_out_summits(10);
+}
+
+#[test]
+fn a_zoomed_out_map_of_trails_costs_little_more_than_one_with_room() {
+    time_zoomed_out_trails(0.5);
+}
+
+#[test]
+#[ignore = "slow/screens.sh runs it"]
+fn the_same_is_so_of_five_thousand_summits_and_a_thousand_trails() {
+    time_zoomed_out_summits(50);
+    time_zoomed_out_trails(1.0);
+}
