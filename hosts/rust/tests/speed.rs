@@ -218,3 +218,33 @@ fn the_same_is_so_of_five_thousand_summits_and_a_thousand_trails() {
     time_zoomed_out_summits(50);
     time_zoomed_out_trails(1.0);
 }
+
+/// Returns about `count` features of one kind, on a square sheet with this side.
+fn crowd(kind: &str, count: usize, side: f64) -> Sheet {
+    let dice = &mut Dice(2);
+    let summits = (0..count).map(|_| summit_at(dice.between(0.0, side), dice.between(0.0, side)));
+    let summits = sheet_of(side, side, summits);
+    let mut trails = wandering_trails(count / 5, side, side);
+    let leaders = Some(Leaders { longest: 60.0, least_importance: 1 });
+    match kind {
+        "summits" => summits,
+        "summits on a screen" => Sheet { pixel: Some(1.0), ..summits },
+        "summits with leaders" => Sheet { leaders, ..summits },
+        "trails" => trails,
+        _ => {
+            trails.features.extend(summits.features);
+            trails
+        }
+    }
+}
+
+#[test]
+fn no_kind_of_map_takes_much_longer_at_any_zoom() {
+    for kind in ["summits", "summits on a screen", "summits with leaders", "trails", "both"] {
+        let with_room = crowd(kind, 400, 4000.0);
+        for side in [400.0, 150.0] {
+            println!("{kind} on {side}");
+            assert_at_most(5.0, &crowd(kind, 400, side), &with_room);
+        }
+    }
+}
