@@ -29,6 +29,7 @@
 - A stretch is tried at every half of the name's height along a trail, or in 2,000 steps if those are longer. The gentle ones are split evenly into at most 24 sections, and each side of each section offers its best place that's clear.
 - Before a peak's name is called blocked, it's taken right around its summit: along each of its four sides in 32 steps, and about each corner in 8. Each side and corner offers its best place that's clear.
 - Before a trail is called too winding or blocked, it's tried again in steps up to 16 times shorter, and from the start of each leg that's as long as such a step or the name. A stretch that can only start between two of those steps is still missed.
+- A blocked name's reason lists all that's in the way of its places, up to eight obstacles. After that, each place adds just one of its own.
 - A summit outside the frame isn't named. Nor are two summits at one point, or a trail that shares all its route with another, since the names could be misread.
 - A part of a peak's name is along a trail if the trail's ink, at its full width, is on that part or within the gap of it, on any side. Which way the trail runs doesn't matter. The name lies along trails if that's so for over half its width.
 - A name so tiny that rounding would part it from its feature is left out, as blocked by that feature.

@@ -75,6 +75,13 @@ pub fn Index.parts_in(self, area: Bounds) -> List<Part> {
   found
 }
 
+// Returns the first of those parts that's wanted, without looking at the rest.
+pub fn Index.first_in(self, area: Bounds, is_wanted: pure fn(Part) -> Bool) -> Part? {
+  claim if result is some(part) { is_wanted(part) }
+
+  @root.first_in(area, is_wanted)
+}
+
 // Sorts the entries into columns and each column from the top down, which makes the leaves about
 // square.
 fn sort_into_tiles(edit entries: [Entry]) {
@@ -131,5 +138,15 @@ fn Tree.search(self, area: Bounds, edit found: List<Part>) {
       first.search(area, edit found)
       second.search(area, edit found)
     }
+  }
+}
+
+fn Tree.first_in(self, area: Bounds, is_wanted: pure fn(Part) -> Bool) -> Part? {
+  claim if result is some(part) { is_wanted(part) }
+
+  if not @bounds.meets(area) { return none }
+  match @contents {
+    :leaf(entries) => entries.first_where(it => it.bounds.meets(area) and is_wanted(it.part))?.part
+    :fork(first, second) => first.first_in(area, is_wanted) else second.first_in(area, is_wanted)
   }
 }

@@ -22,4 +22,7 @@ test "an index finds what a look at every part finds" (seed: u32, feature_count:
 
   expect Index.new(features).parts_in(area).sorted_by(part => (part.feature, part.number))
     == expected
+
+  first = Index.new(features).first_in(area, part => part.number == 4)
+  expect first == Index.new(features).parts_in(area).first_where(part => part.number == 4)
 }

@@ -211,7 +211,7 @@ fn step_out(length: F64, name: Name) -> F64? {
 
 fn is_clear(scene: Scene, feature: Size, rect: Rect, leader: Leader) -> Bool {
   // Most places fail the first test, which is the quickest.
-  scene.rivals_near(feature, rect, room_for(rect, scene.sheet.gap)).is_empty()
+  scene.first_rival_near(feature, rect, room_for(rect, scene.sheet.gap)) is none
     and scene.obstacles(feature, rect, scene.sheet.gap).is_empty()
     and obstacles(scene, feature, rect, leader).is_empty()
 }
@@ -219,7 +219,7 @@ fn is_clear(scene: Scene, feature: Size, rect: Rect, leader: Leader) -> Bool {
 // Whether every longer leader on the same ray would be blocked too.
 fn is_dead_end(scene: Scene, feature: Size, peak: Peak, rect: Rect, leader: Leader) -> Bool {
   not scene.sheet.frame.covers(rect.bounds)
-    or not scene.rivals_near(feature, leader.carried_to(peak.at), scene.sheet.gap).is_empty()
+    or scene.first_rival_near(feature, leader.carried_to(peak.at), scene.sheet.gap) is not none
     or not scene.areas_under(leader.rect()).is_empty()
 }
 

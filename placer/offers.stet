@@ -4,7 +4,9 @@ import ./geometry { Rect }
 import ./label { Leader }
 import ./leaders
 import ./pixels
-import ./scene { Obstacle, Scene, comes_within, is_apart, is_in_the_clear, is_rival_within }
+import ./scene {
+  Obstacle, Scene, comes_within, doubtful_distance, is_apart, is_in_the_clear, is_rival_within,
+}
 import ./sheet { Feature, Name, Pose, Sheet }
 import ./spots { Lack, Spot, are_lined_up, closer_places, is_lined_up, places }
 
@@ -317,6 +319,10 @@ fn least_cost_after(earlier: [Spot], spot: Spot) -> F64 {
   }
 }
 
+// Once a reason has this many obstacles, each further place adds only one. On a zoomed-out map, a
+// place has hundreds.
+const long_reason = 8
+
 // Also notes what's in the way of the places that it passes over.
 fn first_clear(
   scene: Scene,
@@ -351,15 +357,25 @@ fn first_clear(
       is_ruled_out_by(scene, feature, name, group[done], in_the_way.keys())
     }
 
-    obstacles = obstacles_at(scene, feature, name, spot)
+    obstacles = obstacles_at(scene, feature, name, spot, is_brief: in_the_way.size >= long_reason)
     if obstacles.is_empty() { return spot }
-    in_the_way.extend(obstacles)
+    for obstacle in obstacles {
+      in_the_way.add(obstacle)
+      if in_the_way.size >= long_reason { break }
+    }
   }
 
   none
 }
 
-fn obstacles_at(scene: Scene, feature: Size, name: Name, spot: Spot) -> List<Obstacle> {
+// With `is_brief`, it stops at the first rival that it finds.
+fn obstacles_at(
+  scene: Scene,
+  feature: Size,
+  name: Name,
+  spot: Spot,
+  is_brief: Bool,
+) -> List<Obstacle> {
   require feature < scene.sheet.features.size
 
   claim if result.is_empty() {
@@ -369,6 +385,12 @@ fn obstacles_at(scene: Scene, feature: Size, name: Name, spot: Spot) -> List<Obs
   claim every obstacle in result { rules_out(scene, feature, name, spot, obstacle) }
 
   rect = name.rect_at(spot.pose)
+  if is_brief
+      and scene.first_rival_near(feature, rect, doubtful_distance(rect, scene.sheet.gap))
+        is some(rival) {
+    return [:neighbor(rival)]
+  }
+
   obstacles = scene.obstacles(feature, rect, scene.sheet.gap)
   if spot.leader is some(leader) {
     shape = scene.sheet.features[feature].shape

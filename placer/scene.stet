@@ -61,7 +61,7 @@ pub fn Scene.new(sheet: Sheet) -> Scene {
 
 // A name that stands `gap` from its own feature could be mistaken for that of any other this close.
 // Twice the gap isn't enough when the gap is small, since the eye measures by the size of the text.
-fn doubtful_distance(rect: Rect, gap: F64) -> F64 { 2.0 * gap + rect.half_height }
+pub fn doubtful_distance(rect: Rect, gap: F64) -> F64 { 2.0 * gap + rect.half_height }
 
 // A peak's name looks like a trail's once a trail runs along more than this share of it.
 const max_share_along = 0.5
@@ -265,6 +265,26 @@ pub fn Scene.rivals_near(self, feature: Size, rect: Rect, distance: F64) -> List
   @features_near(rect, distance)
     .filter(other => @are_rivals(feature, other))
     .map(other => Obstacle.neighbor(other))
+}
+
+// Returns just one of those, if there are any. On a zoomed-out map there are hundreds.
+pub fn Scene.first_rival_near(self, feature: Size, rect: Rect, distance: F64) -> Size? {
+  require feature < @sheet.features.size
+
+  claim if result is some(at) {
+    is_rival_within(@sheet.features, feature, at, rect, distance)
+  }
+
+  // The bounds of a slanted name hold many near misses, so its middle is searched first.
+  for area in [Bounds.around(rect.center, distance, distance), rect.bounds.grown(distance)] {
+    found = @ink_index.first_in(area, part => {
+      @are_rivals(feature, part.feature) and @piece(part).is_near(rect, distance)
+    })
+
+    if found is some(part) { return part.feature }
+  }
+
+  none
 }
 
 // A name that a pixel has moved beyond the gap needs as much room from its rivals as a pin there.

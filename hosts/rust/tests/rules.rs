@@ -227,6 +227,18 @@ fn the_reason_that_a_name_has_no_spot_is_true() {
 }
 
 #[test]
+fn the_reasons_on_a_zoomed_out_map_are_true() {
+    for seed in 0..4 {
+        let mut sheet = jumble(seed, 150, 60.0);
+        sheet.pixel = (seed % 2 == 0).then_some(1.0);
+        if seed >= 2 {
+            sheet = with_leaders(sheet, 60.0, 0);
+        }
+        audit(&sheet, &place_labels(&sheet).unwrap());
+    }
+}
+
+#[test]
 fn maps_of_loop_trails_keep_the_rules() {
     let mut named = 0;
     for seed in 0..60 {

@@ -3,32 +3,29 @@ use super::{geometry::*, obstacles::*, places::*};
 use std::collections::BTreeSet;
 use stet_hikelabels::*;
 
-/// A name has no spot only for the reason that's given. If it's blocked, then so is each of its
-/// places, and the list has just what's in their way.
+/// A name has no spot only for the reason that's given. If it's blocked, then each of its places
+/// has a listed obstacle in its way. The list has nothing else, and unless it's long, it has all.
 pub fn check_lack(sheet: &Sheet, feature: usize, name: &Name, lack: &Lack) {
     let shape = &sheet.features[feature].shape;
     if let (Lack::TooWinding, Shape::Trail(trail)) = (lack, shape) {
         assert!(!is_gentle_from_a_corner(sheet.frame, trail, name), "{feature} isn't too winding");
     }
 
-    let due = match places(sheet, feature, name) {
-        Err(lack) => lack,
-        Ok(groups) => {
-            let mut in_the_way = BTreeSet::new();
-            for place in groups.concat() {
-                let found = obstacles_at(sheet, feature, name, place);
-                assert!(!found.is_empty(), "{feature} had room at {:?}", place.pose);
-                in_the_way.extend(found);
-            }
-            Lack::Blocked(in_the_way.into_iter().collect())
-        }
+    let (groups, listed) = match (places(sheet, feature, name), lack) {
+        (Err(due), _) => return assert_eq!(*lack, due, "{feature}"),
+        (Ok(groups), Lack::Blocked(listed)) => (groups, listed),
+        (Ok(_), _) => panic!("{feature} has places, and isn't {lack:?}"),
     };
 
-    let mut given = lack.clone();
-    if let Lack::Blocked(obstacles) = &mut given {
-        obstacles.sort();
+    let (given, mut due) = (BTreeSet::from_iter(listed.iter().cloned()), BTreeSet::new());
+    for place in groups.concat() {
+        let found = obstacles_at(sheet, feature, name, place);
+        assert!(!found.is_disjoint(&given), "nothing listed keeps {feature} off {:?}", place.pose);
+        due.extend(found);
     }
-    assert_eq!(given, due, "{feature}");
+
+    assert!(given.len() == listed.len() && given.is_subset(&due), "{feature}: {listed:?}");
+    assert!(given.len() >= 8 || given == due, "{feature}: {given:?} isn't {due:?}");
 }
 
 /// A name is crowded out only if it has a clear place, and each group of its places that has one
