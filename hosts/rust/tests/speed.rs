@@ -225,11 +225,10 @@ fn crowd(kind: &str, count: usize, side: f64) -> Sheet {
     let summits = (0..count).map(|_| summit_at(dice.between(0.0, side), dice.between(0.0, side)));
     let summits = sheet_of(side, side, summits);
     let mut trails = wandering_trails(count / 5, side, side);
-    let leaders = Some(Leaders { longest: 60.0, least_importance: 1 });
     match kind {
         "summits" => summits,
         "summits on a screen" => Sheet { pixel: Some(1.0), ..summits },
-        "summits with leaders" => Sheet { leaders, ..summits },
+        "summits with leaders" => with_leaders(summits),
         "trails" => trails,
         _ => {
             trails.features.extend(summits.features);
@@ -247,4 +246,42 @@ fn no_kind_of_map_takes_much_longer_at_any_zoom() {
             assert_at_most(5.0, &crowd(kind, 400, side), &with_room);
         }
     }
+}
+
+fn with_leaders(sheet: Sheet) -> Sheet {
+    Sheet { leaders: Some(Leaders { longest: 60.0, least_importance: 1 }), ..sheet }
+}
+
+/// Returns the same features with each summit anywhere in the frame.
+fn scattered(sheet: &Sheet) -> Sheet {
+    let (mut sheet, dice) = (sheet.clone(), &mut Dice(1));
+    let Bounds { right, bottom, .. } = sheet.frame;
+    for Feature { shape, .. } in &mut sheet.features {
+        *shape = summit_at(dice.between(0.0, right), dice.between(0.0, bottom));
+    }
+    sheet
+}
+
+/// Each ridge has 100 summits that are too close together to be named without leaders.
+fn time_ridges(count: u32) {
+    let summit = |at: u32| {
+        summit_at(100.0 + 12.0 * f64::from(at % 100), 100.0 + 200.0 * f64::from(at / 100))
+    };
+    let summits = (0..100 * count).map(summit);
+    let sheet = with_leaders(sheet_of(1400.0, 200.0 * f64::from(count), summits));
+    assert_at_most(5.0, &sheet, &scattered(&sheet));
+
+    let shown = fates(&sheet).iter().filter(|fate| !matches!(fate, Fate::LeftOut(_))).count();
+    assert!(shown >= 86 * count as usize, "{shown}");
+}
+
+#[test]
+fn leaders_on_ridges_cost_little_more_than_among_scattered_summits() {
+    time_ridges(2);
+}
+
+#[test]
+#[ignore = "slow/screens.sh runs it"]
+fn the_same_is_so_of_ten_ridges() {
+    time_ridges(10);
 }
