@@ -285,3 +285,30 @@ fn leaders_on_ridges_cost_little_more_than_among_scattered_summits() {
 fn the_same_is_so_of_ten_ridges() {
     time_ridges(10);
 }
+
+/// Returns a ridge of 100 summits that wanders any way, with a rank for each or one for all.
+fn any_ridge(seed: u64) -> Sheet {
+    let dice = &mut Dice(seed);
+    let (mut heading, apart) = (dice.between(0.0, TAU), [12.0, 20.0, 30.0][seed as usize % 3]);
+    let mut at = Point { x: 3100.0, y: 3100.0 };
+    let summit = |_| {
+        heading += dice.between(-0.1, 0.1);
+        at = Point { x: at.x + apart * heading.cos(), y: at.y + apart * heading.sin() };
+        summit_at(at.x, at.y)
+    };
+    let mut sheet = with_leaders(sheet_of(6200.0, 6200.0, (0..100).map(summit)));
+    for name in sheet.features.iter_mut().filter_map(|it| it.name.as_mut()) {
+        name.importance = if seed % 2 == 0 { 1 } else { dice.between(1.0, 1e6) as i64 };
+    }
+    Sheet { pixel: (seed % 4 >= 2).then_some(1.0), ..sheet }
+}
+
+#[test]
+fn no_ridge_takes_much_longer_than_scattered_summits() {
+    for seed in 0..6 {
+        let sheet = any_ridge(seed);
+        let frame = Bounds { right: 530.0, bottom: 530.0, ..sheet.frame };
+        println!("ridge {seed}");
+        assert_at_most(8.0, &sheet, &scattered(&Sheet { frame, ..sheet.clone() }));
+    }
+}
