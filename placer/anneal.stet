@@ -9,7 +9,8 @@
 // has to lose its place first, and can then come back with one.
 
 import random
-import ./contest { Bid, Choice, Contest, Entrant, Rank }
+import ./conflicts { Conflict, bit, bits_before, conflicts_in }
+import ./contest { Choice, Contest, Entrant, Rank }
 
 // At first a name often takes a spot that's much worse, and by the end it hardly ever does.
 const first_temperature = 0.6
@@ -18,16 +19,15 @@ const last_temperature = 0.02
 // How many times in one move a name may push aside one that ranks as high as itself.
 const max_pushes = 3
 
-// After cooling, every bid is tried in turn until nothing improves, or for this many rounds.
-const max_polishing_rounds = 10
+// A bid isn't tried if more such names than this are on it, since they hardly ever all find room.
+const max_displaced = 3
 
-// Another entrant, and those of its bids that overlap a given one, as a bit for each. Its bids are
-// taken in blocks of 64.
-data Conflict { feature: Size, block: Size, bids: u64 }
+// After cooling, each name tries its better bids until nothing improves, or for this many rounds.
+const max_polishing_rounds = 10
 
 type Search {
   entrants: [Entrant],
-  conflicts: List<List<List<Conflict>>>,  // By entrant, and then by bid.
+  conflicts: List<List<List<Conflict>>>,  // By entrant, and then by block of bids.
   bids_beside: List<Size>,                // How many of each entrant's bids have no leader.
   has_leaders: Bool,
   choices: List<Choice>,
@@ -58,29 +58,17 @@ pub fn arrange(contest: Contest, sweeps: Size, seed: Int) -> List<Choice> {
 // Starts with only the pins on the map.
 fn Search.new(contest: Contest, seed: Int) -> Search {
   entrants = contest.entrants[..]
-  conflicts = List.filled_by(entrants.size, feature => conflicts_by_bid(contest, feature))
   choices: List<Choice> = entrants.map(entrant => if entrant.rank.is_pinned { 0 } else { none })
   bids_beside: List<Size> = entrants.map(entrant => entrant.bids.count(bid => bid.is_beside()))
   has_leaders = entrants.any(entrant => entrant.bids.any(bid => not bid.is_beside()))
-  Search { entrants, conflicts, bids_beside, has_leaders, choices, rng: random.new(seed) }
-}
-
-fn conflicts_by_bid(contest: Contest, feature: Size) -> List<List<Conflict>> {
-  contest.entrants[feature].bids.map(bid => conflicts_of(contest, feature, bid))
-}
-
-fn conflicts_of(contest: Contest, feature: Size, bid: Bid) -> List<Conflict> {
-  var conflicts = List<Conflict>()
-  for other in contest.rivals_of(feature, bid).sorted_by(part => (part.feature, part.number / 64)) {
-    block = other.number / 64
-    if conflicts.last()?.feature != other.feature or conflicts.last()?.block != block {
-      conflicts.push(Conflict { feature: other.feature, block, bids: 0 })
-    }
-
-    conflicts[conflicts.size - 1].bids |= u64(1) << (other.number % 64)
+  Search {
+    entrants,
+    conflicts: conflicts_in(contest),
+    bids_beside,
+    has_leaders,
+    choices,
+    rng: random.new(seed),
   }
-
-  conflicts
 }
 
 fn Search.cool(edit self, movers: [Size], sweeps: Size) {
@@ -101,7 +89,7 @@ fn Search.polish(edit self, movers: [Size]) {
     var has_improved = false
     for feature in movers {
       for number in 0..@entrants[feature].bids.size {
-        if number >= @bids_open(feature) { break }
+        if number >= (@choices[feature] else @bids_open(feature)) { break }
         if @try_move(feature, number, 0.0) { has_improved = true }
       }
     }
@@ -123,9 +111,23 @@ fn Search.has_leader(self, feature: Size) -> Bool {
 
 // Whether `Contest.settle` would find all of a name's bids beside its summit taken.
 fn Search.is_hemmed_in(self, feature: Size) -> Bool {
-  @conflicts[feature][..@bids_beside[feature]].all(conflicts => {
-    conflicts.any(it => @is_in_the_way(it) and @is_settled_before(it.feature, feature))
-  })
+  beside = @bids_beside[feature]
+  for block in 0..beside.ceil_div(64) {
+    taken = @bids_taken(feature, block, other => @is_settled_before(other, feature))
+    if (bits_before(beside, block) & ~taken) != 0 { return false }
+  }
+
+  true
+}
+
+// Returns those of a block of a name's bids that are taken by names that count.
+fn Search.bids_taken(self, feature: Size, block: Size, counts: fn(Size) -> Bool) -> u64 {
+  var taken: u64 = 0
+  for conflict in @conflicts[feature][block] {
+    if counts(conflict.feature) { taken |= conflict.taken_by(@choices[conflict.feature]) }
+  }
+
+  taken
 }
 
 // Whether a name that's on the map has its turn before one that wishes for a leader.
@@ -141,7 +143,9 @@ type Effect = better | same | worse
 // Makes a move, and undoes it unless it's worth keeping. Returns whether it was kept.
 fn Search.try_move(edit self, feature: Size, number: Size, temperature: F64) -> Bool {
   @touched.clear()
-  if @choices[feature] == number or @resistance(feature, number) is none { return false }
+  if @choices[feature] == number or @resistance(feature, number, max_displaced) is none {
+    return false
+  }
 
   is_kept = match @rearrange(feature, number) {
     :better => true
@@ -168,25 +172,31 @@ fn Search.lift(edit self, feature: Size) {
 
 // Puts a name on a bid, and lifts the names that were in its way.
 fn Search.put(edit self, feature: Size, number: Size) {
-  for at in 0..@conflicts[feature][number].size {
-    conflict = @conflicts[feature][number][at]
-    if @is_in_the_way(conflict) { @lift(conflict.feature) }
+  for at in 0..@conflicts_around(feature, number).size {
+    conflict = @conflicts_around(feature, number)[at]
+    other = conflict.feature
+    if @is_in_the_way(conflict, number) { @lift(other) }
   }
 
   @choices[feature] = number
 }
 
-fn Search.is_in_the_way(self, conflict: Conflict) -> Bool {
-  @choices[conflict.feature] is some(number)
-    and number / 64 == conflict.block
-    and ((conflict.bids >> (number % 64)) & 1) == 1
+// Returns the conflicts of the block that a bid is in.
+fn Search.conflicts_around(self, feature: Size, number: Size) -> [Conflict] {
+  @conflicts[feature][number / 64]
+}
+
+fn Search.is_in_the_way(self, conflict: Conflict, number: Size) -> Bool {
+  (conflict.taken_by(@choices[conflict.feature]) & bit(number)) != 0
 }
 
 // Lifts the names that have lost their reason for a leader, now that this one has left a bid.
 fn Search.recall_leaders(edit self, feature: Size, vacated: Size) {
   if not @has_leaders { return }
-  for at in 0..@conflicts[feature][vacated].size {
-    other = @conflicts[feature][vacated][at].feature
+  for at in 0..@conflicts_around(feature, vacated).size {
+    conflict = @conflicts_around(feature, vacated)[at]
+    if not conflict.is_hemmed_by(vacated) { continue }
+    other = conflict.feature
     if @has_leader(other) and not @is_touched(other) and not @is_hemmed_in(other) { @lift(other) }
   }
 }
@@ -241,7 +251,8 @@ fn Search.rearrange(edit self, mover: Size, number: Size) -> Effect {
 // Returns a name of the same rank that was left out, and a bid that it could take, now that this
 // one has left the bid that it had.
 fn Search.substitute(self, feature: Size, vacated: Size) -> (Size, Size)? {
-  for conflict in @conflicts[feature][vacated] {
+  for conflict in @conflicts_around(feature, vacated) {
+    if not conflict.is_hemmed_by(vacated) { continue }
     other = conflict.feature
     if @choices[other] is not none or @rank(other) != @rank(feature) or @is_touched(other) {
       continue
@@ -253,30 +264,35 @@ fn Search.substitute(self, feature: Size, vacated: Size) -> (Size, Size)? {
   none
 }
 
-// The names that are in a bid's way: those that rank as high as the bidder, and the others.
-data Resistance { strong: Size = 0, weak: Size = 0 }
-
-// Returns none if the bid is held by a pin, or by a name that this move has already touched.
-fn Search.resistance(self, feature: Size, number: Size) -> Resistance? {
-  var found = Resistance {}
-  for conflict in @conflicts[feature][number] {
-    if not @is_in_the_way(conflict) { continue }
+// Returns how many of the names in a bid's way rank as high as the bidder. It's none if that's over
+// `most`, or if the bid is held by a pin or by a name that this move has already touched.
+fn Search.resistance(self, feature: Size, number: Size, most: Int) -> Int? {
+  var strong = 0
+  for conflict in @conflicts_around(feature, number) {
+    if not @is_in_the_way(conflict, number) { continue }
     rank = @rank(conflict.feature)
-    if rank.is_pinned or @is_touched(conflict.feature) { return none }
-    if rank >= @rank(feature) { found.strong += 1 } else { found.weak += 1 }
+    if rank >= @rank(feature) { strong += 1 }
+    if strong > most or rank.is_pinned or @is_touched(conflict.feature) { return none }
   }
 
-  found
+  strong
 }
 
 // Returns the cheapest bid that's free, or else one that the fewest lesser names are on.
 fn Search.easy_bid(self, feature: Size, with_leader: Bool) -> Choice {
   (start, end) = @bid_range(feature, with_leader)
   var best: Choice = none, fewest = Int.max_value()
-  for number in start..end {
-    found = @resistance(feature, number) else continue
-    if found.strong == 0 and found.weak < fewest { (best, fewest) = (number, found.weak) }
-    if fewest == 0 { break }
+  for block in start / 64..end.ceil_div(64) {
+    held =
+      @bids_taken(feature, block, other => @rank(other) >= @rank(feature) or @is_touched(other))
+    var open = bits_before(end, block) & ~bits_before(start, block) & ~held
+    while open != 0 {
+      number = 64 * block + open.trailing_zeros()
+      open &= open - 1
+      weak = @conflicts[feature][block].count(conflict => @is_in_the_way(conflict, number))
+      if weak == 0 { return number }
+      if weak < fewest { (best, fewest) = (number, weak) }
+    }
   }
 
   best
@@ -289,7 +305,7 @@ fn Search.contested_bid(edit self, feature: Size, with_leader: Bool) -> Choice {
   first = @rng.below(count)
   for step in 0..count {
     number = start + (first + step) % count
-    if @resistance(feature, number)?.strong == 1 { return number }
+    if @resistance(feature, number, most: 1) == 1 { return number }
   }
 
   none

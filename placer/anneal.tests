@@ -1,4 +1,4 @@
-import ./contest { Rank }
+import ./contest { Bid }
 import ./samples { slot }
 
 // A bid that's 10 wide, on one line with all the others.

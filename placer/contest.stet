@@ -43,10 +43,11 @@ pub fn Contest.new(take entrants: List<Entrant>) -> Contest {
 
 fn Contest.label(self, bid: Part) -> read Label { @entrants[bid.feature].bids[bid.number].label }
 
-// Returns the other entrants' bids that meet one of this entrant's.
-pub fn Contest.rivals_of(self, feature: Size, bid: Bid) -> List<Part> {
-  @index.parts_in(bid.label.bounds())
-    .filter(other => other.feature != feature and bid.label.meets(@label(other)))
+// Returns the bids of later entrants that meet this one.
+pub fn Contest.later_rivals_of(self, bid: Part) -> List<Part> {
+  label = @label(bid)
+  @index.parts_in(label.bounds())
+    .filter(other => other.feature > bid.feature and label.meets(@label(other)))
 }
 
 // Returns every bid that meets a label, whoever made it.

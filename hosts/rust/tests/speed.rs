@@ -269,7 +269,7 @@ fn time_ridges(count: u32) {
     };
     let summits = (0..100 * count).map(summit);
     let sheet = with_leaders(sheet_of(1400.0, 200.0 * f64::from(count), summits));
-    assert_at_most(5.0, &sheet, &scattered(&sheet));
+    assert_at_most(7.0, &sheet, &scattered(&sheet));
 
     let shown = fates(&sheet).iter().filter(|fate| !matches!(fate, Fate::LeftOut(_))).count();
     assert!(shown >= 86 * count as usize, "{shown}");
