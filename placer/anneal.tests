@@ -127,17 +127,41 @@ test "on small crowded maps, lesser names cost greater ones no place, and give t
   }
 }
 
-// Returns how many names are shown, and how many of those without a leader, from the top rank down.
-fn Search.standing(self) -> List<(Int, Int)> {
+// Returns how many names are shown, and how many of those without a leader, from importance 3 down.
+fn standing(entrants: [Entrant], choices: [Choice]) -> List<(Int, Int)> {
   var counts = List.filled(4, (0, 0))
-  for feature, choice in @choices {
-    if choice is none { continue }
-    edit count = counts[3 - @rank(feature).importance]
+  for feature, entrant in entrants {
+    number = choices[feature] else continue
+    edit count = counts[3 - entrant.rank.importance]
     count.0 += 1
-    if not @has_leader(feature) { count.1 += 1 }
+    if entrant.bids[number].is_beside() { count.1 += 1 }
   }
 
   counts
+}
+
+fn any_entrants(count: Size, edit rng: random.Rng) -> List<Entrant> {
+  List.filled_by(count, _ => {
+    places = List.filled_by(rng.below(4), _ => rng.below(8 * count))
+    entrant(rng.below(4), places, List.filled_by(rng.below(5), _ => rng.below(11 * count)))
+  })
+}
+
+fn final_standing(entrants: List<Entrant>, sweeps: Size, seed: Int) -> List<(Int, Int)> {
+  contest = Contest.new(entrants)
+  standing(entrants, contest.settle(arrange(contest, sweeps, seed)))
+}
+
+test "names do no worse for having lesser ones on the map, however long they anneal" (seed: u32) {
+  var rng = random.new(seed)
+  for sweeps in [0, 2, 30] {
+    entrants = any_entrants(5 + rng.below(40), edit rng)
+    full = final_standing(entrants, sweeps, seed)
+    for least in 1..4 {
+      greater = entrants.map(it => if it.rank.importance < least { entrant(0, []) } else { it })
+      expect full[..4 - least] >= final_standing(greater, sweeps, seed)[..4 - least]
+    }
+  }
 }
 
 test "no move costs a name its place, or gives it a leader, for the sake of lesser ones" (
@@ -151,8 +175,8 @@ test "no move costs a name its place, or gives it a leader, for the sake of less
 
   var search = Search.new(contest, seed)
   for _ in 0..500 {
-    (feature, before) = (rng.below(20), search.standing())
+    (feature, before) = (rng.below(20), standing(contest.entrants, search.choices))
     _ = search.try_move(feature, rng.below(search.bids_open(feature)), 100.0)
-    expect search.standing() >= before
+    expect standing(contest.entrants, search.choices) >= before
   }
 }

@@ -3,6 +3,7 @@ mod audit;
 
 use audit::audit;
 use mapmaker::range::{Dice, Range};
+use std::collections::BTreeMap;
 use stet_hikelabels::*;
 
 /// A square map with `count` features, each of which has about `room` square units.
@@ -345,6 +346,55 @@ fn the_same_is_nearly_always_so_when_every_peak_may_have_a_leader() {
     let sheet = |seed: u64| with_leaders(jumble(seed, 100, 1800.0), 60.0, 0);
     let differing = (0..40).filter(|&seed| !is_as_if_without_lesser_names(sheet(seed))).count();
     assert!(differing <= 4, "{differing}");
+}
+
+/// Checks that going down from the highest rank, the first that differs once the names below an
+/// importance are taken away doesn't have more shown, or as many with fewer leaders.
+fn assert_lesser_names_cost_nothing(mut sheet: Sheet, importances: &[i64]) {
+    let with_lesser = ranks_shown(&sheet);
+    for &least in importances {
+        for Feature { name, .. } in &mut sheet.features {
+            name.take_if(|name| name.importance < least && name.pin.is_none());
+        }
+
+        let mut gains = BTreeMap::<_, (i32, i32)>::new();
+        for (ranks, sign) in [(&with_lesser, 1), (&ranks_shown(&sheet), -1)] {
+            for &(importance, is_peak, has_leader) in ranks.iter().filter(|it| it.0 >= least) {
+                let (shown, beside) = gains.entry((importance, is_peak)).or_default();
+                (*shown, *beside) = (*shown + sign, *beside + sign * i32::from(!has_leader));
+            }
+        }
+        let first = gains.into_values().rev().find(|&gain| gain != (0, 0));
+        assert!(first.is_none_or(|gain| gain > (0, 0)), "seed {}, below {least}", sheet.seed);
+    }
+}
+
+fn add_lesser_names_to(maps: std::ops::Range<u64>) {
+    for seed in maps {
+        let mut sheet = with_leaders(jumble(seed, 100, 1800.0), 60.0, seed as i64 % 2);
+        sheet.sweeps = [300, 10, 0][seed as usize % 3];
+        sheet.pixel = (seed % 5 == 0).then_some(1.0);
+        if seed % 4 < 2 {
+            assert_lesser_names_cost_nothing(sheet, &[1, 2, 3]);
+            continue;
+        }
+
+        for (at, Feature { name, .. }) in sheet.features.iter_mut().enumerate() {
+            name.iter_mut().for_each(|name| name.importance = at as i64);
+        }
+        assert_lesser_names_cost_nothing(sheet, &[5, 30, 60]);
+    }
+}
+
+#[test]
+fn greater_names_never_do_worse_for_lesser_ones() {
+    add_lesser_names_to(0..24);
+}
+
+#[test]
+#[ignore = "slow/screens.sh runs it"]
+fn nor_do_they_on_many_more_maps() {
+    add_lesser_names_to(24..400);
 }
 
 #[test]
