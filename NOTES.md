@@ -27,7 +27,7 @@
 - A stretch is gentle if its ends are the name's width apart, it sways by no more than the name's height, and it doesn't double back past its start. Only the part of a trail inside the frame counts.
 - A loop's run inside the frame, and its gentle stretches, carry on through its first point as through any other. Its length counts once. Its steps and its middle are counted from its leftmost point outside the frame, or if it has none there, from its leftmost point.
 - A stretch is tried at every half of the name's height along a trail, or in 2,000 steps if those are longer. The gentle ones are split evenly into at most 24 sections, and each side of each section offers its best place that's clear.
-- Before a peak's name is called blocked, it's taken right around its summit: along each of its four sides in 32 steps, and about each corner in 8. Each side and corner offers its best place that's clear.
+- If under two of a peak's usual places are clear, its name gets a closer look. It's taken right around its summit: along each of its four sides in 32 steps, and about each corner in 8. It's offered each of those places that's clear.
 - Before a trail is called too winding or blocked, it's tried again in steps up to 16 times shorter, and from the start of each leg that's as long as such a step or the name. A stretch that can only start between two of those steps is still missed.
 - A blocked name's reason lists all that's in the way of its places, up to eight obstacles. After that, each place adds just one of its own.
 - A summit outside the frame isn't named. Nor are two summits at one point, or a trail that shares all its route with another, since the names could be misread.
@@ -43,8 +43,8 @@
 
 ### Leaders
 - A sheet may give the longest leader, and the least importance that earns one. Only an unpinned name of a summit in the frame, of that importance or more, may have one.
-- A leader is a last resort. Each of the name's places beside its summit must be blocked, or taken by a pin or by a name that may displace it. If such a name needs the closer look, it's offered every clear place of it.
-- A name's places beside its summit are the 28 usual ones, and if all of those are blocked, those of the closer look too. So it can have a leader while a place between its usual ones is free.
+- A leader is a last resort. Each of the name's places beside its summit must be blocked, or taken by a pin or by a name that may displace it.
+- A name's places beside its summit are the 28 usual ones, and if under two of those are clear, those of the closer look too. So it can have a leader while a place between its usual ones is free.
 - A leader is one straight line of no width. It points at the summit's center, and runs from the symbol's edge to the nearest point of the name's box. It's longer than the gap, and no longer than the longest.
 - Carried on to the summit's center, it stays more than the gap from every other summit's symbol. It keeps the spacing from the text of other labels, and from other leaders. It may cross a trail, but may not be within the gap of trails for over half its length.
 - Its name is level, and keeps every rule of a placed name except standing beside its summit. It's more than twice the gap plus its whole height from every other summit.
@@ -60,7 +60,7 @@
 ### Pixels
 - A sheet may give the size of a pixel. Pixels are square, and are counted from the frame's top left corner. The top left corner of each peak's name that the library places is then on a whole pixel, with a leader or without. Pins and trails' names aren't lined up.
 - From each of a name's places, the corner goes to the nearest whole pixel that's neither blocked nor taken, of the up to four that are less than a pixel away each way. A half goes right or down, and of two others that are equally near, the one in the nearest row comes first. A corner within a millionth of a pixel of a whole or a half counts as on it.
-- On the closer look, each side and corner still offers one spot: the nearest clear pixel of its best place that has one.
+- Each clear pixel counts as a place, toward the two that spare a peak the closer look.
 - A name may take a farther pixel so that a lesser name has room, as it may any worse spot.
 - Every rule is judged where the name ends up, and its leader runs to there. So a name is left out if none of those pixels is clear, even if it would fit between them.
 - A name beside its summit may stand up to a pixel's diagonal farther than the gap from it, and still stands more than half the gap from it.

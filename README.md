@@ -59,7 +59,7 @@ fn main() -> Result<(), stet::CallError> {
 A crowded map of 1,000 features takes about 0.3 s, one of 10,000 takes 3 s, and one of 100,000 takes 45 s. A `spacing` that's many times a name's size makes far more names compete, and costs more time and memory. Many named routes along one path are slow too: 10 take about 1 s, and 100 take nearly a minute. Each peak that may have a leader adds about 2 ms, whether or not it needs one. A `longest` of 1e12 takes up to about twice as long as one of a few names' heights. With a `pixel`, a map takes two to four times as long, and up to about three times the memory.
 
 ## How it works
-Each peak is offered up to 28 spots around its summit, and each trail up to 48 beside its gentler stretches. Spots that could be misread are thrown out, and the rest are scored. If none is left, the places in between are tried too. A peak that may have a leader is also offered spots in open ground, in 32 directions, as a last resort. On a screen, a peak's places are moved to the whole pixels around them before they're judged. Annealing arranges the names one level of importance at a time, and then all together. A last pass hands out the room from the most important name down, and takes annealing's choices only as wishes.
+Each peak is offered up to 28 spots around its summit, and each trail up to 48 beside its gentler stretches. Spots that could be misread are thrown out, and the rest are scored. If none is left, or for a peak just one, the places in between are tried too. A peak that may have a leader is also offered spots in open ground, in 32 directions, as a last resort. On a screen, a peak's places are moved to the whole pixels around them before they're judged. Annealing arranges the names one level of importance at a time, and then all together. A last pass hands out the room from the most important name down, and takes annealing's choices only as wishes.
 
 ## What's proved
 These hold for every call of `place_labels` that returns. placer/rules.stet states them.

@@ -482,6 +482,13 @@ test "a peak isn't called blocked if its name fits between two of the usual plac
   expect center.x == 236.0 and 197.0 < center.y < 198.0
 }
 
+test "a peak with just one usual place moves a hair from it to fit beside a pin" {
+  frame = Bounds { left: 296.0, top: 294.0, right: 400.0, bottom: 306.0 }
+  features = [peak(300.0, 300.0), peak(500.0, 500.0, pinned(340.0, 311.9))]
+  center = pose_of(fates_of(Sheet { ..sheet_of(features), frame })[0]).center
+  expect center.x == 336.0 and 299.5 < center.y < 299.9
+}
+
 test "a trail isn't called blocked if its name fits on a leg that the steps pass over" {
   into_the_lake = trail([(112, 278), (100, 300), (161, 300), (150, 278), (150, 100)])
   center = pose_of(fates_of(sheet_of([into_the_lake], [area(0.0, 0.0, 600.0, 270.0)]))[0]).center

@@ -152,9 +152,9 @@ pub spec fn are_blocked(
     }
 }
 
-// A name is due its usual places, and if none of them is clear, those in between as well. Then
-// come any with a leader. That doesn't depend on the other names, so a lesser one can't change what
-// a greater one is offered.
+// A name is due its usual places, and if none of them is clear or it's cramped, those in between as
+// well. Then come any with a leader. That doesn't depend on the other names, so a lesser one can't
+// change what a greater one is offered.
 pub spec fn groups_due(
   scene: Scene,
   feature: Size,
@@ -168,9 +168,29 @@ pub spec fn groups_due(
   }
 
   shape = scene.sheet.features[feature].shape
-  closer = if has_clear { [] } else { closer_places(scene.sheet, shape, name) }
-  if leaders.longest_for(scene.sheet, shape, name) is none { return usual + closer }
-  usual + (closer.flat_map(group => group) + leaders.places(scene, feature, name)).map(it => [it])
+  needs_closer_look = not has_clear or is_cramped(scene, feature, name)
+  closer = if needs_closer_look { closer_places(scene.sheet, shape, name) } else { [] }
+  usual + (closer + leaders.places(scene, feature, name).map(it => [it]))
+}
+
+// Whether a peak has under two usual places that are clear, and so no way to fit around other
+// names.
+fn is_cramped(scene: Scene, feature: Size, name: Name) -> Bool {
+  require feature < scene.sheet.features.size
+
+  shape = scene.sheet.features[feature].shape
+  if shape is :trail(_) { return false }
+  :groups(usual) = places(scene.sheet, shape, name) else return false
+
+  var clear = 0
+  for group in usual {
+    clear += group.count(
+      spot => obstacles_at(scene, feature, name, spot, is_brief: true).is_empty()
+    )
+    if clear >= 2 { return false }
+  }
+
+  true
 }
 
 // Whether an offer withholds nothing, and gives the true reason if it has no spot.
@@ -240,7 +260,8 @@ pub fn offer_for(scene: Scene, feature: Size, name: Name) -> Offer {
     :nowhere(lack) => :lacking(lack)
     :groups(usual) => {
       offer = best_of(scene, feature, name, usual)
-      further = further_groups(scene, feature, name, needs_closer_look: offer is :lacking(_))
+      needs_closer_look = offer is :lacking(_) or is_cramped(scene, feature, name)
+      further = further_groups(scene, feature, name, needs_closer_look)
       prove identical(groups_due(scene, feature, name, usual), usual + further)
       if further.is_empty() { offer } else { best_of(scene, feature, name, usual + further) }
     }
@@ -261,10 +282,7 @@ fn further_groups(
 
   shape = scene.sheet.features[feature].shape
   closer = if needs_closer_look { closer_places(scene.sheet, shape, name) } else { [] }
-  if leaders.longest_for(scene.sheet, shape, name) is none { return closer }
-
-  // A leader is a last resort, so no clear place beside the summit is held back.
-  (closer.flat_map(group => group) + leaders.places(scene, feature, name)).map(place => [place])
+  closer + leaders.places(scene, feature, name).map(place => [place])
 }
 
 fn best_of(scene: Scene, feature: Size, name: Name, groups: [List<Spot>]) -> Offer {

@@ -75,13 +75,12 @@ pub fn places(sheet: Sheet, shape: Shape, name: Name) -> Places {
   :groups(groups)
 }
 
-// Returns the places that lie between those, for a name that would otherwise have none.
+// Returns the places that lie between those, for a name that would otherwise have too few.
 pub fn closer_places(sheet: Sheet, shape: Shape, name: Name) -> List<List<Spot>> {
   claim if shape is :peak(_) { are_lined_up(sheet, name, result) }
 
   match shape {
-    :peak(peak) => closely_around(peak, name, sheet.gap)
-      .map(group => group.flat_map(spot => lined_up(sheet, name, spot)))
+    :peak(peak) => each_pixel_alone(sheet, name, closely_around(peak, name, sheet.gap))
     :trail(trail) => {
       found = close_stretches(stretches.runs_in(sheet.frame, trail.points), name)
       if found.is_empty() { [] } else { both_sides(found, trail, name, sheet.gap) }
@@ -234,32 +233,31 @@ fn toward(peak: Peak, name: Name, gap: F64, turn: F64, cost: F64) -> List<Spot> 
 const steps_along_a_side = 32
 const steps_about_a_corner = 8
 
-// Takes a name right around its summit. Returns a group for each side and each corner that the name
-// can turn to it, with the cheapest first.
-fn closely_around(peak: Peak, name: Name, gap: F64) -> List<List<Spot>> {
-  var groups = List<List<Spot>>()
+// A name that has a usual place should only leave it to make room.
+const cost_of_a_closer_look = 1.0
+
+// Takes a name right around its summit.
+fn closely_around(peak: Peak, name: Name, gap: F64) -> List<Spot> {
+  var found = List<Spot>()
   for quarter in 0..4 {
     turn = tau * F64(quarter) / 4.0
     out = Point { x: turn.cos(), y: turn.sin() }
     touch = peak.at + out * (peak.radius + gap)
-    sliding = List.filled_by(steps_along_a_side + 1, step => {
+    for step in 0..=steps_along_a_side {
       slide = F64(step) / F64(steps_along_a_side) - 0.5
       center = touch + in_sizes_of(name, out * 0.5 + out.turned() * slide)
-      level_spot(center, direction_costs[4 * quarter] + 0.1 * slide.abs())
-    })
+      found.push(level_spot(center, direction_costs[4 * quarter] + 0.1 * slide.abs()))
+    }
 
     corner = in_sizes_of(name, (out + out.turned()) * 0.5)
-    swinging = List.filled_by(steps_about_a_corner - 1, step => {
-      swing = turn + tau / 4.0 * F64(step + 1) / F64(steps_about_a_corner)
+    for step in 1..steps_about_a_corner {
+      swing = turn + tau / 4.0 * F64(step) / F64(steps_about_a_corner)
       center = peak.at + Point { x: swing.cos(), y: swing.sin() } * (peak.radius + gap) + corner
-      level_spot(center, direction_costs[4 * quarter + 2])
-    })
-
-    groups.push(sliding.sorted_by(spot => spot.cost))
-    groups.push(swinging)
+      found.push(level_spot(center, direction_costs[4 * quarter + 2]))
+    }
   }
 
-  groups
+  found.map(spot => Spot { ..spot, cost: spot.cost + cost_of_a_closer_look })
 }
 
 // A way for a leader to go. `offset` is from the leader's end to the center of the name.

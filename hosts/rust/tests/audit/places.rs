@@ -1,5 +1,5 @@
 //! Works out the places that a name has to be tried in, from what NOTES.md says of them.
-use super::{geometry::*, leaders::*, obstacles::obstacles_at};
+use super::{geometry::*, leaders::*, obstacles::*};
 use std::f64::consts::TAU;
 use stet_hikelabels::*;
 
@@ -20,7 +20,7 @@ impl Place {
 /// Returns a name's places, in groups that each owe it one spot, or else why it has no place.
 pub fn places(sheet: &Sheet, feature: usize, name: &Name) -> Result<Vec<Vec<Place>>, Lack> {
     let mut groups = places_beside(sheet, feature, name)?;
-    if allowance(sheet, feature, name).is_some() {
+    if is_peak(sheet, feature) {
         let all = groups.concat().into_iter().chain(leader_places(sheet, feature, name));
         groups = all.map(|place| vec![place]).collect();
     }
@@ -46,7 +46,9 @@ pub fn places_beside(sheet: &Sheet, feature: usize, name: &Name) -> Result<Vec<V
         Shape::Trail(trail) => along(sheet, trail, name, is_close),
     };
     let mut groups = look(false)?;
-    if groups.iter().flatten().all(|&place| !obstacles_at(sheet, feature, name, place).is_empty()) {
+    let is_clear = |place: &&Place| obstacles_at(sheet, feature, name, **place).is_empty();
+    let enough = if is_peak(sheet, feature) { 2 } else { 1 };
+    if groups.iter().flatten().filter(is_clear).take(enough).count() < enough {
         groups.extend(look(true)?);
     }
     (!groups.is_empty()).then_some(groups).ok_or(Lack::TooWinding)
