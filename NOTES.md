@@ -5,7 +5,7 @@
 
 ## Rules that must always hold
 1. No two labels overlap in a finished map.
-2. A name never loses its place to a less important one, unless she pinned that one.
+2. A name never loses its place to a less important one, unless she pinned that one. Adding less important names, unpinned, never makes the more important ones do worse.
 3. A name sits beside its own summit or trail, or has a leader to its summit, and is never where it reads as a neighbor's.
 4. A pinned label stays exactly where she put it, and she's told of every two pins that overlap.
 5. The library puts no name on an area to keep clear, or over the edge of the map.
@@ -19,6 +19,7 @@
 
 ## Other rules
 - Her importance decides between two names, so a major trail outranks a minor peak. A peak only wins a tie.
+- A name's rank is its importance, and then whether it's a peak's. Names do worse if, going down from the highest rank, at the first that differs, fewer are shown, or as many but more with leaders. That compares a sheet with the same one, seed and all, less the unpinned names below some importance. The names may stand elsewhere, and among equals, others may be shown.
 - A name competes for a few dozen spots, or the pixels around them, so it can be crowded out while a place between them is free. A pin is the remedy.
 - A peak's name may cross a trail, at a high cost in the scoring, but may not lie along one. At a lower cost it may run beside one just beyond the gap, almost where the trail's name would, so the renderer has to set the two kinds of name in different styles.
 - A peak that's ringed by summits never has its name stand nearer one of those without a leader. If it gets no leader, it's left out, and the reason names those summits.

@@ -1,6 +1,12 @@
 // Finds an arrangement by simulated annealing. What it returns is only a wish, which
 // `Contest.settle` has the last word on, so a mistake here can't make names overlap.
 //
+// The ranks come onto the map one at a time, from the highest down. What happens to one doesn't
+// depend on any lesser name, so the map passes through just the layout that it would have without
+// them. From there on, no move makes those ranks do worse. That only keeps lesser names harmless if
+// nothing is gained after the last rank is done, so there's no cooling of the whole map at the end,
+// and each rank leaves wishes that `Contest.settle` would grant as they are.
+//
 // A move puts one name on one of its bids, and the names that were in the way look for other room.
 // Only looks are left to the temperature. A move that costs a name its place is never kept, however
 // many lesser names it lets in, unless it lets in one of at least the same rank.
@@ -9,8 +15,8 @@
 // has to lose its place first, and can then come back with one.
 
 import random
-import ./conflicts { Conflict, bit, bits_before, conflicts_in }
-import ./contest { Choice, Contest, Entrant, Rank }
+import ./conflicts { Conflict, bit, bits_before, conflicts_in, first_of }
+import ./contest { Choice, Contest, Entrant, Rank, Wish }
 
 // At first a name often takes a spot that's much worse, and by the end it hardly ever does.
 const first_temperature = 0.6
@@ -22,6 +28,9 @@ const max_pushes = 3
 // A bid isn't tried if more such names than this are on it, since they hardly ever all find room.
 const max_displaced = 3
 
+// A name that's left out or has a leader is cooled with up to this many that may be the cause.
+const max_neighbors = 8
+
 // After cooling, each name tries its better bids until nothing improves, or for this many rounds.
 const max_polishing_rounds = 10
 
@@ -31,28 +40,31 @@ type Search {
   bids_beside: List<Size>,                // How many of each entrant's bids have no leader.
   has_leaders: Bool,
   choices: List<Choice>,
+  made_at: List<Size>,  // The `clock` when each choice was made.
+  clock: Size = 0,
   rng: random.Rng,
 
   // The names that the current move has touched, and what each had before.
-  touched: List<(Size, Choice)> = [],
+  touched: List<(Size, Wish)> = [],
+
+  // The names that have moved since the map was last tidied.
+  moved: Set<Size> = Set(),
 }
 
-// Returns choices that don't overlap, apart from pins. Each cooling offers each of its names one
+// Returns wishes that don't overlap, apart from pins. Each cooling offers each of its names one
 // move in each sweep.
-pub fn arrange(contest: Contest, sweeps: Size, seed: Int) -> List<Choice> {
+pub fn arrange(contest: Contest, sweeps: Size, seed: Int) -> List<Wish> {
   var search = Search.new(contest, seed), movers = List<Size>()
   for feature, entrant in contest.entrants {
     if not entrant.rank.is_pinned and not entrant.bids.is_empty() { movers.push(feature) }
   }
 
-  // Each rank is cooled before any lesser name is on the map to get in its way.
   movers.sort_with((a, b) => contest.entrants[a].rank > contest.entrants[b].rank)
   for equals in movers.chunks_by(feature => contest.entrants[feature].rank) {
-    search.cool(equals, sweeps)
+    search.admit(equals, sweeps)
   }
 
-  search.cool(movers, sweeps)
-  search.choices
+  List.filled_by(contest.entrants.size, feature => search.wish(feature))
 }
 
 // Starts with only the pins on the map.
@@ -67,8 +79,104 @@ fn Search.new(contest: Contest, seed: Int) -> Search {
     bids_beside,
     has_leaders,
     choices,
+    made_at: List.filled(entrants.size, 0),
     rng: random.new(seed),
   }
+}
+
+// Brings the names of one rank onto the map.
+fn Search.admit(edit self, equals: [Size], sweeps: Size) {
+  rank = @rank(equals[0])
+  for feature in equals { @let_in(feature) }
+
+  var movers = Set.of(equals)
+  for feature in equals {
+    if @could_gain(feature) { movers.extend(@neighbors(feature)) }
+  }
+
+  @cool(movers.keys(), sweeps)
+  @tidy(rank)
+}
+
+fn Search.could_gain(self, feature: Size) -> Bool {
+  @choices[feature] is none or (@has_leader(feature) and @bids_beside[feature] > 0)
+}
+
+// Returns a name, those that are on its bids, those that are on theirs, and so on.
+fn Search.neighbors(self, feature: Size) -> List<Size> {
+  var found: List<Size> = [feature], next = 0
+  while next < found.size {
+    for block in @conflicts[found[next]] {
+      for conflict in block {
+        other = conflict.feature
+        if @rank(other) < @rank(feature) or @rank(other).is_pinned { continue }
+        if @choices[other] is not none and conflict.taken_by(@choices[other]) == 0 { continue }
+        found.push_unique(other)
+        if found.size > max_neighbors { return found }
+      }
+    }
+
+    next += 1
+  }
+
+  found
+}
+
+// Hands the room that moves have freed to the names of at least this rank. It ends, since the last
+// rounds only let names in, and each of those outranks all that it displaces.
+fn Search.tidy(edit self, least: Rank) {
+  var round = 0
+  while not @moved.is_empty() {
+    for feature in @take_disturbed(least) {
+      match @choices[feature] {
+        none => @let_in(feature)
+        some(now) => if round < max_polishing_rounds { @take_free_bid(feature, now) }
+      }
+    }
+
+    round += 1
+  }
+}
+
+// Moves a name to its best bid that's free, if that's better than the one that it has.
+fn Search.take_free_bid(edit self, feature: Size, now: Size) {
+  for block in 0..now.ceil_div(64) {
+    free = bits_before(now, block) & ~@bids_taken(feature, block, _ => true)
+    if first_of(free, block) is some(number) and @try_move(feature, number, 0.0) { return }
+  }
+}
+
+// Returns the names that have moved and their rivals, from the highest rank down to this one.
+fn Search.take_disturbed(edit self, least: Rank) -> List<Size> {
+  var found = replace(edit @moved, Set())
+  for feature in found.keys() {
+    for block in @conflicts[feature] {
+      for conflict in block { found.add(conflict.feature) }
+    }
+  }
+
+  var names =
+    found.keys().filter(feature => @rank(feature) >= least and not @rank(feature).is_pinned)
+  names.sort_by(feature => (@rank(feature), -feature))
+  names.reversed()
+}
+
+// Gives a name that's left out any bid that only lesser names are on, and leaves those out.
+fn Search.let_in(edit self, feature: Size) {
+  @touched.clear()
+  number =
+    @easy_bid(feature, with_leader: false) else @easy_bid(feature, with_leader: true) else return
+  @lift(feature)
+  @put(feature, number)
+
+  var next = 1
+  while next < @touched.size {
+    (other, before) = @touched[next]
+    next += 1
+    if before.choice is some(vacated) { @recall_leaders(other, vacated) }
+  }
+
+  @keep()
 }
 
 fn Search.cool(edit self, movers: [Size], sweeps: Size) {
@@ -88,14 +196,20 @@ fn Search.polish(edit self, movers: [Size]) {
   for _ in 0..max_polishing_rounds {
     var has_improved = false
     for feature in movers {
-      for number in 0..@entrants[feature].bids.size {
-        if number >= (@choices[feature] else @bids_open(feature)) { break }
-        if @try_move(feature, number, 0.0) { has_improved = true }
-      }
+      if @try_better_bids(feature) { has_improved = true }
     }
 
     if not has_improved { return }
   }
+}
+
+// Returns whether the name took one.
+fn Search.try_better_bids(edit self, feature: Size) -> Bool {
+  for number in 0..(@choices[feature] else @bids_open(feature)) {
+    if @try_move(feature, number, 0.0) { return true }
+  }
+
+  false
 }
 
 // Returns how many of a name's bids it may move to. Those with a leader come last.
@@ -124,7 +238,8 @@ fn Search.is_hemmed_in(self, feature: Size) -> Bool {
 fn Search.bids_taken(self, feature: Size, block: Size, counts: fn(Size) -> Bool) -> u64 {
   var taken: u64 = 0
   for conflict in @conflicts[feature][block] {
-    if counts(conflict.feature) { taken |= conflict.taken_by(@choices[conflict.feature]) }
+    choice = @choices[conflict.feature] else continue
+    if counts(conflict.feature) { taken |= conflict.taken_by(choice) }
   }
 
   taken
@@ -133,7 +248,7 @@ fn Search.bids_taken(self, feature: Size, block: Size, counts: fn(Size) -> Bool)
 // Whether a name that's on the map has its turn before one that wishes for a leader.
 fn Search.is_settled_before(self, other: Size, feature: Size) -> Bool {
   if @rank(other) != @rank(feature) { return @rank(other) > @rank(feature) }
-  not @has_leader(other) or other < feature
+  not @has_leader(other) or @choices[feature] is none or @made_at[other] < @made_at[feature]
 }
 
 // What a move does to the set of names that are shown. The highest rank whose count changes
@@ -153,11 +268,22 @@ fn Search.try_move(edit self, feature: Size, number: Size, temperature: F64) -> 
     :worse => false
   }
 
-  if not is_kept {
-    for (other, before) in @touched { @choices[other] = before }
-  }
-
+  if is_kept { @keep() } else { @undo() }
   is_kept
+}
+
+fn Search.keep(edit self) {
+  for (feature, _) in @touched { @moved.add(feature) }
+}
+
+fn Search.undo(edit self) {
+  for (feature, before) in @touched {
+    (@choices[feature], @made_at[feature]) = (before.choice, before.made_at)
+  }
+}
+
+fn Search.wish(self, feature: Size) -> Wish {
+  Wish { choice: @choices[feature], made_at: @made_at[feature] }
 }
 
 // This is Metropolis's rule.
@@ -166,7 +292,7 @@ fn Search.accepts(edit self, added_cost: F64, temperature: F64) -> Bool {
 }
 
 fn Search.lift(edit self, feature: Size) {
-  @touched.push((feature, @choices[feature]))
+  @touched.push((feature, @wish(feature)))
   @choices[feature] = none
 }
 
@@ -178,7 +304,8 @@ fn Search.put(edit self, feature: Size, number: Size) {
     if @is_in_the_way(conflict, number) { @lift(other) }
   }
 
-  @choices[feature] = number
+  @clock += 1
+  (@choices[feature], @made_at[feature]) = (number, @clock)
 }
 
 // Returns the conflicts of the block that a bid is in.
@@ -218,7 +345,7 @@ fn Search.rearrange(edit self, mover: Size, number: Size) -> Effect {
   while next < @touched.size {
     (feature, before) = @touched[next]
     next += 1
-    vacated = before else continue  // A substitute already has its place.
+    vacated = before.choice else continue  // A substitute already has its place.
     had_leader = vacated >= @bids_beside[feature]
     needs_leader = had_leader and @is_hemmed_in(feature)
 
@@ -245,7 +372,8 @@ fn Search.rearrange(edit self, mover: Size, number: Size) -> Effect {
     @recall_leaders(feature, vacated)
   }
 
-  if takes_leader and not @is_hemmed_in(mover) { :worse } else { effect }
+  has_needless_leader = @touched.any(((it, _)) => @has_leader(it) and not @is_hemmed_in(it))
+  if has_needless_leader { :worse } else { effect }
 }
 
 // Returns a name of the same rank that was left out, and a bid that it could take, now that this
@@ -278,24 +406,27 @@ fn Search.resistance(self, feature: Size, number: Size, most: Int) -> Int? {
   strong
 }
 
-// Returns the cheapest bid that's free, or else one that the fewest lesser names are on.
+// Returns the cheapest bid that's free, or else one that only a lesser name is on, or else several.
 fn Search.easy_bid(self, feature: Size, with_leader: Bool) -> Choice {
   (start, end) = @bid_range(feature, with_leader)
-  var best: Choice = none, fewest = Int.max_value()
+  var on_one: Choice = none, on_several: Choice = none
   for block in start / 64..end.ceil_div(64) {
-    held =
-      @bids_taken(feature, block, other => @rank(other) >= @rank(feature) or @is_touched(other))
-    var open = bits_before(end, block) & ~bits_before(start, block) & ~held
-    while open != 0 {
-      number = 64 * block + open.trailing_zeros()
-      open &= open - 1
-      weak = @conflicts[feature][block].count(conflict => @is_in_the_way(conflict, number))
-      if weak == 0 { return number }
-      if weak < fewest { (best, fewest) = (number, weak) }
+    var open = bits_before(end, block) & ~bits_before(start, block), once: u64 = 0, twice: u64 = 0
+    for conflict in @conflicts[feature][block] {
+      other = conflict.feature
+      taken = conflict.taken_by(@choices[other])
+      if (taken & open) == 0 { continue }
+      if @rank(other) >= @rank(feature) or @is_touched(other) { open &= ~taken }
+      if open == 0 { break }
+      (once, twice) = (once | taken, twice | (once & taken))
     }
+
+    if first_of(open & ~once, block) is some(free) { return free }
+    on_one = on_one else first_of(open & ~twice, block)
+    on_several = on_several else first_of(open, block)
   }
 
-  best
+  on_one else on_several
 }
 
 // Returns a random bid that has just one name as strong as this one in its way.
@@ -324,12 +455,14 @@ fn Search.rank(self, feature: Size) -> Rank { @entrants[feature].rank }
 fn Search.added_cost(self) -> F64 {
   var added = 0.0
   for (feature, before) in @touched {
-    added += @cost(feature, @choices[feature]) - @cost(feature, before)
+    added += @cost(feature, @choices[feature]) - @cost(feature, before.choice)
   }
 
   added
 }
 
+// Of two bids that cost the same, the first is better by a hair, so that luck doesn't decide.
 fn Search.cost(self, feature: Size, choice: Choice) -> F64 {
-  if choice is some(number) { @entrants[feature].bids[number].cost } else { 0.0 }
+  number = choice else return 0.0
+  @entrants[feature].bids[number].cost + 1e-9 * F64(number)
 }

@@ -9,7 +9,9 @@ fn entrant(importance: Int, places: [Int], with_leaders: [Int] = []) -> Entrant 
   Entrant { rank: Rank { importance }, bids: places.map(x => bid(x)) + last_resorts }
 }
 
-fn annealed(entrants: List<Entrant>) -> List<Choice> { arrange(Contest.new(entrants), 100, 1) }
+fn annealed(entrants: List<Entrant>) -> List<Choice> {
+  arrange(Contest.new(entrants), 100, 1).map(wish => wish.choice)
+}
 
 test "a major name steps aside to make room for a minor one" {
   expect annealed([entrant(9, [0, 50]), entrant(1, [5])]) == [1, 0]
@@ -161,6 +163,15 @@ test "names do no worse for having lesser ones on the map, however long they ann
       greater = entrants.map(it => if it.rank.importance < least { entrant(0, []) } else { it })
       expect full[..4 - least] >= final_standing(greater, sweeps, seed)[..4 - least]
     }
+  }
+}
+
+test "the contest grants every wish, and finds no room that the annealing left unused" (seed: u32) {
+  var rng = random.new(seed)
+  for sweeps in [0, 2, 30] {
+    contest = Contest.new(any_entrants(5 + rng.below(40), edit rng))
+    wishes = arrange(contest, sweeps, seed)
+    expect contest.settle(wishes) == wishes.map(wish => wish.choice)
   }
 }
 

@@ -29,6 +29,11 @@ pub fn bits_before(end: Size, block: Size) -> u64 {
   if end / 64 > block { u64.max_value() } else if end / 64 == block { bit(end) - 1 } else { 0 }
 }
 
+// Returns the number of the first of these bids of a block.
+pub fn first_of(bids: u64, block: Size) -> Choice {
+  if bids == 0 { none } else { 64 * block + bids.trailing_zeros() }
+}
+
 // One entrant's conflicts as they're found, by block and then by the other entrant.
 type Found = List<Map<Size, Conflict>>
 

@@ -20,6 +20,9 @@ pub data Entrant { rank: Rank, bids: List<Bid> }
 // Which of its bids an entrant got, if any.
 pub type Choice = Size?
 
+// The choice that an entrant would like, and a count that's higher if it was made later.
+pub data Wish { choice: Choice, made_at: Size = 0 }
+
 // Whether the bid that an entrant got meets a label.
 pub spec fn blocks(entrant: Entrant, choice: Choice, label: Label) -> Bool {
   choice is some(number) and number < entrant.bids.size and label.meets(entrant.bids[number].label)
@@ -139,7 +142,7 @@ pub spec fn is_settled(entrants: [Entrant], choices: [Choice], feature: Size) ->
 // Hands out the room, from the highest rank down. A pin always gets its place. Any other entrant
 // gets the bid that it wishes for if that's still free, or else its first that is. But it only gets
 // a leader if no bid without one is free.
-pub fn Contest.settle(self, wishes: [Choice]) -> List<Choice> {
+pub fn Contest.settle(self, wishes: [Wish]) -> List<Choice> {
   require wishes.size == @entrants.size
 
   claim result.size == @entrants.size
@@ -152,15 +155,16 @@ pub fn Contest.settle(self, wishes: [Choice]) -> List<Choice> {
     invariant every earlier in 0..at { is_settled(@entrants, choices, turns[earlier]) }
     invariant every later in at..turns.size { choices[turns[later]] is none }
 
-    @take_turn(edit choices, feature, wishes[feature])
+    @take_turn(edit choices, feature, wishes[feature].choice)
   }
 
   choices
 }
 
 // Returns the entrants from the highest rank down. Among equals, those with a wish go first, so
-// that the others can't spoil it. A wish for a leader waits for the rest, which may be its reason.
-fn Contest.turns(self, wishes: [Choice]) -> List<Size> {
+// that the others can't spoil it. A wish for a leader waits for the rest, and for earlier wishes
+// for one, which may be its reason.
+fn Contest.turns(self, wishes: [Wish]) -> List<Size> {
   require wishes.size == @entrants.size
 
   claim every feature in result { feature < @entrants.size }
@@ -173,7 +177,11 @@ fn Contest.turns(self, wishes: [Choice]) -> List<Size> {
   }
 
   var turns: List<Size> = List.filled_by(@entrants.size, feature => feature)
-  turns.sort_by(feature => (@entrants[feature].rank, @urgency(feature, wishes[feature]), -feature))
+  turns.sort_by(feature => {
+    wish = wishes[feature]
+    (@entrants[feature].rank, @urgency(feature, wish.choice), -wish.made_at, -feature)
+  })
+
   turns.reversed()
 }
 

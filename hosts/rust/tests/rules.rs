@@ -339,8 +339,7 @@ fn the_same_is_so_on_a_screen() {
     }
 }
 
-/// No move gives up a greater name's place, which anneal.tests checks exactly. But the last cooling
-/// may still gain one by luck, and its luck isn't the same once some names are taken away.
+/// Greater names never do worse, but they may gain by luck while lesser ones are cooled.
 #[test]
 fn the_same_is_nearly_always_so_when_every_peak_may_have_a_leader() {
     let sheet = |seed: u64| with_leaders(jumble(seed, 100, 1800.0), 60.0, 0);
