@@ -377,13 +377,28 @@ fn first_clear(
 
     obstacles = obstacles_at(scene, feature, name, spot, is_brief: in_the_way.size >= long_reason)
     if obstacles.is_empty() { return spot }
-    for obstacle in obstacles {
-      in_the_way.add(obstacle)
-      if in_the_way.size >= long_reason { break }
-    }
+    add_to_reason(edit in_the_way, obstacles)
   }
 
   none
+}
+
+fn add_to_reason(edit reason: Set<Obstacle>, obstacles: [Obstacle]) {
+  require not obstacles.is_empty()
+
+  claim reason.has(obstacles[0])
+  claim every obstacle: Obstacle {
+    if (old reason).has(obstacle) { reason.has(obstacle) }
+  }
+
+  claim every obstacle: Obstacle {
+    if reason.has(obstacle) { (old reason).has(obstacle) or obstacles.has(obstacle) }
+  }
+
+  for obstacle in obstacles {
+    reason.add(obstacle)
+    if reason.size >= long_reason { break }
+  }
 }
 
 // With `is_brief`, it stops at the first rival that it finds.

@@ -277,14 +277,21 @@ pub fn Scene.first_rival_near(self, feature: Size, rect: Rect, distance: F64) ->
 
   // The bounds of a slanted name hold many near misses, so its middle is searched first.
   for area in [Bounds.around(rect.center, distance, distance), rect.bounds.grown(distance)] {
-    found = @ink_index.first_in(area, part => {
-      @are_rivals(feature, part.feature) and @piece(part).is_near(rect, distance)
-    })
-
+    found = @ink_index.first_in(area, part => @is_rival_near(feature, part, rect, distance))
     if found is some(part) { return part.feature }
   }
 
   none
+}
+
+fn Scene.is_rival_near(self, named: Size, part: Part, rect: Rect, distance: F64) -> Bool {
+  require named < @sheet.features.size
+
+  claim if result {
+    is_rival_within(@sheet.features, named, part.feature, rect, distance)
+  }
+
+  @are_rivals(named, part.feature) and @piece(part).is_near(rect, distance)
 }
 
 // A name that a pixel has moved beyond the gap needs as much room from its rivals as a pin there.

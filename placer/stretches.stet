@@ -42,6 +42,12 @@ pub fn runs_in(frame: Bounds, points: [Point]) -> List<Run> {
 
   var runs = List<Run>(), is_inside = false
   for count in 0..legs {
+    invariant runs.is_empty() == every done in 1..points.size {
+      if first < done <= first + count or done <= first + count - legs {
+        frame.clip(points[done - 1], points[done]) is none
+      }
+    }
+
     at = if count < legs - first { first + count } else { first + count - legs }
     (start, end) = (points[at], points[at + 1])
     (enters, leaves) = frame.clip(start, end) else {
