@@ -31,14 +31,17 @@ fn the_first_range_shows_every_major_name_and_reports_the_lesser_ones_that_go() 
 }
 
 #[test]
-fn every_major_peak_is_named() {
+fn every_major_peak_is_named_and_so_are_most_other_features() {
+    let mut shown = 0;
     for seed in 0..60 {
         let range = Range::invent(seed);
         for (landmark, fate) in range.landmarks.iter().zip(finished(&range).fates) {
             let is_left_out = matches!(fate, Fate::LeftOut(_));
             assert!(!is_left_out || landmark.importance < 2900, "{seed}: {}", landmark.text);
+            shown += usize::from(!is_left_out);
         }
     }
+    assert!(shown >= 5563, "{shown}");
 }
 
 #[test]
