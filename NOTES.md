@@ -1,7 +1,7 @@
 # Notes
 
 ## Open questions about the spec
-- **How far from other summits must a name stay once a pixel has moved it away from its own?** With a coarse pixel, the usual room would let it stand nearer a neighbor than its own summit, and rule 3 forbids that. So it's judged as a pin is: its distance from its own summit counts as its gap. Asking only that it be nearest its own would show more names on a very coarse screen, some of them almost midway between two summits.
+- **Should a peak with just one clear place get the closer look?** It does for now. Without it, the rule on trails leaves no room for all five peaks in the ticket's case of a minor path. It also narrows the accepted gap that a name can be crowded out with room beside it, though only for such peaks.
 
 ## Rules that must always hold
 1. No two labels overlap in a finished map.
@@ -65,6 +65,6 @@
 - A name may take a farther pixel so that a lesser name has room, as it may any worse spot.
 - Every rule is judged where the name ends up, and its leader runs to there. So a name is left out if none of those pixels is clear, even if it would fit between them.
 - A name beside its summit may stand up to a pixel's diagonal farther than the gap from it, and still stands more than half the gap from it.
-- One that's farther than the gap must be more than twice that distance, plus half its height, from every other summit. If that's all that blocks it, the reason may list only the nearer of those summits.
+- One that's farther than the gap is judged as a pin is, with its distance from its own summit as its gap. So it must be more than twice that distance, plus half its height, from every other summit, and being nearest its own isn't enough. If that's all that blocks it, the reason may list only the nearer of those summits.
 - A place with a leader offers its nearest clear pixel, and any other whose leader is the shortest so far in its direction. A direction is also given up after a place where the pixel that's next in line is beyond the longest, so a name that only fits within a pixel's diagonal of the longest may be missed. Places that share a pixel count once toward the 12.
 - The renderer asks for a pixel of 1, and sets the baselines of those names on whole pixels too.

@@ -56,10 +56,16 @@ fn main() -> Result<(), stet::CallError> {
 - For a screen, set the sheet's `pixel` to `Some(size)`. Each peak's name that the library places then has its top left corner on a whole pixel, counted from the frame's top left corner. Its pose is still its center. Pins and trails' names aren't lined up. A pixel much larger than the gap costs a crowded map some names.
 - A NaN, a number beyond 1e12, or a name or a pixel of no size is refused, with an error that says where it is.
 
-A crowded map of 1,000 features takes about 0.3 s, one of 10,000 takes 3 s, and one of 100,000 takes 45 s. A `spacing` that's many times a name's size makes far more names compete, and costs more time and memory. Many named routes along one path are slow too: 10 take about 1 s, and 100 take nearly a minute. Each peak that may have a leader adds about 2 ms, whether or not it needs one. A `longest` of 1e12 takes up to about twice as long as one of a few names' heights. With a `pixel`, a map takes two to four times as long, and up to about three times the memory.
+A crowded map of 1,000 features takes about 0.2 s, one of 10,000 takes 2 to 3 s, and one of 100,000 takes 30 s. Each peak that may have a leader adds 1 to 2 ms, whether or not it needs one. A `longest` of 1e12 takes up to about twice as long as one of a few names' heights. With a `pixel`, a map takes two to three times as long, and up to about three times the memory. A zoomed-out map with no room for any name takes about 1 s for 5,000 summits, or 1.5 s for 1,000 trails of 600 points.
+
+These are still slower:
+- Summits along ridges, where nearly every name has a leader, take 3 to 5 s for 1,000, and up to 7 s with a pixel or if their importances all differ.
+- A summit amid a thick tangle of finely surveyed trails takes about 7 ms.
+- Summits that lie thousands deep under one name take more than their share: 50,000 on a screen of 320 by 240 take about a minute.
+- A `spacing` that's many times a name's size makes far more names compete. At ten times its height, a map takes about 15 times as long, and more memory.
 
 ## How it works
-Each peak is offered up to 28 spots around its summit, and each trail up to 48 beside its gentler stretches. Spots that could be misread are thrown out, and the rest are scored. If none is left, or for a peak just one, the places in between are tried too. A peak that may have a leader is also offered spots in open ground, in 32 directions, as a last resort. On a screen, a peak's places are moved to the whole pixels around them before they're judged. Annealing arranges the names one level of importance at a time, and then all together. A last pass hands out the room from the most important name down, and takes annealing's choices only as wishes.
+Each peak is offered up to 28 spots around its summit, and each trail up to 48 beside its gentler stretches. Spots that could be misread are thrown out, and the rest are scored. If none is left, or for a peak just one, the places in between are tried too. A peak that may have a leader is also offered spots in open ground, in 32 directions, as a last resort. On a screen, a peak's places are moved to the whole pixels around them before they're judged. Annealing arranges the names one level of importance at a time, from the top. Greater names may move to make room, but each level is finished before a lesser one comes onto the map, so adding minor names is safe. A last pass hands out the room from the most important name down, and takes annealing's choices only as wishes.
 
 ## What's proved
 These hold for every call of `place_labels` that returns. placer/rules.stet states them.
@@ -98,21 +104,22 @@ Names that are left out:
 - A name is `OffTheMap` only if its summit or all of its trail is outside the frame. It's `TooShort` only if its trail has under two points, or each run inside the frame is shorter than the name. Only a trail with a long enough run is called `TooWinding`.
 
 ## Where the proofs stop
-- A name should never lose its place, or need a leader, for the sake of a lesser one that isn't pinned. What's proved is less: that pins, or names at least as important, are in the way of its clear places. One of those names might have had room elsewhere, until a lesser name took it. So, rarely, naming a minor path costs a peak its name. REVIEWS.md has a case.
+- That adding lesser names never makes greater ones do worse, in the sense that NOTES.md gives, is only tested. What's proved is less: that pins, or names at least as important, are in the way of a name's clear places.
 - The proofs rest on the library's own float geometry, which says what overlaps, what's near and how much of a name or a leader a trail runs along. That's only tested. Rounding counts, so two pins that are stacked flush may be reported as overlapping.
 - Cutting a trail into runs and measuring them, carrying a loop on through its first point, finding gentle stretches and laying a name beside one are only tested. So it isn't proved that a `TooWinding` trail has no gentle stretch. One that only just fits can be missed, and so can a longer one on a track that's thousands of times the length of its name, counting its jitter.
 - Which pixels are found around a place is only tested: that they're all those less than a pixel away, and that a name has the nearest that's free. So is leaving trails' names off the pixels.
 - Which places a closer look tries is only tested, and a sliver of room between two of them is missed.
-- Which places are tried with a leader is only tested, and so is working out its two ends. So it isn't proved that a `Blocked` name has no place with a leader, or that a more generous `longest` never loses one. That a name is offered every clear place of a closer look before a leader is only tested too.
+- Which places are tried with a leader is only tested, and so is working out its two ends. So it isn't proved that a `Blocked` name has no place with a leader, or that a more generous `longest` never loses one. That a peak with just one clear place gets a closer look, and that a peak is offered every clear place of one, is only tested too.
 
 ## What's only tested
-The Rust tests audit hundreds of drawn maps by brute force, with geometry of their own, and test/hosts.sh runs them. slow/screens.sh audits 255 more with fine and coarse pixels. The audit works out each name's places for itself, and checks every placed name, reason, clash and warning against what it finds. Besides the jobs above, these are only tested:
+The Rust tests audit hundreds of drawn maps by brute force, with geometry of their own, and test/hosts.sh runs them. slow/screens.sh audits 255 more with fine and coarse pixels, and has the larger comparisons and timings. The audit works out each name's places for itself, and checks every placed name, reason, clash and warning against what it finds. Besides the jobs above, these are only tested:
 
 - That a placed name is upright, that a trail's name keeps extra room where its trail bends away, and that no warning is given twice.
-- That no single move of the annealing costs a name its place, or gives it a leader, for the sake of lesser ones.
-- How good the arrangement is. On 40 crowded maps, as many names of each importance are shown as if there were no lesser ones, with pixels or without. Where every peak may have a leader, that's so on at least 36 of 40, and with as many leaders. The rest differ either way, by the annealing's luck. It isn't always the best: on 2,000 small crowded cases that are also solved by brute force, it keeps as many top names as fit in every one, and the best set of names in at least 1,990.
-- That short leaders are preferred, and those that cross no trail, and that every major peak is named in the first 60 invented ranges.
-- That finely surveyed shores and trails cost little more time than coarse ones, a generous `longest` little more than a short one, and a huge pixel little more than a fine one.
+- That lesser names cost greater ones nothing, on 400 crowded maps with leaders and on generated contests, with and without them. No single move of the annealing costs a name its place, or gives it a leader, for the sake of lesser ones, and the last pass changes nothing that the annealing chose.
+- That a blocked name's reason lists every obstacle if it has under eight. A longer list may leave some out.
+- How good the arrangement is. On 40 crowded maps, as many names of each importance are shown as if there were no lesser ones, with pixels or without. Where every peak may have a leader, that's so on at least 36 of 40, and with as many leaders. On the rest, the greater names do better by luck. It isn't always the best: on 2,000 small crowded cases that are also solved by brute force, it keeps as many top names as fit in every one, and the best set of names in at least 1,990.
+- That short leaders are preferred, and those that cross no trail, and that the first 60 invented ranges name every major peak, and show at least 5,563 names.
+- That finely surveyed shores and trails cost little more time than coarse ones, a generous `longest` little more than a short one, a huge pixel little more than a fine one, and zoomed-out maps and ridges at most a few times as much as maps with room.
 - That no call panics, on numbers from the ends of their ranges and on very large maps.
 - The renderer, which asks for a pixel of 1 and sets the baselines of placed peaks' names on whole pixels.
 

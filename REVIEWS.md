@@ -1,4 +1,5 @@
 # Reviews
+Bugs 1 to 5 have since been fixed, and the owner has accepted the known gaps.
 
 ## 2027-01-07, at 0b4b735
 Unless a case says otherwise, the frame is 0 to 600 each way, summits have radius 4, trails are 2 wide, names are 60 by 10, and the rest of the sheet is as `Sheet::with_defaults` makes it.

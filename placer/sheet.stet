@@ -107,7 +107,7 @@ pub data Sheet {
   // The least room between a name that the library places and any other.
   spacing: Margin = 2.0,
 
-  // How long to anneal: each name is offered one move in each sweep.
+  // How long to anneal: each name that's being arranged is offered one move in each sweep.
   sweeps: Size = 300,
 
   // The same sheet always gives the same layout. Change this to see another.

@@ -1,5 +1,6 @@
 #!/bin/sh
-# Audits many more maps with pixels than test/hosts.sh has time for. Run it in the package's folder.
+# Audits, compares and times more and larger maps than test/hosts.sh has time for. Run it in the
+# package's folder.
 set -eu
 
 stet build --lib rust hikelabels.stet -o dist/rust
