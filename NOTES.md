@@ -28,7 +28,7 @@
 - A stretch is gentle if its ends are the name's width apart, it sways by no more than the name's height, and it doesn't double back past its start. Only the part of a trail inside the frame counts.
 - A loop's run inside the frame, and its gentle stretches, carry on through its first point as through any other. Its length counts once. Its steps and its middle are counted from its leftmost point outside the frame, or if it has none there, from its leftmost point.
 - A stretch is tried at every half of the name's height along a trail, or in 2,000 steps if those are longer. The gentle ones are split evenly into at most 24 sections, and each side of each section offers its best place that's clear.
-- If under two of a peak's usual places are clear, its name gets a closer look. It's taken right around its summit: along each of its four sides in 32 steps, and about each corner in 8. It's offered each of those places that's clear.
+- If under two of a peak's usual places are clear, its name gets a closer look. It's taken right around its summit: along each of its four sides in 32 steps, and about each corner in 8. It's offered each of those places that's clear, though its usual one is preferred.
 - Before a trail is called too winding or blocked, it's tried again in steps up to 16 times shorter, and from the start of each leg that's as long as such a step or the name. A stretch that can only start between two of those steps is still missed.
 - A blocked name's reason lists all that's in the way of its places, up to eight obstacles. After that, each place adds just one of its own.
 - A summit outside the frame isn't named. Nor are two summits at one point, or a trail that shares all its route with another, since the names could be misread.

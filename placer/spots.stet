@@ -233,7 +233,7 @@ fn toward(peak: Peak, name: Name, gap: F64, turn: F64, cost: F64) -> List<Spot> 
 const steps_along_a_side = 32
 const steps_about_a_corner = 8
 
-// A name that has a usual place should only leave it to make room.
+// A name that has a usual place should only leave it to make room, or to get off a trail.
 const cost_of_a_closer_look = 1.0
 
 // Takes a name right around its summit.
