@@ -4,18 +4,8 @@ import ./placer/geometry { Bounds, Point, Rect }
 import ./placer/sheet { Area, Leaders, Length, Margin, Name, Peak, Pose, Shape, Trail }
 import ./placer/pins { Clash }
 import ./placer/spots { Lack }
-import ./placer/samples { area, name, peak, pinned, point, sheet_of, trail }
-
-fn finished(sheet: Sheet) -> Layout {
-  :finished(layout) = place_labels(sheet) else panic("expected a finished map")
-  layout
-}
-
-fn fates_of(sheet: Sheet) -> List<Fate> { finished(sheet).fates }
-
-fn pose_of(fate: Fate) -> Pose {
-  :placed(pose) = fate else panic("expected a placed name, and got {fate}")
-  pose
+import ./placer/samples {
+  area, fates_of, finished, name, peak, pinned, point, points, pose_of, sheet_of, trail,
 }
 
 test "an empty map has nothing to place" { expect fates_of(sheet_of([])).is_empty() }
@@ -81,8 +71,9 @@ test "a name avoids an area to keep clear" {
 }
 
 test "a name stays off the part of an area that its outline goes around twice" {
-  shore = [(0, 0), (500, 0), (500, 500), (90, 500), (90, 90), (600, 90), (600, 600), (0, 600)]
-  lake = Area { outline: shore.map(((x, y)) => point(F64(x), F64(y))) }
+  shore =
+    points([(0, 0), (500, 0), (500, 500), (90, 500), (90, 90), (600, 90), (600, 600), (0, 600)])
+  lake = Area { outline: shore }
   expect fates_of(sheet_of([peak(300.0, 300.0)], [lake]))
     == [:left_out(:no_spot(:blocked([:clear_area(0)])))]
 }
@@ -141,7 +132,7 @@ test "a pin whose trail has no line is only warned of neighbors that are near it
 
 test "what's far from both a pin and its feature never changes the pin's warnings" (seed: u32) {
   var rng = random.new(seed)
-  corners = List.filled_by(rng.below(4), _ => (rng.below(100), rng.below(100)))
+  corners = List.filled_by(rng.below(4), _ => (F64(rng.below(100)), F64(rng.below(100))))
   label = pinned(100.0 * rng.float(), 100.0 * rng.float(), rng.float())
   own = if rng.chance(0.3) { peak(50.0, 50.0, label) } else { trail(corners, label) }
   nearby = [own, peak(100.0 * rng.float(), 50.0, none), trail([(0, 80), (100, 80)], none)]
@@ -155,21 +146,21 @@ test "a peak's name takes the side that no trail crosses" {
 }
 
 test "a summit is still named when trails run over it from all sides" {
-  ends = [(0, 300), (0, 0), (300, 0), (600, 0), (600, 300), (600, 600), (300, 600), (0, 600)]
-  trails = ends.map(end => trail([(300, 300), end], none))
+  ends =
+    points([(0, 300), (0, 0), (300, 0), (600, 0), (600, 300), (600, 600), (300, 600), (0, 600)])
+  trails = ends.map(end => trail([(300, 300), (end.x, end.y)], none))
   expect fates_of(sheet_of(trails + [peak(300.0, 300.0)])).last() is some(:placed(_))
 }
 
 test "a peak's name never lies along a trail" {
-  trails = [191, 200, 209].map(y => trail([(0, y), (600, y)], none))
+  trails = [191.0, 200.0, 209.0].map(y => trail([(0, y), (600, y)], none))
   fates = fates_of(sheet_of(trails + [peak(200.0, 200.0)]))
   expect fates[3] is :left_out(:no_spot(:blocked(obstacles))) and obstacles.size == 3
 }
 
 // The only room for the summit's name is to its right, where a trail runs down the sheet.
 fn crossed(label: Name, trail_width: Margin) -> Layout {
-  road = Trail { points: [point(313.0, 100.0), point(313.0, 500.0)], width: trail_width }
-  features = [peak(300.0, 300.0, label), Feature { shape: :trail(road), name: none }]
+  features = [peak(300.0, 300.0, label), trail([(313, 100), (313, 500)], none, trail_width)]
   finished(sheet_of(features, [area(0.0, 0.0, 305.0, 600.0)]))
 }
 
@@ -208,8 +199,8 @@ test "trails of any width and direction are along at most half of a name, or its
 ) {
   var rng = random.new(seed)
   trails = List.filled_by(1 + rng.below(3), _ => {
-    points = List.filled_by(2, _ => point(270.0 + 60.0 * rng.float(), 270.0 + 60.0 * rng.float()))
-    Feature { shape: :trail(Trail { points, width: 12.0 * rng.float() }), name: none }
+    ends = List.filled_by(2, _ => (270.0 + 60.0 * rng.float(), 270.0 + 60.0 * rng.float()))
+    trail(ends, none, width: 12.0 * rng.float())
   })
 
   // The count can be off by a slice for each trail.
@@ -239,7 +230,9 @@ test "a trail's name follows its slope, and is never upside down" {
   expect (pose_of(fate_of(trail([(400, 100), (100, 400)]))).angle + pi / 4.0).abs() < 1e-9
 }
 
-fn switchbacks() -> List<(Int, Int)> { List.filled_by(30, i => (10 + 10 * i, 300 + 30 * (i % 2))) }
+fn switchbacks() -> List<(F64, F64)> {
+  List.filled_by(30, i => (F64(10 + 10 * i), F64(300 + 30 * (i % 2))))
+}
 
 test "a trail's name goes on the straight, and not on the switchbacks" {
   pose = pose_of(fate_of(trail(switchbacks() + [(400, 330)])))
@@ -261,18 +254,18 @@ test "a leg that's as long as the name is found, though the steps pass over its 
   expect 130.0 <= center.x <= 131.0 and center.y == 308.0
 
   // This one is so long that a step is longer than the leg.
-  laps = List.filled_by(9000, i => (100 + 30 * (i % 2), 400 + 20 * (i % 3)))
+  laps = List.filled_by(9000, i => (F64(100 + 30 * (i % 2)), F64(400 + 20 * (i % 3))))
   expect fate_of(trail(laps + [(150, 400), (210, 400), (190, 430)])) is :placed(_)
 }
 
 // Returns the loop through these corners from each of them, in each direction.
-fn loops_through(corners: [(Int, Int)], label: Name = name()) -> List<Feature> {
+fn loops_through(corners: [(F64, F64)], label: Name = name()) -> List<Feature> {
   [copy corners, corners.reversed()].flat_map(way => {
     List.filled_by(way.size, start => trail(way[start..] + way[..start + 1], label))
   })
 }
 
-const partly_shown = [(300, 20), (350, 20), (350, -200), (250, -200), (250, 20)]
+const partly_shown: List<(F64, F64)> = [(300, 20), (350, 20), (350, -200), (250, -200), (250, 20)]
 
 test "a loop that's partly off the sheet has one run, wherever it starts" {
   for path in loops_through(partly_shown, Name { ..name(), width: each(80.0, 60.0) }) {
@@ -288,9 +281,9 @@ test "a loop that's partly off the sheet has one run, wherever it starts" {
 }
 
 test "a loop that's all on the sheet is named, wherever it starts" {
-  straight = [(245, 300), (300, 300), (355, 300)]
+  straight: List<(F64, F64)> = [(245, 300), (300, 300), (355, 300)]
   for path in loops_through(
-    straight[..] + [(355, 330), (330, 360), (300, 330), (270, 360), (245, 330)]
+    straight + [(355, 330), (330, 360), (300, 330), (270, 360), (245, 330)]
   ) {
     expect fate_of(path) is :placed(_)
   }
@@ -301,7 +294,7 @@ test "a loop's length counts once, and ends that only nearly meet make no loop" 
     expect fate_of(path) == :left_out(:no_spot(:too_short))
   }
 
-  nearly = trail(partly_shown[..] + [(299, 20)], Name { ..name(), width: 80.0 })
+  nearly = trail(partly_shown + [(299, 20)], Name { ..name(), width: 80.0 })
   expect fate_of(nearly) == :left_out(:no_spot(:too_short))
 }
 
@@ -343,8 +336,8 @@ test "a loop is only too short or too winding if the line that's drawn is, from 
   for start in 0..corners.size {
     lap = corners[start..] + corners[..start]
     trailhead = lap[0] + (lap[lap.size - 1] - lap[0]) * rng.float()
-    for points in [lap + [lap[0]], [trailhead] + lap + [trailhead]] {
-      fate = fate_of(Feature { shape: :trail(Trail { points, width: 2.0 }), name: label })
+    for track in [lap + [lap[0]], [trailhead] + lap + [trailhead]] {
+      fate = fate_of(trail(track.map(it => (it.x, it.y)), label))
 
       // The walk can be off by a step at each end.
       is_short = fate is :left_out(:no_spot(:too_short | :off_the_map))

@@ -1,13 +1,4 @@
-import ./contest { Bid }
-import ./samples { slot }
-
-// A bid that's 10 wide, on one line with all the others.
-fn bid(x: Int, cost: F64 = 0.0) -> Bid { Bid { label: slot(x), cost } }
-
-fn entrant(importance: Int, places: [Int], with_leaders: [Int] = []) -> Entrant {
-  last_resorts = with_leaders.map(x => Bid { label: slot(x, true), cost: 2.0 })
-  Entrant { rank: Rank { importance }, bids: places.map(x => bid(x)) + last_resorts }
-}
+import ./samples { bid, entrant }
 
 fn annealed(entrants: List<Entrant>) -> List<Choice> {
   arrange(Contest.new(entrants), 100, 1).map(wish => wish.choice)
@@ -102,33 +93,6 @@ test "on small crowded maps, it keeps all the top names that fit, and nearly alw
   expect misses <= 10
 }
 
-// Returns how many names of at least this importance are shown, and how many of those have leaders.
-fn tally(entrants: List<Entrant>, least: Int) -> (Int, Int) {
-  contest = Contest.new(entrants)
-  var shown = 0, leaders = 0
-  for at, choice in contest.settle(arrange(contest, 100, 1)) {
-    number = choice else continue
-    if contest.entrants[at].rank.importance < least { continue }
-    shown += 1
-    if not contest.entrants[at].bids[number].is_beside() { leaders += 1 }
-  }
-
-  (shown, leaders)
-}
-
-test "on small crowded maps, lesser names cost greater ones no place, and give them no leader" {
-  for seed in 0..1000 {
-    var rng = random.new(seed)
-    entrants = List.filled_by(8, _ => {
-      places = List.filled_by(rng.below(3), _ => rng.below(70))
-      entrant(rng.below(4), places, List.filled_by(rng.below(3), _ => rng.below(110)))
-    })
-
-    greater = entrants.filter(it => it.rank.importance >= 2)
-    expect (seed, tally(entrants, 2)) == (seed, tally(greater, 2))
-  }
-}
-
 // Returns how many names are shown, and how many of those without a leader, from importance 3 down.
 fn standing(entrants: [Entrant], choices: [Choice]) -> List<(Int, Int)> {
   var counts = List.filled(4, (0, 0))
@@ -152,6 +116,20 @@ fn any_entrants(count: Size, edit rng: random.Rng) -> List<Entrant> {
 fn final_standing(entrants: List<Entrant>, sweeps: Size, seed: Int) -> List<(Int, Int)> {
   contest = Contest.new(entrants)
   standing(entrants, contest.settle(arrange(contest, sweeps, seed)))
+}
+
+test "on small crowded maps, lesser names cost greater ones no place, and give them no leader" {
+  for seed in 0..1000 {
+    var rng = random.new(seed)
+    entrants = List.filled_by(8, _ => {
+      places = List.filled_by(rng.below(3), _ => rng.below(70))
+      entrant(rng.below(4), places, List.filled_by(rng.below(3), _ => rng.below(110)))
+    })
+
+    greater = entrants.filter(it => it.rank.importance >= 2)
+    expect (seed, final_standing(entrants, 100, 1)[..2])
+      == (seed, final_standing(greater, 100, 1)[..2])
+  }
 }
 
 test "names do no worse for having lesser ones on the map, however long they anneal" (seed: u32) {

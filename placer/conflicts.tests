@@ -1,19 +1,18 @@
 import random
-import ./contest { Bid, Entrant, Rank }
-import ./samples { slot }
+import ./contest { Entrant, Rank }
+import ./samples { bid }
 
 test "the conflicts say of every two bids just whether they meet" (seed: u32) {
   var rng = random.new(seed)
   contest = Contest.new(List.filled_by(3, _ => {
-    bids =
-      List.filled_by(rng.below(80), at => Bid { label: slot(rng.below(500), at > 5), cost: 0.0 })
+    bids = List.filled_by(rng.below(80), at => bid(rng.below(500), has_leader: at > 5))
     Entrant { rank: Rank {}, bids }
   }))
 
   for feature, blocks in conflicts_in(contest) {
-    for number, bid in contest.entrants[feature].bids {
+    for number, own in contest.entrants[feature].bids {
       for other, entrant in contest.entrants {
-        meets = entrant.bids.map(it => other != feature and it.label.meets(bid.label))
+        meets = entrant.bids.map(it => other != feature and it.label.meets(own.label))
         conflict = blocks[number / 64].first_where(it => it.feature == other) else {
           expect not meets.has(true)
           continue

@@ -1,10 +1,4 @@
-import ./samples { slot }
-
-// An entrant whose bids are 10 wide, and centered at these places on one line.
-fn entrant(importance: Int, places: [Int], with_leaders: [Int] = []) -> Entrant {
-  labels = places.map(x => slot(x)) + with_leaders.map(x => slot(x, true))
-  Entrant { rank: Rank { importance }, bids: labels.map(label => Bid { label, cost: 0.0 }) }
-}
+import ./samples { entrant }
 
 fn Contest.grant(self, choices: [Choice]) -> List<Choice> {
   @settle(choices.map(choice => Wish { choice }))

@@ -1,7 +1,7 @@
 import math { pi }
 import random
+import ./samples { point }
 
-fn point(x: F64, y: F64) -> Point { Point { x, y } }
 fn level(x: F64, y: F64) -> Rect { Rect.new(point(x, y), 0.0, 40.0, 10.0) }
 
 test "level rectangles overlap until they only touch" {

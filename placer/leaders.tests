@@ -1,25 +1,21 @@
 import random
-import ../hikelabels { place_labels }
 import ./layout { Fate }
-import ./sheet { Area, Feature, Leaders, Length, Trail }
-import ./samples { area, name, peak, point, sheet_of, trail }
+import ./sheet { Area, Feature, Leaders, Length }
+import ./samples { area, fates_of, name, peak, point, sheet_of, summit, trail, whole }
 
-const whole = Bounds { left: 0.0, top: 0.0, right: 600.0, bottom: 600.0 }
-
-fn fates_of(
+// A sheet on which a peak of importance 5 or more may have a leader.
+fn with_leaders(
   features: List<Feature>,
   keep_clear: List<Area> = [],
   frame: Bounds = whole,
   longest: Length = 60.0,
   pixel: Length? = none,
-) -> List<Fate> {
+) -> Sheet {
   leaders = Leaders { longest, least_importance: 5 }
-  sheet = Sheet { ..sheet_of(features, keep_clear), frame, leaders, pixel }
-  :finished(layout) = place_labels(sheet) else panic("expected a finished map")
-  layout.fates
+  Sheet { ..sheet_of(features, keep_clear), frame, leaders, pixel }
 }
 
-fn summit(importance: Int = 9) -> Feature { peak(300.0, 300.0, name(importance)) }
+const major = summit(name(9))
 
 fn leader_of(fate: Fate) -> Leader {
   :with_leader(_, leader) = fate else panic("expected a leader, and got {fate}")
@@ -32,11 +28,11 @@ fn is_blocked_by_just(fate: Fate, expected: [Obstacle]) -> Bool {
 
 fn ringed(importance: Int = 9) -> List<Feature> {
   ring = [(280.0, 300.0), (320.0, 300.0), (300.0, 280.0), (300.0, 320.0)]
-  [summit(importance)] + ring.map(((x, y)) => peak(x, y, none))
+  [summit(name(importance))] + ring.map(((x, y)) => peak(x, y, none))
 }
 
 test "a ringed peak has a short leader, which passes between two of the ring" {
-  fates = fates_of(ringed(each(9, 5)), longest: each(60.0, 1e12))
+  fates = fates_of(with_leaders(ringed(each(9, 5)), longest: each(60.0, 1e12)))
   :with_leader(pose, leader) = fates[0] else panic("expected a leader")
   expect ((leader.start - point(300.0, 300.0)).length() - 4.0).abs() < 1e-9
   expect (leader.end - (pose.center + point(-30.0, 5.0))).length() < 1e-9 and pose.angle == 0.0
@@ -45,30 +41,29 @@ test "a ringed peak has a short leader, which passes between two of the ring" {
 
 test "a ringed peak is blocked by the ring if it may have no leader that's long enough" {
   ring = [1, 2, 3, 4].map(at => Obstacle.neighbor(at))
-  expect is_blocked_by_just(fates_of(ringed(), longest: 21.0)[0], ring)
-  expect is_blocked_by_just(fates_of(ringed(4))[0], ring)
-
-  :finished(unasked) = place_labels(sheet_of(ringed())) else panic("expected a finished map")
-  expect is_blocked_by_just(unasked.fates[0], ring)
+  expect is_blocked_by_just(fates_of(with_leaders(ringed(), longest: 21.0))[0], ring)
+  expect is_blocked_by_just(fates_of(with_leaders(ringed(4)))[0], ring)
+  expect is_blocked_by_just(fates_of(sheet_of(ringed()))[0], ring)
 }
 
 test "a name that has room beside its summit stays there" {
-  expect fates_of([summit()]) == fates_of([summit(1)])
+  expect fates_of(with_leaders([major])) == fates_of(with_leaders([summit()]))
 }
 
 test "a trail, a pin and a summit outside the frame get no leader" {
   lake = [area(0.0, 280.0, 600.0, 320.0)]
-  expect fates_of([trail([(0, 300), (600, 300)], name(9))], lake) is [:left_out(_)]
-  expect fates_of([peak(-1.0, 300.0, name(9))]) == [:left_out(:no_spot(:off_the_map))]
+  expect fates_of(with_leaders([trail([(0, 300), (600, 300)], name(9))], lake)) is [:left_out(_)]
+  expect fates_of(with_leaders([peak(-1.0, 300.0, name(9))])) == [:left_out(:no_spot(:off_the_map))]
 
   pin = Pose { center: point(100.0, 100.0), angle: 0.0 }
-  expect fates_of([peak(300.0, 300.0, Name { ..name(9), pin })]) == [:pinned(pin)]
+  expect fates_of(with_leaders([summit(Name { ..name(9), pin })])) == [:pinned(pin)]
 }
 
 // The only way out for the first summit is to the upper right, past the second.
 fn cornered(importance: Int, rival: Name?, keep_clear: List<Area> = []) -> List<Fate> {
-  features = [summit(importance), peak(320.0, 300.0, rival), peak(300.0, 280.0, none)]
-  fates_of(features, keep_clear, Bounds { left: 290.0, top: 268.0, right: 400.0, bottom: 306.0 })
+  features = [summit(name(importance)), peak(320.0, 300.0, rival), peak(300.0, 280.0, none)]
+  frame = Bounds { left: 290.0, top: 268.0, right: 400.0, bottom: 306.0 }
+  fates_of(with_leaders(features, keep_clear, frame))
 }
 
 test "a lesser name goes to let a leader through, and a greater one doesn't" {
@@ -94,7 +89,9 @@ test "a pin across the only way out crowds a name out, and an area there blocks 
 fn in_a_corridor(importance: Int, rival: Int, others: List<Feature> = []) -> List<Fate> {
   walls = [area(200.0, 294.0, 296.0, 330.0), area(304.0, 307.0, 386.0, 330.0)]
   frame = Bounds { left: 200.0, top: 294.0, right: 386.0, bottom: 400.0 }
-  fates_of([summit(importance), peak(380.0, 300.0, name(rival))] + others, walls, frame)
+  fates_of(
+    with_leaders([summit(name(importance)), peak(380.0, 300.0, name(rival))] + others, walls, frame)
+  )
 }
 
 test "a name takes no leader to make room for a lesser one" {
@@ -114,9 +111,8 @@ test "a name takes a leader when one that may displace it has its place" {
 test "a leader may cross a trail, but not lie along one" {
   expect in_a_corridor(5, 9, [trail([(200, 320), (386, 320)], none)])[0] is :with_leader(_, _)
 
-  road = Trail { points: [point(300.0, 300.0), point(300.0, 400.0)], width: 8.0 }
-  expect in_a_corridor(5, 9, [Feature { shape: :trail(road), name: none }])[0]
-    == :left_out(:crowded_out([1]))
+  road = trail([(300, 300), (300, 400)], none, width: 8.0)
+  expect in_a_corridor(5, 9, [road])[0] == :left_out(:crowded_out([1]))
 }
 
 test "a leader goes on past a pin that's beside its way" {
@@ -127,47 +123,53 @@ test "a leader goes on past a pin that's beside its way" {
 
 test "a leader takes a way that crosses no trail" {
   path = trail([(300, 290), (310, 290), (310, 310), (290, 310), (290, 300)], none)
-  end = leader_of(fates_of(ringed() + [path])[0]).end
+  end = leader_of(fates_of(with_leaders(ringed() + [path]))[0]).end
   expect end.x < 300.0 and end.y < 300.0
 }
 
 test "two summits at one point get no leader" {
   twin = Feature { shape: :peak(Peak { at: point(300.0, 300.0), radius: 1.0 }), name: none }
-  fates = fates_of([summit(), twin], longest: each(60.0, 1e12))
+  fates = fates_of(with_leaders([major, twin], longest: each(60.0, 1e12)))
   expect is_blocked_by_just(fates[0], [:neighbor(1)])
 }
 
 test "a leader is as long as it has to be, if the longest allows" {
   walls = [area(0.0, 0.0, 299.0, 560.0), area(301.0, 0.0, 600.0, 560.0)]
-  expect 256.0 < leader_of(fates_of([summit()], walls, longest: 1e12)[0]).length() < 273.0
-  expect fates_of([summit()], walls, longest: 256.0)[0] is :left_out(:no_spot(:blocked(_)))
+  expect 256.0
+    < leader_of(fates_of(with_leaders([major], walls, longest: 1e12))[0]).length()
+    < 273.0
+  expect fates_of(with_leaders([major], walls, longest: 256.0))[0]
+    is :left_out(:no_spot(:blocked(_)))
 }
 
 test "a more generous longest never loses a name" (seed: u32) {
   var rng = random.new(seed)
   crowd =
     List.filled_by(40, _ => peak(200.0 + 200.0 * rng.float(), 200.0 + 200.0 * rng.float(), none))
-  short = 80.0 * rng.float() + 1.0
+  (features, short) = ([major] + crowd, 80.0 * rng.float() + 1.0)
   for pixel in [none, Length.of(0.1 + 12.0 * rng.float())] {
-    if fates_of([summit()] + crowd, longest: short, pixel: pixel)[0] is not :with_leader(_, _) {
-      continue
-    }
+    fate = fates_of(with_leaders(features, longest: short, pixel: pixel))[0]
+    if fate is not :with_leader(_, _) { continue }
 
     for longest in [short + rng.float(), 1e12] {
-      expect fates_of([summit()] + crowd, longest: longest, pixel: pixel)[0] is :with_leader(_, _)
+      expect fates_of(with_leaders(features, longest: longest, pixel: pixel))[0]
+        is :with_leader(_, _)
     }
   }
 }
 
 test "a name with a leader starts on a whole pixel, and its leader runs to there" {
-  :with_leader(pose, leader) = fates_of(ringed(), pixel: 0.5)[0] else panic("expected a leader")
+  :with_leader(pose, leader) =
+    fates_of(with_leaders(ringed(), pixel: 0.5))[0] else panic("expected a leader")
   expect pose.center - point(30.0, 5.0) == point(318.5, 271.5) and leader.end == point(318.5, 281.5)
 }
 
 test "a name takes another pixel if the nearest would make its leader too long" {
-  expect leader_of(fates_of(ringed(), pixel: 0.25)[0]).end == point(318.5, 281.5)
-  expect leader_of(fates_of(ringed(), longest: 22.1, pixel: 0.25)[0]).end == point(318.25, 281.5)
-  expect fates_of(ringed(), longest: 22.1, pixel: 0.5)[0] is :left_out(:no_spot(:blocked(_)))
+  expect leader_of(fates_of(with_leaders(ringed(), pixel: 0.25))[0]).end == point(318.5, 281.5)
+  expect leader_of(fates_of(with_leaders(ringed(), longest: 22.1, pixel: 0.25))[0]).end
+    == point(318.25, 281.5)
+  expect fates_of(with_leaders(ringed(), longest: 22.1, pixel: 0.5))[0]
+    is :left_out(:no_spot(:blocked(_)))
 }
 
 test "a name takes the next pixel beside its summit sooner than a leader" {
@@ -180,12 +182,13 @@ test "a name takes the next pixel beside its summit sooner than a leader" {
   }
 
   features = [peak(300.2, 300.0, name(9)), peak(0.0, 0.0, pin)]
-  expect fates_of(features, [], frame, pixel: 1.0)[0] is :placed(pose) and pose.center.x == 337.0
+  expect fates_of(with_leaders(features, [], frame, pixel: 1.0))[0] is :placed(pose)
+    and pose.center.x == 337.0
 }
 
 fn clear_poses(longest: Length, pixel: Length) -> List<Pose> {
   leaders = Leaders { longest, least_importance: 1 }
-  sheet = Sheet { ..sheet_of([summit(), peak(320.0, 300.0, none)]), leaders, pixel }
+  sheet = Sheet { ..sheet_of([major, peak(320.0, 300.0, none)]), leaders, pixel }
   scene = Scene.new(sheet)
   places(scene, 0, name())
     .filter(it => it.leader is some(leader) and is_clear(scene, 0, name().rect_at(it.pose), leader))

@@ -1,10 +1,8 @@
 import random
-import ../hikelabels { place_labels }
-import ./layout { Fate }
-import ./samples { area, name, peak, pinned, point, sheet_of }
-import ./sheet { Area, Feature, Pose, Sheet, Trail }
-
-const whole = Bounds { left: 0.0, top: 0.0, right: 600.0, bottom: 600.0 }
+import ./samples {
+  area, center_of, fates_of, name, peak, pinned, point, pose_of, sheet_of, summit, trail, whole,
+}
+import ./sheet { Area, Feature, Pose, Sheet }
 
 fn half_of(label: Name) -> Point { point(label.width / 2.0, label.height / 2.0) }
 
@@ -53,23 +51,12 @@ test "a pixel that's lost in rounding moves nothing" {
   expect centers_near(whole, each(5e-324, 1e-20), name(), point(70.1, 9.3)) == [point(70.1, 9.3)]
 }
 
-fn fates_of(sheet: Sheet) -> List<Fate> {
-  :finished(layout) = place_labels(sheet) else panic("expected a finished map")
-  layout.fates
-}
-
 fn screen(features: List<Feature>, keep_clear: List<Area> = [], pixel: Length = 1.0) -> Sheet {
   Sheet { ..sheet_of(features, keep_clear), pixel }
 }
 
-fn summit(label: Name = name()) -> Feature { peak(300.0, 300.0, label) }
-
 // Returns the center of the first feature's name, to three places.
-fn center_on(sheet: Sheet) -> Point {
-  fate = fates_of(sheet)[0]
-  :placed(pose) = fate else panic("expected a placed name, and got {fate}")
-  point(pose.center.x.round_to(3), pose.center.y.round_to(3))
-}
+fn center_on(sheet: Sheet) -> Point { center_of(pose_of(fates_of(sheet)[0])) }
 
 test "a lone summit's name starts on the nearest whole pixel, if the sheet has pixels" {
   expect center_on(screen([summit()])) == point(334.0, 291.0)
@@ -96,8 +83,7 @@ test "pixels are counted from the frame's corner" {
 }
 
 test "a level trail's name and a pin aren't lined up" {
-  path = Trail { points: [point(100.3, 200.3), point(300.3, 200.3)], width: 2.0 }
-  features = [Feature { shape: :trail(path), name: name() }]
+  features = [trail([(100.3, 200.3), (300.3, 200.3)])]
   expect fates_of(screen(features)) == fates_of(sheet_of(features))
   expect center_on(screen(features)).y == 192.3
 
@@ -116,13 +102,12 @@ test "a name takes the next pixel if the nearest is on its symbol, an area, the 
 }
 
 test "a name keeps the nearest pixel though the next has less clutter" {
-  path = Trail { points: [point(330.0, 280.0), point(330.0, 285.5)], width: 0.0 }
   walls = [
     area(0.0, 0.0, 303.0, 600.0),
     area(0.0, 296.5, 600.0, 600.0),
     area(0.0, 0.0, 600.0, 284.5),
   ]
-  features = [peak(300.0, 299.5), Feature { shape: :trail(path), name: none }]
+  features = [peak(300.0, 299.5), trail([(330, 280), (330, 285.5)], none, width: 0.0)]
   expect center_on(screen(features, walls)) == point(334.0, 290.0)
 }
 

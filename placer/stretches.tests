@@ -1,35 +1,34 @@
-import ./samples { point }
+import ./samples { point, points }
 
-fn line(corners: [(Int, Int)]) -> List<Point> { corners.map(((x, y)) => point(F64(x), F64(y))) }
-
-fn run(corners: [(Int, Int)]) -> Run { Run { points: line(corners) } }
+fn run(corners: [(F64, F64)]) -> Run { Run { points: points(corners) } }
 
 const frame = Bounds { left: 0.0, top: 0.0, right: 100.0, bottom: 100.0 }
 
 test "a line is cut where it leaves the frame" {
-  points = line([(-100, 10), (100, 10), (100, 20), (200, 20), (200, 50), (0, 50)])
-  expect runs_in(frame, points)
+  line = points([(-100, 10), (100, 10), (100, 20), (200, 20), (200, 50), (0, 50)])
+  expect runs_in(frame, line)
     == [run([(0, 10), (100, 10), (100, 20), (100, 20)]), run([(100, 50), (0, 50)])]
 
-  expect runs_in(frame, line([(-10, -10), (500, -10)])).is_empty()
+  expect runs_in(frame, points([(-10, -10), (500, -10)])).is_empty()
 }
 
 test "a loop has the same runs from each corner, and is a ring if it's all in the frame" {
-  (corners, start) = ([(10, 10), (90, 10), (90, 90), (10, 90)], each(0..4))
-  points = line(corners[start..] + corners[..start + 1])
-  expect runs_in(frame, points) == [Run { ..run(corners[..] + [(10, 10)]), is_ring: true }]
-  expect runs_in(Bounds { ..frame, right: 50.0 }, points)
+  corners: List<(F64, F64)> = [(10, 10), (90, 10), (90, 90), (10, 90)]
+  start = each(0..4)
+  line = points(corners[start..] + corners[..start + 1])
+  expect runs_in(frame, line) == [Run { ..run(corners + [(10, 10)]), is_ring: true }]
+  expect runs_in(Bounds { ..frame, right: 50.0 }, line)
     == [run([(50, 90), (10, 90), (10, 10), (50, 10)])]
 }
 
 test "a stretch carries on through the start of a ring" {
   ring = Run { ..run([(20, 0), (40, 0), (20, 30), (0, 0), (20, 0)]), is_ring: true }
-  expect gentle(ring, 40.0, 1.0, 8.0, from_corners: true).map(it => it.middle) == line([(20, 0)])
+  expect gentle(ring, 40.0, 1.0, 8.0, from_corners: true).map(it => it.middle) == points([(20, 0)])
 }
 
 test "a straight line has a stretch at each step that leaves room for the span" {
   stretches = gentle(run([(0, 0), (32, 0), (32, 0), (64, 0)]), 48.0, 1.0, 8.0)
-  expect stretches.map(stretch => stretch.middle) == line([(24, 0), (32, 0), (40, 0)])
+  expect stretches.map(stretch => stretch.middle) == points([(24, 0), (32, 0), (40, 0)])
   expect stretches.all(stretch => stretch.sway() == 0.0)
 }
 
