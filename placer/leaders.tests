@@ -89,9 +89,8 @@ test "a pin across the only way out crowds a name out, and an area there blocks 
 fn in_a_corridor(importance: Int, rival: Int, others: List<Feature> = []) -> List<Fate> {
   walls = [area(200.0, 294.0, 296.0, 330.0), area(304.0, 307.0, 386.0, 330.0)]
   frame = Bounds { left: 200.0, top: 294.0, right: 386.0, bottom: 400.0 }
-  fates_of(
-    with_leaders([summit(name(importance)), peak(380.0, 300.0, name(rival))] + others, walls, frame)
-  )
+  features = [summit(name(importance)), peak(380.0, 300.0, name(rival))] + others
+  fates_of(with_leaders(features, walls, frame))
 }
 
 test "a name takes no leader to make room for a lesser one" {
@@ -135,9 +134,8 @@ test "two summits at one point get no leader" {
 
 test "a leader is as long as it has to be, if the longest allows" {
   walls = [area(0.0, 0.0, 299.0, 560.0), area(301.0, 0.0, 600.0, 560.0)]
-  expect 256.0
-    < leader_of(fates_of(with_leaders([major], walls, longest: 1e12))[0]).length()
-    < 273.0
+  leader = leader_of(fates_of(with_leaders([major], walls, longest: 1e12))[0])
+  expect 256.0 < leader.length() < 273.0
   expect fates_of(with_leaders([major], walls, longest: 256.0))[0]
     is :left_out(:no_spot(:blocked(_)))
 }

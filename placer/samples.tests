@@ -46,6 +46,9 @@ pub fn finished(sheet: Sheet) -> Layout {
 
 pub fn fates_of(sheet: Sheet) -> List<Fate> { finished(sheet).fates }
 
+// Returns what becomes of a name that has the sheet to itself.
+pub fn fate_of(feature: Feature) -> Fate { fates_of(sheet_of([feature]))[0] }
+
 pub fn pose_of(fate: Fate) -> Pose {
   :placed(pose) = fate else panic("expected a placed name, and got {fate}")
   pose
