@@ -1,7 +1,10 @@
 import random
-import ./layout { Fate }
+import ./layout { Fate, Warning }
 import ./sheet { Area, Feature, Leaders, Length }
-import ./samples { area, fates_of, name, peak, point, sheet_of, summit, trail, whole }
+import ./samples {
+  area, center_of, fates_of, finished, is_blocked_by_just, name, peak, point, sheet_of, summit,
+  trail, whole,
+}
 
 // A sheet on which a peak of importance 5 or more may have a leader.
 fn with_leaders(
@@ -20,10 +23,6 @@ const major = summit(name(9))
 fn leader_of(fate: Fate) -> Leader {
   :with_leader(_, leader) = fate else panic("expected a leader, and got {fate}")
   leader
-}
-
-fn is_blocked_by_just(fate: Fate, expected: [Obstacle]) -> Bool {
-  fate is :left_out(:no_spot(:blocked(given))) and Set.of(given) == Set.of(expected)
 }
 
 fn ringed(importance: Int = 9) -> List<Feature> {
@@ -57,6 +56,26 @@ test "a trail, a pin and a summit outside the frame get no leader" {
 
   pin = Pose { center: point(100.0, 100.0), angle: 0.0 }
   expect fates_of(with_leaders([summit(Name { ..name(9), pin })])) == [:pinned(pin)]
+}
+
+test "pinning a name where it stood drops its leader, and she's warned of the ring" {
+  expect fates_of(with_leaders(ringed()))[0] is :with_leader(pose, _)
+    and center_of(pose) == point(348.385, 276.615)
+
+  pin = Pose { center: point(348.0, 277.0), angle: 0.0 }
+  layout = finished(with_leaders([summit(Name { ..name(9), pin })] + ringed()[1..]))
+  expect layout.fates[0] == :pinned(pin)
+  expect layout.warnings.size == 4
+  expect Set.of(layout.warnings)
+    == Set.of([1, 2, 3, 4].map(at => Warning { feature: 0, obstacle: :neighbor(at) }))
+}
+
+test "a summit on the edge of the frame may have a leader, and one a hair beyond it may not" {
+  ring = [peak(20.0, 300.0, none), peak(0.0, 280.0, none), peak(0.0, 320.0, none)]
+  expect fates_of(with_leaders([peak(0.0, 300.0, name(9))] + ring))[0] is :with_leader(pose, _)
+    and center_of(pose) == point(48.385, 276.615)
+  expect fates_of(with_leaders([peak(-0.001, 300.0, name(9))] + ring))[0]
+    == :left_out(:no_spot(:off_the_map))
 }
 
 // The only way out for the first summit is to the upper right, past the second.

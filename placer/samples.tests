@@ -5,6 +5,7 @@ import ./contest { Bid, Entrant, Rank }
 import ./geometry { Bounds, Point, Rect }
 import ./label { Label, Leader }
 import ./layout { Fate, Layout }
+import ./scene { Obstacle }
 import ./sheet { Area, Feature, Margin, Name, Peak, Pose, Sheet, Trail }
 
 pub fn point(x: F64, y: F64) -> Point { Point { x, y } }
@@ -57,6 +58,10 @@ pub fn pose_of(fate: Fate) -> Pose {
 // Returns the center of a name, to three places.
 pub fn center_of(pose: Pose) -> Point {
   point(pose.center.x.round_to(3), pose.center.y.round_to(3))
+}
+
+pub fn is_blocked_by_just(fate: Fate, expected: [Obstacle]) -> Bool {
+  fate is :left_out(:no_spot(:blocked(given))) and Set.of(given) == Set.of(expected)
 }
 
 // A bid that's 10 wide, on one line with all the others. Its leader, if it has one, runs straight

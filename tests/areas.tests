@@ -3,7 +3,9 @@
 import math { pi }
 import random
 import ../placer/geometry { Point }
-import ../placer/samples { area, fates_of, peak, point, points, pose_of, sheet_of, summit }
+import ../placer/samples {
+  area, center_of, fates_of, peak, point, points, pose_of, sheet_of, summit,
+}
 import ../placer/sheet { Area, Feature, Name, Peak, Pose, Shape, Trail }
 
 test "a name avoids an area to keep clear" {
@@ -16,6 +18,14 @@ test "a name stays off the part of an area that its outline goes around twice" {
     points([(0, 0), (500, 0), (500, 500), (90, 500), (90, 90), (600, 90), (600, 600), (0, 600)])
   lake = Area { outline: shore }
   expect fates_of(sheet_of([summit()], [lake])) == [:left_out(:no_spot(:blocked([:clear_area(0)])))]
+}
+
+test "an area with no corners keeps nothing clear, and one with a single corner keeps that" {
+  empty = fates_of(sheet_of([summit()], [Area { outline: [] }]))
+  expect center_of(pose_of(empty[0])) == point(334.243, 290.757)
+
+  dot = fates_of(sheet_of([summit()], [Area { outline: [point(334.0, 290.0)] }]))
+  expect center_of(pose_of(dot[0])) == point(336.0, 300.0)
 }
 
 test "a name with no clear spot says what's in the way" {

@@ -5,7 +5,7 @@ import random
 import ../placer/geometry { Point, Rect }
 import ../placer/layout { Layout, Warning }
 import ../placer/samples {
-  area, fates_of, finished, name, peak, point, points, pose_of, sheet_of, summit, trail,
+  area, fates_of, finished, name, peak, pinned, point, points, pose_of, sheet_of, summit, trail,
 }
 import ../placer/sheet { Feature, Margin, Name, Pose }
 
@@ -49,6 +49,16 @@ test "a thin trail may cross a short name, and a wide one a long name" {
   expect crossed(k2, 2.0).fates[0] == :placed(on_the_trail)
   expect crossed(Name { ..k2, pin: on_the_trail }, 2.0).warnings.is_empty()
   expect pose_of(crossed(name(), 8.0).fates[0]).center == point(336.0, 300.0)
+}
+
+test "a trail may be along exactly half of a name, and no more" {
+  path = trail([(312, 100), (312, 500)], none)
+  half = summit(Name { ..pinned(312.0, 300.0), width: 12.0 })
+  expect finished(sheet_of([half, path])).warnings.is_empty()
+
+  over_half = summit(Name { ..pinned(312.0, 300.0), width: 11.9 })
+  expect finished(sheet_of([over_half, path])).warnings
+    == [Warning { feature: 0, obstacle: :neighbor(1) }]
 }
 
 // Cuts a name into 200 slices from top to bottom, and counts those within the gap of a trail.

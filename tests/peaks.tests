@@ -1,6 +1,8 @@
 // Where a peak's name goes among other summits and their names.
 
-import ../placer/samples { area, fates_of, name, peak, pinned, point, pose_of, sheet_of }
+import ../placer/samples {
+  area, center_of, fate_of, fates_of, name, peak, pinned, point, pose_of, sheet_of, summit,
+}
 
 test "a lone peak's name is level, and at its upper right" {
   fates = fates_of(sheet_of([peak(200.0, 200.0), peak(400.0, 400.0, none)]))
@@ -18,6 +20,12 @@ test "a summit just outside the frame isn't named, though its name would fit ins
   expect fates_of(sheet_of([peak(-1.0, 300.0)])) == [:left_out(:no_spot(:off_the_map))]
 }
 
+test "a summit on the edge of the frame is named, and one a hair beyond it isn't" {
+  expect center_of(pose_of(fate_of(peak(0.0, 300.0)))) == point(34.243, 290.757)
+  expect center_of(pose_of(fate_of(peak(600.0, 300.0)))) == point(565.757, 290.757)
+  expect fate_of(peak(600.001, 300.0)) == :left_out(:no_spot(:off_the_map))
+}
+
 test "a name keeps away from the next summit, even one that has no name" {
   fates = fates_of(sheet_of([peak(200.0, 200.0), peak(275.0, 195.0, none)]))
   expect pose_of(fates[0]).center.x <= 200.0
@@ -33,6 +41,15 @@ test "two summits at one point can't be told apart, so neither is named" {
     :left_out(:no_spot(:blocked([:neighbor(1)]))),
     :left_out(:no_spot(:blocked([:neighbor(0)]))),
   ]
+}
+
+test "a blocked name's reason is cut off at eight obstacles" {
+  for (twins, listed) in [(7, 7), (20, 8)] {
+    fates = fates_of(sheet_of([summit()] + List.filled(twins, peak(300.0, 300.0, none))))
+    :left_out(:no_spot(:blocked(obstacles))) = fates[0] else panic("expected a blocked name")
+    expect obstacles.size == listed and Set.of(obstacles).size == listed
+    expect obstacles.all(it => it is :neighbor(at) and 1 <= at <= twins)
+  }
 }
 
 test "a peak's name slides along to fit between two other summits" {

@@ -73,6 +73,12 @@ test "a pin that's tight against its summit is still held to the sheet's gap" {
   }
 }
 
+test "a pin that's far from its summit stays there, and gets no warning for that" {
+  layout = finished(sheet_of([peak(50.0, 50.0, pinned(500.0, 500.0))]))
+  expect layout.fates == [:pinned(Pose { center: point(500.0, 500.0), angle: 0.0 })]
+  expect layout.warnings.is_empty()
+}
+
 test "a pin whose trail has no line is only warned of neighbors that are near it" {
   for lineless in [trail([], pinned(100.0, 100.0)), trail([(100, 90)], pinned(100.0, 100.0))] {
     features = [lineless, peak(140.0, 100.0, none), peak(550.0, 550.0, none)]

@@ -1,7 +1,10 @@
 // Where a trail's name goes, and why it may have no place.
 
 import math { pi }
-import ../placer/samples { area, fate_of, fates_of, pose_of, sheet_of, trail }
+import ../placer/layout { Fate }
+import ../placer/samples {
+  area, center_of, fate_of, fates_of, is_blocked_by_just, point, pose_of, sheet_of, trail,
+}
 
 test "a trail's name lies just above its middle" {
   pose = pose_of(fate_of(trail([(100, 300), (500, 300)])))
@@ -78,4 +81,25 @@ test "a trail's name keeps farther from a neighbor where its own trail bends awa
   expect fates_of(sheet_of([straight, neighbor], below))[0] is :placed(_)
   expect fates_of(sheet_of([bent, neighbor], below))[0] is :left_out(:no_spot(:blocked(obstacles)))
     and obstacles.has(:neighbor(1))
+}
+
+// Returns the fates of a straight trail that's 280 long, given as equal named pieces.
+fn in_pieces(count: Size) -> List<Fate> {
+  length = 280.0 / F64(count)
+  fates_of(sheet_of(List.filled_by(count, at => {
+    start = 100.0 + length * F64(at)
+    trail([(start, 300), (start + length, 300)])
+  })))
+}
+
+test "a trail that's given in pieces competes with itself" {
+  expect center_of(pose_of(in_pieces(1)[0])) == point(240.0, 292.0)
+
+  fates = in_pieces(4)
+  expect center_of(pose_of(fates[0])) == point(130.0, 292.0)
+  expect center_of(pose_of(fates[3])) == point(350.0, 292.0)
+  expect is_blocked_by_just(fates[1], [:neighbor(0), :neighbor(2)])
+  expect is_blocked_by_just(fates[2], [:neighbor(1), :neighbor(3)])
+
+  expect in_pieces(5).all(fate => fate == :left_out(:no_spot(:too_short)))
 }
