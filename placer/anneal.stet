@@ -15,7 +15,7 @@
 // has to lose its place first, and can then come back with one.
 
 import random
-import ./conflicts { Conflict, bit, bits_before, conflicts_in, first_of }
+import ./conflicts { Conflict, Conflicts }
 import ./contest { Choice, Contest, Entrant, Rank, Wish }
 
 // At first a name often takes a spot that's much worse, and by the end it hardly ever does.
@@ -36,8 +36,8 @@ const max_polishing_rounds = 10
 
 type Search {
   entrants: [Entrant],
-  conflicts: List<List<List<Conflict>>>,  // By entrant, and then by block of bids.
-  bids_beside: List<Size>,                // How many of each entrant's bids have no leader.
+  conflicts: Conflicts,
+  bids_beside: List<Size>,  // How many of each entrant's bids have no leader.
   has_leaders: Bool,
   choices: List<Choice>,
   made_at: List<Size>,  // The `clock` when each choice was made.
@@ -75,7 +75,7 @@ fn Search.new(contest: Contest, seed: Int) -> Search {
   has_leaders = entrants.any(entrant => entrant.bids.any(bid => not bid.is_beside()))
   Search {
     entrants,
-    conflicts: conflicts_in(contest),
+    conflicts: Conflicts.new(contest),
     bids_beside,
     has_leaders,
     choices,
@@ -106,14 +106,10 @@ fn Search.could_gain(self, feature: Size) -> Bool {
 fn Search.neighbors(self, feature: Size) -> List<Size> {
   var found: List<Size> = [feature], next = 0
   while next < found.size {
-    for block in @conflicts[found[next]] {
-      for conflict in block {
-        other = conflict.feature
-        if @rank(other) < @rank(feature) or @rank(other).is_pinned { continue }
-        if @choices[other] is not none and conflict.taken_by(@choices[other]) == 0 { continue }
-        found.push_unique(other)
-        if found.size > max_neighbors { return found }
-      }
+    for other in @conflicts.contenders(found[next], @choices) {
+      if @rank(other) < @rank(feature) or @rank(other).is_pinned { continue }
+      found.push_unique(other)
+      if found.size > max_neighbors { return found }
     }
 
     next += 1
@@ -140,20 +136,15 @@ fn Search.tidy(edit self, least: Rank) {
 
 // Moves a name to its best bid that's free, if that's better than the one that it has.
 fn Search.take_free_bid(edit self, feature: Size, now: Size) {
-  for block in 0..now.ceil_div(64) {
-    free = bits_before(now, block) & ~@bids_taken(feature, block, _ => true)
-    if first_of(free, block) is some(number) and @try_move(feature, number, 0.0) { return }
+  for number in @conflicts.some_free_bids(feature, now, @choices) {
+    if @try_move(feature, number, 0.0) { return }
   }
 }
 
 // Returns the names that have moved and their rivals, from the highest rank down to this one.
 fn Search.take_disturbed(edit self, least: Rank) -> List<Size> {
   var found = replace(edit @moved, Set())
-  for feature in found.keys() {
-    for block in @conflicts[feature] {
-      for conflict in block { found.add(conflict.feature) }
-    }
-  }
+  for feature in found.keys() { @conflicts.add_rivals(feature, edit found) }
 
   var names =
     found.keys().filter(feature => @rank(feature) >= least and not @rank(feature).is_pinned)
@@ -225,24 +216,9 @@ fn Search.has_leader(self, feature: Size) -> Bool {
 
 // Whether `Contest.settle` would find all of a name's bids beside its summit taken.
 fn Search.is_hemmed_in(self, feature: Size) -> Bool {
-  beside = @bids_beside[feature]
-  for block in 0..beside.ceil_div(64) {
-    taken = @bids_taken(feature, block, other => @is_settled_before(other, feature))
-    if (bits_before(beside, block) & ~taken) != 0 { return false }
-  }
-
-  true
-}
-
-// Returns those of a block of a name's bids that are taken by names that count.
-fn Search.bids_taken(self, feature: Size, block: Size, counts: fn(Size) -> Bool) -> u64 {
-  var taken: u64 = 0
-  for conflict in @conflicts[feature][block] {
-    choice = @choices[conflict.feature] else continue
-    if counts(conflict.feature) { taken |= conflict.taken_by(choice) }
-  }
-
-  taken
+  @conflicts.are_all_taken(feature, @bids_beside[feature], @choices, other => {
+    @is_settled_before(other, feature)
+  })
 }
 
 // Whether a name that's on the map has its turn before one that wishes for a leader.
@@ -298,8 +274,8 @@ fn Search.lift(edit self, feature: Size) {
 
 // Puts a name on a bid, and lifts the names that were in its way.
 fn Search.put(edit self, feature: Size, number: Size) {
-  for at in 0..@conflicts_around(feature, number).size {
-    conflict = @conflicts_around(feature, number)[at]
+  for at in 0..@conflicts.around(feature, number).size {
+    conflict = @conflicts.around(feature, number)[at]
     other = conflict.feature
     if @is_in_the_way(conflict, number) { @lift(other) }
   }
@@ -308,20 +284,15 @@ fn Search.put(edit self, feature: Size, number: Size) {
   (@choices[feature], @made_at[feature]) = (number, @clock)
 }
 
-// Returns the conflicts of the block that a bid is in.
-fn Search.conflicts_around(self, feature: Size, number: Size) -> [Conflict] {
-  @conflicts[feature][number / 64]
-}
-
 fn Search.is_in_the_way(self, conflict: Conflict, number: Size) -> Bool {
-  (conflict.taken_by(@choices[conflict.feature]) & bit(number)) != 0
+  conflict.takes(number, @choices[conflict.feature])
 }
 
 // Lifts the names that have lost their reason for a leader, now that this one has left a bid.
 fn Search.recall_leaders(edit self, feature: Size, vacated: Size) {
   if not @has_leaders { return }
-  for at in 0..@conflicts_around(feature, vacated).size {
-    conflict = @conflicts_around(feature, vacated)[at]
+  for at in 0..@conflicts.around(feature, vacated).size {
+    conflict = @conflicts.around(feature, vacated)[at]
     if not conflict.is_hemmed_by(vacated) { continue }
     other = conflict.feature
     if @has_leader(other) and not @is_touched(other) and not @is_hemmed_in(other) { @lift(other) }
@@ -379,7 +350,7 @@ fn Search.rearrange(edit self, mover: Size, number: Size) -> Effect {
 // Returns a name of the same rank that was left out, and a bid that it could take, now that this
 // one has left the bid that it had.
 fn Search.substitute(self, feature: Size, vacated: Size) -> (Size, Size)? {
-  for conflict in @conflicts_around(feature, vacated) {
+  for conflict in @conflicts.around(feature, vacated) {
     if not conflict.is_hemmed_by(vacated) { continue }
     other = conflict.feature
     if @choices[other] is not none or @rank(other) != @rank(feature) or @is_touched(other) {
@@ -396,7 +367,7 @@ fn Search.substitute(self, feature: Size, vacated: Size) -> (Size, Size)? {
 // `most`, or if the bid is held by a pin or by a name that this move has already touched.
 fn Search.resistance(self, feature: Size, number: Size, most: Int) -> Int? {
   var strong = 0
-  for conflict in @conflicts_around(feature, number) {
+  for conflict in @conflicts.around(feature, number) {
     if not @is_in_the_way(conflict, number) { continue }
     rank = @rank(conflict.feature)
     if rank >= @rank(feature) { strong += 1 }
@@ -409,24 +380,9 @@ fn Search.resistance(self, feature: Size, number: Size, most: Int) -> Int? {
 // Returns the cheapest bid that's free, or else one that only a lesser name is on, or else several.
 fn Search.easy_bid(self, feature: Size, with_leader: Bool) -> Choice {
   (start, end) = @bid_range(feature, with_leader)
-  var on_one: Choice = none, on_several: Choice = none
-  for block in start / 64..end.ceil_div(64) {
-    var open = bits_before(end, block) & ~bits_before(start, block), once: u64 = 0, twice: u64 = 0
-    for conflict in @conflicts[feature][block] {
-      other = conflict.feature
-      taken = conflict.taken_by(@choices[other])
-      if (taken & open) == 0 { continue }
-      if @rank(other) >= @rank(feature) or @is_touched(other) { open &= ~taken }
-      if open == 0 { break }
-      (once, twice) = (once | taken, twice | (once & taken))
-    }
-
-    if first_of(open & ~once, block) is some(free) { return free }
-    on_one = on_one else first_of(open & ~twice, block)
-    on_several = on_several else first_of(open, block)
-  }
-
-  on_one else on_several
+  @conflicts.least_taken_bid(feature, start, end, @choices, other => {
+    @rank(other) < @rank(feature) and not @is_touched(other)
+  })
 }
 
 // Returns a random bid that has just one name as strong as this one in its way.
