@@ -15,8 +15,8 @@
 // has to lose its place first, and can then come back with one.
 
 import random
-import ./conflicts { Conflict, Conflicts }
-import ./contest { Choice, Contest, Entrant, Rank, Wish }
+import ./board { Board }
+import ./contest { Choice, Contest, Rank, Wish }
 
 // At first a name often takes a spot that's much worse, and by the end it hardly ever does.
 const first_temperature = 0.6
@@ -34,27 +34,19 @@ const max_neighbors = 8
 // After cooling, each name tries its better bids until nothing improves, or for this many rounds.
 const max_polishing_rounds = 10
 
+// A name that the current move has lifted, and the bid that it had.
+data Displaced { feature: Size, vacated: Size }
+
 type Search {
-  entrants: [Entrant],
-  conflicts: Conflicts,
-  bids_beside: List<Size>,  // How many of each entrant's bids have no leader.
-  has_leaders: Bool,
-  choices: List<Choice>,
-  made_at: List<Size>,  // The `clock` when each choice was made.
-  clock: Size = 0,
+  board: Board,
   rng: random.Rng,
-
-  // The names that the current move has touched, and what each had before.
-  touched: List<(Size, Wish)> = [],
-
-  // The names that have moved since the map was last tidied.
-  moved: Set<Size> = Set(),
+  displaced: Deque<Displaced> = Deque(),  // Those that have yet to look for room.
 }
 
 // Returns wishes that don't overlap, apart from pins. Each cooling offers each of its names one
 // move in each sweep.
 pub fn arrange(contest: Contest, sweeps: Size, seed: Int) -> List<Wish> {
-  var search = Search.new(contest, seed), movers = List<Size>()
+  var search = Search { board: Board.new(contest), rng: random.new(seed) }, movers = List<Size>()
   for feature, entrant in contest.entrants {
     if not entrant.rank.is_pinned and not entrant.bids.is_empty() { movers.push(feature) }
   }
@@ -64,50 +56,29 @@ pub fn arrange(contest: Contest, sweeps: Size, seed: Int) -> List<Wish> {
     search.admit(equals, sweeps)
   }
 
-  List.filled_by(contest.entrants.size, feature => search.wish(feature))
-}
-
-// Starts with only the pins on the map.
-fn Search.new(contest: Contest, seed: Int) -> Search {
-  entrants = contest.entrants[..]
-  choices: List<Choice> = entrants.map(entrant => if entrant.rank.is_pinned { 0 } else { none })
-  bids_beside: List<Size> = entrants.map(entrant => entrant.bids.count(bid => bid.is_beside()))
-  has_leaders = entrants.any(entrant => entrant.bids.any(bid => not bid.is_beside()))
-  Search {
-    entrants,
-    conflicts: Conflicts.new(contest),
-    bids_beside,
-    has_leaders,
-    choices,
-    made_at: List.filled(entrants.size, 0),
-    rng: random.new(seed),
-  }
+  List.filled_by(contest.entrants.size, feature => search.board.wish(feature))
 }
 
 // Brings the names of one rank onto the map.
 fn Search.admit(edit self, equals: [Size], sweeps: Size) {
-  rank = @rank(equals[0])
+  rank = @board.rank(equals[0])
   for feature in equals { @let_in(feature) }
 
   var movers = Set.of(equals)
   for feature in equals {
-    if @could_gain(feature) { movers.extend(@neighbors(feature)) }
+    if @board.could_gain(feature) { movers.extend(@neighbors(feature)) }
   }
 
   @cool(movers.keys(), sweeps)
   @tidy(rank)
 }
 
-fn Search.could_gain(self, feature: Size) -> Bool {
-  @choices[feature] is none or (@has_leader(feature) and @bids_beside[feature] > 0)
-}
-
 // Returns a name, those that are on its bids, those that are on theirs, and so on.
 fn Search.neighbors(self, feature: Size) -> List<Size> {
   var found: List<Size> = [feature], next = 0
   while next < found.size {
-    for other in @conflicts.contenders(found[next], @choices) {
-      if @rank(other) < @rank(feature) or @rank(other).is_pinned { continue }
+    for other in @board.conflicts.contenders(found[next], @board.choices) {
+      if @board.rank(other) < @board.rank(feature) or @board.rank(other).is_pinned { continue }
       found.push_unique(other)
       if found.size > max_neighbors { return found }
     }
@@ -122,9 +93,11 @@ fn Search.neighbors(self, feature: Size) -> List<Size> {
 // rounds only let names in, and each of those outranks all that it displaces.
 fn Search.tidy(edit self, least: Rank) {
   var round = 0
-  while not @moved.is_empty() {
-    for feature in @take_disturbed(least) {
-      match @choices[feature] {
+  loop {
+    moved = @board.take_moved()
+    if moved.is_empty() { return }
+    for feature in @disturbed(moved, least) {
+      match @board.choices[feature] {
         none => @let_in(feature)
         some(now) => if round < max_polishing_rounds { @take_free_bid(feature, now) }
       }
@@ -136,38 +109,31 @@ fn Search.tidy(edit self, least: Rank) {
 
 // Moves a name to its best bid that's free, if that's better than the one that it has.
 fn Search.take_free_bid(edit self, feature: Size, now: Size) {
-  for number in @conflicts.some_free_bids(feature, now, @choices) {
+  for number in @board.conflicts.some_free_bids(feature, now, @board.choices) {
     if @try_move(feature, number, 0.0) { return }
   }
 }
 
 // Returns the names that have moved and their rivals, from the highest rank down to this one.
-fn Search.take_disturbed(edit self, least: Rank) -> List<Size> {
-  var found = replace(edit @moved, Set())
-  for feature in found.keys() { @conflicts.add_rivals(feature, edit found) }
+fn Search.disturbed(self, moved: Set<Size>, least: Rank) -> List<Size> {
+  var found = copy moved
+  for feature in moved { @board.conflicts.add_rivals(feature, edit found) }
 
-  var names =
-    found.keys().filter(feature => @rank(feature) >= least and not @rank(feature).is_pinned)
-  names.sort_by(feature => (@rank(feature), -feature))
+  var names = found.keys()
+    .filter(feature => @board.rank(feature) >= least and not @board.rank(feature).is_pinned)
+  names.sort_by(feature => (@board.rank(feature), -feature))
   names.reversed()
 }
 
 // Gives a name that's left out any bid that only lesser names are on, and leaves those out.
 fn Search.let_in(edit self, feature: Size) {
-  @touched.clear()
+  @begin_move()
   number =
     @easy_bid(feature, with_leader: false) else @easy_bid(feature, with_leader: true) else return
-  @lift(feature)
+  @board.lift(feature)
   @put(feature, number)
-
-  var next = 1
-  while next < @touched.size {
-    (other, before) = @touched[next]
-    next += 1
-    if before.choice is some(vacated) { @recall_leaders(other, vacated) }
-  }
-
-  @keep()
+  while @displaced.pop_front() is some(name) { @recall_leaders(name.feature, name.vacated) }
+  @board.keep_move()
 }
 
 fn Search.cool(edit self, movers: [Size], sweeps: Size) {
@@ -175,7 +141,7 @@ fn Search.cool(edit self, movers: [Size], sweeps: Size) {
     cooled = F64(sweep) / F64(sweeps)
     temperature = first_temperature * (last_temperature / first_temperature).pow(cooled)
     for feature in movers {
-      number = @rng.below(@bids_open(feature))
+      number = @rng.below(@board.bids_open(feature))
       _ = @try_move(feature, number, temperature)
     }
   }
@@ -196,35 +162,11 @@ fn Search.polish(edit self, movers: [Size]) {
 
 // Returns whether the name took one.
 fn Search.try_better_bids(edit self, feature: Size) -> Bool {
-  for number in 0..(@choices[feature] else @bids_open(feature)) {
+  for number in 0..(@board.choices[feature] else @board.bids_open(feature)) {
     if @try_move(feature, number, 0.0) { return true }
   }
 
   false
-}
-
-// Returns how many of a name's bids it may move to. Those with a leader come last.
-fn Search.bids_open(self, feature: Size) -> Size {
-  (beside, all) = (@bids_beside[feature], @entrants[feature].bids.size)
-  if beside == all or (@choices[feature] is not none and not @has_leader(feature)) { return beside }
-  if @is_hemmed_in(feature) { all } else { beside }
-}
-
-fn Search.has_leader(self, feature: Size) -> Bool {
-  @choices[feature] is some(number) and number >= @bids_beside[feature]
-}
-
-// Whether `Contest.settle` would find all of a name's bids beside its summit taken.
-fn Search.is_hemmed_in(self, feature: Size) -> Bool {
-  @conflicts.are_all_taken(feature, @bids_beside[feature], @choices, other => {
-    @is_settled_before(other, feature)
-  })
-}
-
-// Whether a name that's on the map has its turn before one that wishes for a leader.
-fn Search.is_settled_before(self, other: Size, feature: Size) -> Bool {
-  if @rank(other) != @rank(feature) { return @rank(other) > @rank(feature) }
-  not @has_leader(other) or @choices[feature] is none or @made_at[other] < @made_at[feature]
 }
 
 // What a move does to the set of names that are shown. The highest rank whose count changes
@@ -233,33 +175,19 @@ type Effect = better | same | worse
 
 // Makes a move, and undoes it unless it's worth keeping. Returns whether it was kept.
 fn Search.try_move(edit self, feature: Size, number: Size, temperature: F64) -> Bool {
-  @touched.clear()
-  if @choices[feature] == number or @resistance(feature, number, max_displaced) is none {
+  @begin_move()
+  if @board.choices[feature] == number or @resistance(feature, number, max_displaced) is none {
     return false
   }
 
   is_kept = match @rearrange(feature, number) {
     :better => true
-    :same => @accepts(@added_cost(), temperature)
+    :same => @accepts(@board.added_cost(), temperature)
     :worse => false
   }
 
-  if is_kept { @keep() } else { @undo() }
+  if is_kept { @board.keep_move() } else { @board.undo_move() }
   is_kept
-}
-
-fn Search.keep(edit self) {
-  for (feature, _) in @touched { @moved.add(feature) }
-}
-
-fn Search.undo(edit self) {
-  for (feature, before) in @touched {
-    (@choices[feature], @made_at[feature]) = (before.choice, before.made_at)
-  }
-}
-
-fn Search.wish(self, feature: Size) -> Wish {
-  Wish { choice: @choices[feature], made_at: @made_at[feature] }
 }
 
 // This is Metropolis's rule.
@@ -267,58 +195,60 @@ fn Search.accepts(edit self, added_cost: F64, temperature: F64) -> Bool {
   added_cost < 0.0 or (temperature > 0.0 and @rng.chance((-added_cost / temperature).exp()))
 }
 
-fn Search.lift(edit self, feature: Size) {
-  @touched.push((feature, @wish(feature)))
-  @choices[feature] = none
+fn Search.begin_move(edit self) {
+  @board.begin_move()
+  @displaced.clear()
 }
 
-// Puts a name on a bid, and lifts the names that were in its way.
+fn Search.displace(edit self, feature: Size) {
+  vacated = @board.choices[feature] else panic("only a name on the map is displaced")
+  @board.lift(feature)
+  @displaced.push_back(Displaced { feature, vacated })
+}
+
+// Puts a name on a bid, and displaces the names that were in its way.
 fn Search.put(edit self, feature: Size, number: Size) {
-  for at in 0..@conflicts.around(feature, number).size {
-    conflict = @conflicts.around(feature, number)[at]
+  for at in 0..@board.conflicts.around(feature, number).size {
+    conflict = @board.conflicts.around(feature, number)[at]
     other = conflict.feature
-    if @is_in_the_way(conflict, number) { @lift(other) }
+    if @board.is_in_the_way(conflict, number) { @displace(other) }
   }
 
-  @clock += 1
-  (@choices[feature], @made_at[feature]) = (number, @clock)
+  @board.place(feature, number)
 }
 
-fn Search.is_in_the_way(self, conflict: Conflict, number: Size) -> Bool {
-  conflict.takes(number, @choices[conflict.feature])
-}
-
-// Lifts the names that have lost their reason for a leader, now that this one has left a bid.
+// Displaces the names that have lost their reason for a leader, now that this one has left a bid.
 fn Search.recall_leaders(edit self, feature: Size, vacated: Size) {
-  if not @has_leaders { return }
-  for at in 0..@conflicts.around(feature, vacated).size {
-    conflict = @conflicts.around(feature, vacated)[at]
+  if not @board.has_leaders { return }
+  for at in 0..@board.conflicts.around(feature, vacated).size {
+    conflict = @board.conflicts.around(feature, vacated)[at]
     if not conflict.is_hemmed_by(vacated) { continue }
     other = conflict.feature
-    if @has_leader(other) and not @is_touched(other) and not @is_hemmed_in(other) { @lift(other) }
+    if @board.has_leader(other)
+        and not @board.is_touched(other)
+        and not @board.is_hemmed_in(other) {
+      @displace(other)
+    }
   }
 }
 
 // Puts the mover on its bid, and finds room for the names that this displaces. It stops as soon as
 // the move is known to be worse.
 fn Search.rearrange(edit self, mover: Size, number: Size) -> Effect {
-  (left, takes_leader) = (@choices[mover], number >= @bids_beside[mover])
-  is_gaining = left is none or (@has_leader(mover) and not takes_leader)
-  @lift(mover)
+  (left, takes_leader) = (@board.choices[mover], @board.is_leader_bid(mover, number))
+  is_gaining = left is none or (@board.has_leader(mover) and not takes_leader)
+  @board.lift(mover)
   @put(mover, number)
   if left is some(vacated) { @recall_leaders(mover, vacated) }
 
   // Only a name that was left out, or can be rid of its leader, is worth a long search or another's
   // place.
   var effect = if is_gaining { Effect.better } else { Effect.same }
-  var pushes_left = if is_gaining { max_pushes } else { 0 }, next = 1
+  var pushes_left = if is_gaining { max_pushes } else { 0 }
   var has_lost_a_lesser = false
-  while next < @touched.size {
-    (feature, before) = @touched[next]
-    next += 1
-    vacated = before.choice else continue  // A substitute already has its place.
-    had_leader = vacated >= @bids_beside[feature]
-    needs_leader = had_leader and @is_hemmed_in(feature)
+  while @displaced.pop_front() is some(Displaced { feature, vacated }) {
+    had_leader = @board.is_leader_bid(feature, vacated)
+    needs_leader = had_leader and @board.is_hemmed_in(feature)
 
     if @easy_bid(feature, needs_leader) is some(bid) {
       @put(feature, bid)
@@ -328,11 +258,11 @@ fn Search.rearrange(edit self, mover: Size, number: Size) -> Effect {
       pushes_left -= 1
       @put(feature, bid)
     } else if is_gaining and @substitute(feature, vacated) is some((other, bid)) {
-      @lift(other)
+      @board.lift(other)
       @put(other, bid)
-    } else if effect == :same or @rank(feature) > @rank(mover) {
+    } else if effect == :same or @board.rank(feature) > @board.rank(mover) {
       return :worse
-    } else if @rank(feature) == @rank(mover) {
+    } else if @board.rank(feature) == @board.rank(mover) {
       is_even_trade = left is none and (had_leader or not takes_leader)
       if has_lost_a_lesser or not is_even_trade { return :worse }
       effect = :same
@@ -343,17 +273,18 @@ fn Search.rearrange(edit self, mover: Size, number: Size) -> Effect {
     @recall_leaders(feature, vacated)
   }
 
-  has_needless_leader = @touched.any(((it, _)) => @has_leader(it) and not @is_hemmed_in(it))
-  if has_needless_leader { :worse } else { effect }
+  if @board.has_needless_leader() { :worse } else { effect }
 }
 
 // Returns a name of the same rank that was left out, and a bid that it could take, now that this
 // one has left the bid that it had.
 fn Search.substitute(self, feature: Size, vacated: Size) -> (Size, Size)? {
-  for conflict in @conflicts.around(feature, vacated) {
+  for conflict in @board.conflicts.around(feature, vacated) {
     if not conflict.is_hemmed_by(vacated) { continue }
     other = conflict.feature
-    if @choices[other] is not none or @rank(other) != @rank(feature) or @is_touched(other) {
+    if @board.choices[other] is not none
+        or @board.rank(other) != @board.rank(feature)
+        or @board.is_touched(other) {
       continue
     }
 
@@ -367,11 +298,11 @@ fn Search.substitute(self, feature: Size, vacated: Size) -> (Size, Size)? {
 // `most`, or if the bid is held by a pin or by a name that this move has already touched.
 fn Search.resistance(self, feature: Size, number: Size, most: Int) -> Int? {
   var strong = 0
-  for conflict in @conflicts.around(feature, number) {
-    if not @is_in_the_way(conflict, number) { continue }
-    rank = @rank(conflict.feature)
-    if rank >= @rank(feature) { strong += 1 }
-    if strong > most or rank.is_pinned or @is_touched(conflict.feature) { return none }
+  for conflict in @board.conflicts.around(feature, number) {
+    if not @board.is_in_the_way(conflict, number) { continue }
+    rank = @board.rank(conflict.feature)
+    if rank >= @board.rank(feature) { strong += 1 }
+    if strong > most or rank.is_pinned or @board.is_touched(conflict.feature) { return none }
   }
 
   strong
@@ -379,15 +310,15 @@ fn Search.resistance(self, feature: Size, number: Size, most: Int) -> Int? {
 
 // Returns the cheapest bid that's free, or else one that only a lesser name is on, or else several.
 fn Search.easy_bid(self, feature: Size, with_leader: Bool) -> Choice {
-  (start, end) = @bid_range(feature, with_leader)
-  @conflicts.least_taken_bid(feature, start, end, @choices, other => {
-    @rank(other) < @rank(feature) and not @is_touched(other)
+  (start, end) = @board.bid_range(feature, with_leader)
+  @board.conflicts.least_taken_bid(feature, start, end, @board.choices, other => {
+    @board.rank(other) < @board.rank(feature) and not @board.is_touched(other)
   })
 }
 
 // Returns a random bid that has just one name as strong as this one in its way.
 fn Search.contested_bid(edit self, feature: Size, with_leader: Bool) -> Choice {
-  (start, end) = @bid_range(feature, with_leader)
+  (start, end) = @board.bid_range(feature, with_leader)
   count = end - start
   first = @rng.below(count)
   for step in 0..count {
@@ -396,29 +327,4 @@ fn Search.contested_bid(edit self, feature: Size, with_leader: Bool) -> Choice {
   }
 
   none
-}
-
-// Returns where a name's bids with a leader start and end, or else those without one.
-fn Search.bid_range(self, feature: Size, with_leader: Bool) -> (Size, Size) {
-  beside = @bids_beside[feature]
-  if with_leader { (beside, @entrants[feature].bids.size) } else { (0, beside) }
-}
-
-fn Search.is_touched(self, feature: Size) -> Bool { @touched.any(((other, _)) => other == feature) }
-
-fn Search.rank(self, feature: Size) -> Rank { @entrants[feature].rank }
-
-fn Search.added_cost(self) -> F64 {
-  var added = 0.0
-  for (feature, before) in @touched {
-    added += @cost(feature, @choices[feature]) - @cost(feature, before.choice)
-  }
-
-  added
-}
-
-// Of two bids that cost the same, the first is better by a hair, so that luck doesn't decide.
-fn Search.cost(self, feature: Size, choice: Choice) -> F64 {
-  number = choice else return 0.0
-  @entrants[feature].bids[number].cost + 1e-9 * F64(number)
 }

@@ -1,3 +1,4 @@
+import ./contest { Entrant }
 import ./samples { bid, entrant }
 
 fn annealed(entrants: List<Entrant>) -> List<Choice> {
@@ -162,10 +163,10 @@ test "no move costs a name its place, or gives it a leader, for the sake of less
     entrant(rng.below(4), places, List.filled_by(1 + rng.below(4), _ => rng.below(220)))
   }))
 
-  var search = Search.new(contest, seed)
+  var search = Search { board: Board.new(contest), rng: random.new(seed) }
   for _ in 0..500 {
-    (feature, before) = (rng.below(20), standing(contest.entrants, search.choices))
-    _ = search.try_move(feature, rng.below(search.bids_open(feature)), 100.0)
-    expect standing(contest.entrants, search.choices) >= before
+    (feature, before) = (rng.below(20), standing(contest.entrants, search.board.choices))
+    _ = search.try_move(feature, rng.below(search.board.bids_open(feature)), 100.0)
+    expect standing(contest.entrants, search.board.choices) >= before
   }
 }
