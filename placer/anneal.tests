@@ -1,4 +1,5 @@
-import ./contest { Entrant }
+import random
+import ./contest { Choice, Entrant }
 import ./samples { bid, entrant }
 
 fn annealed(entrants: List<Entrant>) -> List<Choice> {
@@ -163,10 +164,10 @@ test "no move costs a name its place, or gives it a leader, for the sake of less
     entrant(rng.below(4), places, List.filled_by(1 + rng.below(4), _ => rng.below(220)))
   }))
 
-  var search = Search { board: Board.new(contest), rng: random.new(seed) }
+  var mover = Mover.new(contest, seed)
   for _ in 0..500 {
-    (feature, before) = (rng.below(20), standing(contest.entrants, search.board.choices))
-    _ = search.try_move(feature, rng.below(search.board.bids_open(feature)), 100.0)
-    expect standing(contest.entrants, search.board.choices) >= before
+    (feature, before) = (rng.below(20), standing(contest.entrants, mover.board.choices))
+    _ = mover.try_move(feature, rng.below(mover.board.bids_open(feature)), 100.0)
+    expect standing(contest.entrants, mover.board.choices) >= before
   }
 }
