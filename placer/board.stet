@@ -82,9 +82,8 @@ fn Board.is_settled_before(self, other: Size, feature: Size) -> Bool {
   not @has_leader(other) or @choices[feature] is none or @made_at[other] < @made_at[feature]
 }
 
-pub fn Board.begin_move(edit self) { @undo_log.clear() }
-
 // Takes a name off the map. A move does this at most once to each name, and before it places it.
+// The move lasts until it's kept or undone.
 pub fn Board.lift(edit self, feature: Size) {
   @undo_log.push((feature, @wish(feature)))
   @choices[feature] = none
@@ -123,12 +122,15 @@ fn Board.cost(self, feature: Size, choice: Choice) -> F64 {
 
 pub fn Board.keep_move(edit self) {
   for (feature, _) in @undo_log { @moved.add(feature) }
+  @undo_log.clear()
 }
 
 pub fn Board.undo_move(edit self) {
   for (feature, before) in @undo_log {
     (@choices[feature], @made_at[feature]) = (before.choice, before.made_at)
   }
+
+  @undo_log.clear()
 }
 
 // Returns the names that have moved since the last call.

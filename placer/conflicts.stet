@@ -157,8 +157,8 @@ fn Conflicts.taken(
 ) -> u64 {
   var taken: u64 = 0
   for conflict in @blocks[feature][block] {
-    choice = choices[conflict.feature] else continue
-    if counts(conflict.feature) { taken |= conflict.taken_by(choice) }
+    more = conflict.taken_by(choices[conflict.feature]) & ~taken
+    if more != 0 and counts(conflict.feature) { taken |= more }
   }
 
   taken
