@@ -2,9 +2,10 @@
 
 import ./placer/anneal
 import ./placer/contest { Bid, Choice, Contest, Entrant, Rank, blocks, is_settled }
+import ./placer/judge { is_allowed_at }
 import ./placer/label { Label }
 import ./placer/layout { Fate, Layout, Outcome, Warning }
-import ./placer/offers { Offer, is_allowed_at, offer_for }
+import ./placer/offers { Offer, offer_for }
 import ./placer/pins
 import ./placer/rules
 import ./placer/scene { Scene }

@@ -4,9 +4,10 @@
 part proofs/rules
 
 import ./geometry { Rect, Stroke }
+import ./judge { is_allowed, is_allowed_with, is_clear }
 import ./label { Label, Leader }
 import ./layout { Fate, Reason, Warning }
-import ./offers { Offer, are_blocked, groups_due, is_allowed, is_allowed_with, is_clear, is_full }
+import ./offers { Offer, are_blocked, groups_due, is_full }
 import ./scene { Scene, is_apart }
 import ./sheet { Feature, Name, Peak, Pose, Sheet }
 import ./spots { Spot, is_lined_up, is_on_the_map, is_owed, places }

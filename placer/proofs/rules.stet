@@ -24,7 +24,7 @@ proof fn allowed_is_nearest_its_own(scene: Scene, named: Size, rect: Rect) {
 
   claim is_nearest_its_own(scene.sheet.features, named, rect)
 
-  spec near = offers.farthest_beside(scene.sheet, rect, scene.sheet.features[named])
+  spec near = judge.farthest_beside(scene.sheet, rect, scene.sheet.features[named])
   spec is_moved = scene.sheet.pixel_for(scene.sheet.features[named].shape) is not none
   spec far = if is_moved {
     scene.room_once_moved(named, rect)
@@ -151,7 +151,7 @@ proof fn true_reason_leaves_no_room(
       is_clear(scene, at, name, spot)
     }
   } by {
-    offers.allowed_is_clear(scene, at, name, spot)
+    judge.allowed_is_clear(scene, at, name, spot)
   }
 
   spec found = places(scene.sheet, scene.sheet.features[at].shape, name)
@@ -231,7 +231,7 @@ proof fn losing_all_leaves_no_room(
           and spot.sway == 0.0
           and spot.leader is none
           and is_allowed(scene, at, name.rect_at(spot.pose)) {
-        offers.allowed_is_clear(scene, at, name, spot)
+        judge.allowed_is_clear(scene, at, name, spot)
 
         // A clear place that's alone in its group has to be the one that's offered.
         prove any offered in list {
