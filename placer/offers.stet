@@ -2,7 +2,7 @@
 
 part specs/offers
 
-import ./judge { is_allowed_at, is_clear, is_ruled_out_by, obstacles_at, rules_out }
+import ./judge { is_allowed_at, is_clear, is_ruled_out_by, rules_out }
 import ./leaders
 import ./scene { Obstacle, Scene }
 import ./sheet { Name }
@@ -21,11 +21,9 @@ fn is_cramped(scene: Scene, feature: Size, name: Name) -> Bool {
   if shape is :trail(_) { return false }
   :groups(usual) = places(scene.sheet, shape, name) else return false
 
-  var clear = 0
+  var clear = 0, unused = Set<Obstacle>()
   for group in usual {
-    clear += group.count(
-      spot => obstacles_at(scene, feature, name, spot, is_brief: true).is_empty()
-    )
+    if first_clear(scene, feature, name, group, edit unused) is not none { clear += 1 }
     if clear >= 2 { return false }
   }
 
@@ -127,10 +125,6 @@ fn least_cost_after(earlier: [Spot], spot: Spot) -> F64 {
   }
 }
 
-// Once a reason has this many obstacles, each further place adds only one. On a zoomed-out map, a
-// place has hundreds.
-const long_reason = 8
-
 // Also notes what's in the way of the places that it passes over.
 fn first_clear(
   scene: Scene,
@@ -165,28 +159,8 @@ fn first_clear(
       is_ruled_out_by(scene, feature, name, group[done], in_the_way.keys())
     }
 
-    obstacles = obstacles_at(scene, feature, name, spot, is_brief: in_the_way.size >= long_reason)
-    if obstacles.is_empty() { return spot }
-    add_to_reason(edit in_the_way, obstacles)
+    if judge.try_place(scene, feature, name, spot, edit in_the_way) { return spot }
   }
 
   none
-}
-
-fn add_to_reason(edit reason: Set<Obstacle>, obstacles: [Obstacle]) {
-  require not obstacles.is_empty()
-
-  claim reason.has(obstacles[0])
-  claim every obstacle: Obstacle {
-    if (old reason).has(obstacle) { reason.has(obstacle) }
-  }
-
-  claim every obstacle: Obstacle {
-    if reason.has(obstacle) { (old reason).has(obstacle) or obstacles.has(obstacle) }
-  }
-
-  for obstacle in obstacles {
-    reason.add(obstacle)
-    if reason.size >= long_reason { break }
-  }
 }
