@@ -5,30 +5,12 @@ part specs/offers
 import ./judge { is_allowed_at, is_clear, is_ruled_out_by, rules_out }
 import ./leaders
 import ./scene { Obstacle, Scene }
-import ./sheet { Name }
+import ./sheet { Name, Shape }
 import ./spots { Lack, Spot, are_lined_up, closer_places, is_lined_up, places }
 
 // A name's spots, or else why it has none. Those with a leader come last, and otherwise the
 // cheapest come first.
 pub type Offer = spots(List<Spot>) | lacking(Lack)
-
-// Whether a peak has under two usual places that are clear, and so no way to fit around other
-// names.
-fn is_cramped(scene: Scene, feature: Size, name: Name) -> Bool {
-  require feature < scene.sheet.features.size
-
-  shape = scene.sheet.features[feature].shape
-  if shape is :trail(_) { return false }
-  :groups(usual) = places(scene.sheet, shape, name) else return false
-
-  var clear = 0, unused = Set<Obstacle>()
-  for group in usual {
-    if first_clear(scene, feature, name, group, edit unused) is not none { clear += 1 }
-    if clear >= 2 { return false }
-  }
-
-  true
-}
 
 // Returns the spots where this feature's name may go, whatever the other names do.
 pub fn offer_for(scene: Scene, feature: Size, name: Name) -> Offer {
@@ -44,16 +26,38 @@ pub fn offer_for(scene: Scene, feature: Size, name: Name) -> Offer {
   }
 
   shape = scene.sheet.features[feature].shape
-  match places(scene.sheet, shape, name) {
-    :nowhere(lack) => :lacking(lack)
-    :groups(usual) => {
-      offer = best_of(scene, feature, name, usual)
-      needs_closer_look = offer is :lacking(_) or is_cramped(scene, feature, name)
-      further = further_groups(scene, feature, name, needs_closer_look)
-      prove identical(groups_due(scene, feature, name, usual), usual + further)
-      if further.is_empty() { offer } else { best_of(scene, feature, name, usual + further) }
+  usual = match places(scene.sheet, shape, name) {
+    :nowhere(lack) => return :lacking(lack)
+    :groups(groups) => groups
+  }
+
+  var spots = List<Spot>(), in_the_way = Set<Obstacle>()
+  add_spots(scene, feature, name, usual, edit spots, edit in_the_way)
+  further = further_groups(scene, feature, name, spots.size < enough_spots(shape))
+  prove identical(groups_due(scene, feature, name, usual), usual + further)
+  add_spots(scene, feature, name, further, edit spots, edit in_the_way)
+
+  // What was in the way of the usual places is still listed.
+  prove if spots.is_empty() {
+    every group in usual {
+      every place in group {
+        is_ruled_out_by(scene, feature, name, place, in_the_way.keys())
+      }
     }
   }
+
+  prove if spots.is_empty() {
+    are_blocked(scene, feature, name, usual + further, in_the_way.keys())
+  }
+
+  if spots.is_empty() { return :lacking(:blocked(in_the_way.keys())) }
+  :spots(spots.sorted_by(spot => (spot.leader is not none, spot.cost)))
+}
+
+// How many usual spots spare a name the closer look. A peak with just one would have no way to fit
+// around other names.
+fn enough_spots(shape: Shape) -> Int {
+  if shape is :peak(_) { 2 } else { 1 }
 }
 
 fn further_groups(
@@ -73,45 +77,50 @@ fn further_groups(
   closer + leaders.places(scene, feature, name).map(place => [place])
 }
 
-fn best_of(scene: Scene, feature: Size, name: Name, groups: [List<Spot>]) -> Offer {
+// Adds the first clear place of each group, and notes what's in the way of those before it.
+fn add_spots(
+  scene: Scene,
+  feature: Size,
+  name: Name,
+  groups: [List<Spot>],
+  edit spots: List<Spot>,
+  edit in_the_way: Set<Obstacle>,
+) {
   require feature < scene.sheet.features.size
 
-  claim is_best_of(scene, feature, name, groups, result)
-  claim if result is :spots(spots) {
-    every spot in spots { is_allowed_at(scene, feature, name, spot) }
+  claim spots.size == old spots.size + groups.count(it => has_clear(scene, feature, name, it))
+  claim identical(spots[..old spots.size], old spots)
+  claim every group in groups { is_served(scene, feature, name, group, spots) }
+  claim every at in old spots.size..spots.size {
+    is_allowed_at(scene, feature, name, spots[at])
+      and any group in groups { is_clear_in(scene, feature, name, group, spots[at]) }
   }
 
-  var spots = List<Spot>(), in_the_way = Set<Obstacle>()
-  for at, group in groups {
-    invariant every spot in spots { is_allowed_at(scene, feature, name, spot) }
-    invariant every spot in spots {
-      any earlier in groups { is_clear_in(scene, feature, name, earlier, spot) }
-    }
-
-    invariant every done in 0..at { is_served(scene, feature, name, groups[done], spots) }
-    invariant if spots.is_empty() {
-      every done in 0..at {
-        every place in groups[done] {
-          is_ruled_out_by(scene, feature, name, place, in_the_way.keys())
-        }
+  claim if spots.is_empty() {
+    every group in groups {
+      every place in group {
+        is_ruled_out_by(scene, feature, name, place, in_the_way.keys())
       }
     }
+  }
 
-    invariant every obstacle: Obstacle {
-      if in_the_way.has(obstacle) {
-        any earlier in groups {
-          any place in earlier { rules_out(scene, feature, name, place, obstacle) }
-        }
+  claim every obstacle: Obstacle {
+    if (old in_the_way).has(obstacle) { in_the_way.has(obstacle) }
+  }
+
+  claim every obstacle: Obstacle {
+    if in_the_way.has(obstacle) {
+      (old in_the_way).has(obstacle) or any group in groups {
+        any place in group { rules_out(scene, feature, name, place, obstacle) }
       }
     }
+  }
 
+  for group in groups {
     spot = first_clear(scene, feature, name, group, edit in_the_way) else continue
     cost = spot.cost + scene.clutter(feature, name.rect_at(spot.pose))
     spots.push(Spot { ..spot, cost: max(cost, least_cost_after(spots, spot)) })
   }
-
-  if spots.is_empty() { return :lacking(:blocked(in_the_way.keys())) }
-  :spots(spots.sorted_by(spot => (spot.leader is not none, spot.cost)))
 }
 
 // A spot costs more than a nearer pixel of the same place, whatever their clutter, so that a name

@@ -23,9 +23,9 @@ pub spec fn are_blocked(
     }
 }
 
-// A name is due its usual places, and if none of them is clear or it's cramped, those in between as
-// well. Then come any with a leader. That doesn't depend on the other names, so a lesser one can't
-// change what a greater one is offered.
+// A name is due its usual places, and if none of them is clear, or for a peak just one, those in
+// between as well. Then come any with a leader. That doesn't depend on the other names, so a lesser
+// one can't change what a greater one is offered.
 pub spec fn groups_due(
   scene: Scene,
   feature: Size,
@@ -34,14 +34,17 @@ pub spec fn groups_due(
 ) -> [List<Spot>] {
   require feature < scene.sheet.features.size
 
-  has_clear = any group in usual {
-    any place in group { is_clear(scene, feature, name, place) }
-  }
-
   shape = scene.sheet.features[feature].shape
-  needs_closer_look = not has_clear or is_cramped(scene, feature, name)
+  clear = usual.count(group => has_clear(scene, feature, name, group))
+  needs_closer_look = clear == 0 or (clear == 1 and shape is :peak(_))
   closer = if needs_closer_look { closer_places(scene.sheet, shape, name) } else { [] }
   usual + (closer + leaders.places(scene, feature, name).map(it => [it]))
+}
+
+spec fn has_clear(scene: Scene, feature: Size, name: Name, group: [Spot]) -> Bool {
+  require feature < scene.sheet.features.size
+
+  any place in group { is_clear(scene, feature, name, place) }
 }
 
 // Whether an offer withholds nothing, and gives the true reason if it has no spot.
