@@ -1,10 +1,11 @@
 // Finds places in open ground for a peak's name, with a leader back to its summit.
 
+import math { tau }
 import ./geometry { Bounds, Point, Rect }
 import ./label { Leader }
 import ./scene { Obstacle, Scene, is_rival_within }
 import ./sheet { Name, Peak, Pose, Shape, Sheet }
-import ./spots { Ray, Spot, is_lined_up, is_on_the_map }
+import ./spots { Spot, direction_costs, in_sizes_of, is_lined_up, is_on_the_map, side, slides }
 
 // Returns the longest leader that a name may have, or none if it may not have one.
 pub fn longest_for(sheet: Sheet, shape: Shape, name: Name) -> F64? {
@@ -83,6 +84,33 @@ pub fn obstacles(scene: Scene, feature: Size, rect: Rect, leader: Leader) -> Lis
   found
 }
 
+// A way for a leader to go. `offset` is from the leader's end to the center of the name.
+data Ray { direction: Point, offset: Point, cost: F64 }
+
+fn Ray.pose_at(self, peak: Peak, length: F64) -> Pose {
+  Pose { center: peak.at + @direction * (peak.radius + length) + @offset, angle: 0.0 }
+}
+
+// Returns rays in the usual directions and halfway between them, with the usual slides. A leader's
+// direction matters far less than its length.
+fn rays(name: Name) -> List<Ray> {
+  var found = List<Ray>()
+  for step in 0..2 * direction_costs.size {
+    turn = tau * F64(step) / F64(2 * direction_costs.size)
+    direction = Point { x: turn.cos(), y: turn.sin() }
+    shares = Point { x: side(direction.x), y: side(direction.y) }
+    cost = 0.1 * direction_costs[step / 2]
+    found.push(Ray { direction, offset: in_sizes_of(name, shares), cost })
+    if shares.x != 0.0 { continue }
+    for slide in slides {
+      offset = in_sizes_of(name, Point { ..shares, x: slide })
+      found.push(Ray { direction, offset, cost: cost + 0.01 })
+    }
+  }
+
+  found
+}
+
 // A ray offers more than its shortest leader, since another name may be at the end of that. Each
 // is longer than the last by over this many heights of the name.
 const spots_on_a_ray = 3
@@ -93,9 +121,14 @@ const heights_between_spots = 1.9
 const plenty_of_spots = 12
 const heights_always_tried = 6.1
 
-// A ray that's still being tried, for this many more leaders that are longer than `shortest`.
-// `best` is the length of the shortest that it has offered.
-data Probe { ray: Ray, shortest: F64, wanted: Int = spots_on_a_ray, best: F64 = F64.infinity() }
+// A ray that's being tried, at one length after another.
+data Probe {
+  ray: Ray,
+  must_exceed: F64,  // Its next leader has to be longer than this.
+  shortest_offered: F64 = F64.infinity(),
+  places_offered: Int = 0,
+  is_given_up: Bool = false,
+}
 
 // Returns a name's clear places with a leader, or if none is clear, all that were tried.
 pub fn places(scene: Scene, feature: Size, name: Name) -> List<Spot> {
@@ -110,37 +143,23 @@ pub fn places(scene: Scene, feature: Size, name: Name) -> List<Spot> {
   :peak(peak) = shape else return []
 
   gap = scene.sheet.gap
-  var probes = spots.rays(name).map(ray => Probe { ray, shortest: gap }), length = gap
-  var search = Search { scene, feature, name, peak, longest }
+  var probes = rays(name).map(ray => Probe { ray, must_exceed: gap }), length = gap
+  var search = LeaderSearch { scene, feature, name, peak, longest }
   while not probes.is_empty() {
     length = step_out(length, name) else break
     if search.clear_count >= plenty_of_spots and length > gap + heights_always_tried * name.height {
       break
     }
 
-    for edit probe in probes {
-      pose = probe.ray.pose_at(peak, length)
-      rect = name.rect_at(pose)
-      leader = leader_to(peak, rect)
-      if leader.length() > longest { probe.wanted = 0 }
-      if not (probe.shortest < leader.length() <= longest) { continue }
-
-      if search.try_place(edit probe, pose) {
-        probe.wanted -= 1
-        probe.shortest = leader.length() + heights_between_spots * name.height
-      } else if is_dead_end(scene, feature, peak, rect, leader) {
-        probe.wanted = 0
-      }
-    }
-
-    probes.retain(probe => probe.wanted > 0)
+    for edit probe in probes { search.try_length(edit probe, length) }
+    probes.retain(probe => not probe.is_given_up and probe.places_offered < spots_on_a_ray)
   }
 
   if search.clear.is_empty() { search.blocked } else { search.clear }
 }
 
 // One name's search, and what it has found so far.
-type Search {
+type LeaderSearch {
   scene: read Scene,
   feature: Size,
   name: Name,
@@ -160,24 +179,43 @@ type Search {
     spot.leader is not none and is_lined_up(@scene.sheet, @name, spot.pose)
   }
 
+fn LeaderSearch.try_length(edit self, edit probe: Probe, length: F64) {
+  pose = probe.ray.pose_at(@peak, length)
+  rect = @name.rect_at(pose)
+  leader = leader_to(@peak, rect)
+  if leader.length() > @longest { probe.is_given_up = true }
+  if not (probe.must_exceed < leader.length() <= @longest) { return }
+
+  if @try_place(edit probe, pose) {
+    probe.places_offered += 1
+    probe.must_exceed = leader.length() + heights_between_spots * @name.height
+  } else if is_dead_end(@scene, @feature, @peak, rect, leader) {
+    probe.is_given_up = true
+  }
+}
+
 // Returns whether a place gave a spot. On a screen, that's its nearest clear pixel, and any other
 // that has the shortest leader on the ray so far.
-fn Search.try_place(edit self, edit probe: Probe, pose: Pose) -> Bool {
+fn LeaderSearch.try_place(edit self, edit probe: Probe, pose: Pose) -> Bool {
   known = @clear_count
-  var found = List<Spot>(), has_nearer = false
+  var found = List<Spot>(), must_be_shortest = false
   for spot in spots.lined_up(@scene.sheet, @name, Spot { pose, cost: 0.0 }) {
     rect = @name.rect_at(spot.pose)
     leader = leader_to(@peak, rect)
     length = leader.length()
-    if not (@scene.sheet.gap < length) or (has_nearer and length >= probe.best) { continue }
+    if not (@scene.sheet.gap < length) { continue }
+    if must_be_shortest and length >= probe.shortest_offered { continue }
 
     if length > @longest {
-      // This pixel may be clear, so the ray offers nothing more that a generous longest wouldn't.
-      (has_nearer, probe.wanted) = (true, 0)
+      // A more generous longest might take this pixel. So that the ray offers nothing which that
+      // one wouldn't, the other pixels are treated as if it had, and the ray ends here.
+      must_be_shortest = true
+      probe.is_given_up = true
     } else if @judge(spot.pose, rect, leader) {
       cost = probe.ray.cost + cost_of(@scene, @name, leader)
       found.push(Spot { ..spot, cost, leader })
-      (has_nearer, probe.best) = (true, min(probe.best, length))
+      must_be_shortest = true
+      probe.shortest_offered = min(probe.shortest_offered, length)
     }
   }
 
@@ -188,13 +226,13 @@ fn Search.try_place(edit self, edit probe: Probe, pose: Pose) -> Bool {
 
 // Returns whether a spot is clear. It counts those that are, and until then keeps those that
 // aren't.
-fn Search.judge(edit self, pose: Pose, rect: Rect, leader: Leader) -> Bool {
+fn LeaderSearch.judge(edit self, pose: Pose, rect: Rect, leader: Leader) -> Bool {
   proved require is_lined_up(@scene.sheet, @name, pose)
 
   key = (pose.center.x.bits(), pose.center.y.bits())
   if @verdicts.get(key) is some(known) { return known }
 
-  verdict = is_clear(@scene, @feature, rect, leader)
+  verdict = is_unobstructed(@scene, @feature, rect, leader)
   if @scene.sheet.pixel is not none { @verdicts[key] = verdict }
   if verdict { @clear_count += 1 }
   if @clear_count == 0 { @blocked.push(Spot { pose, cost: 0.0, leader }) }
@@ -209,7 +247,7 @@ fn step_out(length: F64, name: Name) -> F64? {
   if next > length { next } else { none }
 }
 
-fn is_clear(scene: Scene, feature: Size, rect: Rect, leader: Leader) -> Bool {
+fn is_unobstructed(scene: Scene, feature: Size, rect: Rect, leader: Leader) -> Bool {
   // Most places fail the first test, which is the quickest.
   scene.first_rival_near(feature, rect, room_for(rect, scene.sheet.gap)) is none
     and scene.obstacles(feature, rect, scene.sheet.gap).is_empty()

@@ -208,7 +208,9 @@ fn clear_poses(longest: Length, pixel: Length) -> List<Pose> {
   sheet = Sheet { ..sheet_of([major, peak(320.0, 300.0, none)]), leaders, pixel }
   scene = Scene.new(sheet)
   places(scene, 0, name())
-    .filter(it => it.leader is some(leader) and is_clear(scene, 0, name().rect_at(it.pose), leader))
+    .filter(
+      it => it.leader is some(leader) and is_unobstructed(scene, 0, name().rect_at(it.pose), leader)
+    )
     .map(it => it.pose)
 }
 

@@ -154,13 +154,13 @@ spec fn has_beside(found: [Spot], pose: Pose) -> Bool {
 
 // The cost of each direction from a summit, clockwise from the right. As in printed maps, the upper
 // right is best, the right is better than the left, and above is better than below.
-const direction_costs = [
+pub const direction_costs = [
   0.10, 0.20, 0.15, 0.35, 0.40, 0.55, 0.45, 0.50, 0.35, 0.40, 0.25, 0.30, 0.20, 0.15, 0.00, 0.10,
 ]
 
 // A name that's straight above or below its summit may also slide by these shares of its width, to
 // fit between the neighbors.
-const slides = [-0.375, -0.25, -0.125, 0.125, 0.25, 0.375]
+pub const slides = [-0.375, -0.25, -0.125, 0.125, 0.25, 0.375]
 
 // Returns level spots all around a summit, each in a group of its own.
 fn around_peak(sheet: Sheet, peak: Peak, name: Name) -> List<List<Spot>> {
@@ -260,34 +260,7 @@ fn closely_around(peak: Peak, name: Name, gap: F64) -> List<Spot> {
   found.map(spot => Spot { ..spot, cost: spot.cost + cost_of_a_closer_look })
 }
 
-// A way for a leader to go. `offset` is from the leader's end to the center of the name.
-pub data Ray { direction: Point, offset: Point, cost: F64 }
-
-pub fn Ray.pose_at(self, peak: Peak, length: F64) -> Pose {
-  Pose { center: peak.at + @direction * (peak.radius + length) + @offset, angle: 0.0 }
-}
-
-// Returns rays in the usual directions and halfway between them, with the usual slides. A leader's
-// direction matters far less than its length.
-pub fn rays(name: Name) -> List<Ray> {
-  var found = List<Ray>()
-  for step in 0..2 * direction_costs.size {
-    turn = tau * F64(step) / F64(2 * direction_costs.size)
-    direction = Point { x: turn.cos(), y: turn.sin() }
-    shares = Point { x: side(direction.x), y: side(direction.y) }
-    cost = 0.1 * direction_costs[step / 2]
-    found.push(Ray { direction, offset: in_sizes_of(name, shares), cost })
-    if shares.x != 0.0 { continue }
-    for slide in slides {
-      offset = in_sizes_of(name, Point { ..shares, x: slide })
-      found.push(Ray { direction, offset, cost: cost + 0.01 })
-    }
-  }
-
-  found
-}
-
-fn in_sizes_of(name: Name, shares: Point) -> Point {
+pub fn in_sizes_of(name: Name, shares: Point) -> Point {
   Point { x: shares.x * name.width, y: shares.y * name.height }
 }
 
@@ -295,7 +268,7 @@ fn level_spot(center: Point, cost: F64) -> Spot { Spot { pose: Pose { center, an
 
 // A label touches the circle around a summit with a corner, or with the middle of a side if it's
 // straight above, below or beside it.
-fn side(toward: F64) -> F64 {
+pub fn side(toward: F64) -> F64 {
   if toward > 0.1 { 0.5 } else if toward < -0.1 { -0.5 } else { 0.0 }
 }
 
