@@ -1,7 +1,7 @@
 // Places the names of peaks and trails on a hiking map.
 
 import ./placer/anneal
-import ./placer/contest { Bid, Choice, Contest, Entrant, Rank, blocks, is_settled }
+import ./placer/contest { Bid, Choice, Contest, Entrant, Rank, blocks }
 import ./placer/judge { is_allowed_at }
 import ./placer/label { Label }
 import ./placer/layout { Fate, Layout, Outcome, Warning }

@@ -1,7 +1,7 @@
 // Finds places in open ground for a peak's name, with a leader back to its summit.
 
 import math { tau }
-import ./geometry { Bounds, Point, Rect }
+import ./geometry { Point, Rect }
 import ./label { Leader }
 import ./scene { Obstacle, Scene, is_rival_within }
 import ./sheet { Name, Peak, Pose, Shape, Sheet }
@@ -20,7 +20,7 @@ pub fn longest_for(sheet: Sheet, shape: Shape, name: Name) -> F64? {
   asked = try sheet.leaders
   :peak(peak) = shape else return none
   if name.importance < asked.least_importance or name.pin is not none { return none }
-  if sheet.frame.covers(Bounds.around(peak.at, 0.0, 0.0)) { asked.longest } else { none }
+  if sheet.frame.holds(peak.at) { asked.longest } else { none }
 }
 
 // Returns the leader from a summit to a level name.
@@ -80,7 +80,7 @@ pub fn obstacles(scene: Scene, feature: Size, rect: Rect, leader: Leader) -> Lis
   :peak(peak) = scene.sheet.features[feature].shape else return found
   found.append(scene.rivals_near(feature, leader.carried_to(peak.at), scene.sheet.gap))
   found.append(scene.rivals_near(feature, rect, room_for(rect, scene.sheet.gap)))
-  found.append(scene.trails_followed(leader.rect()))
+  found.append(scene.trails_along(leader.rect(), scene.sheet.gap))
   found
 }
 

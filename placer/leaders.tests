@@ -1,4 +1,5 @@
 import random
+import ./geometry { Bounds }
 import ./layout { Fate, Warning }
 import ./sheet { Area, Feature, Leaders, Length }
 import ./samples {

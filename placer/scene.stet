@@ -63,7 +63,8 @@ pub fn Scene.new(sheet: Sheet) -> Scene {
 // Twice the gap isn't enough when the gap is small, since the eye measures by the size of the text.
 pub fn doubtful_distance(rect: Rect, gap: F64) -> F64 { 2.0 * gap + rect.half_height }
 
-// A peak's name looks like a trail's once a trail runs along more than this share of it.
+// A peak's name looks like a trail's, and a leader is hidden or looks like a path, once trails run
+// along more than this share of it.
 const max_share_along = 0.5
 
 // Whether a rectangle is inside the frame, and off each area to keep clear.
@@ -181,8 +182,8 @@ pub fn Scene.areas_under(self, rect: Rect) -> List<Obstacle> {
   found
 }
 
-// Returns the trails that would make a peak's name look like theirs.
-fn Scene.trails_along(self, rect: Rect, gap: F64) -> List<Obstacle> {
+// Returns the trails that run along a peak's name or a leader, if they do so for too much of it.
+pub fn Scene.trails_along(self, rect: Rect, gap: F64) -> List<Obstacle> {
   claim every obstacle: Obstacle {
     result.has(obstacle)
       == (obstacle is :neighbor(at)
@@ -205,18 +206,6 @@ pub spec fn Scene.follows_trails(self, line: Rect) -> Bool {
 // Whether it is, and this is one of the trails.
 pub spec fn Scene.is_followed(self, trail: Size, line: Rect) -> Bool {
   is_trail_within(@sheet.features, trail, line, @sheet.gap) and @follows_trails(line)
-}
-
-// Returns the trails that would hide a leader, or make it look like a path.
-pub fn Scene.trails_followed(self, line: Rect) -> List<Obstacle> {
-  claim every obstacle: Obstacle {
-    result.has(obstacle) == (obstacle is :neighbor(at) and @is_followed(at, line))
-  }
-
-  claim if result.is_empty() { not @follows_trails(line) }
-
-  share = line.share_near(@trail_ink_near(line, @sheet.gap), @sheet.gap)
-  if share > 0.5 { @trails_near(line, @sheet.gap) } else { [] }
 }
 
 fn Scene.trails_near(self, rect: Rect, distance: F64) -> List<Obstacle> {

@@ -172,7 +172,7 @@ fn around_peak(sheet: Sheet, peak: Peak, name: Name) -> List<List<Spot>> {
     }
   }
 
-  if not sheet.frame.covers(Bounds.around(peak.at, 0.0, 0.0)) { fail Lack.off_the_map }
+  if not sheet.frame.holds(peak.at) { fail Lack.off_the_map }
 
   var found = List<Spot>()
   for step, cost in direction_costs {
