@@ -1,6 +1,52 @@
-// Shows how some of the map's rules follow from the others.
+// Shows how some of the map's rules follow from the others, and from the facts about offers that
+// come first here. Those are only steps, which `place_labels` doesn't claim.
 
 part of rules
+
+// Each name that isn't pinned was offered all that it's due.
+pub spec fn are_full(scene: Scene, offers: [Offer]) -> Bool {
+  offers.size == scene.sheet.features.size and every at, feature in scene.sheet.features {
+    if feature.name is some(name) and name.pin is none { is_full(scene, at, name, offers[at]) }
+  }
+}
+
+// A name has a leader only if each of its spots without one is taken by a name that may displace
+// it.
+pub spec fn leads_fairly(sheet: Sheet, offers: [Offer], fates: [Fate]) -> Bool {
+  fates.size == sheet.features.size
+    and offers.size == fates.size
+    and every at, feature in sheet.features {
+      if feature.name is some(name) and fates[at] is :with_leader(_, _) {
+        offers[at] is :spots(list) and every spot in list {
+          spot.leader is not none or is_lost(sheet, fates, at, name, spot.pose)
+        }
+      }
+    }
+}
+
+// The names that are blamed are on a name's spots, and between them they're on all of those.
+pub spec fn names_the_winners(sheet: Sheet, offers: [Offer], fates: [Fate]) -> Bool {
+  fates.size == sheet.features.size
+    and offers.size == fates.size
+    and every at, feature in sheet.features {
+      if feature.name is some(name)
+          and fates[at] is :left_out(:crowded_out(winners))
+          and offers[at] is :spots(list) {
+        took_all(sheet, fates, winners, name, list)
+      }
+    }
+}
+
+spec fn took_all(sheet: Sheet, fates: [Fate], winners: [Size], name: Name, list: [Spot]) -> Bool {
+  require fates.size == sheet.features.size
+
+  (every spot in list {
+    any winner in winners { is_on(sheet, fates, winner, name, spot.pose, spot.leader) }
+  })
+    and every winner in winners {
+      any spot in list { is_on(sheet, fates, winner, name, spot.pose, spot.leader) }
+    }
+}
 
 pub proof fn allowed_places_mislead_nobody(scene: Scene, fates: [Fate]) {
   require uses_allowed_places(scene, fates)
