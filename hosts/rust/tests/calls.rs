@@ -1,25 +1,16 @@
 //! What crosses between Rust and the library: a map, its answer, and refusals of bad numbers.
+mod samples;
+
+use samples::{finished, name, named, sheet_of, summit_at, with_leaders};
 use stet_hikelabels::*;
 
-fn summit(x: f64, width: f64) -> Feature {
-    Feature {
-        shape: Shape::Peak(Peak { at: Point { x, y: 100.0 }, radius: 4.0 }),
-        name: Some(Name { width, height: 10.0, importance: 1, pin: None }),
-    }
-}
-
 fn pinned(x: f64, angle: f64) -> Feature {
-    let mut feature = summit(100.0, 60.0);
-    feature.name.as_mut().unwrap().pin = Some(Pose { center: Point { x, y: 0.1 + 0.2 }, angle });
-    feature
+    let pin = Some(Pose { center: Point { x, y: 0.1 + 0.2 }, angle });
+    Feature { shape: summit_at(100.0, 100.0), name: Some(Name { pin, ..name() }) }
 }
 
-fn sheet_of(features: Vec<Feature>) -> Sheet {
-    Sheet::with_defaults(
-        Bounds { left: 0.0, top: 0.0, right: 600.0, bottom: 600.0 },
-        features,
-        vec![],
-    )
+fn lone_peak() -> Sheet {
+    sheet_of(600.0, 600.0, [named(summit_at(100.0, 100.0))])
 }
 
 fn refusal(sheet: &Sheet) -> String {
@@ -30,16 +21,18 @@ fn refusal(sheet: &Sheet) -> String {
 
 #[test]
 fn a_peak_gets_its_name() {
-    let outcome = place_labels(&sheet_of(vec![summit(100.0, 60.0)])).unwrap();
-    let Outcome::Finished(layout) = outcome else { panic!("{outcome:?}") };
+    let layout = finished(&lone_peak());
     assert!(matches!(&layout.fates[..], [Fate::Placed(pose)] if pose.center.x > 130.0));
 }
 
 #[test]
 fn a_bad_number_is_refused_and_the_message_says_where() {
     for bad in [f64::NAN, f64::INFINITY, -1e13] {
-        for feature in [summit(bad, 60.0), summit(100.0, bad), pinned(bad, 0.0), pinned(0.0, bad)] {
-            let message = refusal(&sheet_of(vec![summit(0.0, 60.0), feature]));
+        let bad_width =
+            Feature { shape: summit_at(100.0, 100.0), name: Some(Name { width: bad, ..name() }) };
+        for feature in [named(summit_at(bad, 100.0)), bad_width, pinned(bad, 0.0), pinned(0.0, bad)]
+        {
+            let message = refusal(&sheet_of(600.0, 600.0, [named(summit_at(0.0, 100.0)), feature]));
             assert!(message.contains("features[1]"), "{message}");
         }
     }
@@ -48,8 +41,7 @@ fn a_bad_number_is_refused_and_the_message_says_where() {
 #[test]
 fn a_bad_longest_leader_is_refused_and_the_message_says_where() {
     for longest in [0.0, -1.0, f64::NAN, 2e12] {
-        let leaders = Some(Leaders { longest, least_importance: 5 });
-        let message = refusal(&Sheet { leaders, ..sheet_of(vec![summit(100.0, 60.0)]) });
+        let message = refusal(&with_leaders(lone_peak(), longest, 5));
         assert!(message.contains("leaders") && message.contains("longest"), "{message}");
     }
 }
@@ -57,14 +49,14 @@ fn a_bad_longest_leader_is_refused_and_the_message_says_where() {
 #[test]
 fn a_bad_pixel_is_refused_and_the_message_says_where() {
     for bad in [0.0, -1.0, f64::NAN, 2e12] {
-        let message = refusal(&Sheet { pixel: Some(bad), ..sheet_of(vec![summit(100.0, 60.0)]) });
+        let message = refusal(&Sheet { pixel: Some(bad), ..lone_peak() });
         assert!(message.contains("pixel"), "{message}");
     }
 }
 
 #[test]
 fn clashing_pins_come_back_unmoved_in_a_draft() {
-    let sheet = sheet_of(vec![pinned(1.0 / 3.0, 7.0), pinned(2.0 / 3.0, -0.3)]);
+    let sheet = sheet_of(600.0, 600.0, [pinned(1.0 / 3.0, 7.0), pinned(2.0 / 3.0, -0.3)]);
     let outcome = place_labels(&sheet).unwrap();
     let Outcome::Draft { layout, clashes } = outcome else { panic!("{outcome:?}") };
     assert_eq!(clashes, [Clash { first: 0, second: 1 }]);
@@ -75,11 +67,11 @@ fn clashing_pins_come_back_unmoved_in_a_draft() {
 
 #[test]
 fn an_empty_frame_and_a_bad_area_are_refused() {
-    let mut sheet = sheet_of(vec![]);
+    let mut sheet = sheet_of(600.0, 600.0, []);
     sheet.frame.right = sheet.frame.left;
     assert!(refusal(&sheet).contains("the frame is empty"));
 
-    let mut sheet = sheet_of(vec![]);
+    let mut sheet = sheet_of(600.0, 600.0, []);
     sheet.keep_clear.push(Area { outline: vec![Point { x: f64::NAN, y: 0.0 }] });
     assert!(refusal(&sheet).contains("keep_clear[0]"));
 }

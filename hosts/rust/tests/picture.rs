@@ -1,15 +1,11 @@
 //! The invented range, from its landmarks to what the mapmaker sees.
+mod samples;
+
 use mapmaker::range::{distance, Range};
 use mapmaker::{font, report, svg};
+use samples::finished;
 use std::process::Command;
 use stet_hikelabels::*;
-
-fn finished(range: &Range) -> Layout {
-    match place_labels(&range.sheet()).unwrap() {
-        Outcome::Finished(layout) => layout,
-        draft => panic!("{draft:?}"),
-    }
-}
 
 fn attribute<'a>(line: &'a str, key: &str) -> &'a str {
     let (_, rest) = line.split_once(&format!(" {key}=\"")).unwrap();
@@ -19,7 +15,7 @@ fn attribute<'a>(line: &'a str, key: &str) -> &'a str {
 #[test]
 fn the_first_range_shows_every_major_name_and_reports_the_lesser_ones_that_go() {
     let range = Range::invent(1);
-    let layout = finished(&range);
+    let layout = finished(&range.sheet());
     let lines = report::lines(&range, &layout, &[]);
     assert!((1..range.landmarks.len() / 4).contains(&lines.len()), "{lines:?}");
     for (landmark, fate) in range.landmarks.iter().zip(&layout.fates) {
@@ -35,7 +31,7 @@ fn every_major_peak_is_named_and_so_are_most_other_features() {
     let mut shown = 0;
     for seed in 0..60 {
         let range = Range::invent(seed);
-        for (landmark, fate) in range.landmarks.iter().zip(finished(&range).fates) {
+        for (landmark, fate) in range.landmarks.iter().zip(finished(&range.sheet()).fates) {
             let is_left_out = matches!(fate, Fate::LeftOut(_));
             assert!(!is_left_out || landmark.importance < 2900, "{seed}: {}", landmark.text);
             shown += usize::from(!is_left_out);
@@ -48,13 +44,13 @@ fn every_major_peak_is_named_and_so_are_most_other_features() {
 fn a_major_peak_is_named_though_only_a_narrow_place_is_left_beside_it() {
     let range = Range::invent(3);
     assert_eq!(range.landmarks[3].text, "Sorrel Horn");
-    assert!(matches!(finished(&range).fates[3], Fate::Placed(_)));
+    assert!(matches!(finished(&range.sheet()).fates[3], Fate::Placed(_)));
 }
 
 #[test]
 fn the_ringed_peaks_of_range_nine_are_drawn_with_thin_solid_leaders() {
     let range = Range::invent(9);
-    let layout = finished(&range);
+    let layout = finished(&range.sheet());
     let picture = svg::draw(&range, &layout);
     let lines: Vec<_> = picture.lines().filter(|line| line.starts_with("<line ")).collect();
     assert_eq!(lines.len(), 2);
@@ -73,7 +69,7 @@ fn the_ringed_peaks_of_range_nine_are_drawn_with_thin_solid_leaders() {
 #[test]
 fn a_placed_peaks_text_starts_on_a_whole_pixel_and_has_its_baseline_on_one() {
     let range = Range::invent(9);
-    let layout = finished(&range);
+    let layout = finished(&range.sheet());
     let picture = svg::draw(&range, &layout);
     let mut lined_up = 0;
     for (landmark, fate) in range.landmarks.iter().zip(&layout.fates) {
@@ -117,7 +113,7 @@ fn the_program_draws_each_name_that_has_a_place_and_no_other() {
     assert!(output.status.success());
 
     let range = Range::invent(7);
-    let layout = finished(&range);
+    let layout = finished(&range.sheet());
     let picture = String::from_utf8(output.stdout).unwrap();
     assert!(picture == svg::draw(&range, &layout), "the same seed drew another map");
     for (landmark, fate) in range.landmarks.iter().zip(&layout.fates) {

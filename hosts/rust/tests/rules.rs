@@ -1,8 +1,10 @@
 //! Audits the layouts of invented ranges, and of random maps that are far more crowded.
 mod audit;
+mod samples;
 
 use audit::audit;
 use mapmaker::range::{Dice, Range};
+use samples::{fates, layout, sheet_of, with_leaders};
 use std::collections::BTreeMap;
 use stet_hikelabels::*;
 
@@ -10,14 +12,12 @@ use stet_hikelabels::*;
 fn jumble(seed: u64, count: usize, room: f64) -> Sheet {
     let dice = &mut Dice(seed);
     let side = (count as f64 * room).sqrt();
-    let frame = Bounds { left: 0.0, top: 0.0, right: side, bottom: side };
-    let features = (0..count).map(|at| any_feature(dice, side, at)).collect();
+    let mut sheet = sheet_of(side, side, (0..count).map(|at| any_feature(dice, side, at)));
     let mut area = || {
         let middle = anywhere(dice, side);
         Area { outline: (0..5).map(|_| near(dice, middle, 40.0)).collect() }
     };
-    let mut sheet =
-        Sheet::with_defaults(frame, features, (0..count / 40).map(|_| area()).collect());
+    sheet.keep_clear = (0..count / 40).map(|_| area()).collect();
     (sheet.gap, sheet.spacing) = (dice.between(0.5, 4.0), dice.between(0.01, 12.0));
     sheet.seed = seed as i64;
     sheet
@@ -83,15 +83,6 @@ fn near(dice: &mut Dice, to: Point, reach: f64) -> Point {
     Point { x: to.x + dice.between(-reach, reach), y: to.y + dice.between(-reach, reach) }
 }
 
-fn layout(outcome: Outcome) -> Layout {
-    let (Outcome::Finished(layout) | Outcome::Draft { layout, .. }) = outcome;
-    layout
-}
-
-fn fates(outcome: Outcome) -> Vec<Fate> {
-    layout(outcome).fates
-}
-
 fn audit_range(seed: u64) {
     let sheet = Range::invent(seed).sheet();
     audit(&sheet, &place_labels(&sheet).unwrap());
@@ -126,10 +117,6 @@ fn crowded_maps_keep_the_rules_however_long_they_anneal() {
 
     // An audit of empty maps would pass too.
     assert!(placed > 6000 && crowded_out > 500 && (20..100).contains(&drafts));
-}
-
-fn with_leaders(sheet: Sheet, longest: f64, least_importance: i64) -> Sheet {
-    Sheet { leaders: Some(Leaders { longest, least_importance }), ..sheet }
 }
 
 #[test]
@@ -411,8 +398,7 @@ fn a_recorded_track_of_half_a_million_points_is_named() {
     };
     let shape = Shape::Trail(Trail { points: (0..500_000).map(fix).collect(), width: 2.0 });
     let name = Some(Name::with_defaults(90.0, 12.0, 1));
-    let frame = Bounds { left: 0.0, top: 0.0, right: 2000.0, bottom: 2000.0 };
-    let sheet = Sheet::with_defaults(frame, vec![Feature { shape, name }], vec![]);
+    let sheet = sheet_of(2000.0, 2000.0, [Feature { shape, name }]);
     let outcome = place_labels(&sheet).unwrap();
     audit(&sheet, &outcome);
     assert!(matches!(fates(outcome)[..], [Fate::Placed(_)]));

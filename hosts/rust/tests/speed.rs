@@ -1,6 +1,9 @@
 //! Real maps come with finely surveyed shores and trails. These tests compare the times that two
 //! sheets take, so that they don't depend on the speed of the machine.
+mod samples;
+
 use mapmaker::range::Dice;
+use samples::{finished, name, named, sheet_of, summit_at, with_leaders};
 use std::f64::consts::TAU;
 use std::time::Instant;
 use stet_hikelabels::*;
@@ -29,11 +32,9 @@ fn assert_at_most(times: f64, slow: &Sheet, fast: &Sheet) {
 fn summits() -> Sheet {
     let summit = |at: u32| {
         let [x, y] = [at % 30, at / 30].map(|place| 40.0 + 66.0 * f64::from(place));
-        let shape = Shape::Peak(Peak { at: Point { x, y }, radius: 4.0 });
-        Feature { shape, name: Some(Name::with_defaults(40.0, 10.0, 1)) }
+        Feature { shape: summit_at(x, y), name: Some(Name { width: 40.0, ..name() }) }
     };
-    let frame = Bounds { left: 0.0, top: 0.0, right: 2000.0, bottom: 2000.0 };
-    Sheet { sweeps: 0, ..Sheet::with_defaults(frame, (0..900).map(summit).collect(), vec![]) }
+    Sheet { sweeps: 0, ..sheet_of(2000.0, 2000.0, (0..900).map(summit)) }
 }
 
 /// Returns a loop that runs from one corner of the sheet to the other, and back.
@@ -89,8 +90,7 @@ fn more_points_on_any_line_change_nothing_and_cost_little() {
 /// Returns a sheet on which eight named routes follow one path.
 fn shared_path(points: u32) -> Sheet {
     let shape = Shape::Trail(Trail { points: long_loop(points, 100.0), width: 2.0 });
-    let route = Feature { shape, name: Some(Name::with_defaults(60.0, 10.0, 1)) };
-    Sheet { features: vec![route; 8], ..summits() }
+    Sheet { features: vec![named(shape); 8], ..summits() }
 }
 
 #[test]
@@ -100,7 +100,7 @@ fn routes_that_share_a_surveyed_path_cost_little_more() {
 
 #[test]
 fn listing_fifty_thousand_neighbors_costs_little() {
-    let summit: fn(Point) -> Shape = |at| Shape::Peak(Peak { at, radius: 4.0 });
+    let summit: fn(Point) -> Shape = |at| summit_at(at.x, at.y);
     let stub: fn(Point) -> Shape =
         |at| Shape::Trail(Trail { points: vec![at, Point { x: at.x + 5.0, ..at }], width: 2.0 });
 
@@ -108,7 +108,7 @@ fn listing_fifty_thousand_neighbors_costs_little() {
     for (own, other) in [(summit, summit), (summit, stub), (stub, summit), (stub, stub)] {
         let with_own_at = |x: f64| {
             let pin = Some(Pose { center: Point { x: 1000.0, y: 1000.0 }, angle: 0.0 });
-            let name = Some(Name { pin, ..Name::with_defaults(60.0, 10.0, 1) });
+            let name = Some(Name { pin, ..name() });
             let others = long_loop(50_000, 100.0).into_iter().map(other);
             let mut features: Vec<_> = others.map(|shape| Feature { shape, name: None }).collect();
             features.push(Feature { shape: own(Point { x, y: 1000.0 }), name });
@@ -124,47 +124,27 @@ fn a_generous_longest_leader_costs_little() {
     let dice = &mut Dice(1);
     let summit = |_| {
         let at = Point { x: dice.between(0.0, 800.0), y: dice.between(0.0, 800.0) };
-        let shape = Shape::Peak(Peak { at, radius: 1.0 });
-        Feature { shape, name: Some(Name::with_defaults(60.0, 10.0, 1)) }
+        named(Shape::Peak(Peak { at, radius: 1.0 }))
     };
     let frame = Bounds { left: -1e12, top: -1e12, right: 1e12, bottom: 1e12 };
     let sheet = Sheet { frame, features: (0..250).map(summit).collect(), gap: 0.5, ..summits() };
-    let asking_for = |longest: f64| Sheet {
-        leaders: Some(Leaders { longest, least_importance: 1 }),
-        ..sheet.clone()
-    };
+    let asking_for = |longest: f64| with_leaders(sheet.clone(), longest, 1);
     assert_at_most(4.0, &asking_for(1e12), &asking_for(60.0));
 }
 
 #[test]
 fn a_huge_pixel_costs_little_more_than_a_fine_one() {
-    let mut sheet = summits();
+    let mut sheet = with_leaders(summits(), 1e12, 1);
     sheet.features.truncate(90);
-    sheet.leaders = Some(Leaders { longest: 1e12, least_importance: 1 });
     let with_pixel = |size: f64| Sheet { pixel: Some(size), ..sheet.clone() };
     assert_at_most(2.0, &with_pixel(1000.0), &with_pixel(1.0));
-}
-
-fn sheet_of(right: f64, bottom: f64, shapes: impl Iterator<Item = Shape>) -> Sheet {
-    let name = Some(Name::with_defaults(60.0, 10.0, 1));
-    let features = shapes.map(|shape| Feature { shape, name: name.clone() }).collect();
-    Sheet::with_defaults(Bounds { left: 0.0, top: 0.0, right, bottom }, features, vec![])
-}
-
-fn summit_at(x: f64, y: f64) -> Shape {
-    Shape::Peak(Peak { at: Point { x, y }, radius: 4.0 })
-}
-
-fn fates(sheet: &Sheet) -> Vec<Fate> {
-    let Outcome::Finished(layout) = place_labels(sheet).unwrap() else { panic!("a draft") };
-    layout.fates
 }
 
 /// Returns rows of 100 summits, of which 50 fill a screen of 320 by 240 at a zoom of 1.
 fn screen_of_summits(rows: u32, zoom: f64) -> Sheet {
     let summit = |at: u32| {
         let (x, y) = (1.0 + 3.2 * f64::from(at % 100), 1.0 + 4.8 * f64::from(at / 100));
-        summit_at(zoom * x, zoom * y)
+        named(summit_at(zoom * x, zoom * y))
     };
     let sheet = sheet_of(zoom * 320.0, zoom * 4.8 * f64::from(rows), (0..100 * rows).map(summit));
     Sheet { pixel: Some(1.0), ..sheet }
@@ -173,7 +153,7 @@ fn screen_of_summits(rows: u32, zoom: f64) -> Sheet {
 fn time_zoomed_out_summits(rows: u32) {
     let sheet = screen_of_summits(rows, 1.0);
     assert_at_most(5.0, &sheet, &screen_of_summits(rows, 18.75));
-    for fate in fates(&sheet) {
+    for fate in finished(&sheet).fates {
         assert!(matches!(fate, Fate::LeftOut(Reason::NoSpot(Lack::Blocked(_)))), "{fate:?}");
     }
 }
@@ -189,7 +169,7 @@ fn wandering_trails(count: usize, right: f64, bottom: f64) -> Sheet {
             Some(Point { x: from.x + 0.5 * heading.cos(), y: from.y + 0.5 * heading.sin() })
         };
         let points = std::iter::successors(Some(start), next).take(600).collect();
-        Shape::Trail(Trail { points, width: 1.5 })
+        named(Shape::Trail(Trail { points, width: 1.5 }))
     };
     sheet_of(right, bottom, (0..count).map(trail))
 }
@@ -223,12 +203,12 @@ fn the_same_is_so_of_five_thousand_summits_and_a_thousand_trails() {
 fn crowd(kind: &str, count: usize, side: f64) -> Sheet {
     let dice = &mut Dice(2);
     let summits = (0..count).map(|_| summit_at(dice.between(0.0, side), dice.between(0.0, side)));
-    let summits = sheet_of(side, side, summits);
+    let summits = sheet_of(side, side, summits.map(named));
     let mut trails = wandering_trails(count / 5, side, side);
     match kind {
         "summits" => summits,
         "summits on a screen" => Sheet { pixel: Some(1.0), ..summits },
-        "summits with leaders" => with_leaders(summits),
+        "summits with leaders" => with_leaders(summits, 60.0, 1),
         "trails" => trails,
         _ => {
             trails.features.extend(summits.features);
@@ -248,10 +228,6 @@ fn no_kind_of_map_takes_much_longer_at_any_zoom() {
     }
 }
 
-fn with_leaders(sheet: Sheet) -> Sheet {
-    Sheet { leaders: Some(Leaders { longest: 60.0, least_importance: 1 }), ..sheet }
-}
-
 /// Returns the same features with each summit anywhere in the frame.
 fn scattered(sheet: &Sheet) -> Sheet {
     let (mut sheet, dice) = (sheet.clone(), &mut Dice(1));
@@ -267,11 +243,12 @@ fn time_ridges(count: u32) {
     let summit = |at: u32| {
         summit_at(100.0 + 12.0 * f64::from(at % 100), 100.0 + 200.0 * f64::from(at / 100))
     };
-    let summits = (0..100 * count).map(summit);
-    let sheet = with_leaders(sheet_of(1400.0, 200.0 * f64::from(count), summits));
+    let summits = (0..100 * count).map(summit).map(named);
+    let sheet = with_leaders(sheet_of(1400.0, 200.0 * f64::from(count), summits), 60.0, 1);
     assert_at_most(7.0, &sheet, &scattered(&sheet));
 
-    let shown = fates(&sheet).iter().filter(|fate| !matches!(fate, Fate::LeftOut(_))).count();
+    let shown =
+        finished(&sheet).fates.iter().filter(|fate| !matches!(fate, Fate::LeftOut(_))).count();
     assert!(shown >= 86 * count as usize, "{shown}");
 }
 
@@ -294,9 +271,9 @@ fn any_ridge(seed: u64) -> Sheet {
     let summit = |_| {
         heading += dice.between(-0.1, 0.1);
         at = Point { x: at.x + apart * heading.cos(), y: at.y + apart * heading.sin() };
-        summit_at(at.x, at.y)
+        named(summit_at(at.x, at.y))
     };
-    let mut sheet = with_leaders(sheet_of(6200.0, 6200.0, (0..100).map(summit)));
+    let mut sheet = with_leaders(sheet_of(6200.0, 6200.0, (0..100).map(summit)), 60.0, 1);
     for name in sheet.features.iter_mut().filter_map(|it| it.name.as_mut()) {
         name.importance = if seed % 2 == 0 { 1 } else { dice.between(1.0, 1e6) as i64 };
     }
