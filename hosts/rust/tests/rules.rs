@@ -5,6 +5,7 @@ mod samples;
 use audit::audit;
 use mapmaker::range::{Dice, Range};
 use samples::{fates, layout, sheet_of, with_leaders};
+use std::cmp::Ordering;
 use std::collections::BTreeMap;
 use stet_hikelabels::*;
 
@@ -282,105 +283,98 @@ fn pins_that_were_nudged_get_just_the_warnings_that_are_due() {
     assert!(counts.iter().all(|&count| count > 50) && unwarned > 1000, "{counts:?} {unwarned}");
 }
 
-/// Lists the importance of each placed name, whether it's a peak's, and whether it has a leader.
-fn ranks_shown(sheet: &Sheet) -> Vec<(i64, bool, bool)> {
-    let mut ranks = vec![];
-    for (feature, fate) in sheet.features.iter().zip(fates(place_labels(sheet).unwrap())) {
-        if let (Some(name), Fate::Placed(_) | Fate::WithLeader { .. }) = (&feature.name, &fate) {
-            let has_leader = matches!(fate, Fate::WithLeader { .. });
-            ranks.push((name.importance, matches!(feature.shape, Shape::Peak(_)), has_leader));
-        }
+fn without_names_below(least: i64, sheet: &Sheet) -> Sheet {
+    let mut sheet = sheet.clone();
+    for Feature { name, .. } in &mut sheet.features {
+        name.take_if(|name| name.importance < least && name.pin.is_none());
     }
-    ranks.sort();
-    ranks
+    sheet
 }
 
-/// Whether the same ranks are shown, with as many leaders, once the lesser names are taken away.
-fn is_as_if_without_lesser_names(mut sheet: Sheet) -> bool {
-    let mut with_lesser = ranks_shown(&sheet);
-    (1..=3).all(|least| {
-        for Feature { name, .. } in &mut sheet.features {
-            name.take_if(|name| name.importance < least && name.pin.is_none());
-        }
-        with_lesser.retain(|&(importance, ..)| importance >= least);
-        with_lesser == ranks_shown(&sheet)
+/// For each rank of a sheet's unpinned names, from the highest down, returns how many are shown, and
+/// how many of those have no leader. Names do better if this is greater.
+fn standing(sheet: &Sheet, fates: &[Fate]) -> Vec<(usize, usize)> {
+    let mut counts = BTreeMap::<_, (usize, usize)>::new();
+    for (Feature { shape, name }, fate) in sheet.features.iter().zip(fates) {
+        let Some(Name { importance, pin: None, .. }) = name else { continue };
+        let rank = (*importance, matches!(shape, Shape::Peak(_)));
+        let (shown, beside) = counts.entry(rank).or_default();
+        *shown += usize::from(matches!(fate, Fate::Placed(_) | Fate::WithLeader { .. }));
+        *beside += usize::from(matches!(fate, Fate::Placed(_)));
+    }
+    counts.into_values().rev().collect()
+}
+
+/// For each of these importances, says how the names of at least that do with the lesser names on
+/// the map, compared with how they do without them.
+fn effects_of_names_below(importances: [i64; 3], sheet: &Sheet) -> [Ordering; 3] {
+    let with_lesser = fates(place_labels(sheet).unwrap());
+    importances.map(|least| {
+        let greater = without_names_below(least, sheet);
+        let without_lesser = fates(place_labels(&greater).unwrap());
+        standing(&greater, &with_lesser).cmp(&standing(&greater, &without_lesser))
     })
 }
 
+const NO_EFFECTS: [Ordering; 3] = [Ordering::Equal; 3];
+
 #[test]
-fn as_many_names_of_each_rank_are_shown_as_if_there_were_no_lesser_ones() {
+fn lesser_names_change_no_count_of_greater_ones() {
     for seed in 0..40 {
-        assert!(is_as_if_without_lesser_names(jumble(seed, 150, 1800.0)), "seed {seed}");
+        let sheet = jumble(seed, 150, 1800.0);
+        assert_eq!(effects_of_names_below([1, 2, 3], &sheet), NO_EFFECTS, "seed {seed}");
     }
 }
 
 #[test]
 #[ignore = "slow/screens.sh runs it"]
-fn the_same_is_so_on_a_screen() {
+fn lesser_names_change_no_count_of_greater_ones_on_a_screen() {
     for seed in 0..40 {
         let pixel = Some([1.0, 5.0][seed as usize % 2]);
-        assert!(
-            is_as_if_without_lesser_names(Sheet { pixel, ..jumble(seed, 150, 1800.0) }),
-            "{seed}"
-        );
+        let sheet = Sheet { pixel, ..jumble(seed, 150, 1800.0) };
+        assert_eq!(effects_of_names_below([1, 2, 3], &sheet), NO_EFFECTS, "seed {seed}");
     }
 }
 
 /// Greater names never do worse, but they may gain by luck while lesser ones are cooled.
 #[test]
-fn the_same_is_nearly_always_so_when_every_peak_may_have_a_leader() {
-    let sheet = |seed: u64| with_leaders(jumble(seed, 100, 1800.0), 60.0, 0);
-    let differing = (0..40).filter(|&seed| !is_as_if_without_lesser_names(sheet(seed))).count();
-    assert!(differing <= 4, "{differing}");
+fn lesser_names_seldom_change_a_count_of_greater_ones_when_every_peak_may_have_a_leader() {
+    let has_effects = |&seed: &u64| {
+        let sheet = with_leaders(jumble(seed, 100, 1800.0), 60.0, 0);
+        effects_of_names_below([1, 2, 3], &sheet) != NO_EFFECTS
+    };
+    let seeds: Vec<_> = (0..40).filter(has_effects).collect();
+    assert!(seeds.len() <= 4, "the counts differ for the seeds {seeds:?}");
 }
 
-/// Checks that going down from the highest rank, the first that differs once the names below an
-/// importance are taken away doesn't have more shown, or as many with fewer leaders.
-fn assert_lesser_names_cost_nothing(mut sheet: Sheet, importances: &[i64]) {
-    let with_lesser = ranks_shown(&sheet);
-    for &least in importances {
-        for Feature { name, .. } in &mut sheet.features {
-            name.take_if(|name| name.importance < least && name.pin.is_none());
-        }
+fn assert_lesser_names_cost_nothing(seed: u64) {
+    let mut sheet = with_leaders(jumble(seed, 100, 1800.0), 60.0, seed as i64 % 2);
+    sheet.sweeps = [300, 10, 0][seed as usize % 3];
+    sheet.pixel = (seed % 5 == 0).then_some(1.0);
 
-        let mut gains = BTreeMap::<_, (i32, i32)>::new();
-        for (ranks, sign) in [(&with_lesser, 1), (&ranks_shown(&sheet), -1)] {
-            for &(importance, is_peak, has_leader) in ranks.iter().filter(|it| it.0 >= least) {
-                let (shown, beside) = gains.entry((importance, is_peak)).or_default();
-                (*shown, *beside) = (*shown + sign, *beside + sign * i32::from(!has_leader));
-            }
-        }
-        let first = gains.into_values().rev().find(|&gain| gain != (0, 0));
-        assert!(first.is_none_or(|gain| gain > (0, 0)), "seed {}, below {least}", sheet.seed);
-    }
-}
-
-fn add_lesser_names_to(maps: std::ops::Range<u64>) {
-    for seed in maps {
-        let mut sheet = with_leaders(jumble(seed, 100, 1800.0), 60.0, seed as i64 % 2);
-        sheet.sweeps = [300, 10, 0][seed as usize % 3];
-        sheet.pixel = (seed % 5 == 0).then_some(1.0);
-        if seed % 4 < 2 {
-            assert_lesser_names_cost_nothing(sheet, &[1, 2, 3]);
-            continue;
-        }
-
+    // On half of the maps, each name has an importance of its own.
+    let mut importances = [1, 2, 3];
+    if seed % 4 >= 2 {
+        importances = [5, 30, 60];
         for (at, Feature { name, .. }) in sheet.features.iter_mut().enumerate() {
             name.iter_mut().for_each(|name| name.importance = at as i64);
         }
-        assert_lesser_names_cost_nothing(sheet, &[5, 30, 60]);
+    }
+
+    for (least, effect) in importances.iter().zip(effects_of_names_below(importances, &sheet)) {
+        assert!(effect.is_ge(), "seed {seed}: the names below {least} make the rest do worse");
     }
 }
 
 #[test]
 fn greater_names_never_do_worse_for_lesser_ones() {
-    add_lesser_names_to(0..24);
+    (0..24).for_each(assert_lesser_names_cost_nothing);
 }
 
 #[test]
 #[ignore = "slow/screens.sh runs it"]
-fn nor_do_they_on_many_more_maps() {
-    add_lesser_names_to(24..400);
+fn greater_names_never_do_worse_for_lesser_ones_on_hundreds_of_maps() {
+    (24..400).for_each(assert_lesser_names_cost_nothing);
 }
 
 #[test]
