@@ -112,7 +112,7 @@ Names that are left out:
 - Which places are tried with a leader is only tested, and so is working out its two ends. So it isn't proved that a `Blocked` name has no place with a leader, or that a more generous `longest` never loses one. That a peak with just one clear place gets a closer look, and that a peak is offered every clear place of one, is only tested too.
 
 ## What's only tested
-The Rust tests audit hundreds of drawn maps by brute force, with geometry of their own, and test/hosts.sh runs them. slow/screens.sh audits 255 more with fine and coarse pixels, and has the larger comparisons and timings. The audit works out each name's places for itself, and checks every placed name, reason, clash and warning against what it finds. Besides the jobs above, these are only tested:
+The Rust tests audit hundreds of drawn maps by brute force, with geometry of their own, and test/hosts.sh runs them. slow/hosts.sh audits 255 more with fine and coarse pixels, and has the larger comparisons and timings. The audit works out each name's places for itself, and checks every placed name, reason, clash and warning against what it finds. Besides the jobs above, these are only tested:
 
 - That a placed name is upright, that a trail's name keeps extra room where its trail bends away, and that no warning is given twice.
 - That lesser names cost greater ones nothing, on 400 crowded maps with leaders and on generated contests, with and without them. No single move of the annealing costs a name its place, or gives it a leader, for the sake of lesser ones, and the last pass changes nothing that the annealing chose.

@@ -26,6 +26,9 @@ fn the_first_range_shows_every_major_name_and_reports_the_lesser_ones_that_go() 
     }
 }
 
+/// How many names the first 60 ranges showed when the owner asked that no change lose over 1% of them.
+const NAMES_IN_SIXTY_RANGES: usize = 5619;
+
 #[test]
 fn every_major_peak_is_named_and_so_are_most_other_features() {
     let mut shown = 0;
@@ -37,7 +40,7 @@ fn every_major_peak_is_named_and_so_are_most_other_features() {
             shown += usize::from(!is_left_out);
         }
     }
-    assert!(shown >= 5563, "{shown}");
+    assert!(100 * shown >= 99 * NAMES_IN_SIXTY_RANGES, "only {shown} names are shown");
 }
 
 #[test]

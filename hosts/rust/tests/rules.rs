@@ -95,7 +95,7 @@ fn invented_ranges_keep_the_rules() {
 }
 
 #[test]
-#[ignore = "slow/screens.sh runs it"]
+#[ignore = "slow/hosts.sh runs it"]
 fn more_invented_ranges_keep_the_rules() {
     (15..60).for_each(audit_range);
 }
@@ -186,7 +186,7 @@ fn crowded_maps_keep_the_rules_on_fine_and_coarse_screens() {
 }
 
 #[test]
-#[ignore = "slow/screens.sh runs it"]
+#[ignore = "slow/hosts.sh runs it"]
 fn many_more_screens_keep_the_rules() {
     audit_screens(210);
 }
@@ -327,7 +327,7 @@ fn lesser_names_change_no_count_of_greater_ones() {
 }
 
 #[test]
-#[ignore = "slow/screens.sh runs it"]
+#[ignore = "slow/hosts.sh runs it"]
 fn lesser_names_change_no_count_of_greater_ones_on_a_screen() {
     for seed in 0..40 {
         let pixel = Some([1.0, 5.0][seed as usize % 2]);
@@ -372,7 +372,7 @@ fn greater_names_never_do_worse_for_lesser_ones() {
 }
 
 #[test]
-#[ignore = "slow/screens.sh runs it"]
+#[ignore = "slow/hosts.sh runs it"]
 fn greater_names_never_do_worse_for_lesser_ones_on_hundreds_of_maps() {
     (24..400).for_each(assert_lesser_names_cost_nothing);
 }

@@ -1,5 +1,6 @@
-//! Real maps come with finely surveyed shores and trails. These tests compare the times that two
-//! sheets take, so that they don't depend on the speed of the machine.
+//! Times the maps that could be slow: finely surveyed lines, long lists of neighbors, huge leaders
+//! and pixels, zoomed-out maps and ridges. Each test compares the times that two sheets take, so
+//! that it doesn't depend on the speed of the machine.
 mod samples;
 
 use mapmaker::range::Dice;
@@ -193,24 +194,33 @@ fn a_zoomed_out_map_of_trails_costs_little_more_than_one_with_room() {
 }
 
 #[test]
-#[ignore = "slow/screens.sh runs it"]
-fn the_same_is_so_of_five_thousand_summits_and_a_thousand_trails() {
+#[ignore = "slow/hosts.sh runs it"]
+fn large_zoomed_out_maps_cost_little_more_than_those_with_room() {
     time_zoomed_out_summits(50);
     time_zoomed_out_trails(1.0);
 }
 
+#[derive(Clone, Copy, Debug)]
+enum Kind {
+    Summits,
+    SummitsOnAScreen,
+    SummitsWithLeaders,
+    Trails,
+    SummitsAndTrails,
+}
+
 /// Returns about `count` features of one kind, on a square sheet with this side.
-fn crowd(kind: &str, count: usize, side: f64) -> Sheet {
+fn crowd(kind: Kind, count: usize, side: f64) -> Sheet {
     let dice = &mut Dice(2);
     let summits = (0..count).map(|_| summit_at(dice.between(0.0, side), dice.between(0.0, side)));
     let summits = sheet_of(side, side, summits.map(named));
     let mut trails = wandering_trails(count / 5, side, side);
     match kind {
-        "summits" => summits,
-        "summits on a screen" => Sheet { pixel: Some(1.0), ..summits },
-        "summits with leaders" => with_leaders(summits, 60.0, 1),
-        "trails" => trails,
-        _ => {
+        Kind::Summits => summits,
+        Kind::SummitsOnAScreen => Sheet { pixel: Some(1.0), ..summits },
+        Kind::SummitsWithLeaders => with_leaders(summits, 60.0, 1),
+        Kind::Trails => trails,
+        Kind::SummitsAndTrails => {
             trails.features.extend(summits.features);
             trails
         }
@@ -219,10 +229,11 @@ fn crowd(kind: &str, count: usize, side: f64) -> Sheet {
 
 #[test]
 fn no_kind_of_map_takes_much_longer_at_any_zoom() {
-    for kind in ["summits", "summits on a screen", "summits with leaders", "trails", "both"] {
+    use Kind::*;
+    for kind in [Summits, SummitsOnAScreen, SummitsWithLeaders, Trails, SummitsAndTrails] {
         let with_room = crowd(kind, 400, 4000.0);
         for side in [400.0, 150.0] {
-            println!("{kind} on {side}");
+            println!("{kind:?} on {side}");
             assert_at_most(5.0, &crowd(kind, 400, side), &with_room);
         }
     }
@@ -258,8 +269,8 @@ fn leaders_on_ridges_cost_little_more_than_among_scattered_summits() {
 }
 
 #[test]
-#[ignore = "slow/screens.sh runs it"]
-fn the_same_is_so_of_ten_ridges() {
+#[ignore = "slow/hosts.sh runs it"]
+fn leaders_on_ten_ridges_cost_little_more_than_among_scattered_summits() {
     time_ridges(10);
 }
 
