@@ -99,23 +99,37 @@ fn routes_that_share_a_surveyed_path_cost_little_more() {
     assert_at_most(10.0, &shared_path(10_000), &shared_path(200));
 }
 
-#[test]
-fn listing_fifty_thousand_neighbors_costs_little() {
+/// Returns a sheet for each way of making a pinned feature and its neighbors summits or trails. If
+/// the feature is far from the pin at (1000, 1000), the pin is warned of every neighbor.
+fn pins_among(neighbors: u32, own_x: f64) -> [Sheet; 4] {
     let summit: fn(Point) -> Shape = |at| summit_at(at.x, at.y);
     let stub: fn(Point) -> Shape =
         |at| Shape::Trail(Trail { points: vec![at, Point { x: at.x + 5.0, ..at }], width: 2.0 });
 
-    // A pin that's far from its own feature is warned of each of the others.
-    for (own, other) in [(summit, summit), (summit, stub), (stub, summit), (stub, stub)] {
-        let with_own_at = |x: f64| {
-            let pin = Some(Pose { center: Point { x: 1000.0, y: 1000.0 }, angle: 0.0 });
-            let name = Some(Name { pin, ..name() });
-            let others = long_loop(50_000, 100.0).into_iter().map(other);
-            let mut features: Vec<_> = others.map(|shape| Feature { shape, name: None }).collect();
-            features.push(Feature { shape: own(Point { x, y: 1000.0 }), name });
-            Sheet { features, ..summits() }
-        };
-        assert_at_most(5.0, &with_own_at(-5000.0), &with_own_at(965.0));
+    [(summit, summit), (summit, stub), (stub, summit), (stub, stub)].map(|(own, other)| {
+        let pin = Some(Pose { center: Point { x: 1000.0, y: 1000.0 }, angle: 0.0 });
+        let name = Some(Name { pin, ..name() });
+        let others = long_loop(neighbors, 100.0).into_iter().map(other);
+        let mut features: Vec<_> = others.map(|shape| Feature { shape, name: None }).collect();
+        features.push(Feature { shape: own(Point { x: own_x, y: 1000.0 }), name });
+        Sheet { features, ..summits() }
+    })
+}
+
+#[test]
+fn listing_fifty_thousand_neighbors_costs_little() {
+    for (far, near) in pins_among(50_000, -5000.0).iter().zip(&pins_among(50_000, 965.0)) {
+        assert_at_most(5.0, far, near);
+    }
+}
+
+/// A sheet that fits in the processor's cache is several times as quick for each feature, so both of
+/// these are too large for it. Growing with the square would take 100 times as long.
+#[test]
+#[ignore = "slow/hosts.sh runs it"]
+fn a_calls_time_grows_about_in_step_with_its_list_of_neighbors() {
+    for (large, small) in pins_among(500_000, -5000.0).iter().zip(&pins_among(50_000, -5000.0)) {
+        assert_at_most(3.0 * 10.0, large, small);
     }
 }
 
