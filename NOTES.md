@@ -40,7 +40,7 @@
 ### Leaders
 - A leader is one straight line of no width. It points at the summit's center, and runs from the symbol's edge to the nearest point of the name's box. It's longer than the gap, and no longer than the longest.
 - Carried on to the summit's center, it stays more than the gap from every other summit's symbol. It keeps the spacing from the text of other labels, and from other leaders. It may cross a trail, but may not be within the gap of trails for over half its length.
-- Its name is level, and is more than twice the gap plus its whole height from every other summit.
+- A leader counts as part of its name, so a lesser name moves or goes to let it through. A name that has one is level, and is more than twice the gap plus its whole height from every other summit.
 - Leaders are tried in 32 directions. Straight above and below, the name also slides as it does beside its summit. The first length is the gap plus a quarter of the name's height, and each step adds that quarter again, or a sixteenth of the length if that's more. The longest only says where the steps stop, so a more generous one never loses a name, but a name that only fits within a step of it is missed.
 - A direction is given up once the name runs over the edge, or the leader meets a summit or an area. Each direction and slide offers its shortest clear leader and up to two more, each longer than the last by over 1.9 times the name's height.
 - Once a name has 12 clear places with leaders, it's tried in no more that are over the gap plus 6.1 times its height. It can then be crowded out while a longer leader is free.

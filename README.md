@@ -1,16 +1,19 @@
 # hikelabels
 
-Finds readable positions for peak and trail names on a crowded hiking map, and chooses which lesser names to leave off. It's written in Stet and called from Rust. Fonts and drawing stay with your renderer.
+This library decides where the names of peaks and trails go on a crowded hiking map. You give it the summits, the trail lines, the areas to keep clear, and each name's size and importance. It gives back a position and an angle for each name that fits, and a reason for each one that it leaves out. Names don't overlap, and a lesser name gives way to a greater one.
 
-Build the crate, and then have the small renderer in hosts/rust draw an invented mountain range:
+It's written in Stet and called from Rust. Fonts and drawing stay with your renderer.
+
+## Drawing a map
+Run these in this folder. The first builds the Rust crate, and the second has the small renderer in hosts/rust draw an invented mountain range.
 
     stet release --lib rust hikelabels.stet -o dist/rust
     cargo run --release --manifest-path hosts/rust/Cargo.toml > dist/range.svg
 
-It lists the names that it left out, and why. Add a number after `Cargo.toml` for another range. In range 9, two major peaks are named with leader lines.
+Open dist/range.svg to see the map. The renderer also lists the names that were left out, and why. Add a number after `Cargo.toml` for another range. In range 9, two hemmed-in peaks have their names in open ground, with a line back to the summit. Such a line is called a *leader*.
 
-## Calling it
-Add `stet_hikelabels = { path = "dist/rust" }` to your dependencies.
+## Calling it from your renderer
+Add `stet_hikelabels = { path = "dist/rust" }` to your dependencies, with the path as seen from your Cargo.toml. This program labels one peak and the path that leads to it.
 
 ```rust
 use stet_hikelabels::*;
@@ -33,8 +36,8 @@ fn main() -> Result<(), stet::CallError> {
         Outcome::Finished(layout) => {
             for (text, fate) in ["Mount Orrin", "Goat Path"].iter().zip(layout.fates) {
                 match fate {
-                    Fate::Placed(pose) | Fate::Pinned(pose) => println!("{text} at {pose:?}"),
-                    Fate::WithLeader { pose, leader } => println!("{text} at {pose:?}, {leader:?}"),
+                    Fate::Placed(pose) | Fate::Pinned(pose) => println!("{text}: {pose:.1?}"),
+                    Fate::WithLeader { pose, leader } => println!("{text}: {pose:.1?}, {leader:.1?}"),
                     Fate::LeftOut(reason) => println!("{text} is left out: {reason:?}"),
                     Fate::Unnamed => {}
                 }
@@ -48,79 +51,67 @@ fn main() -> Result<(), stet::CallError> {
 }
 ```
 
-- Use any one unit, with y growing downward. A `Pose` is the center of the text, and its angle in radians clockwise.
-- Pass summits and trails that have no name too, so that other names keep away from them.
-- A trail whose last point is exactly its first is a loop, and may start anywhere along it. Ends that only nearly meet make no loop, so close a recorded track by repeating its first point.
-- A `Sheet` also has the `gap` from a feature to its name, the `spacing` between names, the number of annealing `sweeps` and a `seed`. The same sheet always gives the same layout.
-- To name hemmed-in peaks, set the sheet's `leaders` to `Some(Leaders { longest, least_importance })`. A peak of that importance or more whose name can't stand beside it may then come back `WithLeader`. Draw the name at its pose, and a thin line from the leader's `start` to its `end`.
-- For a screen, set the sheet's `pixel` to `Some(size)`. Each peak's name that the library places then has its top left corner on a whole pixel, counted from the frame's top left corner. Its pose is still its center. Pins and trails' names aren't lined up. A pixel much larger than the gap costs a crowded map some names.
-- A NaN, a number beyond 1e12, or a name or a pixel of no size is refused, with an error that says where it is.
+It prints:
 
-A crowded map of 1,000 features takes about 0.2 s, one of 10,000 takes 2 to 3 s, and one of 100,000 takes 30 s. Each peak that may have a leader adds 1 to 2 ms, whether or not it needs one. A `longest` of 1e12 takes up to about twice as long as one of a few names' heights. With a `pixel`, a map takes two to three times as long, and up to about three times the memory. A zoomed-out map with no room for any name takes about 1 s for 5,000 summits, or 1.5 s for 1,000 trails of 600 points.
+    Mount Orrin: Pose { center: Point { x: 344.9, y: 88.1 }, angle: 0.0 }
+    Goat Path: Pose { center: Point { x: 157.3, y: 167.4 }, angle: -0.5 }
 
-These are still slower:
-- Summits along ridges, where nearly every name has a leader, take 3 to 5 s for 1,000, and up to 7 s with a pixel or if their importances all differ.
-- A summit amid a thick tangle of finely surveyed trails takes about 7 ms.
-- Summits that lie thousands deep under one name take more than their share: 50,000 on a screen of 320 by 240 take about a minute.
-- A `spacing` that's many times a name's size makes far more names compete. At ten times its height, a map takes about 15 times as long, and more memory.
+A `Pose` is the center of the text, and its angle in radians clockwise. Use any one unit for all lengths, with y growing downward. A NaN, a number beyond 1e12, or a name or a pixel of no size is refused, with an error that says where it is.
+
+### Preparing the map
+- **Join a trail's pieces first.** Map data often splits a trail at each junction, and the library takes each piece for another trail. The pieces then block each other's names, or are too short to carry one.
+- Pass the summits and trails that have no name too, so that other names keep away from them.
+- Close a loop by repeating its first point at the end. It may start anywhere, but ends that only nearly meet make no loop.
+- To place a name by hand, give it a `pin`. If two pins overlap, both stay, and the outcome is a `Draft` that lists them. A pin that's over the edge, on an area to keep clear or too near a feature stays too and gets a warning, and the map is still `Finished`.
+- **Pinning a name drops its leader.** A pinned name never has one, even if you pin it just where the library put it.
+
+### A sheet's settings
+- `gap` is the distance from a feature to its name, and `spacing` is the least room between names.
+- `sweeps` says how long to search for a good arrangement. The same sheet always gives the same layout, so change its `seed` to see another.
+- Set `leaders` to `Some(Leaders { longest, least_importance })` to name hemmed-in peaks. A peak of that importance or more whose name can't stand beside it may then come back `WithLeader`. Draw the name at its pose, and a thin line from the leader's `start` to its `end`.
+- Set `pixel` to `Some(size)` for a screen. Each peak's name that the library places then has its top left corner on a whole pixel, counted from the frame's top left corner. Its pose is still its center. Pins and trails' names aren't lined up. A pixel much larger than the gap costs a crowded map some names.
 
 ## How it works
-Each peak is offered up to 28 spots around its summit, and each trail up to 48 beside its gentler stretches. Spots that could be misread are thrown out, and the rest are scored. If none is left, or for a peak just one, the places in between are tried too. A peak that may have a leader is also offered spots in open ground, in 32 directions, as a last resort. On a screen, a peak's places are moved to the whole pixels around them before they're judged. Annealing arranges the names one level of importance at a time, from the top. Greater names may move to make room, but each level is finished before a lesser one comes onto the map, so adding minor names is safe. A last pass hands out the room from the most important name down, and takes annealing's choices only as wishes.
+The library tries each name in a few dozen places around its summit, or beside the gentler stretches of its trail. It keeps those that are *clear*, which means that they break no rule, whatever the other names do. If there are too few, it takes a closer look between them. Simulated annealing then arranges the names, one level of importance at a time, from the top. A last pass hands out the room in the same order, and takes the annealing's choices only as wishes. NOTES.md gives the exact rules and distances.
 
 ## What's proved
-These hold for every call of `place_labels` that returns. placer/rules.stet states them.
+These hold for every call of `place_labels` that returns. `stet prove` checks them, and placer/rules.stet states them.
 
-A peak's *usual places* are 28 fixed places around its summit, or on a screen, the whole pixels that are found around those. A place is *clear* if it breaks no rule, whatever the other names do. It's *taken* if a pin, or another name that's at least as important, is on it or too near it. A leader counts as part of its name.
+- **No name that the library places overlaps another label.** No leader touches another label or another leader.
+- **A placed name is inside the frame,** and neither it nor its leader touches an area to keep clear.
+- **A placed name keeps away from the neighbors.** With no leader, it's nearer its own feature than any other summit, and a trail's name is nearer its own trail than any other. A leader and its name keep their distance from every other summit. Trails run along at most half of a peak's name, or of a leader.
+- **A name is only crowded out by pins, and by names that are at least as important.** A summit in the frame loses its name, or gets a leader, only if each of 28 fixed places around it breaks a rule or is taken by one of those. On a screen, that goes for each pixel that's found around them. A trail's name is only crowded out if each side of each section of the trail that had a clear place has lost one to them.
+- **Every name is pinned, placed or left out with a reason.** A `CrowdedOut` name lists only names that took one of its clear places. A `Blocked` name has a listed obstacle in the way of each place that was tried, and each of those is really in the way of one. `OffTheMap` means that the summit or all of the trail is outside the frame, and `TooShort` that no run of the trail inside it is as long as the name.
+- **Pins come back exactly as they were given.** Every two that overlap are reported, and no others. A pin gets a warning just when NOTES.md says that one is due.
+- **On a screen, each peak's name that the library places starts on a whole pixel,** as nearly as rounding allows.
 
-Names on the map:
-- No name that the library places overlaps any other label.
-- A placed name is inside the frame, and touches no area to keep clear.
-- A placed name with no leader is beside its own feature: more than half the gap from it, and within the gap plus a hundredth of the name's height. On a screen, a peak's may be a pixel's diagonal farther. That's checked of each spot on every call, and a spot that fails isn't offered.
-- Such a name is more than twice the gap plus half its height from every other summit, and nearer its own feature than any of those, however coarse the pixel. The same goes for a trail's name and every other trail.
-- At most half the width of a peak's name has trails on it, or within the gap of it. A trail may still cross it, or run beside it just beyond the gap.
-
-Leaders:
-- Only an unpinned name of a summit in the frame has one, and only if the sheet asks for leaders for its importance. The name is level, and the leader is longer than the gap and no longer than the longest. That's checked of each spot on every call.
-- No leader touches another label or another leader, or is nearer to one than the spacing.
-- A leader touches no area to keep clear, and is within the gap of trails for at most half its length. Carried on to its summit's center, it's more than the gap from every other summit.
-- Its name is more than twice the gap plus its whole height from every other summit. It keeps the rules above on other labels, the frame, clear areas and trails.
-- A name has a leader only if each of its usual places breaks a rule or is taken.
-
-On a sheet with a pixel size:
-- Each peak's name that the library places, with a leader or without, is level and starts a whole number of pixels from the frame's corner, as nearly as rounding allows. Past 2^53 pixels from it, an F64 can't count them, and the name isn't moved.
-- One that has no leader, and stands farther than the gap from its summit, is more than twice that distance plus half its height from every other summit.
-
-Pins:
-- Pins come back exactly as they were given. Every two that overlap are reported, and no others, and the map is `Finished` just when there are none.
-- A pin gets a warning for the edge, a clear area, a neighbor or its own feature just when NOTES.md says that one is due.
-
-Names that are left out:
-- Every name is pinned, placed or left out with a reason.
-- A summit in the frame loses its name only if each of its usual places breaks a rule or is taken. A place between them may be free.
-- A trail's name is tried on both sides of each gentle stretch that the first search finds, and those are split into sections. It's `CrowdedOut` only if a clear place is taken on each side of each section that has one. Other places there may be free.
-- `CrowdedOut` lists only pins and names that are at least as important, and each is in the way of one of the name's clear places.
-- A name that may have a leader is `CrowdedOut` only if each clear place that was found for one is taken too.
-- A name is `Blocked` only after a closer look between its first places, and only if every place that was tried has one of the listed obstacles in its way, and each of those is really in the way of some place.
-- A name is `OffTheMap` only if its summit or all of its trail is outside the frame. It's `TooShort` only if its trail has under two points, or each run inside the frame is shorter than the name. Only a trail with a long enough run is called `TooWinding`.
-
-## Where the proofs stop
-- That adding lesser names never makes greater ones do worse, in the sense that NOTES.md gives, is only tested. What's proved is less: that pins, or names at least as important, are in the way of a name's clear places.
-- The proofs rest on the library's own float geometry, which says what overlaps, what's near and how much of a name or a leader a trail runs along. That's only tested. Rounding counts, so two pins that are stacked flush may be reported as overlapping.
-- Cutting a trail into runs and measuring them, carrying a loop on through its first point, finding gentle stretches and laying a name beside one are only tested. So it isn't proved that a `TooWinding` trail has no gentle stretch. One that only just fits can be missed, and so can a longer one on a track that's thousands of times the length of its name, counting its jitter.
-- Which pixels are found around a place is only tested: that they're all those less than a pixel away, and that a name has the nearest that's free. So is leaving trails' names off the pixels.
-- Which places a closer look tries is only tested, and a sliver of room between two of them is missed.
-- Which places are tried with a leader is only tested, and so is working out its two ends. So it isn't proved that a `Blocked` name has no place with a leader, or that a more generous `longest` never loses one. That a peak with just one clear place gets a closer look, and that a peak is offered every clear place of one, is only tested too.
+Two more rules are checked of each place on every call, and a place that fails isn't used. A name with no leader stands beside its own feature. A leader is no longer than the `longest`, and only goes to an unpinned peak of the importance that you asked for.
 
 ## What's only tested
-The Rust tests audit hundreds of drawn maps by brute force, with geometry of their own, and test/hosts.sh runs them. slow/hosts.sh audits 255 more with fine and coarse pixels, and has the larger comparisons and timings. The audit works out each name's places for itself, and checks every placed name, reason, clash and warning against what it finds. Besides the jobs above, these are only tested:
+- The proofs rest on the library's own geometry, which says what overlaps, what's near, where a leader ends, and how much of a name a trail runs along. That's only tested.
+- Finding the places to try is only tested, apart from a peak's 28. That covers a trail's runs, loops and gentle stretches, the closer look, the places with a leader, and the pixels around a place. So it isn't proved that a name which is left out fits nowhere, or that a more generous `longest` never loses one.
+- That adding lesser names never makes the greater ones do worse is tested on 400 crowded maps, and on generated cases.
+- How good the arrangement is has only been tested, and it isn't always the best. On 2,000 small cases that are also solved by brute force, it keeps as many top names as fit in every one, and the best set of names in at least 1,990. The first 60 invented ranges name every major peak.
+- Tests also check that names are upright, that a trail's name keeps extra room where its trail bends away, and that short leaders and those that cross no trail are preferred. They check that a reason with under eight obstacles is complete, that no warning is given twice, and that no call panics on extreme numbers or very large maps.
+- The renderer is only tested. It asks for a pixel of 1, and sets the baselines of placed peaks' names on whole pixels.
 
-- That a placed name is upright, that a trail's name keeps extra room where its trail bends away, and that no warning is given twice.
-- That lesser names cost greater ones nothing, on 400 crowded maps with leaders and on generated contests, with and without them. No single move of the annealing costs a name its place, or gives it a leader, for the sake of lesser ones, and the last pass changes nothing that the annealing chose.
-- That a blocked name's reason lists every obstacle if it has under eight. A longer list may leave some out.
-- How good the arrangement is. On 40 crowded maps, as many names of each importance are shown as if there were no lesser ones, with pixels or without. Where every peak may have a leader, that's so on at least 36 of 40, and with as many leaders. On the rest, the greater names do better by luck. It isn't always the best: on 2,000 small crowded cases that are also solved by brute force, it keeps as many top names as fit in every one, and the best set of names in at least 1,990.
-- That short leaders are preferred, and those that cross no trail, and that the first 60 invented ranges name every major peak, and show at least 5,563 names.
-- That finely surveyed shores and trails cost little more time than coarse ones, a generous `longest` little more than a short one, a huge pixel little more than a fine one, and zoomed-out maps and ridges at most a few times as much as maps with room.
-- That no call panics, on numbers from the ends of their ranges and on very large maps.
-- The renderer, which asks for a pixel of 1 and sets the baselines of placed peaks' names on whole pixels.
+`stet test --scripts` runs the tests. Those in Rust audit hundreds of maps by brute force, with geometry of their own, and compare the times that different maps take. `sh slow/hosts.sh` runs the larger audits and timings.
 
-A sheet's numbers are checked on every call, before any of this.
+## Known limits
+- A name can be left out, or given a leader, while there's room between the places that were tried. A pin is the remedy.
+- A summit that's almost on top of another can't be named, even if it's the higher one and may have a leader. One that's ringed by summits needs a leader.
+- A trail has no name if another line shares all its route, even an unnamed one. Closely spaced side paths can silence it too.
+- A gentle stretch that only just fits can be missed, so a trail may be named in one direction and `TooWinding` in the other. A longer stretch can be missed on a track that's thousands of times the length of its name, counting its jitter.
+- A peak's name may run beside a trail, almost where the trail's name would, so set the two kinds of name in different styles.
+- A long name can stand centered over a neighboring summit, with only a corner by its own.
+- A pin gets no warning just for being far from its feature.
+- Pins that are stacked flush can clash through rounding, so leave a hair between them.
+
+## How long it takes
+A crowded map of 1,000 features takes about 0.2 s, one of 10,000 takes 2 to 3 s, and one of 100,000 takes 30 s. Each peak that may have a leader adds 1 to 2 ms, or up to twice that with a huge `longest`. With a `pixel`, a map takes two to three times the time and memory. A zoomed-out map with no room for any name takes about 1 s for 5,000 summits, or 1.5 s for 1,000 trails of 600 points.
+
+These maps are slower:
+- Summits along ridges, where nearly every name has a leader, take 3 to 5 s for 1,000, and up to 7 s with a pixel or if their importances all differ.
+- A summit amid a thick tangle of finely surveyed trails takes about 7 ms.
+- Summits that lie thousands deep under one name take more than their share, so 50,000 on a screen of 320 by 240 take about a minute.
+- A `spacing` of ten times a name's height makes far more names compete, so a map takes about 15 times as long, and more memory.
