@@ -215,16 +215,19 @@ fn the_reason_that_a_name_has_no_spot_is_true() {
     assert!(counts.iter().all(|&count| count > 200), "{counts:?}");
 }
 
+/// These are the slowest audits, so they run side by side.
 #[test]
 fn the_reasons_on_a_zoomed_out_map_are_true() {
-    for seed in 0..4 {
-        let mut sheet = jumble(seed, 150, 60.0);
-        sheet.pixel = (seed % 2 == 0).then_some(1.0);
-        if seed >= 2 {
-            sheet = with_leaders(sheet, 60.0, 0);
+    std::thread::scope(|threads| {
+        for seed in 0..4 {
+            let mut sheet = jumble(seed, 150, 60.0);
+            sheet.pixel = (seed % 2 == 0).then_some(1.0);
+            if seed >= 2 {
+                sheet = with_leaders(sheet, 60.0, 0);
+            }
+            threads.spawn(move || audit(&sheet, &place_labels(&sheet).unwrap()));
         }
-        audit(&sheet, &place_labels(&sheet).unwrap());
-    }
+    });
 }
 
 #[test]
